@@ -1,0 +1,31 @@
+// Where an entry sits in the grid's numbering, and the ways that a clue can name that place.
+import json { Json }
+
+pub const max_number = 999
+
+pub type Number = Int where 1 <= it <= max_number, "Use a number from 1 to 999."
+
+pub table Direction | letter: Str | heading: Str {
+  across            | "a"         | "Across"
+  down              | "d"         | "Down"
+}
+
+Direction is Json
+
+pub data Label { number: Number, direction: Direction }
+Label is Json
+
+pub fn Label.long(self) -> Text { "{@number} {@direction.name}" }
+
+pub fn Label.short(self) -> Text { "{@number}{@direction.letter}" }
+
+// A label as a clue gives it. By custom, the direction is left out when the number is enough.
+pub data Citation { number: Number, direction: Direction? = none }
+
+pub fn Citation.fits(self, label: Label) -> Bool {
+  @number == label.number and (@direction is none or @direction == label.direction)
+}
+
+pub fn Citation.printed(self) -> Text {
+  if @direction is some(direction) { "{@number} {direction.name}" } else { "{@number}" }
+}

@@ -1,0 +1,161 @@
+// The puzzle, and every change that can be made to it.
+import json { Json }
+import ./clue { Id, Piece, replace_mentions }
+import ./label { Citation, Label, Number, max_number }
+
+pub data Entry { label: Label, answer: Text = "", clue: List<Piece> = [], is_unaided: Bool = false }
+Entry is Json
+
+// What to call an entry, even before it has an answer.
+pub fn Entry.name(self) -> Text {
+  if @answer.is_blank() { @label.long() } else { @answer }
+}
+
+pub type Puzzle {
+  pub title: Text = "",
+  pub readonly entries: Map<Id, Entry> = Map(),
+  next_id: Id = 1,
+}
+  // No two entries have the same number and direction.
+  // allow(slow-guard): a crossword has dozens of entries, and there are under 2,000 labels.
+  claim every a, first in @entries {
+    every b, second in @entries { a == b or first.label != second.label }
+  }
+  // Every mention is of an entry that's in the puzzle.
+  claim every _, entry in @entries {
+    every piece in entry.clue { is_sound(piece, @entries) }
+  }
+  claim every id, _ in @entries { id < @next_id }
+
+Puzzle is Json
+
+fn is_sound(piece: Piece, entries: Map<Id, Entry>) -> Bool {
+  if piece is :mention(id) { entries.has(id) } else { true }
+}
+
+pub fn Puzzle.new(title: Str = "") -> Puzzle { Puzzle { title } }
+
+pub fn Puzzle.entry(self, id: Id) -> read Entry {
+  @entries.get(id) else panic("an id comes from the puzzle that it's used with")
+}
+
+pub fn Puzzle.at(self, label: Label) -> Id? {
+  claim if result is some(id) { @entries.get(id)?.label == label }
+  claim if result is none {
+    every _, entry in @entries { entry.label != label }
+  }
+
+  for id, entry in @entries {
+    if entry.label == label { return id }
+  }
+
+  none
+}
+
+// How a clue prints its mention of this entry.
+pub fn Puzzle.cite(self, id: Id) -> Citation {
+  require @entries.has(id)
+
+  // A solver who follows it arrives at that entry, and at no other.
+  claim every other, entry in @entries { result.fits(entry.label) == (other == id) }
+
+  label = @entry(id).label
+  is_shared = @entries.any((other, entry) => other != id and entry.label.number == label.number)
+  Citation { number: label.number, direction: if is_shared { label.direction } else { none } }
+}
+
+// Returns none if the label is taken.
+pub fn Puzzle.add(edit self, label: Label, answer: Str = "") -> Id? {
+  claim (result is none) == (old @at(label) is not none)
+  claim every id, entry in old @entries { @entries.get(id) == entry }
+  claim if result is some(id) { @entries.get(id) == Entry { label, answer } }
+
+  if @at(label) is not none { return none }
+  id = @next_id
+  @next_id += 1
+  @entries[id] = Entry { label, answer }
+  id
+}
+
+pub fn Puzzle.set_answer(edit self, id: Id, answer: Str) {
+  if edit @entries.get(id) is some(entry) { entry.answer = answer }
+}
+
+pub fn Puzzle.set_unaided(edit self, id: Id, is_unaided: Bool) {
+  if edit @entries.get(id) is some(entry) { entry.is_unaided = is_unaided }
+}
+
+pub fn Puzzle.set_clue(edit self, id: Id, take clue: List<Piece>) {
+  require clue.all(piece => is_sound(piece, @entries))
+
+  if edit @entries.get(id) is some(entry) { entry.clue = clue }
+}
+
+// Gives an entry a new label. If another entry has that one, the two trade places.
+pub fn Puzzle.renumber(edit self, id: Id, label: Label) {
+  require @entries.has(id)
+  claim @entries.size == old @entries.size
+  claim @entries.get(id) == Entry { ..old @entry(id), label }
+  claim every other, entry in old @entries {
+    if other != id {
+      @entries.get(other)
+        == if entry.label == label { Entry { ..entry, label: old @entry(id).label } } else { entry }
+    }
+  }
+
+  vacated = @entry(id).label
+  if @at(label) is some(holder) { @entries[holder].label = vacated }
+  @entries[id].label = label
+}
+
+// Whether `shift` would leave every entry with a valid label of its own.
+pub fn Puzzle.can_shift(self, first: Number, distance: Int) -> Bool {
+  @entries.all((_, moved) => {
+    number = moved.label.number + distance
+    is_free = not @entries.any((_, other) => {
+      other.label.number == number < first and other.label.direction == moved.label.direction
+    })
+
+    moved.label.number < first or (1 <= number <= max_number and is_free)
+  })
+}
+
+// Moves every number from `first` on, as when the grid gains or loses a numbered square.
+pub fn Puzzle.shift(edit self, first: Number, distance: Int) {
+  require @can_shift(first, distance)
+  claim every id, entry in old @entries {
+    after = @entry(id)
+    after == Entry { ..entry, label: after.label }
+      and after.label.direction == entry.label.direction
+      and after.label.number
+        == entry.label.number + (if entry.label.number < first { 0 } else { distance })
+  }
+
+  for _, edit entry in @entries {
+    if entry.label.number >= first { entry.label.number += distance }
+  }
+}
+
+// Removes an entry, and leaves a gap wherever it was mentioned.
+pub fn Puzzle.delete(edit self, id: Id) {
+  require @entries.has(id)
+  claim every other: Id {
+    @entries.has(other) == (other != id and old @entries.has(other))
+  }
+
+  claim every other, entry in old @entries {
+    other == id
+      or @entries.get(other)
+        == Entry { ..entry, clue: replace_mentions(entry.clue, id, :gap(old @entry(id).name())) }
+  }
+
+  gap = Piece.gap(@entry(id).name())
+  var kept = Map<Id, Entry>()
+  for other, entry in @entries {
+    if other != id {
+      kept[other] = Entry { ..entry, clue: replace_mentions(entry.clue, id, gap) }
+    }
+  }
+
+  @entries = kept
+}

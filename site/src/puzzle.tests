@@ -1,0 +1,53 @@
+const one_across = Label { number: 1, direction: :across }
+const one_down = Label { number: 1, direction: :down }
+const two_down = Label { number: 2, direction: :down }
+
+// Returns a puzzle in which 2 down mentions 1 across, and the ids of 1 across and 2 down.
+fn bee_and_drone() -> (Puzzle, Id, Id) {
+  var puzzle = Puzzle()
+  bee = puzzle.add(one_across, "BEE") else panic("the label is free")
+  drone = puzzle.add(two_down, "DRONE") else panic("the label is free")
+  puzzle.set_clue(drone, [:words("Idle "), :mention(bee)])
+  (puzzle, bee, drone)
+}
+
+test "a label can't be given out twice" {
+  var (puzzle, _, _) = bee_and_drone()
+  expect puzzle.add(one_across) is none
+}
+
+test "a citation gives the direction only when two entries share the number" {
+  var (puzzle, bee, drone) = bee_and_drone()
+  expect puzzle.cite(bee).printed() == "1"
+  puzzle.renumber(drone, one_down)
+  expect puzzle.cite(bee).printed() == "1 across" and puzzle.cite(drone).printed() == "1 down"
+}
+
+test "taking another entry's label swaps the two" {
+  var (puzzle, bee, drone) = bee_and_drone()
+  puzzle.renumber(bee, two_down)
+  expect puzzle.at(two_down) == bee and puzzle.at(one_across) == drone
+}
+
+test "a shift moves the later numbers, unless they'd clash or run out" {
+  var (puzzle, bee, drone) = bee_and_drone()
+  expect puzzle.can_shift(2, -1)
+  expect not puzzle.can_shift(1, -1) and not puzzle.can_shift(2, 998)
+  _ = puzzle.add(one_down)
+  expect not puzzle.can_shift(2, -1)
+  puzzle.shift(2, 3)
+  expect puzzle.entry(bee).label.number == 1 and puzzle.entry(drone).label.number == 5
+}
+
+test "deleting an entry leaves a gap that remembers its answer" {
+  var (puzzle, bee, drone) = bee_and_drone()
+  puzzle.delete(bee)
+  expect puzzle.entry(drone).clue == [:words("Idle "), :gap("BEE")]
+}
+
+test "a saved puzzle reads back, unless it mentions an entry that it doesn't have" {
+  (puzzle, _, _) = bee_and_drone()
+  saved = json.encode(puzzle)
+  expect json.try_decode<Puzzle>(saved) == puzzle
+  expect json.try_decode<Puzzle>(saved.replace(`"mention":1`, `"mention":7`)) is none
+}
