@@ -20,3 +20,13 @@ pub fn replace_mentions(clue: [Piece], id: Id, replacement: Piece) -> List<Piece
 
   clue.map(piece => if piece == :mention(id) { replacement } else { piece })
 }
+
+// The entries that a clue mentions, once each, in the order that it first does.
+pub fn mentioned(clue: [Piece]) -> List<Id> {
+  var ids = List<Id>()
+  for piece in clue {
+    if piece is :mention(id) and not ids.has(id) { ids.push(id) }
+  }
+
+  ids
+}

@@ -1,6 +1,6 @@
 // The puzzle, and every change that can be made to it.
 import json { Json }
-import ./clue { Id, Piece, replace_mentions }
+import ./clue { Id, Piece, mentioned, replace_mentions }
 import ./label { Citation, Label, Number, max_number }
 
 pub data Entry { label: Label, answer: Text = "", clue: List<Piece> = [], is_unaided: Bool = false }
@@ -37,6 +37,17 @@ pub fn Puzzle.new(title: Str = "") -> Puzzle { Puzzle { title } }
 
 pub fn Puzzle.entry(self, id: Id) -> read Entry {
   @entries.get(id) else panic("an id comes from the puzzle that it's used with")
+}
+
+// The ids in the order of a clue list: across and then down, each by number.
+pub fn Puzzle.in_order(self) -> List<Id> {
+  @entries.keys().sorted_by(id => (Int(@entry(id).label.direction), @entry(id).label.number))
+}
+
+pub fn Puzzle.needs(self, id: Id) -> List<Id> { mentioned(@entry(id).clue) }
+
+pub fn Puzzle.needed_by(self, id: Id) -> List<Id> {
+  @in_order().filter(other => @entry(other).clue.has(:mention(id)))
 }
 
 pub fn Puzzle.at(self, label: Label) -> Id? {

@@ -1,0 +1,77 @@
+// Which entries a solver can get to, and in what order.
+import ./clue { Id, Piece }
+import ./puzzle { Entry, Puzzle }
+
+// The step at which each reachable entry can first be solved, counting from 1.
+pub type Steps = Map<Id, Int>
+
+// Works out a solver's progress. If she never cracks the clue of `withheld`, it's left out.
+pub fn solving_steps(puzzle: Puzzle, withheld: Id? = none) -> Steps {
+  // An entry is reachable exactly when it stands alone or everything it needs is reachable.
+  claim every id, entry in puzzle.entries {
+    has_all = every piece in entry.clue {
+      piece is not :gap(_) and (if piece is :mention(needed) { result.has(needed) })
+    }
+
+    result.has(id) == (id != withheld and (entry.is_unaided or has_all))
+  }
+
+  // That alone would let a circle vouch for itself. So nobody is ever asked for an answer that she
+  // can't have yet, and no entry is put later than it has to be.
+  claim every id, step in result { is_first_step(puzzle, id, step, result) }
+
+  var steps = Steps(), step = 1
+  loop {
+    invariant step >= 1
+    invariant every id, earlier in steps {
+      earlier < step and id != withheld and is_first_step(puzzle, id, earlier, steps)
+    }
+
+    invariant every id, entry in puzzle.entries {
+      if step > 1 and id != withheld and is_solvable(entry, step - 1, steps) { steps.has(id) }
+    }
+
+    ready = puzzle.entries.filter((id, entry) => {
+      id != withheld and not steps.has(id) and is_solvable(entry, step, steps)
+    })
+
+    if ready.is_empty() { return steps }
+
+    spec before = steps
+    for id, _ in ready {
+      invariant every other: Id {
+        steps.get(other)
+          == if ready.has(other) and not _rest.has(other) { some(step) } else { before.get(other) }
+      }
+
+      steps[id] = step
+    }
+
+    step += 1
+  }
+}
+
+spec fn is_first_step(puzzle: Puzzle, id: Id, step: Int, steps: Steps) -> Bool {
+  entry = puzzle.entries.get(id) else return false
+  step >= 1
+    and is_solvable(entry, step, steps)
+    and (step == 1 or not is_solvable(entry, step - 1, steps))
+}
+
+fn is_solvable(entry: Entry, step: Int, steps: Steps) -> Bool {
+  entry.is_unaided or entry.clue.all(piece => is_known(piece, step, steps))
+}
+
+fn is_known(piece: Piece, step: Int, steps: Steps) -> Bool {
+  match piece {
+    :words(_) => true
+    :mention(id) => steps.get(id) is some(solved) and solved < step
+    :gap(_) => false
+  }
+}
+
+// The other entries that a solver loses if she never cracks this one.
+pub fn hanging_on(puzzle: Puzzle, id: Id) -> List<Id> {
+  left = solving_steps(puzzle, withheld: id)
+  solving_steps(puzzle).keys().filter(other => other != id and not left.has(other))
+}

@@ -1,0 +1,18 @@
+// Small puzzles for tests.
+import ./clue { Id, Piece }
+import ./label { Label }
+import ./puzzle { Puzzle }
+
+pub type SmallId = Int where 1 <= it <= 8
+
+// Entries 1 to `count` across, whose ids are their numbers. An arrow (a, b) means that b needs a.
+pub fn sketch(count: Int, arrows: [(SmallId, SmallId)], unaided: [SmallId] = []) -> Puzzle {
+  var puzzle = Puzzle()
+  for number in 1..=count { _ = puzzle.add(Label { number, direction: :across }) }
+  for (from, to) in arrows {
+    puzzle.set_clue(to, puzzle.entry(to).clue + [Piece.mention(from)])
+  }
+
+  for id in unaided { puzzle.set_unaided(id, true) }
+  puzzle
+}
