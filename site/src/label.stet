@@ -1,5 +1,6 @@
 // Where an entry sits in the grid's numbering, and the ways that a clue can name that place.
 import json { Json }
+import unicode
 
 pub const max_number = 999
 
@@ -28,4 +29,16 @@ pub fn Citation.fits(self, label: Label) -> Bool {
 
 pub fn Citation.printed(self) -> Text {
   if @direction is some(direction) { "{@number} {direction.name}" } else { "{@number}" }
+}
+
+// Reads "12", "12a", "12ac", "12 Across", "12-down" and the like.
+pub fn Citation.parse(text: Str) -> Citation? {
+  (digits, rest) = unicode.split_prefix_where(text.trim(), c => c.is_digit())
+  number = try Number.of(try digits.to_int())
+  match rest.trim().trim_prefix("-").lower_ascii() {
+    "" => Citation { number }
+    "a" | "ac" | "across" => Citation { number, direction: Direction.across }
+    "d" | "dn" | "down" => Citation { number, direction: Direction.down }
+    else => none
+  }
 }

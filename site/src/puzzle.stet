@@ -1,7 +1,7 @@
 // The puzzle, and every change that can be made to it.
 import json { Json }
 import ./clue { Id, Piece, mentioned, replace_mentions }
-import ./label { Citation, Label, Number, max_number }
+import ./label { Citation, Direction, Label, Number, max_number }
 
 pub data Entry { label: Label, answer: Text = "", clue: List<Piece> = [], is_unaided: Bool = false }
 Entry is Json
@@ -42,6 +42,14 @@ pub fn Puzzle.entry(self, id: Id) -> read Entry {
 // The ids in the order of a clue list: across and then down, each by number.
 pub fn Puzzle.in_order(self) -> List<Id> {
   @entries.keys().sorted_by(id => (Int(@entry(id).label.direction), @entry(id).label.number))
+}
+
+pub fn Puzzle.running(self, direction: Direction) -> List<Id> {
+  @in_order().filter(id => @entry(id).label.direction == direction)
+}
+
+pub fn Puzzle.fitting(self, citation: Citation) -> List<Id> {
+  @in_order().filter(id => citation.fits(@entry(id).label))
 }
 
 pub fn Puzzle.needs(self, id: Id) -> List<Id> { mentioned(@entry(id).clue) }

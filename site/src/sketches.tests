@@ -16,3 +16,8 @@ pub fn sketch(count: Int, arrows: [(SmallId, SmallId)], unaided: [SmallId] = [])
   for id in unaided { puzzle.set_unaided(id, true) }
   puzzle
 }
+
+pub fn id_of(puzzle: Puzzle, answer: Str) -> Id {
+  puzzle.in_order().first_where(id => puzzle.entry(id).answer == answer)
+    else panic("no such answer")
+}

@@ -1,0 +1,53 @@
+// A clue as the setter types it. Whatever is in square brackets is a mention: [5a], [5 across], [5]
+// or [HONEY]. One that names no entry, or more than one, is a gap, which is written [?HONEY].
+import unicode
+import ./clue { Id, Piece }
+import ./label { Citation }
+import ./puzzle { Puzzle }
+
+pub fn write_clue(puzzle: Puzzle, clue: [Piece]) -> Text {
+  clue.map(piece => write_piece(puzzle, piece)).join("")
+}
+
+pub fn write_piece(puzzle: Puzzle, piece: Piece) -> Text {
+  match piece {
+    :words(words) => words
+    :mention(id) => "[{puzzle.entry(id).label.short()}]"
+    :gap(reminder) => "[?{reminder}]"
+  }
+}
+
+pub fn read_clue(puzzle: Puzzle, source: Str) -> List<Piece> {
+  var clue = List<Piece>(), words = ""
+  for i, part in source.split('[').list() {
+    (inside, after) = part.cut(']')
+    if i == 0 {
+      words = part
+    } else if after is some(rest) {
+      if not words.is_empty() { clue.push(:words(words)) }
+      clue.push(read_bracket(puzzle, inside))
+      words = rest
+    } else {
+      words.add("[{part}")
+    }
+  }
+
+  if not words.is_empty() { clue.push(:words(words)) }
+  clue
+}
+
+fn read_bracket(puzzle: Puzzle, inside: Str) -> Piece {
+  if inside.strip_prefix("?") is some(reminder) { return :gap(reminder) }
+  if entries_named(puzzle, inside) is [id] { :mention(id) } else { :gap(inside) }
+}
+
+fn entries_named(puzzle: Puzzle, name: Str) -> List<Id> {
+  if name.is_blank() { return [] }
+  if Citation.parse(name) is some(citation) { return puzzle.fitting(citation) }
+  puzzle.in_order().filter(id => unicode.equals_no_case(puzzle.entry(id).answer, name.trim()))
+}
+
+// An answer is kept in capitals. It has no square brackets, since a gap may have to quote it.
+pub fn read_answer(typed: Str) -> Text {
+  unicode.words(unicode.upper(typed.replace("[", "").replace("]", ""))).join(" ")
+}

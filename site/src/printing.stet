@@ -1,0 +1,51 @@
+// The clues as a solver will see them.
+import unicode
+import ./clue { Id, Piece }
+import ./label { Direction }
+import ./puzzle { Puzzle }
+
+pub const printed_gap = "_____"
+
+// The lengths of an answer's words, as in "(3,5)" or "(4-2)". It's empty until there's an answer.
+pub fn enumeration(answer: Str) -> Text {
+  words =
+    unicode.words(answer).map(word => hyphenated_lengths(word)).filter(it => not it.is_empty())
+  if words.is_empty() { "" } else { "({words.join(",")})" }
+}
+
+fn hyphenated_lengths(word: Str) -> Text {
+  lengths = word.split('-').list().map(part => part.char_list().count(c => fills_a_square(c)))
+  lengths.filter(length => length > 0).map(length => "{length}").join("-")
+}
+
+fn fills_a_square(c: Char) -> Bool { unicode.is_letter(c) or unicode.is_digit(c) }
+
+pub fn print_piece(puzzle: Puzzle, piece: Piece) -> Text {
+  match piece {
+    :words(words) => words
+    :mention(id) => puzzle.cite(id).printed()
+    :gap(_) => printed_gap
+  }
+}
+
+pub fn print_clue(puzzle: Puzzle, id: Id) -> Text {
+  entry = puzzle.entry(id)
+  wording = entry.clue.map(piece => print_piece(puzzle, piece)).join("")
+  unicode.words("{entry.label.number} {wording} {enumeration(entry.answer)}").join(" ")
+}
+
+pub fn print_list(puzzle: Puzzle, with_answers: Bool = false) -> Text {
+  var sections = List<Text>()
+  if not puzzle.title.is_blank() { sections.push(puzzle.title.trim()) }
+  for direction in Direction.all {
+    lines = puzzle.running(direction).map(id => {
+      answer = puzzle.entry(id).answer
+      print_clue(puzzle, id)
+        + (if with_answers and not answer.is_empty() { " {answer}" } else { "" })
+    })
+
+    if not lines.is_empty() { sections.push("{direction.heading}\n{lines.join("\n")}") }
+  }
+
+  sections.join("\n\n") + "\n"
+}

@@ -1,0 +1,30 @@
+import ./label { Label }
+import ./sample { sample }
+import ./sketches { id_of, sketch }
+
+expect enumeration("ICE CREAM") == "(3,5)"
+expect enumeration("WILL-O'-THE-WISP") == "(4-1-3-4)"
+expect enumeration("CAFÉ - ") == "(4)"
+expect enumeration("") == ""
+
+test "the printed number follows its entry through a move, a swap and a shift" {
+  var puzzle = sample()
+  (honeycomb, honey, comb) =
+    (id_of(puzzle, "HONEYCOMB"), id_of(puzzle, "HONEY"), id_of(puzzle, "COMB"))
+  expect print_clue(puzzle, honeycomb) == "5 Waxwork, with 5 across on 11 (9)"
+  puzzle.renumber(honey, Label { number: 20, direction: :down })
+  expect print_clue(puzzle, honeycomb) == "5 Waxwork, with 20 on 11 (9)"
+  puzzle.renumber(comb, Label { number: 20, direction: :down })
+  expect print_clue(puzzle, honeycomb) == "5 Waxwork, with 11 on 20 (9)"
+  puzzle.shift(12, 1)
+  expect print_clue(puzzle, honeycomb) == "5 Waxwork, with 11 on 21 (9)"
+  puzzle.delete(comb)
+  expect print_clue(puzzle, honeycomb) == "5 Waxwork, with 11 on _____ (9)"
+}
+
+test "the list gives answers only when asked, and leaves out an empty section" {
+  var puzzle = sketch(2, [(1, 2)])
+  puzzle.set_answer(2, "HIVE")
+  expect print_list(puzzle) == "Across\n1\n2 1 (4)\n"
+  expect print_list(puzzle, with_answers: true) == "Across\n1\n2 1 (4) HIVE\n"
+}
