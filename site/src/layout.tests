@@ -1,0 +1,36 @@
+import ./reach { solving_steps }
+import ./sketches { SmallId, sketch }
+
+test "there's a zone for each step, one for the unreachable and one for the unlinked" {
+  puzzle = sketch(7, [(1, 2), (1, 3), (4, 5), (5, 4), (5, 6)])
+  zones = arrange(puzzle, solving_steps(puzzle)).zones
+  expect zones.map(zone => zone.kind) == [:step(1), :step(2), :stuck, :unlinked]
+  expect zones.map(zone => zone.count) == [1, 2, 3, 1]
+}
+
+test "every slip lies in its own zone, and clear of the others" (
+  arrows: List<(SmallId, SmallId)>,
+  unaided: List<SmallId>,
+) {
+  puzzle = sketch(8, arrows, unaided: unaided)
+  steps = solving_steps(puzzle)
+  layout = arrange(puzzle, steps)
+  expect layout.spots.size == 8
+  for id, spot in layout.spots {
+    [zone] = layout.zones.filter(it => holds(it, spot)) else panic("it should lie in one zone")
+    expect steps.get(id) == match zone.kind {
+      :step(step) => some(step)
+      :unlinked => some(1)
+      :stuck => none
+    }
+
+    expect layout.spots.count(
+      (_, it) => it.column == spot.column and (it.top - spot.top).abs() < row_height
+    ) == 1
+  }
+}
+
+fn holds(zone: Zone, spot: Spot) -> Bool {
+  zone.left <= spot.left() <= zone.left + zone.width - slip_width
+    and zone.top <= spot.top <= zone.top + zone.height - slip_height
+}
