@@ -11,6 +11,9 @@ pub fn Entry.name(self) -> Text {
   if @answer.is_blank() { @label.long() } else { @answer }
 }
 
+// An arrow, from an answer to a clue that mentions it.
+pub data Link { from: Id, to: Id }
+
 pub type Puzzle {
   pub title: Text = "",
   pub readonly entries: Map<Id, Entry> = Map(),
@@ -56,6 +59,10 @@ pub fn Puzzle.needs(self, id: Id) -> List<Id> { mentioned(@entry(id).clue) }
 
 pub fn Puzzle.needed_by(self, id: Id) -> List<Id> {
   @in_order().filter(other => @entry(other).clue.has(:mention(id)))
+}
+
+pub fn Puzzle.links(self) -> List<Link> {
+  @in_order().flat_map(to => @needs(to).map(from => Link { from, to }))
 }
 
 pub fn Puzzle.at(self, label: Label) -> Id? {
