@@ -109,10 +109,35 @@ fn untangled(puzzle: Puzzle, waves: [List<Id>], rows: Int) -> Map<Id, Spot> {
     for column, wave in waves {
       ordered = wave.sorted_by(id => mean_top(spots, neighbors[id]) else spots[id].top)
       stack(edit spots, ordered, Spot { column, top: 0 }, rows)
+      trade_places(edit spots, wave, neighbors)
     }
   }
 
   spots
+}
+
+// Swaps any two slips of a column whose arrows would then be more nearly level.
+fn trade_places(edit spots: Map<Id, Spot>, wave: [Id], neighbors: Map<Id, List<Id>>) {
+  for i, a in wave {
+    for b in wave[..i] {
+      before = slant(spots, [a, b], neighbors)
+      swap_spots(edit spots, a, b)
+      if slant(spots, [a, b], neighbors) >= before { swap_spots(edit spots, a, b) }
+    }
+  }
+}
+
+fn swap_spots(edit spots: Map<Id, Spot>, a: Id, b: Id) {
+  held = spots[a]
+  spots[a] = spots[b]
+  spots[b] = held
+}
+
+fn slant(spots: Map<Id, Spot>, ids: [Id], neighbors: Map<Id, List<Id>>) -> Int {
+  ids.sum(id => {
+    tops = neighbors[id].filter_map(other => spots.get(other)?.top)
+    tops.sum(top => (top - spots[id].top).pow(2))
+  })
 }
 
 fn mean_top(spots: Map<Id, Spot>, ids: [Id]) -> Int? {

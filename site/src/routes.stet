@@ -5,7 +5,8 @@ import ./layout { Layout, column_left, slip_height, slip_width }
 import ./puzzle { Link }
 
 const head_length = 9
-const lane_width = 6
+const lane_width = 4
+const clearance = 2 * lane_width
 
 pub data Point { x: Int, y: Int }
 
@@ -74,12 +75,12 @@ fn free_lane(layout: Layout, column: Int, wanted: Int, used: [Point]) -> Point {
   tops = layout.spots.values().filter(spot => spot.column == column).map(spot => spot.top)
   var heights: List<Int> = [wanted]
   for top in tops {
-    for lane in 1..=3 {
+    for lane in 2..=4 {
       heights.extend([top - lane * lane_width, top + slip_height + lane * lane_width])
     }
   }
 
-  heights.retain(y => not tops.any(top => top - lane_width < y < top + slip_height + lane_width))
+  heights.retain(y => not tops.any(top => top - clearance < y < top + slip_height + clearance))
   best = heights.min_by(y => {
     crowding = used.count(lane => lane.x == x and (lane.y - y).abs() < lane_width)
     (y - wanted).abs() + crowding * slip_height

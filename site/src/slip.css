@@ -1,0 +1,53 @@
+.slip {
+  position: absolute;
+  inset: 0 auto auto 0;
+  transition: translate 0.45s cubic-bezier(0.3, 0, 0.2, 1), opacity 0.2s;
+}
+
+.paper {
+  display: flex;
+  flex-direction: column;
+  align-items: stretch;
+  justify-content: start;
+  gap: 4px;
+  width: 100%;
+  height: 100%;
+  padding: 7px 10px;
+  border-radius: 1px 2px 9px 2px / 1px 2px 3px 2px;
+  background: var(--paper);
+  box-shadow: 0 0 0 1px #5a431a1c, 0 1px 1px #5a431a30, 1px 5px 8px -3px #5a431a55;
+  text-align: start;
+  white-space: normal;
+  cursor: pointer;
+  transition: box-shadow 0.15s, background-color 0.2s;
+}
+
+.title { display: flex; align-items: baseline; gap: 6px; border-bottom: 1px solid #e6bdb0; line-height: 19px }
+.title b { font: 700 14px var(--font-serif); color: var(--ink) }
+.title strong { overflow: hidden; font-size: 13px; letter-spacing: 0.07em; text-overflow: ellipsis; white-space: nowrap }
+.stuck .title b { color: var(--red-ink) }
+
+.clue {
+  display: -webkit-box;
+  overflow: hidden;
+  overflow-wrap: anywhere;
+  -webkit-box-orient: vertical;
+  -webkit-line-clamp: 3;
+  font: 14px/16px var(--font-serif);
+}
+
+.stamp {
+  position: absolute;
+  top: -7px;
+  right: 6px;
+  padding: 1px 5px;
+  border: 1.5px solid;
+  border-radius: 3px;
+  background: var(--paper);
+  color: #2c6b45;
+  font: 700 10px/13px var(--font-sans);
+  letter-spacing: 0.08em;
+  text-transform: uppercase;
+  rotate: 4deg;
+  pointer-events: none;
+}

@@ -1,0 +1,10 @@
+.mention { color: var(--ink); font-weight: 700; white-space: nowrap }
+
+.gap {
+  padding: 0 0.35em;
+  border: 1px dashed;
+  border-radius: 2px;
+  background: #fbe6e0;
+  color: var(--red-ink);
+  font: 0.75em var(--font-sans);
+}

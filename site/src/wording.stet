@@ -1,0 +1,16 @@
+// A clue as it will be printed, with its mentions and gaps picked out.
+import ./desk
+import ./printing { enumeration, print_piece }
+import ./puzzle { Entry }
+
+pub view Wording(entry: Entry) {
+  if entry.clue.is_empty() { <i class="muted">"No clue yet"</i> }
+  for i, piece in entry.clue key i {
+    match piece {
+      :words(words) => "{words}"
+      :mention(_) => <span class="mention">{print_piece(desk.puzzle, piece)}</span>
+      :gap(reminder) => <mark class="gap">"gap: {reminder}"</mark>
+    }
+  }
+  " {enumeration(entry.answer)}"
+}
