@@ -25,7 +25,9 @@ body { background: var(--cream) }
   background: var(--cream);
 }
 
-.app > header { grid-column: 1 / -1 }
+#side { overflow-y: auto; border-left: 1px solid var(--rule); background: var(--paper) }
+
+.toasts { --toasts-inset: auto auto 3rem 1rem }
 
 /* The shade is deepest at the ways in, and fades with each step outward. */
 .app * { --shade: color-mix(in oklab, var(--honey) calc(62% * pow(0.68, var(--step, 1) - 1) + 4%), var(--cream)) }

@@ -1,9 +1,43 @@
+import widgets/shortcuts { Command }
+import widgets/toasts
+import widgets/tooltips
+import ./clue_list { ClueList }
 import ./desk
 import ./map { PuzzleMap }
+import ./toolbar { Toolbar }
+
+type Shortcut = undo | redo | back_out
+
+const commands: List<Command<Shortcut>> = [
+  Command { id: Shortcut.undo, label: "Undo", keys: "mod+z" },
+  Command { id: Shortcut.redo, label: "Redo", keys: "mod+shift+z" },
+  Command { id: Shortcut.redo, label: "Redo", keys: "mod+y" },
+  Command { id: Shortcut.back_out, label: "Close", keys: "escape" },
+]
+
+fn run(shortcut: Shortcut) {
+  match shortcut {
+    :undo => desk.undo()
+    :redo => desk.redo()
+    :back_out => desk.select(none)
+  }
+}
 
 view Page() {
-  <div class="app light">
-    <header><h1>{desk.puzzle.title}</h1></header>
+  var listener = shortcuts.Listener()
+
+  <div class="app light" on.keydown={if @listener.press(event, commands) is some(id) { run(id) }}>
+    <Toolbar/>
     <PuzzleMap/>
+    <aside id="side">
+      if desk.is_unreadable {
+        <p class="alert danger" role="alert">
+          "The puzzle saved in this browser couldn’t be read, so this is the sample."
+        </p>
+      }
+      <ClueList/>
+    </aside>
+    <toasts.ToastList/>
+    <tooltips.Tooltips/>
   </div>
 }

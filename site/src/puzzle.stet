@@ -11,6 +11,8 @@ pub fn Entry.name(self) -> Text {
   if @answer.is_blank() { @label.long() } else { @answer }
 }
 
+pub fn Entry.has_gap(self) -> Bool { @clue.any(piece => piece is :gap(_)) }
+
 // An arrow, from an answer to a clue that mentions it.
 pub data Link { from: Id, to: Id }
 
@@ -30,7 +32,7 @@ pub type Puzzle {
   }
   claim every id, _ in @entries { id < @next_id }
 
-Puzzle is Json
+pub Puzzle is Json
 
 fn is_sound(piece: Piece, entries: Map<Id, Entry>) -> Bool {
   if piece is :mention(id) { entries.has(id) } else { true }

@@ -22,6 +22,8 @@
   transition: box-shadow 0.15s, background-color 0.2s;
 }
 
+.paper[aria-pressed="true"] { box-shadow: 0 0 0 2.5px var(--ink), 2px 9px 14px -3px #5a431a88 }
+
 .title { display: flex; align-items: baseline; gap: 6px; border-bottom: 1px solid #e6bdb0; line-height: 19px }
 .title b { font: 700 14px var(--font-serif); color: var(--ink) }
 .title strong { overflow: hidden; font-size: 13px; letter-spacing: 0.07em; text-overflow: ellipsis; white-space: nowrap }

@@ -16,7 +16,12 @@ pub view Slip(id: Id, entry: Entry, spot: Spot) {
     style.width="{slip_width}px"
     style.height="{slip_height}px"
   >
-    <button class="plain paper" aria-label="{entry.label.long()} {entry.answer}">
+    <button
+      class="plain paper"
+      aria-label="{entry.label.long()} {entry.answer}"
+      aria-pressed={desk.selected == id}
+      on.click={desk.select(id)}
+    >
       <span class="title"><b>{entry.label.short()}</b> <strong>{entry.answer}</strong></span>
       <span class="clue"><Wording entry={entry}/></span>
     </button>

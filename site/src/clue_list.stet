@@ -1,0 +1,59 @@
+// The finished clue list, ready to copy.
+import icons { Icon }
+import widgets/toasts
+import ./clue { Id }
+import ./desk
+import ./label { Direction }
+import ./printing { print_list }
+import ./puzzle { Entry }
+import ./wording { Wording }
+
+var shows_answers = false
+
+action copy_list() {
+  skip if running
+
+  has_gaps = desk.puzzle.entries.any((_, entry) => entry.has_gap())
+  if not await Clipboard.write(print_list(desk.puzzle, with_answers: @shows_answers)) {
+    toasts.show("This browser wouldn’t copy the clues.", kind: :error)
+  } else if has_gaps {
+    toasts.show("Copied, but there are still gaps in the clues.", kind: :warning)
+  } else {
+    toasts.show("Copied the clues.", kind: :success)
+  }
+}
+
+pub view ClueList() {
+  <section class="clue-list" aria-label="Clue list">
+    <header class="row">
+      <h2>"Clues"</h2>
+      <label class="end">
+        <input type="checkbox" checked={edit @shows_answers}/>"With answers"
+      </label>
+      <button class="small" disabled={desk.puzzle.entries.is_empty()} on.click={copy_list()}>
+        <Icon name={icons.clipboard_copy}/>"Copy"
+      </button>
+    </header>
+    if desk.puzzle.entries.is_empty() { <p class="muted">"Your clues will be listed here."</p> }
+    for direction in Direction.all {
+      ids = desk.puzzle.running(direction)
+      if ids.is_empty() { continue }
+      <h3>{direction.heading}</h3>
+      <ul>
+        for id in ids { <Line id={id} entry={desk.puzzle.entry(id)}/> }
+      </ul>
+    }
+  </section>
+}
+
+view Line(id: Id, entry: Entry) {
+  <li class.stuck={not desk.steps.has(id)} style.--step={desk.steps.get(id) else 1}>
+    <button class="plain" aria-pressed={desk.selected == id} on.click={desk.select(id)}>
+      <b>"{entry.label.number} "</b>
+      <span>
+        <Wording entry={entry}/>
+        if @shows_answers { <small>" {entry.answer}"</small> }
+      </span>
+    </button>
+  </li>
+}

@@ -1,0 +1,45 @@
+import test_tabs { css, open_tab }
+
+with test_tabs
+
+const sample_list = """
+  Hive Minds
+
+  Across
+  1 10 broken for divine drink (6)
+  4 Low note from satellite (4)
+  5 Perfect yard for produce of 3 (5)
+  7 Rock band’s leading 3 (5)
+  10 Wild 2 ends in a daze (6)
+  11 Search for company doctor (4)
+  13 Trip after match, with 5 across over the 4 (9)
+  14 Flog, we hear, a bit of 5 down (4)
+  15 Second cordial for 3 and company (5)
+
+  Down
+  2 1 drunk at an easy pace (6)
+  3 Worker’s complaint cut short (3)
+  5 Waxwork, with 5 across on 11 (9)
+  6 Stable partner for 12? (5)
+  8 Bottle of French 2 (8)
+  9 Doctor one idle 3 (5)
+  12 Book journey — she’s off on 13 across (5)
+  13 Husband, I have a home for 15 (4)
+
+  """
+
+test "what's copied is what's listed" {
+  tab = open_tab("/")
+  clues = sample_list.lines().filter(line => line.ends_with(")"))
+  expect tab.texts(css(".clue-list li")) == clues.map(line => copy line)
+  tab.click("Copy")
+  expect tab.copied() == sample_list
+}
+
+test "answers are listed and copied when they're asked for" {
+  tab = open_tab("/")
+  tab.click("With answers")
+  tab.click("Copy")
+  expect tab.texts(css(".clue-list li")).has("9 Doctor one idle 3 (5) DRONE")
+  expect (tab.copied() else "").contains("\n9 Doctor one idle 3 (5) DRONE\n")
+}

@@ -1,0 +1,37 @@
+import test_tabs { open_tab, role }
+
+with test_tabs
+
+test "a burst of typing is one step to undo, and can be redone" {
+  tab = open_tab("/")
+  tab.type("Puzzle title", "Buzz")
+  tab.type("Puzzle title", "Buzzwords")
+  tab.click("Undo")
+  expect tab.value("Puzzle title") == "Hive Minds" and tab.is_disabled("Undo")
+  tab.click("Redo")
+  expect tab.value("Puzzle title") == "Buzzwords"
+  tab.reload()
+  expect tab.value("Puzzle title") == "Buzzwords"
+}
+
+test "two tabs share the puzzle, and one can't undo over the other's work" {
+  (first, second) = (open_tab("/"), open_tab("/"))
+  first.type("Puzzle title", "First")
+  second.type("Puzzle title", "Second")
+  expect first.value("Puzzle title") == "Second" and first.is_disabled("Undo")
+}
+
+test "a damaged save is reported" {
+  tab = open_tab("/")
+  tab.store(:local, "puzzle", "not a puzzle")
+  tab.reload()
+  expect tab.screen().contains("couldn’t be read")
+}
+
+test "work goes on when the browser has no room to save it" {
+  tab = open_tab("/")
+  tab.set_storage_full(true)
+  tab.type("Puzzle title", "Unsaved")
+  tab.click("With answers")
+  expect tab.value("Puzzle title") == "Unsaved"
+}
