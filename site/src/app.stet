@@ -3,15 +3,17 @@ import widgets/toasts
 import widgets/tooltips
 import ./clue_list { ClueList }
 import ./desk
+import ./editor { Editor, delete_entry }
 import ./map { PuzzleMap }
 import ./toolbar { Toolbar }
 
-type Shortcut = undo | redo | back_out
+type Shortcut = undo | redo | delete | back_out
 
 const commands: List<Command<Shortcut>> = [
   Command { id: Shortcut.undo, label: "Undo", keys: "mod+z" },
   Command { id: Shortcut.redo, label: "Redo", keys: "mod+shift+z" },
   Command { id: Shortcut.redo, label: "Redo", keys: "mod+y" },
+  Command { id: Shortcut.delete, label: "Delete", keys: "delete" },
   Command { id: Shortcut.back_out, label: "Close", keys: "escape" },
 ]
 
@@ -19,6 +21,7 @@ fn run(shortcut: Shortcut) {
   match shortcut {
     :undo => desk.undo()
     :redo => desk.redo()
+    :delete => delete_entry(desk.selected else return)
     :back_out => desk.select(none)
   }
 }
@@ -34,6 +37,9 @@ view Page() {
         <p class="alert danger" role="alert">
           "The puzzle saved in this browser couldn’t be read, so this is the sample."
         </p>
+      }
+      if desk.selected is some(id) {
+        <Editor key={id} id={id} entry={desk.puzzle.entry(id)}/>
       }
       <ClueList/>
     </aside>

@@ -80,6 +80,19 @@ pub fn Puzzle.at(self, label: Label) -> Id? {
   none
 }
 
+// A label for a new entry, which follows the highest so far if there's room.
+pub fn Puzzle.free_label(self) -> Label? {
+  highest = @entries.map((_, entry) => Int(entry.label.number)).max() else 0
+  for tried in 0..max_number {
+    for direction in Direction.all {
+      label = Label { number: (highest + tried) % max_number + 1, direction }
+      if @at(label) is none { return label }
+    }
+  }
+
+  none
+}
+
 // How a clue prints its mention of this entry.
 pub fn Puzzle.cite(self, id: Id) -> Citation {
   require @entries.has(id)

@@ -1,6 +1,7 @@
 // The bar along the top, with the title and whatever applies to the whole puzzle.
 import icons { Icon }
 import ./desk
+import ./editor { add_entry }
 
 pub view Toolbar() {
   <header class="toolbar">
@@ -39,6 +40,7 @@ pub view Toolbar() {
       >
         <Icon name={icons.redo_2}/>
       </button>
+      <button class="primary" on.click={add_entry()}><Icon name={icons.plus}/>"Add entry"</button>
     </div>
   </header>
 }

@@ -1,0 +1,82 @@
+// The card on which the open entry is edited.
+import icons { Icon }
+import ./circles { closed_circles }
+import ./clue { Id }
+import ./clue_field { ClueField }
+import ./desk
+import ./notation { read_answer }
+import ./puzzle { Entry, Puzzle }
+import ./reach { Steps }
+
+pub fn add_entry() {
+  label = desk.puzzle.free_label() else return
+  desk.change(it => _ = it.add(label))
+  desk.select(desk.puzzle.at(label))
+  Window.focus("answer")
+}
+
+pub fn delete_entry(id: Id) {
+  name = desk.puzzle.entry(id).name()
+  gaps = desk.puzzle.needed_by(id).count(other => other != id)
+  desk.change(it => it.delete(id))
+  leaving = if gaps == 0 { "" } else { ", leaving a gap in {gaps.with_noun("clue", "clues")}" }
+  desk.offer_undo("Deleted {name}{leaving}.")
+}
+
+pub view Editor(id: Id, entry: Entry) {
+  task come_into_view { Window.scroll_into_view("editor") }
+
+  <section id="editor" class="stack" aria-label="Entry">
+    <header class="row">
+      <h2>{entry.label.long()}</h2>
+      <button
+        class="ghost icon end"
+        aria-label="Delete entry"
+        data-tip="Delete entry"
+        on.click={delete_entry(id)}
+      >
+        <Icon name={icons.trash_2}/>
+      </button>
+      <button class="small" on.click={desk.select(none)}>"Done"</button>
+    </header>
+    <p class="standing" class.danger={not desk.steps.has(id)} role="status">
+      {standing(desk.puzzle, desk.steps, id)}
+    </p>
+    <label>
+      "Answer"
+      <input
+        id="answer"
+        autocomplete="off"
+        spellcheck="false"
+        value={desk.typed.get(:answer(id)) else entry.answer}
+        on.input={desk.type_in(:answer(id), value, it => it.set_answer(id, read_answer(value)))}
+        on.blur={desk.finish_typing()}
+        on.keydown.enter.prevent={Window.focus("clue")}
+      />
+    </label>
+    <ClueField id={id} entry={entry}/>
+    <label>
+      <input
+        type="checkbox"
+        role="switch"
+        checked={entry.is_unaided}
+        on.change={desk.change(it => it.set_unaided(id, checked))}
+      />
+      "Can be solved unaided"
+    </label>
+  </section>
+}
+
+fn standing(puzzle: Puzzle, steps: Steps, id: Id) -> Text {
+  entry = puzzle.entry(id)
+  if entry.is_unaided { return "A way in: you’ve marked it as solvable unaided." }
+  if steps.get(id) == 1 { return "A way in: it needs no other answer." }
+  if steps.get(id) is some(step) { return "It can be solved at step {step}." }
+  if entry.has_gap() { return "No way in: its clue has a gap." }
+  if closed_circles(puzzle, steps).any(circle => circle.has(id)) {
+    return "No way in: it’s part of a circle."
+  }
+
+  awaited = puzzle.needs(id).filter(needed => not steps.has(needed))
+  "No way in: it’s waiting on {awaited.map(needed => puzzle.entry(needed).name()).join(" and ")}."
+}

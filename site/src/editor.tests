@@ -1,0 +1,82 @@
+import test_tabs { css, open_tab, role }
+import ./pages { arrow_count, is_listed, standing_shown, unreachable }
+
+with test_tabs
+
+test "each entry says where it stands" {
+  tab = open_tab("/")
+  for (slip, expected) in [
+    ("3 down BEE", "A way in: it needs no other answer."),
+    ("7 across QUEEN", "A way in: you’ve marked it as solvable unaided."),
+    ("12 down BRIDE", "It can be solved at step 4."),
+    ("2 down CANTER", "No way in: it’s part of a circle."),
+    ("8 down DECANTER", "No way in: it’s waiting on CANTER."),
+  ] {
+    tab.click(slip)
+    expect standing_shown(tab) == expected
+  }
+}
+
+test "marking one entry unaided opens its circle, and unmarking it closes it again" {
+  tab = open_tab("/")
+  tab.click("1 across NECTAR")
+  tab.click("Can be solved unaided")
+  expect unreachable(tab).is_empty()
+  tab.click("Can be solved unaided")
+  expect unreachable(tab) == ["NECTAR", "TRANCE", "CANTER", "DECANTER"]
+}
+
+test "rewriting a clue redraws its arrows, and can close a new circle" {
+  tab = open_tab("/")
+  tab.click("11 across COMB")
+  tab.type("Clue", "Many a [cell] to [6]")
+  expect is_listed(tab, "11 Many a 14 to 6 (4)") and arrow_count(tab) == 18
+  expect unreachable(tab) == ["NECTAR", "TRANCE", "COMB", "CELL", "CANTER", "HONEYCOMB", "DECANTER"]
+  tab.focus("Answer")
+  expect tab.value("Clue") == "Many a [14a] to [6d]"
+}
+
+test "a bracket offers entries to mention, with an exact match first" {
+  tab = open_tab("/")
+  tab.click("4 across MOON")
+  tab.type("Clue", "After [honey")
+  expect tab.texts(role(:option)) == ["5a HONEY", "13a HONEYMOON", "5d HONEYCOMB"]
+  tab.press("enter")
+  expect tab.value("Clue") == "After [5a]" and is_listed(tab, "4 After 5 across (4)")
+}
+
+test "deleting leaves a gap in each clue that mentioned the entry, and undo restores the links" {
+  tab = open_tab("/")
+  before = tab.texts(css(".clue-list li"))
+  tab.click("5 across HONEY")
+  tab.click("Delete entry")
+  expect tab.is_visible("Deleted HONEY, leaving a gap in 2 clues.")
+  expect is_listed(tab, "5 Waxwork, with gap: HONEY on 11 (9)")
+  expect tab.count(css(".slip .gap")) == 2 and arrow_count(tab) == 13
+  expect unreachable(tab).size == 9
+  tab.click("Copy")
+  expect tab.is_visible("Copied, but there are still gaps in the clues.")
+  tab.click("Undo that")
+  expect tab.texts(css(".clue-list li")) == before and arrow_count(tab) == 16
+  expect tab.value("Answer") == "HONEY"
+}
+
+test "the offer to undo a deletion ends at the next change" {
+  tab = open_tab("/")
+  tab.click("6 down GROOM")
+  tab.press("delete")
+  expect tab.is_visible("Undo that")
+  tab.click("Add entry")
+  expect not tab.is_visible("Undo that")
+}
+
+test "a new entry gets the next number, and its length from its answer" {
+  tab = open_tab("/")
+  tab.click("Add entry")
+  expect tab.is_focused("Answer") and is_listed(tab, "16 No clue yet")
+  tab.type("Answer", "royal jelly")
+  tab.type("Clue", "Pudding for [7]?")
+  expect is_listed(tab, "16 Pudding for 7? (5,5)")
+  tab.click("3 down BEE")
+  expect tab.value("Clue") == "Worker’s complaint cut short"
+}
