@@ -7,6 +7,7 @@ import ./desk
 import ./notation { read_answer }
 import ./puzzle { Entry, Puzzle }
 import ./reach { Steps }
+import ./renumbering { LabelForm }
 
 pub fn add_entry() {
   label = desk.puzzle.free_label() else return
@@ -42,6 +43,7 @@ pub view Editor(id: Id, entry: Entry) {
     <p class="standing" class.danger={not desk.steps.has(id)} role="status">
       {standing(desk.puzzle, desk.steps, id)}
     </p>
+    <LabelForm key={entry.label} id={id} label={entry.label}/>
     <label>
       "Answer"
       <input

@@ -1,4 +1,4 @@
-import test_tabs { css, open_tab, role }
+import test_tabs { css, open_tab }
 import ./pages { arrow_count, is_listed, standing_shown, unreachable }
 
 with test_tabs
@@ -40,7 +40,8 @@ test "a bracket offers entries to mention, with an exact match first" {
   tab = open_tab("/")
   tab.click("4 across MOON")
   tab.type("Clue", "After [honey")
-  expect tab.texts(role(:option)) == ["5a HONEY", "13a HONEYMOON", "5d HONEYCOMB"]
+  expect tab.texts(css("[role=listbox] [role=option]"))
+    == ["5a HONEY", "13a HONEYMOON", "5d HONEYCOMB"]
   tab.press("enter")
   expect tab.value("Clue") == "After [5a]" and is_listed(tab, "4 After 5 across (4)")
 }

@@ -2,8 +2,11 @@
 import icons { Icon }
 import ./desk
 import ./editor { add_entry }
+import ./renumbering { ShiftDialog }
 
 pub view Toolbar() {
+  var is_shifting = false
+
   <header class="toolbar">
     <svg class="logo" viewBox="0 0 30 30" aria-hidden="true">
       <path d="M0 0h30v30H0z" fill="#fffdf7"/>
@@ -40,7 +43,11 @@ pub view Toolbar() {
       >
         <Icon name={icons.redo_2}/>
       </button>
+      <button class="ghost" on.click={@is_shifting = true}>
+        <Icon name={icons.list_ordered}/>"Shift numbers"
+      </button>
       <button class="primary" on.click={add_entry()}><Icon name={icons.plus}/>"Add entry"</button>
     </div>
   </header>
+  if @is_shifting { <ShiftDialog on.close={@is_shifting = false}/> }
 }

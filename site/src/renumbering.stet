@@ -1,0 +1,114 @@
+// The two ways to renumber: one entry at a time, or every number from some point on.
+import widgets/dialog
+import ./clue { Id }
+import ./desk
+import ./label { Direction, Label, Number, max_number }
+import ./puzzle { Puzzle }
+
+// Nothing changes until it's submitted, so that a half-typed number can't displace another entry.
+pub view LabelForm(id: Id, label: Label) {
+  var number: Number? = label.number
+  var direction = label.direction
+
+  live wanted = @number.map(it => Label { number: it, direction: @direction })
+  live displaced = if @wanted is some(wanted) and wanted != label {
+    desk.puzzle.at(wanted)
+  } else {
+    none
+  }
+
+  fn submit() {
+    chosen = @wanted else return
+    desk.change(it => it.renumber(id, chosen))
+    Window.focus("number")
+  }
+
+  <form class="label-form" on.submit={submit()}>
+    <input
+      id="number"
+      aria-label="Number"
+      inputmode="numeric"
+      autocomplete="off"
+      value={edit @number}
+    />
+    <select aria-label="Direction" value={edit @direction}>
+      for choice in Direction.all { <option value={choice.name}>{choice.name}</option> }
+    </select>
+    <button class.primary={@wanted != label} disabled={@wanted is none or @wanted == label}>
+      if @displaced is some(other) {
+        "Swap with {desk.puzzle.entry(other).name()}"
+      } else {
+        "Renumber"
+      }
+    </button>
+  </form>
+}
+
+pub view ShiftDialog(on.close) {
+  var first: Number? = if desk.selected is some(id) {
+    desk.puzzle.entry(id).label.number
+  } else {
+    1
+  }
+
+  var distance = 1
+
+  live refusal = why_not_shift(desk.puzzle, @first, @distance)
+
+  fn submit() {
+    (from, by) = (@first else return, @distance)
+    if @refusal is not none { return }
+    desk.change(it => it.shift(from, by))
+    desk.offer_undo("Shifted the numbers from {from} on, and every mention of them.")
+    on.close()
+  }
+
+  <dialog.Dialog aria-label="Shift the numbers" on.close={on.close()}>
+    <form on.submit={submit()}>
+      <h2>"Shift the numbers"</h2>
+      <p class="muted">
+        "When the grid gains or loses a numbered square, all the later numbers move."
+      </p>
+      <label>"From number" <input inputmode="numeric" autofocus value={edit @first}/></label>
+      <div class="segmented" role="group" aria-label="Which way">
+        <button type="button" aria-pressed={@distance == 1} on.click={@distance = 1}>
+          "Up by one"
+        </button>
+        <button type="button" aria-pressed={@distance == -1} on.click={@distance = -1}>
+          "Down by one"
+        </button>
+      </div>
+      <p class="preview" class.danger={@refusal is not none} role="status">
+        if @refusal is some(reason) {
+          "{reason}"
+        } else if @first is some(first) {
+          "{preview(desk.puzzle, first, @distance)}"
+        }
+      </p>
+      <footer>
+        <button type="button" on.click={on.close()}>"Cancel"</button>
+        <button class="primary" disabled={@refusal is not none}>"Shift"</button>
+      </footer>
+    </form>
+  </dialog.Dialog>
+}
+
+fn numbers_from(puzzle: Puzzle, first: Number) -> List<Int> {
+  puzzle.entries
+    .map((_, entry) => Int(entry.label.number))
+    .filter(number => number >= first)
+    .sorted()
+}
+
+fn why_not_shift(puzzle: Puzzle, first: Number?, distance: Int) -> Text? {
+  from = first else return "Give a number from 1 to {max_number}."
+  if numbers_from(puzzle, from).is_empty() { return "No entry is numbered that high." }
+  if puzzle.can_shift(from, distance) { return none }
+  if distance > 0 or from == 1 { return "Numbers have to stay between 1 and {max_number}." }
+  "That would give two entries the same number and direction."
+}
+
+fn preview(puzzle: Puzzle, first: Number, distance: Int) -> Text {
+  moved = numbers_from(puzzle, first)
+  "{moved.size.with_noun("entry", "entries")} will move, starting with {moved[0]} → {moved[0] + distance}."
+}

@@ -1,0 +1,59 @@
+import test_tabs { css, open_tab }
+import ./pages { is_listed }
+
+with test_tabs
+
+test "mentions follow an entry to its new number, and drop a direction that's no longer needed" {
+  tab = open_tab("/")
+  tab.click("5 across HONEY")
+  tab.type("Number", "22")
+  expect is_listed(tab, "5 Waxwork, with 5 across on 11 (9)")
+  tab.click("Renumber")
+  expect is_listed(tab, "5 Waxwork, with 22 on 11 (9)")
+  expect is_listed(tab, "14 Flog, we hear, a bit of 5 (4)")
+  tab.click("Undo")
+  expect tab.value("Number") == "5" and tab.is_disabled("Renumber")
+}
+
+test "a swap updates the clue that has just been typed" {
+  tab = open_tab("/")
+  tab.click("9 down DRONE")
+  tab.type("Clue", "Idle [3]")
+  tab.type("Number", "3")
+  tab.click("Swap with BEE")
+  expect tab.value("Clue") == "Idle [9d]" and is_listed(tab, "3 Idle 9 (5)")
+}
+
+test "a number that isn't one can't be submitted" {
+  tab = open_tab("/")
+  tab.click("9 down DRONE")
+  for typed in ["", "0", "1000", "x"] {
+    tab.type("Number", typed)
+    expect tab.is_disabled("Renumber")
+  }
+}
+
+test "a shift moves the later numbers and their mentions" {
+  tab = open_tab("/")
+  tab.click("Shift numbers")
+  tab.type("From number", "11")
+  expect tab.is_visible("6 entries will move, starting with 11 → 12.")
+  tab.click("Shift")
+  expect is_listed(tab, "5 Waxwork, with 5 across on 12 (9)")
+  expect is_listed(tab, "13 Book journey — she’s off on 14 across (5)")
+}
+
+test "a shift that can't be made says why" {
+  tab = open_tab("/")
+  tab.click("Shift numbers")
+  tab.click("Down by one")
+  for (typed, reason) in [
+    ("1", "Numbers have to stay between 1 and 999."),
+    ("11", "That would give two entries the same number and direction."),
+    ("16", "No entry is numbered that high."),
+    ("", "Give a number from 1 to 999."),
+  ] {
+    tab.type("From number", typed)
+    expect tab.texts(css(".preview")) == [reason] and tab.is_disabled("Shift")
+  }
+}
