@@ -5,6 +5,7 @@ import ./clue_list { ClueList }
 import ./desk
 import ./editor { Editor, delete_entry }
 import ./map { PuzzleMap }
+import ./pen
 import ./toolbar { Toolbar }
 
 type Shortcut = undo | redo | delete | back_out
@@ -22,7 +23,7 @@ fn run(shortcut: Shortcut) {
     :undo => desk.undo()
     :redo => desk.redo()
     :delete => delete_entry(desk.selected else return)
-    :back_out => desk.select(none)
+    :back_out => pen.back_out()
   }
 }
 

@@ -1,6 +1,8 @@
 // The inked arrows, each from an answer to a clue that mentions it.
+import icons { Icon }
 import ./desk
-import ./layout { Layout }
+import ./layout { Layout, slip_height, slip_width }
+import ./pen
 import ./routes { Route, route_all }
 
 pub view Arrows(layout: Layout) {
@@ -20,8 +22,43 @@ view Arrow(route: Route, layout: Layout) {
     class="arrow"
     class.blocked={not desk.steps.has(route.link.from)}
     class.spare={desk.puzzle.entry(route.link.to).is_unaided}
+    class.picked={pen.picked?.0 == route.link}
+    data-link="{desk.puzzle.entry(route.link.from).name()} to {desk.puzzle.entry(route.link.to).name()}"
   >
+    <path
+      class="reach"
+      d={route.shaft(layout)}
+      on.pointerdown={event.stop_propagation()}
+      on.click={pen.pick(route.link, event)}
+    />
     <path class="shaft" d={route.shaft(layout)} pathLength="100"/>
     <path class="head" d={route.head(layout)}/>
   </g>
+}
+
+// The arrow that's being drawn, and the button to cut one that has been clicked.
+pub view PenWork(layout: Layout) {
+  if pen.stroke is some(stroke) and stroke.tip is some(tip) {
+    spot = layout.spots[stroke.from]
+    <svg class="arrows wet" width={layout.width()} height={layout.height} aria-hidden="true">
+      <line
+        x1={spot.left() + slip_width - 4}
+        y1={spot.top + slip_height - 4}
+        x2={tip.x}
+        y2={tip.y}
+      />
+      <circle cx={tip.x} cy={tip.y} r="4"/>
+    </svg>
+  }
+  if pen.picked is some((link, point)) {
+    <button
+      class="cut small"
+      style.left="{point.x}px"
+      style.top="{point.y}px"
+      on.pointerdown={event.stop_propagation()}
+      on.click={pen.cut(link)}
+    >
+      <Icon name={icons.scissors}/>"Cut this arrow"
+    </button>
+  }
 }

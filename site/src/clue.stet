@@ -30,3 +30,45 @@ pub fn mentioned(clue: [Piece]) -> List<Id> {
 
   ids
 }
+
+// The gap that a new mention of `name` should fill: one that it left itself, or else the first.
+pub fn gap_for(clue: [Piece], name: Str) -> Int? {
+  if clue.find(:gap(name)) is some(own) { return own }
+  clue.find_where(piece => piece is :gap(_))
+}
+
+// Adds a mention, in a gap if there is one, and otherwise at the end.
+pub fn with_mention(take clue: List<Piece>, id: Id, name: Str) -> List<Piece> {
+  claim every other: Id {
+    result.has(:mention(other)) == (other == id or old clue.has(:mention(other)))
+  }
+
+  if gap_for(clue, name) is some(at) {
+    clue[at] = :mention(id)
+  } else {
+    if not clue.is_empty() { clue.push(:words(" ")) }
+    clue.push(:mention(id))
+  }
+
+  clue
+}
+
+// Takes out every mention of an entry, along with the space that set it off.
+pub fn without_mentions(clue: [Piece], id: Id) -> List<Piece> {
+  claim every other: Id {
+    result.has(:mention(other)) == (other != id and clue.has(:mention(other)))
+  }
+
+  var kept = List<Piece>()
+  for i, piece in clue {
+    if piece is :words(words) {
+      start = if kept.is_empty() { words.trim_start() } else { words }
+      left = if clue.get(i + 1) == Piece.mention(id) { start.trim_end() } else { start }
+      if not left.is_empty() { kept.push(:words(left)) }
+    } else if piece != :mention(id) {
+      kept.push(piece)
+    }
+  }
+
+  kept
+}

@@ -3,6 +3,7 @@ import storage
 import extra/undo { History }
 import widgets/toasts
 import ./clue { Id }
+import ./layout { arrange }
 import ./puzzle { Puzzle }
 import ./reach { solving_steps }
 import ./sample { sample }
@@ -22,6 +23,8 @@ var last_selected: Id? = none
 
 pub live puzzle = @saved.value
 pub live steps = solving_steps(@puzzle)
+
+pub live layout = arrange(@puzzle, @steps)
 
 pub live selected = if @last_selected is some(id) and @puzzle.entries.has(id) {
   some(id)

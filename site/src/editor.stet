@@ -1,9 +1,10 @@
 // The card on which the open entry is edited.
 import icons { Icon }
 import ./circles { closed_circles }
-import ./clue { Id }
+import ./clue { Id, mentioned }
 import ./clue_field { ClueField }
 import ./desk
+import ./needs { Needs }
 import ./notation { read_answer }
 import ./puzzle { Entry, Puzzle }
 import ./reach { Steps }
@@ -57,6 +58,7 @@ pub view Editor(id: Id, entry: Entry) {
       />
     </label>
     <ClueField id={id} entry={entry}/>
+    <Needs id={id} needed={mentioned(entry.clue)}/>
     <label>
       <input
         type="checkbox"

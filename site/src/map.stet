@@ -1,14 +1,14 @@
 // The map: shaded ground, with the slips and their arrows on it.
 import page
 import extra/zoomable { Zoomable }
-import ./arrows { Arrows }
+import ./arrows { Arrows, PenWork }
 import ./desk
-import ./layout { Zone, ZoneKind, arrange }
+import ./layout { Zone, ZoneKind }
+import ./legend { Legend }
+import ./pen
 import ./slip { Slip }
 
 const max_scale = 1.25
-
-live layout = arrange(desk.puzzle, desk.steps)
 
 pub view PuzzleMap() {
   var frame: page.Rect? = none
@@ -16,34 +16,39 @@ pub view PuzzleMap() {
   // The sheet is drawn at its natural size, and then scaled as a whole to fit its frame.
   live scale = {
     room = @frame else page.Rect { x: 0.0, y: 0.0, width: 1000.0, height: 800.0 }
-    min(min(room.width / F64(@layout.width()), room.height / F64(@layout.height)), max_scale)
+    min(
+      min(room.width / F64(desk.layout.width()), room.height / F64(desk.layout.height)),
+      max_scale,
+    )
   }
 
   task measure { await page.watch_rect("#frame", rect => @frame = rect) }
 
   <main class="map">
-    <div id="frame">
+    <div id="frame" on.pointermove={pen.follow(event)}>
       <Zoomable label="Map of cross-references" fills most={6.0}>
         <div
           id="sheet"
-          style.width="{F64(@layout.width()) * @scale}px"
-          style.height="{F64(@layout.height) * @scale}px"
+          style.width="{F64(desk.layout.width()) * @scale}px"
+          style.height="{F64(desk.layout.height) * @scale}px"
         >
           <div
             class="natural"
-            style.width="{@layout.width()}px"
-            style.height="{@layout.height}px"
+            style.width="{desk.layout.width()}px"
+            style.height="{desk.layout.height}px"
             style.scale="{@scale}"
           >
-            for zone in @layout.zones { <Ground zone={zone}/> }
-            <Arrows layout={@layout}/>
+            for zone in desk.layout.zones { <Ground zone={zone}/> }
+            <Arrows layout={desk.layout}/>
             for id in desk.puzzle.in_order() {
-              <Slip id={id} entry={desk.puzzle.entry(id)} spot={@layout.spots[id]}/>
+              <Slip id={id} entry={desk.puzzle.entry(id)} spot={desk.layout.spots[id]}/>
             }
+            <PenWork layout={desk.layout}/>
           </div>
         </div>
       </Zoomable>
     </div>
+    <Legend/>
   </main>
 }
 
@@ -65,6 +70,7 @@ view Ground(zone: Zone) {
     style.top="{zone.top}px"
     style.width="{zone.width}px"
     style.height="{zone.height}px"
+    on.click={pen.back_out()}
   >
     <h2>"{heading(zone.kind)} " <small>{zone.count.with_noun("entry", "entries")}</small></h2>
   </div>

@@ -53,3 +53,25 @@
   rotate: 4deg;
   pointer-events: none;
 }
+
+.aimed .paper { box-shadow: 0 0 0 2px var(--ink), 0 0 0 7px #27407a33 }
+
+.nib {
+  position: absolute;
+  right: -9px;
+  bottom: -9px;
+  display: grid;
+  place-content: center;
+  width: 26px;
+  height: 26px;
+  min-height: 0;
+  border-radius: 50%;
+  background: var(--ink);
+  color: white;
+  opacity: 0;
+  cursor: crosshair;
+  touch-action: none;
+  transition: opacity 0.15s;
+}
+
+.slip:is(:hover, :focus-within, :has([aria-pressed="true"])) .nib { opacity: 1 }

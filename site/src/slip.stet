@@ -1,4 +1,7 @@
 // An entry's paper slip.
+import icons { Icon }
+import ./grip { Grip }
+import ./pen
 import ./clue { Id }
 import ./desk
 import ./layout { Spot, slip_height, slip_width }
@@ -10,21 +13,40 @@ pub view Slip(id: Id, entry: Entry, spot: Spot) {
     id="slip-{id}"
     class="slip"
     class.stuck={not desk.steps.has(id)}
+    class.aimed={pen.target == id}
     style.--step={desk.steps.get(id) else 1}
     style.translate="{spot.left()}px {spot.top}px"
     style.rotate="{tilt(id)}deg"
     style.width="{slip_width}px"
     style.height="{slip_height}px"
   >
-    <button
+    <Grip
+      from={id}
       class="plain paper"
       aria-label="{entry.label.long()} {entry.answer}"
       aria-pressed={desk.selected == id}
-      on.click={desk.select(id)}
+      on.tap={
+        if pen.stroke is none {
+          pen.put_down()
+          desk.select(id)
+        } else {
+          pen.finish(id)
+        }
+      }
     >
       <span class="title"><b>{entry.label.short()}</b> <strong>{entry.answer}</strong></span>
       <span class="clue"><Wording entry={entry}/></span>
-    </button>
+    </Grip>
+    <Grip
+      from={id}
+      takes_fingers
+      class="plain nib"
+      aria-label="Draw an arrow from {entry.name()}"
+      aria-pressed={pen.stroke?.from == id}
+      on.tap={if pen.stroke is none { pen.start(id) } else { pen.finish(id) }}
+    >
+      <Icon name={icons.pen_tool}/>
+    </Grip>
     if entry.is_unaided { <span class="stamp">"unaided"</span> }
   </div>
 }

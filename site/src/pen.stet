@@ -1,0 +1,100 @@
+// Drawing and cutting arrows. An arrow is nothing but a mention, so each of these rewrites a clue.
+import page
+import unicode
+import widgets/toasts
+import ./clue { Id, replace_mentions, with_mention, without_mentions }
+import ./desk
+import ./puzzle { Link }
+import ./routes { Point }
+
+// An arrow that has been started. It has no tip until the pointer moves.
+pub data Stroke { from: Id, tip: Point? = none }
+
+var started: Stroke? = none
+
+pub live stroke = if @started is some(started) and desk.puzzle.entries.has(started.from) {
+  @started
+} else {
+  none
+}
+
+pub live target = if @stroke?.tip is some(tip) { desk.layout.slip_at(tip.x, tip.y) } else { none }
+
+// The arrow that has been clicked, and where.
+pub var picked: (Link, Point)? = none
+
+task put_down_when_the_puzzle_changes {
+  restart on desk.puzzle
+
+  put_down()
+}
+
+pub fn put_down() {
+  @started = none
+  @picked = none
+}
+
+// Puts the pen down, or if it isn't in use, closes the open entry.
+pub fn back_out() {
+  if @stroke is none and @picked is none { desk.select(none) }
+  put_down()
+}
+
+pub fn start(from: Id) {
+  put_down()
+  @started = Stroke { from }
+}
+
+pub fn follow(event: PointerEvent) {
+  from = @stroke?.from else return
+  @started = Stroke { from, tip: on_sheet(event) }
+}
+
+pub fn finish(to: Id?) {
+  from = @stroke?.from else return
+  put_down()
+  if to is some(other) and other != from { draw(Link { from, to: other }) }
+}
+
+pub fn pick(link: Link, event: PointerEvent) {
+  put_down()
+  @picked = (link, on_sheet(event) else return)
+}
+
+fn on_sheet(event: PointerEvent) -> Point? {
+  sheet = try page.rect("#sheet")
+  scale = F64(desk.layout.width()) / sheet.width
+  x = try ((event.client_x - sheet.x) * scale).round().to_int()
+  y = try ((event.client_y - sheet.y) * scale).round().to_int()
+  Point { x, y }
+}
+
+fn draw(link: Link) {
+  (clue, answer) = names(link)
+  is_new = not desk.puzzle.needs(link.to).has(link.from)
+  desk.select(link.to)
+  if not is_new { return toasts.show("{clue} already needs {answer}.") }
+  desk.change(it => it.set_clue(link.to, with_mention(it.entry(link.to).clue, link.from, answer)))
+  desk.offer_undo("{clue} now needs {answer}, and mentions it.")
+}
+
+pub fn cut(link: Link) {
+  (clue, answer) = names(link)
+  desk.change(it => it.set_clue(link.to, without_mentions(it.entry(link.to).clue, link.from)))
+  desk.select(link.to)
+  desk.offer_undo("{clue} no longer mentions {answer}.")
+}
+
+// Cuts an arrow but keeps the clue's sense, by putting the word itself in place of the number.
+pub fn spell_out(link: Link) {
+  (clue, answer) = names(link)
+  word = unicode.lower(answer)
+  desk.change(
+    it => it.set_clue(link.to, replace_mentions(it.entry(link.to).clue, link.from, :words(word)))
+  )
+  desk.offer_undo("{clue} now spells out “{word}”.")
+}
+
+fn names(link: Link) -> (Text, Text) {
+  (desk.puzzle.entry(link.to).label.long(), desk.puzzle.entry(link.from).name())
+}

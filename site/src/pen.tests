@@ -1,0 +1,91 @@
+import test_tabs { BrowserTab, css, open_blank_tab, open_tab }
+import ./pages { arrow_count, is_listed, unreachable }
+
+with test_tabs
+
+fn hold_between(tab: BrowserTab, from: Str, to: Str) {
+  tab.point_at(from, 30.0, 30.0)
+  tab.pointer_down()
+  tab.point_at(to, 30.0, 30.0)
+  expect tab.count(css(".wet")) == 1
+}
+
+test "dragging from one slip to another draws an arrow, but only once" {
+  tab = open_tab("/")
+  for _ in 0..2 { tab.drag("11 across COMB", "6 down GROOM") }
+  expect is_listed(tab, "6 Stable partner for 12? 11 (5)") and arrow_count(tab) == 17
+  expect tab.is_visible("6 down already needs COMB.") and tab.value("Answer") == "GROOM"
+}
+
+test "an arrow lands on the right slip when the map is zoomed" {
+  tab = open_tab("/")
+  tab.click("Zoom in")
+  tab.drag("5 down HONEYCOMB", "13 down HIVE")
+  expect is_listed(tab, "13 Husband, I have a home for 15 5 down (4)")
+}
+
+test "an arrow can be drawn from the keyboard, and fills a gap" {
+  tab = open_tab("/")
+  tab.click("12 down BRIDE")
+  tab.click("Delete entry")
+  tab.press_in("Draw an arrow from QUEEN", "enter")
+  expect tab.is_visible("Now choose the clue that needs QUEEN.")
+  tab.press_in("6 down GROOM", "enter")
+  expect is_listed(tab, "6 Stable partner for 7? (5)")
+}
+
+test "a drag draws nothing if it's escaped, or ends on the ground or where it began" {
+  tab = open_tab("/")
+  hold_between(tab, "11 across COMB", "6 down GROOM")
+  tab.press("escape")
+  tab.point_at("6 down GROOM", 40.0, 40.0)
+  tab.pointer_up()
+  for ending in [css(".zone.stuck"), "11 across COMB"] {
+    hold_between(tab, "11 across COMB", "6 down GROOM")
+    tab.point_at(ending, 10.0, 10.0)
+    tab.pointer_up()
+  }
+
+  expect tab.is_disabled("Undo") and tab.count(css(".wet")) == 0
+}
+
+test "a finger draws from the nib, unless the touch is canceled" {
+  tab = open_blank_tab()
+  tab.add_touch_screen()
+  tab.visit("/")
+  tab.tap("11 across COMB")
+  for is_canceled in [true, false] {
+    expect arrow_count(tab) == 16
+    tab.finger_down("Draw an arrow from COMB", 8.0, 8.0)
+    tab.finger_move("6 down GROOM", 30.0, 30.0)
+    if is_canceled { tab.cancel_touch() } else { tab.finger_up() }
+  }
+
+  expect arrow_count(tab) == 17
+}
+
+test "an arrow is dropped if its slip is deleted before it lands" {
+  tab = open_tab("/")
+  tab.click("9 down DRONE")
+  tab.click("Draw an arrow from DRONE")
+  tab.click("Delete entry")
+  tab.click("Undo")
+  tab.click("6 down GROOM")
+  expect arrow_count(tab) == 16
+}
+
+test "an arrow is cut on the map by clicking it" {
+  tab = open_tab("/")
+  tab.click(css(`.arrow[data-link="NECTAR to CANTER"] .reach`))
+  tab.click("Cut this arrow")
+  expect is_listed(tab, "2 drunk at an easy pace (6)") and unreachable(tab).is_empty()
+  expect not tab.is_visible("Cut this arrow")
+}
+
+test "the editor cuts an arrow, or spells its answer out" {
+  tab = open_tab("/")
+  tab.click("13 across HONEYMOON")
+  tab.click("Spell out MOON")
+  tab.click("Cut HONEY")
+  expect is_listed(tab, "13 Trip after match, with over the moon (9)") and arrow_count(tab) == 14
+}
