@@ -9,6 +9,7 @@
 
   --cream: #f7f0de;
   --paper: #fffdf7;
+  --blue-paper: #dde7fa;
   --rule: #ded2b6;
   --ink: #27407a;
   --pencil: #6a5a3c;
@@ -16,12 +17,16 @@
   --honey: #efb83e;
 }
 
+h2 { font-family: var(--font-serif); letter-spacing: 0 }
+
 body { background: var(--cream) }
 
 .app {
   display: grid;
   grid-template: auto minmax(0, 1fr) / minmax(0, 1fr) 23rem;
   height: 100dvh;
+  --secondary: #efe6cf;
+  --accent: #e7dbbd;
   background: var(--cream);
 }
 

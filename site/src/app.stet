@@ -4,6 +4,7 @@ import widgets/tooltips
 import ./clue_list { ClueList }
 import ./desk
 import ./editor { Editor, delete_entry }
+import ./findings { Findings }
 import ./map { PuzzleMap }
 import ./pen
 import ./toolbar { Toolbar }
@@ -41,6 +42,8 @@ view Page() {
       }
       if desk.selected is some(id) {
         <Editor key={id} id={id} entry={desk.puzzle.entry(id)}/>
+      } else {
+        <Findings/>
       }
       <ClueList/>
     </aside>

@@ -5,7 +5,7 @@ import widgets/toasts
 import ./clue { Id }
 import ./layout { arrange }
 import ./puzzle { Puzzle }
-import ./reach { solving_steps }
+import ./reach { hanging_on, solving_steps }
 import ./sample { sample }
 
 pub type Field = title | answer(Id) | clue(Id)
@@ -24,6 +24,7 @@ var last_selected: Id? = none
 pub live puzzle = @saved.value
 pub live steps = solving_steps(@puzzle)
 
+pub live hanging = Map.of(@puzzle.entries.keys(), id => (id, hanging_on(@puzzle, id)))
 pub live layout = arrange(@puzzle, @steps)
 
 pub live selected = if @last_selected is some(id) and @puzzle.entries.has(id) {
@@ -32,6 +33,7 @@ pub live selected = if @last_selected is some(id) and @puzzle.entries.has(id) {
   none
 }
 
+pub live hanging_on_selected: List<Id> = if @selected is some(id) { @hanging[id] } else { [] }
 pub live can_undo = @history.can_undo()
 pub live can_redo = @history.can_redo()
 pub live is_unreadable = @saved.is_unreadable

@@ -4,4 +4,5 @@
 
 h2 { margin: 0; font-size: 1.25rem }
 
+.hanging { margin: 0; padding: 0.45rem 0.65rem; border-radius: 3px; background: var(--blue-paper); font: 0.97rem/1.3 var(--font-serif) }
 .standing { margin: -0.5rem 0 0; font: italic 1rem var(--font-serif) }

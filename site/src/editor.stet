@@ -4,6 +4,7 @@ import ./circles { closed_circles }
 import ./clue { Id, mentioned }
 import ./clue_field { ClueField }
 import ./desk
+import ./findings { Names }
 import ./needs { Needs }
 import ./notation { read_answer }
 import ./puzzle { Entry, Puzzle }
@@ -68,6 +69,13 @@ pub view Editor(id: Id, entry: Entry) {
       />
       "Can be solved unaided"
     </label>
+    if not desk.hanging_on_selected.is_empty() {
+      <p class="hanging">
+        "If it proves too hard, it strands "
+        <b>"{desk.hanging_on_selected.size} of the other {desk.puzzle.entries.size - 1}: "</b>
+        <Names ids={desk.hanging_on_selected}/>"."
+      </p>
+    }
   </section>
 }
 

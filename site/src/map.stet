@@ -41,7 +41,12 @@ pub view PuzzleMap() {
             for zone in desk.layout.zones { <Ground zone={zone}/> }
             <Arrows layout={desk.layout}/>
             for id in desk.puzzle.in_order() {
-              <Slip id={id} entry={desk.puzzle.entry(id)} spot={desk.layout.spots[id]}/>
+              <Slip
+                id={id}
+                entry={desk.puzzle.entry(id)}
+                spot={desk.layout.spots[id]}
+                weight={desk.hanging[id].size}
+              />
             }
             <PenWork layout={desk.layout}/>
           </div>

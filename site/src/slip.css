@@ -75,3 +75,18 @@
 }
 
 .slip:is(:hover, :focus-within, :has([aria-pressed="true"])) .nib { opacity: 1 }
+
+.hangs .paper { background: var(--blue-paper) }
+
+.weight {
+  position: absolute;
+  bottom: -6px;
+  left: 9px;
+  padding: 0 7px;
+  border-radius: 8px;
+  background: var(--blue-paper);
+  box-shadow: 0 0 0 1px #27407a55;
+  color: var(--ink);
+  font: 600 11px/16px var(--font-sans);
+  pointer-events: none;
+}

@@ -8,12 +8,13 @@ import ./layout { Spot, slip_height, slip_width }
 import ./puzzle { Entry }
 import ./wording { Wording }
 
-pub view Slip(id: Id, entry: Entry, spot: Spot) {
+pub view Slip(id: Id, entry: Entry, spot: Spot, weight: Int) {
   <div
     id="slip-{id}"
     class="slip"
     class.stuck={not desk.steps.has(id)}
     class.aimed={pen.target == id}
+    class.hangs={desk.hanging_on_selected.has(id)}
     style.--step={desk.steps.get(id) else 1}
     style.translate="{spot.left()}px {spot.top}px"
     style.rotate="{tilt(id)}deg"
@@ -47,6 +48,7 @@ pub view Slip(id: Id, entry: Entry, spot: Spot) {
     >
       <Icon name={icons.pen_tool}/>
     </Grip>
+    if weight > 0 { <span class="weight">"holds up {weight}"</span> }
     if entry.is_unaided { <span class="stamp">"unaided"</span> }
   </div>
 }

@@ -1,6 +1,7 @@
 .mention { color: var(--ink); font-weight: 700; white-space: nowrap }
 
 .gap {
+  display: inline-block;
   padding: 0 0.35em;
   border: 1px dashed;
   border-radius: 2px;
