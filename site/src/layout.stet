@@ -1,7 +1,7 @@
 // Where each slip lies. There's a column for each step of the solve. Below those is a band for the
 // entries that can't be reached, and another for those that have no arrows. Every band uses the
 // same columns, so the gutters between them are always free for arrows.
-import ./circles { stuck_groups }
+import ./circles { groups_among, stuck_clusters }
 import ./clue { Id }
 import ./puzzle { Puzzle }
 import ./reach { Steps }
@@ -15,6 +15,7 @@ const row_height = slip_height + 24
 const margin = 14
 const heading_height = 52
 const min_columns = 4
+const stuck_band_columns = 6
 
 pub data Spot { column: Int, top: Int }
 
@@ -57,8 +58,7 @@ pub fn arrange(puzzle: Puzzle, steps: Steps) -> Layout {
   }
 
   stuck = stuck_spots(puzzle, steps)
-  stuck_columns = stuck.map((_, spot) => spot.column + 1).max() else 0
-  var layout = Layout { columns: max(max(waves.size, stuck_columns), min_columns) }
+  var layout = Layout { columns: max(max(waves.size, columns_used(stuck)), min_columns) }
   layout.add_waves(puzzle, waves)
   layout.add_band(:stuck, stuck)
   layout.add_band(:unlinked, in_rows(unlinked, layout.columns))
@@ -151,21 +151,41 @@ fn stack(edit spots: Map<Id, Spot>, ids: [Id], start: Spot, rows: Int) {
   for row, id in ids { spots[id] = Spot { ..start, top: top + row * row_height } }
 }
 
-// Each group goes to the right of whatever it waits on. A circle runs clockwise, down one column
-// and back up the one before.
+// Each cluster goes as high in the band as it fits, so that they lie side by side where they can.
 fn stuck_spots(puzzle: Puzzle, steps: Steps) -> Map<Id, Spot> {
   var spots = Map<Id, Spot>()
-  for group in stuck_groups(puzzle, steps) {
+  for cluster in stuck_clusters(puzzle, steps) {
+    own = cluster_spots(puzzle, cluster)
+    width = columns_used(own)
+    corners = List.filled_by(max(stuck_band_columns - width, 0) + 1, column => Spot {
+      column,
+      top: first_free(spots, column, width),
+    })
+
+    corner = corners.min_by(it => it.top) else panic("there's at least one corner")
+    for id, spot in own {
+      spots[id] = Spot { column: corner.column + spot.column, top: corner.top + spot.top }
+    }
+  }
+
+  spots
+}
+
+// Each group goes to the right of whatever it waits on. A circle runs clockwise, down one column
+// and back up the one before.
+fn cluster_spots(puzzle: Puzzle, cluster: [Id]) -> Map<Id, Spot> {
+  var spots = Map<Id, Spot>()
+  for group in groups_among(puzzle, cluster) {
     awaited = group.flat_map(id => puzzle.needs(id)).filter(id => spots.has(id))
     column = awaited.map(id => spots[id].column + 1).max() else 0
-    top = max(first_free(spots, column), mean_top(spots, awaited) else 0)
+    top = max(first_free(spots, column, 1), mean_top(spots, awaited) else 0)
     if group.size <= 2 {
       stack(edit spots, group, Spot { column, top }, group.size)
       continue
     }
 
     rows = group.size.ceil_div(2)
-    start = Spot { column, top: max(top, first_free(spots, column + 1)) }
+    start = Spot { column, top: max(top, first_free(spots, column, 2)) }
     stack(edit spots, group[..1] + group[1 + rows..].reversed(), start, rows)
     stack(edit spots, group[1..1 + rows], Spot { ..start, column: column + 1 }, rows)
   }
@@ -173,8 +193,16 @@ fn stuck_spots(puzzle: Puzzle, steps: Steps) -> Map<Id, Spot> {
   spots
 }
 
-fn first_free(spots: Map<Id, Spot>, column: Int) -> Int {
-  spots.values().filter(spot => spot.column == column).map(spot => spot.top + row_height).max()
+fn columns_used(spots: Map<Id, Spot>) -> Int {
+  spots.map((_, spot) => spot.column + 1).max() else 0
+}
+
+// The height below which `width` columns, from this one on, are all empty.
+fn first_free(spots: Map<Id, Spot>, column: Int, width: Int) -> Int {
+  spots.values()
+      .filter(spot => column <= spot.column < column + width)
+      .map(spot => spot.top + row_height)
+      .max()
     else 0
 }
 

@@ -8,6 +8,12 @@ test "there's a zone for each step, one for the unreachable and one for the unli
   expect zones.map(zone => zone.count) == [1, 2, 3, 1]
 }
 
+test "unreachable clusters lie side by side" {
+  puzzle = sketch(4, [(1, 1), (1, 2), (3, 3), (3, 4)])
+  spots = arrange(puzzle, solving_steps(puzzle)).spots
+  expect [1, 2, 3, 4].map(id => spots[id].column) == [0, 1, 2, 3]
+}
+
 test "every slip lies in its own zone, and clear of the others" (
   arrows: List<(SmallId, SmallId)>,
   unaided: List<SmallId>,
