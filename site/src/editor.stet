@@ -5,7 +5,7 @@ import ./clue { Id, mentioned }
 import ./clue_field { ClueField }
 import ./desk
 import ./findings { Names }
-import ./needs { Needs }
+import ./needs { LooseNumbers, Needs }
 import ./notation { read_answer }
 import ./puzzle { Entry, Puzzle }
 import ./reach { Steps }
@@ -59,6 +59,7 @@ pub view Editor(id: Id, entry: Entry) {
       />
     </label>
     <ClueField id={id} entry={entry}/>
+    <LooseNumbers id={id} entry={entry}/>
     <Needs id={id} needed={mentioned(entry.clue)}/>
     <label>
       <input

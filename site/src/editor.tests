@@ -81,3 +81,15 @@ test "a new entry gets the next number, and its length from its answer" {
   tab.click("3 down BEE")
   expect tab.value("Clue") == "Worker’s complaint cut short"
 }
+
+test "a number that was typed without brackets is pointed out, and can be linked" {
+  tab = open_tab("/")
+  tab.click("4 across MOON")
+  tab.type("Clue", "After 5, a holiday")
+  tab.click("Done")
+  expect tab.texts(css(".fault.mild")) == ["Unlinked numbers in MOON won’t follow a renumbering."]
+  tab.click("4 across MOON")
+  expect tab.texts(css(".loose button")) == ["Link it to HONEY", "Link it to HONEYCOMB"]
+  tab.click("Link it to HONEY")
+  expect tab.value("Clue") == "After [5a], a holiday" and tab.count(css(".loose")) == 0
+}

@@ -5,6 +5,8 @@ h3 { margin: 0 0 0.25rem; color: var(--pencil); font: 700 0.7rem var(--font-sans
 
 .fault { margin: 0; padding-left: 0.65rem; border-left: 3px solid var(--red-ink); font: 0.97rem/1.3 var(--font-serif) }
 .fault b { color: var(--red-ink) }
+.fault.mild { border-color: var(--honey) }
+.fault.mild b { color: inherit }
 
 .name { font: 700 0.75rem var(--font-sans); letter-spacing: 0.05em; overflow-wrap: anywhere; white-space: normal }
 

@@ -2,12 +2,17 @@
 import ./circles { closed_circles }
 import ./clue { Id }
 import ./desk
+import ./loose { loose_numbers }
 
 const heaviest_shown = 3
 
 live total = desk.puzzle.entries.size
 live circles = closed_circles(desk.puzzle, desk.steps)
 live with_gaps = desk.puzzle.in_order().filter(id => desk.puzzle.entry(id).has_gap())
+
+live with_loose_numbers = desk.puzzle.in_order().filter(id => {
+  not loose_numbers(desk.puzzle, desk.puzzle.entry(id).clue).is_empty()
+})
 
 live heaviest = {
   bearing = desk.puzzle.in_order().filter(id => not desk.hanging[id].is_empty())
@@ -40,6 +45,14 @@ pub view Findings() {
     }
     if not @with_gaps.is_empty() {
       <p class="fault"><b>"Gaps to fill "</b>"in " <Names ids={@with_gaps}/>"."</p>
+    }
+    if not @with_loose_numbers.is_empty() {
+      <p class="fault mild">
+        <b>"Unlinked numbers "</b>
+        "in "
+        <Names ids={@with_loose_numbers}/>
+        " won’t follow a renumbering."
+      </p>
     }
     if not @heaviest.is_empty() {
       <div>

@@ -1,3 +1,5 @@
 .needs { margin: 0; padding: 0; border-top: 1px solid var(--rule); list-style: none }
 .needs li { --gap: 0; padding: 2px 0; border-bottom: 1px solid var(--rule) }
 .needs span { flex: 1 }
+
+.loose { --gap: 0 0.5rem; margin: 0; padding-left: 0.65rem; border-left: 3px solid var(--honey); font-size: 0.85rem }

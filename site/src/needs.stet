@@ -2,6 +2,7 @@
 import icons { Icon }
 import ./clue { Id }
 import ./desk
+import ./loose { loose_numbers, tied }
 import ./pen
 import ./puzzle { Entry, Link }
 
@@ -40,4 +41,21 @@ view Need(link: Link, entry: Entry) {
       <Icon name={icons.scissors}/>"Cut"
     </button>
   </li>
+}
+
+// Offers to turn each plain number in the open clue into a mention.
+pub view LooseNumbers(id: Id, entry: Entry) {
+  for i, loose in loose_numbers(desk.puzzle, entry.clue) key i {
+    <p class="loose row">
+      "“{loose.text}” won’t follow a renumbering."
+      for other in loose.fits {
+        <button
+          class="link"
+          on.click={desk.change(it => it.set_clue(id, tied(entry.clue, loose, other)))}
+        >
+          "Link it to {desk.puzzle.entry(other).name()}"
+        </button>
+      }
+    </p>
+  }
 }

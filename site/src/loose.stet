@@ -1,0 +1,57 @@
+// Finds the numbers in a clue that look like mentions, but were typed as plain words. A renumbering
+// would leave those behind.
+import unicode
+import ./clue { Id, Piece }
+import ./label { Citation }
+import ./puzzle { Puzzle }
+
+// `text` is at byte `start` of the clue's piece number `piece`, and could mean any of `fits`.
+pub data LooseNumber { piece: Int, start: Int, text: Text, fits: List<Id> }
+
+const digits = ascii_set("0123456789")
+const endings: List<Text> = [" across", "-across", " down", "-down", "ac", "dn", "a", "d", ""]
+
+pub fn loose_numbers(puzzle: Puzzle, clue: [Piece]) -> List<LooseNumber> {
+  var found = List<LooseNumber>()
+  for i, piece in clue {
+    :words(words) = piece else continue
+    for start in 0..words.size {
+      text = number_at(words, start) else continue
+      fits = puzzle.fitting(Citation.parse(text) else continue)
+      if not fits.is_empty() { found.push(LooseNumber { piece: i, start, text, fits }) }
+    }
+  }
+
+  found
+}
+
+// Turns a loose number into a mention of this entry.
+pub fn tied(clue: [Piece], loose: LooseNumber, id: Id) -> List<Piece> {
+  :words(words) = clue[loose.piece] else panic("it was found in this clue")
+  parts: List<Piece> = [
+    :words(words[..loose.start]),
+    :mention(id),
+    :words(words[loose.start + loose.text.size..]),
+  ]
+  clue[..loose.piece] + parts.filter(part => part != :words("")) + clue[loose.piece + 1..]
+}
+
+// The number that begins here, with its direction if it has one.
+fn number_at(words: Str, start: Int) -> Str? {
+  if not digits.has(words[start]) or runs_on(words[..start].char_list().reversed()) { return none }
+  end = words.bytes.skip(start, digits)
+  rest = words[end..].lower_ascii()
+  ending = try endings.first_where(
+    it => rest.strip_prefix(it) is some(after) and not runs_on(after.char_list())
+  )
+  words[start..end + ending.size]
+}
+
+// Whether the characters beside a number make it part of something longer, as in M4, 3rd or 1,000.
+fn runs_on(beside: [Char]) -> Bool {
+  match beside {
+    ['.' | ',' | ':', next, ..] => next.is_digit()
+    [first, ..] => unicode.is_word_char(first) or first is '£' | '$' | '€' | '%'
+    else => false
+  }
+}
