@@ -27,7 +27,7 @@ view Need(link: Link, entry: Entry) {
       class="ghost small"
       aria-label="Spell out {entry.name()}"
       data-tip="Put the word itself in the clue"
-      disabled={entry.answer.is_empty()}
+      disabled={entry.name() != entry.answer}
       on.click={pen.spell_out(link)}
     >
       "Spell out"

@@ -18,7 +18,8 @@ fn hyphenated_lengths(word: Str) -> Text {
   lengths.filter(length => length > 0).map(length => "{length}").join("-")
 }
 
-fn fills_a_square(c: Char) -> Bool { unicode.is_letter(c) or unicode.is_digit(c) }
+// A question mark stands for a letter that isn't known yet.
+fn fills_a_square(c: Char) -> Bool { c == '?' or unicode.is_letter(c) or unicode.is_digit(c) }
 
 pub fn print_piece(puzzle: Puzzle, piece: Piece) -> Text {
   match piece {

@@ -8,7 +8,7 @@ Entry is Json
 
 // What to call an entry, even before it has an answer.
 pub fn Entry.name(self) -> Text {
-  if @answer.is_blank() { @label.long() } else { @answer }
+  if @answer.is_blank() or @answer.has('?') { @label.long() } else { @answer }
 }
 
 pub fn Entry.has_gap(self) -> Bool { @clue.any(piece => piece is :gap(_)) }

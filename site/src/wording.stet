@@ -9,7 +9,9 @@ pub view Wording(entry: Entry) {
     match piece {
       :words(words) => "{words}"
       :mention(_) => <span class="mention">{print_piece(desk.puzzle, piece)}</span>
-      :gap(reminder) => <mark class="gap">"gap: {reminder}"</mark>
+      :gap(reminder) => <mark class="gap">
+        if reminder.is_blank() { "gap" } else { "gap: {reminder}" }
+      </mark>
     }
   }
   " {enumeration(entry.answer)}"
