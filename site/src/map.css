@@ -24,4 +24,16 @@
 
 .zone.stuck h2 { color: var(--red-ink) }
 
+.invitation {
+  position: absolute;
+  top: 45%;
+  left: 50%;
+  width: min(22rem, 85%);
+  padding: 1.4rem;
+  background: var(--paper);
+  box-shadow: 1px 5px 12px -3px #5a431a66;
+  translate: -50% -50%;
+  rotate: -1deg;
+}
+
 @keyframes wash { from { opacity: 0 } }

@@ -3,6 +3,7 @@ import page
 import extra/zoomable { Zoomable }
 import ./arrows { Arrows, PenWork }
 import ./desk
+import ./editor { add_entry }
 import ./layout { Zone, ZoneKind }
 import ./legend { Legend }
 import ./pen
@@ -53,8 +54,19 @@ pub view PuzzleMap() {
         </div>
       </Zoomable>
     </div>
+    if desk.puzzle.entries.is_empty() { <Invitation/> }
     <Legend/>
   </main>
+}
+
+view Invitation() {
+  <div class="invitation stack">
+    <h2>"A clear desk"</h2>
+    <p>
+      "Each entry gets a slip here. If your clues are already written, paste them in from the Puzzle menu."
+    </p>
+    <button on.click={add_entry()}>"Add the first entry"</button>
+  </div>
 }
 
 fn heading(kind: ZoneKind) -> Text {

@@ -2,6 +2,7 @@
 import icons { Icon }
 import ./desk
 import ./editor { add_entry }
+import ./puzzle_menu { PuzzleMenu }
 import ./renumbering { ShiftDialog }
 
 pub view Toolbar() {
@@ -46,6 +47,7 @@ pub view Toolbar() {
       <button class="ghost" on.click={@is_shifting = true}>
         <Icon name={icons.list_ordered}/>"Shift numbers"
       </button>
+      <PuzzleMenu/>
       <button class="primary" on.click={add_entry()}><Icon name={icons.plus}/>"Add entry"</button>
     </div>
   </header>

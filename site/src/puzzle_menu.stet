@@ -1,0 +1,128 @@
+// Starting, opening and saving whole puzzles.
+import browser
+import icons { Icon }
+import json
+import widgets/dialog
+import widgets/menus { Menu, MenuItem }
+import ./desk
+import ./importing { import_list }
+import ./puzzle { Puzzle }
+import ./sample { sample }
+
+const example_list =
+  "Across\n1 Worker’s complaint cut short (3) BEE\n\nDown\n2 Doctor one idle 1 (5) DRONE"
+
+pub view PuzzleMenu() {
+  var is_opening = false
+
+  <Menu class="ghost">
+    view label() { "Puzzle" <Icon name={icons.chevron_down}/> }
+    <MenuItem on.click={ask_to_replace(Puzzle(), "Started a blank puzzle.")}>
+      "Start a blank puzzle"
+    </MenuItem>
+    <MenuItem on.click={@is_opening = true}>"Paste clues or open a file…"</MenuItem>
+    <MenuItem on.click={save_file()}>"Save as a file"</MenuItem>
+    <MenuItem on.click={ask_to_replace(sample(), "Opened the sample.")}>"Open the sample"</MenuItem>
+  </Menu>
+  if @is_opening { <OpenDialog on.close={@is_opening = false}/> }
+  <dialog.ConfirmDialog/>
+}
+
+fn save_file() {
+  name = if desk.puzzle.title.is_blank() { "crossword" } else { desk.puzzle.title.trim() }
+  Files.download(File([json.encode(desk.puzzle)], "{name}.json"))
+}
+
+fn replace_puzzle(puzzle: Puzzle, message: Text) {
+  desk.select(none)
+  if puzzle == desk.puzzle { return }
+  desk.change(it => it = puzzle)
+  desk.offer_undo(message)
+}
+
+// Undo doesn't outlast a reload, so it isn't enough to guard a whole puzzle.
+action ask_to_replace(puzzle: Puzzle, message: Text) {
+  skip if running
+
+  has_work = not desk.puzzle.entries.is_empty() and desk.puzzle != sample()
+  detail = "This browser keeps one puzzle at a time. To keep this one, save it as a file first."
+  if has_work
+      and not await dialog.confirm("Replace this puzzle?", detail: detail, accept: "Replace") {
+    return
+  }
+
+  replace_puzzle(puzzle, message)
+}
+
+view OpenDialog(on.close) {
+  var pasted = ""
+  var problem = ""
+  var files_read = 0
+
+  fn open(puzzle: Puzzle) {
+    (entries, arrows) = (puzzle.entries.size, puzzle.links().size)
+    replace_puzzle(
+      puzzle,
+      "Opened {entries.with_noun("entry", "entries")} with {arrows.with_noun("arrow", "arrows")}.",
+    )
+  }
+
+  fn read_pasted() {
+    puzzle = import_list(@pasted) catch bad {
+      @problem = "Line {bad.number} {bad.problem}."
+      return
+    }
+
+    if puzzle.entries.is_empty() {
+      @problem = "There are no numbered clues under Across or Down."
+      return
+    }
+
+    open(puzzle)
+    on.close()
+  }
+
+  action read_file(file: File) {
+    skip if running
+
+    text = await Files.read_text(file)
+    @files_read += 1
+    if text is some(saved)
+        and json.try_decode<Puzzle>(saved) is some(puzzle)
+        and not puzzle.entries.is_empty() {
+      open(puzzle)
+      await on.close()
+    } else {
+      @problem = "That file has no puzzle in it that was saved from this page."
+    }
+  }
+
+  <dialog.AlertDialog aria-label="Bring in a puzzle" on.close={on.close()}>
+    <form on.submit={read_pasted()}>
+      <h2>"Bring in a puzzle"</h2>
+      <p class="muted">"It takes the place of the one that’s open."</p>
+      <label>
+        "Paste a clue list"
+        <textarea id="pasted" placeholder={example_list} value={edit @pasted}></textarea>
+      </label>
+      <small class="muted">
+        "Answers are optional. Each number that names one entry becomes an arrow, so check for any that are only numbers."
+      </small>
+      <label>
+        "Or open a saved file"
+        // A new key replaces the field, so that the same file can be chosen again.
+        <input
+          type="file"
+          accept=".json"
+          key={@files_read}
+          on.change={for file in event.files { read_file(file) }}
+        />
+      </label>
+      if not @problem.is_empty() { <p class="alert danger" role="alert">{@problem}</p> }
+      <footer>
+        <button type="button" on.click={on.close()}>"Cancel"</button>
+        <button class="primary" disabled={@pasted.is_blank()}>"Map these clues"</button>
+      </footer>
+    </form>
+  </dialog.AlertDialog>
+}
