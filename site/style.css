@@ -36,3 +36,12 @@ body { background: var(--cream) }
 
 /* The shade is deepest at the ways in, and fades with each step outward. */
 .app * { --shade: color-mix(in oklab, var(--honey) calc(62% * pow(0.68, var(--step, 1) - 1) + 4%), var(--cream)) }
+
+@media (max-width: 52rem) {
+  .app { grid-template: auto min(100vw + 2rem, 75dvh) auto / minmax(0, 1fr); height: auto }
+  #side { overflow: visible; border-top: 1px solid var(--rule); border-left: 0 }
+}
+
+@media (prefers-reduced-motion: reduce) {
+  .app * { animation: none !important; transition: none !important }
+}

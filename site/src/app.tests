@@ -1,4 +1,4 @@
-import test_tabs { css, open_tab }
+import test_tabs { BoundingBox, css, open_tab }
 
 with test_tabs
 
@@ -14,4 +14,33 @@ test "the sample is laid out in the order that it can be solved" {
   ]
   expect tab.texts(css(".slip.stuck strong")) == ["NECTAR", "TRANCE", "CANTER", "DECANTER"]
   expect tab.count(css(".arrow")) == 16
+}
+
+test "each arrow's head touches the slip whose clue needs the answer" {
+  tab = open_tab("/")
+  tab.set_reduced_motion(true)
+  for (link, slip) in [
+    ("BEE to HONEY", "5 across HONEY"), ("TRANCE to NECTAR", "1 across NECTAR"),
+    ("BEE to QUEEN", "7 across QUEEN"),
+  ] {
+    head = tab.bounding_box(css(".arrow[data-link='{link}'] .head"))
+    expect BoundingBox { ..head, x: head.x - 2.0, width: head.width + 4.0 }.overlaps(
+      tab.bounding_box(slip)
+    )
+  }
+
+  expect tab.attribute(css(".arrow.spare"), "data-link") == "BEE to QUEEN"
+  expect tab.count(css(".arrow.blocked")) == 4
+}
+
+test "the page fits a phone" {
+  tab = open_tab("/")
+  tab.resize(390, 800)
+  tab.click("13 across HONEYMOON")
+  expect not tab.overflows_horizontally(css("html"))
+}
+
+test "nothing that's clicked or typed makes the page fail" {
+  set_time_limit(120s)
+  open_tab("/").run_random_steps(150)
 }

@@ -27,3 +27,8 @@ h1 { margin: 0; color: var(--pencil); font: 700 0.65rem var(--font-sans); letter
 }
 
 .names input:hover, .names input:focus { border-color: var(--rule); background: var(--paper) }
+
+@media (max-width: 30rem) {
+  .tools { flex: 1; justify-content: space-between; gap: 0 }
+  .tools :global(button:not(.icon)) { padding-inline: 0.45rem; font-size: 0.8rem }
+}
