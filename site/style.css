@@ -19,6 +19,9 @@
 
 h2 { font-family: var(--font-serif); letter-spacing: 0 }
 
+dialog h2 { font-size: 1.4rem }
+dialog form > p { margin-block: 0 }
+
 body { background: var(--cream) }
 
 .app {

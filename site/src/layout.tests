@@ -2,10 +2,16 @@ import ./reach { solving_steps }
 import ./sketches { SmallId, sketch }
 
 test "there's a zone for each step, one for the unreachable and one for the unlinked" {
-  puzzle = sketch(7, [(1, 2), (1, 3), (4, 5), (5, 4), (5, 6)])
+  puzzle = sketch(11, [(1, 2), (1, 3), (4, 5), (5, 4), (5, 6)])
   zones = arrange(puzzle, solving_steps(puzzle)).zones
   expect zones.map(zone => zone.kind) == [:step(1), :step(2), :stuck, :unlinked]
-  expect zones.map(zone => zone.count) == [1, 2, 3, 1]
+  expect zones.map(zone => zone.count) == [1, 2, 3, 5]
+}
+
+test "a few unlinked entries stay with the other ways in, and a tall step wraps" {
+  puzzle = sketch(9, [(1, 2), (1, 3), (1, 4), (1, 5), (1, 6), (1, 7), (2, 8)])
+  spots = arrange(puzzle, solving_steps(puzzle)).spots
+  expect puzzle.in_order().map(id => spots[id].column) == [0, 2, 1, 1, 1, 2, 2, 3, 0]
 }
 
 test "unreachable clusters lie side by side" {

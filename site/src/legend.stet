@@ -11,7 +11,12 @@ pub view Legend() {
       if pen.stroke is some(stroke) {
         <b>"Now choose the clue that needs {desk.puzzle.entry(stroke.from).name()}."</b>
       } else {
-        "Drag from slip to slip to draw an arrow. Click an arrow to cut it."
+        <span class="for-mouse">
+          "Drag from slip to slip to draw an arrow. Click an arrow to cut it."
+        </span>
+        <span class="for-touch">
+          "Tap a slip, and drag its pen to draw an arrow. Pinch to zoom."
+        </span>
       }
     </span>
   </footer>

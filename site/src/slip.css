@@ -27,6 +27,7 @@
 .title { display: flex; align-items: baseline; gap: 6px; border-bottom: 1px solid #e6bdb0; line-height: 19px }
 .title b { font: 700 14px var(--font-serif); color: var(--ink) }
 .title strong { overflow: hidden; font-size: 13px; letter-spacing: 0.07em; text-overflow: ellipsis; white-space: nowrap }
+.title .long { font-size: 11px; letter-spacing: 0 }
 .stuck .title b { color: var(--red-ink) }
 
 .clue {

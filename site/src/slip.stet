@@ -35,7 +35,11 @@ pub view Slip(id: Id, entry: Entry, spot: Spot, weight: Int) {
         }
       }
     >
-      <span class="title"><b>{entry.label.short()}</b> <strong>{entry.answer}</strong></span>
+      <span class="title">
+        <b>{entry.label.short()}</b> <strong class.long={entry.answer.char_count() > 10}>
+          {entry.answer}
+        </strong>
+      </span>
       <span class="clue"><Wording entry={entry}/></span>
     </Grip>
     <Grip
