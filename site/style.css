@@ -33,7 +33,7 @@ body { background: var(--cream) }
   background: var(--cream);
 }
 
-#side { overflow-y: auto; border-left: 1px solid var(--rule); background: var(--paper) }
+#side { outline: none; overflow-y: auto; border-left: 1px solid var(--rule); background: var(--paper) }
 
 .toasts { --toasts-inset: auto auto 3rem 1rem }
 

@@ -34,7 +34,7 @@ view Page() {
   <div class="app light" on.keydown={if @listener.press(event, commands) is some(id) { run(id) }}>
     <Toolbar/>
     <PuzzleMap/>
-    <aside id="side">
+    <aside id="side" tabindex="-1">
       if desk.is_unreadable {
         <p class="alert danger" role="alert">
           "The puzzle saved in this browser couldn’t be read, so this is the sample."

@@ -27,6 +27,7 @@ view Arrow(route: Route, layout: Layout) {
   >
     <path
       class="reach"
+      role="presentation"
       d={route.shaft(layout)}
       on.pointerdown={event.stop_propagation()}
       on.click={pen.pick(route.link, event)}

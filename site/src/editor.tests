@@ -54,7 +54,7 @@ test "deleting leaves a gap in each clue that mentioned the entry, and undo rest
   expect tab.is_visible("Deleted HONEY, leaving a gap in 2 clues.")
   expect is_listed(tab, "5 Waxwork, with gap: HONEY on 11 (9)")
   expect tab.count(css(".slip .gap")) == 2 and arrow_count(tab) == 13
-  expect unreachable(tab).size == 9
+  expect tab.count(css(".stamp.red")) == 2 and unreachable(tab).size == 9
   tab.click("Copy")
   expect tab.is_visible("Copied, but there are still gaps in the clues.")
   tab.click("Undo that")
@@ -92,4 +92,26 @@ test "a number that was typed without brackets is pointed out, and can be linked
   expect tab.texts(css(".loose button")) == ["Link it to HONEY", "Link it to HONEYCOMB"]
   tab.click("Link it to HONEY")
   expect tab.value("Clue") == "After [5a], a holiday" and tab.count(css(".loose")) == 0
+}
+
+test "Escape closes the list of entries before it closes the editor" {
+  tab = open_tab("/")
+  tab.click("4 across MOON")
+  tab.type("Clue", "After [")
+  tab.press("escape")
+  expect tab.value("Clue") == "After ["
+  tab.press("escape")
+  expect tab.is_visible("A solver can reach 13 of 17.")
+}
+
+test "a click on the ground closes the editor, but panning the map doesn't" {
+  tab = open_tab("/")
+  tab.click("4 across MOON")
+  tab.point_at(css(".zone.stuck"), 600.0, 50.0)
+  tab.pointer_down()
+  tab.point_at(css(".zone.stuck"), 680.0, 60.0)
+  tab.pointer_up()
+  expect tab.is_visible("Done")
+  tab.click(css(".zone.stuck h2"))
+  expect not tab.is_visible("Done")
 }

@@ -81,6 +81,7 @@ fn heading(kind: ZoneKind) -> Text {
 view Ground(zone: Zone) {
   <div
     class="zone"
+    role="presentation"
     class.stuck={zone.kind == :stuck}
     style.--step={if zone.kind is :step(step) { step } else { 1 }}
     style.left="{zone.left}px"

@@ -29,9 +29,31 @@ pub fn print_piece(puzzle: Puzzle, piece: Piece) -> Text {
   }
 }
 
+// Keeps a mention apart from any digits beside it, or 3 and then 4 would be read as 34.
+pub fn spaced(clue: [Piece]) -> List<Piece> {
+  var pieces = List<Piece>(), follows_digit = false
+  for piece in clue {
+    (starts, ends) = digit_edges(piece)
+    if follows_digit and starts { pieces.push(:words(" ")) }
+    pieces.push(piece)
+    follows_digit = ends
+  }
+
+  pieces
+}
+
+// Whether a piece may start with a digit, and whether it may end with one.
+fn digit_edges(piece: Piece) -> (Bool, Bool) {
+  match piece {
+    :mention(_) => (true, true)
+    :words(words) if not words.is_empty() => (words[0].is_digit(), words[words.size - 1].is_digit())
+    else => (false, false)
+  }
+}
+
 pub fn print_clue(puzzle: Puzzle, id: Id) -> Text {
   entry = puzzle.entry(id)
-  wording = entry.clue.map(piece => print_piece(puzzle, piece)).join("")
+  wording = spaced(entry.clue).map(piece => print_piece(puzzle, piece)).join("")
   unicode.words("{entry.label.number} {wording} {enumeration(entry.answer)}").join(" ")
 }
 

@@ -28,3 +28,9 @@ test "the list gives answers only when asked, and leaves out an empty section" {
   expect print_list(puzzle) == "Across\n1\n2 1 (4)\n"
   expect print_list(puzzle, with_answers: true) == "Across\n1\n2 1 (4) HIVE\n"
 }
+
+test "a mention never runs into the digits beside it" {
+  var puzzle = sketch(3, [])
+  puzzle.set_clue(3, [:words("Top 4"), :mention(1), :mention(2), :words("0s")])
+  expect print_clue(puzzle, 3) == "3 Top 4 1 2 0s"
+}

@@ -39,10 +39,10 @@
   font: 14px/16px var(--font-serif);
 }
 
+.stamps { position: absolute; top: -8px; right: 6px; display: flex; gap: 4px; pointer-events: none }
+.stamp.red { color: var(--red-ink) }
+
 .stamp {
-  position: absolute;
-  top: -7px;
-  right: 6px;
   padding: 1px 5px;
   border: 1.5px solid;
   border-radius: 3px;
@@ -52,7 +52,6 @@
   letter-spacing: 0.08em;
   text-transform: uppercase;
   rotate: 4deg;
-  pointer-events: none;
 }
 
 .aimed .paper { box-shadow: 0 0 0 2px var(--ink), 0 0 0 7px #27407a33 }

@@ -53,7 +53,11 @@ pub view Slip(id: Id, entry: Entry, spot: Spot, weight: Int) {
       <Icon name={icons.pen_tool}/>
     </Grip>
     if weight > 0 { <span class="weight">"holds up {weight}"</span> }
-    if entry.is_unaided { <span class="stamp">"unaided"</span> }
+    <span class="stamps">
+      // A long clue is cut short on its slip, which could hide the gap itself.
+      if entry.has_gap() { <span class="stamp red">"gap"</span> }
+      if entry.is_unaided { <span class="stamp">"unaided"</span> }
+    </span>
   </div>
 }
 

@@ -1,11 +1,11 @@
 // A clue as it will be printed, with its mentions and gaps picked out.
 import ./desk
-import ./printing { enumeration, print_piece }
+import ./printing { enumeration, print_piece, spaced }
 import ./puzzle { Entry }
 
 pub view Wording(entry: Entry) {
   if entry.clue.is_empty() { <i class="muted">"No clue yet"</i> }
-  for i, piece in entry.clue key i {
+  for i, piece in spaced(entry.clue) key i {
     match piece {
       :words(words) => "{words}"
       :mention(_) => <span class="mention">{print_piece(desk.puzzle, piece)}</span>
