@@ -23,6 +23,8 @@ pub fn replace_mentions(clue: [Piece], id: Id, replacement: Piece) -> List<Piece
 
 // The entries that a clue mentions, once each, in the order that it first does.
 pub fn mentioned(clue: [Piece]) -> List<Id> {
+  claim every id: Id { result.has(id) == clue.has(:mention(id)) }
+
   var ids = List<Id>()
   for piece in clue {
     if piece is :mention(id) and not ids.has(id) { ids.push(id) }

@@ -164,6 +164,7 @@ pub fn Puzzle.can_shift(self, first: Number, distance: Int) -> Bool {
 // Moves every number from `first` on, as when the grid gains or loses a numbered square.
 pub fn Puzzle.shift(edit self, first: Number, distance: Int) {
   require @can_shift(first, distance)
+  claim every id: Id { @entries.has(id) == old @entries.has(id) }
   claim every id, entry in old @entries {
     after = @entry(id)
     after == Entry { ..entry, label: after.label }

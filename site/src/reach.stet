@@ -17,7 +17,16 @@ pub fn solving_steps(puzzle: Puzzle, withheld: Id? = none) -> Steps {
   }
 
   // That alone would let a circle vouch for itself. So nobody is ever asked for an answer that she
-  // can't have yet, and no entry is put later than it has to be.
+  // can't have yet.
+  claim every id, entry in puzzle.entries {
+    every piece in entry.clue {
+      if result.has(id) and not entry.is_unaided and piece is :mention(needed) {
+        result.has(needed) and result[needed] < result[id]
+      }
+    }
+  }
+
+  // No entry is put later than it has to be.
   claim every id, step in result { is_first_step(puzzle, id, step, result) }
 
   var steps = Steps(), step = 1
@@ -72,6 +81,7 @@ fn is_known(piece: Piece, step: Int, steps: Steps) -> Bool {
 
 // The other entries that a solver loses if she never cracks this one.
 pub fn hanging_on(puzzle: Puzzle, id: Id) -> List<Id> {
+  if not puzzle.entries.any((_, entry) => entry.clue.has(:mention(id))) { return [] }
   left = solving_steps(puzzle, withheld: id)
   solving_steps(puzzle).keys().filter(other => other != id and not left.has(other))
 }
