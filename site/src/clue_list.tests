@@ -43,3 +43,10 @@ test "answers are listed and copied when they're asked for" {
   expect tab.texts(css(".clue-list li")).has("9 Doctor one idle 3 (5) DRONE")
   expect (tab.copied() else "").contains("\n9 Doctor one idle 3 (5) DRONE\n")
 }
+
+test "the unreachable clues are picked out, and a clue opens its entry" {
+  tab = open_tab("/")
+  expect tab.texts(css("li.stuck b")) == ["1", "10", "2", "8"]
+  tab.click("9 Doctor one idle 3 (5)")
+  expect tab.value("Answer") == "DRONE"
+}

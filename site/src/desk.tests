@@ -35,3 +35,16 @@ test "work goes on when the browser has no room to save it" {
   tab.click("With answers")
   expect tab.value("Puzzle title") == "Unsaved"
 }
+
+test "a clue that's being typed follows a change, even if its field keeps the focus" {
+  (first, second) = (open_tab("/"), open_tab("/"))
+  first.click("9 down DRONE")
+  first.type("Clue", "Idle [3]")
+  second.click("3 down BEE")
+  second.type("Number", "30")
+  second.click("Renumber")
+  expect first.value("Clue") == "Idle [30d]"
+  first.type("Clue", "Lazy [30]")
+  first.fire_event("Cut BEE", "click")
+  expect first.value("Clue") == "Lazy"
+}
