@@ -45,6 +45,6 @@ test "a clue that's being typed follows a change, even if its field keeps the fo
   second.click("Renumber")
   expect first.value("Clue") == "Idle [30d]"
   first.type("Clue", "Lazy [30]")
-  first.fire_event("Cut BEE", "click")
-  expect first.value("Clue") == "Lazy"
+  first.fire_event("Spell out BEE", "click")
+  expect first.value("Clue") == "Lazy bee"
 }
