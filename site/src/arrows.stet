@@ -53,7 +53,7 @@ pub view PenWork(layout: Layout) {
   }
   if pen.picked is some((link, point)) {
     <button
-      class="cut small"
+      class="cut small primary"
       style.left="{point.x}px"
       style.top="{point.y}px"
       on.pointerdown={event.stop_propagation()}
