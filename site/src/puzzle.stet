@@ -110,6 +110,11 @@ pub fn Puzzle.add(edit self, label: Label, answer: Str = "") -> Id? {
   claim (result is none) == (old @at(label) is not none)
   claim every id, entry in old @entries { @entries.get(id) == entry }
   claim if result is some(id) { @entries.get(id) == Entry { label, answer } }
+  claim if result is some(id) {
+    not old @entries.has(id) and differ_only_in(id, old self, self)
+  }
+
+  claim if result is none { identical(self, old self) }
 
   if @at(label) is not none { return none }
   id = @next_id
@@ -118,16 +123,31 @@ pub fn Puzzle.add(edit self, label: Label, answer: Str = "") -> Id? {
   id
 }
 
+// Whether two puzzles have the same title and the same entries, apart from this one.
+spec fn differ_only_in(id: Id, before: Puzzle, after: Puzzle) -> Bool {
+  after.title == before.title and every other: Id {
+    other == id or after.entries.get(other) == before.entries.get(other)
+  }
+}
+
 pub fn Puzzle.set_answer(edit self, id: Id, answer: Str) {
+  claim @entries.get(id) == (old @entries).get(id).map(entry => Entry { ..entry, answer })
+  claim differ_only_in(id, old self, self)
+
   if edit @entries.get(id) is some(entry) { entry.answer = answer }
 }
 
 pub fn Puzzle.set_unaided(edit self, id: Id, is_unaided: Bool) {
+  claim @entries.get(id) == (old @entries).get(id).map(entry => Entry { ..entry, is_unaided })
+  claim differ_only_in(id, old self, self)
+
   if edit @entries.get(id) is some(entry) { entry.is_unaided = is_unaided }
 }
 
 pub fn Puzzle.set_clue(edit self, id: Id, take clue: List<Piece>) {
   require clue.all(piece => is_sound(piece, @entries))
+  claim @entries.get(id) == (old @entries).get(id).map(entry => Entry { ..entry, clue: old clue })
+  claim differ_only_in(id, old self, self)
 
   if edit @entries.get(id) is some(entry) { entry.clue = clue }
 }
@@ -135,6 +155,7 @@ pub fn Puzzle.set_clue(edit self, id: Id, take clue: List<Piece>) {
 // Gives an entry a new label. If another entry has that one, the two trade places.
 pub fn Puzzle.renumber(edit self, id: Id, label: Label) {
   require @entries.has(id)
+  claim @title == old @title
   claim @entries.size == old @entries.size
   claim @entries.get(id) == Entry { ..old @entry(id), label }
   claim every other, entry in old @entries {
@@ -149,8 +170,20 @@ pub fn Puzzle.renumber(edit self, id: Id, label: Label) {
   @entries[id].label = label
 }
 
+spec fn shifted(label: Label, first: Int, distance: Int) -> Int {
+  if label.number < first { label.number } else { label.number + distance }
+}
+
 // Whether `shift` would leave every entry with a valid label of its own.
 pub fn Puzzle.can_shift(self, first: Number, distance: Int) -> Bool {
+  claim result == every a, one in @entries {
+    1 <= shifted(one.label, first, distance) <= 999 and every b, other in @entries {
+      a == b
+        or one.label.direction != other.label.direction
+        or shifted(one.label, first, distance) != shifted(other.label, first, distance)
+    }
+  }
+
   @entries.all((_, moved) => {
     number = moved.label.number + distance
     is_free = not @entries.any((_, other) => {
@@ -164,6 +197,7 @@ pub fn Puzzle.can_shift(self, first: Number, distance: Int) -> Bool {
 // Moves every number from `first` on, as when the grid gains or loses a numbered square.
 pub fn Puzzle.shift(edit self, first: Number, distance: Int) {
   require @can_shift(first, distance)
+  claim @title == old @title
   claim every id: Id { @entries.has(id) == old @entries.has(id) }
   claim every id, entry in old @entries {
     after = @entry(id)
@@ -181,6 +215,7 @@ pub fn Puzzle.shift(edit self, first: Number, distance: Int) {
 // Removes an entry, and leaves a gap wherever it was mentioned.
 pub fn Puzzle.delete(edit self, id: Id) {
   require @entries.has(id)
+  claim @title == old @title
   claim every other: Id {
     @entries.has(other) == (other != id and old @entries.has(other))
   }
