@@ -35,6 +35,13 @@ pub fn mentioned(clue: [Piece]) -> List<Id> {
 
 // The gap that a new mention of `name` should fill: one that it left itself, or else the first.
 pub fn gap_for(clue: [Piece], name: Str) -> Int? {
+  claim (result is none) == every piece in clue { piece is not :gap(_) }
+  claim if result is some(at) {
+    0 <= at < clue.size
+      and clue[at] is :gap(_)
+      and (clue[at] == :gap(name) or not clue.has(:gap(name)))
+  }
+
   if clue.find(:gap(name)) is some(own) { return own }
   clue.find_where(piece => piece is :gap(_))
 }
@@ -43,6 +50,15 @@ pub fn gap_for(clue: [Piece], name: Str) -> Int? {
 pub fn with_mention(take clue: List<Piece>, id: Id, name: Str) -> List<Piece> {
   claim every other: Id {
     result.has(:mention(other)) == (other == id or old clue.has(:mention(other)))
+  }
+
+  // It takes the place of one gap at most. Every word, and every other gap, stays where it was.
+  claim if gap_for(old clue, name) is some(at) {
+    result == (old clue).with_item_at(at, :mention(id))
+  } else if old clue.is_empty() {
+    result == [:mention(id)]
+  } else {
+    result == old clue + [Piece.words(" "), Piece.mention(id)]
   }
 
   if gap_for(clue, name) is some(at) {
@@ -55,17 +71,39 @@ pub fn with_mention(take clue: List<Piece>, id: Id, name: Str) -> List<Piece> {
   clue
 }
 
+// What a reader sees of a clue: its mentions, its gaps and the bytes of its words, but no spaces.
+type Mark = letter(u8) | reference(Piece)
+
+spec fn marks(clue: [Piece]) -> [Mark] { clue.flat_map(piece => marks_of(piece)) }
+
+spec fn marks_of(piece: Piece) -> [Mark] {
+  if piece is :words(words) { letters(words).map(c => Mark.letter(c)) } else { [:reference(piece)] }
+}
+
+spec fn letters(words: [u8]) -> [u8] { words.filter(c => not c.is_space()) }
+
 // Takes out every mention of an entry, along with the space that set it off.
 pub fn without_mentions(clue: [Piece], id: Id) -> List<Piece> {
   claim every other: Id {
     result.has(:mention(other)) == (other != id and clue.has(:mention(other)))
   }
 
+  // Only spaces go with them. Every word, gap and other mention is still there, in the same order.
+  claim marks(result) == marks(clue.filter(piece => piece != :mention(id)))
+
+  // Losing a gap would make a stuck clue look reachable.
+  claim every reminder: Text { result.has(:gap(reminder)) == clue.has(:gap(reminder)) }
+
   var kept = List<Piece>()
   for i, piece in clue {
+    invariant marks(kept) == marks(clue[..i].filter(it => it != :mention(id)))
+
     if piece is :words(words) {
       start = if kept.is_empty() { words.trim_start() } else { words }
       left = if clue.get(i + 1) == Piece.mention(id) { start.trim_end() } else { start }
+      proof trimming_keeps_letters(words)
+      proof trimming_keeps_letters(start)
+      prove marks_of(:words(left)) == marks_of(piece)
       if not left.is_empty() { kept.push(:words(left)) }
     } else if piece != :mention(id) {
       kept.push(piece)
@@ -73,4 +111,15 @@ pub fn without_mentions(clue: [Piece], id: Id) -> List<Piece> {
   }
 
   kept
+}
+
+proof fn trimming_keeps_letters(words: Str) {
+  claim letters(words.trim_start()) == letters(words)
+  claim letters(words.trim_end()) == letters(words)
+
+  (start, end) = (words.size - words.trim_start().size, words.trim_end().size)
+  filter_none(words.bytes[..start], c => not c.is_space())
+  filter_none(words.bytes[end..], c => not c.is_space())
+  filter_join(words.bytes[..start], words.bytes[start..], c => not c.is_space())
+  filter_join(words.bytes[..end], words.bytes[end..], c => not c.is_space())
 }
