@@ -1,6 +1,7 @@
 // A clue holds the identity of each entry that it mentions, and never its number. That's why no
 // renumbering can leave a mention out of date.
 import json { Json }
+import unicode
 
 pub type Id = Int
 
@@ -100,7 +101,7 @@ pub fn without_mentions(clue: [Piece], id: Id) -> List<Piece> {
 
     if piece is :words(words) {
       start = if kept.is_empty() { words.trim_start() } else { words }
-      left = if clue.get(i + 1) == Piece.mention(id) { start.trim_end() } else { start }
+      left = if closes_up(clue[i + 1..], id) { start.trim_end() } else { start }
       proof trimming_keeps_letters(words)
       proof trimming_keeps_letters(start)
       prove marks_of(:words(left)) == marks_of(piece)
@@ -111,6 +112,13 @@ pub fn without_mentions(clue: [Piece], id: Id) -> List<Piece> {
   }
 
   kept
+}
+
+// Whether the space before `rest` goes when this entry is cut. It stays if a word would run on.
+fn closes_up(rest: [Piece], id: Id) -> Bool {
+  if rest.first() != Piece.mention(id) { return false }
+  next = rest.first_where(piece => piece != :mention(id) and piece != :words("")) else return true
+  next is :words(words) and words.char_list() is [first, ..] and not unicode.is_word_char(first)
 }
 
 proof fn trimming_keeps_letters(words: Str) {

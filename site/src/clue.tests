@@ -13,3 +13,34 @@ test "cutting takes out every mention of the entry, and closes up the spaces" {
   clue: List<Piece> = [:mention(3), :words(" or "), :mention(3), :words(", with "), :mention(4)]
   expect without_mentions(clue, 3) == [:words("or"), :words(", with "), :mention(4)]
 }
+
+test "cutting keeps a space that's all there is between two words" {
+  expect without_mentions([:words("Go "), :mention(3), :words("wards")], 3)
+    == [:words("Go "), :words("wards")]
+  expect without_mentions([:words("Idle "), :mention(3), :mention(3), :mention(4)], 3)
+    == [:words("Idle "), :mention(4)]
+}
+
+const parts: List<Piece> = [
+  :words(" "), :words("é "), :words(" é"), :words("4"), :words(""), :mention(3), :mention(4),
+  :gap(""),
+]
+
+// The clue's words, with nothing at all where it mentions entry 3.
+fn words_of(clue: [Piece]) -> List<Text> {
+  text = clue
+    .map(piece => match piece {
+      :words(words) => copy words
+      :mention(3) => ""
+      else => "x"
+    })
+    .join("")
+  text.words().list().map(word => copy word)
+}
+
+test "cutting never runs two words together, or splits one" {
+  for code in 0..parts.size.pow(5) {
+    clue = List.filled_by(5, i => parts[code / parts.size.pow(i) % parts.size])
+    expect words_of(without_mentions(clue, 3)) == words_of(clue)
+  }
+}
