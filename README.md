@@ -36,6 +36,8 @@ changes the puzzle.
 - A clue that mentions nothing is reachable without being marked, since it has all that it needs.
 - A gap is a need that can't be met, so its clue is unreachable unless it's marked unaided. Brackets
   that name no entry, or two, are a gap as well. A gap is copied as `_____`, with a warning.
+- A bracket with no partner is only a character. If a cut leaves two of those facing each other, the
+  editor shows the first as `[[]`, which is how to type a plain `[` anywhere.
 - An arrow is nothing but a mention, so the map and the clues can't disagree.
 - A mention prints as "5", or as "5 across" if there's a 5 down too.
 - There's no grid, so numbers from 1 to 999 are taken on trust. An entry has one number, so there

@@ -34,6 +34,23 @@ pub fn mentioned(clue: [Piece]) -> List<Id> {
   ids
 }
 
+// Makes one piece of each run of words, which a cut or a new mention may have left in several.
+pub fn joined(clue: [Piece]) -> List<Piece> {
+  var pieces = List<Piece>(), run = ""
+  for piece in clue {
+    if piece is :words(words) {
+      run.add(words)
+    } else {
+      if not run.is_empty() { pieces.push(:words(run)) }
+      pieces.push(piece)
+      run = ""
+    }
+  }
+
+  if not run.is_empty() { pieces.push(:words(run)) }
+  pieces
+}
+
 // The gap that a new mention of `name` should fill: one that it left itself, or else the first.
 pub fn gap_for(clue: [Piece], name: Str) -> Int? {
   claim (result is none) == every piece in clue { piece is not :gap(_) }

@@ -1,21 +1,37 @@
 // A clue as the setter types it. Whatever is in square brackets is a mention: [5a], [5 across], [5]
 // or [HONEY]. One that names no entry, or more than one, is a gap, which is written [?HONEY].
+// A "[" that's only a character is written [[] wherever a later "]" would pair up with it.
 import unicode
-import ./clue { Id, Piece }
+import ./clue { Id, Piece, joined }
 import ./label { Citation }
 import ./puzzle { Puzzle }
 
 pub fn write_clue(puzzle: Puzzle, clue: [Piece]) -> Text {
-  clue.map(piece => write_piece(puzzle, piece)).join("")
+  joined(clue).map(piece => write_piece(puzzle, piece)).join("")
 }
 
 pub fn write_piece(puzzle: Puzzle, piece: Piece) -> Text {
   match piece {
-    :words(words) => words
+    :words(words) => escaped(words)
     :mention(id) => "[{puzzle.entry(id).label.short()}]"
-    :gap(reminder) => "[?{reminder}]"
+    :gap(reminder) => "[?{without_brackets(reminder)}]"
   }
 }
+
+fn escaped(words: Str) -> Text {
+  var source = ""
+  for i, part in words.split('[').list() {
+    if i > 0 {
+      source.add(if part.has(']') { "[[]" } else { "[" })
+    }
+
+    source.add(part)
+  }
+
+  source
+}
+
+fn without_brackets(text: Str) -> Text { text.replace("[", "").replace("]", "") }
 
 pub fn read_clue(puzzle: Puzzle, source: Str) -> List<Piece> {
   var clue = List<Piece>(), words = ""
@@ -23,6 +39,8 @@ pub fn read_clue(puzzle: Puzzle, source: Str) -> List<Piece> {
     (inside, after) = part.cut(']')
     if i == 0 {
       words = part
+    } else if words.ends_with("[") and part.strip_prefix("]") is some(rest) {
+      words.add(rest)
     } else if after is some(rest) {
       if not words.is_empty() { clue.push(:words(words)) }
       clue.push(read_bracket(puzzle, inside))
@@ -49,5 +67,5 @@ fn entries_named(puzzle: Puzzle, name: Str) -> List<Id> {
 
 // An answer is kept in capitals. It has no square brackets, since a gap may have to quote it.
 pub fn read_answer(typed: Str) -> Text {
-  unicode.words(unicode.upper(typed.replace("[", "").replace("]", ""))).join(" ")
+  unicode.words(unicode.upper(without_brackets(typed))).join(" ")
 }

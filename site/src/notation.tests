@@ -1,5 +1,7 @@
+import ./clue { replace_mentions, without_mentions }
+import ./label { Label, max_number }
 import ./sample { sample }
-import ./sketches { id_of }
+import ./sketches { by_character, id_of, sketch }
 
 test "a mention can be a number, a number and direction, or an answer" {
   puzzle = sample()
@@ -33,3 +35,46 @@ test "whatever is typed means the same when it's shown again" (picks: List<Fragm
 }
 
 expect read_answer("  café  [au] lait ") == "CAFÉ AU LAIT"
+
+test "a cut doesn't pair up the stray brackets on either side of it" {
+  puzzle = sample()
+  clue = without_mentions(read_clue(puzzle, "[see [3] or 4]"), id_of(puzzle, "BEE"))
+  expect read_clue(puzzle, write_clue(puzzle, clue)) == [:words("[see or 4]")]
+}
+
+test "a word that's spelled out between stray brackets doesn't become a mention again" {
+  puzzle = sample()
+  clue = replace_mentions(read_clue(puzzle, "[[3]]"), id_of(puzzle, "BEE"), :words("bee"))
+  expect read_clue(puzzle, write_clue(puzzle, clue)) == [:words("[bee]")]
+}
+
+test "a gap stays one gap, even if a file gave its answer brackets" {
+  puzzle = sample()
+  expect read_clue(puzzle, write_clue(puzzle, [:gap("A [3]")])) == [:gap("A 3")]
+}
+
+test "a bracket is escaped only where it would pair up" {
+  expect write_clue(sample(), [:words("a] [b [c"), :words("] [")]) == "a] [b [[]c] ["
+}
+
+const parts: List<Piece> = [
+  :words("["), :words("]"), :words("?"), :words("1"), :words(""), :mention(1), :gap(""), :gap("1"),
+]
+
+test "every short clue of awkward pieces reads back as it was written" {
+  puzzle = sketch(1, [])
+  for code in 0..parts.size.pow(5) {
+    clue = List.filled_by(5, i => parts[code / parts.size.pow(i) % parts.size])
+    expect by_character(read_clue(puzzle, write_clue(puzzle, clue))) == by_character(clue)
+  }
+}
+
+test "a mention reads back under every label, beside the other entry of that number" {
+  var puzzle = sketch(2, [])
+  clue: List<Piece> = [:mention(1), :mention(2)]
+  for number in 1..=max_number {
+    puzzle.renumber(1, Label { number, direction: :across })
+    puzzle.renumber(2, Label { number, direction: :down })
+    expect read_clue(puzzle, write_clue(puzzle, clue)) == clue
+  }
+}

@@ -21,3 +21,11 @@ pub fn id_of(puzzle: Puzzle, answer: Str) -> Id {
   puzzle.in_order().first_where(id => puzzle.entry(id).answer == answer)
     else panic("no such answer")
 }
+
+// Gives each character a piece of its own, to compare clues however their words are divided.
+pub fn by_character(clue: [Piece]) -> List<Piece> {
+  clue.flat_map(piece => {
+    :words(words) = piece else return List.filled(1, piece)
+    words.char_list().map(c => Piece.words("{c}"))
+  })
+}
