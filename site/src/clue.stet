@@ -98,7 +98,7 @@ spec fn marks_of(piece: Piece) -> [Mark] {
   if piece is :words(words) { letters(words).map(c => Mark.letter(c)) } else { [:reference(piece)] }
 }
 
-spec fn letters(words: [u8]) -> [u8] { words.filter(c => not c.is_space()) }
+pub spec fn letters(words: [u8]) -> [u8] { words.filter(c => not c.is_space()) }
 
 // Takes out every mention of an entry, along with the space that set it off.
 pub fn without_mentions(clue: [Piece], id: Id) -> List<Piece> {

@@ -1,7 +1,7 @@
 // The clues as a solver will see them.
 import unicode
-import ./clue { Id, Piece }
-import ./label { Direction }
+import ./clue { Id, Piece, letters }
+import ./label { Direction, Label }
 import ./puzzle { Puzzle }
 
 pub const printed_gap = "_____"
@@ -21,7 +21,40 @@ fn hyphenated_lengths(word: Str) -> Text {
 // A question mark stands for a letter that isn't known yet.
 fn fills_a_square(c: Char) -> Bool { c == '?' or unicode.is_letter(c) or unicode.is_digit(c) }
 
+spec fn in_full(label: Label) -> [u8] {
+  signed_decimal(label.number)
+    + if label.direction == :across { " across".bytes } else { " down".bytes }
+}
+
+// A mention is its entry's number, with the direction if another entry has that number too.
+spec fn as_printed(puzzle: Puzzle, piece: Piece) -> [u8] {
+  match piece {
+    :words(words) => words.bytes
+    :gap(_) => "_____".bytes
+    :mention(id) => {
+      label = puzzle.entries.get(id)?.label else return []
+      is_shared = any _, entry in puzzle.entries {
+        entry.label.number == label.number and entry.label.direction != label.direction
+      }
+
+      if is_shared { in_full(label) } else { signed_decimal(label.number) }
+    }
+  }
+}
+
+// Whether a solver who reads this text could take it to mean the entry with this label.
+spec fn points_to(text: [u8], label: Label) -> Bool {
+  text == signed_decimal(label.number) or text == in_full(label)
+}
+
 pub fn print_piece(puzzle: Puzzle, piece: Piece) -> Text {
+  claim result == as_printed(puzzle, piece)
+
+  // The text of a mention sends a solver to that entry, and to no other.
+  claim if piece is :mention(id) {
+    every other, entry in puzzle.entries { points_to(result, entry.label) == (other == id) }
+  }
+
   match piece {
     :words(words) => words
     :mention(id) => puzzle.cite(id).printed()
@@ -31,15 +64,30 @@ pub fn print_piece(puzzle: Puzzle, piece: Piece) -> Text {
 
 // Keeps a mention apart from any digits beside it, or 3 and then 4 would be read as 34.
 pub fn spaced(clue: [Piece]) -> List<Piece> {
-  var pieces = List<Piece>(), follows_digit = false
+  claim result.filter(shows) == clue.filter(shows)
+  claim every i in 1..result.size {
+    match (result[i - 1], result[i]) {
+      (:mention(_), :mention(_)) => false
+      (:mention(_), :words(after)) => after.size > 0 and not after[0].is_digit()
+      (:words(before), :mention(_)) => before.size > 0 and not before[before.size - 1].is_digit()
+      else => true
+    }
+  }
+
+  var pieces = List<Piece>()
   for piece in clue {
-    (starts, ends) = digit_edges(piece)
-    if follows_digit and starts { pieces.push(:words(" ")) }
+    if piece == :words("") { continue }
+    if pieces.last() is some(last) and need_space(last, piece) { pieces.push(:words(" ")) }
     pieces.push(piece)
-    follows_digit = ends
   }
 
   pieces
+}
+
+spec fn shows(piece: Piece) -> Bool { piece != :words("") and piece != :words(" ") }
+
+fn need_space(first: Piece, second: Piece) -> Bool {
+  (first is :mention(_) or second is :mention(_)) and digit_edges(first).1 and digit_edges(second).0
 }
 
 // Whether a piece may start with a digit, and whether it may end with one.
@@ -51,9 +99,27 @@ fn digit_edges(piece: Piece) -> (Bool, Bool) {
   }
 }
 
+fn print_wording(puzzle: Puzzle, clue: [Piece]) -> Text {
+  // Spaces aside, it's the text of every piece, in order, and nothing more.
+  claim letters(result) == clue.flat_map(piece => letters(as_printed(puzzle, piece)))
+
+  pieces = spaced(clue)
+  proof filter_flat_map(clue, shows, piece => letters(as_printed(puzzle, piece)))
+  proof filter_flat_map(pieces, shows, piece => letters(as_printed(puzzle, piece)))
+
+  var wording = ""
+  for i, next in pieces {
+    invariant letters(wording) == pieces[..i].flat_map(piece => letters(as_printed(puzzle, piece)))
+
+    wording.add(print_piece(puzzle, next))
+  }
+
+  wording
+}
+
 pub fn print_clue(puzzle: Puzzle, id: Id) -> Text {
   entry = puzzle.entry(id)
-  wording = spaced(entry.clue).map(piece => print_piece(puzzle, piece)).join("")
+  wording = print_wording(puzzle, entry.clue)
   unicode.words("{entry.label.number} {wording} {enumeration(entry.answer)}").join(" ")
 }
 

@@ -34,3 +34,9 @@ test "a mention never runs into the digits beside it" {
   puzzle.set_clue(3, [:words("Top 4"), :mention(1), :mention(2), :words("0s")])
   expect print_clue(puzzle, 3) == "3 Top 4 1 2 0s"
 }
+
+test "digits print the same however a clue's words are divided" {
+  var puzzle = sketch(3, [])
+  puzzle.set_clue(3, [:mention(1), :words(""), :mention(2), :words(" or 4"), :words("0")])
+  expect print_clue(puzzle, 3) == "3 1 2 or 40"
+}

@@ -46,10 +46,29 @@ pub fn Puzzle.entry(self, id: Id) -> read Entry {
 
 // The ids in the order of a clue list: across and then down, each by number.
 pub fn Puzzle.in_order(self) -> List<Id> {
+  claim every id: Id { result.has(id) == @entries.has(id) }
+  claim every j in 0..result.size {
+    every i in 0..j {
+      is_listed_before(@entries[result[i]].label, @entries[result[j]].label)
+    }
+  }
+
   @entries.keys().sorted_by(id => (Int(@entry(id).label.direction), @entry(id).label.number))
 }
 
+spec fn is_listed_before(a: Label, b: Label) -> Bool {
+  if a.direction == b.direction { a.number < b.number } else { a.direction == :across }
+}
+
 pub fn Puzzle.running(self, direction: Direction) -> List<Id> {
+  claim every id: Id {
+    result.has(id) == (@entries.get(id)?.label.direction == direction)
+  }
+
+  claim every i in 1..result.size {
+    @entries[result[i - 1]].label.number < @entries[result[i]].label.number
+  }
+
   @in_order().filter(id => @entry(id).label.direction == direction)
 }
 
@@ -64,7 +83,21 @@ pub fn Puzzle.needed_by(self, id: Id) -> List<Id> {
 }
 
 pub fn Puzzle.links(self) -> List<Link> {
-  @in_order().flat_map(to => @needs(to).map(from => Link { from, to }))
+  // There's an arrow for every mention, and for nothing else.
+  claim every link: Link {
+    result.has(link)
+      == (@entries.get(link.to) is some(entry) and entry.clue.has(:mention(link.from)))
+  }
+
+  @in_order().flat_map(to => links_into(to, @entry(to).clue))
+}
+
+fn links_into(to: Id, clue: [Piece]) -> List<Link> {
+  claim every link: Link {
+    result.has(link) == (link.to == to and clue.has(:mention(link.from)))
+  }
+
+  mentioned(clue).map(from => Link { from, to })
 }
 
 pub fn Puzzle.at(self, label: Label) -> Id? {
