@@ -28,10 +28,12 @@ pub fn solving_steps(puzzle: Puzzle, withheld: Id? = none) -> Steps {
 
   // No entry is put later than it has to be.
   claim every id, step in result { is_first_step(puzzle, id, step, result) }
+  claim terminates
+  claim never panics
 
   var steps = Steps(), step = 1
   loop {
-    invariant step >= 1
+    invariant 1 <= step <= steps.size + 1 and steps.size <= puzzle.entries.size
     invariant every id, earlier in steps {
       earlier < step and id != withheld and is_first_step(puzzle, id, earlier, steps)
     }
@@ -39,6 +41,8 @@ pub fn solving_steps(puzzle: Puzzle, withheld: Id? = none) -> Steps {
     invariant every id, entry in puzzle.entries {
       if step > 1 and id != withheld and is_solvable(entry, step - 1, steps) { steps.has(id) }
     }
+
+    decreases puzzle.entries.size - steps.size
 
     ready = puzzle.entries.filter((id, entry) => {
       id != withheld and not steps.has(id) and is_solvable(entry, step, steps)
@@ -53,6 +57,10 @@ pub fn solving_steps(puzzle: Puzzle, withheld: Id? = none) -> Steps {
           == if ready.has(other) and not _rest.has(other) { some(step) } else { before.get(other) }
       }
 
+      invariant steps.size == before.size + ready.size - _rest.size()
+      invariant steps.size <= puzzle.entries.size
+
+      proof pigeonhole(steps.keys() + [id], it => it, puzzle.entries.keys())
       steps[id] = step
     }
 
@@ -81,7 +89,44 @@ fn is_known(piece: Piece, step: Int, steps: Steps) -> Bool {
 
 // The other entries that a solver loses if she never cracks this one.
 pub fn hanging_on(puzzle: Puzzle, id: Id) -> List<Id> {
-  if not puzzle.entries.any((_, entry) => entry.clue.has(:mention(id))) { return [] }
+  claim if solving_steps(puzzle) returns steps
+      and solving_steps(puzzle, withheld: id) returns rest {
+    every other: Id {
+      result.has(other) == (other != id and steps.has(other) and not rest.has(other))
+    }
+  }
+
+  // Put another way, they're the reachable clues that can't do without its answer, or without the
+  // answer to another of them.
+  claim if solving_steps(puzzle) returns steps {
+    every other, entry in puzzle.entries {
+      leans = any piece in entry.clue {
+        piece is :mention(needed) and (needed == id or result.has(needed))
+      }
+
+      result.has(other) == (other != id and steps.has(other) and not entry.is_unaided and leans)
+    }
+  }
+
+  // The page shows how many there are, so none is counted twice.
+  claim result.all_distinct(other => other)
+
+  if not puzzle.entries.any((_, entry) => entry.clue.has(:mention(id))) {
+    proof is_not_missed(puzzle, id, Int.max_value())
+    return []
+  }
+
   left = solving_steps(puzzle, withheld: id)
   solving_steps(puzzle).keys().filter(other => other != id and not left.has(other))
+}
+
+// Up to any step, a solver loses nothing else by missing an entry that no clue mentions.
+proof fn is_not_missed(puzzle: Puzzle, id: Id, last_step: Int) {
+  require every _, entry in puzzle.entries { not entry.clue.has(:mention(id)) }
+  claim if solving_steps(puzzle) returns steps
+      and solving_steps(puzzle, withheld: id) returns rest {
+    every other, step in steps { step > last_step or other == id or rest.has(other) }
+  }
+
+  if last_step > 0 { is_not_missed(puzzle, id, last_step - 1) }
 }
