@@ -27,7 +27,9 @@ pub fn mentioned(clue: [Piece]) -> List<Id> {
   claim every id: Id { result.has(id) == clue.has(:mention(id)) }
 
   var ids = List<Id>()
-  for piece in clue {
+  for i, piece in clue {
+    invariant ids.size <= i  // So that other proofs know that this returns.
+
     if piece is :mention(id) and not ids.has(id) { ids.push(id) }
   }
 

@@ -6,7 +6,12 @@ import ./puzzle { Puzzle }
 pub type SmallId = Int where 1 <= it <= 8
 
 // Entries 1 to `count` across, whose ids are their numbers. An arrow (a, b) means that b needs a.
-pub fn sketch(count: Int, arrows: [(SmallId, SmallId)], unaided: [SmallId] = [], gaps: [SmallId] = []) -> Puzzle {
+pub fn sketch(
+  count: Int,
+  arrows: [(SmallId, SmallId)],
+  unaided: [SmallId] = [],
+  gaps: [SmallId] = [],
+) -> Puzzle {
   var puzzle = Puzzle()
   for number in 1..=count { _ = puzzle.add(Label { number, direction: :across }) }
   for (from, to) in arrows {
