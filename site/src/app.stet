@@ -9,6 +9,9 @@ import ./map { PuzzleMap }
 import ./pen
 import ./toolbar { Toolbar }
 
+// No handler can save a puzzle behind Undo's back.
+claim never uses Storage.set except [desk.change, desk.type_in, desk.undo, desk.redo]
+
 type Shortcut = undo | redo | delete | back_out
 
 const commands: List<Command<Shortcut>> = [

@@ -1,22 +1,15 @@
 // The puzzle that's being worked on, with its history and the entry that's open.
 import storage
-import extra/undo { History }
 import widgets/toasts
 import ./clue { Id }
+import ./edits { Edits, Field }
 import ./layout { arrange }
 import ./puzzle { Puzzle }
 import ./reach { hanging_on, solving_steps }
 import ./sample { sample }
 
-pub type Field = title | answer(Id) | clue(Id)
-
-// A field shows what's being typed in it, and not the tidied text that the puzzle keeps. All that
-// typing is one step to undo.
-data Typing { field: Field, text: Text, is_recorded: Bool }
-
 live saved = storage.slot("puzzle", sample(), on.outside_change: forget_history())
-var history = History<Puzzle>.new(max_steps: 300)
-var typing: Typing? = none
+var history = Edits()
 
 // This outlasts a deletion, so that Undo opens the entry again.
 var last_selected: Id? = none
@@ -53,19 +46,16 @@ pub fn change(make_change: fn(edit Puzzle)) {
 }
 
 pub fn type_in(field: Field, text: Str, make_change: fn(edit Puzzle)) {
-  was_recorded = @typing is some(typing) and typing.field == field and typing.is_recorded
   var next = copy @puzzle
   make_change(edit next)
-  is_changed = next != @puzzle
-  if is_changed and not was_recorded { @history.record(@puzzle) }
+  @history.record_typing(field, text, @puzzle, next)
   keep(next)
-  @typing = Typing { field, text, is_recorded: was_recorded or is_changed }
 }
 
 pub live typed =
-  Map.of_pairs(if @typing is some(typing) { [(typing.field, typing.text)] } else { [] })
+  Map.of_pairs(if @history.typing is some(typing) { [(typing.field, typing.text)] } else { [] })
 
-pub fn finish_typing() { @typing = none }
+pub fn finish_typing() { @history.finish_typing() }
 
 pub fn undo() {
   var next = copy @puzzle
@@ -84,16 +74,13 @@ pub action offer_undo(message: Text) {
   if await toasts.show_with_button(message, "Undo that") { undo() }
 }
 
-// Typed text goes with any other change, since the numbers in it may no longer be right.
 fn keep(next: Puzzle) {
   @saved.set(next)
-  finish_typing()
   offer_undo.stop()
 }
 
 // Another tab has changed the puzzle, and Undo mustn't erase its work.
 fn forget_history() {
-  @history.clear()
-  finish_typing()
+  @history = Edits()
   offer_undo.stop()
 }

@@ -1,4 +1,5 @@
-import test_tabs { open_tab }
+import test_tabs { css, open_tab }
+import ./pages { arrow_count }
 
 with test_tabs
 
@@ -47,4 +48,22 @@ test "a clue that's being typed follows a change, even if its field keeps the fo
   first.type("Clue", "Lazy [30]")
   first.fire_event("Spell out BEE", "click")
   expect first.value("Clue") == "Lazy bee"
+}
+
+test "Undo restores the links of an entry that was deleted 300 steps ago" {
+  set_time_limit(180s)
+  tab = open_tab("/")
+  tab.set_reduced_motion(true)
+  before = tab.texts(css(".clue-list li"))
+  tab.type("Puzzle title", "Kept")
+  tab.click("3 down BEE")
+  tab.click("Delete entry")
+  tab.click("4 across MOON")
+  tab.focus("Can be solved unaided")
+  for _ in 0..299 { tab.press("space") }
+  for _ in 0..299 { tab.fire_event("Undo", "click") }
+  expect tab.count(css(".slip .gap")) == 4
+  tab.click("Undo")
+  expect tab.texts(css(".clue-list li")) == before and arrow_count(tab) == 16
+  expect tab.value("Puzzle title") == "Kept" and tab.is_disabled("Undo")
 }
