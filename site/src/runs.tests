@@ -1,0 +1,92 @@
+// Drawn runs of edits, in which the rules have to agree with the model after every step.
+import ./clue { replace_mentions, with_mention, without_mentions }
+import ./edits { Edits }
+import ./label { Label }
+import ./model { Answer, Change, Model, Step, last_word, typed }
+import ./notation { read_clue, write_clue }
+import ./printing { print_list }
+import ./puzzle { Puzzle }
+import ./reach { hanging_on, solving_steps }
+import ./sketches { by_character, id_of }
+
+pub fn puzzle_of(model: Model) -> Puzzle {
+  var puzzle = Puzzle()
+  for row in model.rows {
+    _ = puzzle.add(Label { number: row.number, direction: row.direction }, row.answer.text)
+  }
+
+  for row in model.rows {
+    puzzle.set_clue(id_of(puzzle, row.answer.text), read_clue(puzzle, typed(row.clue)))
+  }
+
+  puzzle
+}
+
+// Makes the calls that the page's handlers make.
+fn make_change(edit edits: Edits, edit puzzle: Puzzle, answer: Answer, change: Change) {
+  id = id_of(puzzle, answer.text)
+  entry = copy puzzle.entry(id)
+  edits.finish_typing()
+  if not (change is :rewrite(_) | :type_more) { edits.record(puzzle) }
+  var keys = ""
+  match change {
+    :delete => puzzle.delete(id)
+    :renumber(number, direction) => puzzle.renumber(id, Label { number, direction })
+    :shift(is_up) => puzzle.shift(entry.label.number, if is_up { 1 } else { -1 })
+    :rewrite(tokens) => keys = typed(tokens + [last_word])
+    :type_more => keys = write_clue(puzzle, entry.clue) + " 2"
+    :draw_from(from) =>
+      puzzle.set_clue(id, with_mention(entry.clue, id_of(puzzle, from.text), from.text))
+    :cut_first => puzzle.set_clue(id, without_mentions(entry.clue, puzzle.needs(id)[0]))
+    :spell_out_first => {
+      first = puzzle.needs(id)[0]
+      word = puzzle.entry(first).answer.lower_ascii()
+      puzzle.set_clue(id, replace_mentions(entry.clue, first, :words(word)))
+    }
+    :toggle_unaided => puzzle.set_unaided(id, not entry.is_unaided)
+  }
+
+  for count in 1..=keys.char_count() {
+    (before, text) = (copy puzzle, keys.first_chars(count))
+    puzzle.set_clue(id, read_clue(puzzle, text))
+    edits.record_typing(:clue(id), text, before, puzzle)
+  }
+}
+
+fn expect_agreement(model: Model, puzzle: Puzzle) {
+  expect print_list(puzzle) == model.copied()
+  for row in model.rows {
+    id = id_of(puzzle, row.answer.text)
+    clue = puzzle.entry(id).clue
+    expect by_character(read_clue(puzzle, write_clue(puzzle, clue))) == by_character(clue)
+    expect Set.of(puzzle.needs(id)) == Set.of(row.mentions().map(it => id_of(puzzle, it.text)))
+    expect solving_steps(puzzle).has(id) == model.reaches(row.answer)
+    expect hanging_on(puzzle, id).sorted()
+      == model.stranded_by(row.answer).map(it => id_of(puzzle, it.text))
+  }
+}
+
+test "a run of edits, undos and redos leaves what the model does" (steps: List<Step>) {
+  var model = Model(), edits = Edits()
+  var puzzle = puzzle_of(model)
+  expect_agreement(model, puzzle)
+  for step in steps {
+    is_offered = model.apply(step)
+    match step {
+      :undo => expect edits.undo(edit puzzle) == is_offered
+      :redo => expect edits.redo(edit puzzle) == is_offered
+      :change(answer, change) => if is_offered {
+        make_change(edit edits, edit puzzle, answer, change)
+      }
+    }
+
+    expect_agreement(model, puzzle)
+  }
+
+  while model.apply(:undo) {
+    expect edits.undo(edit puzzle)
+    expect_agreement(model, puzzle)
+  }
+
+  expect puzzle == puzzle_of(Model())
+}
