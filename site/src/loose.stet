@@ -27,6 +27,11 @@ pub fn loose_numbers(puzzle: Puzzle, clue: [Piece]) -> List<LooseNumber> {
 
 // Turns a loose number into a mention of this entry.
 pub fn tied(clue: [Piece], loose: LooseNumber, id: Id) -> List<Piece> {
+  // It draws that one arrow, and loses no other arrow and no gap.
+  claim every piece: Piece {
+    piece is :words(_) or result.has(piece) == (piece == :mention(id) or clue.has(piece))
+  }
+
   :words(words) = clue[loose.piece] else panic("it was found in this clue")
   parts: List<Piece> = [
     :words(words[..loose.start]),
