@@ -144,9 +144,6 @@ proof fn trimming_keeps_letters(words: Str) {
   claim letters(words.trim_start()) == letters(words)
   claim letters(words.trim_end()) == letters(words)
 
-  (start, end) = (words.size - words.trim_start().size, words.trim_end().size)
+  start = words.size - words.trim_start().size
   filter_none(words.bytes[..start], c => not c.is_space())
-  filter_none(words.bytes[end..], c => not c.is_space())
-  filter_join(words.bytes[..start], words.bytes[start..], c => not c.is_space())
-  filter_join(words.bytes[..end], words.bytes[end..], c => not c.is_space())
 }

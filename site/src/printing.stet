@@ -105,7 +105,6 @@ fn print_wording(puzzle: Puzzle, clue: [Piece]) -> Text {
 
   pieces = spaced(clue)
   proof filter_flat_map(clue, shows, piece => letters(as_printed(puzzle, piece)))
-  proof filter_flat_map(pieces, shows, piece => letters(as_printed(puzzle, piece)))
 
   var wording = ""
   for i, next in pieces {

@@ -64,6 +64,13 @@ pub fn solving_steps(puzzle: Puzzle, withheld: Id? = none) -> Steps {
       steps[id] = step
     }
 
+    // What's solved at this step is no help at this step or an earlier one.
+    prove every _, entry in puzzle.entries {
+      every earlier in 0..=step {
+        is_solvable(entry, earlier, steps) == is_solvable(entry, earlier, before)
+      }
+    }
+
     step += 1
   }
 }

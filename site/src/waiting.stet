@@ -74,11 +74,6 @@ pub fn waiting_on(puzzle: Puzzle, steps: Steps, id: Id) -> Set<Id> {
   claim every other: Id { result.has(other) == waits_on(puzzle, steps, other, id) }
 
   found = graph.reachable(blocked_by(puzzle, steps, id), via => blocked_by(puzzle, steps, via))
-  prove every via in found.keys() {
-    every other: Id {
-      if blocked_by(puzzle, steps, via).has(other) { found.has(other) }
-    }
-  }
 
   prove every via: Id {
     if found.has(via) {
