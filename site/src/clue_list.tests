@@ -50,3 +50,13 @@ test "the unreachable clues are picked out, and a clue opens its entry" {
   tab.click("9 Doctor one idle 3 (5)")
   expect tab.value("Answer") == "DRONE"
 }
+
+test "a mention is kept apart from digits on the slip, in the list and in the copy" {
+  tab = open_tab("/")
+  tab.click("9 down DRONE")
+  tab.type("Clue", "2[3][4]0")
+  tab.click("Copy")
+  expect tab.texts(css(".slip .clue")).has("2 3 4 0 (5)")
+  expect tab.texts(css(".clue-list li")).has("9 2 3 4 0 (5)")
+  expect (tab.copied() else "").contains("\n9 2 3 4 0 (5)\n")
+}

@@ -89,3 +89,21 @@ test "the editor cuts an arrow, or spells its answer out" {
   tab.click("Cut HONEY")
   expect is_listed(tab, "13 Trip after match, with over the moon (9)") and arrow_count(tab) == 14
 }
+
+test "an arrow fills the gap that its answer left, and the other gap keeps the clue stuck" {
+  tab = open_tab("/")
+  tab.click("9 down DRONE")
+  tab.type("Clue", "[?WASP] or [?BEE]")
+  tab.press_in("Draw an arrow from BEE", "enter")
+  tab.press_in("9 down DRONE", "enter")
+  expect tab.value("Clue") == "[?WASP] or [3d]" and unreachable(tab).has("DRONE")
+}
+
+test "an arrow that's spelled out between stray brackets stays cut at the next keystroke" {
+  tab = open_tab("/")
+  tab.click("9 down DRONE")
+  tab.type("Clue", "[[3]]")
+  tab.click("Spell out BEE")
+  tab.type("Clue", tab.value("Clue") + "!")
+  expect is_listed(tab, "9 [bee]! (5)") and arrow_count(tab) == 15
+}
