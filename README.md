@@ -39,25 +39,45 @@ changes the puzzle.
 - A bracket with no partner is only a character. If a cut leaves two of those facing each other, the
   editor shows the first as `[[]`, which is how to type a plain `[` anywhere.
 - An arrow is nothing but a mention, so the map and the clues can't disagree.
+- Cutting a mention takes the space before it too, unless two words would then run together.
 - A mention prints as "5", or as "5 across" if there's a 5 down too.
 - There's no grid, so numbers from 1 to 999 are taken on trust. An entry has one number, so there
   are no linked entries such as "5, 12". Lengths come from the answer, where `?` is an unknown letter.
 
 ## The rules, and how they're kept
 
+No proof says what a view draws, or that a handler passes a rule the right values, so those are only
+tested. The proofs take the claims of Stet's own libraries on trust, and most say nothing about a
+call that panics.
+
 | Rule | Proved | Only tested |
 |-|-|-|
-| A reference follows its entry through any renumbering | No two entries share a number and direction, and every mention is of an entry that exists. A move, a swap or a shift changes nothing but the numbering. The number and direction that are chosen for a mention fit its entry and no other. | Turning those into text, reading typed clues, and that a shift is refused only when it has to be. |
-| An entry is reachable exactly when it stands alone or everything it needs is reachable | That rule, for every puzzle. An entry that isn't marked unaided also comes strictly later than each answer it needs, so a circle can't vouch for itself. | That the search ends, the exact step numbers, naming the circles, and counting what hangs on a clue. |
-| Deleting an entry leaves a visible gap in each clue that mentioned it | Each of its mentions becomes a gap, and nothing else in any other entry changes. | That the gap shows on the slip, in the list and in the copy. |
-| Undo restores those links | | All of it. |
-| Drawing or cutting an arrow leaves the others alone | The rewritten clue mentions the same entries as before, with or without that one. | The gestures, the clue's wording, and where slips and arrows are drawn. |
+| A reference follows its entry through any renumbering | No two entries share a number and direction, and every mention is of an entry that exists. A move, a swap or a shift changes nothing but the numbering. A shift is allowed exactly when no numbers would clash or run out. | The forms that ask for them. |
+| The printed number is always right | A mention's text is its entry's number, with the direction just when that's shared, and it fits no other entry. The pieces that are printed never have a mention against a digit or another mention. Spaces aside, a clue's wording is the text of each piece in order. The entries to list under each heading are the right ones, in order. | Drawing those pieces on the slip and in the list. Making the copy from the wordings, which adds numbers, lengths and headings, and tidies the spaces. |
+| An entry is reachable exactly when it stands alone or everything it needs is reachable | That rule, for every puzzle. An entry that isn't marked unaided comes strictly later than each answer it needs, so a circle can't vouch for itself, and no entry comes later than it has to. The search ends, and doesn't panic. | Where the slips are laid. |
+| The map exposes the circles with no way in | An entry is named exactly when a chain of mentions leads back to it through unreachable entries. It's named once, with just those that it waits on and that wait on it. | The order of the circles, and of their members. |
+| The map shows how much hangs on one clue | The entries that are named are exactly those that are lost if that clue is never cracked, once each. | Picking the three heaviest. |
+| Deleting an entry leaves a visible gap in each clue that mentioned it | Each of its mentions becomes a gap, and nothing else in any other entry changes. A gap's text for the copy is `_____`. | That the gap shows on the slip, in the list and in the copy. |
+| Undo restores those links | Once a change is recorded, the next Undo brings back the whole puzzle as it was. Redo takes back an Undo, and Undo a Redo. A burst of typing in one field is one step. Only the desk's `change`, `type_in`, `undo` and `redo` can save a puzzle. | That those four record and save the right puzzle. Undoing several steps in a row, up to the 300th and no further. |
+| An edit makes its change and no other | Adding an entry, or setting its clue, answer or unaided mark, does just that. | |
+| Drawing or cutting an arrow leaves the rest of the clue alone | There's an arrow for each entry that a clue mentions, and no others. Drawing fills one gap, its own first, or adds to the end. Cutting takes out only that entry's mentions and some spaces. Spelling out replaces only those mentions. Linking a number loses no mention and no gap. | The gestures, which spaces a cut takes, the words round a linked number, and where arrows are drawn. |
+| Typing in a clue doesn't disturb the rest of it | | All of it: reading what's typed, and that a clue reads back as the editor showed it, whatever edit left it. |
+
+These are checked at run time, and a failure ends just that click or keystroke: a clue that's set
+mentions only entries that exist, an entry that's renumbered, deleted or cited exists, and a shift
+is one that's allowed. A saved puzzle is refused if it has two entries in one place, or mentions one
+that it lacks.
+
+model.tests is a plain model of the page, with four entries. runs.tests compares the rules with it
+on generated runs of edits, undos and redos, and page_runs.tests does that for the page itself, on
+three fixed runs that each have every kind of edit that the model knows.
 
 ## The code
 
 It's all in site/src. These files have no vars or views:
 
-- `label`, `clue`, `puzzle`, `reach` and `circles` are the rules.
+- `label`, `clue`, `puzzle`, `reach`, `waiting`, `circles` and `edits` are the rules, and
+  `proofs/waiting` has the lemmas about chains of mentions.
 - `notation`, `loose`, `printing` and `importing` read and write clues, and `sample` is the sample.
 - `layout`, `placing` and `routes` are the map's geometry.
 
