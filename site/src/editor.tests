@@ -115,3 +115,13 @@ test "a click on the ground closes the editor, but panning the map doesn't" {
   tab.click(css(".zone.stuck h2"))
   expect not tab.is_visible("Done")
 }
+
+test "a mention that's corrected in place is kept when the setter leaves the field" {
+  tab = open_tab("/")
+  tab.click("9 down DRONE")
+  tab.focus("Clue")
+  for key in ["end", "left", "left", "left", "1"] { tab.press(key) }
+  expect tab.value("Clue") == "Doctor one idle [13d]"
+  tab.press(each("tab", "enter"))
+  expect is_listed(tab, "9 Doctor one idle 13 down (5)")
+}
