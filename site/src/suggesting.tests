@@ -1,0 +1,37 @@
+import ./notation { read_clue, write_piece }
+import ./sample { sample }
+import ./sketches { id_of }
+
+// The field's text after Tab or Enter.
+fn accepted(puzzle: Puzzle, own: Id, source: Str, caret: Int) -> Text {
+  found = suggest(puzzle, own, source, caret) else return source
+  first = found.entries.first() else return source
+  found.before + write_piece(puzzle, :mention(first)) + found.after
+}
+
+test "wherever the caret is, Tab and Enter don't change what a finished mention means" {
+  var puzzle = sample()
+  puzzle.set_answer(id_of(puzzle, "MOON"), "3D FILM")
+  own = id_of(puzzle, "NECTAR")
+  for id, entry in puzzle.entries {
+    for name in [entry.label.short(), entry.label.long(), puzzle.cite(id).printed(), entry.name()] {
+      source = "See [{name}], or [7] too"
+      for caret in 0..=source.size {
+        expect read_clue(puzzle, accepted(puzzle, own, source, caret)) == read_clue(puzzle, source)
+      }
+    }
+  }
+}
+
+const fragments: List<Text> = ["[", "]", " ", "word", "[4a]", "[?WASP]"]
+type Fragment = Int where 0 <= it < 6
+
+test "a new mention takes none of the words that follow it" (picks: List<Fragment>) {
+  rest = " or " + picks.map(pick => fragments[pick]).join("")
+  expect accepted(sample(), 1, "See [be" + rest, "See [be".size).ends_with(rest)
+}
+
+test "a name that has been begun is finished, with or without its closing bracket" {
+  source = each("See [be or [4a]", "See [be] or [4a]")
+  expect accepted(sample(), 1, source, "See [be".size) == "See [3d] or [4a]"
+}
