@@ -59,7 +59,7 @@ fn read_bracket(puzzle: Puzzle, inside: Str) -> Piece {
   if entries_named(puzzle, inside) is [id] { :mention(id) } else { :gap(inside) }
 }
 
-fn entries_named(puzzle: Puzzle, name: Str) -> List<Id> {
+pub fn entries_named(puzzle: Puzzle, name: Str) -> List<Id> {
   if name.is_blank() { return [] }
   if Citation.parse(name) is some(citation) { return puzzle.fitting(citation) }
   puzzle.in_order().filter(id => unicode.equals_no_case(puzzle.entry(id).answer, name.trim()))
