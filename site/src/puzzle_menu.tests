@@ -49,3 +49,13 @@ test "a saved file opens again, and any other file is refused" {
   tab.type("Or open a saved file", "saved.json")
   expect tab.is_visible("A solver can reach 13 of 17.") and tab.count(css(".stamp")) == 1
 }
+
+test "a pasted list doesn't replace the setter's work until she agrees" {
+  tab = open_tab("/")
+  tab.click("Add entry")
+  choose(tab, "Paste clues or open a file…")
+  tab.type("Paste a clue list", example_list)
+  tab.click("Map these clues")
+  tab.reload()
+  expect tab.count(css(".slip")) == 18
+}
