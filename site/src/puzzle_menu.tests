@@ -1,5 +1,6 @@
-import test_tabs { BrowserTab, css, open_tab }
+import test_tabs { BrowserTab, css, open_blank_tab, open_tab }
 import ./pages { arrow_count, is_listed }
+import ./sketches { sketch }
 
 with test_tabs
 
@@ -58,4 +59,41 @@ test "a pasted list doesn't replace the setter's work until she agrees" {
   tab.click("Map these clues")
   tab.reload()
   expect tab.count(css(".slip")) == 18
+}
+
+type Replacement = blank | sample | pasted | file
+
+fn begin_replacing(tab: BrowserTab, replacement: Replacement) {
+  match replacement {
+    :blank => choose(tab, "Start a blank puzzle")
+    :sample => choose(tab, "Open the sample")
+    :pasted => {
+      choose(tab, "Paste clues or open a file…")
+      tab.paste("Paste a clue list", example_list)
+      tab.click("Map these clues")
+    }
+    :file => {
+      tab.add_file("saved.json", "application/json", json.encode(sample()).bytes)
+      choose(tab, "Paste clues or open a file…")
+      tab.type("Or open a saved file", "saved.json")
+    }
+  }
+}
+
+test "however work is replaced, and however little there is, it goes only after a yes" {
+  set_time_limit(120s)
+  work = json.encode(each(sketch(1, []), Puzzle(title: "Mine")))
+  replacement = Replacement.all[each(0..Replacement.all.size)]
+  tab = open_blank_tab()
+  tab.set_reduced_motion(true)
+  tab.store(:local, "puzzle", work)
+  for agrees in [false, true] {
+    tab.visit("/")
+    begin_replacing(tab, replacement)
+    expect tab.stored(:local, "puzzle") == work
+    if agrees { tab.click("Replace") } else { tab.press("escape") }
+    expect (tab.stored(:local, "puzzle") != work) == agrees
+  }
+
+  expect tab.count(css("dialog")) == 0
 }
