@@ -33,25 +33,32 @@ fn save_file() {
   Files.download(File([json.encode(desk.puzzle)], "{name}.json"))
 }
 
-fn replace_puzzle(puzzle: Puzzle, message: Text) {
-  desk.select(none)
-  if puzzle == desk.puzzle { return }
-  desk.change(it => it = puzzle)
-  desk.offer_undo(message)
+// Anything that the menu can't bring back is work, even a title by itself.
+fn is_work(puzzle: Puzzle) -> Bool {
+  puzzle != sample() and not (puzzle.entries.is_empty() and puzzle.title.is_blank())
 }
 
-// Undo doesn't outlast a reload, so it isn't enough to guard a whole puzzle.
+// Undo doesn't outlast a reload, so this asks first. It returns false if the answer is no.
+fn replace_puzzle(puzzle: Puzzle, message: Text) -> Bool {
+  detail = "This browser keeps one puzzle at a time. To keep this one, save it as a file first."
+  if is_work(desk.puzzle)
+      and not await dialog.confirm("Replace this puzzle?", detail: detail, accept: "Replace") {
+    return false
+  }
+
+  desk.select(none)
+  if puzzle != desk.puzzle {
+    desk.change(it => it = puzzle)
+    desk.offer_undo(message)
+  }
+
+  true
+}
+
 action ask_to_replace(puzzle: Puzzle, message: Text) {
   skip if running
 
-  has_work = not desk.puzzle.entries.is_empty() and desk.puzzle != sample()
-  detail = "This browser keeps one puzzle at a time. To keep this one, save it as a file first."
-  if has_work
-      and not await dialog.confirm("Replace this puzzle?", detail: detail, accept: "Replace") {
-    return
-  }
-
-  replace_puzzle(puzzle, message)
+  _ = await replace_puzzle(puzzle, message)
 }
 
 view OpenDialog(on.close) {
@@ -59,12 +66,12 @@ view OpenDialog(on.close) {
   var problem = ""
   var files_read = 0
 
-  fn open(puzzle: Puzzle) {
-    (entries, arrows) = (puzzle.entries.size, puzzle.links().size)
-    replace_puzzle(
-      puzzle,
-      "Opened {entries.with_noun("entry", "entries")} with {arrows.with_noun("arrow", "arrows")}.",
-    )
+  action open(puzzle: Puzzle) {
+    skip if running
+
+    entries = puzzle.entries.size.with_noun("entry", "entries")
+    arrows = puzzle.links().size.with_noun("arrow", "arrows")
+    if await replace_puzzle(puzzle, "Opened {entries} with {arrows}.") { await on.close() }
   }
 
   fn read_pasted() {
@@ -79,7 +86,6 @@ view OpenDialog(on.close) {
     }
 
     open(puzzle)
-    on.close()
   }
 
   action read_file(file: File) {
@@ -91,7 +97,6 @@ view OpenDialog(on.close) {
         and json.try_decode<Puzzle>(saved) is some(puzzle)
         and not puzzle.entries.is_empty() {
       open(puzzle)
-      await on.close()
     } else {
       @problem = "That file has no puzzle in it that was saved from this page."
     }
