@@ -97,3 +97,12 @@ test "however work is replaced, and however little there is, it goes only after 
 
   expect tab.count(css("dialog")) == 0
 }
+
+test "a list that's being written outlasts Escape" {
+  tab = open_tab("/")
+  choose(tab, "Paste clues or open a file…")
+  tab.paste("Paste a clue list", example_list)
+  tab.press("escape")
+  choose(tab, "Paste clues or open a file…")
+  expect tab.value("Paste a clue list") == example_list
+}
