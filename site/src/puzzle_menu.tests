@@ -98,11 +98,22 @@ test "however work is replaced, and however little there is, it goes only after 
   expect tab.count(css("dialog")) == 0
 }
 
-test "a list that's being written outlasts Escape" {
+test "a list stays in its box until it's mapped, however the dialog is left" {
+  set_time_limit(120s)
   tab = open_tab("/")
+  tab.set_reduced_motion(true)
+  tab.add_file("saved.json", "application/json", json.encode(sample()).bytes)
   choose(tab, "Paste clues or open a file…")
   tab.paste("Paste a clue list", example_list)
-  tab.press("escape")
+  match each("escape", "cancel", "file") {
+    "escape" => tab.press("escape")
+    "cancel" => tab.click("Cancel")
+    else => tab.type("Or open a saved file", "saved.json")
+  }
+
   choose(tab, "Paste clues or open a file…")
   expect tab.value("Paste a clue list") == example_list
+  tab.click("Map these clues")
+  choose(tab, "Paste clues or open a file…")
+  expect tab.value("Paste a clue list") == ""
 }
