@@ -12,6 +12,9 @@ import ./sample { sample }
 const example_list =
   "Across\n1 Worker’s complaint cut short (3) BEE\n\nDown\n2 Doctor one idle 1 (5) DRONE"
 
+// This outlasts the dialog, which she may close by mistake, or to save the open puzzle first.
+var pasted = ""
+
 pub view PuzzleMenu() {
   var is_opening = false
 
@@ -62,16 +65,17 @@ action ask_to_replace(puzzle: Puzzle, message: Text) {
 }
 
 view OpenDialog(on.close) {
-  var pasted = ""
   var problem = ""
   var files_read = 0
 
-  action open(puzzle: Puzzle) {
+  action open(puzzle: Puzzle, is_pasted: Bool = false) {
     skip if running
 
     entries = puzzle.entries.size.with_noun("entry", "entries")
     arrows = puzzle.links().size.with_noun("arrow", "arrows")
-    if await replace_puzzle(puzzle, "Opened {entries} with {arrows}.") { await on.close() }
+    if not await replace_puzzle(puzzle, "Opened {entries} with {arrows}.") { return }
+    if is_pasted { @pasted = "" }
+    await on.close()
   }
 
   fn read_pasted() {
@@ -85,7 +89,7 @@ view OpenDialog(on.close) {
       return
     }
 
-    open(puzzle)
+    open(puzzle, is_pasted: true)
   }
 
   action read_file(file: File) {
