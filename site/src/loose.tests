@@ -13,3 +13,6 @@ test "tying a number leaves the words round it as they were" {
   loose = loose_numbers(sample(), clue)[0]
   expect tied(clue, loose, 9) == [:mention(1), :words(" é "), :mention(9), :words(" and 4")]
 }
+
+expect found_in("See 2,4") == ["2", "4"]
+expect found_in("After 5 ac") == ["5 ac"]
