@@ -1,3 +1,4 @@
+import ./label { Label }
 import ./sample { sample }
 
 fn found_in(words: Str) -> List<Text> {
@@ -16,3 +17,28 @@ test "tying a number leaves the words round it as they were" {
 
 expect found_in("See 2,4") == ["2", "4"]
 expect found_in("After 5 ac") == ["5 ac"]
+
+// Every way to write this label that `Citation.parse` reads, apart from a letter set off by
+// itself, as in "4 a day".
+fn spellings(label: Label) -> List<Text> {
+  short = if label.direction == :across { "ac" } else { "dn" }
+  var all: List<Text> = ["{label.number}", label.short()]
+  for word in [short, label.direction.name, label.direction.heading] {
+    for joint in ["", " ", "-"] { all.push("{label.number}{joint}{word}") }
+  }
+
+  all
+}
+
+test "both of two references are found whole, however they're spelled and separated" {
+  for first in spellings(Label { number: 5, direction: :across }) {
+    for second in spellings(Label { number: 12, direction: :down }) {
+      for between in [",", ", ", "/", " ", " & ", "+", "; "] {
+        expect found_in("See {first}{between}{second}.") == [first, second]
+        expect found_in("{second}{between}{first}") == [second, first]
+      }
+    }
+  }
+}
+
+expect found_in("1,001 or 10,005 or 2,000,000").is_empty()
