@@ -9,7 +9,11 @@ import ./puzzle { Puzzle }
 pub data LooseNumber { piece: Int, start: Int, text: Text, fits: List<Id> }
 
 const digits = ascii_set("0123456789")
-const endings: List<Text> = [" across", "-across", " down", "-down", "ac", "dn", "a", "d", ""]
+
+const endings: List<Text> = [
+  " across", "-across", "across", " ac", "-ac", "ac", "a",
+  " down", "-down", "down", " dn", "-dn", "dn", "d", "",
+]
 
 pub fn loose_numbers(puzzle: Puzzle, clue: [Piece]) -> List<LooseNumber> {
   var found = List<LooseNumber>()
@@ -45,6 +49,7 @@ pub fn tied(clue: [Piece], loose: LooseNumber, id: Id) -> List<Piece> {
 fn number_at(words: Str, start: Int) -> Str? {
   if not digits.has(words[start]) or runs_on(words[..start].char_list().reversed()) { return none }
   end = words.bytes.skip(start, digits)
+  if is_thousands_comma(words, start - 1) or is_thousands_comma(words, end) { return none }
   rest = words[end..].lower_ascii()
   ending = try endings.first_where(
     it => rest.strip_prefix(it) is some(after) and not runs_on(after.char_list())
@@ -52,10 +57,18 @@ fn number_at(words: Str, start: Int) -> Str? {
   words[start..end + ending.size]
 }
 
-// Whether the characters beside a number make it part of something longer, as in M4, 3rd or 1,000.
+// Whether there's a comma here like that in 1,000. The one in 2,4 is between two references.
+fn is_thousands_comma(words: Str, at: Int) -> Bool {
+  0 < at < words.size
+    and words[at] == ','
+    and digits.has(words[at - 1])
+    and words.bytes.skip(at + 1, digits) == at + 4
+}
+
+// Whether the characters beside a number make it part of something longer, as in M4, 3rd or 3.15.
 fn runs_on(beside: [Char]) -> Bool {
   match beside {
-    ['.' | ',' | ':', next, ..] => next.is_digit()
+    ['.' | ':', next, ..] => next.is_digit()
     [first, ..] => unicode.is_word_char(first) or first is '£' | '$' | '€' | '%'
     else => false
   }
