@@ -29,3 +29,7 @@ expect import_list("Across\n1 One\n\n1 Again") fails BadLine {
 
 expect import_list("DOWN:\n1 One\nrun on") fails BadLine { number: 3, .. }
 expect import_list("Title\n1 One") fails BadLine { number: 2, .. }
+
+expect import_list("Across\n1 Idle worker (5) DRON") fails BadLine { number: 2, .. }
+expect import_list("Across\n1 Idle worker (5).") fails BadLine { number: 2, .. }
+expect import_list("Across\n2 Cold treat (8, 2 words)").links().is_empty()
