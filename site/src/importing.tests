@@ -33,3 +33,31 @@ expect import_list("Title\n1 One") fails BadLine { number: 2, .. }
 expect import_list("Across\n1 Idle worker (5) DRON") fails BadLine { number: 2, .. }
 expect import_list("Across\n1 Idle worker (5).") fails BadLine { number: 2, .. }
 expect import_list("Across\n2 Cold treat (8, 2 words)").links().is_empty()
+
+const plain_lengths: List<(Text, Text)> = [
+  ("(4)", "HIVE"), ("(2,4)", "AT HOME"), ("(2-4)", "CO-STAR"),
+]
+
+const other_lengths: List<Text> = ["(2–4)", "(2 4)", "(2;4)", "(4, 2 words)", "(2’4)"]
+const tails: List<Text> = ["", " HIVE", " AT HOME", " CO-STAR", ".", " *", " HIVE (anag)"]
+
+// The line as it prints after a renumbering, with its answer. It's none if the line is refused.
+fn reprinted(line: Str) -> Text? {
+  var puzzle = import_list("Across\n{line}\n2 Two\n4 Four") catch _ { return none }
+  puzzle.shift(2, 10)
+  print_list(puzzle, with_answers: not puzzle.entry(1).answer.has('?')).lines()[1]
+}
+
+test "lengths print as they were pasted, and a line is refused only if its answer doesn't fit" {
+  for tail in tails {
+    for (lengths, answer) in plain_lengths {
+      fits = tail == "" or tail == " {answer}"
+      expect reprinted("1 See 4 {lengths}{tail}")
+        == if fits { some("1 See 14 {lengths}{tail}") } else { none }
+    }
+
+    for lengths in other_lengths {
+      expect reprinted("1 See 4 {lengths}{tail}") == "1 See 14 {lengths}{tail}"
+    }
+  }
+}
