@@ -1,10 +1,10 @@
 // Reads a pasted clue list, such as one that was copied with its answers.
 import unicode
-import ./clue { Id, Piece }
+import ./clue { Id, Piece, joined }
 import ./label { Citation, Direction, Label }
 import ./loose { loose_numbers, tied }
 import ./notation { read_answer, read_clue }
-import ./printing { printed_gap }
+import ./printing { enumeration, printed_gap }
 import ./puzzle { Puzzle }
 
 pub data BadLine { number: Int, problem: Text }
@@ -12,9 +12,12 @@ pub data BadLine { number: Int, problem: Text }
 // A longer one in parentheses is a year or the like, and is left in the clue.
 type WordLength = Int where 1 <= it <= 50
 
+// A line after its number, split at its lengths: "Idle worker ", "(5)" and " DRONE".
+data Parts { wording: Text, lengths: Text = "", rest: Text = "" }
+
 pub fn import_list(text: Str) -> Puzzle {
   var puzzle = Puzzle(), section: Direction? = none
-  var wordings = Map<Id, Text>()
+  var lines = Map<Id, Parts>()
   for i, untrimmed in text.lines() {
     line = unicode.words(untrimmed).join(" ")
     if line.is_empty() { continue }
@@ -25,10 +28,15 @@ pub fn import_list(text: Str) -> Puzzle {
 
     (first, rest) = line.cut(' ')
     if read_label(first, section) is some(label) {
-      (wording, answer) = split_answer(rest else "")
+      parts = split_at_lengths(rest else "")
+      answer = parts.answer() else {
+        problem = "ends with “{parts.rest.trim()}”, which isn’t an answer that fits {parts.lengths}"
+        fail BadLine { number: i + 1, problem }
+      }
+
       id = puzzle.add(label, answer)
         else fail BadLine { number: i + 1, problem: "repeats {label.long()}" }
-      wordings[id] = wording
+      lines[id] = parts
     } else if section is none and puzzle == Puzzle() {
       puzzle.title = line
     } else {
@@ -43,7 +51,7 @@ pub fn import_list(text: Str) -> Puzzle {
   }
 
   // A clue may mention a later one, so none is read until all the entries are there.
-  for id, wording in wordings { puzzle.set_clue(id, linked(puzzle, wording)) }
+  for id, parts in lines { puzzle.set_clue(id, parts.clue(puzzle)) }
   puzzle
 }
 
@@ -52,17 +60,37 @@ fn read_label(word: Str, section: Direction?) -> Label? {
   Label { number: citation.number, direction: citation.direction else try section }
 }
 
-// Splits "Idle worker (5) DRONE" into its wording and answer. With no answer, that's "?????".
-fn split_answer(line: Str) -> (Text, Text) {
-  (wording, some(ending)) = line.cut_last('(') else return (line, "")
-  (lengths, some(answer)) = ending.cut(')') else return (line, "")
-  unknown = unknown_answer(lengths) else return (line, "")
-  (wording.trim(), if answer.is_blank() { unknown } else { read_answer(answer) })
+// The lengths are the last parentheses that begin with the length of a word.
+fn split_at_lengths(line: Str) -> Parts {
+  for at in reverse 0..line.size {
+    if line[at] != '(' { continue }
+    (inside, some(rest)) = line[at + 1..].cut(')') else continue
+    (digits, _) = unicode.split_prefix_where(inside.trim(), c => c.is_digit())
+    if digits.to_int() is some(length) and WordLength.of(length) is not none {
+      return Parts { wording: line[..at], lengths: "({inside})", rest }
+    }
+  }
+
+  Parts { wording: line }
+}
+
+// This is "?????" if only the length is given, and none if the answer doesn't have that length.
+fn Parts.answer(self) -> Text? {
+  unknown = unknown_answer(@lengths) else return ""
+  if @rest.is_blank() { return unknown }
+  answer = read_answer(@rest)
+  if enumeration(answer) == enumeration(unknown) { answer } else { none }
+}
+
+// Lengths that the page couldn't print itself, such as (8, 2 words), stay in the clue as words.
+fn Parts.clue(self, puzzle: Puzzle) -> List<Piece> {
+  if unknown_answer(@lengths) is not none { return linked(puzzle, @wording.trim()) }
+  joined(linked(puzzle, @wording) + [Piece.words(@lengths)] + linked(puzzle, @rest))
 }
 
 fn unknown_answer(lengths: Str) -> Text? {
   var words = List<Text>()
-  for word in lengths.split(',') {
+  for word in lengths.trim_prefix("(").trim_suffix(")").split(',') {
     var parts = List<Text>()
     for part in word.split('-') {
       parts.push("?".repeat(try WordLength.of(try part.trim().to_int())))
