@@ -61,3 +61,5 @@ test "lengths print as they were pasted, and a line is refused only if its answe
     }
   }
 }
+
+expect import_list("3D Chess\n\nAcross\n1 Idle (5)").entries.size == 1
