@@ -1,6 +1,6 @@
 import ./printing { print_list }
 import ./sample { sample }
-import ./sketches { id_of }
+import ./sketches { id_of, sketch }
 
 test "a list that was copied with its answers comes back with all its links" {
   var expected = sample()
@@ -63,3 +63,16 @@ test "lengths print as they were pasted, and a line is refused only if its answe
 }
 
 expect import_list("3D Chess\n\nAcross\n1 Idle (5)").entries.size == 1
+
+const title_words: List<Text> = ["3D", "1a.", "50", "Down", "Across:", "Chess", "(1984)"]
+type TitleWord = Int where 0 <= it < 7
+
+test "a copied list comes back with its title, even one that looks like a label or a heading" (
+  picks: List<TitleWord>,
+) {
+  var puzzle = sketch(2, [(1, 2)])
+  puzzle.title = picks.map(pick => title_words[pick]).join(" ")
+  expect import_list(print_list(puzzle)) == puzzle
+}
+
+expect import_list("1a Idle (5)\n\nDown\n2 Busy (3)").entries.size == 2
