@@ -17,11 +17,17 @@ data Parts { wording: Text, lengths: Text = "", rest: Text = "" }
 
 pub fn import_list(text: Str) -> Puzzle {
   var puzzle = Puzzle(), section: Direction? = none
-  var lines = Map<Id, Parts>()
-  for i, untrimmed in text.lines() {
-    line = unicode.words(untrimmed).join(" ")
+  var unread = Map<Id, Parts>()
+  lines = text.lines().map(line => unicode.words(line).join(" "))
+  for i, line in lines {
     if line.is_empty() { continue }
-    if Direction.from_name(line.trim_suffix(":").lower_ascii()) is some(direction) {
+    is_first = section is none and puzzle == Puzzle()
+    if is_first and begins_with_title(lines[i..]) {
+      puzzle.title = line
+      continue
+    }
+
+    if read_heading(line) is some(direction) {
       section = direction
       continue
     }
@@ -36,8 +42,8 @@ pub fn import_list(text: Str) -> Puzzle {
 
       id = puzzle.add(label, answer)
         else fail BadLine { number: i + 1, problem: "repeats {label.long()}" }
-      lines[id] = parts
-    } else if section is none and puzzle == Puzzle() {
+      unread[id] = parts
+    } else if is_first {
       puzzle.title = line
     } else {
       problem = if section is none {
@@ -51,8 +57,19 @@ pub fn import_list(text: Str) -> Puzzle {
   }
 
   // A clue may mention a later one, so none is read until all the entries are there.
-  for id, parts in lines { puzzle.set_clue(id, parts.clue(puzzle)) }
+  for id, parts in unread { puzzle.set_clue(id, parts.clue(puzzle)) }
   puzzle
+}
+
+// A title that's set out as in a copied list may be one such as "3D Chess" or "Down".
+fn begins_with_title(lines: [Text]) -> Bool {
+  lines is [first, "", third, ..]
+    and read_heading(third) is not none
+    and split_at_lengths(first).lengths.is_empty()
+}
+
+fn read_heading(line: Str) -> Direction? {
+  Direction.from_name(line.trim_suffix(":").lower_ascii())
 }
 
 fn read_label(word: Str, section: Direction?) -> Label? {
