@@ -25,6 +25,7 @@ pub fn replace_mentions(clue: [Piece], id: Id, replacement: Piece) -> List<Piece
 // The entries that a clue mentions, once each, in the order that it first does.
 pub fn mentioned(clue: [Piece]) -> List<Id> {
   claim every id: Id { result.has(id) == clue.has(:mention(id)) }
+  claim result.all_distinct(id => id)
 
   var ids = List<Id>()
   for i, piece in clue {

@@ -29,12 +29,19 @@ pub fn loose_numbers(puzzle: Puzzle, clue: [Piece]) -> List<LooseNumber> {
   found
 }
 
+spec fn references(clue: [Piece]) -> [Piece] { clue.filter(piece => piece is not :words(_)) }
+
 // Turns a loose number into a mention of this entry.
 pub fn tied(clue: [Piece], loose: LooseNumber, id: Id) -> List<Piece> {
   // It draws that one arrow, and loses no other arrow and no gap.
   claim every piece: Piece {
     piece is :words(_) or result.has(piece) == (piece == :mention(id) or clue.has(piece))
   }
+
+  // Even a repeated mention or gap is kept, and the new mention is in the number's place among
+  // them.
+  claim references(result)
+    == references(clue[..loose.piece]) + [Piece.mention(id)] + references(clue[loose.piece + 1..])
 
   :words(words) = clue[loose.piece] else panic("it was found in this clue")
   parts: List<Piece> = [

@@ -103,12 +103,18 @@ fn print_wording(puzzle: Puzzle, clue: [Piece]) -> Text {
   // Spaces aside, it's the text of every piece, in order, and nothing more.
   claim letters(result) == clue.flat_map(piece => letters(as_printed(puzzle, piece)))
 
+  // Its spaces are those that keep each mention apart from other digits.
+  claim if spaced(clue) returns apart {
+    result == apart.flat_map(piece => as_printed(puzzle, piece))
+  }
+
   pieces = spaced(clue)
   proof filter_flat_map(clue, shows, piece => letters(as_printed(puzzle, piece)))
 
   var wording = ""
   for i, next in pieces {
     invariant letters(wording) == pieces[..i].flat_map(piece => letters(as_printed(puzzle, piece)))
+    invariant wording == pieces[..i].flat_map(piece => as_printed(puzzle, piece))
 
     wording.add(print_piece(puzzle, next))
   }
