@@ -164,25 +164,28 @@ spec fn differ_only_in(id: Id, before: Puzzle, after: Puzzle) -> Bool {
 }
 
 pub fn Puzzle.set_answer(edit self, id: Id, answer: Str) {
+  require @entries.has(id)
   claim @entries.get(id) == (old @entries).get(id).map(entry => Entry { ..entry, answer })
   claim differ_only_in(id, old self, self)
 
-  if edit @entries.get(id) is some(entry) { entry.answer = answer }
+  @entries[id].answer = answer
 }
 
 pub fn Puzzle.set_unaided(edit self, id: Id, is_unaided: Bool) {
+  require @entries.has(id)
   claim @entries.get(id) == (old @entries).get(id).map(entry => Entry { ..entry, is_unaided })
   claim differ_only_in(id, old self, self)
 
-  if edit @entries.get(id) is some(entry) { entry.is_unaided = is_unaided }
+  @entries[id].is_unaided = is_unaided
 }
 
 pub fn Puzzle.set_clue(edit self, id: Id, take clue: List<Piece>) {
+  require @entries.has(id)
   require clue.all(piece => is_sound(piece, @entries))
   claim @entries.get(id) == (old @entries).get(id).map(entry => Entry { ..entry, clue: old clue })
   claim differ_only_in(id, old self, self)
 
-  if edit @entries.get(id) is some(entry) { entry.clue = clue }
+  @entries[id].clue = clue
 }
 
 // Gives an entry a new label. If another entry has that one, the two trade places.
