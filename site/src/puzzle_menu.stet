@@ -71,6 +71,7 @@ view OpenDialog(on.close) {
   action open(puzzle: Puzzle, is_pasted: Bool = false) {
     skip if running
 
+    @problem = ""
     entries = puzzle.entries.size.with_noun("entry", "entries")
     arrows = puzzle.links().size.with_noun("arrow", "arrows")
     if not await replace_puzzle(puzzle, "Opened {entries} with {arrows}.") { return }

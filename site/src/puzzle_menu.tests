@@ -55,8 +55,13 @@ test "a pasted list doesn't replace the setter's work until she agrees" {
   tab = open_tab("/")
   tab.click("Add entry")
   choose(tab, "Paste clues or open a file…")
-  tab.type("Paste a clue list", example_list)
-  tab.click("Map these clues")
+  problem = "Line 1 ends with “BE”, which isn’t an answer that fits (3)."
+  for answer in ["BE", "BEE"] {
+    tab.type("Paste a clue list", "1a Worker (3) {answer}")
+    tab.click("Map these clues")
+    expect tab.texts(css("dialog .alert")).has(problem) == (answer == "BE")
+  }
+
   tab.reload()
   expect tab.count(css(".slip")) == 18
 }
