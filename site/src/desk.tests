@@ -1,5 +1,7 @@
+import json
 import test_tabs { css, open_tab }
 import ./pages { arrow_count }
+import ./sketches { sketch }
 
 with test_tabs
 
@@ -66,4 +68,12 @@ test "Undo restores the links of an entry that was deleted 300 steps ago" {
   tab.click("Undo")
   expect tab.texts(css(".clue-list li")) == before and arrow_count(tab) == 16
   expect tab.value("Puzzle title") == "Kept" and tab.is_disabled("Undo")
+}
+
+test "a tab that missed another's save doesn't write over it" {
+  tab = open_tab("/")
+  theirs = json.encode(sketch(2, [(1, 2)]))
+  tab.store(:local, "puzzle", theirs, is_heard: false)
+  tab.click("Add entry")
+  expect tab.stored(:local, "puzzle") == theirs
 }
