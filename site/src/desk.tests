@@ -70,10 +70,30 @@ test "Undo restores the links of an entry that was deleted 300 steps ago" {
   expect tab.value("Puzzle title") == "Kept" and tab.is_disabled("Undo")
 }
 
-test "a tab that missed another's save doesn't write over it" {
+test "whatever a tab does after missing another's save, it shows that work and keeps it" {
+  set_time_limit(120s)
   tab = open_tab("/")
+  tab.set_reduced_motion(true)
+  tab.click("9 down DRONE")
+  for control in ["Can be solved unaided", "Cut BEE", "Undo"] { tab.click(control) }
   theirs = json.encode(sketch(2, [(1, 2)]))
   tab.store(:local, "puzzle", theirs, is_heard: false)
+  tab.press_in(each("Add entry", "Delete entry", "Cut BEE", "Clue", "Undo", "Redo"), "space")
+  expect tab.stored(:local, "puzzle") == theirs and tab.count(css(".slip")) == 2
+  expect tab.is_visible("Another tab had changed the puzzle, so that wasn’t done.")
+  expect tab.is_disabled("Undo") and tab.is_disabled("Redo") and not tab.is_visible("Undo that")
   tab.click("Add entry")
-  expect tab.stored(:local, "puzzle") == theirs
+  expect tab.count(css(".slip")) == 3
+}
+
+test "edits that found no room build on each other, and are saved once there's room" {
+  tab = open_tab("/")
+  if each(true, false) { tab.type("Puzzle title", "Saved") }
+  tab.set_storage_full(true)
+  for control in ["Add entry", "Add entry", "Add entry", "Undo"] { tab.click(control) }
+  expect tab.count(css(".slip")) == 19
+  tab.set_storage_full(false)
+  tab.click("Add entry")
+  tab.reload()
+  expect tab.count(css(".slip")) == 20
 }
