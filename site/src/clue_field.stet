@@ -1,15 +1,16 @@
 // The field in which a clue is typed. It offers entries to mention after a "[".
 import widgets/combobox
-import ./clue { Id }
+import ./clue { Id, Piece }
 import ./desk
 import ./notation { read_clue, write_clue, write_piece }
-import ./puzzle { Entry }
 import ./suggesting { suggest }
 
-pub view ClueField(id: Id, entry: Entry) {
+pub view ClueField(id: Id) {
   var caret = 0
 
-  live source = desk.typed.get(:clue(id)) else write_clue(desk.puzzle, entry.clue)
+  // The entry can go partway through a keystroke, if saving finds that another tab has deleted it.
+  live pieces: List<Piece> = desk.puzzle.entries.get(id)?.clue else []
+  live source = desk.typed.get(:clue(id)) else write_clue(desk.puzzle, @pieces)
   live suggestions = suggest(desk.puzzle, id, @source, @caret)
   live offered: List<Id> = @suggestions?.entries else []
   live list = combobox.choices(@offered, mode: :in_text, on.pick: mention(value))

@@ -71,12 +71,18 @@ pub fn redo() {
 pub action offer_undo(message: Text) {
   restart if running
 
-  if await toasts.show_with_button(message, "Undo that") { undo() }
+  if @can_undo and await toasts.show_with_button(message, "Undo that") { undo() }
 }
 
+// A tab that was asleep may have missed another's work, and mustn't save over that.
 fn keep(next: Puzzle) {
-  @saved.set(next)
+  seen = copy @puzzle
+  @saved.change(newest => if newest == seen { newest = next })
   offer_undo.stop()
+  if @puzzle != next {
+    forget_history()
+    toasts.show("Another tab had changed the puzzle, so that wasn’t done.", kind: :warning)
+  }
 }
 
 // Another tab has changed the puzzle, and Undo mustn't erase its work.

@@ -58,7 +58,7 @@ pub view Editor(id: Id, entry: Entry) {
         on.keydown.enter.prevent={Window.focus("clue")}
       />
     </label>
-    <ClueField id={id} entry={entry}/>
+    <ClueField id={id}/>
     <LooseNumbers id={id} entry={entry}/>
     <Needs id={id} needed={mentioned(entry.clue)}/>
     <label>
