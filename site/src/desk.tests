@@ -24,11 +24,13 @@ test "two tabs share the puzzle, and one can't undo over the other's work" {
   expect first.value("Puzzle title") == "Second" and first.is_disabled("Undo")
 }
 
-test "a damaged save is reported" {
+test "a damaged save is reported, and set aside at the next edit" {
   tab = open_tab("/")
   tab.store(:local, "puzzle", "not a puzzle")
   tab.reload()
   expect tab.screen().contains("couldn’t be read")
+  tab.click("Add entry")
+  expect tab.count(css(".slip")) == 18 and tab.stored(:local, "puzzle.unread") == "not a puzzle"
 }
 
 test "work goes on when the browser has no room to save it" {
