@@ -25,11 +25,13 @@ watch it unwind.
   also **spell out** the word in its place.
 - **Renumber** an entry in the editor, where a place that's taken becomes a swap. **Shift numbers**
   moves every number from some point on.
-- **The Puzzle menu** starts afresh, reads a pasted clue list, and saves or opens a file.
+- **The Puzzle menu** starts afresh, reads a pasted clue list, and saves or opens a file. It asks
+  before it replaces any work.
 - **Keys:** Ctrl+Z and Ctrl+Shift+Z undo and redo, Delete deletes the open entry, and Escape backs out.
 
 The browser keeps one puzzle. Undo goes back 300 steps, until the page is reloaded or another tab
-changes the puzzle.
+changes the puzzle. A tab that has missed another's change catches up at its next edit, which it
+drops with a warning.
 
 ## Where the brief is silent
 
@@ -43,6 +45,22 @@ changes the puzzle.
 - A mention prints as "5", or as "5 across" if there's a 5 down too.
 - There's no grid, so numbers from 1 to 999 are taken on trust. An entry has one number, so there
   are no linked entries such as "5, 12". Lengths come from the answer, where `?` is an unknown letter.
+- A pasted line is refused if anything follows its lengths but an answer that fits them. Lengths in
+  another style, such as `(8, 2 words)`, stay in the clue as words.
+
+## Questions for the owner
+
+- **Should a mention just before the word "down" or "across" print its direction?** `[4a] down` prints
+  as "4 down", which may be meant to mislead. As plain or pasted text, "4 down" is read only as a label.
+  So it isn't pointed out if 4 is across, and linking it takes in the word if 4 is down.
+- **Should renumbering or copying warn of unlinked numbers?** One is pointed out only while some entry
+  has that number, so the warning can go just as the number becomes wrong. A plural such as "3s" is
+  never pointed out.
+- **Are linked entries such as "5, 12" needed?** A pasted list that has one is refused.
+- **Should an entry with no clue yet count as a way in?** It does, since it needs nothing.
+- **Should leaving the editor apply a number that wasn't submitted?** It's dropped, so that a
+  half-typed one can't displace another entry.
+- **Should typing that ends where it began be a step to undo?** It is, so that Undo changes nothing.
 
 ## The rules, and how they're kept
 
@@ -53,7 +71,7 @@ call that panics.
 | Rule | Proved | Only tested |
 |-|-|-|
 | A reference follows its entry through any renumbering | No two entries share a number and direction, and every mention is of an entry that exists. A move, a swap or a shift changes nothing but the numbering. A shift is allowed exactly when no numbers would clash or run out. | The forms that ask for them. |
-| The printed number is always right | A mention's text is its entry's number, with the direction just when that's shared, and it fits no other entry. The pieces that are printed never have a mention against a digit or another mention. Spaces aside, a clue's wording is the text of each piece in order. The entries to list under each heading are the right ones, in order. | Drawing those pieces on the slip and in the list. Making the copy from the wordings, which adds numbers, lengths and headings, and tidies the spaces. |
+| The printed number is always right | A mention's text is its entry's number, with the direction just when that's shared, and it fits no other entry. The pieces that are printed never have a mention against a digit or another mention. A clue's wording is the text of those pieces, in order. The entries to list under each heading are the right ones, in order. | Drawing those pieces on the slip and in the list. Making the copy from the wordings, which adds numbers, lengths and headings, and tidies the spaces. Finding the numbers that were typed as plain words. |
 | An entry is reachable exactly when it stands alone or everything it needs is reachable | That rule, for every puzzle. An entry that isn't marked unaided comes strictly later than each answer it needs, so a circle can't vouch for itself, and no entry comes later than it has to. The search ends, and doesn't panic. | Where the slips are laid. |
 | The map exposes the circles with no way in | An entry is named exactly when a chain of mentions leads back to it through unreachable entries. It's named once, with just those that it waits on and that wait on it. | The order of the circles, and of their members. |
 | The map shows how much hangs on one clue | The entries that are named are exactly those that are lost if that clue is never cracked, once each. | Picking the three heaviest. |
@@ -61,12 +79,13 @@ call that panics.
 | Undo restores those links | Once a change is recorded, the next Undo brings back the whole puzzle as it was. Redo takes back an Undo, and Undo a Redo. A burst of typing in one field is one step. Only the desk's `change`, `type_in`, `undo` and `redo` can save a puzzle. | That those four record and save the right puzzle. Undoing several steps in a row, up to the 300th and no further. |
 | An edit makes its change and no other | Adding an entry, or setting its clue, answer or unaided mark, does just that. | |
 | Drawing or cutting an arrow leaves the rest of the clue alone | There's an arrow for each entry that a clue mentions, and no others. Drawing fills one gap, its own first, or adds to the end. Cutting takes out only that entry's mentions and some spaces. Spelling out replaces only those mentions. Linking a number loses no mention and no gap. | The gestures, which spaces a cut takes, the words round a linked number, and where arrows are drawn. |
-| Typing in a clue doesn't disturb the rest of it | | All of it: reading what's typed, and that a clue reads back as the editor showed it, whatever edit left it. |
+| Typing in a clue doesn't disturb the rest of it | | All of it: reading what's typed, picking a suggested entry, and that a clue reads back as the editor showed it, whatever edit left it. |
+| Work isn't lost | | All of it: asking before a puzzle is replaced, not saving over another tab's work, and reading a pasted list. |
 
 These are checked at run time, and a failure ends just that click or keystroke: a clue that's set
-mentions only entries that exist, an entry that's renumbered, deleted or cited exists, and a shift
-is one that's allowed. A saved puzzle is refused if it has two entries in one place, or mentions one
-that it lacks.
+mentions only entries that exist, an entry that's edited, renumbered, deleted or cited exists, and a
+shift is one that's allowed. A saved puzzle is refused if it has two entries in one place, or mentions
+one that it lacks.
 
 model.tests is a plain model of the page, with four entries. runs.tests compares the rules with it
 on generated runs of edits, undos and redos, and page_runs.tests does that for the page itself, on
@@ -78,7 +97,8 @@ It's all in site/src. These files have no vars or views:
 
 - `label`, `clue`, `puzzle`, `reach`, `waiting`, `circles` and `edits` are the rules, and
   `proofs/waiting` has the lemmas about chains of mentions.
-- `notation`, `loose`, `printing` and `importing` read and write clues, and `sample` is the sample.
+- `notation`, `suggesting`, `loose`, `printing` and `importing` read and write clues, and `sample` is
+  the sample.
 - `layout`, `placing` and `routes` are the map's geometry.
 
 `desk` holds the puzzle and its history, and `pen` the arrow that's being drawn. The rest are views.
