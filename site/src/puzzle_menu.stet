@@ -41,7 +41,7 @@ fn is_work(puzzle: Puzzle) -> Bool {
   puzzle != sample() and not (puzzle.entries.is_empty() and puzzle.title.is_blank())
 }
 
-// Undo doesn't outlast a reload, so this asks first. It returns false if the answer is no.
+// Undo doesn't outlast a reload, so this asks first. It returns whether that puzzle is now open.
 fn replace_puzzle(puzzle: Puzzle, message: Text) -> Bool {
   detail = "This browser keeps one puzzle at a time. To keep this one, save it as a file first."
   if is_work(desk.puzzle)
@@ -55,7 +55,7 @@ fn replace_puzzle(puzzle: Puzzle, message: Text) -> Bool {
     desk.offer_undo(message)
   }
 
-  true
+  desk.puzzle == puzzle
 }
 
 action ask_to_replace(puzzle: Puzzle, message: Text) {

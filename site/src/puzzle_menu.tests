@@ -122,3 +122,12 @@ test "a list stays in its box until it's mapped, however the dialog is left" {
   choose(tab, "Paste clues or open a file…")
   expect tab.value("Paste a clue list") == ""
 }
+
+test "a list stays in its box if another tab's work stops it from being mapped" {
+  tab = open_tab("/")
+  choose(tab, "Paste clues or open a file…")
+  tab.paste("Paste a clue list", example_list)
+  tab.store(:local, "puzzle", json.encode(sketch(1, [])), is_heard: false)
+  tab.click("Map these clues")
+  expect tab.value("Paste a clue list") == example_list
+}
