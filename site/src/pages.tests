@@ -1,5 +1,5 @@
 // Ways for page tests to read the screen.
-import test_tabs { BrowserTab, css }
+import test_tabs { BrowserTab, css, open_tab }
 
 pub fn is_listed(tab: BrowserTab, line: Str) -> Bool { tab.texts(css(".clue-list li")).has(line) }
 
@@ -8,3 +8,16 @@ pub fn unreachable(tab: BrowserTab) -> List<Text> { tab.texts(css(".slip.stuck s
 pub fn standing_shown(tab: BrowserTab) -> Text { tab.texts(css(".standing")).join("") }
 
 pub fn arrow_count(tab: BrowserTab) -> Int { tab.count(css(".arrow")) }
+
+// The numbers that the editor points out in the open clue.
+pub fn pointed_out(tab: BrowserTab) -> List<Text> {
+  tab.texts(css(".loose")).map(line => copy line.trim_prefix("“").cut_text("”").0)
+}
+
+// Opens the sample, and types this as COMB's clue.
+pub fn with_comb_clue(clue: Str) -> BrowserTab {
+  tab = open_tab("/")
+  tab.click("11 across COMB")
+  tab.type("Clue", clue)
+  tab
+}
