@@ -7,7 +7,15 @@ fn found_in(words: Str) -> List<Text> {
 
 expect found_in("3’s “5 Across”, 11a or 2 downs") == ["3", "5 Across", "11a", "2"]
 expect found_in("M4 at 3.15 on the 3rd, for £5 or 1,000").is_empty()
-expect found_in("Catch 22 or 3 across").is_empty()
+expect found_in("Catch 22 or 3 across") == ["22", "3 across"]
+
+test "every plain number from 1 to 999 is found, and none that's part of something longer" {
+  for number in 0..=1001 {
+    plain: List<Text> = ["{number}", "{number}s", "{number}S", "{number}a", "{number} down"]
+    longer = "M{number} {number}rd {number}st {number}.15 £{number} £{number}s {number},100"
+    expect found_in("{plain.join(" or ")} {longer}") == if 1 <= number <= 999 { plain } else { [] }
+  }
+}
 
 test "tying a number leaves the words round it as they were" {
   clue: List<Piece> = [:mention(1), :words(" é 3 and 4")]
