@@ -17,8 +17,10 @@ The sample has a circle of three anagrams. Click NECTAR, switch on **Can be solv
 watch it unwind.
 
 - **Edit** an entry by clicking its slip or its clue. The slips that hang on it turn blue.
-- **Mention** an entry in square brackets, as in `[5a]`, `[12]` or `[honey]`. A number that's typed
-  without them is only a word, so the page points it out and offers to link it.
+- **Mention** an entry in square brackets, as in `[5a]`, `[12]` or `[honey]`.
+- **A plain number** from 1 to 999 won't follow a renumbering, so the page points it out, and offers to
+  link it to any entry that it fits. That goes for a plural such as "3s", which keeps its "s", but not
+  for M4, 3rd, 3.15, £5 or 1,000.
 - **Draw an arrow** by dragging from one slip to another, or by pressing a slip's pen and then the
   other slip. The mention fills a gap in that clue, or else goes at its end.
 - **Cut an arrow** by clicking it, which offers to take the mention out of the clue. The editor can

@@ -1,5 +1,5 @@
-// Finds the numbers in a clue that look like mentions, but were typed as plain words. A renumbering
-// would leave those behind.
+// Finds the numbers in a clue that were typed as plain words. A renumbering would leave those
+// behind, and one that fits no entry may have been left already.
 import unicode
 import ./clue { Id, Piece }
 import ./label { Citation }
@@ -12,7 +12,7 @@ const digits = ascii_set("0123456789")
 
 const endings: List<Text> = [
   " across", "-across", "across", " ac", "-ac", "ac", "a",
-  " down", "-down", "down", " dn", "-dn", "dn", "d", "",
+  " down", "-down", "down", " dn", "-dn", "dn", "d", "s", "",
 ]
 
 pub fn loose_numbers(puzzle: Puzzle, clue: [Piece]) -> List<LooseNumber> {
@@ -21,8 +21,8 @@ pub fn loose_numbers(puzzle: Puzzle, clue: [Piece]) -> List<LooseNumber> {
     :words(words) = piece else continue
     for start in 0..words.size {
       text = number_at(words, start) else continue
-      fits = puzzle.fitting(Citation.parse(text) else continue)
-      if not fits.is_empty() { found.push(LooseNumber { piece: i, start, text, fits }) }
+      fits = puzzle.fitting(Citation.parse(singular(text)) else continue)
+      found.push(LooseNumber { piece: i, start, text, fits })
     }
   }
 
@@ -31,7 +31,7 @@ pub fn loose_numbers(puzzle: Puzzle, clue: [Piece]) -> List<LooseNumber> {
 
 spec fn references(clue: [Piece]) -> [Piece] { clue.filter(piece => piece is not :words(_)) }
 
-// Turns a loose number into a mention of this entry.
+// Turns a loose number into a mention of this entry. A plural keeps its "s".
 pub fn tied(clue: [Piece], loose: LooseNumber, id: Id) -> List<Piece> {
   // It draws that one arrow, and loses no other arrow and no gap.
   claim every piece: Piece {
@@ -47,12 +47,16 @@ pub fn tied(clue: [Piece], loose: LooseNumber, id: Id) -> List<Piece> {
   parts: List<Piece> = [
     :words(words[..loose.start]),
     :mention(id),
-    :words(words[loose.start + loose.text.size..]),
+    :words(words[loose.start + singular(loose.text).size..]),
   ]
   clue[..loose.piece] + parts.filter(part => part != :words("")) + clue[loose.piece + 1..]
 }
 
-// The number that begins here, with its direction if it has one.
+fn singular(number: Str) -> Str {
+  if number.bytes is [.., '0'..='9', 's' | 'S'] { number[..number.size - 1] } else { number }
+}
+
+// The number that begins here, with its direction or its plural's "s" if it has one.
 fn number_at(words: Str, start: Int) -> Str? {
   if not digits.has(words[start]) or runs_on(words[..start].char_list().reversed()) { return none }
   end = words.bytes.skip(start, digits)
