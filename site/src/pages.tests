@@ -21,3 +21,8 @@ pub fn with_comb_clue(clue: Str) -> BrowserTab {
   tab.type("Clue", clue)
   tab
 }
+
+// What the page says as it asks whether to renumber. It's empty if the page isn't asking.
+pub fn question(tab: BrowserTab) -> Text {
+  tab.texts(css("dialog p")).filter(line => line.contains("won’t follow")).join("")
+}

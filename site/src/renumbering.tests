@@ -1,5 +1,5 @@
 import test_tabs { css, open_tab }
-import ./pages { is_listed }
+import ./pages { is_listed, pointed_out, question, with_comb_clue }
 
 with test_tabs
 
@@ -56,4 +56,35 @@ test "a shift that can't be made says why" {
     tab.type("From number", typed)
     expect tab.texts(css(".preview")) == [reason] and tab.is_disabled("Shift")
   }
+}
+
+test "renumbering asks before it leaves a plain number behind, and Copy then warns of it" {
+  tab = with_comb_clue("Search under the 4")
+  tab.click("4 across MOON")
+  tab.type("Number", "16")
+  tab.click("Renumber")
+  expect question(tab) == "Unlinked numbers in COMB won’t follow this renumbering."
+  tab.click("Cancel")
+  expect tab.is_visible("4 across MOON")
+  tab.click("Renumber")
+  tab.click("Renumber anyway")
+  expect is_listed(tab, "13 Trip after match, with 5 across over the 16 (9)")
+  tab.click("11 Search under the 4 (4)")
+  expect pointed_out(tab) == ["4"] and not tab.has_text(css(".loose"), "Link it")
+  tab.click("Copy")
+  expect (tab.copied() else "").contains("\n11 Search under the 4 (4)\n")
+  expect tab.is_visible("Copied, but there are still unlinked numbers in the clues.")
+}
+
+test "a shift asks only if it moves the entry that has the number" {
+  tab = with_comb_clue("Search under the 4")
+  for first in ["5", "3"] {
+    expect question(tab) == ""
+    tab.click("Shift numbers")
+    tab.type("From number", first)
+    tab.click("Shift")
+    expect is_listed(tab, "12 Search under the 4 (4)")
+  }
+
+  expect question(tab) == "Unlinked numbers in COMB won’t follow this renumbering."
 }
