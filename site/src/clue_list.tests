@@ -1,4 +1,5 @@
 import test_tabs { css, open_tab }
+import ./pages { with_comb_clue }
 
 with test_tabs
 
@@ -59,4 +60,16 @@ test "a mention is kept apart from digits on the slip, in the list and in the co
   expect tab.texts(css(".slip .clue")).has("2 3 4 0 (5)")
   expect tab.texts(css(".clue-list li")).has("9 2 3 4 0 (5)")
   expect (tab.copied() else "").contains("\n9 2 3 4 0 (5)\n")
+}
+
+test "Copy says whether there are gaps, unlinked numbers or both, and copies all the same" {
+  (clue, printed, notice) = each(
+    ("See [4]", "See 4", "Copied the clues."),
+    ("See [?]", "See _____", "Copied, but there are still gaps in the clues."),
+    ("See 99", "See 99", "Copied, but there are still unlinked numbers in the clues."),
+    ("4 [?]", "4 _____", "Copied, but there are still gaps and unlinked numbers in the clues."),
+  )
+  tab = with_comb_clue(clue)
+  tab.click("Copy")
+  expect tab.is_visible(notice) and (tab.copied() else "").contains("\n11 {printed} (4)\n")
 }

@@ -211,6 +211,26 @@ pub fn Model.copied(self) -> Text {
   sections.join("\n\n") + "\n"
 }
 
+pub fn Model.copy_notice(self) -> Text {
+  tokens = @rows.flat_map(row => copy row.clue)
+  match (tokens.any(token => token is :gap(_)), tokens.has(:word(:number))) {
+    (false, false) => "Copied the clues."
+    (true, false) => "Copied, but there are still gaps in the clues."
+    (false, true) => "Copied, but there are still unlinked numbers in the clues."
+    (true, true) => "Copied, but there are still gaps and unlinked numbers in the clues."
+  }
+}
+
+// The clues with a plain 2 in them, if an entry numbered 2 is somewhere else in `next`.
+pub fn Model.asks_about(self, next: Model) -> List<Answer> {
+  is_moved = @rows.any(row => {
+    after = next.rows.first_where(it => it.answer == row.answer) else return false
+    row.number == 2 and (after.number, after.direction) != (2, row.direction)
+  })
+
+  @listed().filter(row => is_moved and row.clue.has(:word(:number))).map(row => row.answer)
+}
+
 // Whether a solver can have this answer within so many steps, if she never cracks `missed`.
 pub fn Model.reaches(self, answer: Answer, missed: Answer? = none, steps: Int = 4) -> Bool {
   if steps == 0 or answer == missed { return false }

@@ -4,7 +4,7 @@ import random
 import test_tabs { BrowserTab, css, open_blank_tab }
 import ./label { Direction }
 import ./model { Answer, Change, Model, Row, Step, last_word, typed }
-import ./pages { arrow_count, unreachable }
+import ./pages { arrow_count, question, unreachable }
 import ./runs { puzzle_of }
 
 with test_tabs
@@ -37,6 +37,12 @@ fn make_change(tab: BrowserTab, row: Row, change: Change) {
   }
 }
 
+fn agree_if_asked(tab: BrowserTab, concerned: [Answer]) {
+  asked = question(tab)
+  expect Set.of(Answer.all.filter(it => asked.contains(it.text))) == Set.of(concerned)
+  if not concerned.is_empty() { tab.click("Renumber anyway") }
+}
+
 fn expect_shown(tab: BrowserTab, model: Model) {
   rows = model.listed()
   expect tab.texts(css(".slip .title b"))
@@ -44,7 +50,7 @@ fn expect_shown(tab: BrowserTab, model: Model) {
   expect tab.texts(css(".slip .clue")) == rows.map(row => model.wording(row))
   expect tab.texts(css(".clue-list li")) == rows.map(row => "{row.number} {model.wording(row)}")
   tab.press_in("Copy", "enter")
-  expect tab.copied() == model.copied()
+  expect tab.copied() == model.copied() and tab.is_visible(model.copy_notice())
 
   expect arrow_count(tab) == rows.sum(row => Set.of(row.mentions()).size)
   for row in rows {
@@ -125,7 +131,10 @@ test "the slips, the list and the copy follow a run of edits, and Undo takes it 
     match step {
       :undo => tab.click("Undo")
       :redo => tab.click("Redo")
-      :change(answer, change) => make_change(tab, before.row(answer), change)
+      :change(answer, change) => {
+        make_change(tab, before.row(answer), change)
+        agree_if_asked(tab, before.asks_about(model))
+      }
     }
 
     expect_shown(tab, model)
@@ -135,4 +144,28 @@ test "the slips, the list and the copy follow a run of edits, and Undo takes it 
   while model.apply(:undo) { tab.click("Undo") }
   expect_shown(tab, Model())
   expect tab.is_disabled("Undo")
+}
+
+const moves_of_2_down: List<(Answer, Change)> = [
+  (:queen, :renumber(3, :down)),
+  (:queen, :renumber(2, :across)),
+  (:queen, :renumber(1, :down)),
+  (:hive, :renumber(2, :down)),
+  (:bee, :shift(true)),
+]
+
+test "however a plain number's entry is moved, each such clue is named, and a no changes nothing" {
+  set_time_limit(120s)
+  (answer, change) = moves_of_2_down[each(0..moves_of_2_down.size)]
+  var model = Model()
+  expect model.apply(:change(:hive, :type_more)) and model.apply(:change(:nectar, :type_more))
+  saved = json.encode(puzzle_of(model))
+  tab = open_blank_tab()
+  tab.set_reduced_motion(true)
+  tab.store(:local, "puzzle", saved)
+  tab.visit("/")
+  make_change(tab, model.row(answer), change)
+  expect question(tab) == "Unlinked numbers in NECTAR and HIVE won’t follow this renumbering."
+  tab.press("escape")
+  expect question(tab) == "" and tab.stored(:local, "puzzle") == saved
 }
