@@ -20,7 +20,7 @@ watch it unwind.
 - **Mention** an entry in square brackets, as in `[5a]`, `[12]` or `[honey]`.
 - **A plain number** from 1 to 999 won't follow a renumbering, so the page points it out, and offers to
   link it to any entry that it fits. That goes for a plural such as "3s", which keeps its "s", but not
-  for M4, 3rd, 3.15, £5 or 1,000.
+  for M4, 3rd, 3.15, £5 or 1,000. Copy warns while any number is pointed out, and still copies.
 - **Draw an arrow** by dragging from one slip to another, or by pressing a slip's pen and then the
   other slip. The mention fills a gap in that clue, or else goes at its end.
 - **Cut an arrow** by clicking it, which offers to take the mention out of the clue. The editor can

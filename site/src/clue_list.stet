@@ -4,6 +4,7 @@ import widgets/toasts
 import ./clue { Id }
 import ./desk
 import ./label { Direction }
+import ./loose { clues_with_loose_numbers }
 import ./printing { print_list }
 import ./puzzle { Entry }
 import ./wording { Wording }
@@ -13,11 +14,13 @@ var shows_answers = false
 action copy_list() {
   skip if running
 
-  has_gaps = desk.puzzle.entries.any((_, entry) => entry.has_gap())
+  var faults = List<Text>()
+  if desk.puzzle.entries.any((_, entry) => entry.has_gap()) { faults.push("gaps") }
+  if not clues_with_loose_numbers(desk.puzzle).is_empty() { faults.push("unlinked numbers") }
   if not await Clipboard.write(print_list(desk.puzzle, with_answers: @shows_answers)) {
     toasts.show("This browser wouldn’t copy the clues.", kind: :error)
-  } else if has_gaps {
-    toasts.show("Copied, but there are still gaps in the clues.", kind: :warning)
+  } else if not faults.is_empty() {
+    toasts.show("Copied, but there are still {faults.join(" and ")} in the clues.", kind: :warning)
   } else {
     toasts.show("Copied the clues.", kind: :success)
   }

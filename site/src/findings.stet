@@ -2,17 +2,14 @@
 import ./circles { closed_circles }
 import ./clue { Id }
 import ./desk
-import ./loose { loose_numbers }
+import ./loose { clues_with_loose_numbers }
 
 const heaviest_shown = 3
 
 live total = desk.puzzle.entries.size
 live circles = closed_circles(desk.puzzle, desk.steps)
 live with_gaps = desk.puzzle.in_order().filter(id => desk.puzzle.entry(id).has_gap())
-
-live with_loose_numbers = desk.puzzle.in_order().filter(id => {
-  not loose_numbers(desk.puzzle, desk.puzzle.entry(id).clue).is_empty()
-})
+live with_loose_numbers = clues_with_loose_numbers(desk.puzzle)
 
 live heaviest = {
   bearing = desk.puzzle.in_order().filter(id => not desk.hanging[id].is_empty())

@@ -29,6 +29,14 @@ pub fn loose_numbers(puzzle: Puzzle, clue: [Piece]) -> List<LooseNumber> {
   found
 }
 
+pub fn clues_with_loose_numbers(puzzle: Puzzle) -> List<Id> {
+  claim every id, entry in puzzle.entries {
+    if loose_numbers(puzzle, entry.clue) returns found { result.has(id) == not found.is_empty() }
+  }
+
+  puzzle.in_order().filter(id => not loose_numbers(puzzle, puzzle.entry(id).clue).is_empty())
+}
+
 spec fn references(clue: [Piece]) -> [Piece] { clue.filter(piece => piece is not :words(_)) }
 
 // Turns a loose number into a mention of this entry. A plural keeps its "s".
