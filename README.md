@@ -26,7 +26,8 @@ watch it unwind.
 - **Cut an arrow** by clicking it, which offers to take the mention out of the clue. The editor can
   also **spell out** the word in its place.
 - **Renumber** an entry in the editor, where a place that's taken becomes a swap. **Shift numbers**
-  moves every number from some point on.
+  moves every number from some point on. Each asks first if it would move an entry whose number is
+  pointed out, and names the clues concerned.
 - **The Puzzle menu** starts afresh, reads a pasted clue list, and saves or opens a file. It asks
   before it replaces any work.
 - **Keys:** Ctrl+Z and Ctrl+Shift+Z undo and redo, Delete deletes the open entry, and Escape backs out.
@@ -45,6 +46,8 @@ drops with a warning.
 - An arrow is nothing but a mention, so the map and the clues can't disagree.
 - Cutting a mention takes the space before it too, unless two words would then run together.
 - A mention prints as "5", or as "5 across" if there's a 5 down too.
+- A plain "5 down" is asked about when 5 down moves. If there's no 5 down, it's asked about when
+  5 across does. Moving an entry onto a plain number doesn't ask.
 - There's no grid, so numbers from 1 to 999 are taken on trust. An entry has one number, so there
   are no linked entries such as "5, 12". Lengths come from the answer, where `?` is an unknown letter.
 - A pasted line is refused if anything follows its lengths but an answer that fits them. Lengths in

@@ -1,3 +1,4 @@
+import widgets/dialog
 import widgets/shortcuts { Command }
 import widgets/toasts
 import widgets/tooltips
@@ -7,10 +8,16 @@ import ./editor { Editor, delete_entry }
 import ./findings { Findings }
 import ./map { PuzzleMap }
 import ./pen
+import ./puzzle { Puzzle }
+import ./renumbering
 import ./toolbar { Toolbar }
 
 // No handler can save a puzzle behind Undo's back.
 claim never uses Storage.set except [desk.change, desk.type_in, desk.undo, desk.redo]
+
+// Nor can one move an entry without looking for the numbers that would be left behind.
+claim never uses Puzzle.renumber except [renumbering.renumber]
+claim never uses Puzzle.shift except [renumbering.renumber]
 
 type Shortcut = undo | redo | delete | back_out
 
@@ -50,6 +57,7 @@ view Page() {
       }
       <ClueList/>
     </aside>
+    <dialog.ConfirmDialog/>
     <toasts.ToastList/>
     <tooltips.Tooltips/>
   </div>

@@ -81,8 +81,12 @@ fn keep(next: Puzzle) {
   offer_undo.stop()
   if @puzzle != next {
     forget_history()
-    toasts.show("Another tab had changed the puzzle, so that wasn’t done.", kind: :warning)
+    say_overtaken()
   }
+}
+
+pub fn say_overtaken() {
+  toasts.show("Another tab had changed the puzzle, so that wasn’t done.", kind: :warning)
 }
 
 // Another tab has changed the puzzle, and Undo mustn't erase its work.

@@ -2,11 +2,16 @@
 // behind, and one that fits no entry may have been left already.
 import unicode
 import ./clue { Id, Piece }
-import ./label { Citation }
+import ./label { Citation, Label }
 import ./puzzle { Puzzle }
 
 // `text` is at byte `start` of the clue's piece number `piece`, and could mean any of `fits`.
-pub data LooseNumber { piece: Int, start: Int, text: Text, fits: List<Id> }
+pub data LooseNumber { piece: Int, start: Int, text: Text, citation: Citation, fits: List<Id> }
+
+// If there's no 5 down, the number in "Knock 5 down" may still be meant for 5 across.
+fn LooseNumber.may_mean(self, label: Label) -> Bool {
+  @citation.fits(label) or (@fits.is_empty() and @citation.number == label.number)
+}
 
 const digits = ascii_set("0123456789")
 
@@ -21,8 +26,8 @@ pub fn loose_numbers(puzzle: Puzzle, clue: [Piece]) -> List<LooseNumber> {
     :words(words) = piece else continue
     for start in 0..words.size {
       text = number_at(words, start) else continue
-      fits = puzzle.fitting(Citation.parse(singular(text)) else continue)
-      found.push(LooseNumber { piece: i, start, text, fits })
+      citation = Citation.parse(singular(text)) else continue
+      found.push(LooseNumber { piece: i, start, text, citation, fits: puzzle.fitting(citation) })
     }
   }
 
@@ -35,6 +40,40 @@ pub fn clues_with_loose_numbers(puzzle: Puzzle) -> List<Id> {
   }
 
   puzzle.in_order().filter(id => not loose_numbers(puzzle, puzzle.entry(id).clue).is_empty())
+}
+
+// The clues with a loose number whose entry has been moved in `after`.
+pub fn left_behind(before: Puzzle, after: Puzzle) -> List<Id> {
+  // In a clue that isn't named, every number still leads to each entry that it did.
+  claim every id, entry in before.entries {
+    if not result.has(id) and loose_numbers(before, entry.clue) returns found {
+      every loose in found {
+        every other, meant in before.entries {
+          if loose.citation.fits(meant.label) {
+            after.entries.get(other) is some(now) and loose.citation.fits(now.label)
+          }
+        }
+      }
+    }
+  }
+
+  // A clue is only named if it has the number of an entry that moves.
+  claim every id, entry in before.entries {
+    if result.has(id) and loose_numbers(before, entry.clue) returns found {
+      any loose in found {
+        any other, meant in before.entries {
+          meant.label.number == loose.citation.number
+            and after.entries.get(other)?.label != meant.label
+        }
+      }
+    }
+  }
+
+  moved = before.entries.filter((id, entry) => after.entries.get(id)?.label != entry.label)
+  before.in_order().filter(id => {
+    found = loose_numbers(before, before.entry(id).clue)
+    found.any(loose => moved.any((_, entry) => loose.may_mean(entry.label)))
+  })
 }
 
 spec fn references(clue: [Piece]) -> [Piece] { clue.filter(piece => piece is not :words(_)) }

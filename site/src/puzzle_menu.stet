@@ -28,7 +28,6 @@ pub view PuzzleMenu() {
     <MenuItem on.click={ask_to_replace(sample(), "Opened the sample.")}>"Open the sample"</MenuItem>
   </Menu>
   if @is_opening { <OpenDialog on.close={@is_opening = false}/> }
-  <dialog.ConfirmDialog/>
 }
 
 fn save_file() {

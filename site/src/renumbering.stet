@@ -3,7 +3,41 @@ import widgets/dialog
 import ./clue { Id }
 import ./desk
 import ./label { Direction, Label, Number, max_number }
+import ./loose { left_behind }
 import ./puzzle { Puzzle }
+
+pub type Move = entry(id: Id, label: Label) | shift(first: Number, distance: Int)
+
+// Asks first if that would leave a plain number behind. It returns whether the move was made.
+pub fn renumber(move: Move) -> Bool {
+  claim before desk.change(_) { left_behind returned [] or dialog.confirm returned true }
+
+  seen = copy desk.puzzle
+  var next = copy seen
+  match move {
+    :entry(id, label) => next.renumber(id, label)
+    :shift(first, distance) => next.shift(first, distance)
+  }
+
+  names = left_behind(seen, next).map(id => seen.entry(id).name())
+  if not names.is_empty() and not await agrees_to_leave(names) { return false }
+
+  // Another tab can save while she's being asked.
+  if desk.puzzle != seen {
+    desk.say_overtaken()
+    return false
+  }
+
+  desk.change(it => it = copy next)
+  desk.puzzle == next
+}
+
+fn agrees_to_leave(names: [Text]) -> Bool {
+  (others, last) = (names[..names.size - 1], names[names.size - 1])
+  clues = if others.is_empty() { last } else { "{others.join(", ")} and {last}" }
+  detail = "Unlinked numbers in {clues} won’t follow this renumbering."
+  await dialog.confirm("Leave numbers behind?", detail: detail, accept: "Renumber anyway")
+}
 
 // Nothing changes until it's submitted, so that a half-typed number can't displace another entry.
 pub view LabelForm(id: Id, label: Label) {
@@ -17,9 +51,10 @@ pub view LabelForm(id: Id, label: Label) {
     none
   }
 
-  fn submit() {
-    chosen = @wanted else return
-    desk.change(it => it.renumber(id, chosen))
+  action submit() {
+    skip if running
+
+    _ = await renumber(:entry(id, @wanted else return))
     Window.focus("number")
   }
 
@@ -55,12 +90,13 @@ pub view ShiftDialog(on.close) {
 
   live refusal = why_not_shift(desk.puzzle, @first, @distance)
 
-  fn submit() {
+  action submit() {
+    skip if running
+
     (from, by) = (@first else return, @distance)
-    if @refusal is not none { return }
-    desk.change(it => it.shift(from, by))
+    if @refusal is not none or not await renumber(:shift(from, by)) { return }
     desk.offer_undo("Shifted the numbers from {from} on, and every mention of them.")
-    on.close()
+    await on.close()
   }
 
   <dialog.Dialog aria-label="Shift the numbers" on.close={on.close()}>

@@ -88,3 +88,30 @@ test "a shift asks only if it moves the entry that has the number" {
 
   expect question(tab) == "Unlinked numbers in COMB won’t follow this renumbering."
 }
+
+test "a number with a direction is asked about if it fits the entry that moves, or fits none" {
+  (clue, slip, asks) = each(
+    ("Take 5 across", "5 across HONEY", true),
+    ("Take 5 across", "5 down HONEYCOMB", false),
+    ("Knock 4 down", "4 across MOON", true),
+  )
+  tab = with_comb_clue(clue)
+  tab.click(slip)
+  tab.type("Number", "16")
+  tab.click("Renumber")
+  expect question(tab).contains("COMB") == asks
+  if asks { tab.click("Renumber anyway") }
+  expect tab.is_disabled("Renumber") and tab.is_focused("Number")
+}
+
+test "a yes doesn't renumber a puzzle that another tab has changed since the question" {
+  (first, second) = (with_comb_clue("Search under the 4"), open_tab("/"))
+  first.click("4 across MOON")
+  first.type("Number", "16")
+  first.click("Renumber")
+  second.click("Add entry")
+  theirs = second.stored(:local, "puzzle")
+  first.click("Renumber anyway")
+  expect first.stored(:local, "puzzle") == theirs and first.is_visible("4 across MOON")
+  expect first.is_visible("Another tab had changed the puzzle, so that wasn’t done.")
+}
