@@ -21,6 +21,9 @@ watch it unwind.
 - **A plain number** from 1 to 999 won't follow a renumbering, so the page points it out, and offers to
   link it to any entry that it fits. That goes for a plural such as "3s", which keeps its "s", but not
   for M4, 3rd, 3.15, £5 or 1,000. Copy warns while any number is pointed out, and still copies.
+- **Only a number** stops one number from being pointed out, as in "Team of 11". The editor then shows
+  it as `[=11]`, which can be typed too, with a button to take the mark off. A digit that's typed
+  against it makes another number, which isn't marked.
 - **Draw an arrow** by dragging from one slip to another, or by pressing a slip's pen and then the
   other slip. The mention fills a gap in that clue, or else goes at its end.
 - **Cut an arrow** by clicking it, which offers to take the mention out of the clue. The editor can

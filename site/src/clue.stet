@@ -4,13 +4,28 @@ import json { Json }
 import unicode
 
 pub type Id = Int
+pub type Digits = Text where it.size > 0 and it.bytes.all(c => c.is_digit())
 
 pub type Piece =
   | words(Text)
   | mention(Id)
   | gap(Text)  // A mention of something that isn't in the puzzle, with a reminder of what it was.
+  | only_number(Digits)  // Prints as words do, but the setter has said that it means no entry.
 
 Piece is Json
+
+// All that a solver gets from a clue, whichever of its numbers are marked.
+pub spec fn reading(clue: [Piece]) -> [Mark] { clue.flat_map(piece => reading_of(piece)) }
+
+pub spec fn reading_of(piece: Piece) -> [Mark] {
+  match piece {
+    :words(words) => words.bytes.map(c => Mark.letter(c))
+    :only_number(digits) => digits.bytes.map(c => Mark.letter(c))
+    else => [:reference(piece)]
+  }
+}
+
+pub spec fn besides_words(clue: [Piece]) -> [Piece] { clue.filter(piece => piece is not :words(_)) }
 
 // Puts `replacement` wherever the clue mentions this entry.
 pub fn replace_mentions(clue: [Piece], id: Id, replacement: Piece) -> List<Piece> {
@@ -39,6 +54,10 @@ pub fn mentioned(clue: [Piece]) -> List<Id> {
 
 // Makes one piece of each run of words, which a cut or a new mention may have left in several.
 pub fn joined(clue: [Piece]) -> List<Piece> {
+  claim reading(result) == reading(clue)
+  claim besides_words(result) == besides_words(clue)
+  claim every piece: Piece { piece is :words(_) or result.has(piece) == clue.has(piece) }
+
   var pieces = List<Piece>(), run = ""
   for piece in clue {
     if piece is :words(words) {
@@ -52,6 +71,23 @@ pub fn joined(clue: [Piece]) -> List<Piece> {
 
   if not run.is_empty() { pieces.push(:words(run)) }
   pieces
+}
+
+// Takes the mark off the number that's at this place in the clue.
+pub fn unmarked(clue: [Piece], at: Int) -> List<Piece> {
+  claim reading(result) == reading(clue)
+
+  :only_number(digits) = clue[at] else panic("the mark was found in this clue")
+  joined(clue[..at] + [Piece.words(digits)] + clue[at + 1..])
+}
+
+// Whether a piece may start with a digit, and whether it may end with one.
+pub fn digit_edges(piece: Piece) -> (Bool, Bool) {
+  match piece {
+    :mention(_) | :only_number(_) => (true, true)
+    :words(words) if not words.is_empty() => (words[0].is_digit(), words[words.size - 1].is_digit())
+    else => (false, false)
+  }
 }
 
 // The gap that a new mention of `name` should fill: one that it left itself, or else the first.
@@ -93,7 +129,7 @@ pub fn with_mention(take clue: List<Piece>, id: Id, name: Str) -> List<Piece> {
 }
 
 // What a reader sees of a clue: its mentions, its gaps and the bytes of its words, but no spaces.
-type Mark = letter(u8) | reference(Piece)
+pub type Mark = letter(u8) | reference(Piece)
 
 spec fn marks(clue: [Piece]) -> [Mark] { clue.flat_map(piece => marks_of(piece)) }
 

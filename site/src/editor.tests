@@ -89,7 +89,8 @@ test "a number that was typed without brackets is pointed out, and can be linked
   tab.click("Done")
   expect tab.texts(css(".fault.mild")) == ["Unlinked numbers in MOON won’t follow a renumbering."]
   tab.click("4 across MOON")
-  expect tab.texts(css(".loose button")) == ["Link it to HONEY", "Link it to HONEYCOMB"]
+  expect tab.texts(css(".loose button"))
+    == ["Link it to HONEY", "Link it to HONEYCOMB", "Only a number"]
   tab.click("Link it to HONEY")
   expect tab.value("Clue") == "After [5a], a holiday" and tab.count(css(".loose")) == 0
 }

@@ -1,11 +1,11 @@
 // Finds the numbers in a clue that were typed as plain words. A renumbering would leave those
 // behind, and one that fits no entry may have been left already.
 import unicode
-import ./clue { Id, Piece }
+import ./clue { Id, Piece, besides_words, joined, reading }
 import ./label { Citation, Label }
 import ./puzzle { Puzzle }
 
-// `text` is at byte `start` of the clue's piece number `piece`, and could mean any of `fits`.
+// `text` is at byte `start` of the joined clue's piece `piece`, and can be linked to any of `fits`.
 pub data LooseNumber { piece: Int, start: Int, text: Text, citation: Citation, fits: List<Id> }
 
 // If there's no 5 down, the number in "Knock 5 down" may still be meant for 5 across.
@@ -22,7 +22,7 @@ const endings: List<Text> = [
 
 pub fn loose_numbers(puzzle: Puzzle, clue: [Piece]) -> List<LooseNumber> {
   var found = List<LooseNumber>()
-  for i, piece in clue {
+  for i, piece in joined(clue) {
     :words(words) = piece else continue
     for start in 0..words.size {
       text = number_at(words, start) else continue
@@ -76,26 +76,43 @@ pub fn left_behind(before: Puzzle, after: Puzzle) -> List<Id> {
   })
 }
 
-spec fn references(clue: [Piece]) -> [Piece] { clue.filter(piece => piece is not :words(_)) }
-
 // Turns a loose number into a mention of this entry. A plural keeps its "s".
 pub fn tied(clue: [Piece], loose: LooseNumber, id: Id) -> List<Piece> {
-  // It draws that one arrow, and loses no other arrow and no gap.
+  // It draws that one arrow, and loses no other arrow, no gap and no mark.
   claim every piece: Piece {
     piece is :words(_) or result.has(piece) == (piece == :mention(id) or clue.has(piece))
   }
 
-  // Even a repeated mention or gap is kept, and the new mention is in the number's place among
-  // them.
-  claim references(result)
-    == references(clue[..loose.piece]) + [Piece.mention(id)] + references(clue[loose.piece + 1..])
+  // Even a repeated one is kept, and the new mention is in the number's place among them.
+  claim if joined(clue) returns pieces {
+    besides_words(result)
+      == besides_words(pieces[..loose.piece])
+        + [Piece.mention(id)]
+        + besides_words(pieces[loose.piece + 1..])
+  }
 
+  spliced(joined(clue), loose, singular(loose.text).size, :mention(id))
+}
+
+// Marks a loose number as only a number.
+pub fn marked(clue: [Piece], loose: LooseNumber) -> List<Piece> {
+  claim reading(result) == reading(clue)
+
+  // The arrows, and what's reachable, depend on nothing else in a clue.
+  claim every piece: Piece {
+    if piece is :mention(_) | :gap(_) { result.has(piece) == clue.has(piece) }
+  }
+
+  pieces = joined(clue)
+  :words(words) = pieces[loose.piece] else panic("it was found in this clue")
+  number = words[loose.start..words.bytes.skip(loose.start, digits)]
+  spliced(pieces, loose, number.size, :only_number(number))
+}
+
+// Puts a piece in place of the first `size` bytes of a loose number.
+fn spliced(clue: [Piece], loose: LooseNumber, size: Int, piece: Piece) -> List<Piece> {
   :words(words) = clue[loose.piece] else panic("it was found in this clue")
-  parts: List<Piece> = [
-    :words(words[..loose.start]),
-    :mention(id),
-    :words(words[loose.start + singular(loose.text).size..]),
-  ]
+  parts: List<Piece> = [:words(words[..loose.start]), piece, :words(words[loose.start + size..])]
   clue[..loose.piece] + parts.filter(part => part != :words("")) + clue[loose.piece + 1..]
 }
 

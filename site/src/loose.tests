@@ -1,5 +1,9 @@
-import ./label { Label }
+import ./clue { unmarked }
+import ./notation { read_clue, write_clue }
+import ./printing { print_list }
+import ./reach { solving_steps }
 import ./sample { sample }
+import ./sketches { id_of }
 
 fn found_in(words: Str) -> List<Text> {
   loose_numbers(sample(), [Piece.words(words)]).map(it => it.text)
@@ -50,3 +54,34 @@ test "both of two references are found whole, however they're spelled and separa
 }
 
 expect found_in("1,001 or 10,005 or 2,000,000").is_empty()
+
+test "a number is found whole, even if an edit left it in two pieces" {
+  clue: List<Piece> = [:words("See 5"), :words(" down")]
+  [loose] = loose_numbers(sample(), clue) else panic("there's one number")
+  expect loose.text == "5 down" and tied(clue, loose, 9) == [:words("See "), :mention(9)]
+}
+
+const fragments: List<Text> = [
+  "3", "11", "007", " ", " ", "s", " down", ",", ".", "é", "[1]", "[?]", "[=4]", "(4)",
+]
+
+type Fragment = Int where 0 <= it < 14
+
+test "a mark quiets that one number, and changes no text, arrow or step" (picks: List<Fragment>) {
+  var before = sample()
+  id = id_of(before, "COMB")
+  clue = read_clue(before, picks.map(pick => fragments[pick]).join(""))
+  before.set_clue(id, clue)
+  found = loose_numbers(before, clue)
+  for i, loose in found {
+    quiet = marked(clue, loose)
+    var after = copy before
+    after.set_clue(id, quiet)
+    expect print_list(after) == print_list(before) and after.links() == before.links()
+    expect solving_steps(after) == solving_steps(before)
+    expect loose_numbers(after, quiet).map(it => it.text)
+      == (found[..i] + found[i + 1..]).map(it => it.text)
+    expect read_clue(after, write_clue(after, quiet)) == quiet
+    expect unmarked(quiet, loose.piece + min(loose.start, 1)) == clue
+  }
+}

@@ -2,4 +2,5 @@
 .needs li { --gap: 0; padding: 2px 0; border-bottom: 1px solid var(--rule) }
 .needs span { flex: 1 }
 
-.loose { --gap: 0 0.5rem; margin: 0; padding-left: 0.65rem; border-left: 3px solid var(--honey); font-size: 0.85rem }
+.loose, .marked { --gap: 0 0.5rem; margin: 0; padding-left: 0.65rem; border-left: 3px solid var(--honey); font-size: 0.85rem }
+.marked { border-color: var(--rule) }

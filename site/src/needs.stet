@@ -1,8 +1,8 @@
 // The answers that the open clue needs, with a way to cut each arrow.
 import icons { Icon }
-import ./clue { Id }
+import ./clue { Id, unmarked }
 import ./desk
-import ./loose { loose_numbers, tied }
+import ./loose { loose_numbers, marked, tied }
 import ./pen
 import ./puzzle { Entry, Link }
 
@@ -43,7 +43,7 @@ view Need(link: Link, entry: Entry) {
   </li>
 }
 
-// Offers to turn each plain number in the open clue into a mention.
+// Offers to turn each plain number in the open clue into a mention, or to mark it as only a number.
 pub view LooseNumbers(id: Id, entry: Entry) {
   for i, loose in loose_numbers(desk.puzzle, entry.clue) key i {
     <p class="loose row">
@@ -56,6 +56,18 @@ pub view LooseNumbers(id: Id, entry: Entry) {
           "Link it to {desk.puzzle.entry(other).name()}"
         </button>
       }
+      <button class="link" on.click={desk.change(it => it.set_clue(id, marked(entry.clue, loose)))}>
+        "Only a number"
+      </button>
+    </p>
+  }
+  for at, piece in entry.clue key at {
+    :only_number(digits) = piece else continue
+    <p class="marked row">
+      "“{digits}” is only a number."
+      <button class="link" on.click={desk.change(it => it.set_clue(id, unmarked(entry.clue, at)))}>
+        "Take the mark off"
+      </button>
     </p>
   }
 }

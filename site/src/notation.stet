@@ -1,8 +1,9 @@
 // A clue as the setter types it. Whatever is in square brackets is a mention: [5a], [5 across], [5]
 // or [HONEY]. One that names no entry, or more than one, is a gap, which is written [?HONEY].
+// A number that's marked as only a number is written [=11].
 // A "[" that's only a character is written [[] wherever a later "]" would pair up with it.
 import unicode
-import ./clue { Id, Piece, joined }
+import ./clue { Digits, Id, Piece, digit_edges, joined }
 import ./label { Citation }
 import ./puzzle { Puzzle }
 
@@ -15,6 +16,7 @@ pub fn write_piece(puzzle: Puzzle, piece: Piece) -> Text {
     :words(words) => escaped(words)
     :mention(id) => "[{puzzle.entry(id).label.short()}]"
     :gap(reminder) => "[?{without_brackets(reminder)}]"
+    :only_number(digits) => "[={digits}]"
   }
 }
 
@@ -51,11 +53,25 @@ pub fn read_clue(puzzle: Puzzle, source: Str) -> List<Piece> {
   }
 
   if not words.is_empty() { clue.push(:words(words)) }
-  clue
+  without_stale_marks(clue)
+}
+
+// A digit that's typed against a marked number makes it another number, which isn't marked.
+fn without_stale_marks(clue: [Piece]) -> List<Piece> {
+  joined(List.filled_by(clue.size, i => {
+    :only_number(digits) = clue[i] else return copy clue[i]
+    runs_back = i > 0 and clue[i - 1] is not :mention(_) and digit_edges(clue[i - 1]).1
+    runs_on = clue.get(i + 1) is some(next) and next is not :mention(_) and digit_edges(next).0
+    if runs_back or runs_on { Piece.words(digits) } else { Piece.only_number(digits) }
+  }))
 }
 
 fn read_bracket(puzzle: Puzzle, inside: Str) -> Piece {
   if inside.strip_prefix("?") is some(reminder) { return :gap(reminder) }
+  if inside.strip_prefix("=") is some(number) and Digits.of(number) is some(digits) {
+    return :only_number(digits)
+  }
+
   if entries_named(puzzle, inside) is [id] { :mention(id) } else { :gap(inside) }
 }
 

@@ -78,3 +78,9 @@ test "a mention reads back under every label, beside the other entry of that num
     expect read_clue(puzzle, write_clue(puzzle, clue)) == clue
   }
 }
+
+test "a mark holds only digits, and goes if more are typed against it" {
+  expect read_clue(sample(), "[=11]s[=][=x]")
+    == [:only_number("11"), :words("s"), :gap("="), :gap("=x")]
+  expect read_clue(sample(), each("[=1]2", "1[=2]", "[=1][=2]")) == [:words("12")]
+}

@@ -17,7 +17,7 @@ pub fn pointed_out(tab: BrowserTab) -> List<Text> {
 // Opens the sample, and types this as COMB's clue.
 pub fn with_comb_clue(clue: Str) -> BrowserTab {
   tab = open_tab("/")
-  tab.click("11 across COMB")
+  tab.press_in("11 across COMB", "enter")
   tab.type("Clue", clue)
   tab
 }

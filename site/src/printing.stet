@@ -1,6 +1,6 @@
 // The clues as a solver will see them.
 import unicode
-import ./clue { Id, Piece, letters }
+import ./clue { Id, Piece, digit_edges, letters }
 import ./label { Direction, Label }
 import ./puzzle { Puzzle }
 
@@ -30,6 +30,7 @@ spec fn in_full(label: Label) -> [u8] {
 spec fn as_printed(puzzle: Puzzle, piece: Piece) -> [u8] {
   match piece {
     :words(words) => words.bytes
+    :only_number(digits) => digits.bytes
     :gap(_) => "_____".bytes
     :mention(id) => {
       label = puzzle.entries.get(id)?.label else return []
@@ -57,6 +58,7 @@ pub fn print_piece(puzzle: Puzzle, piece: Piece) -> Text {
 
   match piece {
     :words(words) => words
+    :only_number(digits) => digits
     :mention(id) => puzzle.cite(id).printed()
     :gap(_) => printed_gap
   }
@@ -67,7 +69,7 @@ pub fn spaced(clue: [Piece]) -> List<Piece> {
   claim result.filter(shows) == clue.filter(shows)
   claim every i in 1..result.size {
     match (result[i - 1], result[i]) {
-      (:mention(_), :mention(_)) => false
+      (:mention(_), :mention(_) | :only_number(_)) | (:only_number(_), :mention(_)) => false
       (:mention(_), :words(after)) => after.size > 0 and not after[0].is_digit()
       (:words(before), :mention(_)) => before.size > 0 and not before[before.size - 1].is_digit()
       else => true
@@ -88,15 +90,6 @@ spec fn shows(piece: Piece) -> Bool { piece != :words("") and piece != :words(" 
 
 fn need_space(first: Piece, second: Piece) -> Bool {
   (first is :mention(_) or second is :mention(_)) and digit_edges(first).1 and digit_edges(second).0
-}
-
-// Whether a piece may start with a digit, and whether it may end with one.
-fn digit_edges(piece: Piece) -> (Bool, Bool) {
-  match piece {
-    :mention(_) => (true, true)
-    :words(words) if not words.is_empty() => (words[0].is_digit(), words[words.size - 1].is_digit())
-    else => (false, false)
-  }
 }
 
 fn print_wording(puzzle: Puzzle, clue: [Piece]) -> Text {

@@ -51,3 +51,11 @@ test "a saved puzzle reads back, unless it mentions an entry that it doesn't hav
   expect json.try_decode<Puzzle>(saved) == puzzle
   expect json.try_decode<Puzzle>(saved.replace(`"mention":1`, `"mention":7`)) is none
 }
+
+test "a puzzle that was saved before there were marks reads as it was" {
+  saved = `{"title":"Mine","entries":[[1,{"label":{"number":1,"direction":"across"},`
+    + `"answer":"BEE","clue":[{"words":"Team of 11"}],"is_unaided":false}],`
+    + `[2,{"label":{"number":2,"direction":"across"},"answer":"DRONE","clue":[{"words":"Idle "},`
+    + `{"mention":1},{"words":" "},{"gap":""}],"is_unaided":false}]],"next_id":3}`
+  expect json.encode(json.decode<Puzzle>(saved)) == saved
+}

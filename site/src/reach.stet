@@ -88,7 +88,7 @@ fn is_solvable(entry: Entry, step: Int, steps: Steps) -> Bool {
 
 fn is_known(piece: Piece, step: Int, steps: Steps) -> Bool {
   match piece {
-    :words(_) => true
+    :words(_) | :only_number(_) => true
     :mention(id) => steps.get(id) is some(solved) and solved < step
     :gap(_) => false
   }

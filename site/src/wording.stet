@@ -8,6 +8,7 @@ pub view Wording(entry: Entry) {
   for i, piece in spaced(entry.clue) key i {
     match piece {
       :words(words) => "{words}"
+      :only_number(digits) => "{digits}"
       :mention(_) => <span class="mention">{print_piece(desk.puzzle, piece)}</span>
       :gap(reminder) => <mark class="gap">
         if reminder.is_blank() { "gap" } else { "gap: {reminder}" }
