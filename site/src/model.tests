@@ -14,6 +14,7 @@ pub table Word | text: Str | typed: Str {
   opening      | "["       | "[[]"
   closing      | "]"       | "]"
   number       | "2"       | "2"
+  marked       | "2"       | "[=2]"
   answer       | "hive"    | "hive"
   accented     | "é?"      | "é?"
 }
@@ -31,6 +32,7 @@ pub type Change =
   | draw_from(Answer)
   | cut_first
   | spell_out_first
+  | mark_first
   | toggle_unaided
 
 pub type Step = change(Answer, Change) | undo | redo
@@ -161,6 +163,7 @@ fn changed(take rows: List<Row>, answer: Answer, change: Change) -> List<Row>? {
       first = try was.mentions().first()
       rows[at].replace(first, [:spelled(first)])
     }
+    :mark_first => rows[at].clue[try was.clue.find(:word(:number))] = :word(:marked)
     :toggle_unaided => rows[at].is_unaided = not was.is_unaided
   }
 

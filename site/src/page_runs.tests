@@ -33,6 +33,7 @@ fn make_change(tab: BrowserTab, row: Row, change: Change) {
     }
     :cut_first => tab.press_in("Cut {row.mentions()[0].text}", "enter")
     :spell_out_first => tab.press_in("Spell out {row.mentions()[0].text}", "enter")
+    :mark_first => tab.press_in(css(":not(.loose) + .loose button:last-child"), "enter")
     :toggle_unaided => tab.press_in("Can be solved unaided", "space")
   }
 }
@@ -66,7 +67,7 @@ fn expect_shown(tab: BrowserTab, model: Model) {
   expect tab.texts(css(".slip .weight")) == weights.map(count => "holds up {count}")
 }
 
-const change_kinds = 9
+const change_kinds = 10
 
 fn drawn_change(edit rng: random.Rng, model: Model, kind: Int) -> Step {
   answer = model.rows[rng.below(model.rows.size)].answer
@@ -80,6 +81,7 @@ fn drawn_change(edit rng: random.Rng, model: Model, kind: Int) -> Step {
     5 => :change(answer, :draw_from(other))
     6 => :change(answer, :cut_first)
     7 => :change(answer, :spell_out_first)
+    8 => :change(answer, :mark_first)
     else => :change(answer, :toggle_unaided)
   }
 }

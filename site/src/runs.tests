@@ -2,6 +2,7 @@
 import ./clue { replace_mentions, with_mention, without_mentions }
 import ./edits { Edits }
 import ./label { Label }
+import ./loose { clues_with_loose_numbers, left_behind, loose_numbers, marked }
 import ./model { Answer, Change, Model, Step, last_word, typed }
 import ./notation { read_clue, write_clue }
 import ./printing { print_list }
@@ -43,6 +44,7 @@ fn make_change(edit edits: Edits, edit puzzle: Puzzle, answer: Answer, change: C
       word = puzzle.entry(first).answer.lower_ascii()
       puzzle.set_clue(id, replace_mentions(entry.clue, first, :words(word)))
     }
+    :mark_first => puzzle.set_clue(id, marked(entry.clue, loose_numbers(puzzle, entry.clue)[0]))
     :toggle_unaided => puzzle.set_unaided(id, not entry.is_unaided)
   }
 
@@ -60,6 +62,7 @@ fn expect_agreement(model: Model, puzzle: Puzzle) {
     clue = puzzle.entry(id).clue
     expect by_character(read_clue(puzzle, write_clue(puzzle, clue))) == by_character(clue)
     expect Set.of(puzzle.needs(id)) == Set.of(row.mentions().map(it => id_of(puzzle, it.text)))
+    expect clues_with_loose_numbers(puzzle).has(id) == row.clue.has(:word(:number))
     expect solving_steps(puzzle).has(id) == model.reaches(row.answer)
     expect hanging_on(puzzle, id).sorted()
       == model.stranded_by(row.answer).map(it => id_of(puzzle, it.text))
@@ -71,12 +74,17 @@ test "a run of edits, undos and redos leaves what the model does" (steps: List<S
   var puzzle = puzzle_of(model)
   expect_agreement(model, puzzle)
   for step in steps {
+    (earlier_model, earlier) = (copy model, copy puzzle)
     is_offered = model.apply(step)
     match step {
       :undo => expect edits.undo(edit puzzle) == is_offered
       :redo => expect edits.redo(edit puzzle) == is_offered
       :change(answer, change) => if is_offered {
         make_change(edit edits, edit puzzle, answer, change)
+        if change is :renumber(_, _) | :shift(_) {
+          expect left_behind(earlier, puzzle)
+            == earlier_model.asks_about(model).map(it => id_of(puzzle, it.text))
+        }
       }
     }
 
