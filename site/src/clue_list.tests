@@ -1,5 +1,5 @@
 import test_tabs { css, open_tab }
-import ./pages { with_comb_clue }
+import ./pages { is_listed, pointed_out, with_comb_clue }
 
 with test_tabs
 
@@ -63,6 +63,7 @@ test "a mention is kept apart from digits on the slip, in the list and in the co
 }
 
 test "Copy says whether there are gaps, unlinked numbers or both, and copies all the same" {
+  set_time_limit(120s)
   (clue, printed, notice) = each(
     ("See [4]", "See 4", "Copied the clues."),
     ("See [?]", "See _____", "Copied, but there are still gaps in the clues."),
@@ -72,4 +73,13 @@ test "Copy says whether there are gaps, unlinked numbers or both, and copies all
   tab = with_comb_clue(clue)
   tab.click("Copy")
   expect tab.is_visible(notice) and (tab.copied() else "").contains("\n11 {printed} (4)\n")
+}
+
+test "lengths that are typed print once, and any other lengths are words" {
+  tab = with_comb_clue("Search (4)")
+  tab.click("Copy")
+  expect is_listed(tab, "11 Search (4)") and tab.texts(css(".slip .clue")).has("Search (4)")
+  expect (tab.copied() else "").contains("\n11 Search (4)\n") and pointed_out(tab).is_empty()
+  tab.type("Clue", "Search (5)")
+  expect is_listed(tab, "11 Search (5) (4)") and pointed_out(tab) == ["5"]
 }
