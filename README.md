@@ -53,6 +53,8 @@ drops with a warning.
   5 across does. Moving an entry onto a plain number doesn't ask.
 - There's no grid, so numbers from 1 to 999 are taken on trust. An entry has one number, so there
   are no linked entries such as "5, 12". Lengths come from the answer, where `?` is an unknown letter.
+- If a clue ends with exactly the lengths that the page would print, they print once and aren't
+  pointed out. Any other lengths are words, and so are these once anything is added after them.
 - A pasted line is refused if anything follows its lengths but an answer that fits them. Lengths in
   another style, such as `(8, 2 words)`, stay in the clue as words.
 

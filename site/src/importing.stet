@@ -5,7 +5,7 @@ import ./label { Citation, Direction, Label }
 import ./loose { loose_numbers, tied }
 import ./notation { read_answer, read_clue }
 import ./printing { enumeration, printed_gap }
-import ./puzzle { Puzzle }
+import ./puzzle { Entry, Puzzle }
 
 pub data BadLine { number: Int, problem: Text }
 
@@ -57,7 +57,7 @@ pub fn import_list(text: Str) -> Puzzle {
   }
 
   // A clue may mention a later one, so none is read until all the entries are there.
-  for id, parts in unread { puzzle.set_clue(id, parts.clue(puzzle)) }
+  for id, parts in unread { puzzle.set_clue(id, parts.clue(puzzle, id)) }
   puzzle
 }
 
@@ -100,9 +100,9 @@ fn Parts.answer(self) -> Text? {
 }
 
 // Lengths that the page couldn't print itself, such as (8, 2 words), stay in the clue as words.
-fn Parts.clue(self, puzzle: Puzzle) -> List<Piece> {
-  if unknown_answer(@lengths) is not none { return linked(puzzle, @wording.trim()) }
-  joined(linked(puzzle, @wording) + [Piece.words(@lengths)] + linked(puzzle, @rest))
+fn Parts.clue(self, puzzle: Puzzle, id: Id) -> List<Piece> {
+  if unknown_answer(@lengths) is not none { return linked(puzzle, id, @wording.trim()) }
+  joined(linked(puzzle, id, @wording) + [Piece.words(@lengths)] + linked(puzzle, id, @rest))
 }
 
 fn unknown_answer(lengths: Str) -> Text? {
@@ -120,10 +120,11 @@ fn unknown_answer(lengths: Str) -> Text? {
 }
 
 // Reads a clue, and links each number in it that can only mean one entry.
-fn linked(puzzle: Puzzle, wording: Str) -> List<Piece> {
-  var clue = read_clue(puzzle, wording.replace(printed_gap, "[?]"))
+fn linked(puzzle: Puzzle, id: Id, wording: Str) -> List<Piece> {
+  clue = read_clue(puzzle, wording.replace(printed_gap, "[?]"))
+  var entry = Entry { ..puzzle.entry(id), clue }
   loop {
-    loose = loose_numbers(puzzle, clue).first_where(it => it.fits.size == 1) else return clue
-    clue = tied(clue, loose, loose.fits[0])
+    loose = loose_numbers(puzzle, entry).first_where(it => it.fits.size == 1) else return entry.clue
+    entry.clue = tied(entry.clue, loose, loose.fits[0])
   }
 }

@@ -3,7 +3,8 @@
 import unicode
 import ./clue { Id, Piece, besides_words, joined, reading }
 import ./label { Citation, Label }
-import ./puzzle { Puzzle }
+import ./printing { has_typed_lengths }
+import ./puzzle { Entry, Puzzle }
 
 // `text` is at byte `start` of the joined clue's piece `piece`, and can be linked to any of `fits`.
 pub data LooseNumber { piece: Int, start: Int, text: Text, citation: Citation, fits: List<Id> }
@@ -20,9 +21,9 @@ const endings: List<Text> = [
   " down", "-down", "down", " dn", "-dn", "dn", "d", "s", "",
 ]
 
-pub fn loose_numbers(puzzle: Puzzle, clue: [Piece]) -> List<LooseNumber> {
+pub fn loose_numbers(puzzle: Puzzle, entry: Entry) -> List<LooseNumber> {
   var found = List<LooseNumber>()
-  for i, piece in joined(clue) {
+  for i, piece in up_to_lengths(entry) {
     :words(words) = piece else continue
     for start in 0..words.size {
       text = number_at(words, start) else continue
@@ -34,19 +35,32 @@ pub fn loose_numbers(puzzle: Puzzle, clue: [Piece]) -> List<LooseNumber> {
   found
 }
 
-pub fn clues_with_loose_numbers(puzzle: Puzzle) -> List<Id> {
-  claim every id, entry in puzzle.entries {
-    if loose_numbers(puzzle, entry.clue) returns found { result.has(id) == not found.is_empty() }
+// The joined clue, without any lengths that were typed at its end.
+fn up_to_lengths(entry: Entry) -> List<Piece> {
+  pieces = joined(entry.clue)
+  if not has_typed_lengths(entry) { return pieces }
+  for at, piece in reverse pieces {
+    if piece is :words(words) and words.cut_last('(') is (wording, some(_)) {
+      return pieces[..at] + [Piece.words(wording)]
+    }
   }
 
-  puzzle.in_order().filter(id => not loose_numbers(puzzle, puzzle.entry(id).clue).is_empty())
+  panic("lengths begin with a parenthesis")
+}
+
+pub fn clues_with_loose_numbers(puzzle: Puzzle) -> List<Id> {
+  claim every id, entry in puzzle.entries {
+    if loose_numbers(puzzle, entry) returns found { result.has(id) == not found.is_empty() }
+  }
+
+  puzzle.in_order().filter(id => not loose_numbers(puzzle, puzzle.entry(id)).is_empty())
 }
 
 // The clues with a loose number whose entry has been moved in `after`.
 pub fn left_behind(before: Puzzle, after: Puzzle) -> List<Id> {
   // In a clue that isn't named, every number still leads to each entry that it did.
   claim every id, entry in before.entries {
-    if not result.has(id) and loose_numbers(before, entry.clue) returns found {
+    if not result.has(id) and loose_numbers(before, entry) returns found {
       every loose in found {
         every other, meant in before.entries {
           if loose.citation.fits(meant.label) {
@@ -59,7 +73,7 @@ pub fn left_behind(before: Puzzle, after: Puzzle) -> List<Id> {
 
   // A clue is only named if it has the number of an entry that moves.
   claim every id, entry in before.entries {
-    if result.has(id) and loose_numbers(before, entry.clue) returns found {
+    if result.has(id) and loose_numbers(before, entry) returns found {
       any loose in found {
         any other, meant in before.entries {
           meant.label.number == loose.citation.number
@@ -71,7 +85,7 @@ pub fn left_behind(before: Puzzle, after: Puzzle) -> List<Id> {
 
   moved = before.entries.filter((id, entry) => after.entries.get(id)?.label != entry.label)
   before.in_order().filter(id => {
-    found = loose_numbers(before, before.entry(id).clue)
+    found = loose_numbers(before, before.entry(id))
     found.any(loose => moved.any((_, entry) => loose.may_mean(entry.label)))
   })
 }

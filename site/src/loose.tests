@@ -5,9 +5,11 @@ import ./reach { solving_steps }
 import ./sample { sample }
 import ./sketches { id_of }
 
-fn found_in(words: Str) -> List<Text> {
-  loose_numbers(sample(), [Piece.words(words)]).map(it => it.text)
+fn loose_in(clue: [Piece]) -> List<LooseNumber> {
+  loose_numbers(sample(), Entry { label: Label { number: 20, direction: :down }, clue })
 }
+
+fn found_in(words: Str) -> List<Text> { loose_in([Piece.words(words)]).map(it => it.text) }
 
 expect found_in("3’s “5 Across”, 11a or 2 downs") == ["3", "5 Across", "11a", "2"]
 expect found_in("M4 at 3.15 on the 3rd, for £5 or 1,000").is_empty()
@@ -23,7 +25,7 @@ test "every plain number from 1 to 999 is found, and none that's part of somethi
 
 test "tying a number leaves the words round it as they were" {
   clue: List<Piece> = [:mention(1), :words(" é 3 and 4")]
-  loose = loose_numbers(sample(), clue)[0]
+  loose = loose_in(clue)[0]
   expect tied(clue, loose, 9) == [:mention(1), :words(" é "), :mention(9), :words(" and 4")]
 }
 
@@ -57,7 +59,7 @@ expect found_in("1,001 or 10,005 or 2,000,000").is_empty()
 
 test "a number is found whole, even if an edit left it in two pieces" {
   clue: List<Piece> = [:words("See 5"), :words(" down")]
-  [loose] = loose_numbers(sample(), clue) else panic("there's one number")
+  [loose] = loose_in(clue) else panic("there's one number")
   expect loose.text == "5 down" and tied(clue, loose, 9) == [:words("See "), :mention(9)]
 }
 
@@ -72,14 +74,14 @@ test "a mark quiets that one number, and changes no text, arrow or step" (picks:
   id = id_of(before, "COMB")
   clue = read_clue(before, picks.map(pick => fragments[pick]).join(""))
   before.set_clue(id, clue)
-  found = loose_numbers(before, clue)
+  found = loose_numbers(before, before.entry(id))
   for i, loose in found {
     quiet = marked(clue, loose)
     var after = copy before
     after.set_clue(id, quiet)
     expect print_list(after) == print_list(before) and after.links() == before.links()
     expect solving_steps(after) == solving_steps(before)
-    expect loose_numbers(after, quiet).map(it => it.text)
+    expect loose_numbers(after, after.entry(id)).map(it => it.text)
       == (found[..i] + found[i + 1..]).map(it => it.text)
     expect read_clue(after, write_clue(after, quiet)) == quiet
     expect unmarked(quiet, loose.piece + min(loose.start, 1)) == clue

@@ -45,7 +45,7 @@ view Need(link: Link, entry: Entry) {
 
 // Offers to turn each plain number in the open clue into a mention, or to mark it as only a number.
 pub view LooseNumbers(id: Id, entry: Entry) {
-  for i, loose in loose_numbers(desk.puzzle, entry.clue) key i {
+  for i, loose in loose_numbers(desk.puzzle, entry) key i {
     <p class="loose row">
       "“{loose.text}” won’t follow a renumbering."
       for other in loose.fits {

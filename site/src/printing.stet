@@ -2,7 +2,7 @@
 import unicode
 import ./clue { Id, Piece, digit_edges, letters }
 import ./label { Direction, Label }
-import ./puzzle { Puzzle }
+import ./puzzle { Entry, Puzzle }
 
 pub const printed_gap = "_____"
 
@@ -20,6 +20,25 @@ fn hyphenated_lengths(word: Str) -> Text {
 
 // A question mark stands for a letter that isn't known yet.
 fn fills_a_square(c: Char) -> Bool { c == '?' or unicode.is_letter(c) or unicode.is_digit(c) }
+
+// Whether the setter has ended the clue with just the lengths that would be printed after it.
+pub fn has_typed_lengths(entry: Entry) -> Bool {
+  var ending = ""
+  for piece in entry.clue {
+    match piece {
+      :words(words) => ending.add(words)
+      :only_number(digits) => ending.add(digits)
+      :mention(_) | :gap(_) => ending.clear()
+    }
+  }
+
+  lengths = enumeration(entry.answer)
+  not lengths.is_empty() and unicode.trim(ending).ends_with(lengths)
+}
+
+pub fn added_lengths(entry: Entry) -> Text {
+  if has_typed_lengths(entry) { "" } else { enumeration(entry.answer) }
+}
 
 spec fn in_full(label: Label) -> [u8] {
   signed_decimal(label.number)
@@ -118,7 +137,7 @@ fn print_wording(puzzle: Puzzle, clue: [Piece]) -> Text {
 pub fn print_clue(puzzle: Puzzle, id: Id) -> Text {
   entry = puzzle.entry(id)
   wording = print_wording(puzzle, entry.clue)
-  unicode.words("{entry.label.number} {wording} {enumeration(entry.answer)}").join(" ")
+  unicode.words("{entry.label.number} {wording} {added_lengths(entry)}").join(" ")
 }
 
 pub fn print_list(puzzle: Puzzle, with_answers: Bool = false) -> Text {

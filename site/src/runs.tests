@@ -44,7 +44,7 @@ fn make_change(edit edits: Edits, edit puzzle: Puzzle, answer: Answer, change: C
       word = puzzle.entry(first).answer.lower_ascii()
       puzzle.set_clue(id, replace_mentions(entry.clue, first, :words(word)))
     }
-    :mark_first => puzzle.set_clue(id, marked(entry.clue, loose_numbers(puzzle, entry.clue)[0]))
+    :mark_first => puzzle.set_clue(id, marked(entry.clue, loose_numbers(puzzle, entry)[0]))
     :toggle_unaided => puzzle.set_unaided(id, not entry.is_unaided)
   }
 

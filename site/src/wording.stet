@@ -1,6 +1,6 @@
 // A clue as it will be printed, with its mentions and gaps picked out.
 import ./desk
-import ./printing { enumeration, print_piece, spaced }
+import ./printing { added_lengths, print_piece, spaced }
 import ./puzzle { Entry }
 
 pub view Wording(entry: Entry) {
@@ -15,5 +15,5 @@ pub view Wording(entry: Entry) {
       </mark>
     }
   }
-  " {enumeration(entry.answer)}"
+  " {added_lengths(entry)}"
 }
