@@ -1,4 +1,6 @@
+import ./loose { clues_with_loose_numbers }
 import ./printing { print_list }
+import ./puzzle { Link }
 import ./sample { sample }
 import ./sketches { id_of, sketch }
 
@@ -76,3 +78,17 @@ test "a copied list comes back with its title, even one that looks like a label 
 }
 
 expect import_list("1a Idle (5)\n\nDown\n2 Busy (3)").entries.size == 2
+
+test "a number is left unlinked if linking it would drop the word across or down" {
+  puzzle = import_list("""
+    Across
+    1 Take 5 across the river (5) FERRY
+    5 Animal (4) GOAT
+    6 Knock 5 down (4) FELL
+    7 Young 5a (3) KID
+    """)
+  expect print_list(puzzle)
+    == "Across\n1 Take 5 across the river (5)\n5 Animal (4)\n6 Knock 5 down (4)\n7 Young 5 (3)\n"
+  expect puzzle.links() == [Link { from: id_of(puzzle, "GOAT"), to: id_of(puzzle, "KID") }]
+  expect clues_with_loose_numbers(puzzle) == [id_of(puzzle, "FERRY"), id_of(puzzle, "FELL")]
+}
