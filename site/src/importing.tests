@@ -92,3 +92,26 @@ test "a number is left unlinked if linking it would drop the word across or down
   expect puzzle.links() == [Link { from: id_of(puzzle, "GOAT"), to: id_of(puzzle, "KID") }]
   expect clues_with_loose_numbers(puzzle) == [id_of(puzzle, "FERRY"), id_of(puzzle, "FELL")]
 }
+
+test "a whole word is never lost, and a number is linked wherever none would be" {
+  places: List<List<Direction>> = [[], [:across], [:down], [:across, :down]]
+  for fives in places {
+    others = fives.map(it => "\n5{it.letter} Five (4)").join("")
+    for direction in Direction.all {
+      short = if direction == :across { "ac" } else { "dn" }
+      for word in [direction.name, direction.heading, short] {
+        for joint in [" ", "-", ""] {
+          puzzle = import_list("1a Take 5{joint}{word} now (4){others}")
+          is_kept = print_list(puzzle).lines()[1].lower_ascii().contains("{direction.name} now")
+          is_linked = fives.has(direction) and (word == short or fives.size == 2)
+          expect is_kept or word == short
+          expect (puzzle.links().size == 1) == is_linked
+          expect clues_with_loose_numbers(puzzle).is_empty() == is_linked
+        }
+      }
+    }
+  }
+}
+
+expect import_list("1a Where 3s work (4)\n3d Worker (3)").entry(1).clue
+  == [:words("Where "), :mention(2), :words("s work")]
