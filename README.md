@@ -55,6 +55,9 @@ drops with a warning.
   are no linked entries such as "5, 12". Lengths come from the answer, where `?` is an unknown letter.
 - If a clue ends with exactly the lengths that the page would print, they print once and aren't
   pointed out. Any other lengths are words, and so are these once anything is added after them.
+- Pasting links each number that fits just one entry, such as "5", "5s", "5a" or "5 ac". But where
+  linking would drop the whole word "across" or "down" from the printed clue, it leaves that number
+  unlinked, to be pointed out. Linking it in the editor takes in the word.
 - A pasted line is refused if anything follows its lengths but an answer that fits them. Lengths in
   another style, such as `(8, 2 words)`, stay in the clue as words.
 

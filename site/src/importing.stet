@@ -2,7 +2,7 @@
 import unicode
 import ./clue { Id, Piece, joined }
 import ./label { Citation, Direction, Label }
-import ./loose { loose_numbers, tied }
+import ./loose { LooseNumber, loose_numbers, tied }
 import ./notation { read_answer, read_clue }
 import ./printing { enumeration, printed_gap }
 import ./puzzle { Entry, Puzzle }
@@ -119,12 +119,21 @@ fn unknown_answer(lengths: Str) -> Text? {
   words.join(" ")
 }
 
-// Reads a clue, and links each number in it that can only mean one entry.
+// Reads a clue, and links each number in it that it safely can.
 fn linked(puzzle: Puzzle, id: Id, wording: Str) -> List<Piece> {
   clue = read_clue(puzzle, wording.replace(printed_gap, "[?]"))
   var entry = Entry { ..puzzle.entry(id), clue }
   loop {
-    loose = loose_numbers(puzzle, entry).first_where(it => it.fits.size == 1) else return entry.clue
+    loose = loose_numbers(puzzle, entry).first_where(it => is_safe_to_link(puzzle, it))
+      else return entry.clue
     entry.clue = tied(entry.clue, loose, loose.fits[0])
   }
+}
+
+// Whether it can only mean one entry, and any whole "across" or "down" in it would still be
+// printed.
+fn is_safe_to_link(puzzle: Puzzle, loose: LooseNumber) -> Bool {
+  [id] = loose.fits else return false
+  has_word = Direction.all.any(direction => loose.text.lower_ascii().ends_with(direction.name))
+  not has_word or puzzle.cite(id).direction is not none
 }

@@ -115,7 +115,7 @@ view OpenDialog(on.close) {
         <textarea id="pasted" placeholder={example_list} value={edit @pasted}></textarea>
       </label>
       <small class="muted">
-        "Answers are optional. Each number that names one entry becomes an arrow, so check for any that are only numbers."
+        "Answers are optional. A number that names one entry becomes an arrow, unless that would drop the word “across” or “down”. Check for any that are only numbers."
       </small>
       <label>
         "Or open a saved file"
