@@ -115,3 +115,17 @@ test "a yes doesn't renumber a puzzle that another tab has changed since the que
   expect first.stored(:local, "puzzle") == theirs and first.is_visible("4 across MOON")
   expect first.is_visible("Another tab had changed the puzzle, so that wasn’t done.")
 }
+
+test "Done renumbers to a free place, never swaps, and says if the number is dropped" {
+  tab = open_tab("/")
+  tab.click("4 across MOON")
+  tab.type("Number", "16")
+  tab.click("Done")
+  expect tab.is_visible("16 across MOON") and not tab.is_visible("Done")
+  expect not tab.screen().contains("is still")
+  tab.click("Undo")
+  tab.click("4 across MOON")
+  tab.type("Number", "7")
+  tab.click("Done")
+  expect tab.is_visible("MOON is still 4 across.") and tab.is_disabled("Undo")
+}
