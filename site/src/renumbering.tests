@@ -1,4 +1,4 @@
-import test_tabs { css, open_tab }
+import test_tabs { BrowserTab, css, open_tab }
 import ./pages { is_listed, pointed_out, question, with_comb_clue }
 
 with test_tabs
@@ -128,4 +128,76 @@ test "Done renumbers to a free place, never swaps, and says if the number is dro
   tab.type("Number", "7")
   tab.click("Done")
   expect tab.is_visible("MOON is still 4 across.") and tab.is_disabled("Undo")
+}
+
+type Exit = done | escape | ground | slip | clue_list | name | new_entry | arrow
+
+fn leave_editor(tab: BrowserTab, exit: Exit) {
+  match exit {
+    :done => tab.click("Done")
+    :escape => tab.press("escape")
+    :ground => tab.click(css(".zone.stuck h2"))
+    :slip => tab.press_in("3 down BEE", "enter")
+    :clue_list => tab.click("9 Doctor one idle 3 (5)")
+    :name => tab.click(css(".hanging .name", text: "GROOM"))
+    :new_entry => tab.click("Add entry")
+    :arrow => {
+      tab.press_in("Draw an arrow from QUEEN", "enter")
+      tab.press_in("3 down BEE", "enter")
+    }
+  }
+}
+
+test "however the editor is left, a changed place is applied or the page says that it wasn't" {
+  set_time_limit(120s)
+  exit = Exit.all[each(0..Exit.all.size)]
+  tab = open_tab("/")
+  tab.set_reduced_motion(true)
+  for (field, typed) in [
+    ("Number", "4"), ("Number", "4x"), ("Number", "7"), ("Direction", "down"),
+  ] {
+    tab.reload()
+    tab.press_in("4 across MOON", "enter")
+    tab.type(field, typed)
+    leave_editor(tab, exit)
+    is_applied = exit == :done and typed == "down"
+    expect tab.is_visible(if is_applied { "4 down MOON" } else { "4 across MOON" })
+    expect tab.is_visible("MOON is still 4 across.") == (typed != "4" and not is_applied)
+  }
+}
+
+test "a typed number stays while its entry is open, and its dropping is only reported once" {
+  tab = open_tab("/")
+  tab.click("4 across MOON")
+  tab.type("Number", "16")
+  tab.click("4 across MOON")
+  expect tab.value("Number") == "16" and not tab.screen().contains("is still")
+  tab.click("3 down BEE")
+  tab.click("Done")
+  expect tab.is_visible("MOON is still 4 across.") and not tab.screen().contains("BEE is still")
+  expect tab.is_disabled("Undo")
+}
+
+test "nothing is said of a typed number if its entry or its puzzle goes" {
+  tab = open_tab("/")
+  tab.click("4 across MOON")
+  tab.type("Number", "16")
+  for control in ["Delete entry", "Undo", "Done", "4 across MOON"] { tab.click(control) }
+  tab.type("Number", "16")
+  for control in ["Puzzle", "Start a blank puzzle"] { tab.click(control) }
+  expect tab.is_visible("Nothing to solve yet.") and not tab.screen().contains("is still")
+}
+
+test "Done asks as Renumber does, and a no leaves the editor as it was" {
+  tab = with_comb_clue("Search under the 4")
+  tab.click("4 across MOON")
+  tab.type("Number", "16")
+  tab.click("Done")
+  expect question(tab).contains("COMB")
+  tab.click("Cancel")
+  expect tab.is_visible("4 across MOON") and tab.value("Number") == "16"
+  tab.click("Done")
+  tab.click("Renumber anyway")
+  expect tab.is_visible("16 across MOON") and not tab.is_visible("Done")
+  expect not tab.screen().contains("is still")
 }
