@@ -31,6 +31,9 @@ watch it unwind.
 - **Renumber** an entry in the editor, where a place that's taken becomes a swap. **Shift numbers**
   moves every number from some point on. Each asks first if it would move an entry whose number is
   pointed out, and names the clues concerned.
+- **Done** acts as Renumber does if the number is valid and its place is free, and never swaps. If it
+  asks, Cancel leaves the editor open. Whenever leaving an entry drops a changed number or direction,
+  the page says so: "MOON is still 4 across."
 - **The Puzzle menu** starts afresh, reads a pasted clue list, and saves or opens a file. It asks
   before it replaces any work.
 - **Keys:** Ctrl+Z and Ctrl+Shift+Z undo and redo, Delete deletes the open entry, and Escape backs out.

@@ -3,6 +3,7 @@ import storage
 import widgets/toasts
 import ./clue { Id }
 import ./edits { Edits, Field }
+import ./label { Label }
 import ./layout { arrange }
 import ./puzzle { Puzzle }
 import ./reach { hanging_on, solving_steps }
@@ -13,6 +14,9 @@ var history = Edits()
 
 // This outlasts a deletion, so that Undo opens the entry again.
 var last_selected: Id? = none
+
+// The place that the editor's form shows for the open entry. It's none if the number isn't valid.
+pub var wanted_label: Label? = none
 
 pub live puzzle = @saved.value
 pub live steps = solving_steps(@puzzle)
@@ -31,10 +35,20 @@ pub live can_undo = @history.can_undo()
 pub live can_redo = @history.can_redo()
 pub live is_unreadable = @saved.is_unreadable
 
-pub fn select(id: Id?) {
+// Every way of leaving an entry comes through here, so none drops a changed place without a word.
+pub fn select(id: Id?, is_quiet: Bool = false) {
+  if @selected is some(open) and open != id and not is_quiet {
+    entry = @puzzle.entry(open)
+    if @wanted_label != entry.label {
+      toasts.show("{entry.name()} is still {entry.label.long()}.", kind: :warning)
+    }
+  }
+
   finish_typing()
   @last_selected = id
 }
+
+pub fn want_label(label: Label?) { @wanted_label = label }
 
 // Makes a change as one step to undo.
 pub fn change(make_change: fn(edit Puzzle)) {

@@ -9,7 +9,7 @@ import ./needs { LooseNumbers, Needs }
 import ./notation { read_answer }
 import ./puzzle { Entry, Puzzle }
 import ./reach { Steps }
-import ./renumbering { LabelForm }
+import ./renumbering { LabelForm, renumber }
 
 pub fn add_entry() {
   label = desk.puzzle.free_label() else return
@@ -26,6 +26,17 @@ pub fn delete_entry(id: Id) {
   desk.offer_undo("Deleted {name}{leaving}.")
 }
 
+// Done moves the entry to a new place that's free, but it never swaps.
+action finish(id: Id) {
+  skip if running
+
+  if desk.wanted_label is some(label) and desk.puzzle.at(label) is none {
+    if not await renumber(:entry(id, label)) { return }
+  }
+
+  desk.select(none)
+}
+
 pub view Editor(id: Id, entry: Entry) {
   task come_into_view { Window.scroll_into_view("editor") }
 
@@ -40,7 +51,7 @@ pub view Editor(id: Id, entry: Entry) {
       >
         <Icon name={icons.trash_2}/>
       </button>
-      <button class="small" on.click={desk.select(none)}>"Done"</button>
+      <button class="small" on.click={finish(id)}>"Done"</button>
     </header>
     <p class="standing" class.danger={not desk.steps.has(id)} role="status">
       {standing(desk.puzzle, desk.steps, id)}

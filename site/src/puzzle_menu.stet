@@ -48,7 +48,7 @@ fn replace_puzzle(puzzle: Puzzle, message: Text) -> Bool {
     return false
   }
 
-  desk.select(none)
+  desk.select(none, is_quiet: true)
   if puzzle != desk.puzzle {
     desk.change(it => it = puzzle)
     desk.offer_undo(message)

@@ -51,6 +51,12 @@ pub view LabelForm(id: Id, label: Label) {
     none
   }
 
+  task tell_the_desk {
+    restart on @wanted
+
+    desk.want_label(@wanted)
+  }
+
   action submit() {
     skip if running
 
