@@ -1,5 +1,5 @@
 import test_tabs { BrowserTab, css, open_blank_tab, open_tab }
-import ./pages { arrow_count, is_listed, unreachable }
+import ./pages { arrow_count, is_listed, unreachable, with_comb_clue }
 
 with test_tabs
 
@@ -106,4 +106,17 @@ test "an arrow that's spelled out between stray brackets stays cut at the next k
   tab.click("Spell out BEE")
   tab.type("Clue", tab.value("Clue") + "!")
   expect is_listed(tab, "9 [bee]! (5)") and arrow_count(tab) == 15
+}
+
+test "spelling out and cutting keep apart what printed apart, and a plural keeps its s" {
+  tab = with_comb_clue("")
+  for (clue, control, line) in [
+    ("See [3][4]", "Spell out BEE", "11 See bee 4 (4)"),
+    ("See 1[3]2 now", "Cut BEE", "11 See 1 2 now (4)"),
+    ("Where [3]s work", "Spell out BEE", "11 Where bees work (4)"),
+  ] {
+    tab.type("Clue", clue)
+    tab.click(control)
+    expect is_listed(tab, line)
+  }
 }
