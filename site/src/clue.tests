@@ -1,3 +1,5 @@
+import ./printing { spaced }
+
 test "a new mention fills its own gap before any other" {
   clue: List<Piece> = [:gap("BEE"), :words(" and "), :gap("HIVE")]
   expect with_mention(clue, 7, "HIVE") == [:gap("BEE"), :words(" and "), :mention(7)]
@@ -22,25 +24,26 @@ test "cutting keeps a space that's all there is between two words" {
 }
 
 const parts: List<Piece> = [
-  :words(" "), :words("é "), :words(" é"), :words("4"), :words(""), :mention(3), :mention(4),
-  :gap(""),
+  :words(" "), :words("é "), :words(" é"), :words("4"), :words(""), :words("."), :mention(3),
+  :mention(4), :gap(""), :only_number("4"),
 ]
 
-// The clue's words, with nothing at all where it mentions entry 3.
-fn words_of(clue: [Piece]) -> List<Text> {
-  text = clue
+// The clue's words as they print, without their full stops, and with `third` for entry 3.
+fn words_of(clue: [Piece], third: Str = "") -> List<Text> {
+  text = spaced(clue)
     .map(piece => match piece {
-      :words(words) => copy words
-      :mention(3) => ""
+      :words(words) => words.replace(".", "")
+      :mention(3) => copy third
       else => "x"
     })
     .join("")
   text.words().list().map(word => copy word)
 }
 
-test "cutting never runs two words together, or splits one" {
+test "cutting or spelling out never runs two words together, or splits one" {
   for code in 0..parts.size.pow(5) {
     clue = List.filled_by(5, i => parts[code / parts.size.pow(i) % parts.size])
     expect words_of(without_mentions(clue, 3)) == words_of(clue)
+    expect words_of(replace_mentions(clue, 3, :words("bee"))) == words_of(clue, third: "bee")
   }
 }
