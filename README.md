@@ -50,7 +50,8 @@ drops with a warning.
 - A bracket with no partner is only a character. If a cut leaves two of those facing each other, the
   editor shows the first as `[[]`, which is how to type a plain `[` anywhere.
 - An arrow is nothing but a mention, so the map and the clues can't disagree.
-- Cutting a mention takes the space before it too, unless two words would then run together.
+- Words and numbers that printed apart stay apart when a mention is cut or spelled out. Cutting takes
+  the space before the mention too, unless that's the only one between two of them.
 - A mention prints as "5", or as "5 across" if there's a 5 down too.
 - A plain "5 down" is asked about when 5 down moves. If there's no 5 down, it's asked about when
   5 across does. Moving an entry onto a plain number doesn't ask.

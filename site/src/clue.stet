@@ -81,6 +81,34 @@ pub fn unmarked(clue: [Piece], at: Int) -> List<Piece> {
   joined(clue[..at] + [Piece.words(digits)] + clue[at + 1..])
 }
 
+// Keeps a mention apart from any digits beside it, or 3 and then 4 would be read as 34.
+pub fn spaced(clue: [Piece]) -> List<Piece> {
+  claim result.filter(shows) == clue.filter(shows)
+  claim every i in 1..result.size {
+    match (result[i - 1], result[i]) {
+      (:mention(_), :mention(_) | :only_number(_)) | (:only_number(_), :mention(_)) => false
+      (:mention(_), :words(after)) => after.size > 0 and not after[0].is_digit()
+      (:words(before), :mention(_)) => before.size > 0 and not before[before.size - 1].is_digit()
+      else => true
+    }
+  }
+
+  var pieces = List<Piece>()
+  for piece in clue {
+    if piece == :words("") { continue }
+    if pieces.last() is some(last) and need_space(last, piece) { pieces.push(:words(" ")) }
+    pieces.push(piece)
+  }
+
+  pieces
+}
+
+pub spec fn shows(piece: Piece) -> Bool { piece != :words("") and piece != :words(" ") }
+
+fn need_space(first: Piece, second: Piece) -> Bool {
+  (first is :mention(_) or second is :mention(_)) and digit_edges(first).1 and digit_edges(second).0
+}
+
 // Whether a piece may start with a digit, and whether it may end with one.
 pub fn digit_edges(piece: Piece) -> (Bool, Bool) {
   match piece {
@@ -139,6 +167,11 @@ spec fn marks_of(piece: Piece) -> [Mark] {
 
 pub spec fn letters(words: [u8]) -> [u8] { words.filter(c => not c.is_space()) }
 
+// Puts a word wherever the clue mentions this entry, with the spaces that the mention printed with.
+pub fn spelled_out(clue: [Piece], id: Id, word: Str) -> List<Piece> {
+  replace_mentions(spaced(clue), id, :words(word))
+}
+
 // Takes out every mention of an entry, along with the space that set it off.
 pub fn without_mentions(clue: [Piece], id: Id) -> List<Piece> {
   claim every other: Id {
@@ -151,13 +184,14 @@ pub fn without_mentions(clue: [Piece], id: Id) -> List<Piece> {
   // Losing a gap would make a stuck clue look reachable.
   claim every reminder: Text { result.has(:gap(reminder)) == clue.has(:gap(reminder)) }
 
+  pieces = spaced(clue)
   var kept = List<Piece>()
-  for i, piece in clue {
-    invariant marks(kept) == marks(clue[..i].filter(it => it != :mention(id)))
+  for i, piece in pieces {
+    invariant marks(kept) == marks(pieces[..i].filter(it => it != :mention(id)))
 
     if piece is :words(words) {
       start = if kept.is_empty() { words.trim_start() } else { words }
-      left = if closes_up(clue[i + 1..], id) { start.trim_end() } else { start }
+      left = if closes_up(pieces[i + 1..], id) { start.trim_end() } else { start }
       proof trimming_keeps_letters(words)
       proof trimming_keeps_letters(start)
       prove marks_of(:words(left)) == marks_of(piece)
@@ -173,8 +207,16 @@ pub fn without_mentions(clue: [Piece], id: Id) -> List<Piece> {
 // Whether the space before `rest` goes when this entry is cut. It stays if a word would run on.
 fn closes_up(rest: [Piece], id: Id) -> Bool {
   if rest.first() != Piece.mention(id) { return false }
-  next = rest.first_where(piece => piece != :mention(id) and piece != :words("")) else return true
-  next is :words(words) and words.char_list() is [first, ..] and not unicode.is_word_char(first)
+  for piece in rest {
+    if piece == :mention(id) { continue }
+    :words(words) = piece else return false
+    for c in words.chars {
+      if c.is_space() { return true }
+      if unicode.is_word_char(c) { return false }
+    }
+  }
+
+  true
 }
 
 proof fn trimming_keeps_letters(words: Str) {

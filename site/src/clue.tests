@@ -1,5 +1,3 @@
-import ./printing { spaced }
-
 test "a new mention fills its own gap before any other" {
   clue: List<Piece> = [:gap("BEE"), :words(" and "), :gap("HIVE")]
   expect with_mention(clue, 7, "HIVE") == [:gap("BEE"), :words(" and "), :mention(7)]
@@ -19,7 +17,7 @@ test "cutting takes out every mention of the entry, and closes up the spaces" {
 test "cutting keeps a space that's all there is between two words" {
   expect without_mentions([:words("Go "), :mention(3), :words("wards")], 3)
     == [:words("Go "), :words("wards")]
-  expect without_mentions([:words("Idle "), :mention(3), :mention(3), :mention(4)], 3)
+  expect joined(without_mentions([:words("Idle "), :mention(3), :mention(3), :mention(4)], 3))
     == [:words("Idle "), :mention(4)]
 }
 
@@ -44,6 +42,6 @@ test "cutting or spelling out never runs two words together, or splits one" {
   for code in 0..parts.size.pow(5) {
     clue = List.filled_by(5, i => parts[code / parts.size.pow(i) % parts.size])
     expect words_of(without_mentions(clue, 3)) == words_of(clue)
-    expect words_of(replace_mentions(clue, 3, :words("bee"))) == words_of(clue, third: "bee")
+    expect words_of(spelled_out(clue, 3, "bee")) == words_of(clue, third: "bee")
   }
 }

@@ -2,7 +2,7 @@
 import page
 import unicode
 import widgets/toasts
-import ./clue { Id, replace_mentions, with_mention, without_mentions }
+import ./clue { Id, spelled_out, with_mention, without_mentions }
 import ./desk
 import ./puzzle { Link }
 import ./routes { Point }
@@ -89,9 +89,7 @@ pub fn cut(link: Link) {
 pub fn spell_out(link: Link) {
   (clue, answer) = names(link)
   word = unicode.lower(answer)
-  desk.change(
-    it => it.set_clue(link.to, replace_mentions(it.entry(link.to).clue, link.from, :words(word)))
-  )
+  desk.change(it => it.set_clue(link.to, spelled_out(it.entry(link.to).clue, link.from, word)))
   desk.offer_undo("{clue} now spells out “{word}”.")
 }
 

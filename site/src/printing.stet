@@ -1,6 +1,6 @@
 // The clues as a solver will see them.
 import unicode
-import ./clue { Id, Piece, digit_edges, letters }
+import ./clue { Id, Piece, letters, shows, spaced }
 import ./label { Direction, Label }
 import ./puzzle { Entry, Puzzle }
 
@@ -81,34 +81,6 @@ pub fn print_piece(puzzle: Puzzle, piece: Piece) -> Text {
     :mention(id) => puzzle.cite(id).printed()
     :gap(_) => printed_gap
   }
-}
-
-// Keeps a mention apart from any digits beside it, or 3 and then 4 would be read as 34.
-pub fn spaced(clue: [Piece]) -> List<Piece> {
-  claim result.filter(shows) == clue.filter(shows)
-  claim every i in 1..result.size {
-    match (result[i - 1], result[i]) {
-      (:mention(_), :mention(_) | :only_number(_)) | (:only_number(_), :mention(_)) => false
-      (:mention(_), :words(after)) => after.size > 0 and not after[0].is_digit()
-      (:words(before), :mention(_)) => before.size > 0 and not before[before.size - 1].is_digit()
-      else => true
-    }
-  }
-
-  var pieces = List<Piece>()
-  for piece in clue {
-    if piece == :words("") { continue }
-    if pieces.last() is some(last) and need_space(last, piece) { pieces.push(:words(" ")) }
-    pieces.push(piece)
-  }
-
-  pieces
-}
-
-spec fn shows(piece: Piece) -> Bool { piece != :words("") and piece != :words(" ") }
-
-fn need_space(first: Piece, second: Piece) -> Bool {
-  (first is :mention(_) or second is :mention(_)) and digit_edges(first).1 and digit_edges(second).0
 }
 
 fn print_wording(puzzle: Puzzle, clue: [Piece]) -> Text {

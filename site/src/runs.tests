@@ -1,5 +1,5 @@
 // Drawn runs of edits, in which the rules have to agree with the model after every step.
-import ./clue { replace_mentions, with_mention, without_mentions }
+import ./clue { spelled_out, with_mention, without_mentions }
 import ./edits { Edits }
 import ./label { Label }
 import ./loose { clues_with_loose_numbers, left_behind, loose_numbers, marked }
@@ -42,7 +42,7 @@ fn make_change(edit edits: Edits, edit puzzle: Puzzle, answer: Answer, change: C
     :spell_out_first => {
       first = puzzle.needs(id)[0]
       word = puzzle.entry(first).answer.lower_ascii()
-      puzzle.set_clue(id, replace_mentions(entry.clue, first, :words(word)))
+      puzzle.set_clue(id, spelled_out(entry.clue, first, word))
     }
     :mark_first => puzzle.set_clue(id, marked(entry.clue, loose_numbers(puzzle, entry)[0]))
     :toggle_unaided => puzzle.set_unaided(id, not entry.is_unaided)

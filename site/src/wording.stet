@@ -1,6 +1,7 @@
 // A clue as it will be printed, with its mentions and gaps picked out.
+import ./clue { spaced }
 import ./desk
-import ./printing { added_lengths, print_piece, spaced }
+import ./printing { added_lengths, print_piece }
 import ./puzzle { Entry }
 
 pub view Wording(entry: Entry) {
