@@ -131,3 +131,20 @@ test "a list stays in its box if another tab's work stops it from being mapped" 
   tab.click("Map these clues")
   expect tab.value("Paste a clue list") == example_list
 }
+
+test "a saved puzzle with a title and no entries opens" {
+  tab = open_tab("/")
+  choose(tab, "Start a blank puzzle")
+  tab.type("Puzzle title", "Mine")
+  choose(tab, "Save as a file")
+  tab.add_file("Mine.json", "application/json", tab.downloads()[0].body)
+  tab.add_file("empty.json", "application/json", `{}`.bytes)
+  choose(tab, "Open the sample")
+  tab.click("Replace")
+  choose(tab, "Paste clues or open a file…")
+  tab.type("Or open a saved file", "empty.json")
+  expect tab.is_visible("That file has no puzzle in it that was saved from this page.")
+  tab.type("Or open a saved file", "Mine.json")
+  expect tab.count(css("dialog")) == 0
+  expect tab.value("Puzzle title") == "Mine" and tab.count(css(".slip")) == 0
+}
