@@ -1,12 +1,12 @@
 // Starting, opening and saving whole puzzles.
 import browser
 import icons { Icon }
-import json
 import widgets/dialog
 import widgets/menus { Menu, MenuItem }
 import ./desk
 import ./importing { import_list }
 import ./puzzle { Puzzle }
+import ./puzzle_file { read_puzzle, write_puzzle }
 import ./sample { sample }
 
 const example_list =
@@ -32,7 +32,7 @@ pub view PuzzleMenu() {
 
 fn save_file() {
   name = if desk.puzzle.title.is_blank() { "crossword" } else { desk.puzzle.title.trim() }
-  Files.download(File([json.encode(desk.puzzle)], "{name}.json"))
+  Files.download(File([write_puzzle(desk.puzzle)], "{name}.json"))
 }
 
 // Anything that the menu can't bring back is work, even a title by itself.
@@ -97,9 +97,7 @@ view OpenDialog(on.close) {
 
     text = await Files.read_text(file)
     @files_read += 1
-    if text is some(saved)
-        and json.try_decode<Puzzle>(saved) is some(puzzle)
-        and not puzzle.entries.is_empty() {
+    if text is some(saved) and read_puzzle(saved) is some(puzzle) {
       open(puzzle)
     } else {
       @problem = "That file has no puzzle in it that was saved from this page."

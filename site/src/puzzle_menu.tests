@@ -1,3 +1,4 @@
+import json
 import test_tabs { BrowserTab, css, open_blank_tab, open_tab }
 import ./pages { arrow_count, is_listed }
 import ./sketches { sketch }
