@@ -149,3 +149,15 @@ test "a saved puzzle with a title and no entries opens" {
   expect tab.count(css("dialog")) == 0
   expect tab.value("Puzzle title") == "Mine" and tab.count(css(".slip")) == 0
 }
+
+test "Add entry works in a file whose next_id is as high as it can be" {
+  tab = open_tab("/")
+  edited = json.encode(sample()).replace(`"next_id":18`, `"next_id":9223372036854775807`)
+  tab.add_file("edited.json", "application/json", edited.bytes)
+  choose(tab, "Paste clues or open a file…")
+  tab.type("Or open a saved file", "edited.json")
+  expect tab.is_visible("Opened 17 entries with 16 arrows.")
+  for _ in 0..2 { tab.click("Add entry") }
+  tab.reload()
+  expect tab.count(css(".slip")) == 19 and arrow_count(tab) == 16
+}
