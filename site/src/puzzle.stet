@@ -150,10 +150,22 @@ pub fn Puzzle.add(edit self, label: Label, answer: Str = "") -> Id? {
   claim if result is none { identical(self, old self) }
 
   if @at(label) is not none { return none }
-  id = @next_id
-  @next_id += 1
+  id = @unused_id()
+  if id == @next_id { @next_id += 1 }
   @entries[id] = Entry { label, answer }
   id
+}
+
+// A file that was edited by hand may have no ids left above its own, but there's room below.
+fn Puzzle.unused_id(self) -> Id {
+  claim not @entries.has(result) and result <= @next_id and result < Int.max_value()
+
+  if @next_id < Int.max_value() { return @next_id }
+  for id in 0..=@entries.size {
+    if not @entries.has(id) { return id }
+  }
+
+  panic("there are fewer entries than that")
 }
 
 // Whether two puzzles have the same title and the same entries, apart from this one.
