@@ -84,6 +84,7 @@ pub fn unmarked(clue: [Piece], at: Int) -> List<Piece> {
 // Keeps a mention apart from any digits beside it, or 3 and then 4 would be read as 34.
 pub fn spaced(clue: [Piece]) -> List<Piece> {
   claim result.filter(shows) == clue.filter(shows)
+  claim every piece: Piece { piece is :words(_) or result.has(piece) == clue.has(piece) }
   claim every i in 1..result.size {
     match (result[i - 1], result[i]) {
       (:mention(_), :mention(_) | :only_number(_)) | (:only_number(_), :mention(_)) => false
@@ -185,9 +186,15 @@ pub fn without_mentions(clue: [Piece], id: Id) -> List<Piece> {
   claim every reminder: Text { result.has(:gap(reminder)) == clue.has(:gap(reminder)) }
 
   pieces = spaced(clue)
+  proof spaces_leave_no_marks(clue, id)
+  proof spaces_leave_no_marks(pieces, id)
+
   var kept = List<Piece>()
   for i, piece in pieces {
     invariant marks(kept) == marks(pieces[..i].filter(it => it != :mention(id)))
+    invariant every other: Piece {
+      other is :words(_) or kept.has(other) == (other != :mention(id) and pieces[..i].has(other))
+    }
 
     if piece is :words(words) {
       start = if kept.is_empty() { words.trim_start() } else { words }
@@ -225,4 +232,11 @@ proof fn trimming_keeps_letters(words: Str) {
 
   start = words.size - words.trim_start().size
   filter_none(words.bytes[..start], c => not c.is_space())
+}
+
+proof fn spaces_leave_no_marks(clue: [Piece], id: Id) {
+  claim marks(clue.filter(shows).filter(it => it != :mention(id)))
+    == marks(clue.filter(it => it != :mention(id)))
+
+  if not clue.is_empty() { spaces_leave_no_marks(clue[..clue.size - 1], id) }
 }

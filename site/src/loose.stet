@@ -58,35 +58,34 @@ pub fn clues_with_loose_numbers(puzzle: Puzzle) -> List<Id> {
 
 // The clues with a loose number whose entry has been moved in `after`.
 pub fn left_behind(before: Puzzle, after: Puzzle) -> List<Id> {
-  // In a clue that isn't named, every number still leads to each entry that it did.
   claim every id, entry in before.entries {
-    if not result.has(id) and loose_numbers(before, entry) returns found {
-      every loose in found {
-        every other, meant in before.entries {
-          if loose.citation.fits(meant.label) {
-            after.entries.get(other) is some(now) and loose.citation.fits(now.label)
-          }
-        }
-      }
+    if loose_numbers(before, entry) returns found {
+      result.has(id) == any loose in found { loose.is_left_behind(before, after) }
     }
   }
 
-  // A clue is only named if it has the number of an entry that moves.
-  claim every id, entry in before.entries {
-    if result.has(id) and loose_numbers(before, entry) returns found {
-      any loose in found {
-        any other, meant in before.entries {
-          meant.label.number == loose.citation.number
-            and after.entries.get(other)?.label != meant.label
-        }
-      }
-    }
-  }
-
-  moved = before.entries.filter((id, entry) => after.entries.get(id)?.label != entry.label)
   before.in_order().filter(id => {
-    found = loose_numbers(before, before.entry(id))
-    found.any(loose => moved.any((_, entry) => loose.may_mean(entry.label)))
+    loose_numbers(before, before.entry(id)).any(loose => loose.is_left_behind(before, after))
+  })
+}
+
+fn LooseNumber.is_left_behind(self, before: Puzzle, after: Puzzle) -> Bool {
+  // One that isn't still leads to each entry that it did.
+  claim every id, entry in before.entries {
+    if not result and @citation.fits(entry.label) {
+      after.entries.get(id) is some(now) and @citation.fits(now.label)
+    }
+  }
+
+  // One that is has the number of an entry that moves.
+  claim if result {
+    any id, entry in before.entries {
+      entry.label.number == @citation.number and after.entries.get(id)?.label != entry.label
+    }
+  }
+
+  before.entries.any((id, entry) => {
+    @may_mean(entry.label) and after.entries.get(id)?.label != entry.label
   })
 }
 

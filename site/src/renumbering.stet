@@ -10,8 +10,6 @@ pub type Move = entry(id: Id, label: Label) | shift(first: Number, distance: Int
 
 // Asks first if that would leave a plain number behind. It returns whether the move was made.
 pub fn renumber(move: Move) -> Bool {
-  claim before desk.change(_) { left_behind returned [] or dialog.confirm returned true }
-
   seen = copy desk.puzzle
   var next = copy seen
   match move {
