@@ -15,12 +15,12 @@ pub type Piece =
 Piece is Json
 
 // All that a solver gets from a clue, whichever of its numbers are marked.
-pub spec fn reading(clue: [Piece]) -> [Mark] { clue.flat_map(piece => reading_of(piece)) }
+pub spec fn reading(clue: [Piece]) -> [Sign] { clue.flat_map(piece => reading_of(piece)) }
 
-pub spec fn reading_of(piece: Piece) -> [Mark] {
+pub spec fn reading_of(piece: Piece) -> [Sign] {
   match piece {
-    :words(words) => words.bytes.map(c => Mark.letter(c))
-    :only_number(digits) => digits.bytes.map(c => Mark.letter(c))
+    :words(words) => words.bytes.map(c => Sign.letter(c))
+    :only_number(digits) => digits.bytes.map(c => Sign.letter(c))
     else => [:reference(piece)]
   }
 }
@@ -158,12 +158,12 @@ pub fn with_mention(take clue: List<Piece>, id: Id, name: Str) -> List<Piece> {
 }
 
 // What a reader sees of a clue: its mentions, its gaps and the bytes of its words, but no spaces.
-pub type Mark = letter(u8) | reference(Piece)
+pub type Sign = letter(u8) | reference(Piece)
 
-spec fn marks(clue: [Piece]) -> [Mark] { clue.flat_map(piece => marks_of(piece)) }
+spec fn signs(clue: [Piece]) -> [Sign] { clue.flat_map(piece => signs_of(piece)) }
 
-spec fn marks_of(piece: Piece) -> [Mark] {
-  if piece is :words(words) { letters(words).map(c => Mark.letter(c)) } else { [:reference(piece)] }
+spec fn signs_of(piece: Piece) -> [Sign] {
+  if piece is :words(words) { letters(words).map(c => Sign.letter(c)) } else { [:reference(piece)] }
 }
 
 pub spec fn letters(words: [u8]) -> [u8] { words.filter(c => not c.is_space()) }
@@ -180,18 +180,18 @@ pub fn without_mentions(clue: [Piece], id: Id) -> List<Piece> {
   }
 
   // Only spaces go with them. Every word, gap and other mention is still there, in the same order.
-  claim marks(result) == marks(clue.filter(piece => piece != :mention(id)))
+  claim signs(result) == signs(clue.filter(piece => piece != :mention(id)))
 
   // Losing a gap would make a stuck clue look reachable.
   claim every reminder: Text { result.has(:gap(reminder)) == clue.has(:gap(reminder)) }
 
   pieces = spaced(clue)
-  proof spaces_leave_no_marks(clue, id)
-  proof spaces_leave_no_marks(pieces, id)
+  proof spaces_are_not_signs(clue, id)
+  proof spaces_are_not_signs(pieces, id)
 
   var kept = List<Piece>()
   for i, piece in pieces {
-    invariant marks(kept) == marks(pieces[..i].filter(it => it != :mention(id)))
+    invariant signs(kept) == signs(pieces[..i].filter(it => it != :mention(id)))
     invariant every other: Piece {
       other is :words(_) or kept.has(other) == (other != :mention(id) and pieces[..i].has(other))
     }
@@ -201,7 +201,7 @@ pub fn without_mentions(clue: [Piece], id: Id) -> List<Piece> {
       left = if closes_up(pieces[i + 1..], id) { start.trim_end() } else { start }
       proof trimming_keeps_letters(words)
       proof trimming_keeps_letters(start)
-      prove marks_of(:words(left)) == marks_of(piece)
+      prove signs_of(:words(left)) == signs_of(piece)
       if not left.is_empty() { kept.push(:words(left)) }
     } else if piece != :mention(id) {
       kept.push(piece)
@@ -234,9 +234,9 @@ proof fn trimming_keeps_letters(words: Str) {
   filter_none(words.bytes[..start], c => not c.is_space())
 }
 
-proof fn spaces_leave_no_marks(clue: [Piece], id: Id) {
-  claim marks(clue.filter(shows).filter(it => it != :mention(id)))
-    == marks(clue.filter(it => it != :mention(id)))
+proof fn spaces_are_not_signs(clue: [Piece], id: Id) {
+  claim signs(clue.filter(shows).filter(it => it != :mention(id)))
+    == signs(clue.filter(it => it != :mention(id)))
 
-  if not clue.is_empty() { spaces_leave_no_marks(clue[..clue.size - 1], id) }
+  if not clue.is_empty() { spaces_are_not_signs(clue[..clue.size - 1], id) }
 }
