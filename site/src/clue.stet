@@ -170,7 +170,19 @@ pub spec fn letters(words: [u8]) -> [u8] { words.filter(c => not c.is_space()) }
 
 // Puts a word wherever the clue mentions this entry, with the spaces that the mention printed with.
 pub fn spelled_out(clue: [Piece], id: Id, word: Str) -> List<Piece> {
-  replace_mentions(spaced(clue), id, :words(word))
+  // Spaces aside, nothing else changes.
+  claim signs(result) == clue.flat_map(piece => spelled_signs(piece, id, word))
+
+  pieces = spaced(clue)
+  spelled = replace_mentions(pieces, id, :words(word))
+  proof flat_map_same(spelled, it => signs_of(it), pieces, it => spelled_signs(it, id, word))
+  proof filter_flat_map(pieces, shows, it => spelled_signs(it, id, word))
+  proof filter_flat_map(clue, shows, it => spelled_signs(it, id, word))
+  spelled
+}
+
+spec fn spelled_signs(piece: Piece, id: Id, word: Str) -> [Sign] {
+  if piece == :mention(id) { letters(word).map(c => Sign.letter(c)) } else { signs_of(piece) }
 }
 
 // Takes out every mention of an entry, along with the space that set it off.
