@@ -65,19 +65,13 @@ drops with a warning.
 - A pasted line is refused if anything follows its lengths but an answer that fits them. Lengths in
   another style, such as `(8, 2 words)`, stay in the clue as words.
 
-## Questions for the owner
+## What the owner has settled
 
-- **Should a mention just before the word "down" or "across" print its direction?** `[4a] down` prints
-  as "4 down", which may be meant to mislead. As plain or pasted text, "4 down" is read only as a label.
-  So it isn't pointed out if 4 is across, and linking it takes in the word if 4 is down.
-- **Should renumbering or copying warn of unlinked numbers?** One is pointed out only while some entry
-  has that number, so the warning can go just as the number becomes wrong. A plural such as "3s" is
-  never pointed out.
-- **Are linked entries such as "5, 12" needed?** A pasted list that has one is refused.
-- **Should an entry with no clue yet count as a way in?** It does, since it needs nothing.
-- **Should leaving the editor apply a number that wasn't submitted?** It's dropped, so that a
-  half-typed one can't displace another entry.
-- **Should typing that ends where it began be a step to undo?** It is, so that Undo changes nothing.
+- `[4a] down` prints "4 down" while there's no 4 down.
+- An entry with no clue is a way in.
+- Typing that ends where it began is a step to undo.
+- A zoomed map needn't pan to the slip that has the focus.
+- Linked entries such as "5, 12" are refused for now.
 
 ## The rules, and how they're kept
 
@@ -88,16 +82,19 @@ call that panics.
 | Rule | Proved | Only tested |
 |-|-|-|
 | A reference follows its entry through any renumbering | No two entries share a number and direction, and every mention is of an entry that exists. A move, a swap or a shift changes nothing but the numbering. A shift is allowed exactly when no numbers would clash or run out. | The forms that ask for them. |
-| The printed number is always right | A mention's text is its entry's number, with the direction just when that's shared, and it fits no other entry. The pieces that are printed never have a mention against a digit or another mention. A clue's wording is the text of those pieces, in order. The entries to list under each heading are the right ones, in order. | Drawing those pieces on the slip and in the list. Making the copy from the wordings, which adds numbers, lengths and headings, and tidies the spaces. Finding the numbers that were typed as plain words. |
+| The printed number is always right | A mention's text is its entry's number, with the direction just when that's shared, and it fits no other entry. The pieces that are printed never have a mention against a digit or another mention. A clue's wording is the text of those pieces, in order. The entries to list under each heading are the right ones, in order. | Drawing those pieces on the slip and in the list. Making the copy from the wordings, which adds numbers, lengths and headings, and tidies the spaces. That typed lengths print once. |
+| No number that's pointed out is left behind by a renumbering, or copied, without a warning | In a clue that isn't among those to ask about, each number that was found still fits every entry that it did. A clue is among them only if it has the number of an entry that moves. The clues for Copy to warn of are exactly those in which a number was found. Only one function on the page can move, swap or shift. | Finding the numbers. That this function asks, and stops at a no. Asking about a "5 down" that fits no entry. That Copy shows its warning. |
+| Marking a number as only a number changes no printed text, no arrow and nothing that's reachable | Putting a mark on, or taking one off, leaves the clue the same characters, mentions and gaps, in the same order. | That the same list, arrows and steps then come of it. That just that number is no longer pointed out, and that the mark lasts through typing. |
+| Every file that the page has saved opens as it was saved | A saved file never reads as another puzzle, and isn't refused if it has any entries. | That one with no entries is accepted, and that other files are refused. The download and the file field. |
 | An entry is reachable exactly when it stands alone or everything it needs is reachable | That rule, for every puzzle. An entry that isn't marked unaided comes strictly later than each answer it needs, so a circle can't vouch for itself, and no entry comes later than it has to. The search ends, and doesn't panic. | Where the slips are laid. |
 | The map exposes the circles with no way in | An entry is named exactly when a chain of mentions leads back to it through unreachable entries. It's named once, with just those that it waits on and that wait on it. | The order of the circles, and of their members. |
 | The map shows how much hangs on one clue | The entries that are named are exactly those that are lost if that clue is never cracked, once each. | Picking the three heaviest. |
 | Deleting an entry leaves a visible gap in each clue that mentioned it | Each of its mentions becomes a gap, and nothing else in any other entry changes. A gap's text for the copy is `_____`. | That the gap shows on the slip, in the list and in the copy. |
 | Undo restores those links | Once a change is recorded, the next Undo brings back the whole puzzle as it was. Redo takes back an Undo, and Undo a Redo. A burst of typing in one field is one step. Only the desk's `change`, `type_in`, `undo` and `redo` can save a puzzle. | That those four record and save the right puzzle. Undoing several steps in a row, up to the 300th and no further. |
-| An edit makes its change and no other | Adding an entry, or setting its clue, answer or unaided mark, does just that. | |
-| Drawing or cutting an arrow leaves the rest of the clue alone | There's an arrow for each entry that a clue mentions, and no others. Drawing fills one gap, its own first, or adds to the end. Cutting takes out only that entry's mentions and some spaces. Spelling out replaces only those mentions. Linking a number loses no mention and no gap. | The gestures, which spaces a cut takes, the words round a linked number, and where arrows are drawn. |
+| An edit makes its change and no other | Adding an entry, or setting its clue, answer or unaided mark, does just that. | That Add entry works whatever `next_id` a file has. |
+| Drawing or cutting an arrow leaves the rest of the clue alone | There's an arrow for each entry that a clue mentions, and no others. Drawing fills one gap, its own first, or adds to the end. Cutting takes out only that entry's mentions and some spaces. Spelling out replaces only those mentions, spaces aside. Linking a number loses no mention, gap or mark. | The gestures, which spaces a cut or a spelling out leaves, the words round a linked number, and where arrows are drawn. |
 | Typing in a clue doesn't disturb the rest of it | | All of it: reading what's typed, picking a suggested entry, and that a clue reads back as the editor showed it, whatever edit left it. |
-| Work isn't lost | | All of it: asking before a puzzle is replaced, not saving over another tab's work, and reading a pasted list. |
+| Work isn't lost | | All of it: asking before a puzzle is replaced, not saving over another tab's work, applying or reporting a changed number when an entry is left, and reading a pasted list. |
 
 These are checked at run time, and a failure ends just that click or keystroke: a clue that's set
 mentions only entries that exist, an entry that's edited, renumbered, deleted or cited exists, and a
@@ -114,8 +111,8 @@ It's all in site/src. These files have no vars or views:
 
 - `label`, `clue`, `puzzle`, `reach`, `waiting`, `circles` and `edits` are the rules, and
   `proofs/waiting` has the lemmas about chains of mentions.
-- `notation`, `suggesting`, `loose`, `printing` and `importing` read and write clues, and `sample` is
-  the sample.
+- `notation`, `suggesting`, `loose`, `printing` and `importing` read and write clues, `puzzle_file`
+  reads and writes a saved file, and `sample` is the sample.
 - `layout`, `placing` and `routes` are the map's geometry.
 
 `desk` holds the puzzle and its history, and `pen` the arrow that's being drawn. The rest are views.
