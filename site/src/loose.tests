@@ -87,3 +87,5 @@ test "a mark quiets that one number, and changes no text, arrow or step" (picks:
     expect unmarked(quiet, loose.piece + min(loose.start, 1)) == clue
   }
 }
+
+expect found_in("3s.3 or 5a:4 or 5 down.11") == ["3s", "3", "5a", "4", "5 down", "11"]
