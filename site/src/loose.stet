@@ -137,7 +137,7 @@ fn singular(number: Str) -> Str {
 fn number_at(words: Str, start: Int) -> Str? {
   if not digits.has(words[start]) or runs_on(words[..start].char_list().reversed()) { return none }
   end = words.bytes.skip(start, digits)
-  if is_thousands_comma(words, start - 1) or is_thousands_comma(words, end) { return none }
+  if joins_digits(words, start - 1) or joins_digits(words, end) { return none }
   rest = words[end..].lower_ascii()
   ending = try endings.first_where(
     it => rest.strip_prefix(it) is some(after) and not runs_on(after.char_list())
@@ -145,19 +145,18 @@ fn number_at(words: Str, start: Int) -> Str? {
   words[start..end + ending.size]
 }
 
-// Whether there's a comma here like that in 1,000. The one in 2,4 is between two references.
-fn is_thousands_comma(words: Str, at: Int) -> Bool {
-  0 < at < words.size
-    and words[at] == ','
-    and digits.has(words[at - 1])
-    and words.bytes.skip(at + 1, digits) == at + 4
-}
-
-// Whether the characters beside a number make it part of something longer, as in M4, 3rd or 3.15.
-fn runs_on(beside: [Char]) -> Bool {
-  match beside {
-    ['.' | ':', next, ..] => next.is_digit()
-    [first, ..] => unicode.is_word_char(first) or first is '£' | '$' | '€' | '%'
+// Whether this is the middle of 3.15, 3:15 or 1,000. The comma in 2,4 is between two references.
+fn joins_digits(words: Str, at: Int) -> Bool {
+  if not (0 < at < words.size and digits.has(words[at - 1])) { return false }
+  following = words.bytes.skip(at + 1, digits) - (at + 1)
+  match words[at] {
+    '.' | ':' => following > 0
+    ',' => following == 3
     else => false
   }
+}
+
+// Whether the characters beside a number make it part of something longer, as in M4, 3rd or £5.
+fn runs_on(beside: [Char]) -> Bool {
+  beside is [first, ..] and (unicode.is_word_char(first) or first is '£' | '$' | '€' | '%')
 }
