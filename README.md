@@ -17,9 +17,14 @@ The sample has a circle of three anagrams. Click NECTAR, switch on **Can be solv
 watch it unwind.
 
 - **Edit** an entry by clicking its slip or its clue. The slips that hang on it turn blue.
-- **Mention** an entry in square brackets, as in `[5a]`, `[12]` or `[honey]`.
+- **Link** up to twelve places for one answer with **Add place** in the editor, where each can be
+  renumbered or removed. The clue is listed at the first, as "4,16", and each later one has a line
+  such as "16 See 4".
+- **Mention** an entry in square brackets, as in `[5a]`, `[12]` or `[honey]`. The answer, or all the
+  places in order, as in `[4,16]`, mentions the whole of a linked entry, and one of its places
+  mentions that part. Any other list is a gap. Either kind needs the whole entry, by one arrow.
 - **A plain number** from 1 to 999 won't follow a renumbering, so the page points it out, and offers to
-  link it to any entry that it fits. That goes for a plural such as "3s", which keeps its "s", but not
+  link it to any place that it fits. That goes for a plural such as "3s", which keeps its "s", but not
   for M4, 3rd, 3.15, £5 or 1,000. Copy warns while any number is pointed out, and still copies.
 - **Only a number** stops one number from being pointed out, as in "Team of 11". The editor then shows
   it as `[=11]`, which can be typed too, with a button to take the mark off. A digit that's typed
@@ -27,10 +32,10 @@ watch it unwind.
 - **Draw an arrow** by dragging from one slip to another, or by pressing a slip's pen and then the
   other slip. The mention fills a gap in that clue, or else goes at its end.
 - **Cut an arrow** by clicking it, which offers to take the mention out of the clue. The editor can
-  also **spell out** the word in its place.
-- **Renumber** an entry in the editor, where a place that's taken becomes a swap. **Shift numbers**
-  moves every number from some point on. Each asks first if it would move an entry whose number is
-  pointed out, and names the clues concerned.
+  also **spell out** the word in its place, unless the clue mentions a part of that entry.
+- **Renumber** a place in the editor, where one that's taken becomes a swap of just those two parts.
+  **Shift numbers** moves every number from some point on. Each asks first if it would move a place
+  whose number is pointed out, and names the clues concerned.
 - **Done** acts as Renumber does if the number is valid and its place is free, and never swaps. If it
   asks, Cancel leaves the editor open. Whenever leaving an entry drops a changed number or direction,
   the page says so: "MOON is still 4 across."
@@ -52,11 +57,11 @@ drops with a warning.
 - An arrow is nothing but a mention, so the map and the clues can't disagree.
 - Words and numbers that printed apart stay apart when a mention is cut or spelled out. Cutting takes
   the space before the mention too, unless that's the only one between two of them.
-- A mention prints as "5", or as "5 across" if there's a 5 down too.
+- A place prints as "5", or as "5 across" if any entry has the place 5 down.
 - A plain "5 down" is asked about when 5 down moves. If there's no 5 down, it's asked about when
   5 across does. Moving an entry onto a plain number doesn't ask.
-- There's no grid, so numbers from 1 to 999 are taken on trust. An entry has one number, so there
-  are no linked entries such as "5, 12". Lengths come from the answer, where `?` is an unknown letter.
+- There's no grid, so numbers from 1 to 999 are taken on trust. Lengths come from the answer, where
+  `?` is an unknown letter.
 - If a clue ends with exactly the lengths that the page would print, they print once and aren't
   pointed out. Any other lengths are words, and so are these once anything is added after them.
 - Pasting links each number that fits just one entry, such as "5", "5s", "5a" or "5 ac". But where
@@ -64,6 +69,24 @@ drops with a warning.
   unlinked, to be pointed out. Linking it in the editor takes in the word.
 - A pasted line is refused if anything follows its lengths but an answer that fits them. Lengths in
   another style, such as `(8, 2 words)`, stay in the clue as words.
+- A step of the map is one column, unless splitting it would make the slips over a tenth larger. That's
+  judged for a map of 4 by 3, so slips keep their places when the window is resized.
+
+### Linked entries
+
+- Removing a place leaves a gap wherever that part was mentioned. If one place remains, mentions of it
+  become mentions of the whole. Like deleting, it doesn't ask about plain numbers, which stay pointed out.
+- Done moves every part whose new place is free, or is freed by another of those moves, as one step to
+  undo. It then adds a free place that was typed but not added, as another. It reports any that it drops.
+- A pasted clue may begin "1,5", "1, 5" or "1/5". A later number takes the direction that's written
+  after it in lower case, or else its See line's, or else the heading's. With no heading, it takes the
+  first place's. So "1,5 Down under" begins with a word, and "1,5 down under" doesn't. A direction that
+  touches its number, as in "5D", may be in capitals, and a lone "a" or "d" is always a word.
+- A pasted See line matches a linked clue if it's at one of its later places, names its first place or
+  all of them, and has no lengths. It's optional, and makes no entry. Any other is an ordinary clue.
+- A list that gives a place twice, or an entry thirteen places, is refused, naming the line.
+- Within a pasted clue, all of an entry's places in order link as the whole, even "1,100". If that would
+  drop the word "across" or "down", they're all left unlinked.
 
 ## What the owner has settled
 
@@ -71,7 +94,6 @@ drops with a warning.
 - An entry with no clue is a way in.
 - Typing that ends where it began is a step to undo.
 - A zoomed map needn't pan to the slip that has the focus.
-- Linked entries such as "5, 12" are refused for now.
 
 ## The rules, and how they're kept
 
