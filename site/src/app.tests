@@ -1,4 +1,6 @@
 import test_tabs { BoundingBox, css, open_tab }
+import ./pages { paste_list }
+import ./sketches { list_with_steps }
 
 with test_tabs
 
@@ -31,6 +33,23 @@ test "each arrow's head touches the slip whose clue needs the answer" {
 
   expect tab.attribute(css(".arrow.spare"), "data-link") == "BEE to QUEEN"
   expect tab.count(css(".arrow.blocked")) == 4
+}
+
+test "thirty clues in six steps have a column for each step, and fill the map" {
+  tab = open_tab("/")
+  tab.resize(1440, 900)
+  tab.set_reduced_motion(true)
+  paste_list(tab, list_with_steps([5, 5, 8, 7, 2, 3]))
+  (frame, slips) = (tab.bounding_box(css("#frame")), tab.bounding_boxes(css(".slip")))
+  columns = [0, 5, 10, 18, 25, 27].map(i => slips.count(slip => (slip.x - slips[i].x).abs() < 2.0))
+  expect columns == [5, 5, 8, 7, 2, 3]
+  for slip in slips {
+    expect frame.x < slip.x < frame.x + frame.width - slip.width
+    expect frame.y < slip.y < frame.y + frame.height - slip.height
+
+    // With two of the steps split, they'd be 98 wide.
+    expect slip.width > 125.0
+  }
 }
 
 test "the page fits a phone" {

@@ -45,38 +45,76 @@ pub fn Layout.slip_at(self, x: Int, y: Int) -> Id? {
   @spots.keys().first_where(id => @spots[id].covers(x, y))
 }
 
+// The entries of each step, and any ways in that are set apart because they have no arrows.
+data Waves { steps: List<List<Id>>, unlinked: List<Id> = [] }
+
+// A way to lay the map out, with at most `rows` slips to a column. It fits a window of 4 by 3
+// that's `span` wide, so the less that is, the larger the slips are drawn.
+data Plan { rows: Int, columns: Int, span: Int }
+
 pub fn arrange(puzzle: Puzzle, steps: Steps) -> Layout {
   // A large puzzle grows both ways, so that it keeps roughly the shape of a window.
   side = F64(puzzle.entries.size).sqrt().ceil().to_int_clamped(0, 100)
-  rows = max(side, min_rows)
-  (waves, unlinked) = waves_of(puzzle, steps, rows)
+  together = waves_of(puzzle, steps)
+  apart = together.with_unlinked_apart(puzzle)
+  ways_in = together.steps.first()?.size else 0
   stuck = stuck_spots(puzzle, steps)
-  widest = max(waves.sum(wave => wave.size.ceil_div(rows)), columns_used(stuck))
 
-  var layout = Layout { columns: max(widest, max(side, min_columns)) }
-  layout.add_waves(puzzle, waves, rows)
+  fewest = max(side, min_rows)
+  most = max(fewest, together.steps.map(wave => Int(wave.size)).max() else 0)
+  var plans = List<Plan>()
+  for rows in fewest..=most {
+    plans.push(plan_for(if ways_in <= rows { together } else { apart }, stuck, rows, side))
+  }
+
+  plan = tallest_good_plan(plans)
+  waves = if ways_in <= plan.rows { together } else { apart }
+  var layout = Layout { columns: plan.columns }
+  layout.add_waves(puzzle, waves.steps, plan.rows)
   layout.add_band(:stuck, stuck)
-  layout.add_band(:unlinked, in_rows(unlinked, layout.columns))
+  layout.add_band(:unlinked, in_rows(waves.unlinked, layout.columns))
   layout
 }
 
-// Returns each step's entries, and those with no arrows if they'd overfill the first column.
-fn waves_of(puzzle: Puzzle, steps: Steps, rows: Int) -> (List<List<Id>>, List<Id>) {
+fn waves_of(puzzle: Puzzle, steps: Steps) -> Waves {
   ids = puzzle.in_order()
-  var waves =
-    List.filled_by(steps.values().max() else 0, i => ids.filter(id => steps.get(id) == i + 1))
-  if waves.size < 2 or waves[0].size <= rows { return (waves, []) }
-
-  unlinked = waves[0].filter(id => puzzle.needs(id).is_empty() and puzzle.needed_by(id).is_empty())
-  waves[0].retain(id => not unlinked.has(id))
-  (waves, unlinked)
+  count = steps.values().max() else 0
+  Waves { steps: List.filled_by(count, i => ids.filter(id => steps.get(id) == i + 1)) }
 }
+
+fn Waves.with_unlinked_apart(self, puzzle: Puzzle) -> Waves {
+  if @steps.size < 2 { return self }
+  linked = Set.of(puzzle.links().flat_map(link => [link.from, link.to]))
+  var apart = Waves { ..self, unlinked: @steps[0].filter(id => not linked.has(id)) }
+  apart.steps[0].retain(id => linked.has(id))
+  apart
+}
+
+fn plan_for(waves: Waves, stuck: Map<Id, Spot>, rows: Int, side: Int) -> Plan {
+  widest = max(waves.steps.sum(wave => wave.size.ceil_div(rows)), columns_used(stuck))
+  columns = max(widest, max(side, min_columns))
+  bands = [
+    (waves.steps.map(wave => column_size(wave, rows)).max() else 0) * row_height,
+    stuck.map((_, spot) => spot.top + row_height).max() else 0,
+    waves.unlinked.size.ceil_div(columns) * row_height,
+  ]
+  height = margin + bands.filter(band => band > 0).sum(band => heading_height + band + margin)
+  Plan { rows, columns, span: max(Layout { columns }.width(), height * 4 / 3) }
+}
+
+// Arrows crowd together where a step is split, so that has to make the slips over a tenth larger.
+fn tallest_good_plan(plans: [Plan]) -> Plan {
+  least = plans.map(plan => plan.span).min() else panic("there's always a plan")
+  plans.last_where(plan => plan.span <= least + least / 10) else panic("one has the least span")
+}
+
+fn column_size(wave: [Id], rows: Int) -> Int { wave.size.ceil_div(wave.size.ceil_div(rows)) }
 
 // Shares a tall wave among several columns, with the entries that lead further in the last.
 fn wrapped(puzzle: Puzzle, wave: [Id], rows: Int) -> List<List<Id>> {
   if wave.size <= rows { return [wave] }
   ordered = wave.sorted_by(id => (puzzle.needed_by(id).size, puzzle.needs(id)))
-  ordered.chunks(wave.size.ceil_div(wave.size.ceil_div(rows))).map(column => copy column)
+  ordered.chunks(column_size(wave, rows)).map(column => copy column)
 }
 
 fn Layout.add_waves(edit self, puzzle: Puzzle, waves: [List<Id>], max_rows: Int) {

@@ -1,5 +1,6 @@
+import ./importing { import_list }
 import ./reach { solving_steps }
-import ./sketches { SmallId, sketch }
+import ./sketches { SmallId, list_with_steps, sketch }
 
 test "there's a zone for each step, one for the unreachable and one for the unlinked" {
   puzzle = sketch(11, [(1, 2), (1, 3), (4, 5), (5, 4), (5, 6)])
@@ -8,10 +9,31 @@ test "there's a zone for each step, one for the unreachable and one for the unli
   expect zones.map(zone => zone.count) == [1, 2, 3, 5]
 }
 
-test "a few unlinked entries stay with the other ways in, and a tall step wraps" {
+test "a few unlinked entries stay with the other ways in, and a step of six is one column" {
   puzzle = sketch(9, [(1, 2), (1, 3), (1, 4), (1, 5), (1, 6), (1, 7), (2, 8)])
   spots = arrange(puzzle, solving_steps(puzzle)).spots
-  expect puzzle.in_order().map(id => spots[id].column) == [0, 2, 1, 1, 1, 2, 2, 3, 0]
+  expect puzzle.in_order().map(id => spots[id].column) == [0, 1, 1, 1, 1, 1, 1, 2, 0]
+}
+
+test "a step that's too tall wraps, with the entries that lead further in its last column" {
+  puzzle = import_list(list_with_steps([1, 8, 1]))
+  spots = arrange(puzzle, solving_steps(puzzle)).spots
+  expect puzzle.in_order().map(id => spots[id].column) == [0, 2, 1, 1, 1, 1, 2, 2, 2, 3]
+}
+
+test "the height is used before a step is split, or its unlinked entries are set apart" {
+  cases: List<(List<Int>, Int)> = [
+    ([5, 5, 8, 7, 2, 3], 6),
+    ([5, 9, 8, 5, 3], 5),
+    ([8, 2, 8, 7, 2, 3], 6),
+    ([2, 16, 5, 4, 3], 6),
+    ([1, 12, 1, 1, 1, 1, 1, 1, 1], 9),
+  ]
+  for (sizes, columns) in cases {
+    puzzle = import_list(list_with_steps(sizes))
+    layout = arrange(puzzle, solving_steps(puzzle))
+    expect columns_used(layout.spots) == columns and layout.zones.map(zone => zone.count) == sizes
+  }
 }
 
 test "unreachable clusters lie side by side" {

@@ -26,3 +26,11 @@ pub fn with_comb_clue(clue: Str) -> BrowserTab {
 pub fn question(tab: BrowserTab) -> Text {
   tab.texts(css("dialog p")).filter(line => line.contains("won’t follow")).join("")
 }
+
+pub fn paste_list(tab: BrowserTab, list: Str) {
+  tab.click("Puzzle")
+  tab.click("Paste clues or open a file…")
+  tab.type("Paste a clue list", "")
+  tab.paste("Paste a clue list", list)
+  tab.click("Map these clues")
+}

@@ -35,3 +35,17 @@ pub fn by_character(clue: [Piece]) -> List<Piece> {
     words.char_list().map(c => Piece.words("{c}"))
   })
 }
+
+// A list to paste, whose steps have these many entries.
+pub fn list_with_steps(sizes: [Int]) -> Text {
+  var list = "Across"
+  for step, size in sizes {
+    first = sizes[..step].sum() + 1
+    for i in 0..size {
+      before = if step == 0 { "" } else { "{first - sizes[step - 1] + i % sizes[step - 1]} " }
+      list.add("\n{first + i} After {before}(4)")
+    }
+  }
+
+  list
+}
