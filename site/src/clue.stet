@@ -6,6 +6,9 @@ import unicode
 pub type Id = Int
 pub type Digits = Text where it.size > 0 and it.bytes.all(c => c.is_digit())
 
+// The part of an entry's answer that's at one of its places, counting from 0.
+pub data Part { id: Id, index: Int }
+
 pub type Piece =
   | words(Text)
   | mention(Id)

@@ -54,7 +54,7 @@ pub view ClueField(id: Id) {
     <combobox.Listbox list={@list}>
       view row(other) {
         found = desk.puzzle.entries.get(other) else return
-        "{found.label.short()} {found.answer}"
+        "{found.short_places()} {found.answer}"
       }
     </combobox.Listbox>
   </div>

@@ -1,11 +1,11 @@
 // The finished clue list, ready to copy.
 import icons { Icon }
 import widgets/toasts
-import ./clue { Id }
+import ./clue { Part }
 import ./desk
 import ./label { Direction }
 import ./loose { clues_with_loose_numbers }
-import ./printing { print_list }
+import ./printing { print_list, print_numbers, print_see }
 import ./puzzle { Entry }
 import ./wording { Wording }
 
@@ -39,23 +39,31 @@ pub view ClueList() {
     </header>
     if desk.puzzle.entries.is_empty() { <p class="muted">"Your clues will be listed here."</p> }
     for direction in Direction.all {
-      ids = desk.puzzle.running(direction)
-      if ids.is_empty() { continue }
+      parts = desk.puzzle.running(direction)
+      if parts.is_empty() { continue }
       <h3>{direction.heading}</h3>
       <ul>
-        for id in ids { <Line id={id} entry={desk.puzzle.entry(id)}/> }
+        for part in parts key (part.id, part.index) {
+          <Line part={part} entry={desk.puzzle.entry(part.id)}/>
+        }
       </ul>
     }
   </section>
 }
 
-view Line(id: Id, entry: Entry) {
+view Line(part: Part, entry: Entry) {
+  id = part.id
+
   <li class.stuck={not desk.steps.has(id)} style.--step={desk.steps.get(id) else 1}>
     <button class="plain" aria-pressed={desk.selected == id} on.click={desk.select(id)}>
-      <b>"{entry.label.number} "</b>
+      <b>"{print_numbers(desk.puzzle, part)} "</b>
       <span>
-        <Wording entry={entry}/>
-        if @shows_answers { <small>" {entry.answer}"</small> }
+        if part.index > 0 {
+          "{print_see(desk.puzzle, id)}"
+        } else {
+          <Wording entry={entry}/>
+          if @shows_answers { <small>" {entry.answer}"</small> }
+        }
       </span>
     </button>
   </li>

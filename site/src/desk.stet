@@ -39,8 +39,8 @@ pub live is_unreadable = @saved.is_unreadable
 pub fn select(id: Id?, is_quiet: Bool = false) {
   if @selected is some(open) and open != id and not is_quiet {
     entry = @puzzle.entry(open)
-    if @wanted_label != entry.label {
-      toasts.show("{entry.name()} is still {entry.label.long()}.", kind: :warning)
+    if @wanted_label != entry.places[0] {
+      toasts.show("{entry.name()} is still {entry.places[0].long()}.", kind: :warning)
     }
   }
 

@@ -14,7 +14,7 @@ import ./renumbering { LabelForm, renumber }
 pub fn add_entry() {
   label = desk.puzzle.free_label() else return
   desk.change(it => _ = it.add(label))
-  desk.select(desk.puzzle.at(label))
+  desk.select(desk.puzzle.at(label)?.id)
   Window.focus("answer")
 }
 
@@ -42,7 +42,7 @@ pub view Editor(id: Id, entry: Entry) {
 
   <section id="editor" class="stack" aria-label="Entry">
     <header class="row">
-      <h2>{entry.label.long()}</h2>
+      <h2>{entry.long_places()}</h2>
       <button
         class="ghost icon end"
         aria-label="Delete entry"
@@ -56,7 +56,7 @@ pub view Editor(id: Id, entry: Entry) {
     <p class="standing" class.danger={not desk.steps.has(id)} role="status">
       {standing(desk.puzzle, desk.steps, id)}
     </p>
-    <LabelForm key={entry.label} id={id} label={entry.label}/>
+    <LabelForm key={entry.places[0]} id={id} label={entry.places[0]}/>
     <label>
       "Answer"
       <input

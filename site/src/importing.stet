@@ -126,14 +126,14 @@ fn linked(puzzle: Puzzle, id: Id, wording: Str) -> List<Piece> {
   loop {
     loose = loose_numbers(puzzle, entry).first_where(it => is_safe_to_link(puzzle, it))
       else return entry.clue
-    entry.clue = tied(entry.clue, loose, loose.fits[0])
+    entry.clue = tied(entry.clue, loose, loose.fits[0].id)
   }
 }
 
 // Whether it can only mean one entry, and any whole "across" or "down" in it would still be
 // printed.
 fn is_safe_to_link(puzzle: Puzzle, loose: LooseNumber) -> Bool {
-  [id] = loose.fits else return false
+  [part] = loose.fits else return false
   has_word = Direction.all.any(direction => loose.text.lower_ascii().ends_with(direction.name))
-  not has_word or puzzle.cite(id).direction is not none
+  not has_word or puzzle.cite(part).direction is not none
 }

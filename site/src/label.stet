@@ -1,4 +1,4 @@
-// Where an entry sits in the grid's numbering, and the ways that a clue can name that place.
+// A place in the grid's numbering, and the ways that a clue can name it.
 import json { Json }
 import unicode
 
@@ -19,6 +19,11 @@ Label is Json
 pub fn Label.long(self) -> Text { "{@number} {@direction.name}" }
 
 pub fn Label.short(self) -> Text { "{@number}{@direction.letter}" }
+
+pub const max_places = 12
+
+// Where an answer's parts are, in the order that it runs.
+pub type Places = List<Label> where 1 <= it.size <= max_places
 
 // A label as a clue gives it. By custom, the direction is left out when the number is enough.
 pub data Citation { number: Number, direction: Direction? = none }

@@ -1,13 +1,13 @@
 // Finds the numbers in a clue that were typed as plain words. A renumbering would leave those
 // behind, and one that fits no entry may have been left already.
 import unicode
-import ./clue { Id, Piece, besides_words, joined, reading }
-import ./label { Citation, Label }
+import ./clue { Id, Part, Piece, besides_words, joined, reading }
+import ./label { Citation, Direction, Label }
 import ./printing { has_typed_lengths }
 import ./puzzle { Entry, Puzzle }
 
 // `text` is at byte `start` of the joined clue's piece `piece`, and can be linked to any of `fits`.
-pub data LooseNumber { piece: Int, start: Int, text: Text, citation: Citation, fits: List<Id> }
+pub data LooseNumber { piece: Int, start: Int, text: Text, citation: Citation, fits: List<Part> }
 
 // If there's no 5 down, the number in "Knock 5 down" may still be meant for 5 across.
 fn LooseNumber.may_mean(self, label: Label) -> Bool {
@@ -56,7 +56,7 @@ pub fn clues_with_loose_numbers(puzzle: Puzzle) -> List<Id> {
   puzzle.in_order().filter(id => not loose_numbers(puzzle, puzzle.entry(id)).is_empty())
 }
 
-// The clues with a loose number whose entry has been moved in `after`.
+// The clues with a loose number whose place has been moved in `after`.
 pub fn left_behind(before: Puzzle, after: Puzzle) -> List<Id> {
   claim every id, entry in before.entries {
     if loose_numbers(before, entry) returns found {
@@ -70,22 +70,27 @@ pub fn left_behind(before: Puzzle, after: Puzzle) -> List<Id> {
 }
 
 fn LooseNumber.is_left_behind(self, before: Puzzle, after: Puzzle) -> Bool {
-  // One that isn't still leads to each entry that it did.
+  // One that isn't still leads to each part that it did.
   claim every id, entry in before.entries {
-    if not result and @citation.fits(entry.label) {
-      after.entries.get(id) is some(now) and @citation.fits(now.label)
+    every index, label in entry.places {
+      if not result and @citation.fits(label) {
+        after.find_place(Part { id, index }) is some(now) and @citation.fits(now)
+      }
     }
   }
 
-  // One that is has the number of an entry that moves.
+  // One that is has the number of a part that moves.
   claim if result {
-    any id, entry in before.entries {
-      entry.label.number == @citation.number and after.entries.get(id)?.label != entry.label
+    any part: Part {
+      before.find_place(part) is some(label)
+        and label.number == @citation.number
+        and after.find_place(part) != label
     }
   }
 
-  before.entries.any((id, entry) => {
-    @may_mean(entry.label) and after.entries.get(id)?.label != entry.label
+  Direction.all.any(direction => {
+    label = Label { number: @citation.number, direction }
+    @may_mean(label) and before.at(label) is some(part) and after.find_place(part) != label
   })
 }
 

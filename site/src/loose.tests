@@ -6,7 +6,7 @@ import ./sample { sample }
 import ./sketches { id_of }
 
 fn loose_in(clue: [Piece]) -> List<LooseNumber> {
-  loose_numbers(sample(), Entry { label: Label { number: 20, direction: :down }, clue })
+  loose_numbers(sample(), Entry { places: [Label { number: 20, direction: :down }], clue })
 }
 
 fn found_in(words: Str) -> List<Text> { loose_in([Piece.words(words)]).map(it => it.text) }

@@ -20,7 +20,7 @@ view Need(link: Link, entry: Entry) {
     <span>
       "Needs "
       <button class="link" on.click={desk.select(link.from)}>
-        "{entry.label.short()} {entry.answer}"
+        "{entry.short_places()} {entry.answer}"
       </button>
     </span>
     <button
@@ -48,12 +48,12 @@ pub view LooseNumbers(id: Id, entry: Entry) {
   for i, loose in loose_numbers(desk.puzzle, entry) key i {
     <p class="loose row">
       "“{loose.text}” won’t follow a renumbering."
-      for other in loose.fits {
+      for other in loose.fits key (other.id, other.index) {
         <button
           class="link"
-          on.click={desk.change(it => it.set_clue(id, tied(entry.clue, loose, other)))}
+          on.click={desk.change(it => it.set_clue(id, tied(entry.clue, loose, other.id)))}
         >
-          "Link it to {desk.puzzle.entry(other).name()}"
+          "Link it to {desk.puzzle.entry(other.id).name()}"
         </button>
       }
       <button class="link" on.click={desk.change(it => it.set_clue(id, marked(entry.clue, loose)))}>

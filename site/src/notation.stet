@@ -14,7 +14,7 @@ pub fn write_clue(puzzle: Puzzle, clue: [Piece]) -> Text {
 pub fn write_piece(puzzle: Puzzle, piece: Piece) -> Text {
   match piece {
     :words(words) => escaped(words)
-    :mention(id) => "[{puzzle.entry(id).label.short()}]"
+    :mention(id) => "[{puzzle.entry(id).short_places()}]"
     :gap(reminder) => "[?{without_brackets(reminder)}]"
     :only_number(digits) => "[={digits}]"
   }
@@ -77,7 +77,7 @@ fn read_bracket(puzzle: Puzzle, inside: Str) -> Piece {
 
 pub fn entries_named(puzzle: Puzzle, name: Str) -> List<Id> {
   if name.is_blank() { return [] }
-  if Citation.parse(name) is some(citation) { return puzzle.fitting(citation) }
+  if Citation.parse(name) is some(citation) { return puzzle.fitting(citation).map(part => part.id) }
   puzzle.in_order().filter(id => unicode.equals_no_case(puzzle.entry(id).answer, name.trim()))
 }
 

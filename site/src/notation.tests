@@ -1,7 +1,7 @@
 import ./clue { replace_mentions, without_mentions }
 import ./label { Label, max_number }
 import ./sample { sample }
-import ./sketches { by_character, id_of, sketch }
+import ./sketches { by_character, first_part, id_of, sketch }
 
 test "a mention can be a number, a number and direction, or an answer" {
   puzzle = sample()
@@ -73,8 +73,8 @@ test "a mention reads back under every label, beside the other entry of that num
   var puzzle = sketch(2, [])
   clue: List<Piece> = [:mention(1), :mention(2)]
   for number in 1..=max_number {
-    puzzle.renumber(1, Label { number, direction: :across })
-    puzzle.renumber(2, Label { number, direction: :down })
+    puzzle.renumber(first_part(1), Label { number, direction: :across })
+    puzzle.renumber(first_part(2), Label { number, direction: :down })
     expect read_clue(puzzle, write_clue(puzzle, clue)) == clue
   }
 }

@@ -94,5 +94,5 @@ pub fn spell_out(link: Link) {
 }
 
 fn names(link: Link) -> (Text, Text) {
-  (desk.puzzle.entry(link.to).label.long(), desk.puzzle.entry(link.from).name())
+  (desk.puzzle.entry(link.to).places[0].long(), desk.puzzle.entry(link.from).name())
 }

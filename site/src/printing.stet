@@ -1,6 +1,6 @@
 // The clues as a solver will see them.
 import unicode
-import ./clue { Id, Piece, letters, shows, spaced }
+import ./clue { Id, Part, Piece, letters, shows, spaced }
 import ./label { Direction, Label }
 import ./puzzle { Entry, Puzzle }
 
@@ -45,42 +45,97 @@ spec fn in_full(label: Label) -> [u8] {
     + if label.direction == :across { " across".bytes } else { " down".bytes }
 }
 
-// A mention is its entry's number, with the direction if another entry has that number too.
+// A place is its number, with the direction if that number is used the other way too.
+spec fn place_as_printed(puzzle: Puzzle, label: Label) -> [u8] {
+  is_shared = any _, entry in puzzle.entries {
+    any other in entry.places {
+      other.number == label.number and other.direction != label.direction
+    }
+  }
+
+  if is_shared { in_full(label) } else { signed_decimal(label.number) }
+}
+
+spec fn after_commas(puzzle: Puzzle, places: [Label]) -> [u8] {
+  places.flat_map(label => ",".bytes + place_as_printed(puzzle, label))
+}
+
 spec fn as_printed(puzzle: Puzzle, piece: Piece) -> [u8] {
   match piece {
     :words(words) => words.bytes
     :only_number(digits) => digits.bytes
     :gap(_) => "_____".bytes
     :mention(id) => {
-      label = puzzle.entries.get(id)?.label else return []
-      is_shared = any _, entry in puzzle.entries {
-        entry.label.number == label.number and entry.label.direction != label.direction
-      }
-
-      if is_shared { in_full(label) } else { signed_decimal(label.number) }
+      entry = puzzle.entries.get(id) else return []
+      place_as_printed(puzzle, entry.places[0]) + after_commas(puzzle, entry.places[1..])
     }
   }
 }
 
-// Whether a solver who reads this text could take it to mean the entry with this label.
+// Whether a solver who reads this text could take it to mean this place.
 spec fn points_to(text: [u8], label: Label) -> Bool {
   text == signed_decimal(label.number) or text == in_full(label)
+}
+
+// Whether this text sends a solver to that part, and to no other.
+spec fn leads_only_to(puzzle: Puzzle, text: [u8], part: Part) -> Bool {
+  every id, entry in puzzle.entries {
+    every index, label in entry.places { points_to(text, label) == (Part { id, index } == part) }
+  }
+}
+
+fn print_place(puzzle: Puzzle, part: Part) -> Text {
+  claim puzzle.find_place(part) is some(label) and result == place_as_printed(puzzle, label)
+  claim leads_only_to(puzzle, result, part)
+
+  puzzle.cite(part).printed()
+}
+
+fn print_later_places(puzzle: Puzzle, id: Id) -> Text {
+  claim puzzle.entries.get(id) is some(entry) and result == after_commas(puzzle, entry.places[1..])
+
+  var text = ""
+  for index in 1..puzzle.entry(id).places.size {
+    text.add(",{print_place(puzzle, Part { id, index })}")
+  }
+
+  text
 }
 
 pub fn print_piece(puzzle: Puzzle, piece: Piece) -> Text {
   claim result == as_printed(puzzle, piece)
 
-  // The text of a mention sends a solver to that entry, and to no other.
-  claim if piece is :mention(id) {
-    every other, entry in puzzle.entries { points_to(result, entry.label) == (other == id) }
+  // The text of a mention of one place sends a solver there, and nowhere else.
+  claim if piece is :mention(id) and puzzle.entry(id).places.size == 1 {
+    leads_only_to(puzzle, result, Part { id, index: 0 })
   }
 
   match piece {
     :words(words) => words
     :only_number(digits) => digits
-    :mention(id) => puzzle.cite(id).printed()
+    :mention(id) => print_place(puzzle, Part { id, index: 0 }) + print_later_places(puzzle, id)
     :gap(_) => printed_gap
   }
+}
+
+// What a part's line begins with. The clue's own line has all of its entry's places.
+pub fn print_numbers(puzzle: Puzzle, part: Part) -> Text {
+  claim puzzle.entries.get(part.id) is some(entry)
+    and result
+      == signed_decimal(entry.places[part.index].number)
+        + if part.index == 0 { after_commas(puzzle, entry.places[1..]) } else { [] }
+
+  number = "{puzzle.place(part).number}"
+  if part.index == 0 { number + print_later_places(puzzle, part.id) } else { number }
+}
+
+// What each later place of this entry has instead of a clue.
+pub fn print_see(puzzle: Puzzle, id: Id) -> Text {
+  // It leads to the line that has this entry's clue, and to no other.
+  claim result.starts_with("See ")
+    and leads_only_to(puzzle, result.bytes[4..], Part { id, index: 0 })
+
+  "See {print_place(puzzle, Part { id, index: 0 })}"
 }
 
 fn print_wording(puzzle: Puzzle, clue: [Piece]) -> Text {
@@ -109,19 +164,25 @@ fn print_wording(puzzle: Puzzle, clue: [Piece]) -> Text {
 pub fn print_clue(puzzle: Puzzle, id: Id) -> Text {
   entry = puzzle.entry(id)
   wording = print_wording(puzzle, entry.clue)
-  unicode.words("{entry.label.number} {wording} {added_lengths(entry)}").join(" ")
+  numbers = print_numbers(puzzle, Part { id, index: 0 })
+  unicode.words("{numbers} {wording} {added_lengths(entry)}").join(" ")
+}
+
+fn print_line(puzzle: Puzzle, part: Part, with_answers: Bool) -> Text {
+  if part.index > 0 {
+    return "{print_numbers(puzzle, part)} {print_see(puzzle, part.id)}"
+  }
+
+  answer = puzzle.entry(part.id).answer
+  print_clue(puzzle, part.id)
+    + (if with_answers and not answer.is_empty() { " {answer}" } else { "" })
 }
 
 pub fn print_list(puzzle: Puzzle, with_answers: Bool = false) -> Text {
   var sections = List<Text>()
   if not puzzle.title.is_blank() { sections.push(puzzle.title.trim()) }
   for direction in Direction.all {
-    lines = puzzle.running(direction).map(id => {
-      answer = puzzle.entry(id).answer
-      print_clue(puzzle, id)
-        + (if with_answers and not answer.is_empty() { " {answer}" } else { "" })
-    })
-
+    lines = puzzle.running(direction).map(part => print_line(puzzle, part, with_answers))
     if not lines.is_empty() { sections.push("{direction.heading}\n{lines.join("\n")}") }
   }
 

@@ -2,7 +2,7 @@ import ./label { Label }
 import ./loose { clues_with_loose_numbers }
 import ./notation { read_clue }
 import ./sample { sample }
-import ./sketches { id_of, sketch }
+import ./sketches { blue_moon, first_part, id_of, sketch }
 
 expect enumeration("ICE CREAM") == "(3,5)"
 expect enumeration("WILL-O'-THE-WISP") == "(4-1-3-4)"
@@ -14,9 +14,9 @@ test "the printed number follows its entry through a move, a swap and a shift" {
   (honeycomb, honey, comb) =
     (id_of(puzzle, "HONEYCOMB"), id_of(puzzle, "HONEY"), id_of(puzzle, "COMB"))
   expect print_clue(puzzle, honeycomb) == "5 Waxwork, with 5 across on 11 (9)"
-  puzzle.renumber(honey, Label { number: 20, direction: :down })
+  puzzle.renumber(first_part(honey), Label { number: 20, direction: :down })
   expect print_clue(puzzle, honeycomb) == "5 Waxwork, with 20 on 11 (9)"
-  puzzle.renumber(comb, Label { number: 20, direction: :down })
+  puzzle.renumber(first_part(comb), Label { number: 20, direction: :down })
   expect print_clue(puzzle, honeycomb) == "5 Waxwork, with 11 on 20 (9)"
   puzzle.shift(12, 1)
   expect print_clue(puzzle, honeycomb) == "5 Waxwork, with 11 on 21 (9)"
@@ -76,3 +76,14 @@ expect outcome("COMB", "See ([4])") == ("1 See (4) (4)", false)
 expect outcome("AT HOME", "See ([=2],4)") == ("1 See (2,4)", false)
 expect outcome("AT HOME", "See (2, 4)") == ("1 See (2, 4) (2,4)", true)
 expect outcome("", "See (4)") == ("1 See (4)", true)
+
+test "a linked clue is listed at its first place, and each later place has a See line" {
+  var (puzzle, id) = blue_moon()
+  expect print_clue(puzzle, id) == "4,16 Low note from satellite (4,4)"
+  expect print_list(puzzle, with_answers: each(true, false)).ends_with("\n16 See 4\n")
+  expect puzzle.add_place(id, Label { number: 4, direction: :down })
+  list = print_list(puzzle)
+  expect list.contains("\n4,16,4 down Low note")
+    and list.contains("over the 4 across,16,4 down (9)")
+  expect list.contains("short (3)\n4 See 4 across\n5 Wax") and list.ends_with("\n16 See 4 across\n")
+}

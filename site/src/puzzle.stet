@@ -1,15 +1,35 @@
 // The puzzle, and every change that can be made to it.
 import json { Json }
-import ./clue { Id, Piece, mentioned, replace_mentions }
-import ./label { Citation, Direction, Label, Number, max_number }
+import ./clue { Id, Part, Piece, mentioned, replace_mentions }
+import ./label { Citation, Direction, Label, Number, Places, max_number, max_places }
 
-pub data Entry { label: Label, answer: Text = "", clue: List<Piece> = [], is_unaided: Bool = false }
-Entry is Json
+pub data Entry {
+  places: Places,
+  answer: Text = "",
+  clue: List<Piece> = [],
+  is_unaided: Bool = false,
+}
+
+Entry is Json {
+  version = 2
+
+  fn upgrade(take was: EntryV1) -> Entry {
+    Entry { places: [was.label], answer: was.answer, clue: was.clue, is_unaided: was.is_unaided }
+  }
+}
+
+// An entry as it was saved before it could have several places.
+data EntryV1 { label: Label, answer: Text = "", clue: List<Piece> = [], is_unaided: Bool = false }
+pub EntryV1 is Json
 
 // What to call an entry, even before it has an answer.
 pub fn Entry.name(self) -> Text {
-  if @answer.is_blank() or @answer.has('?') { @label.long() } else { @answer }
+  if @answer.is_blank() or @answer.has('?') { @places[0].long() } else { @answer }
 }
+
+pub fn Entry.long_places(self) -> Text { @places.map(label => label.long()).join(", ") }
+
+pub fn Entry.short_places(self) -> Text { @places.map(label => label.short()).join(",") }
 
 pub fn Entry.has_gap(self) -> Bool { @clue.any(piece => piece is :gap(_)) }
 
@@ -21,18 +41,27 @@ pub type Puzzle {
   pub readonly entries: Map<Id, Entry> = Map(),
   next_id: Id = 1,
 }
-  // No two entries have the same number and direction.
+  // No place belongs to two entries, or to one entry twice.
   // allow(slow-guard): a crossword has dozens of entries, and there are under 2,000 labels.
   claim every a, first in @entries {
-    every b, second in @entries { a == b or first.label != second.label }
+    every b, second in @entries { a == b or are_apart(first.places, second.places) }
   }
+  claim every _, entry in @entries { has_no_repeats(entry.places) }
   // Every mention is of an entry that's in the puzzle.
   claim every _, entry in @entries {
     every piece in entry.clue { is_sound(piece, @entries) }
   }
   claim every id, _ in @entries { id < @next_id }
 
-pub Puzzle is Json
+pub Puzzle is Json { is_saved = true }
+
+fn are_apart(first: [Label], second: [Label]) -> Bool { first.all(label => not second.has(label)) }
+
+fn has_no_repeats(places: [Label]) -> Bool {
+  every j in 0..places.size {
+    every i in 0..j { places[i] != places[j] }
+  }
+}
 
 fn is_sound(piece: Piece, entries: Map<Id, Entry>) -> Bool {
   if piece is :mention(id) { entries.has(id) } else { true }
@@ -44,36 +73,62 @@ pub fn Puzzle.entry(self, id: Id) -> read Entry {
   @entries.get(id) else panic("an id comes from the puzzle that it's used with")
 }
 
-// The ids in the order of a clue list: across and then down, each by number.
+// This is none if the puzzle has no such part.
+pub fn Puzzle.find_place(self, part: Part) -> Label? {
+  entry = try @entries.get(part.id)
+  if 0 <= part.index < entry.places.size { entry.places[part.index] } else { none }
+}
+
+pub fn Puzzle.place(self, part: Part) -> Label { @entry(part.id).places[part.index] }
+
+// Every part of every entry.
+pub fn Puzzle.parts(self) -> List<Part> {
+  claim every part: Part { result.has(part) == (@find_place(part) is not none) }
+  claim result.all_distinct(part => part)
+
+  var parts = List<Part>()
+  for id, entry in @entries {
+    for index in 0..entry.places.size { parts.push(Part { id, index }) }
+  }
+
+  parts
+}
+
+// The ids in the order of a clue list: across and then down, each by its first place's number.
 pub fn Puzzle.in_order(self) -> List<Id> {
   claim every id: Id { result.has(id) == @entries.has(id) }
   claim every j in 0..result.size {
     every i in 0..j {
-      is_listed_before(@entries[result[i]].label, @entries[result[j]].label)
+      is_listed_before(@entries[result[i]].places[0], @entries[result[j]].places[0])
     }
   }
 
-  @entries.keys().sorted_by(id => (Int(@entry(id).label.direction), @entry(id).label.number))
+  @entries.keys()
+    .sorted_by(id => (Int(@entry(id).places[0].direction), @entry(id).places[0].number))
 }
 
 spec fn is_listed_before(a: Label, b: Label) -> Bool {
   if a.direction == b.direction { a.number < b.number } else { a.direction == :across }
 }
 
-pub fn Puzzle.running(self, direction: Direction) -> List<Id> {
-  claim every id: Id {
-    result.has(id) == (@entries.get(id)?.label.direction == direction)
+// The parts that have a line under this heading, once each and in order.
+pub fn Puzzle.running(self, direction: Direction) -> List<Part> {
+  claim every part: Part {
+    result.has(part) == (@find_place(part)?.direction == direction)
   }
 
-  claim every i in 1..result.size {
-    @entries[result[i - 1]].label.number < @entries[result[i]].label.number
+  claim every j in 0..result.size {
+    every i in 0..j { @place(result[i]).number < @place(result[j]).number }
   }
 
-  @in_order().filter(id => @entry(id).label.direction == direction)
+  @parts()
+    .filter(part => @place(part).direction == direction)
+    .sorted_by(part => @place(part).number)
 }
 
-pub fn Puzzle.fitting(self, citation: Citation) -> List<Id> {
-  @in_order().filter(id => citation.fits(@entry(id).label))
+pub fn Puzzle.fitting(self, citation: Citation) -> List<Part> {
+  labels = Direction.all.map(direction => Label { number: citation.number, direction })
+  labels.filter(label => citation.fits(label)).filter_map(label => @at(label))
 }
 
 pub fn Puzzle.needs(self, id: Id) -> List<Id> { mentioned(@entry(id).clue) }
@@ -100,14 +155,14 @@ fn links_into(to: Id, clue: [Piece]) -> List<Link> {
   mentioned(clue).map(from => Link { from, to })
 }
 
-pub fn Puzzle.at(self, label: Label) -> Id? {
-  claim if result is some(id) { @entries.get(id)?.label == label }
+pub fn Puzzle.at(self, label: Label) -> Part? {
+  claim if result is some(part) { @find_place(part) == label }
   claim if result is none {
-    every _, entry in @entries { entry.label != label }
+    every _, entry in @entries { not entry.places.has(label) }
   }
 
   for id, entry in @entries {
-    if entry.label == label { return id }
+    if entry.places.find(label) is some(index) { return Part { id, index } }
   }
 
   none
@@ -115,7 +170,7 @@ pub fn Puzzle.at(self, label: Label) -> Id? {
 
 // A label for a new entry, which follows the highest so far if there's room.
 pub fn Puzzle.free_label(self) -> Label? {
-  highest = @entries.map((_, entry) => Int(entry.label.number)).max() else 0
+  highest = @parts().map(part => Int(@place(part).number)).max() else 0
   for tried in 0..max_number {
     for direction in Direction.all {
       label = Label { number: (highest + tried) % max_number + 1, direction }
@@ -126,23 +181,28 @@ pub fn Puzzle.free_label(self) -> Label? {
   none
 }
 
-// How a clue prints its mention of this entry.
-pub fn Puzzle.cite(self, id: Id) -> Citation {
-  require @entries.has(id)
+// How this part's place is printed.
+pub fn Puzzle.cite(self, part: Part) -> Citation {
+  require @find_place(part) is not none
 
-  // A solver who follows it arrives at that entry, and at no other.
-  claim every other, entry in @entries { result.fits(entry.label) == (other == id) }
+  // A solver who follows it arrives at that part, and at no other.
+  claim every id, entry in @entries {
+    every index, label in entry.places { result.fits(label) == (Part { id, index } == part) }
+  }
 
-  label = @entry(id).label
-  is_shared = @entries.any((other, entry) => other != id and entry.label.number == label.number)
-  Citation { number: label.number, direction: if is_shared { label.direction } else { none } }
+  own = @place(part)
+  crossing = Label { ..own, direction: if own.direction == :across { :down } else { :across } }
+  Citation {
+    number: own.number,
+    direction: if @at(crossing) is none { none } else { own.direction },
+  }
 }
 
 // Returns none if the label is taken.
 pub fn Puzzle.add(edit self, label: Label, answer: Str = "") -> Id? {
   claim (result is none) == (old @at(label) is not none)
   claim every id, entry in old @entries { @entries.get(id) == entry }
-  claim if result is some(id) { @entries.get(id) == Entry { label, answer } }
+  claim if result is some(id) { @entries.get(id) == Entry { places: [label], answer } }
   claim if result is some(id) {
     not old @entries.has(id) and differ_only_in(id, old self, self)
   }
@@ -152,7 +212,7 @@ pub fn Puzzle.add(edit self, label: Label, answer: Str = "") -> Id? {
   if @at(label) is not none { return none }
   id = @unused_id()
   if id == @next_id { @next_id += 1 }
-  @entries[id] = Entry { label, answer }
+  @entries[id] = Entry { places: [label], answer }
   id
 }
 
@@ -200,63 +260,97 @@ pub fn Puzzle.set_clue(edit self, id: Id, take clue: List<Piece>) {
   @entries[id].clue = clue
 }
 
-// Gives an entry a new label. If another entry has that one, the two trade places.
-pub fn Puzzle.renumber(edit self, id: Id, label: Label) {
+// Adds a place at the end of an entry. It returns false if that's taken, or the entry has no room.
+pub fn Puzzle.add_place(edit self, id: Id, label: Label) -> Bool {
   require @entries.has(id)
-  claim @title == old @title
-  claim @entries.size == old @entries.size
-  claim @entries.get(id) == Entry { ..old @entry(id), label }
-  claim every other, entry in old @entries {
-    if other != id {
-      @entries.get(other)
-        == if entry.label == label { Entry { ..entry, label: old @entry(id).label } } else { entry }
+  claim result == (old @at(label) is none and old @entry(id).places.size < 12)
+  claim if result {
+    @entry(id).places == old @entry(id).places + [label]
+      and @entries.get(id) == Entry { ..old @entry(id), places: @entry(id).places }
+      and differ_only_in(id, old self, self)
+  } else {
+    identical(self, old self)
+  }
+
+  if @at(label) is not none or @entry(id).places.size == max_places { return false }
+  @entries[id].places = @entry(id).places + [label]
+  true
+}
+
+// Whether two puzzles have the same title, clues, answers and parts, wherever those parts are.
+spec fn differ_only_in_numbering(before: Puzzle, after: Puzzle) -> Bool {
+  after.title == before.title
+    and every id: Id { after.entries.has(id) == before.entries.has(id) }
+    and every id, entry in before.entries {
+      after.entries.get(id) is some(now)
+        and now == Entry { ..entry, places: now.places }
+        and now.places.size == entry.places.size
+    }
+}
+
+// Moves one part to a new place. If another part is there, the two trade places.
+pub fn Puzzle.renumber(edit self, part: Part, label: Label) {
+  require @find_place(part) is not none
+  claim differ_only_in_numbering(old self, self)
+  claim every id, entry in old @entries {
+    every index, was in entry.places {
+      @find_place(Part { id, index })
+        == if Part { id, index } == part {
+          label
+        } else if was == label {
+          old @place(part)
+        } else {
+          was
+        }
     }
   }
 
-  vacated = @entry(id).label
-  if @at(label) is some(holder) { @entries[holder].label = vacated }
-  @entries[id].label = label
+  vacated = @place(part)
+  if @at(label) is some(holder) { @entries[holder.id].places[holder.index] = vacated }
+  @entries[part.id].places[part.index] = label
 }
 
 spec fn shifted(label: Label, first: Int, distance: Int) -> Int {
   if label.number < first { label.number } else { label.number + distance }
 }
 
-// Whether `shift` would leave every entry with a valid label of its own.
+// Whether `shift` would leave every part with a valid place of its own.
 pub fn Puzzle.can_shift(self, first: Number, distance: Int) -> Bool {
-  claim result == every a, one in @entries {
-    1 <= shifted(one.label, first, distance) <= 999 and every b, other in @entries {
-      a == b
-        or one.label.direction != other.label.direction
-        or shifted(one.label, first, distance) != shifted(other.label, first, distance)
+  claim result == every _, entry in @entries {
+    every one in entry.places {
+      1 <= shifted(one, first, distance) <= 999 and every _, second in @entries {
+        every other in second.places {
+          one == other
+            or one.direction != other.direction
+            or shifted(one, first, distance) != shifted(other, first, distance)
+        }
+      }
     }
   }
 
-  @entries.all((_, moved) => {
-    number = moved.label.number + distance
-    is_free = not @entries.any((_, other) => {
-      other.label.number == number < first and other.label.direction == moved.label.direction
-    })
-
-    moved.label.number < first or (1 <= number <= max_number and is_free)
-  })
+  @entries.all((_, entry) => entry.places.all(moved => {
+    if moved.number < first { return true }
+    number = Number.of(moved.number + distance) else return false
+    number >= first or @at(Label { ..moved, number }) is none
+  }))
 }
 
 // Moves every number from `first` on, as when the grid gains or loses a numbered square.
 pub fn Puzzle.shift(edit self, first: Number, distance: Int) {
   require @can_shift(first, distance)
-  claim @title == old @title
-  claim every id: Id { @entries.has(id) == old @entries.has(id) }
+  claim differ_only_in_numbering(old self, self)
   claim every id, entry in old @entries {
-    after = @entry(id)
-    after == Entry { ..entry, label: after.label }
-      and after.label.direction == entry.label.direction
-      and after.label.number
-        == entry.label.number + (if entry.label.number < first { 0 } else { distance })
+    every index, was in entry.places {
+      @find_place(Part { id, index }) is some(now)
+        and now.direction == was.direction
+        and now.number == was.number + (if was.number < first { 0 } else { distance })
+    }
   }
 
   for _, edit entry in @entries {
-    if entry.label.number >= first { entry.label.number += distance }
+    entry.places = entry.places.map(label => {
+      if label.number < first { label } else { Label { ..label, number: label.number + distance } }
+    })
   }
 }
 

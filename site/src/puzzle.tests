@@ -1,3 +1,5 @@
+import ./sketches { first_part }
+
 const one_across = Label { number: 1, direction: :across }
 const one_down = Label { number: 1, direction: :down }
 const two_down = Label { number: 2, direction: :down }
@@ -18,15 +20,16 @@ test "a label can't be given out twice" {
 
 test "a citation gives the direction only when two entries share the number" {
   var (puzzle, bee, drone) = bee_and_drone()
-  expect puzzle.cite(bee).printed() == "1"
-  puzzle.renumber(drone, one_down)
-  expect puzzle.cite(bee).printed() == "1 across" and puzzle.cite(drone).printed() == "1 down"
+  expect puzzle.cite(first_part(bee)).printed() == "1"
+  puzzle.renumber(first_part(drone), one_down)
+  expect puzzle.cite(first_part(bee)).printed() == "1 across"
+    and puzzle.cite(first_part(drone)).printed() == "1 down"
 }
 
 test "taking another entry's label swaps the two" {
   var (puzzle, bee, drone) = bee_and_drone()
-  puzzle.renumber(bee, two_down)
-  expect puzzle.at(two_down) == bee and puzzle.at(one_across) == drone
+  puzzle.renumber(first_part(bee), two_down)
+  expect puzzle.at(two_down) == first_part(bee) and puzzle.at(one_across) == first_part(drone)
 }
 
 test "a shift moves the later numbers, unless they'd clash or run out" {
@@ -36,7 +39,7 @@ test "a shift moves the later numbers, unless they'd clash or run out" {
   _ = puzzle.add(one_down)
   expect not puzzle.can_shift(2, -1)
   puzzle.shift(2, 3)
-  expect puzzle.entry(bee).label.number == 1 and puzzle.entry(drone).label.number == 5
+  expect puzzle.entry(bee).places[0].number == 1 and puzzle.entry(drone).places[0].number == 5
 }
 
 test "deleting an entry leaves a gap that remembers its answer" {
@@ -57,5 +60,41 @@ test "a puzzle that was saved before there were marks reads as it was" {
     + `"answer":"BEE","clue":[{"words":"Team of 11"}],"is_unaided":false}],`
     + `[2,{"label":{"number":2,"direction":"across"},"answer":"DRONE","clue":[{"words":"Idle "},`
     + `{"mention":1},{"words":" "},{"gap":""}],"is_unaided":false}]],"next_id":3}`
-  expect json.encode(json.decode<Puzzle>(saved)) == saved
+  var expected = Puzzle(title: "Mine")
+  _ = expected.add(one_across, "BEE")
+  _ = expected.add(Label { number: 2, direction: :across }, "DRONE")
+  expected.set_clue(1, [:words("Team of 11")])
+  expected.set_clue(2, [:words("Idle "), :mention(1), :words(" "), :gap("")])
+  expect json.decode<Puzzle>(saved) == expected
+}
+
+test "a place is added only if it's free, and an entry has twelve at most" {
+  var (puzzle, bee, _) = bee_and_drone()
+  expect not puzzle.add_place(bee, two_down) and not puzzle.add_place(bee, one_across)
+  for number in 2..=13 {
+    expect puzzle.add_place(bee, Label { number, direction: :across }) == (number <= 12)
+  }
+
+  expect puzzle.add(Label { number: 12, direction: :across }) is none
+  expect puzzle.free_label() == Label { number: 13, direction: :across }
+}
+
+test "a swap moves just two parts, even of one entry, and a shift can't make its parts clash" {
+  var (puzzle, bee, drone) = bee_and_drone()
+  expect puzzle.add_place(bee, one_down)
+  puzzle.renumber(first_part(drone), one_across)
+  expect puzzle.entry(bee).places == [two_down, one_down]
+  puzzle.renumber(first_part(bee), one_down)
+  expect puzzle.entry(bee).places == [one_down, two_down] and not puzzle.can_shift(2, -1)
+}
+
+test "a saved entry is refused if it has no place, a place twice, or another's" {
+  var (puzzle, bee, _) = bee_and_drone()
+  expect puzzle.add_place(bee, one_down)
+  (saved, own) = (json.encode(puzzle), json.encode(puzzle.entry(bee).places))
+  expect json.try_decode<Puzzle>(saved) == puzzle
+  wrong: List<List<Label>> = [[], [one_down, one_down], [one_down, two_down]]
+  for places in wrong {
+    expect json.try_decode<Puzzle>(saved.replace(own, json.encode(places))) is none
+  }
 }

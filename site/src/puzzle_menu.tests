@@ -161,3 +161,29 @@ test "Add entry works in a file whose next_id is as high as it can be" {
   tab.reload()
   expect tab.count(css(".slip")) == 19 and arrow_count(tab) == 16
 }
+
+// This is as the page saved it before an entry could have several places.
+const older_save = `{"title":"Mine","entries":[[1,{"label":{"number":1,"direction":"across"},`
+  + `"answer":"BEE","clue":[{"words":"Team of "},{"only_number":"11"}],"is_unaided":false}],`
+  + `[2,{"label":{"number":5,"direction":"across"},"answer":"","clue":[{"words":"See "},`
+  + `{"mention":1}],"is_unaided":false}],[3,{"label":{"number":1,"direction":"down"},`
+  + `"answer":"DRONE","clue":[{"words":"Idle "},{"mention":1},{"words":", "},{"mention":2},`
+  + `{"words":" or "},{"gap":""}],"is_unaided":true}]],"next_id":4}`
+
+test "a puzzle that was saved before there were linked entries opens and prints as it did" {
+  tab = open_tab("/")
+  if each("browser", "file") == "browser" {
+    tab.store(:local, "puzzle", older_save)
+  } else {
+    tab.add_file("Mine.json", "application/json", older_save.bytes)
+    choose(tab, "Paste clues or open a file…")
+    tab.type("Or open a saved file", "Mine.json")
+  }
+
+  tab.reload()
+  tab.click("With answers")
+  tab.click("Copy")
+  expect tab.copied()
+    == "Mine\n\nAcross\n1 Team of 11 (3) BEE\n5 See 1 across\n\nDown\n1 Idle 1 across, 5 or _____ (5) DRONE\n"
+  expect arrow_count(tab) == 3 and tab.texts(css(".stamp")) == ["gap", "unaided"]
+}

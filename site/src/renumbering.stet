@@ -1,6 +1,6 @@
 // The two ways to renumber: one entry at a time, or every number from some point on.
 import widgets/dialog
-import ./clue { Id }
+import ./clue { Id, Part }
 import ./desk
 import ./label { Direction, Label, Number, max_number }
 import ./loose { left_behind }
@@ -13,7 +13,7 @@ pub fn renumber(move: Move) -> Bool {
   seen = copy desk.puzzle
   var next = copy seen
   match move {
-    :entry(id, label) => next.renumber(id, label)
+    :entry(id, label) => next.renumber(Part { id, index: 0 }, label)
     :shift(first, distance) => next.shift(first, distance)
   }
 
@@ -75,7 +75,7 @@ pub view LabelForm(id: Id, label: Label) {
     </select>
     <button class.primary={@wanted != label} disabled={@wanted is none or @wanted == label}>
       if @displaced is some(other) {
-        "Swap with {desk.puzzle.entry(other).name()}"
+        "Swap with {desk.puzzle.entry(other.id).name()}"
       } else {
         "Renumber"
       }
@@ -85,7 +85,7 @@ pub view LabelForm(id: Id, label: Label) {
 
 pub view ShiftDialog(on.close) {
   var first: Number? = if desk.selected is some(id) {
-    desk.puzzle.entry(id).label.number
+    desk.puzzle.entry(id).places[0].number
   } else {
     1
   }
@@ -134,8 +134,8 @@ pub view ShiftDialog(on.close) {
 }
 
 fn numbers_from(puzzle: Puzzle, first: Number) -> List<Int> {
-  puzzle.entries
-    .map((_, entry) => Int(entry.label.number))
+  puzzle.parts()
+    .map(part => Int(puzzle.place(part).number))
     .filter(number => number >= first)
     .sorted()
 }

@@ -8,7 +8,7 @@ import ./notation { read_clue, write_clue }
 import ./printing { print_list }
 import ./puzzle { Puzzle }
 import ./reach { hanging_on, solving_steps }
-import ./sketches { by_character, id_of }
+import ./sketches { by_character, first_part, id_of }
 
 pub fn puzzle_of(model: Model) -> Puzzle {
   var puzzle = Puzzle()
@@ -32,8 +32,8 @@ fn make_change(edit edits: Edits, edit puzzle: Puzzle, answer: Answer, change: C
   var keys = ""
   match change {
     :delete => puzzle.delete(id)
-    :renumber(number, direction) => puzzle.renumber(id, Label { number, direction })
-    :shift(is_up) => puzzle.shift(entry.label.number, if is_up { 1 } else { -1 })
+    :renumber(number, direction) => puzzle.renumber(first_part(id), Label { number, direction })
+    :shift(is_up) => puzzle.shift(entry.places[0].number, if is_up { 1 } else { -1 })
     :rewrite(tokens) => keys = typed(tokens + [last_word])
     :type_more => keys = write_clue(puzzle, entry.clue) + " 2"
     :draw_from(from) =>

@@ -41,7 +41,7 @@ pub fn sample() -> Puzzle {
   var puzzle = Puzzle(title: "Hive Minds")
   for (number, direction, answer, _) in rows { _ = puzzle.add(Label { number, direction }, answer) }
   for (number, direction, answer, clue) in rows {
-    id = puzzle.at(Label { number, direction }) else panic("every row was added")
+    id = puzzle.at(Label { number, direction })?.id else panic("every row was added")
     puzzle.set_clue(id, read_clue(puzzle, clue))
     puzzle.set_unaided(id, answer == "QUEEN")
   }

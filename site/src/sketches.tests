@@ -1,7 +1,8 @@
 // Small puzzles for tests.
-import ./clue { Id, Piece }
+import ./clue { Id, Part, Piece }
 import ./label { Label }
 import ./puzzle { Puzzle }
+import ./sample { sample }
 
 pub type SmallId = Int where 1 <= it <= 8
 
@@ -26,6 +27,17 @@ pub fn sketch(
 pub fn id_of(puzzle: Puzzle, answer: Str) -> Id {
   puzzle.in_order().first_where(id => puzzle.entry(id).answer == answer)
     else panic("no such answer")
+}
+
+pub fn first_part(id: Id) -> Part { Part { id, index: 0 } }
+
+// The sample, in which MOON has become BLUE MOON at 4 across and 16 down, and that entry's id.
+pub fn blue_moon() -> (Puzzle, Id) {
+  var puzzle = sample()
+  id = id_of(puzzle, "MOON")
+  puzzle.set_answer(id, "BLUE MOON")
+  expect puzzle.add_place(id, Label { number: 16, direction: :down })
+  (puzzle, id)
 }
 
 // Gives each character a piece of its own, to compare clues however their words are divided.

@@ -24,7 +24,7 @@ pub view Slip(id: Id, entry: Entry, spot: Spot, weight: Int) {
     <Grip
       from={id}
       class="plain paper"
-      aria-label="{entry.label.long()} {entry.answer}"
+      aria-label="{entry.long_places()} {entry.answer}"
       aria-pressed={desk.selected == id}
       on.tap={
         if pen.stroke is none {
@@ -36,7 +36,7 @@ pub view Slip(id: Id, entry: Entry, spot: Spot, weight: Int) {
       }
     >
       <span class="title">
-        <b>{entry.label.short()}</b> <strong class.long={entry.answer.char_count() > 10}>
+        <b>{entry.short_places()}</b> <strong class.long={entry.answer.char_count() > 10}>
           {entry.answer}
         </strong>
       </span>

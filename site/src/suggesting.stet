@@ -22,7 +22,7 @@ fn entries_beginning(puzzle: Puzzle, own: Id, start: Str) -> List<Id> {
   named = entries_named(puzzle, start)
   begun = puzzle.in_order().filter(id => {
     entry = puzzle.entry(id)
-    entry.label.short().starts_with(start.lower_ascii())
+    entry.short_places().starts_with(start.lower_ascii())
       or entry.answer.starts_with(unicode.upper(start))
   })
 

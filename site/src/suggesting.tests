@@ -1,6 +1,6 @@
 import ./notation { read_clue, write_piece }
 import ./sample { sample }
-import ./sketches { id_of }
+import ./sketches { first_part, id_of }
 
 // The field's text after Tab or Enter.
 fn accepted(puzzle: Puzzle, own: Id, source: Str, caret: Int) -> Text {
@@ -14,7 +14,12 @@ test "wherever the caret is, Tab and Enter don't change what a finished mention 
   puzzle.set_answer(id_of(puzzle, "MOON"), "3D FILM")
   own = id_of(puzzle, "NECTAR")
   for id, entry in puzzle.entries {
-    for name in [entry.label.short(), entry.label.long(), puzzle.cite(id).printed(), entry.name()] {
+    for name in [
+      entry.places[0].short(),
+      entry.places[0].long(),
+      puzzle.cite(first_part(id)).printed(),
+      entry.name(),
+    ] {
       source = "See [{name}], or [7] too"
       for caret in 0..=source.size {
         expect read_clue(puzzle, accepted(puzzle, own, source, caret)) == read_clue(puzzle, source)
