@@ -8,14 +8,31 @@ pub type Digits = Text where it.size > 0 and it.bytes.all(c => c.is_digit())
 
 // The part of an entry's answer that's at one of its places, counting from 0.
 pub data Part { id: Id, index: Int }
+Part is Json
 
 pub type Piece =
   | words(Text)
-  | mention(Id)
+  | mention(Id)  // A mention of the whole answer, however many places it has.
+  | part(Part)  // A mention of one place of several.
   | gap(Text)  // A mention of something that isn't in the puzzle, with a reminder of what it was.
   | only_number(Digits)  // Prints as words do, but the setter has said that it means no entry.
 
 Piece is Json
+
+// Either kind of mention needs the whole entry.
+pub fn Piece.needed(self) -> Id? {
+  match self {
+    :mention(id) => id
+    :part(part) => part.id
+    else => none
+  }
+}
+
+pub fn mentions(clue: [Piece], id: Id) -> Bool { clue.any(piece => piece.needed() == id) }
+
+pub fn mentions_part(clue: [Piece], id: Id) -> Bool {
+  clue.any(piece => piece is :part(part) and part.id == id)
+}
 
 // All that a solver gets from a clue, whichever of its numbers are marked.
 pub spec fn reading(clue: [Piece]) -> [Sign] { clue.flat_map(piece => reading_of(piece)) }
@@ -34,22 +51,22 @@ pub spec fn besides_words(clue: [Piece]) -> [Piece] { clue.filter(piece => piece
 pub fn replace_mentions(clue: [Piece], id: Id, replacement: Piece) -> List<Piece> {
   claim result.size == clue.size
   claim every i, piece in clue {
-    result[i] == if piece == :mention(id) { replacement } else { piece }
+    result[i] == if piece.needed() == id { replacement } else { piece }
   }
 
-  clue.map(piece => if piece == :mention(id) { replacement } else { piece })
+  clue.map(piece => if piece.needed() == id { replacement } else { piece })
 }
 
 // The entries that a clue mentions, once each, in the order that it first does.
 pub fn mentioned(clue: [Piece]) -> List<Id> {
-  claim every id: Id { result.has(id) == clue.has(:mention(id)) }
+  claim every id: Id { result.has(id) == mentions(clue, id) }
   claim result.all_distinct(id => id)
 
   var ids = List<Id>()
   for i, piece in clue {
     invariant ids.size <= i  // So that other proofs know that this returns.
 
-    if piece is :mention(id) and not ids.has(id) { ids.push(id) }
+    if piece.needed() is some(id) and not ids.has(id) { ids.push(id) }
   }
 
   ids
@@ -90,9 +107,11 @@ pub fn spaced(clue: [Piece]) -> List<Piece> {
   claim every piece: Piece { piece is :words(_) or result.has(piece) == clue.has(piece) }
   claim every i in 1..result.size {
     match (result[i - 1], result[i]) {
-      (:mention(_), :mention(_) | :only_number(_)) | (:only_number(_), :mention(_)) => false
-      (:mention(_), :words(after)) => after.size > 0 and not after[0].is_digit()
-      (:words(before), :mention(_)) => before.size > 0 and not before[before.size - 1].is_digit()
+      (:mention(_) | :part(_), :mention(_) | :part(_) | :only_number(_)) => false
+      (:only_number(_), :mention(_) | :part(_)) => false
+      (:mention(_) | :part(_), :words(after)) => after.size > 0 and not after[0].is_digit()
+      (:words(before), :mention(_) | :part(_)) =>
+        before.size > 0 and not before[before.size - 1].is_digit()
       else => true
     }
   }
@@ -110,13 +129,14 @@ pub fn spaced(clue: [Piece]) -> List<Piece> {
 pub spec fn shows(piece: Piece) -> Bool { piece != :words("") and piece != :words(" ") }
 
 fn need_space(first: Piece, second: Piece) -> Bool {
-  (first is :mention(_) or second is :mention(_)) and digit_edges(first).1 and digit_edges(second).0
+  has_mention = first.needed() is not none or second.needed() is not none
+  has_mention and digit_edges(first).1 and digit_edges(second).0
 }
 
 // Whether a piece may start with a digit, and whether it may end with one.
 pub fn digit_edges(piece: Piece) -> (Bool, Bool) {
   match piece {
-    :mention(_) | :only_number(_) => (true, true)
+    :mention(_) | :part(_) | :only_number(_) => (true, true)
     :words(words) if not words.is_empty() => (words[0].is_digit(), words[words.size - 1].is_digit())
     else => (false, false)
   }
@@ -138,7 +158,7 @@ pub fn gap_for(clue: [Piece], name: Str) -> Int? {
 // Adds a mention, in a gap if there is one, and otherwise at the end.
 pub fn with_mention(take clue: List<Piece>, id: Id, name: Str) -> List<Piece> {
   claim every other: Id {
-    result.has(:mention(other)) == (other == id or old clue.has(:mention(other)))
+    mentions(result, other) == (other == id or mentions(old clue, other))
   }
 
   // It takes the place of one gap at most. Every word, and every other gap, stays where it was.
@@ -173,6 +193,9 @@ pub spec fn letters(words: [u8]) -> [u8] { words.filter(c => not c.is_space()) }
 
 // Puts a word wherever the clue mentions this entry, with the spaces that the mention printed with.
 pub fn spelled_out(clue: [Piece], id: Id, word: Str) -> List<Piece> {
+  // Nothing says which of the answer's letters a part has.
+  require not mentions_part(clue, id)
+
   // Spaces aside, nothing else changes.
   claim signs(result) == clue.flat_map(piece => spelled_signs(piece, id, word))
 
@@ -185,17 +208,17 @@ pub fn spelled_out(clue: [Piece], id: Id, word: Str) -> List<Piece> {
 }
 
 spec fn spelled_signs(piece: Piece, id: Id, word: Str) -> [Sign] {
-  if piece == :mention(id) { letters(word).map(c => Sign.letter(c)) } else { signs_of(piece) }
+  if piece.needed() == id { letters(word).map(c => Sign.letter(c)) } else { signs_of(piece) }
 }
 
 // Takes out every mention of an entry, along with the space that set it off.
 pub fn without_mentions(clue: [Piece], id: Id) -> List<Piece> {
   claim every other: Id {
-    result.has(:mention(other)) == (other != id and clue.has(:mention(other)))
+    mentions(result, other) == (other != id and mentions(clue, other))
   }
 
   // Only spaces go with them. Every word, gap and other mention is still there, in the same order.
-  claim signs(result) == signs(clue.filter(piece => piece != :mention(id)))
+  claim signs(result) == signs(clue.filter(piece => piece.needed() != id))
 
   // Losing a gap would make a stuck clue look reachable.
   claim every reminder: Text { result.has(:gap(reminder)) == clue.has(:gap(reminder)) }
@@ -206,9 +229,9 @@ pub fn without_mentions(clue: [Piece], id: Id) -> List<Piece> {
 
   var kept = List<Piece>()
   for i, piece in pieces {
-    invariant signs(kept) == signs(pieces[..i].filter(it => it != :mention(id)))
+    invariant signs(kept) == signs(pieces[..i].filter(it => it.needed() != id))
     invariant every other: Piece {
-      other is :words(_) or kept.has(other) == (other != :mention(id) and pieces[..i].has(other))
+      other is :words(_) or kept.has(other) == (other.needed() != id and pieces[..i].has(other))
     }
 
     if piece is :words(words) {
@@ -218,7 +241,7 @@ pub fn without_mentions(clue: [Piece], id: Id) -> List<Piece> {
       proof trimming_keeps_letters(start)
       prove signs_of(:words(left)) == signs_of(piece)
       if not left.is_empty() { kept.push(:words(left)) }
-    } else if piece != :mention(id) {
+    } else if piece.needed() != id {
       kept.push(piece)
     }
   }
@@ -228,9 +251,9 @@ pub fn without_mentions(clue: [Piece], id: Id) -> List<Piece> {
 
 // Whether the space before `rest` goes when this entry is cut. It stays if a word would run on.
 fn closes_up(rest: [Piece], id: Id) -> Bool {
-  if rest.first() != Piece.mention(id) { return false }
+  if rest.is_empty() or rest[0].needed() != id { return false }
   for piece in rest {
-    if piece == :mention(id) { continue }
+    if piece.needed() == id { continue }
     :words(words) = piece else return false
     for c in words.chars {
       if c.is_space() { return true }
@@ -250,8 +273,8 @@ proof fn trimming_keeps_letters(words: Str) {
 }
 
 proof fn spaces_are_not_signs(clue: [Piece], id: Id) {
-  claim signs(clue.filter(shows).filter(it => it != :mention(id)))
-    == signs(clue.filter(it => it != :mention(id)))
+  claim signs(clue.filter(shows).filter(it => it.needed() != id))
+    == signs(clue.filter(it => it.needed() != id))
 
   if not clue.is_empty() { spaces_are_not_signs(clue[..clue.size - 1], id) }
 }

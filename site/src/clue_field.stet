@@ -12,16 +12,16 @@ pub view ClueField(id: Id) {
   live pieces: List<Piece> = desk.puzzle.entries.get(id)?.clue else []
   live source = desk.typed.get(:clue(id)) else write_clue(desk.puzzle, @pieces)
   live suggestions = suggest(desk.puzzle, id, @source, @caret)
-  live offered: List<Id> = @suggestions?.entries else []
+  live offered: List<Piece> = @suggestions?.mentions else []
   live list = combobox.choices(@offered, mode: :in_text, on.pick: mention(value))
 
   fn rewrite(text: Text) {
     desk.type_in(:clue(id), text, it => it.set_clue(id, read_clue(it, text)))
   }
 
-  fn mention(other: Id) {
+  fn mention(picked: Piece) {
     typed = copy (@suggestions else return)
-    start = typed.before + write_piece(desk.puzzle, :mention(other))
+    start = typed.before + write_piece(desk.puzzle, picked)
     rewrite(start + typed.after)
     @caret = start.size
     Window.place_caret("clue", start)
@@ -52,9 +52,14 @@ pub view ClueField(id: Id) {
       "Type " <kbd>"["</kbd> " to mention an entry by its number or answer."
     </small>
     <combobox.Listbox list={@list}>
-      view row(other) {
+      view row(piece) {
+        other = piece.needed() else return
         found = desk.puzzle.entries.get(other) else return
-        "{found.short_places()} {found.answer}"
+        if piece is :part(part) and desk.puzzle.find_place(part) is some(label) {
+          "{label.short()} part of {found.name()}"
+        } else {
+          "{found.short_places()} {found.answer}"
+        }
       }
     </combobox.Listbox>
   </div>

@@ -1,7 +1,7 @@
 // The card on which the open entry is edited.
 import icons { Icon }
 import ./circles { closed_circles }
-import ./clue { Id, mentioned }
+import ./clue { Id }
 import ./clue_field { ClueField }
 import ./desk
 import ./findings { Names }
@@ -71,7 +71,7 @@ pub view Editor(id: Id, entry: Entry) {
     </label>
     <ClueField id={id}/>
     <LooseNumbers id={id} entry={entry}/>
-    <Needs id={id} needed={mentioned(entry.clue)}/>
+    <Needs id={id} clue={entry.clue}/>
     <label>
       <input
         type="checkbox"

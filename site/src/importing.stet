@@ -126,7 +126,7 @@ fn linked(puzzle: Puzzle, id: Id, wording: Str) -> List<Piece> {
   loop {
     loose = loose_numbers(puzzle, entry).first_where(it => is_safe_to_link(puzzle, it))
       else return entry.clue
-    entry.clue = tied(entry.clue, loose, loose.fits[0].id)
+    entry.clue = tied(entry.clue, loose, puzzle.mention_of(loose.fits[0]))
   }
 }
 

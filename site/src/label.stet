@@ -47,3 +47,16 @@ pub fn Citation.parse(text: Str) -> Citation? {
     else => none
   }
 }
+
+// Reads one citation, or several such as "4,16", "4a, 16d" or "4/16".
+pub fn parse_citations(text: Str) -> List<Citation>? {
+  var citations = List<Citation>()
+  for item in text.replace("/", ",").split(',') { citations.push(try Citation.parse(item)) }
+
+  citations
+}
+
+// Whether these citations give all of these places, in order.
+pub fn all_fit(citations: [Citation], places: [Label]) -> Bool {
+  citations.size == places.size and every i, citation in citations { citation.fits(places[i]) }
+}

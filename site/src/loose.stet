@@ -94,22 +94,22 @@ fn LooseNumber.is_left_behind(self, before: Puzzle, after: Puzzle) -> Bool {
   })
 }
 
-// Turns a loose number into a mention of this entry. A plural keeps its "s".
-pub fn tied(clue: [Piece], loose: LooseNumber, id: Id) -> List<Piece> {
+// Turns a loose number into this mention. A plural keeps its "s".
+pub fn tied(clue: [Piece], loose: LooseNumber, mention: Piece) -> List<Piece> {
+  require mention.needed() is not none
+
   // It draws that one arrow, and loses no other arrow, no gap and no mark.
   claim every piece: Piece {
-    piece is :words(_) or result.has(piece) == (piece == :mention(id) or clue.has(piece))
+    piece is :words(_) or result.has(piece) == (piece == mention or clue.has(piece))
   }
 
   // Even a repeated one is kept, and the new mention is in the number's place among them.
   claim if joined(clue) returns pieces {
     besides_words(result)
-      == besides_words(pieces[..loose.piece])
-        + [Piece.mention(id)]
-        + besides_words(pieces[loose.piece + 1..])
+      == besides_words(pieces[..loose.piece]) + [mention] + besides_words(pieces[loose.piece + 1..])
   }
 
-  spliced(joined(clue), loose, singular(loose.text).size, :mention(id))
+  spliced(joined(clue), loose, singular(loose.text).size, mention)
 }
 
 // Marks a loose number as only a number.
@@ -118,7 +118,7 @@ pub fn marked(clue: [Piece], loose: LooseNumber) -> List<Piece> {
 
   // The arrows, and what's reachable, depend on nothing else in a clue.
   claim every piece: Piece {
-    if piece is :mention(_) | :gap(_) { result.has(piece) == clue.has(piece) }
+    if piece is :mention(_) | :part(_) | :gap(_) { result.has(piece) == clue.has(piece) }
   }
 
   pieces = joined(clue)

@@ -1,21 +1,27 @@
 // The answers that the open clue needs, with a way to cut each arrow.
 import icons { Icon }
-import ./clue { Id, unmarked }
+import ./clue { Id, Part, Piece, mentioned, mentions_part, unmarked }
 import ./desk
 import ./loose { loose_numbers, marked, tied }
 import ./pen
-import ./puzzle { Entry, Link }
+import ./puzzle { Entry, Link, Puzzle }
 
-pub view Needs(id: Id, needed: [Id]) {
+pub view Needs(id: Id, clue: [Piece]) {
+  needed = mentioned(clue)
+
   if needed.is_empty() { return }
   <ul class="needs" aria-label="Answers that this clue needs" tabindex="-1">
     for from in needed {
-      <Need link={Link { from, to: id }} entry={desk.puzzle.entry(from)}/>
+      <Need
+        link={Link { from, to: id }}
+        entry={desk.puzzle.entry(from)}
+        needs_part={mentions_part(clue, from)}
+      />
     }
   </ul>
 }
 
-view Need(link: Link, entry: Entry) {
+view Need(link: Link, entry: Entry, needs_part: Bool) {
   <li class="row">
     <span>
       "Needs "
@@ -27,7 +33,7 @@ view Need(link: Link, entry: Entry) {
       class="ghost small"
       aria-label="Spell out {entry.name()}"
       data-tip="Put the word itself in the clue"
-      disabled={entry.name() != entry.answer}
+      disabled={entry.name() != entry.answer or needs_part}
       on.click={pen.spell_out(link)}
     >
       "Spell out"
@@ -51,9 +57,11 @@ pub view LooseNumbers(id: Id, entry: Entry) {
       for other in loose.fits key (other.id, other.index) {
         <button
           class="link"
-          on.click={desk.change(it => it.set_clue(id, tied(entry.clue, loose, other.id)))}
+          on.click={desk.change(
+            it => it.set_clue(id, tied(entry.clue, loose, it.mention_of(other)))
+          )}
         >
-          "Link it to {desk.puzzle.entry(other.id).name()}"
+          "Link it to {name_among(desk.puzzle, other, loose.fits)}"
         </button>
       }
       <button class="link" on.click={desk.change(it => it.set_clue(id, marked(entry.clue, loose)))}>
@@ -70,4 +78,11 @@ pub view LooseNumbers(id: Id, entry: Entry) {
       </button>
     </p>
   }
+}
+
+// A number may fit two parts of one entry, which only their places can tell apart.
+fn name_among(puzzle: Puzzle, part: Part, parts: [Part]) -> Text {
+  name = puzzle.entry(part.id).name()
+  if parts.count(other => other.id == part.id) == 1 { return name }
+  "{name} at {puzzle.place(part).long()}"
 }

@@ -1,10 +1,11 @@
 // A clue as the setter types it. Whatever is in square brackets is a mention: [5a], [5 across], [5]
 // or [HONEY]. One that names no entry, or more than one, is a gap, which is written [?HONEY].
+// An entry with several places is written [4a,16d], and one of those alone is just that part.
 // A number that's marked as only a number is written [=11].
 // A "[" that's only a character is written [[] wherever a later "]" would pair up with it.
 import unicode
-import ./clue { Digits, Id, Piece, digit_edges, joined }
-import ./label { Citation }
+import ./clue { Digits, Piece, digit_edges, joined }
+import ./label { Citation, all_fit, parse_citations }
 import ./puzzle { Puzzle }
 
 pub fn write_clue(puzzle: Puzzle, clue: [Piece]) -> Text {
@@ -15,6 +16,7 @@ pub fn write_piece(puzzle: Puzzle, piece: Piece) -> Text {
   match piece {
     :words(words) => escaped(words)
     :mention(id) => "[{puzzle.entry(id).short_places()}]"
+    :part(part) => "[{puzzle.place(part).short()}]"
     :gap(reminder) => "[?{without_brackets(reminder)}]"
     :only_number(digits) => "[={digits}]"
   }
@@ -60,8 +62,8 @@ pub fn read_clue(puzzle: Puzzle, source: Str) -> List<Piece> {
 fn without_stale_marks(clue: [Piece]) -> List<Piece> {
   joined(List.filled_by(clue.size, i => {
     :only_number(digits) = clue[i] else return copy clue[i]
-    runs_back = i > 0 and clue[i - 1] is not :mention(_) and digit_edges(clue[i - 1]).1
-    runs_on = clue.get(i + 1) is some(next) and next is not :mention(_) and digit_edges(next).0
+    runs_back = i > 0 and clue[i - 1].needed() is none and digit_edges(clue[i - 1]).1
+    runs_on = clue.get(i + 1) is some(next) and next.needed() is none and digit_edges(next).0
     if runs_back or runs_on { Piece.words(digits) } else { Piece.only_number(digits) }
   }))
 }
@@ -72,13 +74,22 @@ fn read_bracket(puzzle: Puzzle, inside: Str) -> Piece {
     return :only_number(digits)
   }
 
-  if entries_named(puzzle, inside) is [id] { :mention(id) } else { :gap(inside) }
+  if mentions_named(puzzle, inside) is [mention] { mention } else { :gap(inside) }
 }
 
-pub fn entries_named(puzzle: Puzzle, name: Str) -> List<Id> {
+// Each entry or part that this name could mean. An answer may look like a list, as 24/7 does.
+pub fn mentions_named(puzzle: Puzzle, name: Str) -> List<Piece> {
   if name.is_blank() { return [] }
-  if Citation.parse(name) is some(citation) { return puzzle.fitting(citation).map(part => part.id) }
-  puzzle.in_order().filter(id => unicode.equals_no_case(puzzle.entry(id).answer, name.trim()))
+  if parse_citations(name) is some(citations) {
+    firsts = puzzle.fitting(citations[0])
+    if citations.size == 1 { return firsts.map(part => puzzle.mention_of(part)) }
+    wholes =
+      firsts.filter(part => part.index == 0 and all_fit(citations, puzzle.entry(part.id).places))
+    if not wholes.is_empty() { return wholes.map(part => Piece.mention(part.id)) }
+  }
+
+  ids = puzzle.in_order().filter(id => unicode.equals_no_case(puzzle.entry(id).answer, name.trim()))
+  ids.map(id => Piece.mention(id))
 }
 
 // An answer is kept in capitals. It has no square brackets, since a gap may have to quote it.

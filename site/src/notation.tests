@@ -1,7 +1,7 @@
-import ./clue { replace_mentions, without_mentions }
+import ./clue { Part, replace_mentions, without_mentions }
 import ./label { Label, max_number }
 import ./sample { sample }
-import ./sketches { by_character, first_part, id_of, sketch }
+import ./sketches { blue_moon, by_character, first_part, id_of, sketch }
 
 test "a mention can be a number, a number and direction, or an answer" {
   puzzle = sample()
@@ -83,4 +83,25 @@ test "a mark holds only digits, and goes if more are typed against it" {
   expect read_clue(sample(), "[=11]s[=][=x]")
     == [:only_number("11"), :words("s"), :gap("="), :gap("=x")]
   expect read_clue(sample(), each("[=1]2", "1[=2]", "[=1][=2]")) == [:words("12")]
+}
+
+test "the answer or all the places mention the whole, one place a part, and any other list is a gap" {
+  (puzzle, id) = blue_moon()
+  for name in ["blue moon", "4,16", "4a,16d", "4 across, 16", "4/16"] {
+    expect read_clue(puzzle, "[{name}]") == [:mention(id)]
+  }
+
+  expect read_clue(puzzle, "[4][16]") == [:part(first_part(id)), :part(Part { id, index: 1 })]
+  expect write_clue(puzzle, read_clue(puzzle, "[16] of [4,16]")) == "[16d] of [4a,16d]"
+  for name in ["16,4", "4,16a", "4,16,3", "4,", "4,4", "3,7", "4 16"] {
+    expect read_clue(puzzle, "[{name}]") == [:gap(name)]
+  }
+}
+
+test "a list that fits two entries is a gap, and an answer that looks like a list is still found" {
+  var (puzzle, _) = blue_moon()
+  other = puzzle.add(Label { number: 4, direction: :down }, "24/7") else panic("it's free")
+  expect puzzle.add_place(other, Label { number: 16, direction: :across })
+  expect read_clue(puzzle, "[4,16][4,16a][24/7]")
+    == [:gap("4,16"), :mention(other), :mention(other)]
 }

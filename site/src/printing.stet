@@ -28,7 +28,7 @@ pub fn has_typed_lengths(entry: Entry) -> Bool {
     match piece {
       :words(words) => ending.add(words)
       :only_number(digits) => ending.add(digits)
-      :mention(_) | :gap(_) => ending.clear()
+      :mention(_) | :part(_) | :gap(_) => ending.clear()
     }
   }
 
@@ -65,6 +65,10 @@ spec fn as_printed(puzzle: Puzzle, piece: Piece) -> [u8] {
     :words(words) => words.bytes
     :only_number(digits) => digits.bytes
     :gap(_) => "_____".bytes
+    :part(part) => {
+      label = puzzle.find_place(part) else return []
+      place_as_printed(puzzle, label)
+    }
     :mention(id) => {
       entry = puzzle.entries.get(id) else return []
       place_as_printed(puzzle, entry.places[0]) + after_commas(puzzle, entry.places[1..])
@@ -106,6 +110,7 @@ pub fn print_piece(puzzle: Puzzle, piece: Piece) -> Text {
   claim result == as_printed(puzzle, piece)
 
   // The text of a mention of one place sends a solver there, and nowhere else.
+  claim if piece is :part(part) { leads_only_to(puzzle, result, part) }
   claim if piece is :mention(id) and puzzle.entry(id).places.size == 1 {
     leads_only_to(puzzle, result, Part { id, index: 0 })
   }
@@ -114,6 +119,7 @@ pub fn print_piece(puzzle: Puzzle, piece: Piece) -> Text {
     :words(words) => words
     :only_number(digits) => digits
     :mention(id) => print_place(puzzle, Part { id, index: 0 }) + print_later_places(puzzle, id)
+    :part(part) => print_place(puzzle, part)
     :gap(_) => printed_gap
   }
 }

@@ -87,3 +87,19 @@ test "a linked clue is listed at its first place, and each later place has a See
     and list.contains("over the 4 across,16,4 down (9)")
   expect list.contains("short (3)\n4 See 4 across\n5 Wax") and list.ends_with("\n16 See 4 across\n")
 }
+
+test "mentions follow their parts as places are added, swapped and removed" {
+  var (puzzle, id) = blue_moon()
+  comb = id_of(puzzle, "COMB")
+  expect puzzle.add_place(id, Label { number: 20, direction: :down })
+  puzzle.set_clue(comb, read_clue(puzzle, "[4][16][20] of [blue moon]"))
+  expect print_clue(puzzle, comb) == "11 4 16 20 of 4,16,20 (4)" and puzzle.needs(comb) == [id]
+  puzzle.renumber(first_part(id), Label { number: 20, direction: :down })
+  expect print_clue(puzzle, comb) == "11 20 16 4 of 20,16,4 (4)"
+  puzzle.remove_place(Part { id, index: 1 })
+  expect print_clue(puzzle, comb) == "11 20_____4 of 20,4 (4)"
+  puzzle.remove_place(first_part(id))
+  expect print_clue(puzzle, comb) == "11 __________4 of 4 (4)"
+  expect puzzle.add_place(id, Label { number: 30, direction: :down })
+  expect print_clue(puzzle, comb) == "11 __________4,30 of 4,30 (4)"
+}

@@ -1,6 +1,6 @@
 // The puzzle, and every change that can be made to it.
 import json { Json }
-import ./clue { Id, Part, Piece, mentioned, replace_mentions }
+import ./clue { Id, Part, Piece, mentioned, mentions, replace_mentions }
 import ./label { Citation, Direction, Label, Number, Places, max_number, max_places }
 
 pub data Entry {
@@ -47,7 +47,7 @@ pub type Puzzle {
     every b, second in @entries { a == b or are_apart(first.places, second.places) }
   }
   claim every _, entry in @entries { has_no_repeats(entry.places) }
-  // Every mention is of an entry that's in the puzzle.
+  // Every mention is of an entry that's in the puzzle, or of one of its several places.
   claim every _, entry in @entries {
     every piece in entry.clue { is_sound(piece, @entries) }
   }
@@ -64,7 +64,13 @@ fn has_no_repeats(places: [Label]) -> Bool {
 }
 
 fn is_sound(piece: Piece, entries: Map<Id, Entry>) -> Bool {
-  if piece is :mention(id) { entries.has(id) } else { true }
+  match piece {
+    :mention(id) => entries.has(id)
+    :part(part) => entries.get(part.id) is some(entry)
+      and entry.places.size > 1
+      and 0 <= part.index < entry.places.size
+    else => true
+  }
 }
 
 pub fn Puzzle.new(title: Str = "") -> Puzzle { Puzzle { title } }
@@ -131,17 +137,21 @@ pub fn Puzzle.fitting(self, citation: Citation) -> List<Part> {
   labels.filter(label => citation.fits(label)).filter_map(label => @at(label))
 }
 
+// An entry's only part is the whole of it.
+pub fn Puzzle.mention_of(self, part: Part) -> Piece {
+  if @entry(part.id).places.size == 1 { :mention(part.id) } else { :part(part) }
+}
+
 pub fn Puzzle.needs(self, id: Id) -> List<Id> { mentioned(@entry(id).clue) }
 
 pub fn Puzzle.needed_by(self, id: Id) -> List<Id> {
-  @in_order().filter(other => @entry(other).clue.has(:mention(id)))
+  @in_order().filter(other => mentions(@entry(other).clue, id))
 }
 
 pub fn Puzzle.links(self) -> List<Link> {
   // There's an arrow for every mention, and for nothing else.
   claim every link: Link {
-    result.has(link)
-      == (@entries.get(link.to) is some(entry) and entry.clue.has(:mention(link.from)))
+    result.has(link) == (@entries.get(link.to) is some(entry) and mentions(entry.clue, link.from))
   }
 
   @in_order().flat_map(to => links_into(to, @entry(to).clue))
@@ -149,7 +159,7 @@ pub fn Puzzle.links(self) -> List<Link> {
 
 fn links_into(to: Id, clue: [Piece]) -> List<Link> {
   claim every link: Link {
-    result.has(link) == (link.to == to and clue.has(:mention(link.from)))
+    result.has(link) == (link.to == to and mentions(clue, link.from))
   }
 
   mentioned(clue).map(from => Link { from, to })
@@ -352,6 +362,62 @@ pub fn Puzzle.shift(edit self, first: Number, distance: Int) {
       if label.number < first { label } else { Label { ..label, number: label.number + distance } }
     })
   }
+}
+
+// The places that a mention sends a solver to.
+spec fn places_meant(puzzle: Puzzle, piece: Piece) -> [Label] {
+  match piece {
+    :mention(id) => if puzzle.entries.get(id) is some(entry) { entry.places } else { [] }
+    :part(part) => if puzzle.find_place(part) is some(label) { [label] } else { [] }
+    else => []
+  }
+}
+
+// Removes one of an entry's several places, and leaves a gap wherever that part was mentioned.
+pub fn Puzzle.remove_place(edit self, part: Part) {
+  require is_sound(:part(part), @entries)
+  claim @title == old @title
+  claim every id: Id { @entries.has(id) == old @entries.has(id) }
+  claim every id, was in old @entries {
+    @entries.get(id) is some(now)
+      and now == Entry { ..was, places: now.places, clue: now.clue }
+      and now.places == (if id == part.id { was.places.without(part.index) } else { was.places })
+      and now.clue.size == was.clue.size
+  }
+
+  // A mention of another of its parts still leads to that part's place, and to no other.
+  claim every id, was in old @entries {
+    every i, piece in was.clue {
+      now = @entries[id].clue[i]
+      if piece == :part(part) {
+        now is :gap(_)
+      } else if piece is :part(other) and other.id == part.id {
+        now.needed() == part.id and places_meant(self, now) == places_meant(old self, piece)
+      } else {
+        now == piece
+      }
+    }
+  }
+
+  gap = Piece.gap("part of {@entry(part.id).name()}")
+  leaves_one = @entry(part.id).places.size == 2
+  var kept = Map<Id, Entry>()
+  for id, entry in @entries {
+    var places: List<Label> = entry.places
+    if id == part.id { _ = places.remove(part.index) }
+    clue = entry.clue.map(piece => after_removal(piece, part, gap, leaves_one))
+    kept[id] = Entry { ..entry, places, clue }
+  }
+
+  @entries = kept
+}
+
+fn after_removal(piece: Piece, removed: Part, gap: Piece, leaves_one: Bool) -> Piece {
+  :part(part) = piece else return piece
+  if part.id != removed.id { return piece }
+  if part == removed { return gap }
+  if leaves_one { return :mention(part.id) }
+  if part.index < removed.index { piece } else { :part(Part { ..part, index: part.index - 1 }) }
 }
 
 // Removes an entry, and leaves a gap wherever it was mentioned.

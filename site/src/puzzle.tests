@@ -98,3 +98,14 @@ test "a saved entry is refused if it has no place, a place twice, or another's" 
     expect json.try_decode<Puzzle>(saved.replace(own, json.encode(places))) is none
   }
 }
+
+test "a saved puzzle is refused if it mentions a part that isn't one of several" {
+  var (puzzle, bee, drone) = bee_and_drone()
+  expect puzzle.add_place(bee, one_down)
+  puzzle.set_clue(drone, [:part(first_part(bee))])
+  (saved, own) = (json.encode(puzzle), json.encode(first_part(bee)))
+  expect json.try_decode<Puzzle>(saved) == puzzle
+  for (id, index) in [(bee, 2), (bee, -1), (drone, 0), (7, 0)] {
+    expect json.try_decode<Puzzle>(saved.replace(own, json.encode(Part { id, index }))) is none
+  }
+}

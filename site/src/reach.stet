@@ -1,5 +1,5 @@
 // Which entries a solver can get to, and in what order.
-import ./clue { Id, Piece }
+import ./clue { Id, Piece, mentions }
 import ./puzzle { Entry, Puzzle }
 
 // The step at which each reachable entry can first be solved, counting from 1.
@@ -10,7 +10,7 @@ pub fn solving_steps(puzzle: Puzzle, withheld: Id? = none) -> Steps {
   // An entry is reachable exactly when it stands alone or everything it needs is reachable.
   claim every id, entry in puzzle.entries {
     has_all = every piece in entry.clue {
-      piece is not :gap(_) and (if piece is :mention(needed) { result.has(needed) })
+      piece is not :gap(_) and (if piece.needed() is some(needed) { result.has(needed) })
     }
 
     result.has(id) == (id != withheld and (entry.is_unaided or has_all))
@@ -20,7 +20,7 @@ pub fn solving_steps(puzzle: Puzzle, withheld: Id? = none) -> Steps {
   // can't have yet.
   claim every id, entry in puzzle.entries {
     every piece in entry.clue {
-      if result.has(id) and not entry.is_unaided and piece is :mention(needed) {
+      if result.has(id) and not entry.is_unaided and piece.needed() is some(needed) {
         result.has(needed) and result[needed] < result[id]
       }
     }
@@ -90,6 +90,7 @@ fn is_known(piece: Piece, step: Int, steps: Steps) -> Bool {
   match piece {
     :words(_) | :only_number(_) => true
     :mention(id) => steps.get(id) is some(solved) and solved < step
+    :part(part) => steps.get(part.id) is some(solved) and solved < step
     :gap(_) => false
   }
 }
@@ -108,7 +109,7 @@ pub fn hanging_on(puzzle: Puzzle, id: Id) -> List<Id> {
   claim if solving_steps(puzzle) returns steps {
     every other, entry in puzzle.entries {
       leans = any piece in entry.clue {
-        piece is :mention(needed) and (needed == id or result.has(needed))
+        piece.needed() is some(needed) and (needed == id or result.has(needed))
       }
 
       result.has(other) == (other != id and steps.has(other) and not entry.is_unaided and leans)
@@ -118,7 +119,7 @@ pub fn hanging_on(puzzle: Puzzle, id: Id) -> List<Id> {
   // The page shows how many there are, so none is counted twice.
   claim result.all_distinct(other => other)
 
-  if not puzzle.entries.any((_, entry) => entry.clue.has(:mention(id))) {
+  if not puzzle.entries.any((_, entry) => mentions(entry.clue, id)) {
     proof is_not_missed(puzzle, id, Int.max_value())
     return []
   }
@@ -129,7 +130,7 @@ pub fn hanging_on(puzzle: Puzzle, id: Id) -> List<Id> {
 
 // Up to any step, a solver loses nothing else by missing an entry that no clue mentions.
 proof fn is_not_missed(puzzle: Puzzle, id: Id, last_step: Int) {
-  require every _, entry in puzzle.entries { not entry.clue.has(:mention(id)) }
+  require every _, entry in puzzle.entries { not mentions(entry.clue, id) }
   claim if solving_steps(puzzle) returns steps
       and solving_steps(puzzle, withheld: id) returns rest {
     every other, step in steps { step > last_step or other == id or rest.has(other) }

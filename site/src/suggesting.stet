@@ -1,32 +1,42 @@
-// The entries that are offered while a mention is being typed, and what picking one does.
+// The entries and parts that are offered while a mention is being typed, and what picking one does.
 import unicode
 import widgets/combobox
-import ./clue { Id }
-import ./notation { entries_named }
+import ./clue { Id, Part, Piece }
+import ./notation { mentions_named }
 import ./puzzle { Puzzle }
 
-// A picked entry's mention goes between `before` and `after`. Tab and Enter pick the first.
-pub data Suggestions { before: Text, entries: List<Id>, after: Text }
+// A picked mention goes between `before` and `after`. Tab and Enter pick the first.
+pub data Suggestions { before: Text, mentions: List<Piece>, after: Text }
 
 pub fn suggest(puzzle: Puzzle, own: Id, source: Str, caret: Int) -> Suggestions? {
   typed = try combobox.word_at(source, caret, "[")
 
   // A pick replaces all that's in the brackets, so it has to match the part after the caret too.
   (ending, after) = rest_of_bracket(typed.after)
-  entries = entries_beginning(puzzle, own, typed.word + ending)
-  Suggestions { before: typed.before, entries, after }
+  mentions = mentions_beginning(puzzle, own, typed.word + ending)
+  Suggestions { before: typed.before, mentions, after }
 }
 
-// An entry that's named in full comes first. Only then is a clue offered its own entry.
-fn entries_beginning(puzzle: Puzzle, own: Id, start: Str) -> List<Id> {
-  named = entries_named(puzzle, start)
-  begun = puzzle.in_order().filter(id => {
+// Whatever is named in full comes first. Only then is a clue offered its own entry.
+fn mentions_beginning(puzzle: Puzzle, own: Id, start: Str) -> List<Piece> {
+  (lower, upper) = (start.lower_ascii(), unicode.upper(start))
+  var begun = List<Piece>()
+  for id in puzzle.in_order().filter(it => it != own) {
     entry = puzzle.entry(id)
-    entry.short_places().starts_with(start.lower_ascii())
-      or entry.answer.starts_with(unicode.upper(start))
-  })
+    parts = List
+      .filled_by(entry.places.size, index => Part { id, index })
+      .filter(part => puzzle.place(part).short().starts_with(lower))
+    numbers = entry.places.map(label => "{label.number}").join(",")
+    is_listed = numbers.starts_with(lower) or entry.short_places().starts_with(lower)
+    if is_listed or not parts.is_empty() or entry.answer.starts_with(upper) {
+      begun.push(:mention(id))
+    }
 
-  named + begun.filter(id => id != own and not named.has(id))
+    if entry.places.size > 1 { begun.append(parts.map(part => Piece.part(part))) }
+  }
+
+  named = mentions_named(puzzle, start)
+  named + begun.filter(mention => not named.has(mention))
 }
 
 // Splits the text after the caret at the bracket that closes this mention, if there is one.

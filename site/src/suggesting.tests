@@ -1,12 +1,12 @@
 import ./notation { read_clue, write_piece }
 import ./sample { sample }
-import ./sketches { first_part, id_of }
+import ./sketches { blue_moon, first_part, id_of }
 
 // The field's text after Tab or Enter.
 fn accepted(puzzle: Puzzle, own: Id, source: Str, caret: Int) -> Text {
   found = suggest(puzzle, own, source, caret) else return source
-  first = found.entries.first() else return source
-  found.before + write_piece(puzzle, :mention(first)) + found.after
+  first = found.mentions.first() else return source
+  found.before + write_piece(puzzle, first) + found.after
 }
 
 test "wherever the caret is, Tab and Enter don't change what a finished mention means" {
@@ -39,4 +39,17 @@ test "a new mention takes none of the words that follow it" (picks: List<Fragmen
 test "a name that has been begun is finished, with or without its closing bracket" {
   source = each("See [be or [4a]", "See [be] or [4a]")
   expect accepted(sample(), 1, source, "See [be".size) == "See [3d] or [4a]"
+}
+
+test "Tab and Enter keep a part a part, and the whole the whole" {
+  (puzzle, _) = blue_moon()
+  for source in ["[4]", "[16]", "[16d]", "[4,16]", "[4a,16d]", "[4, 16]", "[blue moon]", "[16,4]"] {
+    for caret in 0..=source.size {
+      expect read_clue(puzzle, accepted(puzzle, 1, source, caret)) == read_clue(puzzle, source)
+    }
+  }
+
+  for (begun, finished) in [("[16", "[16d]"), ("[4,", "[4a,16d]"), ("[blu", "[4a,16d]")] {
+    expect accepted(puzzle, 1, begun, begun.size) == finished
+  }
 }

@@ -1,6 +1,6 @@
 // Which unreachable entries wait on which others, directly or not.
 import graph
-import ./clue { Id, mentioned }
+import ./clue { Id, mentioned, mentions }
 import ./puzzle { Puzzle }
 import ./reach { Steps }
 
@@ -13,7 +13,7 @@ pub spec fn is_stuck(puzzle: Puzzle, steps: Steps, id: Id) -> Bool {
 // Neither entry can be reached, and the clue of `id` mentions `other`.
 spec fn waits_directly(puzzle: Puzzle, steps: Steps, id: Id, other: Id) -> Bool {
   entry = puzzle.entries.get(id) else return false
-  entry.clue.has(:mention(other)) and not steps.has(id) and not steps.has(other)
+  mentions(entry.clue, other) and not steps.has(id) and not steps.has(other)
 }
 
 spec fn waits_within(puzzle: Puzzle, steps: Steps, id: Id, other: Id, arrows: Int) -> Bool {
@@ -117,5 +117,5 @@ fn blocked_by(puzzle: Puzzle, steps: Steps, id: Id) -> List<Id> {
 
   if steps.has(id) { return [] }
   puzzle.entries.keys()
-    .filter(other => puzzle.entries[other].clue.has(:mention(id)) and not steps.has(other))
+    .filter(other => mentions(puzzle.entries[other].clue, id) and not steps.has(other))
 }
