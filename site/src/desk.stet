@@ -3,9 +3,9 @@ import storage
 import widgets/toasts
 import ./clue { Id }
 import ./edits { Edits, Field }
-import ./label { Label }
+import ./label { Label, max_places }
 import ./layout { arrange }
-import ./puzzle { Puzzle }
+import ./puzzle { Entry, Puzzle }
 import ./reach { hanging_on, solving_steps }
 import ./sample { sample }
 
@@ -15,8 +15,12 @@ var history = Edits()
 // This outlasts a deletion, so that Undo opens the entry again.
 var last_selected: Id? = none
 
-// The place that the editor's form shows for the open entry. It's none if the number isn't valid.
-pub var wanted_label: Label? = none
+pub type NewPlace = blank | invalid | valid(Label)
+
+// The place that the editor shows for each of the open entry's parts, which is none if its number
+// isn't valid, and the one that it shows for adding.
+pub var wanted_places = List<Label?>.filled(max_places, none)
+pub var new_place = NewPlace.blank
 
 pub live puzzle = @saved.value
 pub live steps = solving_steps(@puzzle)
@@ -38,17 +42,29 @@ pub live is_unreadable = @saved.is_unreadable
 // Every way of leaving an entry comes through here, so none drops a changed place without a word.
 pub fn select(id: Id?, is_quiet: Bool = false) {
   if @selected is some(open) and open != id and not is_quiet {
-    entry = @puzzle.entry(open)
-    if @wanted_label != entry.places[0] {
-      toasts.show("{entry.name()} is still {entry.places[0].long()}.", kind: :warning)
-    }
+    report_dropped_places(@puzzle.entry(open))
   }
 
   finish_typing()
   @last_selected = id
 }
 
-pub fn want_label(label: Label?) { @wanted_label = label }
+fn report_dropped_places(entry: Entry) {
+  var kept = List<Text>()
+  for index, label in entry.places {
+    if @wanted_places[index] != label { kept.push(label.long()) }
+  }
+
+  if not kept.is_empty() {
+    toasts.show("{entry.name()} is still {kept.join(" and ")}.", kind: :warning)
+  }
+
+  if @new_place != :blank { toasts.show("No place was added to {entry.name()}.", kind: :warning) }
+}
+
+pub fn want_place(index: Int, label: Label?) { @wanted_places[index] = label }
+
+pub fn want_new_place(place: NewPlace) { @new_place = place }
 
 // Makes a change as one step to undo.
 pub fn change(make_change: fn(edit Puzzle)) {

@@ -7,9 +7,9 @@ import ./desk
 import ./findings { Names }
 import ./needs { LooseNumbers, Needs }
 import ./notation { read_answer }
+import ./places { PlaceForms, apply_free_places, leaving_gaps }
 import ./puzzle { Entry, Puzzle }
 import ./reach { Steps }
-import ./renumbering { LabelForm, renumber }
 
 pub fn add_entry() {
   label = desk.puzzle.free_label() else return
@@ -22,19 +22,14 @@ pub fn delete_entry(id: Id) {
   name = desk.puzzle.entry(id).name()
   gaps = desk.puzzle.needed_by(id).count(other => other != id)
   desk.change(it => it.delete(id))
-  leaving = if gaps == 0 { "" } else { ", leaving a gap in {gaps.with_noun("clue", "clues")}" }
-  desk.offer_undo("Deleted {name}{leaving}.")
+  desk.offer_undo("Deleted {name}{leaving_gaps(gaps)}.")
 }
 
-// Done moves the entry to a new place that's free, but it never swaps.
+// Done moves each part to a new place that's free, but it never swaps.
 action finish(id: Id) {
   skip if running
 
-  if desk.wanted_label is some(label) and desk.puzzle.at(label) is none {
-    if not await renumber(:entry(id, label)) { return }
-  }
-
-  desk.select(none)
+  if await apply_free_places(id) { desk.select(none) }
 }
 
 pub view Editor(id: Id, entry: Entry) {
@@ -56,7 +51,7 @@ pub view Editor(id: Id, entry: Entry) {
     <p class="standing" class.danger={not desk.steps.has(id)} role="status">
       {standing(desk.puzzle, desk.steps, id)}
     </p>
-    <LabelForm key={entry.places[0]} id={id} label={entry.places[0]}/>
+    <PlaceForms id={id} places={entry.places}/>
     <label>
       "Answer"
       <input

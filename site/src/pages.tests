@@ -1,7 +1,13 @@
 // Ways for page tests to read the screen.
 import test_tabs { BrowserTab, css, open_tab }
+import ./label { Direction }
 
 pub fn is_listed(tab: BrowserTab, line: Str) -> Bool { tab.texts(css(".clue-list li")).has(line) }
+
+// This is for a puzzle that has both headings.
+pub fn listed_under(tab: BrowserTab, direction: Direction) -> List<Text> {
+  tab.texts(css(".clue-list ul:nth-of-type({Int(direction) + 1}) li"))
+}
 
 pub fn unreachable(tab: BrowserTab) -> List<Text> { tab.texts(css(".slip.stuck strong")) }
 
@@ -33,4 +39,10 @@ pub fn paste_list(tab: BrowserTab, list: Str) {
   tab.type("Paste a clue list", "")
   tab.paste("Paste a clue list", list)
   tab.click("Map these clues")
+}
+
+pub fn add_place(tab: BrowserTab, number: Str, direction: Str) {
+  tab.type("Number of a new place", number)
+  tab.type("Direction of a new place", direction)
+  tab.click("Add place")
 }

@@ -320,6 +320,28 @@ pub fn Puzzle.renumber(edit self, part: Part, label: Label) {
   @entries[part.id].places[part.index] = label
 }
 
+// The moves, in order, that take an entry's parts to those of their `wanted` places that are free.
+// One move may free a place for the next.
+pub fn Puzzle.free_moves(self, id: Id, wanted: [Label?]) -> List<(Part, Label)> {
+  // None of them displaces another entry.
+  claim every move in result {
+    move.0.id == id and every other, entry in @entries { other == id or not entry.places.has(move.1) }
+  }
+
+  var places: List<Label> = copy @entry(id).places, moves = List<(Part, Label)>()
+  count = places.size
+  for _ in 0..count {
+    for index in 0..count {
+      label = wanted[index] else continue
+      if places.has(label) or (@at(label) is some(holder) and holder.id != id) { continue }
+      places[index] = label
+      moves.push((Part { id, index }, label))
+    }
+  }
+
+  moves
+}
+
 spec fn shifted(label: Label, first: Int, distance: Int) -> Int {
   if label.number < first { label.number } else { label.number + distance }
 }

@@ -1,19 +1,19 @@
-// The two ways to renumber: one entry at a time, or every number from some point on.
+// The two ways to renumber: one part at a time, or every number from some point on.
 import widgets/dialog
-import ./clue { Id, Part }
+import ./clue { Part }
 import ./desk
-import ./label { Direction, Label, Number, max_number }
+import ./label { Label, Number, max_number }
 import ./loose { left_behind }
 import ./puzzle { Puzzle }
 
-pub type Move = entry(id: Id, label: Label) | shift(first: Number, distance: Int)
+pub type Move = parts(List<(Part, Label)>) | shift(first: Number, distance: Int)
 
 // Asks first if that would leave a plain number behind. It returns whether the move was made.
 pub fn renumber(move: Move) -> Bool {
   seen = copy desk.puzzle
   var next = copy seen
   match move {
-    :entry(id, label) => next.renumber(Part { id, index: 0 }, label)
+    :parts(moves) => for (part, label) in moves { next.renumber(part, label) }
     :shift(first, distance) => next.shift(first, distance)
   }
 
@@ -35,52 +35,6 @@ fn agrees_to_leave(names: [Text]) -> Bool {
   clues = if others.is_empty() { last } else { "{others.join(", ")} and {last}" }
   detail = "Unlinked numbers in {clues} won’t follow this renumbering."
   await dialog.confirm("Leave numbers behind?", detail: detail, accept: "Renumber anyway")
-}
-
-// Nothing changes until it's submitted, so that a half-typed number can't displace another entry.
-pub view LabelForm(id: Id, label: Label) {
-  var number: Number? = label.number
-  var direction = label.direction
-
-  live wanted = @number.map(it => Label { number: it, direction: @direction })
-  live displaced = if @wanted is some(wanted) and wanted != label {
-    desk.puzzle.at(wanted)
-  } else {
-    none
-  }
-
-  task tell_the_desk {
-    restart on @wanted
-
-    desk.want_label(@wanted)
-  }
-
-  action submit() {
-    skip if running
-
-    _ = await renumber(:entry(id, @wanted else return))
-    Window.focus("number")
-  }
-
-  <form class="label-form" on.submit={submit()}>
-    <input
-      id="number"
-      aria-label="Number"
-      inputmode="numeric"
-      autocomplete="off"
-      value={edit @number}
-    />
-    <select aria-label="Direction" value={edit @direction}>
-      for choice in Direction.all { <option value={choice.name}>{choice.name}</option> }
-    </select>
-    <button class.primary={@wanted != label} disabled={@wanted is none or @wanted == label}>
-      if @displaced is some(other) {
-        "Swap with {desk.puzzle.entry(other.id).name()}"
-      } else {
-        "Renumber"
-      }
-    </button>
-  </form>
 }
 
 pub view ShiftDialog(on.close) {
@@ -150,5 +104,14 @@ fn why_not_shift(puzzle: Puzzle, first: Number?, distance: Int) -> Text? {
 
 fn preview(puzzle: Puzzle, first: Number, distance: Int) -> Text {
   moved = numbers_from(puzzle, first)
-  "{moved.size.with_noun("entry", "entries")} will move, starting with {moved[0]} → {moved[0] + distance}."
+  has_parts = puzzle.entries.any(
+    (_, entry) => entry.places.size > 1 and entry.places.any(label => label.number >= first)
+  )
+  count = if has_parts {
+    moved.size.with_noun("place", "places")
+  } else {
+    moved.size.with_noun("entry", "entries")
+  }
+
+  "{count} will move, starting with {moved[0]} → {moved[0] + distance}."
 }
