@@ -1,5 +1,5 @@
 import test_tabs { BoundingBox, css, open_tab }
-import ./pages { paste_list }
+import ./pages { add_place, paste_list }
 import ./sketches { list_with_steps }
 
 with test_tabs
@@ -57,6 +57,20 @@ test "the page fits a phone" {
   tab.resize(390, 800)
   tab.click("13 across HONEYMOON")
   expect not tab.overflows_horizontally(css("html"))
+}
+
+test "an entry's twelve places fit on its slip, and on a phone" {
+  set_time_limit(120s)
+  tab = open_tab("/")
+  tab.resize(390, 800)
+  tab.set_reduced_motion(true)
+  tab.click("3 down BEE")
+  for number in 101..=111 { add_place(tab, "{number}", "down") }
+  tab.click("9 down DRONE")
+  slip = ".paper[aria-label$=BEE]"
+  for box in ["html", "#side", slip] { expect not tab.overflows_horizontally(css(box)) }
+  (paper, title) = (tab.bounding_box(css(slip)), tab.bounding_box(css("{slip} .title")))
+  expect title.y + title.height < paper.y + paper.height
 }
 
 test "nothing that's clicked or typed makes the page fail" {

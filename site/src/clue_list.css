@@ -9,7 +9,7 @@ ul { margin: 0; padding: 0; list-style: none }
 
 li button {
   display: grid;
-  grid-template-columns: 1.8rem minmax(0, 1fr);
+  grid-template-columns: fit-content(45%) minmax(0, 1fr);
   align-items: baseline;
   gap: 0.55rem;
   width: 100%;
@@ -24,6 +24,6 @@ li button {
 
 li button:hover { background: var(--cream) }
 li button[aria-pressed="true"] { background: var(--selected) }
-li b { border-radius: 3px; background: var(--shade); text-align: center }
+li b { min-width: 1.8rem; padding-inline: 2px; border-radius: 3px; background: var(--shade); text-align: center }
 li.stuck b { background: #f7dcd5; color: var(--red-ink) }
 li small { color: var(--pencil); font: 700 0.68rem var(--font-sans); letter-spacing: 0.06em }

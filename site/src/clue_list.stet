@@ -7,7 +7,7 @@ import ./label { Direction }
 import ./loose { clues_with_loose_numbers }
 import ./printing { print_list, print_numbers, print_see }
 import ./puzzle { Entry }
-import ./wording { Wording }
+import ./wording { PlaceList, Wording }
 
 var shows_answers = false
 
@@ -56,7 +56,7 @@ view Line(part: Part, entry: Entry) {
 
   <li class.stuck={not desk.steps.has(id)} style.--step={desk.steps.get(id) else 1}>
     <button class="plain" aria-pressed={desk.selected == id} on.click={desk.select(id)}>
-      <b>"{print_numbers(desk.puzzle, part)} "</b>
+      <b><PlaceList text={print_numbers(desk.puzzle, part)}/>" "</b>
       <span>
         if part.index > 0 {
           "{print_see(desk.puzzle, id)}"

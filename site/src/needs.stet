@@ -5,6 +5,7 @@ import ./desk
 import ./loose { loose_numbers, marked, tied }
 import ./pen
 import ./puzzle { Entry, Link, Puzzle }
+import ./wording { PlaceList }
 
 pub view Needs(id: Id, clue: [Piece]) {
   needed = mentioned(clue)
@@ -26,7 +27,7 @@ view Need(link: Link, entry: Entry, needs_part: Bool) {
     <span>
       "Needs "
       <button class="link" on.click={desk.select(link.from)}>
-        "{entry.short_places()} {entry.answer}"
+        <PlaceList text={entry.short_places()}/>" {entry.answer}"
       </button>
     </span>
     <button

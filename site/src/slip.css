@@ -28,6 +28,12 @@
 .title b { font: 700 14px var(--font-serif); color: var(--ink) }
 .title strong { overflow: hidden; font-size: 13px; letter-spacing: 0.07em; text-overflow: ellipsis; white-space: nowrap }
 .title .long { font-size: 11px; letter-spacing: 0 }
+
+/* The answer goes below its places if they leave it no room, and the clue is cut short instead. */
+.linked { flex-wrap: wrap; row-gap: 0 }
+.linked b { line-height: inherit }
+.crowded b { font-size: 10px; line-height: 10px }
+
 .stuck .title b { color: var(--red-ink) }
 
 .clue {

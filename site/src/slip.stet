@@ -6,7 +6,7 @@ import ./clue { Id }
 import ./desk
 import ./layout { Spot, slip_height, slip_width }
 import ./puzzle { Entry }
-import ./wording { Wording }
+import ./wording { PlaceList, Wording }
 
 pub view Slip(id: Id, entry: Entry, spot: Spot, weight: Int) {
   <div
@@ -35,8 +35,8 @@ pub view Slip(id: Id, entry: Entry, spot: Spot, weight: Int) {
         }
       }
     >
-      <span class="title">
-        <b>{entry.short_places()}</b> <strong class.long={entry.answer.char_count() > 10}>
+      <span class="title" class.linked={entry.places.size > 1} class.crowded={entry.places.size > 4}>
+        <b><PlaceList text={entry.short_places()}/></b> <strong class.long={entry.answer.char_count() > 10}>
           {entry.answer}
         </strong>
       </span>

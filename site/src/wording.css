@@ -1,4 +1,5 @@
-.mention { color: var(--ink); font-weight: 700; white-space: nowrap }
+.mention { color: var(--ink); font-weight: 700 }
+.unbroken { white-space: nowrap }
 
 .gap {
   display: inline-block;

@@ -10,11 +10,26 @@ pub view Wording(entry: Entry) {
     match piece {
       :words(words) => "{words}"
       :only_number(digits) => "{digits}"
-      :mention(_) | :part(_) => <span class="mention">{print_piece(desk.puzzle, piece)}</span>
+      :mention(_) | :part(_) => <span class="mention"><PlaceList text={print_piece(desk.puzzle, piece)}/></span>
       :gap(reminder) => <mark class="gap">
         if reminder.is_blank() { "gap" } else { "gap: {reminder}" }
       </mark>
     }
   }
   " {added_lengths(entry)}"
+}
+
+// About as many characters as fit across a slip.
+const longest_unbroken = 20
+
+// A long list can break between two places, but never inside one.
+pub view PlaceList(text: Str) {
+  if text.size <= longest_unbroken {
+    <span class="unbroken">{text}</span>
+    return
+  }
+  for i, place in text.split(',').list() key i {
+    if i > 0 { "," <wbr/> }
+    <span class="unbroken">{place}</span>
+  }
 }
