@@ -82,8 +82,8 @@ drops with a warning.
   after it in lower case, or else its See line's, or else the heading's. With no heading, it takes the
   first place's. So "1,5 Down under" begins with a word, and "1,5 down under" doesn't. A direction that
   touches its number, as in "5D", may be in capitals, and a lone "a" or "d" is always a word.
-- A pasted See line matches a linked clue if it's at one of its later places, names its first place or
-  all of them, and has no lengths. It's optional, and makes no entry. Any other is an ordinary clue.
+- A pasted See line matches a linked clue if it's at one of its later places, names its first place,
+  and has no lengths. It's optional, and makes no entry. Any other is an ordinary clue.
 - A list that gives a place twice, or an entry thirteen places, is refused, naming the line.
 - Within a pasted clue, all of an entry's places in order link as the whole, even "1,100". If that would
   drop the word "across" or "down", they're all left unlinked.

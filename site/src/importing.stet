@@ -1,7 +1,7 @@
 // Reads a pasted clue list, such as one that was copied with its answers.
 import unicode
 import ./clue { Id, Piece, joined }
-import ./label { Citation, Direction, Label }
+import ./label { Citation, Direction, Label, begins_with_separator, max_places }
 import ./loose { LooseNumber, loose_numbers, tied }
 import ./notation { read_answer, read_clue }
 import ./printing { enumeration, printed_gap }
@@ -15,15 +15,47 @@ type WordLength = Int where 1 <= it <= 50
 // A line after its number, split at its lengths: "Idle worker ", "(5)" and " DRONE".
 data Parts { wording: Text, lengths: Text = "", rest: Text = "" }
 
+// The numbers that begin a line. A later one that has no direction of its own or of its See line's
+// takes `otherwise`.
+data Head { first: Label, later: List<Citation> = [], otherwise: Direction }
+
+data ClueLine { number: Int, head: Head, parts: Parts, answer: Text }
+
 pub fn import_list(text: Str) -> Puzzle {
-  var puzzle = Puzzle(), section: Direction? = none
-  var unread = Map<Id, Parts>()
+  (title, lines) = read_lines(text)
+  var puzzle = Puzzle(title: title), unread = Map<Id, Parts>()
+  for line in without_see_lines(lines) {
+    id = puzzle.add(line.head.first, line.answer) else fail repeat(line.number, line.head.first)
+    for citation in line.head.later {
+      label = Label {
+        number: citation.number,
+        direction: citation.direction else line.head.otherwise,
+      }
+
+      if not puzzle.add_place(id, label) { fail repeat(line.number, label) }
+    }
+
+    unread[id] = line.parts
+  }
+
+  // A clue may mention a later one, so none is read until all the entries are there.
+  for id, parts in unread { puzzle.set_clue(id, parts.clue(puzzle, id)) }
+  puzzle
+}
+
+fn repeat(number: Int, label: Label) -> BadLine {
+  BadLine { number, problem: "repeats {label.long()}" }
+}
+
+// Returns the title and the numbered lines.
+fn read_lines(text: Str) -> (Text, List<ClueLine>) {
+  var title = "", section: Direction? = none, found = List<ClueLine>()
   lines = text.lines().map(line => unicode.words(line).join(" "))
   for i, line in lines {
     if line.is_empty() { continue }
-    is_first = section is none and puzzle == Puzzle()
+    is_first = section is none and title.is_empty() and found.is_empty()
     if is_first and begins_with_title(lines[i..]) {
-      puzzle.title = line
+      title = line
       continue
     }
 
@@ -32,19 +64,21 @@ pub fn import_list(text: Str) -> Puzzle {
       continue
     }
 
-    (first, rest) = line.cut(' ')
-    if read_label(first, section) is some(label) {
-      parts = split_at_lengths(rest else "")
+    if read_head(line, section) is some((head, rest)) {
+      parts = split_at_lengths(rest)
       answer = parts.answer() else {
         problem = "ends with “{parts.rest.trim()}”, which isn’t an answer that fits {parts.lengths}"
         fail BadLine { number: i + 1, problem }
       }
 
-      id = puzzle.add(label, answer)
-        else fail BadLine { number: i + 1, problem: "repeats {label.long()}" }
-      unread[id] = parts
+      if head.later.size >= max_places {
+        fail BadLine { number: i + 1, problem: "has more than {max_places} places" }
+      }
+
+      if found.any(earlier => earlier.head.first == head.first) { fail repeat(i + 1, head.first) }
+      found.push(ClueLine { number: i + 1, head, parts, answer })
     } else if is_first {
-      puzzle.title = line
+      title = line
     } else {
       problem = if section is none {
         "needs Across or Down above it"
@@ -56,9 +90,44 @@ pub fn import_list(text: Str) -> Puzzle {
     }
   }
 
-  // A clue may mention a later one, so none is read until all the entries are there.
-  for id, parts in unread { puzzle.set_clue(id, parts.clue(puzzle, id)) }
-  puzzle
+  (title, found)
+}
+
+// Leaves out each See line that matches a linked clue, and gives its direction to that place.
+fn without_see_lines(take lines: List<ClueLine>) -> List<ClueLine> {
+  var matched = Set<Int>()
+  for see in copy lines {
+    target = see.target() else continue
+    (at, later) = place_of_see_line(lines, see.head.first, target) else continue
+    lines[at].head.later[later].direction = see.head.first.direction
+    matched.add(see.number)
+  }
+
+  lines.filter(line => not matched.has(line.number))
+}
+
+// The place that a line such as "5 See 1" names. It's none for any other kind of line.
+fn ClueLine.target(self) -> Citation? {
+  if not @head.later.is_empty() or not @parts.lengths.is_empty() { return none }
+  wording = @parts.wording.lower_ascii()
+  Citation.parse(try wording.trim_suffix(".").strip_prefix("see "))
+}
+
+// Which line's clue this See line is for, and which of its later numbers. If several would do, one
+// that has its direction written comes first, and then one that's under the same heading.
+fn place_of_see_line(lines: [ClueLine], label: Label, target: Citation) -> (Int, Int)? {
+  var matches = List<(Int, Int)>()
+  for at, line in lines {
+    if not target.fits(line.head.first) { continue }
+    for later, citation in line.head.later {
+      if citation.fits(label) { matches.push((at, later)) }
+    }
+  }
+
+  matches.min_by(((at, later)) => {
+    head = lines[at].head
+    (head.later[later].direction is none, head.otherwise != label.direction)
+  })
 }
 
 // A title that's set out as in a copied list may be one such as "3D Chess" or "Down".
@@ -72,10 +141,43 @@ fn read_heading(line: Str) -> Direction? {
   Direction.from_name(line.trim_suffix(":").lower_ascii())
 }
 
-fn read_label(word: Str, section: Direction?) -> Label? {
-  citation = try Citation.parse(word.trim_suffix("."))
-  Label { number: citation.number, direction: citation.direction else try section }
+// Reads "1", "1a.", "1,5", "1, 5 down", "1/5dn" and the like, and returns the rest of the line too.
+fn read_head(line: Str, section: Direction?) -> (Head, Str)? {
+  (opening, after_opening) = try read_number(line)
+  first = Label { number: opening.number, direction: opening.direction else try section }
+  var head = Head { first, otherwise: section else first.direction }, rest = after_opening
+  while begins_with_separator(rest) {
+    (citation, after) = try read_later_number(rest[1..].trim_start())
+    head.later.push(citation)
+    rest = after
+  }
+
+  if ends_head(rest) { (head, rest.trim_prefix(".").trim_start()) } else { none }
 }
+
+fn read_number(text: Str) -> (Citation, Str)? {
+  (word, rest) = split_word(text)
+  (try Citation.parse(word), rest)
+}
+
+// A word that's set off from the number is the clue's first, unless it's a direction in lower case.
+fn read_later_number(text: Str) -> (Citation, Str)? {
+  (citation, after) = try read_number(text)
+  (word, rest) = split_word(after.trim_prefix(" "))
+  goes_on = begins_with_separator(rest) and read_number(rest[1..].trim_start()) is not none
+  if citation.direction is not none or not (goes_on or ends_head(rest)) { return (citation, after) }
+  match word {
+    "across" | "ac" => (Citation { ..citation, direction: Direction.across }, rest)
+    "down" | "dn" => (Citation { ..citation, direction: Direction.down }, rest)
+    else => (citation, after)
+  }
+}
+
+fn split_word(text: Str) -> (Str, Str) {
+  unicode.split_prefix_where(text, c => not (c is ' ' | ',' | '/' | '.'))
+}
+
+fn ends_head(rest: Str) -> Bool { rest.trim_prefix(".").bytes is [] | [' ', ..] }
 
 // The lengths are the last parentheses that begin with the length of a word.
 fn split_at_lengths(line: Str) -> Parts {

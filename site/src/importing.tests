@@ -115,3 +115,67 @@ test "a whole word is never lost, and a number is linked wherever none would be"
 
 expect import_list("1a Where 3s work (4)\n3d Worker (3)").entry(1).clue
   == [:words("Where "), :mention(2), :words("s work")]
+
+// Each entry's places, in the order that they were pasted.
+fn places_in(list: Str) -> Text {
+  import_list(list).entries.map((_, entry) => entry.short_places()).join(" ")
+}
+
+test "a later number takes its written direction, or else its See line's, or else the heading's" {
+  for joint in [",", ", ", "/"] {
+    expect places_in("Across\n1{joint}5 Play (3,7)") == "1a,5a"
+    expect places_in("Down\n1a{joint}5. Play (3,7)") == "1a,5d"
+    expect places_in("1d{joint}5 Play (3,7)") == "1d,5d"
+    for see in ["See 1", "see 1 across", "See 1a."] {
+      expect places_in("Across\n1{joint}5 Play (3,7)\nDown\n5 {see}") == "1a,5d"
+    }
+
+    for written in ["d", "D", "dn", "-down", " dn", " down"] {
+      expect places_in("Across\n1{joint}5{written} Play (3,7)") == "1a,5d"
+      expect places_in("Across\n1{joint}5{written}{joint}9 Play\n5 See 1") == "1a,5d,9a 5a"
+    }
+  }
+}
+
+test "a linked clue keeps its first word, unless that's a direction in lower case" {
+  for wording in [
+    "Down there", "ACROSS it", "a play", "d’Arc", "down-and-out", "down, out", "7 up",
+  ] {
+    list = "Across\n1,5 {wording} (3,7)\n5 See 1\n"
+    expect print_list(import_list(list)) == list
+  }
+}
+
+test "a See line that matches no linked clue is an ordinary clue" {
+  expect places_in("Across\n1 Play (3)\n5 See 1") == "1a 5a"
+  for line in ["5 See 2", "5 See 1 down", "5 See 1 (7)", "5 See 1 now"] {
+    expect places_in("Across\n1,5 Play (3,7)\nDown\n{line}") == "1a,5a 5d"
+  }
+}
+
+expect places_in("Across\n5 See 3\nDown\n3,5 Play") == "3d,5a"
+expect places_in("Across\n4,4 Play\nDown\n4 See 4") == "4a,4d"
+expect places_in("Across\n1,5,5a Play\n5 See 1\nDown\n5 See 1") == "1a,5d,5a"
+expect places_in("Across\n1,5 Play\nDown\n1,5 Film\n5 See 1") == "1a,5a 1d,5d"
+
+test "a list that gives a place twice is refused at the second line that does" {
+  for (lines, number) in [
+    ("1,5 Play\n5 Animal", 3), ("5 Animal\n9,5 Play", 3), ("1,5,5 Play", 2), ("5,5 Play", 2),
+    ("1,5 Play\n2,5 Film\n5 See 1", 3), ("1,5 Play\n5 See 1\n5 See 1", 4), ("1,5 Play\n5 See 2", 3),
+  ] {
+    refusal = places_in("Across\n{lines}") catch bad { "{bad.number} {bad.problem}" }
+    expect refusal == "{number} repeats 5 across"
+  }
+}
+
+expect import_list("Down\n1,2,3,4,5,6,7,8,9,10,11,12 Long").entry(1).places.size == 12
+
+expect import_list("Down\n1,2,3,4,5,6,7,8,9,10,11,12,13 Long") fails BadLine {
+  number: 2,
+  problem: "has more than 12 places",
+}
+
+test "a line whose numbers break off is refused" {
+  head = each("1,", "1,5,", "1,0", "1,1000", "1,5th", "1,,5", "1.5")
+  expect import_list("Across\n{head} Play (3,7)") fails BadLine { number: 2, .. }
+}

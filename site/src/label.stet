@@ -60,3 +60,6 @@ pub fn parse_citations(text: Str) -> List<Citation>? {
 pub fn all_fit(citations: [Citation], places: [Label]) -> Bool {
   citations.size == places.size and every i, citation in citations { citation.fits(places[i]) }
 }
+
+// Whether this text begins with what can come between two places of a list.
+pub fn begins_with_separator(text: Str) -> Bool { text.bytes is [',' | '/', ..] }

@@ -1,6 +1,6 @@
 import json
 import test_tabs { BrowserTab, css, open_blank_tab, open_tab }
-import ./pages { arrow_count, is_listed }
+import ./pages { arrow_count, is_listed, listed_under, paste_list }
 import ./sketches { sketch }
 
 with test_tabs
@@ -186,4 +186,14 @@ test "a puzzle that was saved before there were linked entries opens and prints 
   expect tab.copied()
     == "Mine\n\nAcross\n1 Team of 11 (3) BEE\n5 See 1 across\n\nDown\n1 Idle 1 across, 5 or _____ (5) DRONE\n"
   expect arrow_count(tab) == 3 and tab.texts(css(".stamp")) == ["gap", "unaided"]
+}
+
+test "a pasted list that gives a linked clue's place to another is refused, and the puzzle stays" {
+  tab = open_tab("/")
+  paste_list(tab, "Across\n1,5 Big play (3,7)\n5 Animal (4)")
+  expect tab.is_visible("Line 3 repeats 5 across.") and tab.count(css(".slip")) == 17
+  tab.click("Cancel")
+  paste_list(tab, "Across\n1,5dn Big play (3,7)\n5 Animal (4)")
+  expect listed_under(tab, :across) == ["1,5 down Big play (3,7)", "5 Animal (4)"]
+  expect listed_under(tab, :down) == ["5 See 1"]
 }
