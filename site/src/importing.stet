@@ -1,8 +1,8 @@
 // Reads a pasted clue list, such as one that was copied with its answers.
 import unicode
-import ./clue { Id, Piece, joined }
+import ./clue { Id, Part, Piece, joined }
 import ./label { Citation, Direction, Label, begins_with_separator, max_places }
-import ./loose { LooseNumber, loose_numbers, tied }
+import ./loose { LooseList, LooseNumber, loose_lists, loose_numbers, tied }
 import ./notation { read_answer, read_clue }
 import ./printing { enumeration, printed_gap }
 import ./puzzle { Entry, Puzzle }
@@ -221,21 +221,41 @@ fn unknown_answer(lengths: Str) -> Text? {
   words.join(" ")
 }
 
-// Reads a clue, and links each number in it that it safely can.
+// Reads a clue, and links each list of places in it that it safely can, and then each other number.
 fn linked(puzzle: Puzzle, id: Id, wording: Str) -> List<Piece> {
   clue = read_clue(puzzle, wording.replace(printed_gap, "[?]"))
   var entry = Entry { ..puzzle.entry(id), clue }
-  loop {
-    loose = loose_numbers(puzzle, entry).first_where(it => is_safe_to_link(puzzle, it))
-      else return entry.clue
-    entry.clue = tied(entry.clue, loose, puzzle.mention_of(loose.fits[0]))
+  while next_link(puzzle, entry) is some((loose, mention)) {
+    entry.clue = tied(entry.clue, loose, mention)
   }
+
+  entry.clue
 }
 
-// Whether it can only mean one entry, and any whole "across" or "down" in it would still be
-// printed.
-fn is_safe_to_link(puzzle: Puzzle, loose: LooseNumber) -> Bool {
-  [part] = loose.fits else return false
+fn next_link(puzzle: Puzzle, entry: Entry) -> (LooseNumber, Piece)? {
+  lists = loose_lists(puzzle, entry)
+  for list in lists {
+    if list.entries is [id] and is_safe_to_link_whole(puzzle, list, id) {
+      return (list.span, :mention(id))
+    }
+  }
+
+  for loose in loose_numbers(puzzle, entry) {
+    [part] = loose.fits else continue
+    if is_safe_to_link(puzzle, loose, part) and not lists.any(list => list.covers(loose)) {
+      return (loose, puzzle.mention_of(part))
+    }
+  }
+
+  none
+}
+
+fn is_safe_to_link_whole(puzzle: Puzzle, list: LooseList, id: Id) -> Bool {
+  every index, loose in list.numbers { is_safe_to_link(puzzle, loose, Part { id, index }) }
+}
+
+// Whether it fits this part, and any whole "across" or "down" in it would still be printed.
+fn is_safe_to_link(puzzle: Puzzle, loose: LooseNumber, part: Part) -> Bool {
   has_word = Direction.all.any(direction => loose.text.lower_ascii().ends_with(direction.name))
-  not has_word or puzzle.cite(part).direction is not none
+  loose.fits.has(part) and (not has_word or puzzle.cite(part).direction is not none)
 }

@@ -1,5 +1,6 @@
 import ./loose { clues_with_loose_numbers }
-import ./printing { print_list }
+import ./notation { write_clue }
+import ./printing { print_clue, print_list }
 import ./puzzle { Link }
 import ./sample { sample }
 import ./sketches { id_of, sketch }
@@ -178,4 +179,48 @@ expect import_list("Down\n1,2,3,4,5,6,7,8,9,10,11,12,13 Long") fails BadLine {
 test "a line whose numbers break off is refused" {
   head = each("1,", "1,5,", "1,0", "1,1000", "1,5th", "1,,5", "1.5")
   expect import_list("Across\n{head} Play (3,7)") fails BadLine { number: 2, .. }
+}
+
+// How the editor shows a clue that was pasted above these lines.
+fn pasted_as(wording: Str, others: Str = "1a,5d Play (3,7)\n7a Sea (5)") -> Text {
+  puzzle = import_list("9a {wording} (8)\n{others}")
+  write_clue(puzzle, puzzle.entry(1).clue)
+}
+
+test "all of an entry's places in order link as the whole, and any others one by one" {
+  for list in ["1,5", "1, 5", "1/5", "1a,5d", "1 ac, 5 dn"] {
+    expect pasted_as("In {list}, é {list}") == "In [1a,5d], é [1a,5d]"
+  }
+
+  expect pasted_as("7,1,5,7 or 1,5s") == "[7a],[1a,5d],[7a] or [1a,5d]s"
+  expect pasted_as("5,1 or 1 5 or 1s,5 or 1,") == "[5d],[1a] or [1a] [5d] or [1a]s,[5d] or [1a],"
+}
+
+expect pasted_as("1,100 or £1,100 or 1,100,000", others: "1a,100 Play")
+  == "[1a,100a] or £1,100 or 1,100,000"
+
+expect pasted_as("1,5 or 1d,5", others: "1a,5 Play\n1d,5 Film") == "1,5 or [1d,5d]"
+expect pasted_as("1,5 or 1", others: "1a,5 Play\n1d Film") == "[1a,5a] or 1"
+
+test "a list is left unlinked if linking it would drop the word across or down" {
+  for wording in ["Take 1,5 down", "Take 1/5 Down", "Take 1,5 across", "Take 1 across, 5"] {
+    expect pasted_as(wording) == wording
+  }
+
+  expect pasted_as("Take 1,5 down", others: "1a,5d Play\n5a Sea") == "Take [1a,5d]"
+}
+
+const fragments: List<Text> = [
+  "1", "5", "7", "1,5", ",", "/", " ", " across", " down", "-Down", "a", "s",
+]
+
+type Fragment = Int where 0 <= it < 12
+
+test "no pasted wording loses an across or a down" (picks: List<Fragment>, is_shared: Bool) {
+  wording = picks.map(pick => fragments[pick]).join("")
+  puzzle = import_list("9a Go {wording} (8)\n1d,5 Play\n{if is_shared { 5 } else { 7 }}a Sea")
+  (before, after) = (wording.lower_ascii(), print_clue(puzzle, 1).lower_ascii())
+  for word in ["across", "down"] {
+    expect after.split_text(word).list().size >= before.split_text(word).list().size
+  }
 }

@@ -2,7 +2,7 @@
 // behind, and one that fits no entry may have been left already.
 import unicode
 import ./clue { Id, Part, Piece, besides_words, joined, reading }
-import ./label { Citation, Direction, Label }
+import ./label { Citation, Direction, Label, begins_with_separator, max_places }
 import ./printing { has_typed_lengths }
 import ./puzzle { Entry, Puzzle }
 
@@ -33,6 +33,67 @@ pub fn loose_numbers(puzzle: Puzzle, entry: Entry) -> List<LooseNumber> {
   }
 
   found
+}
+
+// Plain numbers, such as "1, 5", that may be all the places of any of `entries`, in order. `span`
+// is the first of them, with the text of them all.
+pub data LooseList { span: LooseNumber, numbers: List<LooseNumber>, entries: List<Id> }
+
+pub fn LooseList.covers(self, loose: LooseNumber) -> Bool {
+  loose.piece == @span.piece and @span.start <= loose.start < @span.start + @span.text.size
+}
+
+pub fn loose_lists(puzzle: Puzzle, entry: Entry) -> List<LooseList> {
+  var found = List<LooseList>()
+  for i, piece in up_to_lengths(entry) {
+    :words(words) = piece else continue
+    var start = 0
+    while start < words.size {
+      list = longest_list(puzzle, words, numbers_from(puzzle, words, i, start))
+      start += list?.span.text.size else 1
+      found.push(list else continue)
+    }
+  }
+
+  found
+}
+
+// The numbers that follow one another from here, with only separators between them.
+fn numbers_from(puzzle: Puzzle, words: Str, piece: Int, first: Int) -> List<LooseNumber> {
+  if joins_digits(words, first - 1) { return [] }
+  var numbers = List<LooseNumber>(), start = first
+  while start < words.size and numbers.size < max_places {
+    text = spelling_at(words, start) else break
+    citation = Citation.parse(singular(text)) else break
+    numbers.push(LooseNumber { piece, start, text, citation, fits: puzzle.fitting(citation) })
+    rest = words[start + text.size..]
+    if singular(text) != text or not begins_with_separator(rest) { break }
+    start = words.size - rest[1..].trim_start().size
+  }
+
+  numbers
+}
+
+fn longest_list(puzzle: Puzzle, words: Str, run: [LooseNumber]) -> LooseList? {
+  first = try run.first()
+  heads = puzzle.fitting(Citation { number: first.citation.number }).filter(part => part.index == 0)
+  for last in reverse 1..run.size {
+    (numbers, end) = (run[..last + 1], run[last].start + run[last].text.size)
+    entries =
+      heads.map(part => part.id).filter(id => may_all_mean(numbers, puzzle.entry(id).places))
+    if entries.is_empty() or joins_digits(words, end) { continue }
+    return LooseList {
+      span: LooseNumber { ..first, text: words[first.start..end] },
+      numbers,
+      entries,
+    }
+  }
+
+  none
+}
+
+fn may_all_mean(numbers: [LooseNumber], places: [Label]) -> Bool {
+  numbers.size == places.size and every i, number in numbers { number.may_mean(places[i]) }
 }
 
 // The joined clue, without any lengths that were typed at its end.
@@ -140,9 +201,15 @@ fn singular(number: Str) -> Str {
 
 // The number that begins here, with its direction or its plural's "s" if it has one.
 fn number_at(words: Str, start: Int) -> Str? {
+  text = try spelling_at(words, start)
+  end = words.bytes.skip(start, digits)
+  if joins_digits(words, start - 1) or joins_digits(words, end) { none } else { text }
+}
+
+// The same, even if it may be one end of 1,000 or the like.
+fn spelling_at(words: Str, start: Int) -> Str? {
   if not digits.has(words[start]) or runs_on(words[..start].char_list().reversed()) { return none }
   end = words.bytes.skip(start, digits)
-  if joins_digits(words, start - 1) or joins_digits(words, end) { return none }
   rest = words[end..].lower_ascii()
   ending = try endings.first_where(
     it => rest.strip_prefix(it) is some(after) and not runs_on(after.char_list())

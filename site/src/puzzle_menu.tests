@@ -1,6 +1,6 @@
 import json
 import test_tabs { BrowserTab, css, open_blank_tab, open_tab }
-import ./pages { arrow_count, is_listed, listed_under, paste_list }
+import ./pages { add_place, arrow_count, is_listed, listed_under, paste_list }
 import ./sketches { sketch }
 
 with test_tabs
@@ -196,4 +196,31 @@ test "a pasted list that gives a linked clue's place to another is refused, and 
   paste_list(tab, "Across\n1,5dn Big play (3,7)\n5 Animal (4)")
   expect listed_under(tab, :across) == ["1,5 down Big play (3,7)", "5 Animal (4)"]
   expect listed_under(tab, :down) == ["5 See 1"]
+}
+
+test "a pasted linked clue is mentioned whole and in part, and comes back from a copy" {
+  set_time_limit(120s)
+  tab = open_tab("/")
+  paste_list(tab, """
+    Across
+    1/5 Down on the island, a play (3,7) THE TEMPEST
+    9 Duke in 1, 5 (8) PROSPERO
+    10 Small 5 (4) GALE
+    Down
+    2 Sea (5) OCEAN
+    5 See 1
+    """)
+  expect tab.count(css(".slip")) == 4 and arrow_count(tab) == 2
+  expect listed_under(tab, :across)
+    == ["1,5 Down on the island, a play (3,7)", "9 Duke in 1,5 (8)", "10 Small 5 (4)"]
+  expect listed_under(tab, :down) == ["2 Sea (5)", "5 See 1"]
+  tab.click("5 See 1")
+  add_place(tab, "12", "across")
+  expect is_listed(tab, "9 Duke in 1,5,12 (8)") and is_listed(tab, "10 Small 5 (4)")
+  for control in ["With answers", "Copy"] { tab.click(control) }
+  before = tab.texts(css(".clue-list li"))
+  tab.click("Delete entry")
+  paste_list(tab, tab.copied() else "")
+  tab.click("Replace")
+  expect tab.texts(css(".clue-list li")) == before and arrow_count(tab) == 2
 }
