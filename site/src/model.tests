@@ -1,5 +1,5 @@
 // A plain model of the page, for runs of edits. It shares no code with the page: a clue is a list
-// of words, a mention is an answer, and Undo is a stack.
+// of words, a mention is an answer, a part has a tag that it keeps, and Undo is a stack.
 import ./label { Direction }
 
 pub table Answer | text: Str {
@@ -19,13 +19,24 @@ pub table Word | text: Str | typed: Str {
   accented     | "é?"      | "é?"
 }
 
-pub type Token = word(Word) | spelled(Answer) | mention(Answer) | gap(Answer)
+pub type Tag = red | green | blue
+
+pub type Token =
+  | word(Word)
+  | spelled(Answer)
+  | mention(Answer)
+  | part(Answer, Tag)
+  | gap(Answer)
+  | lost_part(Answer)
+
 pub type Tokens = List<Token> where it.size <= 5
 pub type Place = Int where 1 <= it <= 4
 
 pub type Change =
   | delete
-  | renumber(Place, Direction)
+  | renumber(Tag, Place, Direction)
+  | add_place(Place, Direction)
+  | remove_place(Tag)
   | shift(is_up: Bool)
   | rewrite(Tokens)
   | type_more  // Adds a word to whatever the field shows, which reads the whole clue again.
@@ -37,21 +48,38 @@ pub type Change =
 
 pub type Step = change(Answer, Change) | undo | redo
 
+pub data Light { number: Int, direction: Direction, tag: Tag = :red }
+
+fn Light.place(self) -> (Int, Direction) { (@number, @direction) }
+
 pub data Row {
   answer: Answer,
-  number: Int,
-  direction: Direction,
+  lights: List<Light>,
   clue: List<Token>,
   is_unaided: Bool = false,
 }
 
 pub fn Row.mentions(self) -> List<Answer> {
-  @clue.filter_map(token => if token is :mention(answer) { some(answer) } else { none })
+  @clue.filter_map(token => token.needed())
+}
+
+fn Token.needed(self) -> Answer? {
+  if self is :mention(answer) | :part(answer, _) { some(answer) } else { none }
+}
+
+pub fn Row.find(self, tag: Tag) -> Int? { @lights.find_where(light => light.tag == tag) }
+
+pub fn Row.index(self, tag: Tag) -> Int { @find(tag) else panic("it has been removed") }
+
+pub fn Row.light(self, tag: Tag) -> Light { @lights[@index(tag)] }
+
+fn all_places(rows: [Row]) -> List<(Int, Direction)> {
+  rows.flat_map(row => row.lights.map(light => light.place()))
 }
 
 fn Row.replace(edit self, answer: Answer, by: [Token]) {
   @clue =
-    @clue.flat_map(token => if token == :mention(answer) { copy by } else { List.filled(1, token) })
+    @clue.flat_map(token => if token.needed() == answer { copy by } else { List.filled(1, token) })
 }
 
 pub data Model { rows: List<Row>, past: List<List<Row>> = [], future: List<List<Row>> = [] }
@@ -62,23 +90,20 @@ pub const last_word = Token.word(:accented)
 pub fn Model.new() -> Model {
   Model {
     rows: [
-      Row { answer: :bee, number: 1, direction: :across, clue: [last_word] },
+      Row { answer: :bee, lights: [Light { number: 1, direction: :across }, Light { number: 4, direction: :down, tag: :green }, Light { number: 6, direction: :across, tag: :blue }], clue: [last_word] },
       Row {
         answer: :hive,
-        number: 1,
-        direction: :down,
+        lights: [Light { number: 1, direction: :down }],
         clue: [:word(:opening), :mention(:bee), :word(:closing), last_word],
       },
       Row {
         answer: :queen,
-        number: 2,
-        direction: :down,
-        clue: [:mention(:hive), :mention(:bee), :mention(:hive), last_word],
+        lights: [Light { number: 2, direction: :down }],
+        clue: [:mention(:hive), :mention(:bee), :mention(:hive), :part(:bee, :green), last_word],
       },
       Row {
         answer: :nectar,
-        number: 4,
-        direction: :across,
+        lights: [Light { number: 4, direction: :across }],
         clue: [:gap(:hive), :mention(:queen), :gap(:bee), last_word],
       },
     ],
@@ -118,29 +143,54 @@ fn changed(take rows: List<Row>, answer: Answer, change: Change) -> List<Row>? {
       _ = rows.remove(at)
       for edit row in rows { row.replace(answer, [:gap(answer)]) }
     }
-    :renumber(number, direction) => {
-      if (was.number, was.direction) == (number, direction) { return none }
+    :renumber(tag, number, direction) => {
+      index = try was.find(tag)
+      left = was.lights[index]
+      if left.place() == (number, direction) { return none }
       for edit row in rows {
-        if (row.number, row.direction) == (number, direction) {
-          row = Row { ..row, number: was.number, direction: was.direction }
+        for edit light in row.lights {
+          if light.place() == (number, direction) { light = Light { ..left, tag: light.tag } }
         }
       }
 
-      rows[at] = Row { ..was, number, direction }
+      rows[at].lights[index] = Light { number, direction, tag }
+    }
+    :add_place(number, direction) => {
+      if all_places(rows).has((number, direction)) { return none }
+      tag = try Tag.all.first_where(it => was.find(it) is none)
+      rows[at].lights.push(Light { number, direction, tag })
+    }
+    :remove_place(tag) => {
+      if was.lights.size == 1 { return none }
+      _ = rows[at].lights.remove(try was.find(tag))
+      for edit row in rows {
+        for edit token in row.clue {
+          if token == :part(answer, tag) { token = :lost_part(answer) }
+          if token.needed() == answer and was.lights.size == 2 { token = :mention(answer) }
+        }
+      }
     }
     :shift(is_up) => {
       for edit row in rows {
-        if row.number >= was.number {
-          row.number += if is_up { 1 } else { -1 }
+        for edit light in row.lights {
+          if light.number >= was.lights[0].number {
+            light.number += if is_up { 1 } else { -1 }
+          }
         }
       }
 
-      places = Set.of(rows.map(row => (row.number, row.direction)))
-      if places.size < rows.size or rows.any(row => not (1 <= row.number <= 999)) { return none }
+      places = all_places(rows)
+      if Set.of(places).size < places.size or places.any(place => not (1 <= place.0 <= 999)) { return none }
     }
     :rewrite(tokens) => {
       if tokens.any(token => token is :mention(other) and rows.all(row => row.answer != other)) {
         return none
+      }
+
+      for token in tokens {
+        :part(other, tag) = token else continue
+        row = try rows.first_where(it => it.answer == other)
+        if row.lights.size == 1 or row.find(tag) is none { return none }
       }
 
       rows[at].clue = tokens + [last_word]
@@ -151,7 +201,7 @@ fn changed(take rows: List<Row>, answer: Answer, change: Change) -> List<Row>? {
         return none
       }
 
-      gaps = List.filled_by(was.clue.size, i => i).filter(i => was.clue[i] is :gap(_))
+      gaps = List.filled_by(was.clue.size, i => i).filter(i => was.clue[i] is :gap(_) | :lost_part(_))
       if gaps.min_by(i => (was.clue[i] != :gap(from), i)) is some(gap) {
         rows[at].clue[gap] = :mention(from)
       } else {
@@ -161,6 +211,7 @@ fn changed(take rows: List<Row>, answer: Answer, change: Change) -> List<Row>? {
     :cut_first => rows[at].replace(try was.mentions().first(), [])
     :spell_out_first => {
       first = try was.mentions().first()
+      if Tag.all.any(tag => was.clue.has(:part(first, tag))) { return none }
       rows[at].replace(first, [:spelled(first)])
     }
     :mark_first => rows[at].clue[try was.clue.find(:word(:number))] = :word(:marked)
@@ -171,19 +222,21 @@ fn changed(take rows: List<Row>, answer: Answer, change: Change) -> List<Row>? {
 }
 
 // What the setter types to get this clue.
-pub fn typed(clue: [Token]) -> Text {
+pub fn Model.typed(self, clue: [Token]) -> Text {
   words = clue.map(token => match token {
     :word(word) => "{word.typed}"
     :spelled(answer) => "{answer.name}"
     :mention(answer) => "[{answer.name}]"
+    :part(answer, tag) => "[{@row(answer).light(tag).in_full()}]"
     :gap(answer) => "[?{answer.text}]"
+    :lost_part(answer) => "[?part of {answer.text}]"
   })
 
   words.join(" ")
 }
 
 pub fn Model.listed(self) -> List<Row> {
-  @rows.sorted_by(row => (row.direction == :down, row.number))
+  @rows.sorted_by(row => (row.lights[0].direction == :down, row.lights[0].number))
 }
 
 // A clue and its length, as they're shown on the screen or else as they're copied.
@@ -191,24 +244,41 @@ pub fn Model.wording(self, row: Row, is_copy: Bool = false) -> Text {
   words = row.clue.map(token => match token {
     :word(word) => "{word.text}"
     :spelled(answer) => "{answer.name}"
-    :mention(answer) => @reference(@row(answer))
+    :mention(answer) => @row(answer).lights.map(light => @reference(light)).join(",")
+    :part(answer, tag) => @reference(@row(answer).light(tag))
+    :lost_part(answer) => if is_copy { "_____" } else { "gap: part of {answer.text}" }
     :gap(answer) => if is_copy { "_____" } else { "gap: {answer.text}" }
   })
 
   "{words.join(" ")} ({row.answer.text.size})"
 }
 
-fn Model.reference(self, row: Row) -> Text {
-  is_shared = @rows.count(other => other.number == row.number) > 1
-  if is_shared { "{row.number} {row.direction.name}" } else { "{row.number}" }
+pub fn Light.in_full(self) -> Text { "{@number} {@direction.name}" }
+
+fn Model.reference(self, light: Light) -> Text {
+  is_shared = all_places(@rows).count(place => place.0 == light.number) > 1
+  if is_shared { light.in_full() } else { "{light.number}" }
+}
+
+// A line for each place that runs this way.
+pub fn Model.lines(self, direction: Direction, is_copy: Bool = false) -> List<Text> {
+  var lines = List<(Int, Text)>()
+  for row in @rows {
+    later = row.lights[1..].map(light => ",{@reference(light)}").join("")
+    for i, light in row.lights {
+      rest = if i == 0 { "{later} {@wording(row, is_copy: is_copy)}" } else { " See {@reference(row.lights[0])}" }
+      if light.direction == direction { lines.push((light.number, rest)) }
+    }
+  }
+
+  lines.sorted().map(((number, rest)) => "{number}{rest}")
 }
 
 pub fn Model.copied(self) -> Text {
   var sections = List<Text>()
   for (direction, heading) in [(Direction.across, "Across"), (Direction.down, "Down")] {
-    rows = @listed().filter(row => row.direction == direction)
-    lines = rows.map(row => "\n{row.number} {@wording(row, is_copy: true)}")
-    if not rows.is_empty() { sections.push(heading + lines.join("")) }
+    lines = @lines(direction, is_copy: true)
+    if not lines.is_empty() { sections.push("{heading}\n{lines.join("\n")}") }
   }
 
   sections.join("\n\n") + "\n"
@@ -216,7 +286,7 @@ pub fn Model.copied(self) -> Text {
 
 pub fn Model.copy_notice(self) -> Text {
   tokens = @rows.flat_map(row => copy row.clue)
-  match (tokens.any(token => token is :gap(_)), tokens.has(:word(:number))) {
+  match (tokens.any(token => token is :gap(_) | :lost_part(_)), tokens.has(:word(:number))) {
     (false, false) => "Copied the clues."
     (true, false) => "Copied, but there are still gaps in the clues."
     (false, true) => "Copied, but there are still unlinked numbers in the clues."
@@ -224,11 +294,11 @@ pub fn Model.copy_notice(self) -> Text {
   }
 }
 
-// The clues with a plain 2 in them, if an entry numbered 2 is somewhere else in `next`.
+// The clues with a plain 2 in them, if a part numbered 2 is somewhere else in `next`.
 pub fn Model.asks_about(self, next: Model) -> List<Answer> {
   is_moved = @rows.any(row => {
     after = next.rows.first_where(it => it.answer == row.answer) else return false
-    row.number == 2 and (after.number, after.direction) != (2, row.direction)
+    row.lights.any(was => was.number == 2 and after.lights.any(now => now.tag == was.tag and now != was))
   })
 
   @listed().filter(row => is_moved and row.clue.has(:word(:number))).map(row => row.answer)
@@ -238,7 +308,7 @@ pub fn Model.asks_about(self, next: Model) -> List<Answer> {
 pub fn Model.reaches(self, answer: Answer, missed: Answer? = none, steps: Int = 4) -> Bool {
   if steps == 0 or answer == missed { return false }
   row = @row(answer)
-  has_gap = row.clue.any(token => token is :gap(_))
+  has_gap = row.clue.any(token => token is :gap(_) | :lost_part(_))
   row.is_unaided
     or (not has_gap and row.mentions().all(it => @reaches(it, missed: missed, steps: steps - 1)))
 }

@@ -3,29 +3,35 @@ import json
 import random
 import test_tabs { BrowserTab, css, open_blank_tab }
 import ./label { Direction }
-import ./model { Answer, Change, Model, Row, Step, last_word, typed }
-import ./pages { arrow_count, question, unreachable }
+import ./model { Answer, Change, Model, Row, Step, last_word }
+import ./pages { add_place, arrow_count, question, unreachable }
 import ./runs { puzzle_of }
 
 with test_tabs
 
-fn slip(row: Row) -> Text { "{row.number} {row.direction.name} {row.answer.text}" }
+fn slip(row: Row) -> Text {
+  "{row.lights.map(light => light.in_full()).join(", ")} {row.answer.text}"
+}
 
-fn make_change(tab: BrowserTab, row: Row, change: Change) {
+fn make_change(tab: BrowserTab, model: Model, answer: Answer, change: Change) {
+  row = model.row(answer)
   tab.press_in(slip(row), "enter")
   match change {
     :delete => tab.click("Delete entry")
-    :renumber(number, direction) => {
-      tab.type("Number", "{number}")
-      tab.type("Direction", direction.name)
-      tab.click(css(".label-form button"))
+    :renumber(tag, number, direction) => {
+      form = ".label-form:nth-of-type({row.index(tag) + 1})"
+      tab.type(css("{form} input"), "{number}")
+      tab.type(css("{form} select"), direction.name)
+      tab.click(css("{form} .apply"))
     }
+    :add_place(number, direction) => add_place(tab, "{number}", direction.name)
+    :remove_place(tag) => tab.click("Remove {row.light(tag).in_full()}")
     :shift(is_up) => {
       tab.click("Shift numbers")
       if not is_up { tab.click("Down by one") }
       tab.click("Shift")
     }
-    :rewrite(tokens) => tab.type("Clue", typed(tokens + [last_word]))
+    :rewrite(tokens) => tab.type("Clue", model.typed(tokens + [last_word]))
     :type_more => tab.type("Clue", tab.value("Clue") + " 2")
     :draw_from(from) => {
       tab.press_in("Draw an arrow from {from.text}", "enter")
@@ -47,9 +53,9 @@ fn agree_if_asked(tab: BrowserTab, concerned: [Answer]) {
 fn expect_shown(tab: BrowserTab, model: Model) {
   rows = model.listed()
   expect tab.texts(css(".slip .title b"))
-    == rows.map(row => "{row.number}{row.direction.name[..1]}")
+    == rows.map(row => row.lights.map(it => "{it.number}{it.direction.name[..1]}").join(","))
   expect tab.texts(css(".slip .clue")) == rows.map(row => model.wording(row))
-  expect tab.texts(css(".clue-list li")) == rows.map(row => "{row.number} {model.wording(row)}")
+  expect tab.texts(css(".clue-list li")) == model.lines(:across) + model.lines(:down)
   tab.press_in("Copy", "enter")
   expect tab.copied() == model.copied() and tab.is_visible(model.copy_notice())
 
@@ -67,14 +73,16 @@ fn expect_shown(tab: BrowserTab, model: Model) {
   expect tab.texts(css(".slip .weight")) == weights.map(count => "holds up {count}")
 }
 
-const change_kinds = 10
+const change_kinds = 13
 
 fn drawn_change(edit rng: random.Rng, model: Model, kind: Int) -> Step {
   answer = model.rows[rng.below(model.rows.size)].answer
   other = model.rows[rng.below(model.rows.size)].answer
+  lights = model.row(answer).lights
+  tag = lights[rng.below(lights.size)].tag
   match kind {
     0 => :change(answer, :delete)
-    1 => :change(answer, :renumber(rng.below(4) + 1, Direction.all[rng.below(2)]))
+    1 => :change(answer, :renumber(tag, rng.below(4) + 1, Direction.all[rng.below(2)]))
     2 => :change(answer, :shift(rng.below(2) == 0))
     3 => :change(answer, :rewrite([:mention(other), :word(:number)]))
     4 => :change(answer, :type_more)
@@ -82,6 +90,9 @@ fn drawn_change(edit rng: random.Rng, model: Model, kind: Int) -> Step {
     6 => :change(answer, :cut_first)
     7 => :change(answer, :spell_out_first)
     8 => :change(answer, :mark_first)
+    9 => :change(answer, :add_place(rng.below(4) + 1, Direction.all[rng.below(2)]))
+    10 => :change(answer, :remove_place(tag))
+    11 => :change(other, :rewrite([:part(answer, tag), :mention(answer)]))
     else => :change(answer, :toggle_unaided)
   }
 }
@@ -95,9 +106,19 @@ const detours: List<List<Step>> = [
   [:undo, :undo, :redo, :redo],
 ]
 
+// An early deletion can leave no entry for some kind of change, and then another run is drawn.
+fn full_run(seed: u64) -> List<Step> {
+  var rng = random.new(seed)
+  for _ in 0..20 {
+    if drawn_run(edit rng) is some(run) { return run }
+  }
+
+  panic("no run had every kind of change")
+}
+
 // A step on the page is slow, so a run has each kind of change twice, where the page offers it.
-fn drawn_run(seed: u64) -> List<Step> {
-  var rng = random.new(seed), model = Model(), run = List<Step>()
+fn drawn_run(edit rng: random.Rng) -> List<Step>? {
+  var model = Model(), run = List<Step>()
   var kinds = List.filled_by(2 * change_kinds, i => i % change_kinds)
   rng.shuffle(edit kinds)
   var made = Set<Int>()
@@ -115,13 +136,12 @@ fn drawn_run(seed: u64) -> List<Step> {
     }
   }
 
-  expect made.size == change_kinds
-  run
+  if made.size == change_kinds { run } else { none }
 }
 
 test "the slips, the list and the copy follow a run of edits, and Undo takes it all back" {
   set_time_limit(180s)
-  run = drawn_run(each(1, 2, 3))
+  run = full_run(each(1, 2, 3))
   var model = Model()
   tab = open_blank_tab()
   tab.set_reduced_motion(true)
@@ -134,7 +154,7 @@ test "the slips, the list and the copy follow a run of edits, and Undo takes it 
       :undo => tab.click("Undo")
       :redo => tab.click("Redo")
       :change(answer, change) => {
-        make_change(tab, before.row(answer), change)
+        make_change(tab, before, answer, change)
         agree_if_asked(tab, before.asks_about(model))
       }
     }
@@ -149,10 +169,10 @@ test "the slips, the list and the copy follow a run of edits, and Undo takes it 
 }
 
 const moves_of_2_down: List<(Answer, Change)> = [
-  (:queen, :renumber(3, :down)),
-  (:queen, :renumber(2, :across)),
-  (:queen, :renumber(1, :down)),
-  (:hive, :renumber(2, :down)),
+  (:queen, :renumber(:red, 3, :down)),
+  (:queen, :renumber(:red, 2, :across)),
+  (:queen, :renumber(:red, 1, :down)),
+  (:hive, :renumber(:red, 2, :down)),
   (:bee, :shift(true)),
 ]
 
@@ -166,7 +186,7 @@ test "however a plain number's entry is moved, each such clue is named, and a no
   tab.set_reduced_motion(true)
   tab.store(:local, "puzzle", saved)
   tab.visit("/")
-  make_change(tab, model.row(answer), change)
+  make_change(tab, model, answer, change)
   expect question(tab) == "Unlinked numbers in NECTAR and HIVE won’t follow this renumbering."
   tab.press("escape")
   expect question(tab) == "" and tab.stored(:local, "puzzle") == saved

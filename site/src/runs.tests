@@ -1,30 +1,39 @@
 // Drawn runs of edits, in which the rules have to agree with the model after every step.
-import ./clue { spelled_out, with_mention, without_mentions }
+import ./clue { Part, spelled_out, with_mention, without_mentions }
 import ./edits { Edits }
+import ./importing { import_list }
 import ./label { Label }
 import ./loose { clues_with_loose_numbers, left_behind, loose_numbers, marked }
-import ./model { Answer, Change, Model, Step, last_word, typed }
+import ./model { Answer, Change, Model, Step, last_word }
 import ./notation { read_clue, write_clue }
 import ./printing { print_list }
 import ./puzzle { Puzzle }
 import ./reach { hanging_on, solving_steps }
-import ./sketches { by_character, first_part, id_of }
+import ./sketches { by_character, id_of }
 
 pub fn puzzle_of(model: Model) -> Puzzle {
   var puzzle = Puzzle()
   for row in model.rows {
-    _ = puzzle.add(Label { number: row.number, direction: row.direction }, row.answer.text)
+    places = row.lights.map(light => Label { number: light.number, direction: light.direction })
+    id = puzzle.add(places[0], row.answer.text) else panic("the place is free")
+    for label in places[1..] { expect puzzle.add_place(id, label) }
   }
 
   for row in model.rows {
-    puzzle.set_clue(id_of(puzzle, row.answer.text), read_clue(puzzle, typed(row.clue)))
+    puzzle.set_clue(id_of(puzzle, row.answer.text), read_clue(puzzle, model.typed(row.clue)))
   }
 
   puzzle
 }
 
 // Makes the calls that the page's handlers make.
-fn make_change(edit edits: Edits, edit puzzle: Puzzle, answer: Answer, change: Change) {
+fn make_change(
+  edit edits: Edits,
+  edit puzzle: Puzzle,
+  model: Model,
+  answer: Answer,
+  change: Change,
+) {
   id = id_of(puzzle, answer.text)
   entry = copy puzzle.entry(id)
   edits.finish_typing()
@@ -32,9 +41,12 @@ fn make_change(edit edits: Edits, edit puzzle: Puzzle, answer: Answer, change: C
   var keys = ""
   match change {
     :delete => puzzle.delete(id)
-    :renumber(number, direction) => puzzle.renumber(first_part(id), Label { number, direction })
+    :renumber(tag, number, direction) =>
+      puzzle.renumber(Part { id, index: model.row(answer).index(tag) }, Label { number, direction })
+    :add_place(number, direction) => expect puzzle.add_place(id, Label { number, direction })
+    :remove_place(tag) => puzzle.remove_place(Part { id, index: model.row(answer).index(tag) })
     :shift(is_up) => puzzle.shift(entry.places[0].number, if is_up { 1 } else { -1 })
-    :rewrite(tokens) => keys = typed(tokens + [last_word])
+    :rewrite(tokens) => keys = model.typed(tokens + [last_word])
     :type_more => keys = write_clue(puzzle, entry.clue) + " 2"
     :draw_from(from) =>
       puzzle.set_clue(id, with_mention(entry.clue, id_of(puzzle, from.text), from.text))
@@ -55,8 +67,13 @@ fn make_change(edit edits: Edits, edit puzzle: Puzzle, answer: Answer, change: C
   }
 }
 
+fn places_listed(puzzle: Puzzle) -> List<Text> {
+  puzzle.in_order().map(id => puzzle.entry(id).short_places())
+}
+
 fn expect_agreement(model: Model, puzzle: Puzzle) {
   expect print_list(puzzle) == model.copied()
+  expect places_listed(import_list(model.copied())) == places_listed(puzzle)
   for row in model.rows {
     id = id_of(puzzle, row.answer.text)
     clue = puzzle.entry(id).clue
@@ -80,8 +97,8 @@ test "a run of edits, undos and redos leaves what the model does" (steps: List<S
       :undo => expect edits.undo(edit puzzle) == is_offered
       :redo => expect edits.redo(edit puzzle) == is_offered
       :change(answer, change) => if is_offered {
-        make_change(edit edits, edit puzzle, answer, change)
-        if change is :renumber(_, _) | :shift(_) {
+        make_change(edit edits, edit puzzle, earlier_model, answer, change)
+        if change is :renumber(_, _, _) | :shift(_) {
           expect left_behind(earlier, puzzle)
             == earlier_model.asks_about(model).map(it => id_of(puzzle, it.text))
         }
