@@ -21,6 +21,10 @@ Piece is Json
 
 // Either kind of mention needs the whole entry.
 pub fn Piece.needed(self) -> Id? {
+  claim every id: Id {
+    (result == id) == (self == :mention(id) or (self is :part(part) and part.id == id))
+  }
+
   match self {
     :mention(id) => id
     :part(part) => part.id

@@ -59,7 +59,9 @@ fn report_dropped_places(entry: Entry) {
     toasts.show("{entry.name()} is still {kept.join(" and ")}.", kind: :warning)
   }
 
-  if @new_place != :blank { toasts.show("No place was added to {entry.name()}.", kind: :warning) }
+  if @new_place != :blank {
+    toasts.show("No place was added to {entry.name()}.", kind: :warning)
+  }
 }
 
 pub fn want_place(index: Int, label: Label?) { @wanted_places[index] = label }

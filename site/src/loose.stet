@@ -114,7 +114,15 @@ pub fn clues_with_loose_numbers(puzzle: Puzzle) -> List<Id> {
     if loose_numbers(puzzle, entry) returns found { result.has(id) == not found.is_empty() }
   }
 
-  puzzle.in_order().filter(id => not loose_numbers(puzzle, puzzle.entry(id)).is_empty())
+  puzzle.in_order().filter(id => has_loose_number(puzzle, id))
+}
+
+fn has_loose_number(puzzle: Puzzle, id: Id) -> Bool {
+  claim if puzzle.entries.get(id) is some(entry) and loose_numbers(puzzle, entry) returns found {
+    result == not found.is_empty()
+  }
+
+  not loose_numbers(puzzle, puzzle.entry(id)).is_empty()
 }
 
 // The clues with a loose number whose place has been moved in `after`.
@@ -125,9 +133,15 @@ pub fn left_behind(before: Puzzle, after: Puzzle) -> List<Id> {
     }
   }
 
-  before.in_order().filter(id => {
-    loose_numbers(before, before.entry(id)).any(loose => loose.is_left_behind(before, after))
-  })
+  before.in_order().filter(id => has_number_left_behind(before, after, id))
+}
+
+fn has_number_left_behind(before: Puzzle, after: Puzzle, id: Id) -> Bool {
+  claim if before.entries.get(id) is some(entry) and loose_numbers(before, entry) returns found {
+    result == any loose in found { loose.is_left_behind(before, after) }
+  }
+
+  loose_numbers(before, before.entry(id)).any(loose => loose.is_left_behind(before, after))
 }
 
 fn LooseNumber.is_left_behind(self, before: Puzzle, after: Puzzle) -> Bool {

@@ -52,16 +52,9 @@ pub data Light { number: Int, direction: Direction, tag: Tag = :red }
 
 fn Light.place(self) -> (Int, Direction) { (@number, @direction) }
 
-pub data Row {
-  answer: Answer,
-  lights: List<Light>,
-  clue: List<Token>,
-  is_unaided: Bool = false,
-}
+pub data Row { answer: Answer, lights: List<Light>, clue: List<Token>, is_unaided: Bool = false }
 
-pub fn Row.mentions(self) -> List<Answer> {
-  @clue.filter_map(token => token.needed())
-}
+pub fn Row.mentions(self) -> List<Answer> { @clue.filter_map(token => token.needed()) }
 
 fn Token.needed(self) -> Answer? {
   if self is :mention(answer) | :part(answer, _) { some(answer) } else { none }
@@ -90,7 +83,15 @@ pub const last_word = Token.word(:accented)
 pub fn Model.new() -> Model {
   Model {
     rows: [
-      Row { answer: :bee, lights: [Light { number: 1, direction: :across }, Light { number: 4, direction: :down, tag: :green }, Light { number: 6, direction: :across, tag: :blue }], clue: [last_word] },
+      Row {
+        answer: :bee,
+        lights: [
+          Light { number: 1, direction: :across },
+          Light { number: 4, direction: :down, tag: :green },
+          Light { number: 6, direction: :across, tag: :blue },
+        ],
+        clue: [last_word],
+      },
       Row {
         answer: :hive,
         lights: [Light { number: 1, direction: :down }],
@@ -180,7 +181,9 @@ fn changed(take rows: List<Row>, answer: Answer, change: Change) -> List<Row>? {
       }
 
       places = all_places(rows)
-      if Set.of(places).size < places.size or places.any(place => not (1 <= place.0 <= 999)) { return none }
+      if Set.of(places).size < places.size or places.any(place => not (1 <= place.0 <= 999)) {
+        return none
+      }
     }
     :rewrite(tokens) => {
       if tokens.any(token => token is :mention(other) and rows.all(row => row.answer != other)) {
@@ -201,7 +204,8 @@ fn changed(take rows: List<Row>, answer: Answer, change: Change) -> List<Row>? {
         return none
       }
 
-      gaps = List.filled_by(was.clue.size, i => i).filter(i => was.clue[i] is :gap(_) | :lost_part(_))
+      gaps =
+        List.filled_by(was.clue.size, i => i).filter(i => was.clue[i] is :gap(_) | :lost_part(_))
       if gaps.min_by(i => (was.clue[i] != :gap(from), i)) is some(gap) {
         rows[at].clue[gap] = :mention(from)
       } else {
@@ -266,7 +270,12 @@ pub fn Model.lines(self, direction: Direction, is_copy: Bool = false) -> List<Te
   for row in @rows {
     later = row.lights[1..].map(light => ",{@reference(light)}").join("")
     for i, light in row.lights {
-      rest = if i == 0 { "{later} {@wording(row, is_copy: is_copy)}" } else { " See {@reference(row.lights[0])}" }
+      rest = if i == 0 {
+        "{later} {@wording(row, is_copy: is_copy)}"
+      } else {
+        " See {@reference(row.lights[0])}"
+      }
+
       if light.direction == direction { lines.push((light.number, rest)) }
     }
   }
@@ -298,7 +307,9 @@ pub fn Model.copy_notice(self) -> Text {
 pub fn Model.asks_about(self, next: Model) -> List<Answer> {
   is_moved = @rows.any(row => {
     after = next.rows.first_where(it => it.answer == row.answer) else return false
-    row.lights.any(was => was.number == 2 and after.lights.any(now => now.tag == was.tag and now != was))
+    row.lights.any(
+      was => was.number == 2 and after.lights.any(now => now.tag == was.tag and now != was)
+    )
   })
 
   @listed().filter(row => is_moved and row.clue.has(:word(:number))).map(row => row.answer)

@@ -175,6 +175,14 @@ pub fn print_clue(puzzle: Puzzle, id: Id) -> Text {
 }
 
 fn print_line(puzzle: Puzzle, part: Part, with_answers: Bool) -> Text {
+  // A later place's line has its number and its entry's first place, and nothing more.
+  claim if part.index > 0 and puzzle.entries.get(part.id) is some(entry) {
+    result
+      == signed_decimal(entry.places[part.index].number)
+        + " See ".bytes
+        + place_as_printed(puzzle, entry.places[0])
+  }
+
   if part.index > 0 {
     return "{print_numbers(puzzle, part)} {print_see(puzzle, part.id)}"
   }

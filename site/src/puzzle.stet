@@ -31,6 +31,26 @@ pub fn Entry.long_places(self) -> Text { @places.map(label => label.long()).join
 
 pub fn Entry.short_places(self) -> Text { @places.map(label => label.short()).join(",") }
 
+pub fn Entry.parts(self, id: Id) -> List<Part> {
+  claim every part: Part {
+    result.has(part) == (part.id == id and 0 <= part.index < @places.size)
+  }
+
+  claim result.all_distinct(part => part)
+
+  var parts = List<Part>()
+  for index in 0..@places.size {
+    invariant parts.size == index
+    invariant every part: Part {
+      parts.has(part) == (part.id == id and 0 <= part.index < index)
+    }
+
+    parts.push(Part { id, index })
+  }
+
+  parts
+}
+
 pub fn Entry.has_gap(self) -> Bool { @clue.any(piece => piece is :gap(_)) }
 
 // An arrow, from an answer to a clue that mentions it.
@@ -85,6 +105,15 @@ pub fn Puzzle.find_place(self, part: Part) -> Label? {
   if 0 <= part.index < entry.places.size { entry.places[part.index] } else { none }
 }
 
+// Every place belongs to exactly one part of one entry.
+pub proof fn one_part_to_a_place(puzzle: Puzzle) {
+  claim every a: Part {
+    every b: Part {
+      if puzzle.find_place(a) is some(label) and puzzle.find_place(b) == label { a == b }
+    }
+  }
+}
+
 pub fn Puzzle.place(self, part: Part) -> Label { @entry(part.id).places[part.index] }
 
 // Every part of every entry.
@@ -94,7 +123,13 @@ pub fn Puzzle.parts(self) -> List<Part> {
 
   var parts = List<Part>()
   for id, entry in @entries {
-    for index in 0..entry.places.size { parts.push(Part { id, index }) }
+    invariant every part: Part {
+      parts.has(part) == (@find_place(part) is not none and not _rest.has(part.id))
+    }
+
+    invariant parts.all_distinct(part => part)
+
+    parts.append(entry.parts(id))
   }
 
   parts
@@ -107,6 +142,10 @@ pub fn Puzzle.in_order(self) -> List<Id> {
     every i in 0..j {
       is_listed_before(@entries[result[i]].places[0], @entries[result[j]].places[0])
     }
+  }
+
+  prove every a, first in @entries {
+    every b, second in @entries { a == b or first.places[0] != second.places[0] }
   }
 
   @entries.keys()
@@ -127,18 +166,40 @@ pub fn Puzzle.running(self, direction: Direction) -> List<Part> {
     every i in 0..j { @place(result[i]).number < @place(result[j]).number }
   }
 
-  @parts()
-    .filter(part => @place(part).direction == direction)
-    .sorted_by(part => @place(part).number)
+  found = @parts().filter(part => @place(part).direction == direction)
+  prove found.all_distinct(part => part)
+  sorted = found.sorted_by(part => @place(part).number)
+  prove sorted.all_distinct(part => part)
+  prove every part in sorted { @find_place(part)?.direction == direction }
+  prove every j in 0..sorted.size {
+    every i in 0..j { @find_place(sorted[i]) != @find_place(sorted[j]) }
+  } by {
+    one_part_to_a_place(self)
+  }
+
+  sorted
 }
 
 pub fn Puzzle.fitting(self, citation: Citation) -> List<Part> {
-  labels = Direction.all.map(direction => Label { number: citation.number, direction })
-  labels.filter(label => citation.fits(label)).filter_map(label => @at(label))
+  claim every part: Part {
+    result.has(part) == (@find_place(part) is some(label) and citation.fits(label))
+  }
+
+  proof one_part_to_a_place(self)
+  across = Label { number: citation.number, direction: :across }
+  down = Label { ..across, direction: :down }
+  var parts = List<Part>()
+  if citation.fits(across) and @at(across) is some(part) { parts.push(part) }
+  if citation.fits(down) and @at(down) is some(part) { parts.push(part) }
+  parts
 }
 
 // An entry's only part is the whole of it.
 pub fn Puzzle.mention_of(self, part: Part) -> Piece {
+  claim if @find_place(part) is some(label) {
+    is_sound(result, @entries) and places_meant(self, result) == [label]
+  }
+
   if @entry(part.id).places.size == 1 { :mention(part.id) } else { :part(part) }
 }
 
@@ -154,7 +215,20 @@ pub fn Puzzle.links(self) -> List<Link> {
     result.has(link) == (@entries.get(link.to) is some(entry) and mentions(entry.clue, link.from))
   }
 
-  @in_order().flat_map(to => links_into(to, @entry(to).clue))
+  ids = @in_order()
+  var links = List<Link>()
+  for i, to in ids {
+    invariant every link: Link {
+      links.has(link)
+        == (ids[..i].has(link.to)
+          and @entries.get(link.to) is some(entry)
+          and mentions(entry.clue, link.from))
+    }
+
+    links.append(links_into(to, @entry(to).clue))
+  }
+
+  links
 }
 
 fn links_into(to: Id, clue: [Piece]) -> List<Link> {
@@ -325,7 +399,8 @@ pub fn Puzzle.renumber(edit self, part: Part, label: Label) {
 pub fn Puzzle.free_moves(self, id: Id, wanted: [Label?]) -> List<(Part, Label)> {
   // None of them displaces another entry.
   claim every move in result {
-    move.0.id == id and every other, entry in @entries { other == id or not entry.places.has(move.1) }
+    move.0.id == id
+      and every other, entry in @entries { other == id or not entry.places.has(move.1) }
   }
 
   var places: List<Label> = copy @entry(id).places, moves = List<(Part, Label)>()
@@ -379,11 +454,50 @@ pub fn Puzzle.shift(edit self, first: Number, distance: Int) {
     }
   }
 
-  for _, edit entry in @entries {
-    entry.places = entry.places.map(label => {
-      if label.number < first { label } else { Label { ..label, number: label.number + distance } }
-    })
+  var moved = Map<Id, Entry>()
+  for id, entry in @entries {
+    invariant every other: Id {
+      moved.has(other) == (@entries.has(other) and not _rest.has(other))
+    }
+
+    invariant every other, now in moved {
+      now == Entry { ..@entries[other], places: now.places }
+        and are_shifted(@entries[other].places, now.places, first, distance)
+    }
+
+    moved[id] = Entry { ..entry, places: shifted_places(entry.places, first, distance) }
   }
+
+  prove every a, one in moved {
+    every b, other in moved {
+      every i in 0..one.places.size {
+        every j in 0..other.places.size {
+          if one.places[i] == other.places[j] { @entries[a].places[i] == @entries[b].places[j] }
+        }
+      }
+    }
+  }
+
+  prove every a, one in moved {
+    every b, other in moved { a == b or are_apart(one.places, other.places) }
+  }
+
+  @entries = moved
+}
+
+spec fn are_shifted(before: [Label], after: [Label], first: Int, distance: Int) -> Bool {
+  after.size == before.size and every i in 0..before.size {
+    after[i].direction == before[i].direction
+      and after[i].number == shifted(before[i], first, distance)
+  }
+}
+
+fn shifted_places(places: Places, first: Number, distance: Int) -> Places {
+  claim are_shifted(places, result, first, distance)
+
+  places.map(label => {
+    if label.number < first { label } else { Label { ..label, number: label.number + distance } }
+  })
 }
 
 // The places that a mention sends a solver to.
@@ -425,13 +539,39 @@ pub fn Puzzle.remove_place(edit self, part: Part) {
   leaves_one = @entry(part.id).places.size == 2
   var kept = Map<Id, Entry>()
   for id, entry in @entries {
-    var places: List<Label> = entry.places
-    if id == part.id { _ = places.remove(part.index) }
-    clue = entry.clue.map(piece => after_removal(piece, part, gap, leaves_one))
-    kept[id] = Entry { ..entry, places, clue }
+    invariant every other: Id {
+      kept.has(other) == (@entries.has(other) and not _rest.has(other))
+    }
+
+    invariant every other, now in kept {
+      was = @entries[other]
+      now == Entry { ..was, clue: now.clue }
+        and now.clue.size == was.clue.size
+        and every i, piece in now.clue {
+          piece == after_removal(was.clue[i], part, gap, leaves_one)
+        }
+    }
+
+    kept[id] = Entry { ..entry, clue: clue_after_removal(entry.clue, part, gap, leaves_one) }
   }
 
+  var places: List<Label> = @entry(part.id).places
+  _ = places.remove(part.index)
+  prove every label in places { @entries[part.id].places.has(label) }
+  prove has_no_repeats(places)
+  prove every id, entry in @entries {
+    id == part.id or (are_apart(places, entry.places) and are_apart(entry.places, places))
+  }
+
+  kept[part.id].places = places
   @entries = kept
+}
+
+fn clue_after_removal(clue: [Piece], removed: Part, gap: Piece, leaves_one: Bool) -> List<Piece> {
+  claim result.size == clue.size
+  claim every i, piece in result { piece == after_removal(clue[i], removed, gap, leaves_one) }
+
+  clue.map(piece => after_removal(piece, removed, gap, leaves_one))
 }
 
 fn after_removal(piece: Piece, removed: Part, gap: Piece, leaves_one: Bool) -> Piece {

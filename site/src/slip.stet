@@ -35,8 +35,14 @@ pub view Slip(id: Id, entry: Entry, spot: Spot, weight: Int) {
         }
       }
     >
-      <span class="title" class.linked={entry.places.size > 1} class.crowded={entry.places.size > 4}>
-        <b><PlaceList text={entry.short_places()}/></b> <strong class.long={entry.answer.char_count() > 10}>
+      <span
+        class="title"
+        class.linked={entry.places.size > 1}
+        class.crowded={entry.places.size > 4}
+      >
+        <b><PlaceList text={entry.short_places()}/></b> <strong
+          class.long={entry.answer.char_count() > 10}
+        >
           {entry.answer}
         </strong>
       </span>

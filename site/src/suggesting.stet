@@ -1,7 +1,7 @@
 // The entries and parts that are offered while a mention is being typed, and what picking one does.
 import unicode
 import widgets/combobox
-import ./clue { Id, Part, Piece }
+import ./clue { Id, Piece }
 import ./notation { mentions_named }
 import ./puzzle { Puzzle }
 
@@ -23,9 +23,7 @@ fn mentions_beginning(puzzle: Puzzle, own: Id, start: Str) -> List<Piece> {
   var begun = List<Piece>()
   for id in puzzle.in_order().filter(it => it != own) {
     entry = puzzle.entry(id)
-    parts = List
-      .filled_by(entry.places.size, index => Part { id, index })
-      .filter(part => puzzle.place(part).short().starts_with(lower))
+    parts = entry.parts(id).filter(part => puzzle.place(part).short().starts_with(lower))
     numbers = entry.places.map(label => "{label.number}").join(",")
     is_listed = numbers.starts_with(lower) or entry.short_places().starts_with(lower)
     if is_listed or not parts.is_empty() or entry.answer.starts_with(upper) {

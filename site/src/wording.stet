@@ -10,7 +10,9 @@ pub view Wording(entry: Entry) {
     match piece {
       :words(words) => "{words}"
       :only_number(digits) => "{digits}"
-      :mention(_) | :part(_) => <span class="mention"><PlaceList text={print_piece(desk.puzzle, piece)}/></span>
+      :mention(_) | :part(_) => <span class="mention">
+        <PlaceList text={print_piece(desk.puzzle, piece)}/>
+      </span>
       :gap(reminder) => <mark class="gap">
         if reminder.is_blank() { "gap" } else { "gap: {reminder}" }
       </mark>
