@@ -39,14 +39,7 @@ pub fn Entry.parts(self, id: Id) -> List<Part> {
   claim result.all_distinct(part => part)
 
   var parts = List<Part>()
-  for index in 0..@places.size {
-    invariant parts.size == index
-    invariant every part: Part {
-      parts.has(part) == (part.id == id and 0 <= part.index < index)
-    }
-
-    parts.push(Part { id, index })
-  }
+  for index in 0..@places.size { parts.push(Part { id, index }) }
 
   parts
 }
@@ -127,8 +120,6 @@ pub fn Puzzle.parts(self) -> List<Part> {
       parts.has(part) == (@find_place(part) is not none and not _rest.has(part.id))
     }
 
-    invariant parts.all_distinct(part => part)
-
     parts.append(entry.parts(id))
   }
 
@@ -169,7 +160,6 @@ pub fn Puzzle.running(self, direction: Direction) -> List<Part> {
   found = @parts().filter(part => @place(part).direction == direction)
   prove found.all_distinct(part => part)
   sorted = found.sorted_by(part => @place(part).number)
-  prove sorted.all_distinct(part => part)
   prove every part in sorted { @find_place(part)?.direction == direction }
   prove every j in 0..sorted.size {
     every i in 0..j { @find_place(sorted[i]) != @find_place(sorted[j]) }
