@@ -146,7 +146,10 @@ pub fn digit_edges(piece: Piece) -> (Bool, Bool) {
   }
 }
 
-// The gap that a new mention of `name` should fill: one that it left itself, or else the first.
+pub fn lost_part(name: Str) -> Piece { :gap("part of {name}") }
+
+// The gap that a new mention of `name` should fill: one that it left itself, or else one that a
+// part of it left, or else the first.
 pub fn gap_for(clue: [Piece], name: Str) -> Int? {
   claim (result is none) == every piece in clue { piece is not :gap(_) }
   claim if result is some(at) {
@@ -156,6 +159,7 @@ pub fn gap_for(clue: [Piece], name: Str) -> Int? {
   }
 
   if clue.find(:gap(name)) is some(own) { return own }
+  if clue.find(lost_part(name)) is some(own) { return own }
   clue.find_where(piece => piece is :gap(_))
 }
 

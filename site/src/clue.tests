@@ -4,6 +4,8 @@ test "a new mention fills its own gap before any other" {
   expect with_mention(clue, 7, "WASP") == [:mention(7), :words(" and "), :gap("HIVE")]
 }
 
+expect with_mention([:gap("BEE"), lost_part("HIVE")], 7, "HIVE") == [:gap("BEE"), :mention(7)]
+
 test "cutting a new mention leaves the clue as it was" {
   clue: List<Piece> = [:words("Idle "), :mention(3)]
   expect without_mentions(with_mention(clue, 7, "HIVE"), 7) == clue

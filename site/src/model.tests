@@ -206,7 +206,8 @@ fn changed(take rows: List<Row>, answer: Answer, change: Change) -> List<Row>? {
 
       gaps =
         List.filled_by(was.clue.size, i => i).filter(i => was.clue[i] is :gap(_) | :lost_part(_))
-      if gaps.min_by(i => (was.clue[i] != :gap(from), i)) is some(gap) {
+      if gaps.min_by(i => (was.clue[i] != :gap(from), was.clue[i] != :lost_part(from), i))
+          is some(gap) {
         rows[at].clue[gap] = :mention(from)
       } else {
         rows[at].clue.push(:mention(from))

@@ -1,6 +1,6 @@
 // The puzzle, and every change that can be made to it.
 import json { Json }
-import ./clue { Id, Part, Piece, mentioned, mentions, replace_mentions }
+import ./clue { Id, Part, Piece, lost_part, mentioned, mentions, replace_mentions }
 import ./label { Citation, Direction, Label, Number, Places, max_number, max_places }
 
 pub data Entry {
@@ -525,7 +525,7 @@ pub fn Puzzle.remove_place(edit self, part: Part) {
     }
   }
 
-  gap = Piece.gap("part of {@entry(part.id).name()}")
+  gap = lost_part(@entry(part.id).name())
   leaves_one = @entry(part.id).places.size == 2
   var kept = Map<Id, Entry>()
   for id, entry in @entries {
