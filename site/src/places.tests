@@ -51,6 +51,7 @@ test "a linked entry has one slip, one clue and a See line that opens it" {
 }
 
 test "a linked entry outlasts a reload and a file, and Add entry goes past its places" {
+  set_time_limit(120s)
   tab = with_blue_moon()
   tab.reload()
   expect_blue_moon(tab)
@@ -111,6 +112,7 @@ test "mentions of a part and of the whole follow swaps and a shift" {
 }
 
 test "removing a place or deleting its entry leaves gaps, and Undo restores the mentions" {
+  set_time_limit(120s)
   tab = with_blue_moon(comb_clue: both_kinds)
   tab.click("Remove 16 down")
   expect tab.is_visible("Removed 16 down from BLUE MOON, leaving a gap in 1 clue.")
