@@ -23,6 +23,10 @@ watch it unwind.
 - **Mention** an entry in square brackets, as in `[5a]`, `[12]` or `[honey]`. The answer, or all the
   places in order, as in `[4,16]`, mentions the whole of a linked entry, and one of its places
   mentions that part. Any other list is a gap. Either kind needs the whole entry, by one arrow.
+- **Short references** prints a mention of the whole of a linked entry as just the place where its
+  answer starts: "4" for "4,16". That goes for the slips, the list and the copy, and the editor still
+  shows `[4a,16d]`. The choice is saved with the puzzle, and changing it is one step to undo. It's off
+  in the sample, in a blank or pasted puzzle, and in one that was saved before there was a choice.
 - **A plain number** from 1 to 999 won't follow a renumbering, so the page points it out, and offers to
   link it to any place that it fits. That goes for a plural such as "3s", which keeps its "s", but not
   for M4, 3rd, 3.15, £5 or 1,000. Copy warns while any number is pointed out, and still copies.
@@ -80,13 +84,20 @@ drops with a warning.
   undo. It then adds a free place that was typed but not added, as another. It reports any that it drops.
 - A pasted clue may begin "1,5", "1, 5" or "1/5". A later number takes the direction that's written
   after it in lower case, or else its See line's, or else the heading's. With no heading, it takes the
-  first place's. So "1,5 Down under" begins with a word, and "1,5 down under" doesn't. A direction that
-  touches its number, as in "5D", may be in capitals, and a lone "a" or "d" is always a word.
+  first place's. So "1,5 Down under" begins with a word. A direction that touches its number, as in
+  "5D", may be in capitals, and a lone "a" or "d" is always a word.
 - A pasted See line matches a linked clue if it's at one of its later places, names its first place,
   and has no lengths. It's optional, and makes no entry. Any other is an ordinary clue.
 - A list that gives a place twice, or an entry thirteen places, is refused, naming the line.
 - Within a pasted clue, all of an entry's places in order link as the whole, even "1,100". If that would
   drop the word "across" or "down", they're all left unlinked.
+- A short reference keeps its direction if its number is used both ways, as in "4 across", since a bare
+  "4" wouldn't say which entry is meant.
+- A short reference reads the same as a mention of the first part, so that's what it becomes if the copy
+  is pasted back. A saved file keeps the difference.
+- Switching Short references on counts as work, so the Puzzle menu asks before it replaces even the
+  sample or a blank puzzle that has it on.
+- The "holds up" tag never covers a linked entry's clue.
 
 ## What the owner has settled
 
@@ -94,6 +105,7 @@ drops with a warning.
 - An entry with no clue is a way in.
 - Typing that ends where it began is a step to undo.
 - A zoomed map needn't pan to the slip that has the focus.
+- In a pasted "1,5 down the hatch", "down" is the direction of 5, and not the clue's first word.
 
 ## The rules, and how they're kept
 
