@@ -73,6 +73,27 @@ test "an entry's twelve places fit on its slip, and on a phone" {
   expect title.y + title.height < paper.y + paper.height
 }
 
+test "the tag on a linked entry's slip covers none of its clue, which keeps two whole lines" {
+  set_time_limit(120s)
+  long_clue = "Opening of a soliloquy in which a gloomy young prince weighs up quitting for good"
+  line = each(
+    "1,5,9,10 Opening of a soliloquy (2,2,2,3,2,2) TO BE OR NOT TO BE",
+    "1,5,9,10 {long_clue} (2,2,2,3,2,2) TO BE OR NOT TO BE",
+    "1,5 {long_clue} (2,2) TO BE",
+    "1,102,103,104,105,106,107,108,109,110,111,112 {long_clue} (2,2,2,3,2,2) TO BE OR NOT TO BE",
+  )
+  tab = open_tab("/")
+  tab.set_reduced_motion(true)
+  paste_list(tab, "Across\n{line}\n12 Speaker of 1 (6) HAMLET\nDown\n2 Victim of 12 (8) POLONIUS")
+
+  // The first slip lies straight, so its boxes are exact.
+  (clue, tag) = (tab.bounding_box(css("#slip-1 .clue")), tab.bounding_box(css("#slip-1 .weight")))
+  expect tab.texts(css("#slip-1 .weight")) == ["holds up 2"] and not tag.overlaps(clue)
+
+  // The map is scaled, but the tag is as high as one line of the clue.
+  expect clue.height > 1.99 * tag.height
+}
+
 test "nothing that's clicked or typed makes the page fail" {
   set_time_limit(120s)
   open_tab("/").run_random_steps(150)

@@ -34,6 +34,10 @@
 .linked b { line-height: inherit }
 .crowded b { font-size: 10px; line-height: 10px }
 
+/* The clue ends above the "holds up" tag. An answer below its places closes up to leave it two lines. */
+.paper:has(.linked) { padding-bottom: 11px }
+.linked strong { margin-top: -4px }
+
 .stuck .title b { color: var(--red-ink) }
 
 .clue {
