@@ -71,7 +71,12 @@ spec fn as_printed(puzzle: Puzzle, piece: Piece) -> [u8] {
     }
     :mention(id) => {
       entry = puzzle.entries.get(id) else return []
-      place_as_printed(puzzle, entry.places[0]) + after_commas(puzzle, entry.places[1..])
+      first = place_as_printed(puzzle, entry.places[0])
+      if puzzle.has_short_references {
+        first
+      } else {
+        first + after_commas(puzzle, entry.places[1..])
+      }
     }
   }
 }
@@ -115,9 +120,15 @@ pub fn print_piece(puzzle: Puzzle, piece: Piece) -> Text {
     leads_only_to(puzzle, result, Part { id, index: 0 })
   }
 
+  // A short reference sends her to the line that has the entry's clue, and nowhere else.
+  claim if piece is :mention(id) and puzzle.has_short_references {
+    leads_only_to(puzzle, result, Part { id, index: 0 })
+  }
+
   match piece {
     :words(words) => words
     :only_number(digits) => digits
+    :mention(id) if puzzle.has_short_references => print_place(puzzle, Part { id, index: 0 })
     :mention(id) => print_place(puzzle, Part { id, index: 0 }) + print_later_places(puzzle, id)
     :part(part) => print_place(puzzle, part)
     :gap(_) => printed_gap

@@ -103,3 +103,23 @@ test "mentions follow their parts as places are added, swapped and removed" {
   expect puzzle.add_place(id, Label { number: 30, direction: :down })
   expect print_clue(puzzle, comb) == "11 __________4,30 of 4,30 (4)"
 }
+
+test "a short reference is where the answer starts, and only a mention of the whole is shortened" {
+  var (puzzle, id) = blue_moon()
+  comb = id_of(puzzle, "COMB")
+  puzzle.set_clue(comb, read_clue(puzzle, "[4] and [16] of [blue moon]0 for [bee]"))
+  in_full = print_list(puzzle)
+  puzzle.set_short_references(true)
+  expect print_clue(puzzle, comb) == "11 4 and 16 of 4 0 for 3 (4)"
+  expect print_list(puzzle) == in_full.replace("of 4,16", "of 4").replace("the 4,16", "the 4")
+  puzzle.renumber(first_part(id), Label { number: 20, direction: :down })
+  expect print_clue(puzzle, comb) == "11 20 and 16 of 20 0 for 3 (4)"
+}
+
+test "a short reference keeps its direction if its number is used both ways" {
+  var (puzzle, id) = blue_moon()
+  puzzle.set_short_references(true)
+  rival = each(id, id_of(puzzle, "BEE"))
+  expect puzzle.add_place(rival, Label { number: 4, direction: :down })
+  expect print_clue(puzzle, id_of(puzzle, "HONEYMOON")).ends_with("over the 4 across (9)")
+}

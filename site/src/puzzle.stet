@@ -53,6 +53,7 @@ pub type Puzzle {
   pub title: Text = "",
   pub readonly entries: Map<Id, Entry> = Map(),
   next_id: Id = 1,
+  pub readonly has_short_references: Bool = false,
 }
   // No place belongs to two entries, or to one entry twice.
   // allow(slow-guard): a crossword has dozens of entries, and there are under 2,000 labels.
@@ -302,11 +303,22 @@ fn Puzzle.unused_id(self) -> Id {
   panic("there are fewer entries than that")
 }
 
-// Whether two puzzles have the same title and the same entries, apart from this one.
+spec fn have_same_settings(before: Puzzle, after: Puzzle) -> Bool {
+  after.title == before.title and after.has_short_references == before.has_short_references
+}
+
+// Whether two puzzles have the same settings and the same entries, apart from this one.
 spec fn differ_only_in(id: Id, before: Puzzle, after: Puzzle) -> Bool {
-  after.title == before.title and every other: Id {
+  have_same_settings(before, after) and every other: Id {
     other == id or after.entries.get(other) == before.entries.get(other)
   }
+}
+
+pub fn Puzzle.set_short_references(edit self, is_on: Bool) {
+  // No clue is rewritten, so switching back gives the very same puzzle.
+  claim identical(self, Puzzle { ..old self, has_short_references: is_on })
+
+  @has_short_references = is_on
 }
 
 pub fn Puzzle.set_answer(edit self, id: Id, answer: Str) {
@@ -351,9 +363,9 @@ pub fn Puzzle.add_place(edit self, id: Id, label: Label) -> Bool {
   true
 }
 
-// Whether two puzzles have the same title, clues, answers and parts, wherever those parts are.
+// Whether two puzzles have the same settings, clues, answers and parts, wherever those parts are.
 spec fn differ_only_in_numbering(before: Puzzle, after: Puzzle) -> Bool {
-  after.title == before.title
+  have_same_settings(before, after)
     and every id: Id { after.entries.has(id) == before.entries.has(id) }
     and every id, entry in before.entries {
       after.entries.get(id) is some(now)
@@ -502,7 +514,7 @@ spec fn places_meant(puzzle: Puzzle, piece: Piece) -> [Label] {
 // Removes one of an entry's several places, and leaves a gap wherever that part was mentioned.
 pub fn Puzzle.remove_place(edit self, part: Part) {
   require is_sound(:part(part), @entries)
-  claim @title == old @title
+  claim have_same_settings(old self, self)
   claim every id: Id { @entries.has(id) == old @entries.has(id) }
   claim every id, was in old @entries {
     @entries.get(id) is some(now)
@@ -575,7 +587,7 @@ fn after_removal(piece: Piece, removed: Part, gap: Piece, leaves_one: Bool) -> P
 // Removes an entry, and leaves a gap wherever it was mentioned.
 pub fn Puzzle.delete(edit self, id: Id) {
   require @entries.has(id)
-  claim @title == old @title
+  claim have_same_settings(old self, self)
   claim every other: Id {
     @entries.has(other) == (other != id and old @entries.has(other))
   }

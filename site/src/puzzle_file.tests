@@ -16,3 +16,10 @@ test "whatever next_id a file has, entries can be added, and what's then saved o
     expect puzzle.entries.size == number and read_puzzle(write_puzzle(puzzle)) == puzzle
   }
 }
+
+test "a file keeps the choice of short references, which is off if it was saved without one" {
+  var puzzle = read_puzzle(`{"title":"Mine","entries":[],"next_id":1}`) else panic("it was refused")
+  expect not puzzle.has_short_references
+  puzzle.set_short_references(true)
+  expect read_puzzle(write_puzzle(puzzle))?.has_short_references == true
+}
