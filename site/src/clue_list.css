@@ -2,6 +2,7 @@
 
 header { position: sticky; top: 0; z-index: 1; padding: 0.7rem 0 0.4rem; background: var(--paper) }
 header label { font-size: 0.8rem; font-weight: 400 }
+.options { flex-basis: 100%; column-gap: 1.1rem }
 
 h2 { margin: 0; font-size: 1.25rem }
 h3 { margin: 0.6rem 0 0.2rem; color: var(--pencil); font: 700 0.7rem var(--font-sans); letter-spacing: 0.14em; text-transform: uppercase }

@@ -30,12 +30,20 @@ pub view ClueList() {
   <section class="clue-list" aria-label="Clue list">
     <header class="row">
       <h2>"Clues"</h2>
-      <label class="end">
-        <input type="checkbox" checked={edit @shows_answers}/>"With answers"
-      </label>
-      <button class="small" disabled={desk.puzzle.entries.is_empty()} on.click={copy_list()}>
+      <button class="small end" disabled={desk.puzzle.entries.is_empty()} on.click={copy_list()}>
         <Icon name={icons.clipboard_copy}/>"Copy"
       </button>
+      <div class="options row">
+        <label><input type="checkbox" checked={edit @shows_answers}/>"With answers"</label>
+        <label>
+          <input
+            type="checkbox"
+            checked={desk.puzzle.has_short_references}
+            on.change={desk.change(it => it.set_short_references(checked))}
+          />
+          "Short references"
+        </label>
+      </div>
     </header>
     if desk.puzzle.entries.is_empty() { <p class="muted">"Your clues will be listed here."</p> }
     for direction in Direction.all {

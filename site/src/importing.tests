@@ -154,6 +154,9 @@ test "a See line that matches no linked clue is an ordinary clue" {
   }
 }
 
+expect print_list(import_list("Across\n1,5 down the hatch (3,7)"))
+  == "Across\n1,5 the hatch (3,7)\n\nDown\n5 See 1\n"
+
 expect places_in("Across\n5 See 3\nDown\n3,5 Play") == "3d,5a"
 expect places_in("Across\n4,4 Play\nDown\n4 See 4") == "4a,4d"
 expect places_in("Across\n1,5,5a Play\n5 See 1\nDown\n5 See 1") == "1a,5d,5a"

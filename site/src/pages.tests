@@ -33,6 +33,11 @@ pub fn question(tab: BrowserTab) -> Text {
   tab.texts(css("dialog p")).filter(line => line.contains("won’t follow")).join("")
 }
 
+pub fn choose(tab: BrowserTab, item: Str) {
+  tab.click("Puzzle")
+  tab.click(item)
+}
+
 pub fn paste_list(tab: BrowserTab, list: Str) {
   tab.click("Puzzle")
   tab.click("Paste clues or open a file…")
@@ -45,4 +50,36 @@ pub fn add_place(tab: BrowserTab, number: Str, direction: Str) {
   tab.type("Number of a new place", number)
   tab.type("Direction of a new place", direction)
   tab.click("Add place")
+}
+
+// Opens the sample, and makes MOON into BLUE MOON at 4 across and 16 down, which is left open.
+pub fn with_blue_moon(comb_clue: Str? = none) -> BrowserTab {
+  tab = open_tab("/")
+  open_entry(tab, "MOON")
+  tab.type("Answer", "BLUE MOON")
+  add_place(tab, "16", "down")
+  if comb_clue is some(clue) {
+    open_entry(tab, "COMB")
+    tab.type("Clue", clue)
+    open_entry(tab, "BLUE MOON")
+  }
+
+  tab
+}
+
+pub fn open_entry(tab: BrowserTab, answer: Str) {
+  tab.press_in(css(".paper[aria-label$=' {answer}']"), "enter")
+}
+
+pub fn move_second_part(tab: BrowserTab, number: Str, direction: Str, button: Str = "Renumber") {
+  tab.type("Number of part 2", number)
+  tab.type("Direction of part 2", direction)
+  tab.click(css(".label-form .primary", text: button))
+}
+
+pub fn reachable(tab: BrowserTab) -> Int { tab.count(css(".slip")) - unreachable(tab).size }
+
+pub fn copied_list(tab: BrowserTab) -> Text {
+  tab.click("Copy")
+  tab.copied() else ""
 }

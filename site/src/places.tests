@@ -1,34 +1,10 @@
-import test_tabs { BrowserTab, css, open_tab }
-import ./pages { add_place, arrow_count, is_listed, listed_under, question, unreachable }
+import test_tabs { BrowserTab, css }
+import ./pages {
+  add_place, arrow_count, copied_list, is_listed, listed_under, move_second_part, open_entry,
+  question, reachable, with_blue_moon,
+}
 
 with test_tabs
-
-// Opens the sample, and makes MOON into BLUE MOON at 4 across and 16 down, which is left open.
-fn with_blue_moon(comb_clue: Str? = none) -> BrowserTab {
-  tab = open_tab("/")
-  open_entry(tab, "MOON")
-  tab.type("Answer", "BLUE MOON")
-  add_place(tab, "16", "down")
-  if comb_clue is some(clue) {
-    open_entry(tab, "COMB")
-    tab.type("Clue", clue)
-    open_entry(tab, "BLUE MOON")
-  }
-
-  tab
-}
-
-fn open_entry(tab: BrowserTab, answer: Str) {
-  tab.press_in(css(".paper[aria-label$=' {answer}']"), "enter")
-}
-
-fn move_second_part(tab: BrowserTab, number: Str, direction: Str, button: Str = "Renumber") {
-  tab.type("Number of part 2", number)
-  tab.type("Direction of part 2", direction)
-  tab.click(css(".label-form .primary", text: button))
-}
-
-fn reachable(tab: BrowserTab) -> Int { tab.count(css(".slip")) - unreachable(tab).size }
 
 fn places_shown(tab: BrowserTab) -> Text {
   tab.texts(css(".paper[aria-label$=' BLUE MOON'] .title b")).join("")
@@ -128,11 +104,6 @@ test "removing a place or deleting its entry leaves gaps, and Undo restores the 
   for control in ["Undo", "11 Search 16 for 4,16 (4)"] { tab.click(control) }
   tab.type("Clue", "Search [16,4]")
   expect copied_list(tab).contains("\n11 Search _____ (4)\n")
-}
-
-fn copied_list(tab: BrowserTab) -> Text {
-  tab.click("Copy")
-  tab.copied() else ""
 }
 
 test "Cut takes out both kinds of mention, and only the whole can be spelled out" {

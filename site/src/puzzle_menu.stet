@@ -37,7 +37,9 @@ fn save_file() {
 
 // Anything that the menu can't bring back is work, even a title by itself.
 fn is_work(puzzle: Puzzle) -> Bool {
-  puzzle != sample() and not (puzzle.entries.is_empty() and puzzle.title.is_blank())
+  is_blank =
+    puzzle.entries.is_empty() and puzzle.title.is_blank() and not puzzle.has_short_references
+  puzzle != sample() and not is_blank
 }
 
 // Undo doesn't outlast a reload, so this asks first. It returns whether that puzzle is now open.

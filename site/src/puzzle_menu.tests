@@ -1,14 +1,9 @@
 import json
 import test_tabs { BrowserTab, css, open_blank_tab, open_tab }
-import ./pages { add_place, arrow_count, is_listed, listed_under, paste_list }
+import ./pages { add_place, arrow_count, choose, is_listed, listed_under, paste_list }
 import ./sketches { sketch }
 
 with test_tabs
-
-fn choose(tab: BrowserTab, item: Str) {
-  tab.click("Puzzle")
-  tab.click(item)
-}
 
 test "a blank puzzle says how to begin, and work isn't replaced without asking" {
   tab = open_tab("/")
@@ -181,6 +176,7 @@ test "a puzzle that was saved before there were linked entries opens and prints 
   }
 
   tab.reload()
+  expect not tab.is_checked("Short references")
   tab.click("With answers")
   tab.click("Copy")
   expect tab.copied()
