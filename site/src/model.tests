@@ -45,6 +45,7 @@ pub type Change =
   | spell_out_first
   | mark_first
   | toggle_unaided
+  | toggle_short  // Switches Short references, whichever entry is open.
 
 pub type Step = change(Answer, Change) | undo | redo
 
@@ -75,7 +76,12 @@ fn Row.replace(edit self, answer: Answer, by: [Token]) {
     @clue.flat_map(token => if token.needed() == answer { copy by } else { List.filled(1, token) })
 }
 
-pub data Model { rows: List<Row>, past: List<List<Row>> = [], future: List<List<Row>> = [] }
+pub data Model {
+  rows: List<Row>,
+  is_short: Bool = false,
+  past: List<(List<Row>, Bool)> = [],
+  future: List<(List<Row>, Bool)> = [],
+}
 
 // Every clue has this word, so none is empty, and typing one afresh always begins by changing it.
 pub const last_word = Token.word(:accented)
@@ -119,21 +125,27 @@ pub fn Model.row(self, answer: Answer) -> Row {
 pub fn Model.apply(edit self, step: Step) -> Bool {
   match step {
     :undo => {
-      rows = @past.pop() else return false
-      @future.push(replace(edit @rows, rows))
+      (rows, is_short) = @past.pop() else return false
+      @future.push(@become(rows, is_short))
     }
     :redo => {
-      rows = @future.pop() else return false
-      @past.push(replace(edit @rows, rows))
+      (rows, is_short) = @future.pop() else return false
+      @past.push(@become(rows, is_short))
     }
     :change(answer, change) => {
       rows = changed(@rows, answer, change) else return false
-      @past.push(replace(edit @rows, rows))
+      is_short = if change == :toggle_short { not @is_short } else { @is_short }
+      @past.push(@become(rows, is_short))
       @future.clear()
     }
   }
 
   true
+}
+
+// Returns what it was.
+fn Model.become(edit self, take rows: List<Row>, is_short: Bool) -> (List<Row>, Bool) {
+  (replace(edit @rows, rows), replace(edit @is_short, is_short))
 }
 
 fn changed(take rows: List<Row>, answer: Answer, change: Change) -> List<Row>? {
@@ -221,6 +233,7 @@ fn changed(take rows: List<Row>, answer: Answer, change: Change) -> List<Row>? {
     }
     :mark_first => rows[at].clue[try was.clue.find(:word(:number))] = :word(:marked)
     :toggle_unaided => rows[at].is_unaided = not was.is_unaided
+    :toggle_short => {}
   }
 
   rows
@@ -249,6 +262,7 @@ pub fn Model.wording(self, row: Row, is_copy: Bool = false) -> Text {
   words = row.clue.map(token => match token {
     :word(word) => "{word.text}"
     :spelled(answer) => "{answer.name}"
+    :mention(answer) if @is_short => @reference(@row(answer).lights[0])
     :mention(answer) => @row(answer).lights.map(light => @reference(light)).join(",")
     :part(answer, tag) => @reference(@row(answer).light(tag))
     :lost_part(answer) => if is_copy { "_____" } else { "gap: part of {answer.text}" }

@@ -41,6 +41,7 @@ fn make_change(tab: BrowserTab, model: Model, answer: Answer, change: Change) {
     :spell_out_first => tab.press_in("Spell out {row.mentions()[0].text}", "enter")
     :mark_first => tab.press_in(css(":not(.loose) + .loose button:last-child"), "enter")
     :toggle_unaided => tab.press_in("Can be solved unaided", "space")
+    :toggle_short => tab.press_in("Short references", "space")
   }
 }
 
@@ -52,6 +53,7 @@ fn agree_if_asked(tab: BrowserTab, concerned: [Answer]) {
 
 fn expect_shown(tab: BrowserTab, model: Model) {
   rows = model.listed()
+  expect tab.is_checked("Short references") == model.is_short
   expect tab.texts(css(".slip .title b"))
     == rows.map(row => row.lights.map(it => "{it.number}{it.direction.name[..1]}").join(","))
   expect tab.texts(css(".slip .clue")) == rows.map(row => model.wording(row))
@@ -73,7 +75,7 @@ fn expect_shown(tab: BrowserTab, model: Model) {
   expect tab.texts(css(".slip .weight")) == weights.map(count => "holds up {count}")
 }
 
-const change_kinds = 13
+const change_kinds = 14
 
 fn drawn_change(edit rng: random.Rng, model: Model, kind: Int) -> Step {
   answer = model.rows[rng.below(model.rows.size)].answer
@@ -93,6 +95,7 @@ fn drawn_change(edit rng: random.Rng, model: Model, kind: Int) -> Step {
     9 => :change(answer, :add_place(rng.below(4) + 1, Direction.all[rng.below(2)]))
     10 => :change(answer, :remove_place(tag))
     11 => :change(other, :rewrite([:part(answer, tag), :mention(answer)]))
+    12 => :change(answer, :toggle_short)
     else => :change(answer, :toggle_unaided)
   }
 }

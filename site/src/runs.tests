@@ -13,6 +13,7 @@ import ./sketches { by_character, id_of }
 
 pub fn puzzle_of(model: Model) -> Puzzle {
   var puzzle = Puzzle()
+  puzzle.set_short_references(model.is_short)
   for row in model.rows {
     places = row.lights.map(light => Label { number: light.number, direction: light.direction })
     id = puzzle.add(places[0], row.answer.text) else panic("the place is free")
@@ -58,6 +59,7 @@ fn make_change(
     }
     :mark_first => puzzle.set_clue(id, marked(entry.clue, loose_numbers(puzzle, entry)[0]))
     :toggle_unaided => puzzle.set_unaided(id, not entry.is_unaided)
+    :toggle_short => puzzle.set_short_references(not puzzle.has_short_references)
   }
 
   for count in 1..=keys.char_count() {
@@ -87,7 +89,8 @@ fn expect_agreement(model: Model, puzzle: Puzzle) {
 }
 
 test "a run of edits, undos and redos leaves what the model does" (steps: List<Step>) {
-  var model = Model(), edits = Edits()
+  start = Model { ..Model(), is_short: each(false, true) }
+  var model = copy start, edits = Edits()
   var puzzle = puzzle_of(model)
   expect_agreement(model, puzzle)
   for step in steps {
@@ -113,5 +116,5 @@ test "a run of edits, undos and redos leaves what the model does" (steps: List<S
     expect_agreement(model, puzzle)
   }
 
-  expect puzzle == puzzle_of(Model())
+  expect puzzle == puzzle_of(start)
 }
