@@ -601,6 +601,14 @@ pub fn Puzzle.delete(edit self, id: Id) {
   gap = Piece.gap(@entry(id).name())
   var kept = Map<Id, Entry>()
   for other, entry in @entries {
+    invariant every one: Id {
+      kept.has(one) == (one != id and @entries.has(one) and not _rest.has(one))
+    }
+
+    invariant every one, now in kept {
+      now == Entry { ..@entries[one], clue: replace_mentions(@entries[one].clue, id, gap) }
+    }
+
     if other != id {
       kept[other] = Entry { ..entry, clue: replace_mentions(entry.clue, id, gap) }
     }

@@ -1,6 +1,6 @@
 // Which entries a solver can get to, and in what order.
 import ./clue { Id, Piece, mentions }
-import ./puzzle { Entry, Puzzle }
+import ./puzzle { Entry, Link, Puzzle }
 
 // The step at which each reachable entry can first be solved, counting from 1.
 pub type Steps = Map<Id, Int>
@@ -137,4 +137,16 @@ proof fn is_not_missed(puzzle: Puzzle, id: Id, last_step: Int) {
   }
 
   if last_step > 0 { is_not_missed(puzzle, id, last_step - 1) }
+}
+
+// Switching Short references leaves the entries alone, so it changes no arrow and no entry's step.
+pub proof fn only_entries_shape_the_map(before: Puzzle, after: Puzzle) {
+  require identical(after.entries, before.entries)
+  claim if before.links() returns were and after.links() returns are {
+    every link: Link { are.has(link) == were.has(link) }
+  }
+
+  claim if solving_steps(before) returns were and solving_steps(after) returns are {
+    every id: Id { are.get(id) == were.get(id) }
+  }
 }
