@@ -109,37 +109,44 @@ drops with a warning.
 
 ## The rules, and how they're kept
 
-No proof says what a view draws, or that a handler passes a rule the right values, so those are only
-tested. The proofs take the claims of Stet's own libraries on trust, and most say nothing about a
-call that panics.
+The proofs are about the puzzle that the page holds. Three things are only tested, for every rule:
 
-| Rule | Proved | Only tested |
+- **The screen:** what's drawn, and that each button, key and drag asks for the right change.
+- **Reading clues:** which entry a typed or pasted number or answer is taken to mean. Typing in a clue
+  reads all of its mentions afresh.
+- **Putting the copy together:** joining the proved numbers and wordings with lengths, answers and
+  headings, and tidying the spaces.
+
+The proofs take Stet's own libraries on trust, and most don't rule out an error that stops an edit.
+REVIEWS.md lists the known bugs.
+
+| Rule | Proved | Also only tested |
 |-|-|-|
-| Every place belongs to exactly one entry, and has exactly one line in the list | No place belongs to two entries, or to one twice. A place is added, at the end, exactly when it's free and its entry has fewer than twelve. The places to list under each heading are the right ones, once each and in order. A See line's text is its own number, "See" and its entry's first place, which fits no other place. | Drawing a line for each of those places, and joining the lines into the copy. That a See line opens its entry, and that a refusal names the holder. |
-| A mention, of the whole or of a part, follows it through any renumbering | Every mention is of an entry that exists, or of one of its several places. A move, a swap or a shift changes nothing but the numbering. A move or a swap affects only those one or two parts, and a shift treats every place alike. A shift is allowed exactly when no numbers would clash or run out. The moves that are chosen for Done take no other entry's place. | The forms that ask for them. That Done makes every free move, and doesn't swap an entry's own parts. |
-| The printed number is always right | A place's text is its number, with the direction just when that's shared, and it fits no other place. A mention's text is that of its part's place, or of all its entry's places, joined by commas. With Short references on, a mention of the whole is just the text of the entry's first place, which fits no other. A clue's own numbers are its bare first number and then its later places. The pieces that are printed never have a mention against a digit or another mention. A clue's wording is the text of those pieces, in order. | Drawing those pieces on the slip and in the list. Making the copy from the wordings, which adds numbers, lengths and headings, and tidies the spaces. That typed lengths print once. |
-| No number that's pointed out is left behind by a renumbering, or copied, without a warning | In a clue that isn't among those to ask about, each number that was found still fits every part that it did. A clue is among them only if it has the number of a part that moves. The clues for Copy to warn of are exactly those in which a number was found. Only one function on the page can move, swap or shift. | Finding the numbers. That this function asks, and stops at a no. Asking about a "5 down" that fits no entry. That Copy shows its warning. |
-| Marking a number as only a number changes no printed text, no arrow and nothing that's reachable | Putting a mark on, or taking one off, leaves the clue the same characters, mentions and gaps, in the same order. | That the same list, arrows and steps then come of it. That just that number is no longer pointed out, and that the mark lasts through typing. |
-| Switching Short references changes no arrow and nothing that's reachable, and with it off everything prints in full again | Switching changes nothing in the puzzle but that choice, so switching back gives the very same puzzle. The arrows, and the step at which each entry is reached, depend only on the entries. Adding, editing, renumbering or deleting an entry, or adding or removing a place, leaves the choice alone. | That the box shows the choice and switches it as one step to undo, that it lasts through a reload, and which puzzles start with it off. That the editor still shows the whole mention. |
-| Every file that the page has saved opens as it was saved | A saved file never reads as another puzzle, and isn't refused if it has any entries. | That one with no entries is accepted, and that other files are refused. The download and the file field. |
-| Puzzles that were saved before there were linked entries, or short references, open and print as they did | | All of it, from the browser's storage and from a file. |
-| An entry is reachable exactly when it stands alone or everything it needs is reachable | That rule, for every puzzle. An entry that isn't marked unaided comes strictly later than each answer it needs, so a circle can't vouch for itself, and no entry comes later than it has to. The search ends, and doesn't panic. | Where the slips are laid. |
-| The map exposes the circles with no way in | An entry is named exactly when a chain of mentions leads back to it through unreachable entries. It's named once, with just those that it waits on and that wait on it. | The order of the circles, and of their members. |
-| The map shows how much hangs on one clue | The entries that are named are exactly those that are lost if that clue is never cracked, once each. | Picking the three heaviest. That the "holds up" tag is clear of a linked entry's clue. |
-| Deleting an entry leaves a visible gap in each clue that mentioned it | Each of its mentions, of either kind, becomes a gap, and nothing else in any other entry changes. A gap's text for the copy is `_____`. | That the gap shows on the slip, in the list and in the copy. |
-| Removing a place leaves a gap wherever that part was mentioned | Each mention of that part becomes a gap, and each of another part still leads to that part's place. Nothing else in any clue changes, and no other place. | What the gap is called, and that an arrow from that entry fills it first. |
-| Undo restores those links | Once a change is recorded, the next Undo brings back the whole puzzle as it was. Redo takes back an Undo, and Undo a Redo. A burst of typing in one field is one step. Only the desk's `change`, `type_in`, `undo` and `redo` can save a puzzle. | That those four record and save the right puzzle. Undoing several steps in a row, up to the 300th and no further. |
-| An edit makes its change and no other | Adding an entry, or setting its clue, answer or unaided mark, does just that. | That Add entry works whatever `next_id` a file has. |
-| Drawing or cutting an arrow leaves the rest of the clue alone | There's an arrow for each entry that a clue mentions, and no others. Drawing fills one gap, its own first, or adds to the end. Cutting takes out only that entry's mentions and some spaces. Spelling out replaces only those mentions, spaces aside. Linking a number loses no mention, gap or mark. | The gestures, that Spell out isn't offered for a part, which spaces a cut or a spelling out leaves, the words round a linked number, and where arrows are drawn. |
-| Typing in a clue doesn't disturb the rest of it | | All of it: reading what's typed, picking a suggested entry, and that a clue reads back as the editor showed it, whatever edit left it. |
-| Work isn't lost | | All of it: asking before a puzzle is replaced, not saving over another tab's work, applying or reporting a changed number when an entry is left, and reading a pasted list. |
+| Every place belongs to exactly one entry, and has exactly one line in the list | No place is used twice. A place can be added exactly when it's free and its entry has fewer than twelve. Each heading gets its own places, once each and in order. A See line names its entry's first place, and can't be taken for another. | |
+| A mention, of the whole or of a part, follows it through any renumbering | Every mention is of an entry or a part that exists. Renumbering changes only numbers and directions: a move or a swap changes just those one or two places, and a shift moves every number from its starting point by the same amount. A shift is allowed exactly when no numbers would clash or run out. Done never takes another entry's place. | That Done makes every move that's free, and doesn't swap an entry's own parts. |
+| The printed number is always right | A mention prints its part's place, or all of its entry's places, or with Short references just the first. A place has its direction exactly when its number is used both ways, so it fits no other. A clue's line begins with all of its places. A mention never touches a digit or another mention. This doesn't cover the words beside a mention: `[3d] across` can print as "3 across". | That typed lengths print once. |
+| No number that's pointed out is left behind by a renumbering, or copied, without a warning | The clues to ask about include every one with a pointed-out number that fits a place that moves, and none without the number of such a place. The clues for Copy to warn of are exactly those with a pointed-out number. Every move, swap and shift goes through the code that asks. | Finding the numbers. That the page does ask, and stops at a no. Asking about a "5 down" when there's no 5 down. |
+| Marking a number as only a number changes no printed text, no arrow and nothing that's reachable | Putting a mark on, or taking one off, leaves the clue with the same characters, mentions and gaps, in the same order. | That the list, arrows and steps then stay the same. That only that number stops being pointed out. |
+| Switching Short references changes no arrow and nothing that's reachable, and with it off everything prints in full again | Switching changes no arrow and no entry's step, and switching back gives the very same puzzle. Edits to entries and their places leave the choice alone. | That it's one step to undo, that it lasts through a reload, and which puzzles start with it off. |
+| Every file that the page has saved opens as it was saved | A file that this version saves never opens as a different puzzle, and isn't refused if it has any entries. | That one with no entries opens, and that other files are refused. That older puzzles open and print as they did, from a file or from the browser's storage. |
+| An entry is reachable exactly when it stands alone or everything it needs is reachable | That rule, for every puzzle. An entry that isn't marked unaided comes at a later step than each answer it needs, so a circle can't vouch for itself. No entry comes later than it has to. Working this out always finishes. | |
+| The map exposes the circles with no way in | An entry is named in a circle exactly when a chain of mentions leads back to it through unreachable entries. It's in just one circle, with exactly the entries that it waits on and that wait on it. | The order of the circles, and of their members. |
+| The map shows how much hangs on one clue | The entries that hang on a clue are exactly the others that a solver loses if she never cracks it. Each is counted once. | Picking the three heaviest clues. |
+| Deleting an entry leaves a visible gap in each clue that mentioned it | Each mention of it, whole or part, becomes a gap, and nothing else in any other entry changes. A gap is copied as `_____`. | |
+| Removing a place leaves a gap wherever that part was mentioned | Each mention of that part becomes a gap, and a mention of another part still leads to the same place. Nothing else in any clue changes, and no other place does. | What the gap is called, and that an arrow from that entry fills it first. |
+| Undo restores those links | Once a change is in the history, the next Undo brings back the whole puzzle as it was. Undo and Redo take each other back. A burst of typing in one field is one step. Only the code that keeps the history can save the puzzle in the browser. | That it puts each change in the history, and saves the right puzzle. Undoing several steps in a row, up to 300. |
+| An edit makes its change and no other | Adding an entry, or setting its clue, answer or unaided mark, does just that. | That Add entry works in a file whose ids were edited by hand. |
+| Drawing or cutting an arrow leaves the rest of the clue alone | There's an arrow for each entry that a clue mentions, and no others. Drawing fills one gap, preferring one with that entry's name, or else adds to the end. Spaces aside, cutting removes only that entry's mentions, and spelling out replaces only those. Linking a plain number loses no mention, gap or mark. | Which spaces are left, and the words round a linked number. |
+| Typing in a clue doesn't disturb the rest of it | Nothing. | All of it, including picking a suggested entry. |
+| Work isn't lost | Nothing. | All of it: asking before a puzzle is replaced, not saving over another tab's work, applying or reporting a changed number when an entry is left, and reading a pasted list. |
 
-These are checked at run time, and a failure ends just that click or keystroke: a clue that's set
-mentions only entries and parts that exist, whatever is edited, renumbered, deleted or cited exists, a
-place that's removed isn't its entry's last, a part isn't spelled out, and a shift is one that's
-allowed. A saved puzzle is refused if it has a place twice, an entry with no places or more than
-twelve, or a mention of something that it lacks. A build from before linked entries can't read the
-entries that this one saves. One from before short references can, but drops that choice when it saves.
+An edit is also checked as it's made, and one that fails ends just that click or keystroke. It can't
+name or mention an entry or a part that doesn't exist, remove an entry's last place, spell out a part,
+or make a shift that isn't allowed.
+
+A saved puzzle is refused if it has a place twice, an entry with no places or more than twelve, or a
+mention of something that it lacks. A build from before linked entries can't read the entries that
+this one saves. One from before short references can, but drops that choice when it saves.
 
 model.tests is a plain model of the page, with four entries of up to three places. runs.tests compares
 the rules with it on generated runs of edits, undos and redos, and page_runs.tests does that for the
