@@ -81,3 +81,92 @@ These follow README.md, or it doesn't rule them out, but each could hurt a sette
   5 s and 3 s.
 
 Touch and other browsers weren't tried.
+
+## 2027-01-08, at 4ba1f9b
+
+A second look at the same code, where the review above didn't go. Four more bugs were found, each in the
+built page in Chromium, with real key and touch events. Each starts from the sample.
+
+### Bugs, worst first
+
+**4. Ctrl+Z after a renumbering brings a deleted mention back as a mention of another entry.**
+
+- Input: open DRONE, whose clue is `Doctor one idle [3d]`, meaning BEE. Select the `[3d]` and press
+  Backspace. Shift numbers up from 1, click in the clue, and press Ctrl+Z.
+- Right: the shift is undone, or else the mention comes back as BEE, now 4 down. SPEC.md says that a
+  reference follows its entry through any renumbering. The toolbar's Undo, pressed twice, gets it right.
+- Seen: the shift stays, and the line is "10 Doctor one idle 3 (5)". That 3 is now CANTER, so DRONE has
+  an arrow from CANTER and no way in. Copy gives no warning.
+- Likewise, delete the `[3d]`, type 3 as DRONE's number, press Enter to swap with BEE, and press Ctrl+Z.
+  The swap stays, and DRONE now mentions itself.
+
+**5. Ctrl+Z in a field can garble an answer, or wipe earlier work in another field.**
+
+- Input A: open MOON. In Answer, select all, press Backspace, type "star" in lower case, and press Enter.
+  Then press Ctrl+Z.
+- Input B: start a blank puzzle, and type the title "Spring Special". Add an entry, type its answer and
+  clue, and press Done. Press Add entry again, and then Ctrl+Z twice.
+- Input C: open MOON, and type " at night" after its clue. Type 5 as its number, press Enter to swap, and
+  press Ctrl+Z.
+- Right: README.md says that Ctrl+Z undoes. So A gives MOON, B takes the new entry away first, and C
+  takes back the swap. Even doing nothing would leave her work alone.
+- Seen: in A, the answer becomes STARMOON, which it never was, and the clue ends "(8)". In B, both entries
+  stay, and the title becomes "S" and then empty, as it still is after a reload. In C, the swap stays and
+  " at night" goes. So the question above about Ctrl+Z after a swap understates the harm.
+
+**6. Pasting drops a mention in parentheses that matches the lengths, even from the page's own copy.**
+
+- Input: give COMB the clue `Like its neighbour ([moon])`. Copy with answers, which gives
+  "11 Like its neighbour (4) (4) COMB", and paste that list back.
+- Right: the same line, and 17 arrows. README.md says that pasting links each number that fits just one
+  place, and this line's lengths are its second "(4)".
+- Seen: "11 Like its neighbour (4)", and 16 arrows. COMB is now a way in. The 4 isn't pointed out, and
+  Copy gives no warning.
+
+**7. A pinch doesn't zoom if a finger lands on an arrow, or on a pen that isn't showing.**
+
+- Input: with touch, at 390 by 800, put two fingers on the map with one on an arrow, and spread them.
+- Right: the map zooms, as the legend says. At that size the slips are too small to read otherwise.
+- Seen: it stays the same size. That was so for 4 of 40 pinches at random places, which were the four
+  that began on an arrow or a hidden pen.
+
+**Bug 2 also happens with ordinary lengths,** if a later parenthesis begins with a number. Paste
+"1 Worker's complaint (3) BEE (2 defs)" under Across. README.md says that it's refused, but it's all taken
+as the clue, and BEE is copied with With answers off. "1 Rock band (5) 2 Low note (4)", from a page in two
+columns, is accepted too, as one clue.
+
+### For the owner to decide
+
+- **Should Delete delete the open entry while an arrow is picked?** Open MOON, click the arrow from BEE to
+  DRONE, and press Delete while "Cut this arrow" shows. MOON goes, with an offer to undo, and the arrow
+  stays. Delete also does that while the Puzzle menu is open.
+- **Should a pen that isn't showing take a finger?** On a zoomed map, a swipe from HONEY's lower right
+  corner to DRONE draws an arrow, and adds "5 across" to DRONE's clue. The page does say so.
+- **Should a plain "4,16" be offered as the whole entry?** With MOON at 4 and 16, the editor offers "Link it
+  to MOON" for each number, which makes two mentions of parts. Short references then leaves that clue as
+  "4,16" while others print "4". Pasting links it as the whole.
+- **Should "8½" count as the number 8?** If there's an entry 8, a pasted "Director of 8½" is linked to it,
+  and reads "9½" after a shift, with no warning. "5°C" is linked too.
+- **Should a note after the lengths be taken for the answer?** "1 Former superpower (4) (abbr.)" gets the
+  answer "(ABBR.)", and its clue loses the note. "(4) anag." does the same.
+- **Should a question mark that ends an answer count as a letter?** WHAT'S UP DOC? prints as (5,2,4), and
+  is refused if it's pasted with (5,2,3).
+- **Should Copy warn of an entry with no clue?** Its line is just "16", and the page says "Copied the clues."
+- **Should a shift say that it drops a typed number?** Type 30 as MOON's number, and shift up from 4. The
+  field becomes 5, and nothing mentions the 30.
+
+### What was tried and held
+
+- 83 runs of 120 random clicks, keys and odd text raised no error. After each, undoing everything gave the
+  sample's list, and redoing it all and reloading gave the last one.
+- Touch, as Chromium emulates it: opening a slip, drawing by drag and by taps, cutting, and picking a
+  suggestion. Nothing spills sideways at 390 wide.
+- Delete and Ctrl+Z change nothing behind a dialog. Composing text with an input method works in the
+  answer and in a mention.
+- With storage blocked, editing and Undo work, and the page says that it can't save. A stored puzzle that's
+  cut short is reported.
+- Pasting with tabs, no-break spaces, mixed line ends and a byte order mark.
+- Slips with up to twelve places keep their tags clear of their clues. With 31 clues on one theme word,
+  every arrow can be clicked.
+
+A real phone and other browsers weren't tried.
