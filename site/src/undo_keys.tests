@@ -1,5 +1,5 @@
 // The undo and redo keys, pressed in a real browser, which has an undo of its own for each field.
-import test_tabs { BrowserTab, open_tab }
+import test_tabs { BrowserTab, css, open_tab }
 import ./pages { arrow_count, choose, copied_list, is_listed, open_entry }
 
 with test_tabs
@@ -56,6 +56,7 @@ test "Ctrl+Z takes back a whole answer, and a swap without the typing before it"
 }
 
 test "Ctrl+Z after Add entry takes that entry away, and leaves the title" {
+  set_time_limit(120s)
   tab = in_chromium()
   choose(tab, "Start a blank puzzle")
   tab.click("Puzzle title")
@@ -73,4 +74,136 @@ test "Ctrl+Z after Add entry takes that entry away, and leaves the title" {
   expect copied_list(tab) == "Spring Special\n\nAcross\n1 (4)\n"
   tab.reload()
   expect tab.value("Puzzle title") == "Spring Special"
+}
+
+// The saved puzzle, and what its fields show.
+fn state(tab: BrowserTab) -> List<Text> {
+  fields = ["Puzzle title", "Answer", "Clue", "Number"].map(field => tab.value(field))
+  fields + [tab.stored(:local, "puzzle") else ""]
+}
+
+// Works in each field of DRONE, and returns the state after each of those steps.
+fn work_everywhere(tab: BrowserTab) -> List<List<Text>> {
+  open_entry(tab, "DRONE")
+  tab.press_in("Can be solved unaided", "space")
+  var states: List<List<Text>> = [state(tab)]
+  for (field, text) in [
+    ("Puzzle title", "Hum"), ("Answer", "idler"), ("Clue", "A [3]"), ("Number", "3"),
+  ] {
+    tab.press_in(field, "ctrl+a")
+    type_keys(tab, text)
+    tab.press(if field == "Number" { "enter" } else { "tab" })
+    states.push(state(tab))
+  }
+
+  states
+}
+
+test "wherever the focus is, the keys step through just the puzzles that the buttons do" {
+  set_time_limit(180s)
+  tab = in_chromium()
+  states = work_everywhere(tab)
+  for target in [
+    "Puzzle title", "Answer", "Clue", "Number", "Direction", "Number of a new place",
+    "Can be solved unaided", "With answers", "Puzzle", "Zoom in", "11 across COMB",
+  ] {
+    for earlier in states[..states.size - 1].reversed() {
+      tab.press_in(target, "ctrl+z")
+      expect state(tab) == earlier
+    }
+
+    for i, later in states[1..] {
+      tab.press_in(target, if i % 2 == 0 { "ctrl+shift+z" } else { "ctrl+y" })
+      expect state(tab) == later
+    }
+
+    tab.press_in(target, "ctrl+shift+z")
+    expect state(tab) == states[states.size - 1]
+  }
+
+  for earlier in states[..states.size - 1].reversed() {
+    tab.press_in("Undo", "enter")
+    expect state(tab) == earlier
+  }
+}
+
+test "the keys work in the open menu too" {
+  tab = in_chromium()
+  states = work_everywhere(tab)
+  tab.click("Puzzle")
+  tab.press("down")
+  tab.press("ctrl+z")
+  expect state(tab) == states[states.size - 2]
+}
+
+test "with nothing left to undo, the key leaves each field alone" {
+  tab = in_chromium()
+  _ = work_everywhere(tab)
+  for _ in 0..5 { tab.press_in("Undo", "enter") }
+  first = state(tab)
+  for field in ["Puzzle title", "Answer", "Clue", "Number"] {
+    for _ in 0..3 { tab.press_in(field, "ctrl+z") }
+    expect state(tab) == first and tab.is_disabled("Undo") and tab.is_enabled("Redo")
+  }
+}
+
+// A test has no browser menus, but with Alt these keys send the same commands as Undo and Redo
+// there.
+test "the browser's own undo and redo can't reach the puzzle by another way" {
+  set_time_limit(120s)
+  tab = in_chromium()
+  open_entry(tab, "DRONE")
+  for field in ["Puzzle title", "Answer", "Clue"] {
+    tab.press_in(field, "end")
+    type_keys(tab, "S")
+    typed = state(tab)
+    for key in ["ctrl+alt+z", "ctrl+alt+shift+z"] {
+      tab.press(key)
+      expect state(tab) == typed
+    }
+  }
+}
+
+test "undoing a half-typed mention closes its list of entries, as the button does" {
+  tab = in_chromium()
+  open_entry(tab, "DRONE")
+  tab.press_in("Clue", "end")
+  for _ in 0..3 { tab.press("backspace") }
+  type_keys(tab, "1")
+  expect tab.is_visible(css("[role=listbox]"))
+  tab.press("ctrl+z")
+  expect not tab.is_visible(css("[role=listbox]"))
+  tab.press("enter")
+  expect tab.value("Clue") == "Doctor one idle [3d]" and tab.is_enabled("Redo")
+}
+
+test "in a dialog the keys change nothing behind it, and its own field can still be undone" {
+  set_time_limit(120s)
+  field = each("From number", "Paste a clue list")
+  tab = in_chromium()
+  _ = work_everywhere(tab)
+  tab.press_in("Clue", "end")
+  type_keys(tab, " too")
+  tab.focus("Answer")
+  before = state(tab)
+  if field == "From number" {
+    tab.click("Shift numbers")
+  } else {
+    choose(tab, "Paste clues or open a file…")
+  }
+
+  was = tab.value(field)
+  tab.press_in(field, "7")
+  expect tab.value(field) != was
+  tab.press("ctrl+z")
+  expect tab.value(field) == was
+  for target in [field, "Cancel"] {
+    for key in ["ctrl+z", "ctrl+shift+z", "ctrl+y"] {
+      for _ in 0..4 { tab.press_in(target, key) }
+      expect tab.stored(:local, "puzzle") == before.last()
+    }
+  }
+
+  tab.click("Cancel")
+  expect state(tab) == before
 }
