@@ -45,7 +45,9 @@ watch it unwind.
   the page says so: "MOON is still 4 across."
 - **The Puzzle menu** starts afresh, reads a pasted clue list, and saves or opens a file. It asks
   before it replaces any work.
-- **Keys:** Ctrl+Z and Ctrl+Shift+Z undo and redo, Delete deletes the open entry, and Escape backs out.
+- **Keys:** Ctrl+Z and Ctrl+Shift+Z (or Ctrl+Y) do just what Undo and Redo do, even in a field. In a
+  dialog they change nothing behind it. Undo in the browser's own menus does nothing to a title, an
+  answer or a clue. Delete deletes the open entry, and Escape backs out.
 
 The browser keeps one puzzle. Undo goes back 300 steps, until the page is reloaded or another tab
 changes the puzzle. A tab that has missed another's change catches up at its next edit, which it

@@ -21,10 +21,13 @@ claim never uses Puzzle.shift except [renumbering.renumber]
 
 type Shortcut = undo | redo | delete | back_out
 
-const commands: List<Command<Shortcut>> = [
+const history_commands: List<Command<Shortcut>> = [
   Command { id: Shortcut.undo, label: "Undo", keys: "mod+z" },
   Command { id: Shortcut.redo, label: "Redo", keys: "mod+shift+z" },
   Command { id: Shortcut.redo, label: "Redo", keys: "mod+y" },
+]
+
+const other_commands: List<Command<Shortcut>> = [
   Command { id: Shortcut.delete, label: "Delete", keys: "delete" },
   Command { id: Shortcut.back_out, label: "Close", keys: "escape" },
 ]
@@ -41,7 +44,13 @@ fn run(shortcut: Shortcut) {
 view Page() {
   var listener = shortcuts.Listener()
 
-  <div class="app light" on.keydown={if @listener.press(event, commands) is some(id) { run(id) }}>
+  // The listener would leave a field its own undo keys, so it isn't told that they came from one.
+  fn press(key: KeyEvent) {
+    from_anywhere = @listener.press(KeyEvent { ..key, in_text_field: false }, history_commands)
+    run(from_anywhere else (@listener.press(key, other_commands) else return))
+  }
+
+  <div class="app light" on.keydown={press(event)}>
     <Toolbar/>
     <PuzzleMap/>
     <aside id="side" tabindex="-1">

@@ -11,7 +11,9 @@ pub view ClueField(id: Id) {
   // The entry can go partway through a keystroke, if saving finds that another tab has deleted it.
   live pieces: List<Piece> = desk.puzzle.entries.get(id)?.clue else []
   live source = desk.typed.get(:clue(id)) else write_clue(desk.puzzle, @pieces)
-  live suggestions = suggest(desk.puzzle, id, @source, @caret)
+
+  // The caret is only known while she's typing, which Undo ends without taking the focus away.
+  live suggestions = if desk.typed.has(:clue(id)) { suggest(desk.puzzle, id, @source, @caret) } else { none }
   live offered: List<Piece> = @suggestions?.mentions else []
   live list = combobox.choices(@offered, mode: :in_text, on.pick: mention(value))
 
@@ -36,6 +38,7 @@ pub view ClueField(id: Id) {
         aria-autocomplete="list"
         aria-controls={@list.id}
         aria-activedescendant={@list.active_id}
+        on.beforeinput={desk.refuse_browser_undo(event)}
         on.input={
           @caret = event.selection?.1 else 0
           rewrite(value)

@@ -89,6 +89,12 @@ pub live typed =
 
 pub fn finish_typing() { @history.finish_typing() }
 
+// The browser's own undo, as in its menus, would bring back text from before a renumbering, or
+// splice it into text that the page has tidied since.
+pub fn refuse_browser_undo(event: TextEvent) {
+  if event.input_type is "historyUndo" | "historyRedo" { event.prevent_default() }
+}
+
 pub fn undo() {
   var next = copy @puzzle
   if @history.undo(edit next) { keep(next) }

@@ -59,6 +59,7 @@ pub view Editor(id: Id, entry: Entry) {
         autocomplete="off"
         spellcheck="false"
         value={desk.typed.get(:answer(id)) else entry.answer}
+        on.beforeinput={desk.refuse_browser_undo(event)}
         on.input={desk.type_in(:answer(id), value, it => it.set_answer(id, read_answer(value)))}
         on.blur={desk.finish_typing()}
         on.keydown.enter.prevent={Window.focus("clue")}

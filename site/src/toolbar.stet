@@ -21,6 +21,7 @@ pub view Toolbar() {
         aria-label="Puzzle title"
         placeholder="Untitled puzzle"
         value={desk.typed.get(:title) else desk.puzzle.title}
+        on.beforeinput={desk.refuse_browser_undo(event)}
         on.input={desk.type_in(:title, value, it => it.title = value)}
         on.blur={desk.finish_typing()}
       />
