@@ -41,7 +41,7 @@ const plain_lengths: List<(Text, Text)> = [
   ("(4)", "HIVE"), ("(2,4)", "AT HOME"), ("(2-4)", "CO-STAR"),
 ]
 
-const other_lengths: List<Text> = ["(2–4)", "(2 4)", "(2;4)", "(4, 2 words)", "(2’4)"]
+const other_lengths: List<Text> = ["(2—4)", "(2 4)", "(2;4)", "(4, 2 words)", "(2’4)"]
 const tails: List<Text> = ["", " HIVE", " AT HOME", " CO-STAR", ".", " *", " HIVE (anag)"]
 
 // The line as it prints after a renumbering, with its answer. It's none if the line is refused.
@@ -51,7 +51,7 @@ fn reprinted(line: Str) -> Text? {
   print_list(puzzle, with_answers: not puzzle.entry(1).answer.has('?')).lines()[1]
 }
 
-test "lengths print as they were pasted, and a line is refused only if its answer doesn't fit" {
+test "lengths print as they were pasted, and only an answer that fits may follow them" {
   for tail in tails {
     for (lengths, answer) in plain_lengths {
       fits = tail == "" or tail == " {answer}"
@@ -60,7 +60,54 @@ test "lengths print as they were pasted, and a line is refused only if its answe
     }
 
     for lengths in other_lengths {
-      expect reprinted("1 See 4 {lengths}{tail}") == "1 See 14 {lengths}{tail}"
+      expect reprinted("1 See 4 {lengths}{tail}")
+        == if tail == "" { some("1 See 14 {lengths}") } else { none }
+    }
+  }
+}
+
+table Item      | text: Str  | printed: Str | fits: Str {
+  word          | "word"     | "word"       | ""
+  year          | "(1984)"   | "(1984)"     | ""
+  other_style   | "(2 defs)" | "(2 defs)"   | ""
+  one_word      | "(3)"      | "(3)"        | "BEE"
+  hyphen        | "(2-4)"    | "(2-4)"      | "CO-STAR"
+  dash          | "(2–4)"    | "(2-4)"      | "CO-STAR"
+  short_answer  | "BEE"      | "BEE"        | ""
+  hyphen_answer | "CO-STAR"  | "CO-STAR"    | ""
+  dash_answer   | "CO–STAR"  | "CO-STAR"    | ""
+}
+
+fn Item.is_ordinary(self) -> Bool { not @fits.is_empty() }
+
+// The copy, without answers, of a line of these items. It's none if the line has to be refused.
+fn copy_wanted(items: [Item]) -> Text? {
+  whole = items.map(item => item.text).join(" ")
+  at = items.find_last_where(item => item.is_ordinary() or item == :other_style) else return whole
+  (before, lengths, after) = (items[..at], items[at], items[at + 1..])
+  if not lengths.is_ordinary() {
+    return if after.is_empty() and not before.any(item => item.is_ordinary()) {
+      whole
+    } else {
+      none
+    }
+  }
+
+  if not after.is_empty() and after.map(item => item.printed).join(" ") != lengths.fits {
+    return none
+  }
+
+  (before.map(item => item.text) + [lengths.printed]).join(" ")
+}
+
+test "however a line's parentheses come, what follows its lengths never stays in its clue" {
+  count = Item.all.size
+  for size in 1..=3 {
+    for code in 0..count.pow(size) {
+      items = List.filled_by(size, i => Item.all[code / count.pow(i) % count])
+      line = "9 Go {items.map(item => item.text).join(" ")}"
+      copied = print_list(import_list("Across\n{line}")) catch bad { "line {bad.number}" }
+      expect copied == (copy_wanted(items).map(it => "Across\n9 Go {it}\n") else "line 2")
     }
   }
 }

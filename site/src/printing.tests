@@ -9,6 +9,18 @@ expect enumeration("WILL-O'-THE-WISP") == "(4-1-3-4)"
 expect enumeration("CAFÉ - ") == "(4)"
 expect enumeration("") == ""
 
+test "an en dash in an answer counts as a hyphen" (letters: List<(Bool, Bool)>) {
+  answer = letters
+    .map(
+      ((
+        is_spaced,
+        is_hyphenated,
+      )) => "A{if is_hyphenated { "-" } else { "" }}{if is_spaced { " " } else { "" }}"
+    )
+    .join("")
+  expect enumeration(answer.replace("-", "–")) == enumeration(answer)
+}
+
 test "the printed number follows its entry through a move, a swap and a shift" {
   var puzzle = sample()
   (honeycomb, honey, comb) =

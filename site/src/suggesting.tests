@@ -53,3 +53,12 @@ test "Tab and Enter keep a part a part, and the whole the whole" {
     expect accepted(puzzle, 1, begun, begun.size) == finished
   }
 }
+
+test "an answer is named, and offered, with either a hyphen or an en dash" {
+  var puzzle = sample()
+  id = id_of(puzzle, "MOON")
+  puzzle.set_answer(id, each("HALF-TIME", "HALF–TIME"))
+  start = "[half{each("-", "–")}t"
+  expect suggest(puzzle, 1, start, start.size)?.mentions == some([Piece.mention(id)])
+  expect read_clue(puzzle, "{start}ime]") == [:mention(id)]
+}
