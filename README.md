@@ -67,14 +67,16 @@ drops with a warning.
 - A plain "5 down" is asked about when 5 down moves. If there's no 5 down, it's asked about when
   5 across does. Moving an entry onto a plain number doesn't ask.
 - There's no grid, so numbers from 1 to 999 are taken on trust. Lengths come from the answer, where
-  `?` is an unknown letter.
+  `?` is an unknown letter. An en dash counts as a hyphen, in an answer and in pasted lengths.
 - If a clue ends with exactly the lengths that the page would print, they print once and aren't
   pointed out. Any other lengths are words, and so are these once anything is added after them.
 - Pasting links each number that fits just one place, such as "5", "5s", "5a" or "5 ac". But where
   linking would drop the whole word "across" or "down" from the printed clue, it leaves that number
   unlinked, to be pointed out. Linking it in the editor takes in the word.
-- A pasted line is refused if anything follows its lengths but an answer that fits them. Lengths in
-  another style, such as `(8, 2 words)`, stay in the clue as words.
+- A pasted line's lengths are its last parentheses that begin with a number from 1 to 50. It's refused
+  if anything follows them but an answer that fits. Lengths in another style, such as `(8, 2 words)`,
+  stay in the clue as words, and the line is refused if anything follows them, or if ordinary lengths
+  come earlier.
 - A step of the map is one column, unless splitting it would make the slips over a tenth larger. That's
   judged for a map of 4 by 3, so slips keep their places when the window is resized.
 

@@ -3,7 +3,7 @@ import unicode
 import ./clue { Id, Part, Piece, joined }
 import ./label { Citation, Direction, Label, begins_with_separator, max_places }
 import ./loose { LooseList, LooseNumber, loose_lists, loose_numbers, tied }
-import ./notation { read_answer, read_clue }
+import ./notation { read_answer, read_clue, with_hyphens }
 import ./printing { enumeration, printed_gap }
 import ./puzzle { Entry, Puzzle }
 
@@ -19,13 +19,14 @@ data Parts { wording: Text, lengths: Text = "", rest: Text = "" }
 // takes `otherwise`.
 data Head { first: Label, later: List<Citation> = [], otherwise: Direction }
 
-data ClueLine { number: Int, head: Head, parts: Parts, answer: Text }
+data ClueLine { number: Int, head: Head, parts: Parts }
 
 pub fn import_list(text: Str) -> Puzzle {
   (title, lines) = read_lines(text)
   var puzzle = Puzzle(title: title), unread = Map<Id, Parts>()
   for line in without_see_lines(lines) {
-    id = puzzle.add(line.head.first, line.answer) else fail repeat(line.number, line.head.first)
+    id = puzzle.add(line.head.first, line.parts.answer())
+      else fail repeat(line.number, line.head.first)
     for citation in line.head.later {
       label = Label {
         number: citation.number,
@@ -66,17 +67,13 @@ fn read_lines(text: Str) -> (Text, List<ClueLine>) {
 
     if read_head(line, section) is some((head, rest)) {
       parts = split_at_lengths(rest)
-      answer = parts.answer() else {
-        problem = "ends with “{parts.rest.trim()}”, which isn’t an answer that fits {parts.lengths}"
-        fail BadLine { number: i + 1, problem }
-      }
-
+      if parts.problem() is some(problem) { fail BadLine { number: i + 1, problem } }
       if head.later.size >= max_places {
         fail BadLine { number: i + 1, problem: "has more than {max_places} places" }
       }
 
       if found.any(earlier => earlier.head.first == head.first) { fail repeat(i + 1, head.first) }
-      found.push(ClueLine { number: i + 1, head, parts, answer })
+      found.push(ClueLine { number: i + 1, head, parts })
     } else if is_first {
       title = line
     } else {
@@ -193,23 +190,47 @@ fn split_at_lengths(line: Str) -> Parts {
   Parts { wording: line }
 }
 
-// This is "?????" if only the length is given, and none if the answer doesn't have that length.
-fn Parts.answer(self) -> Text? {
+// Why the line is refused. An answer that can't be told from the clue would be copied with it.
+fn Parts.problem(self) -> Text? {
+  ending = @rest.trim()
+  if unknown_answer(@lengths) is some(unknown) {
+    if enumeration(@answer()) == enumeration(unknown) { return none }
+    return "ends with “{ending}”, which isn’t an answer that fits {@lengths}"
+  }
+
+  if not ending.is_empty() {
+    return "has “{ending}” after {@lengths}, which can’t be read as its lengths"
+  }
+
+  earlier = try last_ordinary_lengths(@wording)
+  "has {@lengths} after its lengths, {earlier}"
+}
+
+fn last_ordinary_lengths(wording: Str) -> Text? {
+  var parts = split_at_lengths(wording)
+  while not parts.lengths.is_empty() {
+    if unknown_answer(parts.lengths) is not none { return parts.lengths }
+    parts = split_at_lengths(parts.wording)
+  }
+
+  none
+}
+
+// This is "?????" if only the length is given.
+fn Parts.answer(self) -> Text {
   unknown = unknown_answer(@lengths) else return ""
-  if @rest.is_blank() { return unknown }
-  answer = read_answer(@rest)
-  if enumeration(answer) == enumeration(unknown) { answer } else { none }
+  if @rest.is_blank() { unknown } else { read_answer(@rest) }
 }
 
 // Lengths that the page couldn't print itself, such as (8, 2 words), stay in the clue as words.
 fn Parts.clue(self, puzzle: Puzzle, id: Id) -> List<Piece> {
   if unknown_answer(@lengths) is not none { return linked(puzzle, id, @wording.trim()) }
-  joined(linked(puzzle, id, @wording) + [Piece.words(@lengths)] + linked(puzzle, id, @rest))
+  joined(linked(puzzle, id, @wording) + [Piece.words(@lengths)])
 }
 
 fn unknown_answer(lengths: Str) -> Text? {
   var words = List<Text>()
-  for word in lengths.trim_prefix("(").trim_suffix(")").split(',') {
+  for word in with_hyphens(lengths).trim_prefix("(").trim_suffix(")").split(',') {
     var parts = List<Text>()
     for part in word.split('-') {
       parts.push("?".repeat(try WordLength.of(try part.trim().to_int())))

@@ -88,7 +88,9 @@ pub fn mentions_named(puzzle: Puzzle, name: Str) -> List<Piece> {
     if not wholes.is_empty() { return wholes.map(part => Piece.mention(part.id)) }
   }
 
-  ids = puzzle.in_order().filter(id => unicode.equals_no_case(puzzle.entry(id).answer, name.trim()))
+  answer = with_hyphens(name.trim())
+  ids = puzzle.in_order()
+    .filter(id => unicode.equals_no_case(with_hyphens(puzzle.entry(id).answer), answer))
   ids.map(id => Piece.mention(id))
 }
 
@@ -96,3 +98,6 @@ pub fn mentions_named(puzzle: Puzzle, name: Str) -> List<Piece> {
 pub fn read_answer(typed: Str) -> Text {
   unicode.words(unicode.upper(without_brackets(typed))).join(" ")
 }
+
+// In an answer, or in pasted lengths, an en dash counts as a hyphen.
+pub fn with_hyphens(text: Str) -> Text { text.replace("–", "-") }

@@ -2,14 +2,16 @@
 import unicode
 import ./clue { Id, Part, Piece, letters, shows, spaced }
 import ./label { Direction, Label }
+import ./notation { with_hyphens }
 import ./puzzle { Entry, Puzzle }
 
 pub const printed_gap = "_____"
 
 // The lengths of an answer's words, as in "(3,5)" or "(4-2)". It's empty until there's an answer.
 pub fn enumeration(answer: Str) -> Text {
-  words =
-    unicode.words(answer).map(word => hyphenated_lengths(word)).filter(it => not it.is_empty())
+  words = unicode.words(with_hyphens(answer))
+    .map(word => hyphenated_lengths(word))
+    .filter(it => not it.is_empty())
   if words.is_empty() { "" } else { "({words.join(",")})" }
 }
 

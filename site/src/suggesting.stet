@@ -2,7 +2,7 @@
 import unicode
 import widgets/combobox
 import ./clue { Id, Piece }
-import ./notation { mentions_named }
+import ./notation { mentions_named, with_hyphens }
 import ./puzzle { Puzzle }
 
 // A picked mention goes between `before` and `after`. Tab and Enter pick the first.
@@ -19,14 +19,14 @@ pub fn suggest(puzzle: Puzzle, own: Id, source: Str, caret: Int) -> Suggestions?
 
 // Whatever is named in full comes first. Only then is a clue offered its own entry.
 fn mentions_beginning(puzzle: Puzzle, own: Id, start: Str) -> List<Piece> {
-  (lower, upper) = (start.lower_ascii(), unicode.upper(start))
+  (lower, upper) = (start.lower_ascii(), unicode.upper(with_hyphens(start)))
   var begun = List<Piece>()
   for id in puzzle.in_order().filter(it => it != own) {
     entry = puzzle.entry(id)
     parts = entry.parts(id).filter(part => puzzle.place(part).short().starts_with(lower))
     numbers = entry.places.map(label => "{label.number}").join(",")
     is_listed = numbers.starts_with(lower) or entry.short_places().starts_with(lower)
-    if is_listed or not parts.is_empty() or entry.answer.starts_with(upper) {
+    if is_listed or not parts.is_empty() or with_hyphens(entry.answer).starts_with(upper) {
       begun.push(:mention(id))
     }
 
