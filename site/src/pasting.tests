@@ -1,6 +1,6 @@
 // Pasting lists into the page, and what it then prints.
 import test_tabs { css, open_tab }
-import ./pages { copied_list, is_listed, paste_list }
+import ./pages { arrow_count, copied_list, is_listed, open_entry, paste_list, question }
 
 with test_tabs
 
@@ -29,4 +29,34 @@ test "a line's answer is copied only with the answers" {
   expect is_listed(tab, printed) and copied_list(tab) == "Across\n{printed}\n"
   tab.click("With answers")
   expect copied_list(tab) == "Across\n{printed}{answer}\n"
+}
+
+test "pasting keeps 007, square brackets and a number that looks like the lengths" {
+  set_time_limit(120s)
+  list = """
+    Across
+    1 Agent 007's drink (7) MARTINI
+    4 Low note (4) MOON
+    7 Grauniad [sic] (5) PAPER
+    11 Like its neighbour (4) (4) COMB
+    """
+  tab = open_tab("/")
+  paste_list(tab, list)
+  tab.click("With answers")
+  expect copied_list(tab) == "{list}\n" and tab.is_visible("Copied the clues.")
+  expect tab.count(css(".gap")) == 0 and arrow_count(tab) == 1
+  expect tab.attribute(css(".arrow"), "data-link") == "MOON to COMB"
+  open_entry(tab, "PAPER")
+  tab.type("Clue", tab.value("Clue") + " again")
+  tab.click("Shift numbers")
+  tab.type("From number", "1")
+  tab.click("Shift")
+  expect question(tab) == ""
+  tab.click("With answers")
+  expect tab.texts(css(".clue-list li")) == [
+    "2 Agent 007's drink (7)",
+    "5 Low note (4)",
+    "8 Grauniad [sic] again (5)",
+    "12 Like its neighbour (5) (4)",
+  ]
 }
