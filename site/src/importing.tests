@@ -1,9 +1,9 @@
 import ./loose { clues_with_loose_numbers }
-import ./notation { write_clue }
+import ./notation { read_clue, write_clue }
 import ./printing { print_clue, print_list }
 import ./puzzle { Link }
 import ./sample { sample }
-import ./sketches { id_of, sketch }
+import ./sketches { by_character, id_of, sketch }
 
 test "a list that was copied with its answers comes back with all its links" {
   var expected = sample()
@@ -274,3 +274,77 @@ test "no pasted wording loses an across or a down" (picks: List<Fragment>, is_sh
     expect after.split_text(word).list().size >= before.split_text(word).list().size
   }
 }
+
+const scraps: List<Text> = [
+  "0", "00", "4", "7", "8", " ", " ", "[", "]", "[sic]", "?", "(", ")", "(4)", ",", "s", "_____",
+  "é",
+]
+
+type Scrap = Int where 0 <= it < 18
+
+// Leaves out what pasting may change here: the spaces, and the brackets round a mention.
+fn bare(line: Str) -> Text {
+  var text = line.replace(" ", "")
+  for _ in 0..line.size {
+    for places in ["4", "4,7", "7"] { text = text.replace("[{places}]", places) }
+  }
+
+  text
+}
+
+test "a pasted line is refused, or else prints as it was pasted" (picks: List<Scrap>) {
+  wording = picks.map(pick => scraps[pick]).join("")
+  ending = each("", " (4)", " (4) COMB")
+  others = each("", "4 Four\n7 Seven", "4,7 Both")
+  puzzle = import_list("Across\n999 Go {wording}{ending}\n{others}") catch bad {
+    expect bad.number == 2 and ending == ""
+    return
+  }
+
+  entry = puzzle.entry(1)
+  answer = if entry.answer.bytes.all(c => c is '?' | ' ') { "" } else { entry.answer }
+  expect bare(unicode.upper(print_clue(puzzle, 1) + answer))
+    == bare(unicode.upper("999 Go {wording}{ending}"))
+  expect entry.has_gap() == wording.contains("_____")
+
+  // The next keystroke in the editor reads all of it again.
+  expect by_character(read_clue(puzzle, write_clue(puzzle, entry.clue))) == by_character(entry.clue)
+}
+
+test "a number that begins with 0 is only words, whether it's pasted or typed" {
+  for number in [
+    "07", "007", "07a", "07 across", "07s", "(007)", "1,07", "01,7", "[007]", "[07a]", "[1,07]",
+  ] {
+    var puzzle = import_list("Across\n1,7 Play\n9 Go {number}")
+    puzzle.shift(1, 10)
+    moved = if number.contains("1,07") {
+      number.replace("1,", "11,")
+    } else {
+      number.replace(",7", ",17")
+    }
+
+    expect print_clue(puzzle, 2) == "19 Go {moved}" and clues_with_loose_numbers(puzzle).is_empty()
+  }
+
+  puzzle = import_list("1a Bond (3) 007\n7a Seven")
+  expect read_clue(puzzle, "[007][07][07a]") == [:mention(1), :gap("07"), :gap("07a")]
+}
+
+expect places_in("Across\n01,05 Play\nDown\n05 See 01") == "1a,5d"
+
+test "only a line's last lengths are its lengths, and an earlier number is linked or pointed out" {
+  for (lengths, moved) in [("(4)", "(14)"), ("(4,4)", "(14,14)"), ("(4-4)", "(14-14)")] {
+    for others in ["", "4a Four", "4a Four\n4d Four"] {
+      var puzzle = import_list("1a Like {lengths} {lengths}\n{others}")
+      is_linked = others == "4a Four"
+      expect clues_with_loose_numbers(puzzle).is_empty() == is_linked
+      puzzle.shift(2, 10)
+      expect print_clue(puzzle, 1) == "1 Like {if is_linked { moved } else { lengths }} {lengths}"
+    }
+  }
+}
+
+expect pasted_as("Like (7) (8) (8)", others: "7a Sea\n8a Sun") == "Like ([7a]) ([8a]) ([8a])"
+
+expect pasted_as("[7] [1a,5d] [=7] [sic] [?] [a _____ 7]")
+  == "[7a] [1a,5d] [=7] [[]sic] [[]?] [a [?] [7a]]"
