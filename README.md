@@ -29,7 +29,7 @@ watch it unwind.
   in the sample, in a blank or pasted puzzle, and in one that was saved before there was a choice.
 - **A plain number** from 1 to 999 won't follow a renumbering, so the page points it out, and offers to
   link it to any place that it fits. That goes for a plural such as "3s", which keeps its "s", but not
-  for M4, 3rd, 3.15, £5 or 1,000. Copy warns while any number is pointed out, and still copies.
+  for 007, M4, 3rd, 3.15, £5 or 1,000. Copy warns while any number is pointed out, and still copies.
 - **Only a number** stops one number from being pointed out, as in "Team of 11". The editor then shows
   it as `[=11]`, which can be typed too, with a button to take the mark off. A digit that's typed
   against it makes another number, which isn't marked.
@@ -58,6 +58,10 @@ drops with a warning.
 - A clue that mentions nothing is reachable without being marked, since it has all that it needs.
 - A gap is a need that can't be met, so its clue is unreachable unless it's marked unaided. Brackets
   that name no entry, or two, are a gap as well. A gap is copied as `_____`, with a warning.
+- Pasted square brackets that would make a gap, as in "[sic]", stay as words. Those that name an entry
+  or mark a number are read as typed ones are. A pasted `_____` is a gap.
+- Within a clue, a number that begins with 0 is only words, so a typed `[007]` means the answer 007, or
+  else is a gap. A pasted "(007)" counts as lengths in another style.
 - A bracket with no partner is only a character. If a cut leaves two of those facing each other, the
   editor shows the first as `[[]`, which is how to type a plain `[` anywhere.
 - An arrow is nothing but a mention, so the map and the clues can't disagree.
@@ -76,7 +80,7 @@ drops with a warning.
 - A pasted line's lengths are its last parentheses that begin with a number from 1 to 50. It's refused
   if anything follows them but an answer that fits. Lengths in another style, such as `(8, 2 words)`,
   stay in the clue as words, and the line is refused if anything follows them, or if ordinary lengths
-  come earlier.
+  come earlier. In "Like its neighbour (4) (4)", the first 4 is linked or pointed out like any number.
 - A step of the map is one column, unless splitting it would make the slips over a tenth larger. That's
   judged for a map of 4 by 3, so slips keep their places when the window is resized.
 

@@ -4,7 +4,7 @@ import ./clue { Id, Part, Piece, joined }
 import ./label { Citation, Direction, Label, begins_with_separator, max_places }
 import ./loose { LooseList, LooseNumber, loose_lists, loose_numbers, tied }
 import ./notation { read_answer, read_clue, with_hyphens }
-import ./printing { enumeration, printed_gap }
+import ./printing { enumeration, has_typed_lengths, printed_gap }
 import ./puzzle { Entry, Puzzle }
 
 pub data BadLine { number: Int, problem: Text }
@@ -107,7 +107,12 @@ fn without_see_lines(take lines: List<ClueLine>) -> List<ClueLine> {
 fn ClueLine.target(self) -> Citation? {
   if not @head.later.is_empty() or not @parts.lengths.is_empty() { return none }
   wording = @parts.wording.lower_ascii()
-  Citation.parse(try wording.trim_suffix(".").strip_prefix("see "))
+  parse_padded(try wording.trim_suffix(".").strip_prefix("see "))
+}
+
+// Outside its clues, a list may number its places 01, 02 and so on.
+fn parse_padded(text: Str) -> Citation? {
+  Citation.parse(unicode.split_prefix_where(text, c => c == '0').1)
 }
 
 // Which line's clue this See line is for, and which of its later numbers. If several would do, one
@@ -154,7 +159,7 @@ fn read_head(line: Str, section: Direction?) -> (Head, Str)? {
 
 fn read_number(text: Str) -> (Citation, Str)? {
   (word, rest) = split_word(text)
-  (try Citation.parse(word), rest)
+  (try parse_padded(word), rest)
 }
 
 // A word that's set off from the number is the clue's first, unless it's a direction in lower case.
@@ -224,8 +229,15 @@ fn Parts.answer(self) -> Text {
 
 // Lengths that the page couldn't print itself, such as (8, 2 words), stay in the clue as words.
 fn Parts.clue(self, puzzle: Puzzle, id: Id) -> List<Piece> {
-  if unknown_answer(@lengths) is not none { return linked(puzzle, id, @wording.trim()) }
-  joined(linked(puzzle, id, @wording) + [Piece.words(@lengths)])
+  if unknown_answer(@lengths) is none {
+    return joined(linked(puzzle, id, @wording) + [Piece.words(@lengths)])
+  }
+
+  // A clue that itself ends as its lengths do needs them after it, or that ending would pass for
+  // them.
+  entry = Entry { ..puzzle.entry(id), clue: linked(puzzle, id, @wording.trim()) }
+  if not has_typed_lengths(entry) { return entry.clue }
+  joined(entry.clue + [Piece.words(" {enumeration(entry.answer)}")])
 }
 
 fn unknown_answer(lengths: Str) -> Text? {
@@ -233,6 +245,7 @@ fn unknown_answer(lengths: Str) -> Text? {
   for word in with_hyphens(lengths).trim_prefix("(").trim_suffix(")").split(',') {
     var parts = List<Text>()
     for part in word.split('-') {
+      if part.trim().starts_with("0") { return none }
       parts.push("?".repeat(try WordLength.of(try part.trim().to_int())))
     }
 
@@ -244,8 +257,14 @@ fn unknown_answer(lengths: Str) -> Text? {
 
 // Reads a clue, and links each list of places in it that it safely can, and then each other number.
 fn linked(puzzle: Puzzle, id: Id, wording: Str) -> List<Piece> {
-  clue = read_clue(puzzle, wording.replace(printed_gap, "[?]"))
-  var entry = Entry { ..puzzle.entry(id), clue }
+  var clue = List<Piece>()
+  for i, between_gaps in wording.split_text(printed_gap).list() {
+    if i > 0 { clue.push(:gap("")) }
+    clue.append(read_clue(puzzle, between_gaps, is_pasted: true))
+  }
+
+  // The lengths are already off, so it has no answer for any other number to match.
+  var entry = Entry { places: puzzle.entry(id).places, clue }
   while next_link(puzzle, entry) is some((loose, mention)) {
     entry.clue = tied(entry.clue, loose, mention)
   }

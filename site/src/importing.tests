@@ -302,10 +302,11 @@ test "a pasted line is refused, or else prints as it was pasted" (picks: List<Sc
   }
 
   entry = puzzle.entry(1)
-  answer = if entry.answer.bytes.all(c => c is '?' | ' ') { "" } else { entry.answer }
-  expect bare(unicode.upper(print_clue(puzzle, 1) + answer))
-    == bare(unicode.upper("999 Go {wording}{ending}"))
-  expect entry.has_gap() == wording.contains("_____")
+  (pasted, printed) = (bare("999 Go {wording}{ending}"), bare(print_clue(puzzle, 1)))
+  expect pasted.starts_with(printed)
+  rest = pasted[printed.size..]
+  expect rest.is_empty() or read_answer(rest) == bare(entry.answer)
+  expect entry.has_gap() == printed.contains("_____")
 
   // The next keystroke in the editor reads all of it again.
   expect by_character(read_clue(puzzle, write_clue(puzzle, entry.clue))) == by_character(entry.clue)

@@ -36,9 +36,10 @@ pub fn Citation.printed(self) -> Text {
   if @direction is some(direction) { "{@number} {direction.name}" } else { "{@number}" }
 }
 
-// Reads "12", "12a", "12ac", "12 Across", "12-down" and the like.
+// Reads "12", "12a", "12ac", "12 Across", "12-down" and the like. "007" is only a word.
 pub fn Citation.parse(text: Str) -> Citation? {
   (digits, rest) = unicode.split_prefix_where(text.trim(), c => c.is_digit())
+  if digits.starts_with("0") { return none }
   number = try Number.of(try digits.to_int())
   match rest.trim().trim_prefix("-").lower_ascii() {
     "" => Citation { number }

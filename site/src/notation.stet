@@ -37,12 +37,15 @@ fn escaped(words: Str) -> Text {
 
 fn without_brackets(text: Str) -> Text { text.replace("[", "").replace("]", "") }
 
-pub fn read_clue(puzzle: Puzzle, source: Str) -> List<Piece> {
+// In a pasted clue, brackets that would make a gap are only words, and so is [[].
+pub fn read_clue(puzzle: Puzzle, source: Str, is_pasted: Bool = false) -> List<Piece> {
   var clue = List<Piece>(), words = ""
   for i, part in source.split('[').list() {
     (inside, after) = part.cut(']')
     if i == 0 {
       words = part
+    } else if is_pasted and read_bracket(puzzle, inside) is :gap(_) {
+      words.add("[{part}")
     } else if words.ends_with("[") and part.strip_prefix("]") is some(rest) {
       words.add(rest)
     } else if after is some(rest) {
