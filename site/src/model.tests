@@ -17,6 +17,7 @@ pub table Word | text: Str | typed: Str {
   marked       | "2"       | "[=2]"
   answer       | "hive"    | "hive"
   accented     | "é?"      | "é?"
+  letter       | "s"       | "s"
 }
 
 pub type Tag = red | green | blue
@@ -28,6 +29,7 @@ pub type Token =
   | part(Answer, Tag)
   | gap(Answer)
   | lost_part(Answer)
+  | plural  // An "s" that's typed against a mention.
 
 pub type Tokens = List<Token> where it.size <= 5
 pub type Place = Int where 1 <= it <= 4
@@ -72,6 +74,10 @@ fn all_places(rows: [Row]) -> List<(Int, Direction)> {
 }
 
 fn Row.replace(edit self, answer: Answer, by: [Token]) {
+  for i in 1..@clue.size {
+    if by.is_empty() and @clue[i - 1].needed() == answer and @clue[i] == :plural { @clue[i] = :word(:letter) }
+  }
+
   @clue =
     @clue.flat_map(token => if token.needed() == answer { copy by } else { List.filled(1, token) })
 }
@@ -106,7 +112,7 @@ pub fn Model.new() -> Model {
       Row {
         answer: :queen,
         lights: [Light { number: 2, direction: :down }],
-        clue: [:mention(:hive), :mention(:bee), :mention(:hive), :part(:bee, :green), last_word],
+        clue: [:mention(:hive), :mention(:bee), :plural, :mention(:hive), :part(:bee, :green), last_word],
       },
       Row {
         answer: :nectar,
@@ -202,7 +208,8 @@ fn changed(take rows: List<Row>, answer: Answer, change: Change) -> List<Row>? {
         return none
       }
 
-      for token in tokens {
+      for i, token in tokens {
+        if token == :plural and (i == 0 or tokens[i - 1].needed() is none) { return none }
         :part(other, tag) = token else continue
         row = try rows.first_where(it => it.answer == other)
         if row.lights.size == 1 or row.find(tag) is none { return none }
@@ -248,10 +255,14 @@ pub fn Model.typed(self, clue: [Token]) -> Text {
     :part(answer, tag) => "[{@row(answer).light(tag).in_full()}]"
     :gap(answer) => "[?{answer.text}]"
     :lost_part(answer) => "[?part of {answer.text}]"
+    :plural => "+s"
   })
 
-  words.join(" ")
+  run_together(words)
 }
+
+// Puts a space before each word, unless it begins with a plus.
+fn run_together(words: [Text]) -> Text { words.join(" ").replace(" +", "") }
 
 pub fn Model.listed(self) -> List<Row> {
   @rows.sorted_by(row => (row.lights[0].direction == :down, row.lights[0].number))
@@ -259,7 +270,7 @@ pub fn Model.listed(self) -> List<Row> {
 
 // A clue and its length, as they're shown on the screen or else as they're copied.
 pub fn Model.wording(self, row: Row, is_copy: Bool = false) -> Text {
-  words = row.clue.map(token => match token {
+  var words = row.clue.map(token => match token {
     :word(word) => "{word.text}"
     :spelled(answer) => "{answer.name}"
     :mention(answer) if @is_short => @reference(@row(answer).lights[0])
@@ -267,9 +278,14 @@ pub fn Model.wording(self, row: Row, is_copy: Bool = false) -> Text {
     :part(answer, tag) => @reference(@row(answer).light(tag))
     :lost_part(answer) => if is_copy { "_____" } else { "gap: part of {answer.text}" }
     :gap(answer) => if is_copy { "_____" } else { "gap: {answer.text}" }
+    :plural => "+s"
   })
 
-  "{words.join(" ")} ({row.answer.text.size})"
+  for i in 1..words.size {
+    if row.clue[i] == :plural and words[i - 1].ends_with("across") { words[i] = "+es" }
+  }
+
+  "{run_together(words)} ({row.answer.text.size})"
 }
 
 pub fn Light.in_full(self) -> Text { "{@number} {@direction.name}" }
