@@ -68,6 +68,9 @@ drops with a warning.
 - Words and numbers that printed apart stay apart when a mention is cut or spelled out. Cutting takes
   the space before the mention too, unless that's the only one between two of them.
 - A place prints as "5", or as "5 across" if any entry has the place 5 down.
+- A lone "s" against a mention that ends with "across" prints as "5 acrosses", and a capital as
+  "5 acrossES". The editor still shows `[5a]s`. A plain or pasted "5 acrosses" or "5 downs" is treated as
+  "5 across" or "5 down" is, and keeps its "s" when it's linked.
 - A plain "5 down" is asked about when 5 down moves. If there's no 5 down, it's asked about when
   5 across does. Moving an entry onto a plain number doesn't ask.
 - There's no grid, so numbers from 1 to 999 are taken on trust. Lengths come from the answer, where

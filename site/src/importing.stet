@@ -296,6 +296,6 @@ fn is_safe_to_link_whole(puzzle: Puzzle, list: LooseList, id: Id) -> Bool {
 
 // Whether it fits this part, and any whole "across" or "down" in it would still be printed.
 fn is_safe_to_link(puzzle: Puzzle, loose: LooseNumber, part: Part) -> Bool {
-  has_word = Direction.all.any(direction => loose.text.lower_ascii().ends_with(direction.name))
+  has_word = Direction.all.any(direction => loose.text.lower_ascii().contains(direction.name))
   loose.fits.has(part) and (not has_word or puzzle.cite(part).direction is not none)
 }

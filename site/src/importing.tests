@@ -261,10 +261,10 @@ test "a list is left unlinked if linking it would drop the word across or down" 
 }
 
 const fragments: List<Text> = [
-  "1", "5", "7", "1,5", ",", "/", " ", " across", " down", "-Down", "a", "s",
+  "1", "5", "7", "1,5", ",", "/", " ", " across", " down", "-Down", "a", "s", "es",
 ]
 
-type Fragment = Int where 0 <= it < 12
+type Fragment = Int where 0 <= it < 13
 
 test "no pasted wording loses an across or a down" (picks: List<Fragment>, is_shared: Bool) {
   wording = picks.map(pick => fragments[pick]).join("")

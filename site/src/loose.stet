@@ -18,7 +18,8 @@ const digits = ascii_set("0123456789")
 
 const endings: List<Text> = [
   " across", "-across", "across", " ac", "-ac", "ac", "a",
-  " down", "-down", "down", " dn", "-dn", "dn", "d", "s", "",
+  " down", "-down", "down", " dn", "-dn", "dn", "d",
+  " acrosses", "-acrosses", "acrosses", " downs", "-downs", "downs", "s", "",
 ]
 
 pub fn loose_numbers(puzzle: Puzzle, entry: Entry) -> List<LooseNumber> {
@@ -184,7 +185,7 @@ pub fn tied(clue: [Piece], loose: LooseNumber, mention: Piece) -> List<Piece> {
       == besides_words(pieces[..loose.piece]) + [mention] + besides_words(pieces[loose.piece + 1..])
   }
 
-  spliced(joined(clue), loose, singular(loose.text).size, mention)
+  spliced(joined(clue), loose, without_plural_s(loose.text).size, mention)
 }
 
 // Marks a loose number as only a number.
@@ -210,10 +211,18 @@ fn spliced(clue: [Piece], loose: LooseNumber, size: Int, piece: Piece) -> List<P
 }
 
 fn singular(number: Str) -> Str {
-  if number.bytes is [.., '0'..='9', 's' | 'S'] { number[..number.size - 1] } else { number }
+  if number.lower_ascii().ends_with("acrosses") { return number[..number.size - 2] }
+  without_plural_s(number)
 }
 
-// The number that begins here, with its direction or its plural's "s" if it has one.
+// Only the "s" of "5s", "5 downs" or "5 acrosses" stays beside a mention.
+fn without_plural_s(number: Str) -> Str {
+  lower = number.lower_ascii()
+  is_plural = lower.ends_with("s") and not lower.ends_with("across")
+  if is_plural { number[..number.size - 1] } else { number }
+}
+
+// The number that begins here, with its direction and its plural's ending if it has them.
 fn number_at(words: Str, start: Int) -> Str? {
   text = try spelling_at(words, start)
   end = words.bytes.skip(start, digits)

@@ -11,7 +11,7 @@ fn loose_in(clue: [Piece]) -> List<LooseNumber> {
 
 fn found_in(words: Str) -> List<Text> { loose_in([Piece.words(words)]).map(it => it.text) }
 
-expect found_in("3’s “5 Across”, 11a or 2 downs") == ["3", "5 Across", "11a", "2"]
+expect found_in("3’s “5 Across”, 11a or 2 downs") == ["3", "5 Across", "11a", "2 downs"]
 expect found_in("M4 at 3.15 on the 3rd, for £5 or 1,000").is_empty()
 expect found_in("Catch 22 or 3 across") == ["22", "3 across"]
 

@@ -1,6 +1,6 @@
 // The clues as a solver will see them.
 import unicode
-import ./clue { Id, Part, Piece, letters, shows, spaced }
+import ./clue { Id, Part, Piece, joined, letters, shows, spaced }
 import ./label { Direction, Label }
 import ./notation { with_hyphens }
 import ./puzzle { Entry, Puzzle }
@@ -157,6 +157,42 @@ pub fn print_see(puzzle: Puzzle, id: Id) -> Text {
   "See {print_place(puzzle, Part { id, index: 0 })}"
 }
 
+// The clue with the "e" that a plural such as "5 acrosses" needs. That depends on the numbering, so
+// it's never saved.
+pub fn with_plurals(puzzle: Puzzle, clue: [Piece]) -> List<Piece> {
+  // Nothing changes but an "s" that touches a mention which ends with "across".
+  claim if joined(clue) returns pieces {
+    result.size == pieces.size and every i, piece in pieces {
+      result[i] == piece
+        or (i > 0
+          and pieces[i - 1].needed() is not none
+          and as_printed(puzzle, pieces[i - 1]).ends_with("across")
+          and piece is :words(was)
+          and result[i] is :words(now)
+          and now.bytes is ['e', 's', ..] | ['E', 'S', ..]
+          and now.bytes[1..] == was.bytes)
+    }
+  }
+
+  pieces = joined(clue)
+  List.filled_by(pieces.size, i => {
+    :words(words) = pieces[i] else return copy pieces[i]
+    is_plural = i > 0 and pieces[i - 1].needed() is not none and begins_with_lone_s(pieces[i..])
+    if not (is_plural and print_piece(puzzle, pieces[i - 1]).ends_with("across")) {
+      return copy pieces[i]
+    }
+
+    Piece.words(if words.starts_with("S") { "E{words}" } else { "e{words}" })
+  })
+}
+
+fn begins_with_lone_s(pieces: [Piece]) -> Bool {
+  [:words(words), ..] = pieces else return false
+  if words.bytes is not ['s' | 'S', ..] { return false }
+  if words[1..].char_list() is [next, ..] { return not unicode.is_word_char(next) }
+  pieces is not [_, :only_number(_), ..]
+}
+
 fn print_wording(puzzle: Puzzle, clue: [Piece]) -> Text {
   // Spaces aside, it's the text of every piece, in order, and nothing more.
   claim letters(result) == clue.flat_map(piece => letters(as_printed(puzzle, piece)))
@@ -182,7 +218,7 @@ fn print_wording(puzzle: Puzzle, clue: [Piece]) -> Text {
 
 pub fn print_clue(puzzle: Puzzle, id: Id) -> Text {
   entry = puzzle.entry(id)
-  wording = print_wording(puzzle, entry.clue)
+  wording = print_wording(puzzle, with_plurals(puzzle, entry.clue))
   numbers = print_numbers(puzzle, Part { id, index: 0 })
   unicode.words("{numbers} {wording} {added_lengths(entry)}").join(" ")
 }

@@ -1,12 +1,12 @@
 // A clue as it will be printed, with its mentions and gaps picked out.
 import ./clue { spaced }
 import ./desk
-import ./printing { added_lengths, print_piece }
+import ./printing { added_lengths, print_piece, with_plurals }
 import ./puzzle { Entry }
 
 pub view Wording(entry: Entry) {
   if entry.clue.is_empty() { <i class="muted">"No clue yet"</i> }
-  for i, piece in spaced(entry.clue) key i {
+  for i, piece in spaced(with_plurals(desk.puzzle, entry.clue)) key i {
     match piece {
       :words(words) => "{words}"
       :only_number(digits) => "{digits}"
