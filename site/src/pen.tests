@@ -1,5 +1,5 @@
 import test_tabs { BrowserTab, css, open_blank_tab, open_tab }
-import ./pages { arrow_count, is_listed, unreachable, with_comb_clue }
+import ./pages { arrow_count, is_listed, pointed_out, unreachable, with_comb_clue }
 
 with test_tabs
 
@@ -119,4 +119,16 @@ test "spelling out and cutting keep apart what printed apart, and a plural keeps
     tab.click(control)
     expect is_listed(tab, line)
   }
+}
+
+test "an arrow's mention goes before the lengths that end a clue" {
+  tab = with_comb_clue("Search (4)")
+  for (answer, line) in [("BEE", "11 Search 3 (4)"), ("MOON", "11 Search 3 4 (4)")] {
+    tab.press_in("Draw an arrow from {answer}", "enter")
+    tab.press_in("11 across COMB", "enter")
+    expect is_listed(tab, line) and pointed_out(tab).is_empty()
+  }
+
+  for answer in ["BEE", "MOON"] { tab.press_in("Cut {answer}", "enter") }
+  expect is_listed(tab, "11 Search (4)") and tab.value("Clue") == "Search (4)"
 }
