@@ -42,6 +42,7 @@ pub type Change =
   | shift(is_up: Bool)
   | rewrite(Tokens)
   | type_more  // Adds a word to whatever the field shows, which reads the whole clue again.
+  | type_lengths  // Ends the clue with the lengths that the page would print.
   | draw_from(Answer)
   | cut_first
   | spell_out_first
@@ -55,7 +56,8 @@ pub data Light { number: Int, direction: Direction, tag: Tag = :red }
 
 fn Light.place(self) -> (Int, Direction) { (@number, @direction) }
 
-pub data Row { answer: Answer, lights: List<Light>, clue: List<Token>, is_unaided: Bool = false }
+// Typed lengths stay after the whole of `clue`, and print as the page's own would.
+pub data Row { answer: Answer, lights: List<Light>, clue: List<Token>, has_typed_lengths: Bool = false, is_unaided: Bool = false }
 
 pub fn Row.mentions(self) -> List<Answer> { @clue.filter_map(token => token.needed()) }
 
@@ -216,8 +218,11 @@ fn changed(take rows: List<Row>, answer: Answer, change: Change) -> List<Row>? {
       }
 
       rows[at].clue = tokens + [last_word]
+      rows[at].has_typed_lengths = false
     }
+    :type_more | :type_lengths if was.has_typed_lengths => return none
     :type_more => rows[at].clue.push(:word(:number))
+    :type_lengths => rows[at].has_typed_lengths = true
     :draw_from(from) => {
       if from == answer or was.mentions().has(from) or rows.all(row => row.answer != from) {
         return none

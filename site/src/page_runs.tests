@@ -33,6 +33,7 @@ fn make_change(tab: BrowserTab, model: Model, answer: Answer, change: Change) {
     }
     :rewrite(tokens) => tab.type("Clue", model.typed(tokens + [last_word]))
     :type_more => tab.type("Clue", tab.value("Clue") + " 2")
+    :type_lengths => tab.type("Clue", tab.value("Clue") + " ({answer.text.size})")
     :draw_from(from) => {
       tab.press_in("Draw an arrow from {from.text}", "enter")
       tab.press_in(slip(row), "enter")
@@ -75,7 +76,7 @@ fn expect_shown(tab: BrowserTab, model: Model) {
   expect tab.texts(css(".slip .weight")) == weights.map(count => "holds up {count}")
 }
 
-const change_kinds = 14
+const change_kinds = 15
 
 fn drawn_change(edit rng: random.Rng, model: Model, kind: Int) -> Step {
   answer = model.rows[rng.below(model.rows.size)].answer
@@ -96,6 +97,7 @@ fn drawn_change(edit rng: random.Rng, model: Model, kind: Int) -> Step {
     10 => :change(answer, :remove_place(tag))
     11 => :change(other, :rewrite([:part(answer, tag), :mention(answer)]))
     12 => :change(answer, :toggle_short)
+    13 => :change(answer, :type_lengths)
     else => :change(answer, :toggle_unaided)
   }
 }

@@ -38,7 +38,7 @@ fn make_change(
   id = id_of(puzzle, answer.text)
   entry = copy puzzle.entry(id)
   edits.finish_typing()
-  if not (change is :rewrite(_) | :type_more) { edits.record(puzzle) }
+  if not (change is :rewrite(_) | :type_more | :type_lengths) { edits.record(puzzle) }
   var keys = ""
   match change {
     :delete => puzzle.delete(id)
@@ -49,6 +49,7 @@ fn make_change(
     :shift(is_up) => puzzle.shift(entry.places[0].number, if is_up { 1 } else { -1 })
     :rewrite(tokens) => keys = model.typed(tokens + [last_word])
     :type_more => keys = write_clue(puzzle, entry.clue) + " 2"
+    :type_lengths => keys = write_clue(puzzle, entry.clue) + " ({answer.text.size})"
     :draw_from(from) =>
       puzzle.set_clue(id, with_mention(entry.clue, id_of(puzzle, from.text), from.text))
     :cut_first => puzzle.set_clue(id, without_mentions(entry.clue, puzzle.needs(id)[0]))

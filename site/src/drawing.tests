@@ -1,0 +1,45 @@
+import ./clue { with_mention, without_mentions }
+import ./loose { loose_numbers }
+import ./notation { read_clue }
+import ./printing { print_clue }
+import ./sample { sample }
+import ./sketches { id_of }
+
+const fragments: List<Text> = [
+  "See",
+  "é",
+  " ",
+  "\u{a0}",
+  "(",
+  ")",
+  "(4)",
+  "(5)",
+  "7",
+  "[=4]",
+  "[7]",
+  "[?]",
+]
+
+type Fragment = Int where 0 <= it < 12
+
+test "an arrow adds one number to a line, before its lengths, and no more is pointed out" (
+  picks: List<Fragment>,
+) {
+  var puzzle = sample()
+  (comb, bee) = (id_of(puzzle, "COMB"), id_of(puzzle, "BEE"))
+  source = picks.map(pick => fragments[pick]).join("") + each("", "(4)", " (4) ", " ([=4])")
+  puzzle.set_clue(comb, read_clue(puzzle, source))
+  (entry, line) = (copy puzzle.entry(comb), print_clue(puzzle, comb))
+  wording = line.trim_suffix("(4)").trim_end()
+
+  puzzle.set_clue(comb, with_mention(entry.clue, bee, "BEE"))
+  if line.cut_text("_____") is (before, some(after)) {
+    expect print_clue(puzzle, comb).replace(" ", "") == "{before}3{after}".replace(" ", "")
+  } else {
+    expect print_clue(puzzle, comb) == "{wording} 3 (4)"
+    expect loose_numbers(puzzle, puzzle.entry(comb)).map(it => it.text)
+      == loose_numbers(puzzle, entry).map(it => it.text)
+    puzzle.set_clue(comb, without_mentions(puzzle.entry(comb).clue, bee))
+    expect print_clue(puzzle, comb) == "{wording} (4)"
+  }
+}
