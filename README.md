@@ -34,7 +34,8 @@ watch it unwind.
   it as `[=11]`, which can be typed too, with a button to take the mark off. A digit that's typed
   against it makes another number, which isn't marked.
 - **Draw an arrow** by dragging from one slip to another, or by pressing a slip's pen and then the
-  other slip. The mention fills a gap in that clue, or else goes at its end.
+  other slip. The mention fills a gap in that clue, or else goes at its end, before any lengths that
+  the page would print itself: "Search (4)" becomes "Search 3 (4)".
 - **Cut an arrow** by clicking it, which offers to take the mention out of the clue. The editor can
   also **spell out** the word in its place, unless the clue mentions a part of that entry.
 - **Renumber** a place in the editor, where one that's taken becomes a swap of just those two parts.

@@ -1,4 +1,4 @@
-import ./clue { with_mention, without_mentions }
+import ./clue { without_mentions }
 import ./loose { loose_numbers }
 import ./notation { read_clue }
 import ./printing { print_clue }
@@ -32,7 +32,7 @@ test "an arrow adds one number to a line, before its lengths, and no more is poi
   (entry, line) = (copy puzzle.entry(comb), print_clue(puzzle, comb))
   wording = line.trim_suffix("(4)").trim_end()
 
-  puzzle.set_clue(comb, with_mention(entry.clue, bee, "BEE"))
+  puzzle.set_clue(comb, with_arrow(entry, bee, "BEE"))
   if line.cut_text("_____") is (before, some(after)) {
     expect print_clue(puzzle, comb).replace(" ", "") == "{before}3{after}".replace(" ", "")
   } else {

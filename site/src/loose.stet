@@ -3,7 +3,7 @@
 import unicode
 import ./clue { Id, Part, Piece, besides_words, joined, reading }
 import ./label { Citation, Direction, Label, begins_with_separator, max_places }
-import ./printing { has_typed_lengths }
+import ./printing { split_off_lengths }
 import ./puzzle { Entry, Puzzle }
 
 // `text` is at byte `start` of the joined clue's piece `piece`, and can be linked to any of `fits`.
@@ -24,7 +24,7 @@ const endings: List<Text> = [
 
 pub fn loose_numbers(puzzle: Puzzle, entry: Entry) -> List<LooseNumber> {
   var found = List<LooseNumber>()
-  for i, piece in up_to_lengths(entry) {
+  for i, piece in split_off_lengths(entry).0 {
     :words(words) = piece else continue
     for start in 0..words.size {
       text = number_at(words, start) else continue
@@ -46,7 +46,7 @@ pub fn LooseList.covers(self, loose: LooseNumber) -> Bool {
 
 pub fn loose_lists(puzzle: Puzzle, entry: Entry) -> List<LooseList> {
   var found = List<LooseList>()
-  for i, piece in up_to_lengths(entry) {
+  for i, piece in split_off_lengths(entry).0 {
     :words(words) = piece else continue
     var start = 0
     while start < words.size {
@@ -95,19 +95,6 @@ fn longest_list(puzzle: Puzzle, words: Str, run: [LooseNumber]) -> LooseList? {
 
 fn may_all_mean(numbers: [LooseNumber], places: [Label]) -> Bool {
   numbers.size == places.size and every i, number in numbers { number.may_mean(places[i]) }
-}
-
-// The joined clue, without any lengths that were typed at its end.
-fn up_to_lengths(entry: Entry) -> List<Piece> {
-  pieces = joined(entry.clue)
-  if not has_typed_lengths(entry) { return pieces }
-  for at, piece in reverse pieces {
-    if piece is :words(words) and words.cut_last('(') is (wording, some(_)) {
-      return pieces[..at] + [Piece.words(wording)]
-    }
-  }
-
-  panic("lengths begin with a parenthesis")
 }
 
 pub fn clues_with_loose_numbers(puzzle: Puzzle) -> List<Id> {

@@ -2,8 +2,9 @@
 import page
 import unicode
 import widgets/toasts
-import ./clue { Id, spelled_out, with_mention, without_mentions }
+import ./clue { Id, spelled_out, without_mentions }
 import ./desk
+import ./drawing { with_arrow }
 import ./puzzle { Link }
 import ./routes { Point }
 
@@ -74,7 +75,7 @@ fn draw(link: Link) {
   is_new = not desk.puzzle.needs(link.to).has(link.from)
   desk.select(link.to)
   if not is_new { return toasts.show("{clue} already needs {answer}.") }
-  desk.change(it => it.set_clue(link.to, with_mention(it.entry(link.to).clue, link.from, answer)))
+  desk.change(it => it.set_clue(link.to, with_arrow(it.entry(link.to), link.from, answer)))
   desk.offer_undo("{clue} now needs {answer}, and mentions it.")
 }
 

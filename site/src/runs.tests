@@ -1,5 +1,6 @@
 // Drawn runs of edits, in which the rules have to agree with the model after every step.
-import ./clue { Part, spelled_out, with_mention, without_mentions }
+import ./clue { Part, spelled_out, without_mentions }
+import ./drawing { with_arrow }
 import ./edits { Edits }
 import ./importing { import_list }
 import ./label { Label }
@@ -50,8 +51,7 @@ fn make_change(
     :rewrite(tokens) => keys = model.typed(tokens + [last_word])
     :type_more => keys = write_clue(puzzle, entry.clue) + " 2"
     :type_lengths => keys = write_clue(puzzle, entry.clue) + " ({answer.text.size})"
-    :draw_from(from) =>
-      puzzle.set_clue(id, with_mention(entry.clue, id_of(puzzle, from.text), from.text))
+    :draw_from(from) => puzzle.set_clue(id, with_arrow(entry, id_of(puzzle, from.text), from.text))
     :cut_first => puzzle.set_clue(id, without_mentions(entry.clue, puzzle.needs(id)[0]))
     :spell_out_first => {
       first = puzzle.needs(id)[0]
