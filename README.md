@@ -103,12 +103,6 @@ drops with a warning.
 - A list that gives a place twice, or an entry thirteen places, is refused, naming the line.
 - Within a pasted clue, all of an entry's places in order link as the whole, even "1,100". If that would
   drop the word "across" or "down", they're all left unlinked.
-- A short reference keeps its direction if its number is used both ways, as in "4 across", since a bare
-  "4" wouldn't say which entry is meant.
-- A short reference reads the same as a mention of the first part, so that's what it becomes if the copy
-  is pasted back. A saved file keeps the difference.
-- Switching Short references on counts as work, so the Puzzle menu asks before it replaces even the
-  sample or a blank puzzle that has it on.
 - The "holds up" tag never covers a linked entry's clue.
 
 ## What the owner has settled
@@ -118,6 +112,36 @@ drops with a warning.
 - Typing that ends where it began is a step to undo.
 - A zoomed map needn't pan to the slip that has the focus.
 - In a pasted "1,5 down the hatch", "down" is the direction of 5, and not the clue's first word.
+- A short reference keeps its direction if its number is used both ways, as in "4 across", since a bare
+  "4" wouldn't say which entry is meant.
+- A short reference reads the same as a mention of the first part, so that's what it becomes if the copy
+  is pasted back. A saved file keeps the difference.
+- Switching Short references on counts as work, so the Puzzle menu asks before it replaces even the
+  sample or a blank puzzle that has it on.
+
+## Limits
+
+The reviews in REVIEWS.md raised these, and the owner has left them as they are.
+
+- **Pasting**
+  - A line whose lengths aren't recognized, as in "(two words) BLUE MOON", keeps its answer as words, so
+    a copy without answers shows it.
+  - Two clues on one line are read as one clue.
+  - A note after the lengths is taken for the answer if it fits them, as in "(4) (abbr.)".
+  - "1 & 5" and "1 across, 5 down" aren't read as the head of a linked clue.
+  - A first line such as "1 First clue (5)", with no heading above it, becomes the title.
+  - "3D film" is linked to 3 down if there is one, and can print as "3 film". "8½" and "5°C" count as the
+    numbers 8 and 5.
+- **Editing**
+  - A question mark in an answer always counts as a letter, so WHAT'S UP DOC? is (5,2,4).
+  - The editor offers to link a plain "4,16" one part at a time, and not as the whole entry.
+  - A shift, or removing a place, can drop a number that was typed but not applied, without saying so.
+  - Delete deletes the open entry even while an arrow is picked or the Puzzle menu is open.
+  - Copy doesn't warn of an entry with no clue.
+- **Touch,** which has only been tried as Chromium emulates it
+  - A pinch doesn't zoom if it starts on an arrow or a pen.
+  - A pen that isn't showing still takes a finger, so a swipe from a slip's corner can draw an arrow.
+- **Size:** with 140 entries a keystroke takes up to 0.3 s, and with a single chain of 300 about 3 s.
 
 ## The rules, and how they're kept
 
@@ -130,13 +154,12 @@ The proofs are about the puzzle that the page holds. Three things are only teste
   headings, and tidying the spaces.
 
 The proofs take Stet's own libraries on trust, and most don't rule out an error that stops an edit.
-REVIEWS.md lists the known bugs.
 
 | Rule | Proved | Also only tested |
 |-|-|-|
 | Every place belongs to exactly one entry, and has exactly one line in the list | No place is used twice. A place can be added exactly when it's free and its entry has fewer than twelve. Each heading gets its own places, once each and in order. A See line names its entry's first place, and can't be taken for another. | |
 | A mention, of the whole or of a part, follows it through any renumbering | Every mention is of an entry or a part that exists. Renumbering changes only numbers and directions: a move or a swap changes just those one or two places, and a shift moves every number from its starting point by the same amount. A shift is allowed exactly when no numbers would clash or run out. Done never takes another entry's place. | That Done makes every move that's free, and doesn't swap an entry's own parts. |
-| The printed number is always right | A mention prints its part's place, or all of its entry's places, or with Short references just the first. A place has its direction exactly when its number is used both ways, so it fits no other. A clue's line begins with all of its places. A mention never touches a digit or another mention. This doesn't cover the words beside a mention: `[3d] across` can print as "3 across". | That typed lengths print once. |
+| The printed number is always right | A mention prints its part's place, or all of its entry's places, or with Short references just the first. A place has its direction exactly when its number is used both ways, so it fits no other. A clue's line begins with all of its places. A mention never touches a digit or another mention. A plural's "e" is added only between a mention's "across" and an "s". This doesn't cover the words beside a mention: `[3d] across` can print as "3 across". | That typed lengths print once. That a lone "s" does get its "e", and no other does. |
 | No number that's pointed out is left behind by a renumbering, or copied, without a warning | The clues to ask about include every one with a pointed-out number that fits a place that moves, and none without the number of such a place. The clues for Copy to warn of are exactly those with a pointed-out number. Every move, swap and shift goes through the code that asks. | Finding the numbers. That the page does ask, and stops at a no. Asking about a "5 down" when there's no 5 down. |
 | Marking a number as only a number changes no printed text, no arrow and nothing that's reachable | Putting a mark on, or taking one off, leaves the clue with the same characters, mentions and gaps, in the same order. | That the list, arrows and steps then stay the same. That only that number stops being pointed out. |
 | Switching Short references changes no arrow and nothing that's reachable, and with it off everything prints in full again | Switching changes no arrow and no entry's step, and switching back gives the very same puzzle. Edits to entries and their places leave the choice alone. | That it's one step to undo, that it lasts through a reload, and which puzzles start with it off. |
@@ -146,9 +169,10 @@ REVIEWS.md lists the known bugs.
 | The map shows how much hangs on one clue | The entries that hang on a clue are exactly the others that a solver loses if she never cracks it. Each is counted once. | Picking the three heaviest clues. |
 | Deleting an entry leaves a visible gap in each clue that mentioned it | Each mention of it, whole or part, becomes a gap, and nothing else in any other entry changes. A gap is copied as `_____`. | |
 | Removing a place leaves a gap wherever that part was mentioned | Each mention of that part becomes a gap, and a mention of another part still leads to the same place. Nothing else in any clue changes, and no other place does. | What the gap is called, and that an arrow from that entry fills it first. |
-| Undo restores those links | Once a change is in the history, the next Undo brings back the whole puzzle as it was. Undo and Redo take each other back. A burst of typing in one field is one step. Only the code that keeps the history can save the puzzle in the browser. | That it puts each change in the history, and saves the right puzzle. Undoing several steps in a row, up to 300. |
+| Undo restores those links | Once a change is in the history, the next Undo brings back the whole puzzle as it was. Undo and Redo take each other back. A burst of typing in one field is one step. Only the code that keeps the history can save the puzzle in the browser. | That it puts each change in the history, and saves the right puzzle. Undoing several steps in a row, up to 300. That the keys do what the buttons do wherever the focus is, and nothing behind a dialog. |
 | An edit makes its change and no other | Adding an entry, or setting its clue, answer or unaided mark, does just that. | That Add entry works in a file whose ids were edited by hand. |
-| Drawing or cutting an arrow leaves the rest of the clue alone | There's an arrow for each entry that a clue mentions, and no others. Drawing fills one gap, preferring one with that entry's name, or else adds to the end. Spaces aside, cutting removes only that entry's mentions, and spelling out replaces only those. Linking a plain number loses no mention, gap or mark. | Which spaces are left, and the words round a linked number. |
+| Drawing or cutting an arrow leaves the rest of the clue alone | There's an arrow for each entry that a clue mentions, and no others. Drawing fills one gap, preferring one with that entry's name, or else adds to the end, before whatever was found to be typed lengths. Spaces aside, cutting removes only that entry's mentions, and spelling out replaces only those. Linking a plain number loses no mention, gap or mark. | Finding those lengths. Which spaces are left, and the words round a linked number. |
+| A pasted line is refused, or keeps all of its clue's words and numbers, and an answer after its lengths stays out of the clue | Nothing. | All of it, on generated lines. See the limits above. |
 | Typing in a clue doesn't disturb the rest of it | Nothing. | All of it, including picking a suggested entry. |
 | Work isn't lost | Nothing. | All of it: asking before a puzzle is replaced, not saving over another tab's work, applying or reporting a changed number when an entry is left, and reading a pasted list. |
 
@@ -168,7 +192,7 @@ page itself, on three fixed runs that each have every kind of edit that the mode
 
 It's all in site/src. These files have no vars or views:
 
-- `label`, `clue`, `puzzle`, `reach`, `waiting`, `circles` and `edits` are the rules, and
+- `label`, `clue`, `puzzle`, `reach`, `waiting`, `circles`, `drawing` and `edits` are the rules, and
   `proofs/waiting` has the lemmas about chains of mentions.
 - `notation`, `suggesting`, `loose`, `printing` and `importing` read and write clues, `puzzle_file`
   reads and writes a saved file, and `sample` is the sample.

@@ -1,5 +1,8 @@
 # Reviews
 
+Each describes the page as it was then. Bugs 1 to 6 have since been fixed, and README.md gives what
+remains under Limits.
+
 ## 2027-01-08, at 0c2da3f
 
 Three bugs were found. Each was seen in the built page, in Chromium.
