@@ -13,7 +13,12 @@ pub view ClueField(id: Id) {
   live source = desk.typed.get(:clue(id)) else write_clue(desk.puzzle, @pieces)
 
   // The caret is only known while she's typing, which Undo ends without taking the focus away.
-  live suggestions = if desk.typed.has(:clue(id)) { suggest(desk.puzzle, id, @source, @caret) } else { none }
+  live suggestions = if desk.typed.has(:clue(id)) {
+    suggest(desk.puzzle, id, @source, @caret)
+  } else {
+    none
+  }
+
   live offered: List<Piece> = @suggestions?.mentions else []
   live list = combobox.choices(@offered, mode: :in_text, on.pick: mention(value))
 

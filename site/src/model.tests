@@ -41,7 +41,7 @@ pub type Change =
   | remove_place(Tag)
   | shift(is_up: Bool)
   | rewrite(Tokens)
-  | type_more  // Adds a word to whatever the field shows, which reads the whole clue again.
+  | type_more     // Adds a word to whatever the field shows, which reads the whole clue again.
   | type_lengths  // Ends the clue with the lengths that the page would print.
   | draw_from(Answer)
   | cut_first
@@ -57,7 +57,13 @@ pub data Light { number: Int, direction: Direction, tag: Tag = :red }
 fn Light.place(self) -> (Int, Direction) { (@number, @direction) }
 
 // Typed lengths stay after the whole of `clue`, and print as the page's own would.
-pub data Row { answer: Answer, lights: List<Light>, clue: List<Token>, has_typed_lengths: Bool = false, is_unaided: Bool = false }
+pub data Row {
+  answer: Answer,
+  lights: List<Light>,
+  clue: List<Token>,
+  has_typed_lengths: Bool = false,
+  is_unaided: Bool = false,
+}
 
 pub fn Row.mentions(self) -> List<Answer> { @clue.filter_map(token => token.needed()) }
 
@@ -77,7 +83,9 @@ fn all_places(rows: [Row]) -> List<(Int, Direction)> {
 
 fn Row.replace(edit self, answer: Answer, by: [Token]) {
   for i in 1..@clue.size {
-    if by.is_empty() and @clue[i - 1].needed() == answer and @clue[i] == :plural { @clue[i] = :word(:letter) }
+    if by.is_empty() and @clue[i - 1].needed() == answer and @clue[i] == :plural {
+      @clue[i] = :word(:letter)
+    }
   }
 
   @clue =
@@ -114,7 +122,14 @@ pub fn Model.new() -> Model {
       Row {
         answer: :queen,
         lights: [Light { number: 2, direction: :down }],
-        clue: [:mention(:hive), :mention(:bee), :plural, :mention(:hive), :part(:bee, :green), last_word],
+        clue: [
+          :mention(:hive),
+          :mention(:bee),
+          :plural,
+          :mention(:hive),
+          :part(:bee, :green),
+          last_word,
+        ],
       },
       Row {
         answer: :nectar,

@@ -41,14 +41,19 @@ pub fn has_typed_lengths(entry: Entry) -> Bool {
 // The joined clue, in two: its wording, and any lengths that were typed at its end.
 pub fn split_off_lengths(entry: Entry) -> (List<Piece>, List<Piece>) {
   claim reading(result.0 + result.1) == reading(entry.clue)
-  claim every piece: Piece { piece is :words(_) or (result.0 + result.1).has(piece) == entry.clue.has(piece) }
+  claim every piece: Piece {
+    piece is :words(_) or (result.0 + result.1).has(piece) == entry.clue.has(piece)
+  }
 
   pieces = joined(entry.clue)
   if not has_typed_lengths(entry) { return (pieces, []) }
   for at, piece in reverse pieces {
     :words(words) = piece else continue
     start = words.bytes.find_last('(') else continue
-    return (pieces[..at] + [Piece.words(words[..start])], [Piece.words(words[start..])] + pieces[at + 1..])
+    return (
+      pieces[..at] + [Piece.words(words[..start])],
+      [Piece.words(words[start..])] + pieces[at + 1..],
+    )
   }
 
   panic("lengths begin with a parenthesis")
