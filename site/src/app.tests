@@ -1,5 +1,5 @@
 import test_tabs { BoundingBox, css, open_tab }
-import ./pages { add_place, paste_list }
+import ./pages { add_place, arrow_count, open_still, paste_list, unreachable }
 import ./sketches { list_with_steps }
 
 with test_tabs
@@ -14,13 +14,12 @@ test "the sample is laid out in the order that it can be solved" {
     "Step 5 1 entry",
     "No way in 4 entries",
   ]
-  expect tab.texts(css(".slip.stuck strong")) == ["NECTAR", "TRANCE", "CANTER", "DECANTER"]
-  expect tab.count(css(".arrow")) == 16
+  expect unreachable(tab) == ["NECTAR", "TRANCE", "CANTER", "DECANTER"]
+  expect arrow_count(tab) == 16
 }
 
 test "each arrow's head touches the slip whose clue needs the answer" {
-  tab = open_tab("/")
-  tab.set_reduced_motion(true)
+  tab = open_still()
   for (link, slip) in [
     ("BEE to HONEY", "5 across HONEY"), ("TRANCE to NECTAR", "1 across NECTAR"),
     ("BEE to QUEEN", "7 across QUEEN"),
@@ -36,9 +35,8 @@ test "each arrow's head touches the slip whose clue needs the answer" {
 }
 
 test "thirty clues in six steps have a column for each step, and fill the map" {
-  tab = open_tab("/")
+  tab = open_still()
   tab.resize(1440, 900)
-  tab.set_reduced_motion(true)
   paste_list(tab, list_with_steps([5, 5, 8, 7, 2, 3]))
   (frame, slips) = (tab.bounding_box(css("#frame")), tab.bounding_boxes(css(".slip")))
   columns = [0, 5, 10, 18, 25, 27].map(i => slips.count(slip => (slip.x - slips[i].x).abs() < 2.0))
@@ -61,9 +59,8 @@ test "the page fits a phone" {
 
 test "an entry's twelve places fit on its slip, and on a phone" {
   set_time_limit(120s)
-  tab = open_tab("/")
+  tab = open_still()
   tab.resize(390, 800)
-  tab.set_reduced_motion(true)
   tab.click("3 down BEE")
   for number in 101..=111 { add_place(tab, "{number}", "down") }
   tab.click("9 down DRONE")
@@ -82,8 +79,7 @@ test "the tag on a linked entry's slip covers none of its clue, which keeps two 
     "1,5 {long_clue} (2,2) TO BE",
     "1,102,103,104,105,106,107,108,109,110,111,112 {long_clue} (2,2,2,3,2,2) TO BE OR NOT TO BE",
   )
-  tab = open_tab("/")
-  tab.set_reduced_motion(true)
+  tab = open_still()
   paste_list(tab, "Across\n{line}\n12 Speaker of 1 (6) HAMLET\nDown\n2 Victim of 12 (8) POLONIUS")
 
   // The first slip lies straight, so its boxes are exact.

@@ -1,5 +1,5 @@
 import test_tabs { css, open_tab }
-import ./pages { is_listed, pointed_out, with_comb_clue }
+import ./pages { copied_list, is_listed, listed, pointed_out, with_comb_clue }
 
 with test_tabs
 
@@ -32,17 +32,15 @@ const sample_list = """
 test "what's copied is what's listed" {
   tab = open_tab("/")
   clues = sample_list.lines().filter(line => line.ends_with(")"))
-  expect tab.texts(css(".clue-list li")) == clues.map(line => copy line)
-  tab.click("Copy")
-  expect tab.copied() == sample_list
+  expect listed(tab) == clues.map(line => copy line)
+  expect copied_list(tab) == sample_list
 }
 
 test "answers are listed and copied when they're asked for" {
   tab = open_tab("/")
   tab.click("With answers")
-  tab.click("Copy")
-  expect tab.texts(css(".clue-list li")).has("9 Doctor one idle 3 (5) DRONE")
-  expect (tab.copied() else "").contains("\n9 Doctor one idle 3 (5) DRONE\n")
+  expect is_listed(tab, "9 Doctor one idle 3 (5) DRONE")
+  expect copied_list(tab).contains("\n9 Doctor one idle 3 (5) DRONE\n")
 }
 
 test "the unreachable clues are picked out, and a clue opens its entry" {
@@ -56,10 +54,9 @@ test "a mention is kept apart from digits on the slip, in the list and in the co
   tab = open_tab("/")
   tab.click("9 down DRONE")
   tab.type("Clue", "2[3][4]0")
-  tab.click("Copy")
   expect tab.texts(css(".slip .clue")).has("2 3 4 0 (5)")
-  expect tab.texts(css(".clue-list li")).has("9 2 3 4 0 (5)")
-  expect (tab.copied() else "").contains("\n9 2 3 4 0 (5)\n")
+  expect is_listed(tab, "9 2 3 4 0 (5)")
+  expect copied_list(tab).contains("\n9 2 3 4 0 (5)\n")
 }
 
 test "Copy says whether there are gaps, unlinked numbers or both, and copies all the same" {
@@ -71,15 +68,13 @@ test "Copy says whether there are gaps, unlinked numbers or both, and copies all
     ("4 [?]", "4 _____", "Copied, but there are still gaps and unlinked numbers in the clues."),
   )
   tab = with_comb_clue(clue)
-  tab.click("Copy")
-  expect tab.is_visible(notice) and (tab.copied() else "").contains("\n11 {printed} (4)\n")
+  expect copied_list(tab).contains("\n11 {printed} (4)\n") and tab.is_visible(notice)
 }
 
 test "lengths that are typed print once, and any other lengths are words" {
   tab = with_comb_clue("Search (4)")
-  tab.click("Copy")
   expect is_listed(tab, "11 Search (4)") and tab.texts(css(".slip .clue")).has("Search (4)")
-  expect (tab.copied() else "").contains("\n11 Search (4)\n") and pointed_out(tab).is_empty()
+  expect copied_list(tab).contains("\n11 Search (4)\n") and pointed_out(tab).is_empty()
   tab.type("Clue", "Search (5)")
   expect is_listed(tab, "11 Search (5) (4)") and pointed_out(tab) == ["5"]
 }

@@ -1,5 +1,5 @@
 import test_tabs { css, open_tab }
-import ./pages { arrow_count, is_listed, standing_shown, unreachable }
+import ./pages { arrow_count, is_listed, listed, standing_shown, unreachable }
 
 with test_tabs
 
@@ -48,7 +48,7 @@ test "a bracket offers entries to mention, with an exact match first" {
 
 test "deleting leaves a gap in each clue that mentioned the entry, and undo restores the links" {
   tab = open_tab("/")
-  before = tab.texts(css(".clue-list li"))
+  before = listed(tab)
   tab.click("5 across HONEY")
   tab.click("Delete entry")
   expect tab.is_visible("Deleted HONEY, leaving a gap in 2 clues.")
@@ -58,7 +58,7 @@ test "deleting leaves a gap in each clue that mentioned the entry, and undo rest
   tab.click("Copy")
   expect tab.is_visible("Copied, but there are still gaps in the clues.")
   tab.click("Undo that")
-  expect tab.texts(css(".clue-list li")) == before and arrow_count(tab) == 16
+  expect listed(tab) == before and arrow_count(tab) == 16
   expect tab.value("Answer") == "HONEY"
 }
 

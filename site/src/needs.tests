@@ -1,5 +1,5 @@
 import test_tabs { css }
-import ./pages { arrow_count, is_listed, pointed_out, with_comb_clue }
+import ./pages { arrow_count, is_listed, pointed_out, shift_numbers, with_comb_clue }
 
 with test_tabs
 
@@ -23,8 +23,7 @@ test "Only a number is a step to undo, is saved, and lasts through edits" {
   expect pointed_out(tab).is_empty()
   tab.type("Clue", tab.value("Clue").replace("Team", "Side"))
   tab.reload()
-  tab.click("Shift numbers")
-  tab.click("Shift")
+  shift_numbers(tab)
   expect is_listed(tab, "12 Side of 11 where 4s work (4)") and arrow_count(tab) == 17
   tab.click("Copy")
   expect tab.is_visible("Copied the clues.")

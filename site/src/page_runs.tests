@@ -1,10 +1,12 @@
 // Drawn runs of edits on the page itself, which has to show what the model does after every step.
 import json
 import random
-import test_tabs { BrowserTab, css, open_blank_tab }
+import test_tabs { BrowserTab, css }
 import ./label { Direction }
 import ./model { Answer, Change, Model, Row, Step, last_word }
-import ./pages { add_place, arrow_count, question, unreachable }
+import ./pages {
+  add_place, arrow_count, draw_arrow, listed, open_still, question, shift_numbers, unreachable,
+}
 import ./runs { puzzle_of }
 
 with test_tabs
@@ -26,18 +28,11 @@ fn make_change(tab: BrowserTab, model: Model, answer: Answer, change: Change) {
     }
     :add_place(number, direction) => add_place(tab, "{number}", direction.name)
     :remove_place(tag) => tab.click("Remove {row.light(tag).in_full()}")
-    :shift(is_up) => {
-      tab.click("Shift numbers")
-      if not is_up { tab.click("Down by one") }
-      tab.click("Shift")
-    }
+    :shift(is_up) => shift_numbers(tab, is_up: is_up)
     :rewrite(tokens) => tab.type("Clue", model.typed(tokens + [last_word]))
     :type_more => tab.type("Clue", tab.value("Clue") + " 2")
     :type_lengths => tab.type("Clue", tab.value("Clue") + " ({answer.text.size})")
-    :draw_from(from) => {
-      tab.press_in("Draw an arrow from {from.text}", "enter")
-      tab.press_in(slip(row), "enter")
-    }
+    :draw_from(from) => draw_arrow(tab, from.text, answer.text)
     :cut_first => tab.press_in("Cut {row.mentions()[0].text}", "enter")
     :spell_out_first => tab.press_in("Spell out {row.mentions()[0].text}", "enter")
     :mark_first => tab.press_in(css(":not(.loose) + .loose button:last-child"), "enter")
@@ -58,7 +53,7 @@ fn expect_shown(tab: BrowserTab, model: Model) {
   expect tab.texts(css(".slip .title b"))
     == rows.map(row => row.lights.map(it => "{it.number}{it.direction.name[..1]}").join(","))
   expect tab.texts(css(".slip .clue")) == rows.map(row => model.wording(row))
-  expect tab.texts(css(".clue-list li")) == model.lines(:across) + model.lines(:down)
+  expect listed(tab) == model.lines(:across) + model.lines(:down)
   tab.press_in("Copy", "enter")
   expect tab.copied() == model.copied() and tab.is_visible(model.copy_notice())
 
@@ -148,10 +143,7 @@ test "the slips, the list and the copy follow a run of edits, and Undo takes it 
   set_time_limit(180s)
   run = full_run(each(1, 2, 3))
   var model = Model()
-  tab = open_blank_tab()
-  tab.set_reduced_motion(true)
-  tab.store(:local, "puzzle", json.encode(puzzle_of(model)))
-  tab.visit("/")
+  tab = open_still(saved: json.encode(puzzle_of(model)))
   for step in run {
     before = copy model
     expect model.apply(step)
@@ -187,10 +179,7 @@ test "however a plain number's entry is moved, each such clue is named, and a no
   var model = Model()
   expect model.apply(:change(:hive, :type_more)) and model.apply(:change(:nectar, :type_more))
   saved = json.encode(puzzle_of(model))
-  tab = open_blank_tab()
-  tab.set_reduced_motion(true)
-  tab.store(:local, "puzzle", saved)
-  tab.visit("/")
+  tab = open_still(saved: saved)
   make_change(tab, model, answer, change)
   expect question(tab) == "Unlinked numbers in NECTAR and HIVE won’t follow this renumbering."
   tab.press("escape")

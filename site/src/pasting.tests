@@ -1,6 +1,9 @@
 // Pasting lists into the page, and what it then prints.
 import test_tabs { css, open_tab }
-import ./pages { arrow_count, copied_list, is_listed, open_entry, paste_list, question }
+import ./pages {
+  arrow_count, copied_list, is_listed, listed, open_entry, paste_list, question, shift_numbers,
+  slip_count,
+}
 
 with test_tabs
 
@@ -14,7 +17,7 @@ test "a line that may have an answer among its lengths is refused, and the puzzl
   paste_list(tab, "Across\n{line}")
   expect tab.texts(css("dialog .alert")) is [problem] and problem.starts_with("Line 2 ")
   tab.click("Cancel")
-  expect tab.count(css(".slip")) == 17 and tab.is_disabled("Undo")
+  expect slip_count(tab) == 17 and tab.is_disabled("Undo")
 }
 
 test "a line's answer is copied only with the answers" {
@@ -48,12 +51,10 @@ test "pasting keeps 007, square brackets and a number that looks like the length
   expect tab.attribute(css(".arrow"), "data-link") == "MOON to COMB"
   open_entry(tab, "PAPER")
   tab.type("Clue", tab.value("Clue") + " again")
-  tab.click("Shift numbers")
-  tab.type("From number", "1")
-  tab.click("Shift")
+  shift_numbers(tab, from: "1")
   expect question(tab) == ""
   tab.click("With answers")
-  expect tab.texts(css(".clue-list li")) == [
+  expect listed(tab) == [
     "2 Agent 007's drink (7)",
     "5 Low note (4)",
     "8 Grauniad [sic] again (5)",

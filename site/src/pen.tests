@@ -1,5 +1,5 @@
 import test_tabs { BrowserTab, css, open_blank_tab, open_tab }
-import ./pages { arrow_count, is_listed, pointed_out, unreachable, with_comb_clue }
+import ./pages { arrow_count, draw_arrow, is_listed, pointed_out, unreachable, with_comb_clue }
 
 with test_tabs
 
@@ -94,8 +94,7 @@ test "an arrow fills the gap that its answer left, and the other gap keeps the c
   tab = open_tab("/")
   tab.click("9 down DRONE")
   tab.type("Clue", "[?WASP] or [?BEE]")
-  tab.press_in("Draw an arrow from BEE", "enter")
-  tab.press_in("9 down DRONE", "enter")
+  draw_arrow(tab, "BEE", "DRONE")
   expect tab.value("Clue") == "[?WASP] or [3d]" and unreachable(tab).has("DRONE")
 }
 
@@ -124,8 +123,7 @@ test "spelling out and cutting keep apart what printed apart, and a plural keeps
 test "an arrow's mention goes before the lengths that end a clue" {
   tab = with_comb_clue("Search (4)")
   for (answer, line) in [("BEE", "11 Search 3 (4)"), ("MOON", "11 Search 3 4 (4)")] {
-    tab.press_in("Draw an arrow from {answer}", "enter")
-    tab.press_in("11 across COMB", "enter")
+    draw_arrow(tab, answer, "COMB")
     expect is_listed(tab, line) and pointed_out(tab).is_empty()
   }
 

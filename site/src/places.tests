@@ -1,7 +1,8 @@
 import test_tabs { BrowserTab, css }
 import ./pages {
-  add_place, arrow_count, copied_list, is_listed, listed_under, move_second_part, open_entry,
-  question, reachable, with_blue_moon,
+  add_place, arrow_count, begin_shift, copied_list, draw_arrow, is_listed, listed_under,
+  move_second_part, open_entry, open_file, question, reachable, saved_file, slip_count,
+  with_blue_moon,
 }
 
 with test_tabs
@@ -14,14 +15,16 @@ fn expect_blue_moon(tab: BrowserTab) {
   expect is_listed(tab, "4,16 Low note from satellite (4,4)")
   expect listed_under(tab, :down).last() == "16 See 4" and places_shown(tab) == "4a,16d"
   expect is_listed(tab, "13 Trip after match, with 5 across over the 4,16 (9)")
-  expect tab.count(css(".slip")) == 17 and arrow_count(tab) == 16 and reachable(tab) == 13
+  expect slip_count(tab) == 17 and arrow_count(tab) == 16 and reachable(tab) == 13
 }
 
 test "a linked entry has one slip, one clue and a See line that opens it" {
   tab = with_blue_moon()
   expect_blue_moon(tab)
-  for control in ["Done", "With answers", "Copy", "16 See 4"] { tab.click(control) }
-  expect tab.value("Answer") == "BLUE MOON" and (tab.copied() else "").ends_with("\n16 See 4\n")
+  for control in ["Done", "With answers"] { tab.click(control) }
+  expect copied_list(tab).ends_with("\n16 See 4\n")
+  tab.click("16 See 4")
+  expect tab.value("Answer") == "BLUE MOON"
   tab.click("Undo")
   expect places_shown(tab) == "4a" and not is_listed(tab, "16 See 4")
 }
@@ -31,11 +34,10 @@ test "a linked entry outlasts a reload and a file, and Add entry goes past its p
   tab = with_blue_moon()
   tab.reload()
   expect_blue_moon(tab)
-  for control in ["Puzzle", "Save as a file", "Add entry"] { tab.click(control) }
+  saved = saved_file(tab)
+  tab.click("Add entry")
   expect tab.texts(css("#editor h2")) == ["17 across"]
-  tab.add_file("saved.json", "application/json", tab.downloads()[0].body)
-  for control in ["Puzzle", "Paste clues or open a file…"] { tab.click(control) }
-  tab.type("Or open a saved file", "saved.json")
+  open_file(tab, saved)
   tab.click("Replace")
   expect_blue_moon(tab)
 }
@@ -77,7 +79,7 @@ test "mentions of a part and of the whole follow swaps and a shift" {
     expect is_listed(tab, line)
   }
 
-  tab.click("Shift numbers")
+  begin_shift(tab)
   expect tab.is_visible("15 places will move, starting with 4 → 5.")
   tab.click("Shift")
   expect is_listed(tab, "12 Search 3 for 5,3 (4)") and is_listed(tab, "3 See 5")
@@ -112,8 +114,7 @@ test "Cut takes out both kinds of mention, and only the whole can be spelled out
   expect tab.is_disabled("Spell out BLUE MOON")
   tab.click("Cut BLUE MOON")
   expect is_listed(tab, "11 Search for (4)") and arrow_count(tab) == 16
-  tab.press_in("Draw an arrow from BLUE MOON", "enter")
-  open_entry(tab, "COMB")
+  draw_arrow(tab, "BLUE MOON", "COMB")
   expect is_listed(tab, "11 Search for 4,16 (4)")
   tab.click("Spell out BLUE MOON")
   expect is_listed(tab, "11 Search for blue moon (4)")
@@ -133,8 +134,7 @@ test "a plain number is asked about when a later place moves, and links to that 
   expect is_listed(tab, "11 Search under the 16 (4)") and arrow_count(tab) == 17
   open_entry(tab, "BLUE MOON")
   move_second_part(tab, "16", "across")
-  for control in ["Shift numbers", "Down by one"] { tab.click(control) }
-  tab.type("From number", "16")
+  begin_shift(tab, from: "16", is_up: false)
   expect tab.is_visible("That would give two entries the same number and direction.")
   expect tab.is_disabled("Shift")
 }

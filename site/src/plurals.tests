@@ -5,7 +5,7 @@ import ./importing { import_list }
 import ./loose { loose_numbers, tied }
 import ./notation { read_clue, write_clue }
 import ./printing { print_clue }
-import ./pages { copied_list, is_listed, open_entry, paste_list, with_comb_clue }
+import ./pages { copied_list, is_listed, open_entry, paste_list, renumber_to, with_comb_clue }
 import ./sketches { by_character }
 
 test "the plural of across is acrosses, on the slip, in the list, in the copy and when it's pasted"
@@ -14,8 +14,7 @@ test "the plural of across is acrosses, on the slip, in the list, in the copy an
   tab = with_comb_clue("Home for [5a]s, [5d]s and [4a]s")
   expect is_listed(tab, "11 Home for 5 acrosses, 5 downs and 4s (4)")
   open_entry(tab, "BEE")
-  tab.type("Number", "4")
-  tab.click("Renumber")
+  renumber_to(tab, "4")
   wording = "Home for 5 acrosses, 5 downs and 4 acrosses (4)"
   expect is_listed(tab, "11 {wording}") and tab.texts(css(".slip .clue")).has(wording)
   open_entry(tab, "COMB")

@@ -1,6 +1,9 @@
 import json
-import test_tabs { BrowserTab, css, open_blank_tab, open_tab }
-import ./pages { add_place, arrow_count, choose, is_listed, listed_under, paste_list }
+import test_tabs { BrowserTab, css, open_tab }
+import ./pages {
+  add_place, arrow_count, begin_opening, choose, copied_list, is_listed, listed, listed_under,
+  map_list, open_file, open_still, paste_list, pick_file, saved_file, slip_count,
+}
 import ./sketches { sketch }
 
 with test_tabs
@@ -12,20 +15,17 @@ test "a blank puzzle says how to begin, and work isn't replaced without asking" 
   tab.click("Add the first entry")
   choose(tab, "Open the sample")
   tab.click("Cancel")
-  expect tab.texts(css(".clue-list li")) == ["1 No clue yet"]
+  expect listed(tab) == ["1 No clue yet"]
   choose(tab, "Open the sample")
   tab.click("Replace")
-  expect tab.count(css(".slip")) == 17
+  expect slip_count(tab) == 17
 }
 
 test "a pasted list is mapped, once its mistakes are mended" {
   tab = open_tab("/")
-  choose(tab, "Paste clues or open a file…")
-  tab.type("Paste a clue list", example_list + "\n2 Again (5)")
-  tab.click("Map these clues")
+  paste_list(tab, example_list + "\n2 Again (5)")
   expect tab.is_visible("Line 6 repeats 2 down.")
-  tab.type("Paste a clue list", example_list)
-  tab.click("Map these clues")
+  map_list(tab, example_list)
   expect tab.is_visible("Opened 2 entries with 1 arrow.")
   expect is_listed(tab, "2 Doctor one idle 1 (5)") and arrow_count(tab) == 1
   tab.click("Undo")
@@ -34,32 +34,27 @@ test "a pasted list is mapped, once its mistakes are mended" {
 
 test "a saved file opens again, and any other file is refused" {
   tab = open_tab("/")
-  choose(tab, "Save as a file")
-  saved = tab.downloads()[0]
-  expect saved.name == "Hive Minds.json"
-  tab.add_file("saved.json", "application/json", saved.body)
-  tab.add_file("other.json", "application/json", `{"name": "something else"}`.bytes)
+  saved = saved_file(tab)
+  expect tab.downloads()[0].name == "Hive Minds.json"
   choose(tab, "Start a blank puzzle")
-  choose(tab, "Paste clues or open a file…")
-  tab.type("Or open a saved file", "other.json")
+  open_file(tab, `{"name": "something else"}`)
   expect tab.is_visible("That file has no puzzle in it that was saved from this page.")
-  tab.type("Or open a saved file", "saved.json")
+  pick_file(tab, saved, name: "Hive Minds.json")
   expect tab.is_visible("A solver can reach 13 of 17.") and tab.count(css(".stamp")) == 1
 }
 
 test "a pasted list doesn't replace the setter's work until she agrees" {
   tab = open_tab("/")
   tab.click("Add entry")
-  choose(tab, "Paste clues or open a file…")
+  begin_opening(tab)
   problem = "Line 1 ends with “BE”, which isn’t an answer that fits (3)."
   for answer in ["BE", "BEE"] {
-    tab.type("Paste a clue list", "1a Worker (3) {answer}")
-    tab.click("Map these clues")
+    map_list(tab, "1a Worker (3) {answer}")
     expect tab.texts(css("dialog .alert")).has(problem) == (answer == "BE")
   }
 
   tab.reload()
-  expect tab.count(css(".slip")) == 18
+  expect slip_count(tab) == 18
 }
 
 type Replacement = blank | sample | pasted | file
@@ -68,16 +63,8 @@ fn begin_replacing(tab: BrowserTab, replacement: Replacement) {
   match replacement {
     :blank => choose(tab, "Start a blank puzzle")
     :sample => choose(tab, "Open the sample")
-    :pasted => {
-      choose(tab, "Paste clues or open a file…")
-      tab.paste("Paste a clue list", example_list)
-      tab.click("Map these clues")
-    }
-    :file => {
-      tab.add_file("saved.json", "application/json", json.encode(sample()).bytes)
-      choose(tab, "Paste clues or open a file…")
-      tab.type("Or open a saved file", "saved.json")
-    }
+    :pasted => paste_list(tab, example_list)
+    :file => open_file(tab, json.encode(sample()))
   }
 }
 
@@ -85,11 +72,9 @@ test "however work is replaced, and however little there is, it goes only after 
   set_time_limit(120s)
   work = json.encode(each(sketch(1, []), Puzzle(title: "Mine")))
   replacement = Replacement.all[each(0..Replacement.all.size)]
-  tab = open_blank_tab()
-  tab.set_reduced_motion(true)
-  tab.store(:local, "puzzle", work)
+  tab = open_still(saved: work)
   for agrees in [false, true] {
-    tab.visit("/")
+    tab.reload()
     begin_replacing(tab, replacement)
     expect tab.stored(:local, "puzzle") == work
     if agrees { tab.click("Replace") } else { tab.press("escape") }
@@ -101,27 +86,25 @@ test "however work is replaced, and however little there is, it goes only after 
 
 test "a list stays in its box until it's mapped, however the dialog is left" {
   set_time_limit(120s)
-  tab = open_tab("/")
-  tab.set_reduced_motion(true)
-  tab.add_file("saved.json", "application/json", json.encode(sample()).bytes)
-  choose(tab, "Paste clues or open a file…")
+  tab = open_still()
+  begin_opening(tab)
   tab.paste("Paste a clue list", example_list)
   match each("escape", "cancel", "file") {
     "escape" => tab.press("escape")
     "cancel" => tab.click("Cancel")
-    else => tab.type("Or open a saved file", "saved.json")
+    else => pick_file(tab, json.encode(sample()))
   }
 
-  choose(tab, "Paste clues or open a file…")
+  begin_opening(tab)
   expect tab.value("Paste a clue list") == example_list
   tab.click("Map these clues")
-  choose(tab, "Paste clues or open a file…")
+  begin_opening(tab)
   expect tab.value("Paste a clue list") == ""
 }
 
 test "a list stays in its box if another tab's work stops it from being mapped" {
   tab = open_tab("/")
-  choose(tab, "Paste clues or open a file…")
+  begin_opening(tab)
   tab.paste("Paste a clue list", example_list)
   tab.store(:local, "puzzle", json.encode(sketch(1, [])), is_heard: false)
   tab.click("Map these clues")
@@ -132,29 +115,24 @@ test "a saved puzzle with a title and no entries opens" {
   tab = open_tab("/")
   choose(tab, "Start a blank puzzle")
   tab.type("Puzzle title", "Mine")
-  choose(tab, "Save as a file")
-  tab.add_file("Mine.json", "application/json", tab.downloads()[0].body)
-  tab.add_file("empty.json", "application/json", `{}`.bytes)
+  saved = saved_file(tab)
   choose(tab, "Open the sample")
   tab.click("Replace")
-  choose(tab, "Paste clues or open a file…")
-  tab.type("Or open a saved file", "empty.json")
+  open_file(tab, `{}`)
   expect tab.is_visible("That file has no puzzle in it that was saved from this page.")
-  tab.type("Or open a saved file", "Mine.json")
+  pick_file(tab, saved, name: "Mine.json")
   expect tab.count(css("dialog")) == 0
-  expect tab.value("Puzzle title") == "Mine" and tab.count(css(".slip")) == 0
+  expect tab.value("Puzzle title") == "Mine" and slip_count(tab) == 0
 }
 
 test "Add entry works in a file whose next_id is as high as it can be" {
   tab = open_tab("/")
   edited = json.encode(sample()).replace(`"next_id":18`, `"next_id":9223372036854775807`)
-  tab.add_file("edited.json", "application/json", edited.bytes)
-  choose(tab, "Paste clues or open a file…")
-  tab.type("Or open a saved file", "edited.json")
+  open_file(tab, edited)
   expect tab.is_visible("Opened 17 entries with 16 arrows.")
   for _ in 0..2 { tab.click("Add entry") }
   tab.reload()
-  expect tab.count(css(".slip")) == 19 and arrow_count(tab) == 16
+  expect slip_count(tab) == 19 and arrow_count(tab) == 16
 }
 
 // This is as the page saved it before an entry could have several places.
@@ -170,16 +148,13 @@ test "a puzzle that was saved before there were linked entries opens and prints 
   if each("browser", "file") == "browser" {
     tab.store(:local, "puzzle", older_save)
   } else {
-    tab.add_file("Mine.json", "application/json", older_save.bytes)
-    choose(tab, "Paste clues or open a file…")
-    tab.type("Or open a saved file", "Mine.json")
+    open_file(tab, older_save)
   }
 
   tab.reload()
   expect not tab.is_checked("Short references")
   tab.click("With answers")
-  tab.click("Copy")
-  expect tab.copied()
+  expect copied_list(tab)
     == "Mine\n\nAcross\n1 Team of 11 (3) BEE\n5 See 1 across\n\nDown\n1 Idle 1 across, 5 or _____ (5) DRONE\n"
   expect arrow_count(tab) == 3 and tab.texts(css(".stamp")) == ["gap", "unaided"]
 }
@@ -187,7 +162,7 @@ test "a puzzle that was saved before there were linked entries opens and prints 
 test "a pasted list that gives a linked clue's place to another is refused, and the puzzle stays" {
   tab = open_tab("/")
   paste_list(tab, "Across\n1,5 Big play (3,7)\n5 Animal (4)")
-  expect tab.is_visible("Line 3 repeats 5 across.") and tab.count(css(".slip")) == 17
+  expect tab.is_visible("Line 3 repeats 5 across.") and slip_count(tab) == 17
   tab.click("Cancel")
   paste_list(tab, "Across\n1,5dn Big play (3,7)\n5 Animal (4)")
   expect listed_under(tab, :across) == ["1,5 down Big play (3,7)", "5 Animal (4)"]
@@ -206,17 +181,17 @@ test "a pasted linked clue is mentioned whole and in part, and comes back from a
     2 Sea (5) OCEAN
     5 See 1
     """)
-  expect tab.count(css(".slip")) == 4 and arrow_count(tab) == 2
+  expect slip_count(tab) == 4 and arrow_count(tab) == 2
   expect listed_under(tab, :across)
     == ["1,5 Down on the island, a play (3,7)", "9 Duke in 1,5 (8)", "10 Small 5 (4)"]
   expect listed_under(tab, :down) == ["2 Sea (5)", "5 See 1"]
   tab.click("5 See 1")
   add_place(tab, "12", "across")
   expect is_listed(tab, "9 Duke in 1,5,12 (8)") and is_listed(tab, "10 Small 5 (4)")
-  for control in ["With answers", "Copy"] { tab.click(control) }
-  before = tab.texts(css(".clue-list li"))
+  tab.click("With answers")
+  (before, copied) = (listed(tab), copied_list(tab))
   tab.click("Delete entry")
-  paste_list(tab, tab.copied() else "")
+  paste_list(tab, copied)
   tab.click("Replace")
-  expect tab.texts(css(".clue-list li")) == before and arrow_count(tab) == 2
+  expect listed(tab) == before and arrow_count(tab) == 2
 }

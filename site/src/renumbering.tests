@@ -1,5 +1,8 @@
 import test_tabs { BrowserTab, css, open_tab }
-import ./pages { is_listed, pointed_out, question, with_comb_clue }
+import ./pages {
+  begin_shift, choose, copied_list, draw_arrow, is_listed, open_entry, open_still, pointed_out,
+  question, renumber_to, shift_numbers, with_comb_clue,
+}
 
 with test_tabs
 
@@ -19,8 +22,7 @@ test "a swap updates the clue that has just been typed" {
   tab = open_tab("/")
   tab.click("9 down DRONE")
   tab.type("Clue", "Idle [3]")
-  tab.type("Number", "3")
-  tab.click("Swap with BEE")
+  renumber_to(tab, "3", button: "Swap with BEE")
   expect tab.value("Clue") == "Idle [9d]" and is_listed(tab, "3 Idle 9 (5)")
 }
 
@@ -35,8 +37,7 @@ test "a number that isn't one can't be submitted" {
 
 test "a shift moves the later numbers and their mentions" {
   tab = open_tab("/")
-  tab.click("Shift numbers")
-  tab.type("From number", "11")
+  begin_shift(tab, from: "11")
   expect tab.is_visible("6 entries will move, starting with 11 → 12.")
   tab.click("Shift")
   expect is_listed(tab, "5 Waxwork, with 5 across on 12 (9)")
@@ -45,8 +46,7 @@ test "a shift moves the later numbers and their mentions" {
 
 test "a shift that can't be made says why" {
   tab = open_tab("/")
-  tab.click("Shift numbers")
-  tab.click("Down by one")
+  begin_shift(tab, is_up: false)
   for (typed, reason) in [
     ("1", "Numbers have to stay between 1 and 999."),
     ("11", "That would give two entries the same number and direction."),
@@ -61,8 +61,7 @@ test "a shift that can't be made says why" {
 test "renumbering asks before it leaves a plain number behind, and Copy then warns of it" {
   tab = with_comb_clue("Search under the 4")
   tab.click("4 across MOON")
-  tab.type("Number", "16")
-  tab.click("Renumber")
+  renumber_to(tab, "16")
   expect question(tab) == "Unlinked numbers in COMB won’t follow this renumbering."
   tab.click("Cancel")
   expect tab.is_visible("4 across MOON")
@@ -71,8 +70,7 @@ test "renumbering asks before it leaves a plain number behind, and Copy then war
   expect is_listed(tab, "13 Trip after match, with 5 across over the 16 (9)")
   tab.click("11 Search under the 4 (4)")
   expect pointed_out(tab) == ["4"] and not tab.has_text(css(".loose"), "Link it")
-  tab.click("Copy")
-  expect (tab.copied() else "").contains("\n11 Search under the 4 (4)\n")
+  expect copied_list(tab).contains("\n11 Search under the 4 (4)\n")
   expect tab.is_visible("Copied, but there are still unlinked numbers in the clues.")
 }
 
@@ -80,9 +78,7 @@ test "a shift asks only if it moves the entry that has the number" {
   tab = with_comb_clue("Search under the 4")
   for first in ["5", "3"] {
     expect question(tab) == ""
-    tab.click("Shift numbers")
-    tab.type("From number", first)
-    tab.click("Shift")
+    shift_numbers(tab, from: first)
     expect is_listed(tab, "12 Search under the 4 (4)")
   }
 
@@ -97,8 +93,7 @@ test "a number with a direction is asked about if it fits the entry that moves, 
   )
   tab = with_comb_clue(clue)
   tab.click(slip)
-  tab.type("Number", "16")
-  tab.click("Renumber")
+  renumber_to(tab, "16")
   expect question(tab).contains("COMB") == asks
   if asks { tab.click("Renumber anyway") }
   expect tab.is_disabled("Renumber") and tab.is_focused("Number")
@@ -107,8 +102,7 @@ test "a number with a direction is asked about if it fits the entry that moves, 
 test "a yes doesn't renumber a puzzle that another tab has changed since the question" {
   (first, second) = (with_comb_clue("Search under the 4"), open_tab("/"))
   first.click("4 across MOON")
-  first.type("Number", "16")
-  first.click("Renumber")
+  renumber_to(first, "16")
   second.click("Add entry")
   theirs = second.stored(:local, "puzzle")
   first.click("Renumber anyway")
@@ -119,14 +113,12 @@ test "a yes doesn't renumber a puzzle that another tab has changed since the que
 test "Done renumbers to a free place, never swaps, and says if the number is dropped" {
   tab = open_tab("/")
   tab.click("4 across MOON")
-  tab.type("Number", "16")
-  tab.click("Done")
+  renumber_to(tab, "16", button: "Done")
   expect tab.is_visible("16 across MOON") and not tab.is_visible("Done")
   expect not tab.screen().contains("is still")
   tab.click("Undo")
   tab.click("4 across MOON")
-  tab.type("Number", "7")
-  tab.click("Done")
+  renumber_to(tab, "7", button: "Done")
   expect tab.is_visible("MOON is still 4 across.") and tab.is_disabled("Undo")
 }
 
@@ -137,27 +129,23 @@ fn leave_editor(tab: BrowserTab, exit: Exit) {
     :done => tab.click("Done")
     :escape => tab.press("escape")
     :ground => tab.click(css(".zone.stuck h2"))
-    :slip => tab.press_in("3 down BEE", "enter")
+    :slip => open_entry(tab, "BEE")
     :clue_list => tab.click("9 Doctor one idle 3 (5)")
     :name => tab.click(css(".hanging .name", text: "GROOM"))
     :new_entry => tab.click("Add entry")
-    :arrow => {
-      tab.press_in("Draw an arrow from QUEEN", "enter")
-      tab.press_in("3 down BEE", "enter")
-    }
+    :arrow => draw_arrow(tab, "QUEEN", "BEE")
   }
 }
 
 test "however the editor is left, a changed place is applied or the page says that it wasn't" {
   set_time_limit(120s)
   exit = Exit.all[each(0..Exit.all.size)]
-  tab = open_tab("/")
-  tab.set_reduced_motion(true)
+  tab = open_still()
   for (field, typed) in [
     ("Number", "4"), ("Number", "4x"), ("Number", "7"), ("Direction", "down"),
   ] {
     tab.reload()
-    tab.press_in("4 across MOON", "enter")
+    open_entry(tab, "MOON")
     tab.type(field, typed)
     leave_editor(tab, exit)
     is_applied = exit == :done and typed == "down"
@@ -184,15 +172,14 @@ test "nothing is said of a typed number if its entry or its puzzle goes" {
   tab.type("Number", "16")
   for control in ["Delete entry", "Undo", "Done", "4 across MOON"] { tab.click(control) }
   tab.type("Number", "16")
-  for control in ["Puzzle", "Start a blank puzzle"] { tab.click(control) }
+  choose(tab, "Start a blank puzzle")
   expect tab.is_visible("Nothing to solve yet.") and not tab.screen().contains("is still")
 }
 
 test "Done asks as Renumber does, and a no leaves the editor as it was" {
   tab = with_comb_clue("Search under the 4")
   tab.click("4 across MOON")
-  tab.type("Number", "16")
-  tab.click("Done")
+  renumber_to(tab, "16", button: "Done")
   expect question(tab).contains("COMB")
   tab.click("Cancel")
   expect tab.is_visible("4 across MOON") and tab.value("Number") == "16"

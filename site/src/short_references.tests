@@ -3,8 +3,8 @@ import json
 import test_tabs { BrowserTab, css, open_tab }
 import ./label { Direction }
 import ./pages {
-  arrow_count, choose, copied_list, is_listed, listed_under, move_second_part, open_entry,
-  paste_list, reachable, with_blue_moon,
+  arrow_count, choose, copied_list, is_listed, listed, listed_under, move_second_part, open_entry,
+  open_file, paste_list, reachable, saved_file, shift_numbers, slip_count, with_blue_moon,
 }
 import ./sketches { blue_moon }
 
@@ -22,7 +22,7 @@ fn with_short_blue_moon() -> BrowserTab {
 fn expect_mention(tab: BrowserTab, printed: Str) {
   ending = " over the {printed} (9)"
   expect tab.texts(css(".paper[aria-label$=' HONEYMOON'] .clue"))[0].ends_with(ending)
-  expect tab.texts(css(".clue-list li")).any(line => line.ends_with(ending))
+  expect listed(tab).any(line => line.ends_with(ending))
   expect copied_list(tab).contains("{ending}\n")
 }
 
@@ -33,7 +33,7 @@ test "a mention of the whole prints as its first number, and nothing else change
   expect is_listed(tab, "4,16 Low note from satellite (4,4)")
   expect listed_under(tab, :down).last() == "16 See 4"
   expect tab.texts(css(".slip .title b")).has("4a,16d")
-  expect tab.count(css(".slip")) == 17 and arrow_count(tab) == 16 and reachable(tab) == 13
+  expect slip_count(tab) == 17 and arrow_count(tab) == 16 and reachable(tab) == 13
 
   tab.click("With answers")
   answered = "13 Trip after match, with 5 across over the 4 (9) HONEYMOON"
@@ -62,7 +62,7 @@ test "a short reference follows a renumbering and a shift" {
   move_second_part(tab, "11", "down")
   expect is_listed(tab, "4,11 down Low note from satellite (4,4)")
   expect_mention(tab, "4")
-  for control in ["Shift numbers", "Shift"] { tab.click(control) }
+  shift_numbers(tab)
   expect is_listed(tab, "5,12 down Low note from satellite (4,4)")
   expect_mention(tab, "5")
 }
@@ -89,13 +89,11 @@ test "the choice is one step to undo, and lasts through a reload and in a file" 
   expect tab.is_checked(box)
   expect_mention(tab, "4")
 
-  choose(tab, "Save as a file")
-  tab.add_file("saved.json", "application/json", tab.downloads()[0].body)
+  saved = saved_file(tab)
   choose(tab, "Open the sample")
   tab.click("Replace")
   expect not tab.is_checked(box)
-  choose(tab, "Paste clues or open a file…")
-  tab.type("Or open a saved file", "saved.json")
+  open_file(tab, saved)
   expect tab.is_checked(box)
   expect_mention(tab, "4")
 }
@@ -124,7 +122,7 @@ test "a pasted puzzle has the box off, and switching it on changes only the ment
   tab.click("Replace")
   expect not tab.is_checked(box) and is_listed(tab, "12 Speaker of 1,5,9,10 (6)")
   tab.click(box)
-  expect tab.texts(css(".clue-list li")) == [
+  expect listed(tab) == [
     "1,5,9,10 Opening of a soliloquy (2,2,2,3,2,2)",
     "5 See 1",
     "9 See 1",
@@ -141,7 +139,7 @@ test "a blank puzzle has the box off, and the choice alone is work to ask about"
     tab.click(box)
     choose(tab, "Start a blank puzzle")
     tab.click("Replace")
-    expect not tab.is_checked(box) and tab.count(css(".slip")) == 0
+    expect not tab.is_checked(box) and slip_count(tab) == 0
   }
 }
 

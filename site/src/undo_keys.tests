@@ -1,15 +1,12 @@
 // The undo and redo keys, pressed in a real browser, which has an undo of its own for each field.
-import test_tabs { BrowserTab, css, open_tab }
-import ./pages { arrow_count, choose, copied_list, is_listed, open_entry }
+// `open_still` is what moves these tests to Chromium.
+import test_tabs { BrowserTab, css }
+import ./pages {
+  arrow_count, begin_opening, begin_shift, choose, copied_list, is_listed, open_entry, open_still,
+  shift_numbers,
+}
 
 with test_tabs
-
-// Reduced motion is what moves a test to Chromium.
-fn in_chromium() -> BrowserTab {
-  tab = open_tab("/")
-  tab.set_reduced_motion(true)
-  tab
-}
 
 fn type_keys(tab: BrowserTab, text: Str) {
   for c in text.chars {
@@ -18,14 +15,12 @@ fn type_keys(tab: BrowserTab, text: Str) {
 }
 
 test "Ctrl+Z in a clue takes back a shift, and then brings back a deleted mention" {
-  tab = in_chromium()
+  tab = open_still()
   open_entry(tab, "DRONE")
   tab.press_in("Clue", "end")
   for _ in 0..4 { tab.press("shift+left") }
   tab.press("backspace")
-  tab.click("Shift numbers")
-  tab.type("From number", "1")
-  tab.click("Shift")
+  shift_numbers(tab, from: "1")
   tab.click("Clue")
   tab.press("ctrl+z")
   expect tab.is_visible("3 down BEE") and is_listed(tab, "9 Doctor one idle (5)")
@@ -37,7 +32,7 @@ test "Ctrl+Z in a clue takes back a shift, and then brings back a deleted mentio
 }
 
 test "Ctrl+Z takes back a whole answer, and a swap without the typing before it" {
-  tab = in_chromium()
+  tab = open_still()
   open_entry(tab, "MOON")
   tab.press_in("Answer", "ctrl+a")
   tab.press("backspace")
@@ -57,7 +52,7 @@ test "Ctrl+Z takes back a whole answer, and a swap without the typing before it"
 
 test "Ctrl+Z after Add entry takes that entry away, and leaves the title" {
   set_time_limit(120s)
-  tab = in_chromium()
+  tab = open_still()
   choose(tab, "Start a blank puzzle")
   tab.click("Puzzle title")
   type_keys(tab, "Spring Special")
@@ -101,7 +96,7 @@ fn work_everywhere(tab: BrowserTab) -> List<List<Text>> {
 
 test "wherever the focus is, the keys step through just the puzzles that the buttons do" {
   set_time_limit(180s)
-  tab = in_chromium()
+  tab = open_still()
   states = work_everywhere(tab)
   for target in [
     "Puzzle title", "Answer", "Clue", "Number", "Direction", "Number of a new place",
@@ -128,7 +123,7 @@ test "wherever the focus is, the keys step through just the puzzles that the but
 }
 
 test "the keys work in the open menu too" {
-  tab = in_chromium()
+  tab = open_still()
   states = work_everywhere(tab)
   tab.click("Puzzle")
   tab.press("down")
@@ -137,7 +132,7 @@ test "the keys work in the open menu too" {
 }
 
 test "with nothing left to undo, the key leaves each field alone" {
-  tab = in_chromium()
+  tab = open_still()
   _ = work_everywhere(tab)
   for _ in 0..5 { tab.press_in("Undo", "enter") }
   first = state(tab)
@@ -151,7 +146,7 @@ test "with nothing left to undo, the key leaves each field alone" {
 // there.
 test "the browser's own undo and redo can't reach the puzzle by another way" {
   set_time_limit(120s)
-  tab = in_chromium()
+  tab = open_still()
   open_entry(tab, "DRONE")
   for field in ["Puzzle title", "Answer", "Clue"] {
     tab.press_in(field, "end")
@@ -165,7 +160,7 @@ test "the browser's own undo and redo can't reach the puzzle by another way" {
 }
 
 test "undoing a half-typed mention closes its list of entries, as the button does" {
-  tab = in_chromium()
+  tab = open_still()
   open_entry(tab, "DRONE")
   tab.press_in("Clue", "end")
   for _ in 0..3 { tab.press("backspace") }
@@ -180,17 +175,13 @@ test "undoing a half-typed mention closes its list of entries, as the button doe
 test "in a dialog the keys change nothing behind it, and its own field can still be undone" {
   set_time_limit(120s)
   field = each("From number", "Paste a clue list")
-  tab = in_chromium()
+  tab = open_still()
   _ = work_everywhere(tab)
   tab.press_in("Clue", "end")
   type_keys(tab, " too")
   tab.focus("Answer")
   before = state(tab)
-  if field == "From number" {
-    tab.click("Shift numbers")
-  } else {
-    choose(tab, "Paste clues or open a file…")
-  }
+  if field == "From number" { begin_shift(tab) } else { begin_opening(tab) }
 
   was = tab.value(field)
   tab.press_in(field, "7")
