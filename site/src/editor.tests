@@ -1,5 +1,7 @@
 import test_tabs { css, open_tab }
-import ./pages { arrow_count, is_listed, listed, standing_shown, unreachable }
+import ./pages {
+  arrow_count, is_listed, listed, open_entry, standing_shown, unreachable, with_comb_clue,
+}
 
 with test_tabs
 
@@ -15,6 +17,17 @@ test "each entry says where it stands" {
     tab.click(slip)
     expect standing_shown(tab) == expected
   }
+}
+
+test "an entry with no way in says what it's waiting on, or that it has a gap" {
+  tab = with_comb_clue("Search [nectar] and [trance]")
+  expect standing_shown(tab) == "No way in: it’s waiting on NECTAR and TRANCE."
+  tab.type("Clue", "Search [comb]")
+  tab.click("Done")
+  expect tab.texts(css(".fault")).has("A circle with no way in. COMB needs its own answer.")
+  open_entry(tab, "COMB")
+  tab.type("Clue", "Search [comb] [wasp]")
+  expect standing_shown(tab) == "No way in: its clue has a gap."
 }
 
 test "marking one entry unaided opens its circle, and unmarking it closes it again" {
@@ -60,6 +73,19 @@ test "deleting leaves a gap in each clue that mentioned the entry, and undo rest
   tab.click("Undo that")
   expect listed(tab) == before and arrow_count(tab) == 16
   expect tab.value("Answer") == "HONEY"
+}
+
+test "an answer with an unknown letter keeps its length, but its entry is called by its place" {
+  tab = open_tab("/")
+  open_entry(tab, "BEE")
+  tab.type("Answer", "B?E")
+  expect is_listed(tab, "3 Worker’s complaint cut short (3)")
+  open_entry(tab, "DRONE")
+  expect tab.is_disabled("Spell out 3 down")
+  open_entry(tab, "B?E")
+  tab.click("Delete entry")
+  expect tab.is_visible("Deleted 3 down, leaving a gap in 4 clues.")
+  expect is_listed(tab, "9 Doctor one idle gap: 3 down (5)")
 }
 
 test "the offer to undo a deletion ends at the next change" {

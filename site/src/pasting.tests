@@ -1,8 +1,8 @@
 // Pasting lists into the page, and what it then prints.
 import test_tabs { css, open_tab }
 import ./pages {
-  arrow_count, copied_list, is_listed, listed, open_entry, paste_list, question, shift_numbers,
-  slip_count,
+  arrow_count, begin_opening, copied_list, is_listed, listed, map_list, open_entry, paste_list,
+  question, shift_numbers, slip_count,
 }
 
 with test_tabs
@@ -60,4 +60,51 @@ test "pasting keeps 007, square brackets and a number that looks like the length
     "8 Grauniad [sic] again (5)",
     "12 Like its neighbour (5) (4)",
   ]
+}
+
+test "a list that's refused is told what's wrong, and on which line" {
+  set_time_limit(120s)
+  tab = open_tab("/")
+  begin_opening(tab)
+  for (list, refusal) in [
+    ("Across", "There are no numbered clues under Across or Down."),
+    ("Title\n1 One (3)", "Line 2 needs Across or Down above it."),
+    ("Across\n1 Sea (3)\n1 Again (5)\nrun on", "Line 3 repeats 1 across."),
+    ("Across\n1,5 Play (3,7)\n5 Animal (4)\nrun on", "Line 4 doesn’t begin with a clue’s number."),
+    (
+      "Across\n1 Bond (007) drinks",
+      "Line 2 has “drinks” after (007), which can’t be read as its lengths.",
+    ),
+    (
+      "Across\n1 Worker's complaint (3) BEE (2 defs)",
+      "Line 2 has (2 defs) after its lengths, (3).",
+    ),
+  ] {
+    map_list(tab, list)
+    expect tab.texts(css("dialog .alert")) == [refusal]
+  }
+}
+
+test "pasting has the limits that README.md gives" {
+  set_time_limit(120s)
+  (list, copied, answers, arrows) = each(
+    ("1 First clue (5)\nDown\n2 Second (6)", "1 First clue (5)\n\nDown\n2 Second (6)", "??????", 0),
+    (
+      "Across\n1 Rare event (two words) BLUE MOON",
+      "Across\n1 Rare event (two words) BLUE MOON",
+      "",
+      0,
+    ),
+    ("Across\n1 Former superpower (4) (abbr.)", "Across\n1 Former superpower (4)", "(ABBR.)", 0),
+    (
+      "Across\n1 3D film (6) AVATAR\nDown\n3 Worker (3) BEE",
+      "Across\n1 3 film (6)\n\nDown\n3 Worker (3)",
+      "AVATAR BEE",
+      1,
+    ),
+  )
+  tab = open_tab("/")
+  paste_list(tab, list)
+  expect copied_list(tab) == "{copied}\n" and arrow_count(tab) == arrows
+  expect tab.texts(css(".slip strong")).join(" ") == answers
 }

@@ -1,5 +1,7 @@
 import test_tabs { BrowserTab, css, open_blank_tab, open_tab }
-import ./pages { arrow_count, draw_arrow, is_listed, pointed_out, unreachable, with_comb_clue }
+import ./pages {
+  arrow_count, draw_arrow, is_listed, open_entry, pointed_out, unreachable, with_comb_clue,
+}
 
 with test_tabs
 
@@ -88,6 +90,19 @@ test "the editor cuts an arrow, or spells its answer out" {
   tab.click("Spell out MOON")
   tab.click("Cut HONEY")
   expect is_listed(tab, "13 Trip after match, with over the moon (9)") and arrow_count(tab) == 14
+}
+
+test "drawing, cutting and spelling out each say what they did, and offer to undo it" {
+  tab = open_tab("/")
+  draw_arrow(tab, "BEE", "COMB")
+  expect tab.is_visible("11 across now needs BEE, and mentions it.")
+  tab.click("Cut BEE")
+  expect tab.is_visible("11 across no longer mentions BEE.")
+  open_entry(tab, "DRONE")
+  tab.click("Spell out BEE")
+  expect tab.is_visible("9 down now spells out “bee”.")
+  tab.click("Undo that")
+  expect is_listed(tab, "9 Doctor one idle 3 (5)") and arrow_count(tab) == 16
 }
 
 test "an arrow fills the gap that its answer left, and the other gap keeps the clue stuck" {

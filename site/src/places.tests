@@ -1,8 +1,8 @@
 import test_tabs { BrowserTab, css }
 import ./pages {
   add_place, arrow_count, begin_shift, copied_list, draw_arrow, is_listed, listed_under,
-  move_second_part, open_entry, open_file, question, reachable, saved_file, slip_count,
-  with_blue_moon,
+  move_second_part, open_entry, open_file, question, reachable, saved_file, shift_numbers,
+  slip_count, with_blue_moon,
 }
 
 with test_tabs
@@ -181,4 +181,53 @@ test "a new place that was only typed is added by Done, or the page says that it
   expect places_shown(tab) == if is_added { "4a,16d,20d" } else { "4a,16d" }
   expect tab.is_visible("No place was added to BLUE MOON.") == not is_added
   expect not tab.screen().contains("is still")
+}
+
+test "Done moves the parts as one step, and then adds a new place as another, even a freed one" {
+  set_time_limit(120s)
+  (new_number, numbers) = each(("33", "30,31,33"), ("4", "30,31,4"))
+  tab = with_blue_moon()
+  tab.type("Number", "30")
+  tab.type("Number of part 2", "31")
+  tab.type("Number of a new place", new_number)
+  tab.type("Direction of a new place", "across")
+  tab.click("Done")
+  expect not tab.screen().contains("is still") and not tab.screen().contains("No place was added")
+  expect is_listed(tab, "{numbers} Low note from satellite (4,4)")
+  expect is_listed(tab, "31 See 30") and is_listed(tab, "{new_number} See 30")
+  for earlier in ["30,31", "4,16"] {
+    tab.click("Undo")
+    expect is_listed(tab, "{earlier} Low note from satellite (4,4)")
+  }
+}
+
+const number_fields = ["Number", "Number of part 2", "Number of a new place"]
+
+fn numbers_typed(tab: BrowserTab) -> List<Text> { number_fields.map(field => tab.value(field)) }
+
+test "a typed number stays until its own part moves or its entry is left, and doesn't come back" {
+  set_time_limit(120s)
+  tab = with_blue_moon()
+  for i, field in number_fields { tab.type(field, "3{i}") }
+  shift_numbers(tab, from: "16")
+  expect numbers_typed(tab) == ["30", "17", "32"]
+  tab.click("Undo")
+  expect numbers_typed(tab) == ["30", "16", "32"]
+  open_entry(tab, "BEE")
+  expect tab.is_visible("BLUE MOON is still 4 across.") and tab.value("Number") == "3"
+  open_entry(tab, "BLUE MOON")
+  expect numbers_typed(tab) == ["4", "16", ""] and tab.value("Direction of a new place") == "across"
+  for i, field in number_fields { tab.type(field, "3{i}") }
+  for control in ["Delete entry", "Undo"] { tab.click(control) }
+  expect numbers_typed(tab) == ["4", "16", ""]
+}
+
+test "a new place that another tab's work stops Done from adding is only reported as that" {
+  tab = with_blue_moon()
+  tab.type("Number of a new place", "20")
+  theirs = (tab.stored(:local, "puzzle") else "").replace("Hive Minds", "Theirs")
+  tab.store(:local, "puzzle", theirs, is_heard: false)
+  tab.click("Done")
+  expect tab.is_visible("Another tab had changed the puzzle, so that wasn’t done.")
+  expect places_shown(tab) == "4a,16d" and not tab.screen().contains("No place was added")
 }

@@ -43,6 +43,13 @@ test "a saved file opens again, and any other file is refused" {
   expect tab.is_visible("A solver can reach 13 of 17.") and tab.count(css(".stamp")) == 1
 }
 
+test "a puzzle with no title is saved as crossword.json" {
+  tab = open_tab("/")
+  tab.type("Puzzle title", "")
+  _ = saved_file(tab)
+  expect tab.downloads().map(file => file.name) == ["crossword.json"]
+}
+
 test "a pasted list doesn't replace the setter's work until she agrees" {
   tab = open_tab("/")
   tab.click("Add entry")

@@ -58,6 +58,19 @@ test "a shift that can't be made says why" {
   }
 }
 
+test "an entry at 999 can only be shifted down, and a new entry then takes the lowest free place" {
+  tab = open_tab("/")
+  open_entry(tab, "MOON")
+  renumber_to(tab, "999")
+  begin_shift(tab)
+  expect tab.texts(css(".preview")) == ["Numbers have to stay between 1 and 999."]
+  tab.click("Down by one")
+  expect tab.texts(css(".preview")) == ["1 entry will move, starting with 999 → 998."]
+  for control in ["Cancel", "Add entry"] { tab.click(control) }
+  expect tab.texts(css("#editor h2")) == ["1 down"]
+  expect is_listed(tab, "2 1 across drunk at an easy pace (6)")
+}
+
 test "renumbering asks before it leaves a plain number behind, and Copy then warns of it" {
   tab = with_comb_clue("Search under the 4")
   tab.click("4 across MOON")
