@@ -97,7 +97,7 @@ pub fn joined(clue: [Piece]) -> List<Piece> {
   pieces
 }
 
-// Takes the mark off the number that's at this place in the clue.
+// Takes the mark off the number that's at this position in the clue.
 pub fn unmarked(clue: [Piece], at: Int) -> List<Piece> {
   claim reading(result) == reading(clue)
 

@@ -63,8 +63,8 @@ pub view ClueField(id: Id) {
       view row(piece) {
         other = piece.needed() else return
         found = desk.puzzle.entries.get(other) else return
-        if piece is :part(part) and desk.puzzle.find_place(part) is some(label) {
-          "{label.short()} part of {found.name()}"
+        if piece is :part(part) and desk.puzzle.find_place(part) is some(place) {
+          "{place.short()} part of {found.name()}"
         } else {
           "{found.short_places()} {found.answer}"
         }

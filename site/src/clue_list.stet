@@ -3,7 +3,7 @@ import icons { Icon }
 import widgets/toasts
 import ./clue { Part }
 import ./desk
-import ./label { Direction }
+import ./place { Direction }
 import ./loose { clues_with_loose_numbers }
 import ./printing { print_list, print_numbers, print_see }
 import ./puzzle { Entry }

@@ -3,7 +3,7 @@ import storage
 import widgets/toasts
 import ./clue { Id }
 import ./edits { Edits, Field }
-import ./label { Label, max_places }
+import ./place as place { Place, max_places }
 import ./layout { arrange }
 import ./puzzle { Entry, Puzzle }
 import ./reach { hanging_on, solving_steps }
@@ -15,11 +15,11 @@ var history = Edits()
 // This outlasts a deletion, so that Undo opens the entry again.
 var last_selected: Id? = none
 
-pub type NewPlace = blank | invalid | valid(Label)
+pub type NewPlace = blank | invalid | valid(Place)
 
 // The place that the editor shows for each of the open entry's parts, which is none if its number
 // isn't valid, and the one that it shows for adding.
-pub var wanted_places = List<Label?>.filled(max_places, none)
+pub var wanted_places = List<Place?>.filled(max_places, none)
 pub var new_place = NewPlace.blank
 
 pub live puzzle = @saved.value
@@ -51,8 +51,8 @@ pub fn select(id: Id?, is_quiet: Bool = false) {
 
 fn report_dropped_places(entry: Entry) {
   var kept = List<Text>()
-  for index, label in entry.places {
-    if @wanted_places[index] != label { kept.push(label.long()) }
+  for index, place in entry.places {
+    if @wanted_places[index] != place { kept.push(place.long()) }
   }
 
   if not kept.is_empty() {
@@ -64,7 +64,7 @@ fn report_dropped_places(entry: Entry) {
   }
 }
 
-pub fn want_place(index: Int, label: Label?) { @wanted_places[index] = label }
+pub fn want_place(index: Int, place: Place?) { @wanted_places[index] = place }
 
 pub fn want_new_place(place: NewPlace) { @new_place = place }
 

@@ -7,14 +7,14 @@ import ./desk
 import ./findings { Names }
 import ./needs { LooseNumbers, Needs }
 import ./notation { read_answer }
-import ./places { PlaceForms, apply_free_places, leaving_gaps }
+import ./place_forms { PlaceForms, apply_free_places, leaving_gaps }
 import ./puzzle { Entry, Puzzle }
 import ./reach { Steps }
 
 pub fn add_entry() {
-  label = desk.puzzle.free_label() else return
-  desk.change(it => _ = it.add(label))
-  desk.select(desk.puzzle.at(label)?.id)
+  place = desk.puzzle.free_place() else return
+  desk.change(it => _ = it.add(place))
+  desk.select(desk.puzzle.at(place)?.id)
   Window.focus("answer")
 }
 

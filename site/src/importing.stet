@@ -1,7 +1,7 @@
 // Reads a pasted clue list, such as one that was copied with its answers.
 import unicode
 import ./clue { Id, Part, Piece, joined }
-import ./label { Citation, Direction, Label, begins_with_separator, max_places }
+import ./place { Citation, Direction, Place, begins_with_separator, max_places }
 import ./loose { LooseList, LooseNumber, loose_lists, loose_numbers, tied }
 import ./notation { read_answer, read_clue, with_hyphens }
 import ./printing { enumeration, has_typed_lengths, printed_gap }
@@ -17,7 +17,7 @@ data Parts { wording: Text, lengths: Text = "", rest: Text = "" }
 
 // The numbers that begin a line. A later one that has no direction of its own or of its See line's
 // takes `otherwise`.
-data Head { first: Label, later: List<Citation> = [], otherwise: Direction }
+data Head { first: Place, later: List<Citation> = [], otherwise: Direction }
 
 data ClueLine { number: Int, head: Head, parts: Parts }
 
@@ -28,12 +28,12 @@ pub fn import_list(text: Str) -> Puzzle {
     id = puzzle.add(line.head.first, line.parts.answer())
       else fail repeat(line.number, line.head.first)
     for citation in line.head.later {
-      label = Label {
+      place = Place {
         number: citation.number,
         direction: citation.direction else line.head.otherwise,
       }
 
-      if not puzzle.add_place(id, label) { fail repeat(line.number, label) }
+      if not puzzle.add_place(id, place) { fail repeat(line.number, place) }
     }
 
     unread[id] = line.parts
@@ -44,8 +44,8 @@ pub fn import_list(text: Str) -> Puzzle {
   puzzle
 }
 
-fn repeat(number: Int, label: Label) -> BadLine {
-  BadLine { number, problem: "repeats {label.long()}" }
+fn repeat(number: Int, place: Place) -> BadLine {
+  BadLine { number, problem: "repeats {place.long()}" }
 }
 
 // Returns the title and the numbered lines.
@@ -117,18 +117,18 @@ fn parse_padded(text: Str) -> Citation? {
 
 // Which line's clue this See line is for, and which of its later numbers. If several would do, one
 // that has its direction written comes first, and then one that's under the same heading.
-fn place_of_see_line(lines: [ClueLine], label: Label, target: Citation) -> (Int, Int)? {
+fn place_of_see_line(lines: [ClueLine], place: Place, target: Citation) -> (Int, Int)? {
   var matches = List<(Int, Int)>()
   for at, line in lines {
     if not target.fits(line.head.first) { continue }
     for later, citation in line.head.later {
-      if citation.fits(label) { matches.push((at, later)) }
+      if citation.fits(place) { matches.push((at, later)) }
     }
   }
 
   matches.min_by(((at, later)) => {
     head = lines[at].head
-    (head.later[later].direction is none, head.otherwise != label.direction)
+    (head.later[later].direction is none, head.otherwise != place.direction)
   })
 }
 
@@ -146,7 +146,7 @@ fn read_heading(line: Str) -> Direction? {
 // Reads "1", "1a.", "1,5", "1, 5 down", "1/5dn" and the like, and returns the rest of the line too.
 fn read_head(line: Str, section: Direction?) -> (Head, Str)? {
   (opening, after_opening) = try read_number(line)
-  first = Label { number: opening.number, direction: opening.direction else try section }
+  first = Place { number: opening.number, direction: opening.direction else try section }
   var head = Head { first, otherwise: section else first.direction }, rest = after_opening
   while begins_with_separator(rest) {
     (citation, after) = try read_later_number(rest[1..].trim_start())

@@ -117,7 +117,7 @@ expect import_list("3D Chess\n\nAcross\n1 Idle (5)").entries.size == 1
 const title_words: List<Text> = ["3D", "1a.", "50", "Down", "Across:", "Chess", "(1984)"]
 type TitleWord = Int where 0 <= it < 7
 
-test "a copied list comes back with its title, even one that looks like a label or a heading" (
+test "a copied list comes back with its title, even one that looks like a place or a heading" (
   picks: List<TitleWord>,
 ) {
   var puzzle = sketch(2, [(1, 2)])

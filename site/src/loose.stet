@@ -2,7 +2,7 @@
 // behind, and one that fits no entry may have been left already.
 import unicode
 import ./clue { Id, Part, Piece, besides_words, joined, reading }
-import ./label { Citation, Direction, Label, begins_with_separator, max_places }
+import ./place { Citation, Direction, Place, begins_with_separator, max_places }
 import ./printing { split_off_lengths }
 import ./puzzle { Entry, Puzzle }
 
@@ -10,8 +10,8 @@ import ./puzzle { Entry, Puzzle }
 pub data LooseNumber { piece: Int, start: Int, text: Text, citation: Citation, fits: List<Part> }
 
 // If there's no 5 down, the number in "Knock 5 down" may still be meant for 5 across.
-fn LooseNumber.may_mean(self, label: Label) -> Bool {
-  @citation.fits(label) or (@fits.is_empty() and @citation.number == label.number)
+fn LooseNumber.may_mean(self, place: Place) -> Bool {
+  @citation.fits(place) or (@fits.is_empty() and @citation.number == place.number)
 }
 
 const digits = ascii_set("0123456789")
@@ -93,7 +93,7 @@ fn longest_list(puzzle: Puzzle, words: Str, run: [LooseNumber]) -> LooseList? {
   none
 }
 
-fn may_all_mean(numbers: [LooseNumber], places: [Label]) -> Bool {
+fn may_all_mean(numbers: [LooseNumber], places: [Place]) -> Bool {
   numbers.size == places.size and every i, number in numbers { number.may_mean(places[i]) }
 }
 
@@ -135,8 +135,8 @@ fn has_number_left_behind(before: Puzzle, after: Puzzle, id: Id) -> Bool {
 fn LooseNumber.is_left_behind(self, before: Puzzle, after: Puzzle) -> Bool {
   // One that isn't still leads to each part that it did.
   claim every id, entry in before.entries {
-    every index, label in entry.places {
-      if not result and @citation.fits(label) {
+    every index, place in entry.places {
+      if not result and @citation.fits(place) {
         after.find_place(Part { id, index }) is some(now) and @citation.fits(now)
       }
     }
@@ -145,15 +145,15 @@ fn LooseNumber.is_left_behind(self, before: Puzzle, after: Puzzle) -> Bool {
   // One that is has the number of a part that moves.
   claim if result {
     any part: Part {
-      before.find_place(part) is some(label)
-        and label.number == @citation.number
-        and after.find_place(part) != label
+      before.find_place(part) is some(place)
+        and place.number == @citation.number
+        and after.find_place(part) != place
     }
   }
 
   Direction.all.any(direction => {
-    label = Label { number: @citation.number, direction }
-    @may_mean(label) and before.at(label) is some(part) and after.find_place(part) != label
+    place = Place { number: @citation.number, direction }
+    @may_mean(place) and before.at(place) is some(part) and after.find_place(part) != place
   })
 }
 

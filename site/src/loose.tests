@@ -6,7 +6,7 @@ import ./sample { sample }
 import ./sketches { id_of }
 
 fn loose_in(clue: [Piece]) -> List<LooseNumber> {
-  loose_numbers(sample(), Entry { places: [Label { number: 20, direction: :down }], clue })
+  loose_numbers(sample(), Entry { places: [Place { number: 20, direction: :down }], clue })
 }
 
 fn found_in(words: Str) -> List<Text> { loose_in([Piece.words(words)]).map(it => it.text) }
@@ -33,21 +33,21 @@ test "tying a number leaves the words round it as they were" {
 expect found_in("See 2,4") == ["2", "4"]
 expect found_in("After 5 ac") == ["5 ac"]
 
-// Every way to write this label that `Citation.parse` reads, apart from a letter set off by
+// Every way to write this place that `Citation.parse` reads, apart from a letter set off by
 // itself, as in "4 a day".
-fn spellings(label: Label) -> List<Text> {
-  short = if label.direction == :across { "ac" } else { "dn" }
-  var all: List<Text> = ["{label.number}", label.short()]
-  for word in [short, label.direction.name, label.direction.heading] {
-    for joint in ["", " ", "-"] { all.push("{label.number}{joint}{word}") }
+fn spellings(place: Place) -> List<Text> {
+  short = if place.direction == :across { "ac" } else { "dn" }
+  var all: List<Text> = ["{place.number}", place.short()]
+  for word in [short, place.direction.name, place.direction.heading] {
+    for joint in ["", " ", "-"] { all.push("{place.number}{joint}{word}") }
   }
 
   all
 }
 
 test "both of two references are found whole, however they're spelled and separated" {
-  for first in spellings(Label { number: 5, direction: :across }) {
-    for second in spellings(Label { number: 12, direction: :down }) {
+  for first in spellings(Place { number: 5, direction: :across }) {
+    for second in spellings(Place { number: 12, direction: :down }) {
       for between in [",", ", ", "/", " ", " & ", "+", "; "] {
         expect found_in("See {first}{between}{second}.") == [first, second]
         expect found_in("{second}{between}{first}") == [second, first]

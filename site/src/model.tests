@@ -1,6 +1,6 @@
 // A plain model of the page, for runs of edits. It shares no code with the page: a clue is a list
 // of words, a mention is an answer, a part has a tag that it keeps, and Undo is a stack.
-import ./label { Direction }
+import ./place as place { Direction }
 
 pub table Answer | text: Str {
   bee            | "BEE"
@@ -32,12 +32,12 @@ pub type Token =
   | plural  // An "s" that's typed against a mention.
 
 pub type Tokens = List<Token> where it.size <= 5
-pub type Place = Int where 1 <= it <= 4
+pub type SmallNumber = Int where 1 <= it <= 4
 
 pub type Change =
   | delete
-  | renumber(Tag, Place, Direction)
-  | add_place(Place, Direction)
+  | renumber(Tag, SmallNumber, Direction)
+  | add_place(SmallNumber, Direction)
   | remove_place(Tag)
   | shift(is_up: Bool)
   | rewrite(Tokens)

@@ -5,7 +5,7 @@
 // A "[" that's only a character is written [[] wherever a later "]" would pair up with it.
 import unicode
 import ./clue { Digits, Piece, digit_edges, joined }
-import ./label { Citation, all_fit, parse_citations }
+import ./place { Citation, all_fit, parse_citations }
 import ./puzzle { Puzzle }
 
 pub fn write_clue(puzzle: Puzzle, clue: [Piece]) -> Text {

@@ -1,5 +1,5 @@
 import ./clue { Part, replace_mentions, without_mentions }
-import ./label { Label, max_number }
+import ./place { Place, max_number }
 import ./sample { sample }
 import ./sketches { blue_moon, by_character, first_part, id_of, sketch }
 
@@ -69,12 +69,12 @@ test "every short clue of awkward pieces reads back as it was written" {
   }
 }
 
-test "a mention reads back under every label, beside the other entry of that number" {
+test "a mention reads back under every place, beside the other entry of that number" {
   var puzzle = sketch(2, [])
   clue: List<Piece> = [:mention(1), :mention(2)]
   for number in 1..=max_number {
-    puzzle.renumber(first_part(1), Label { number, direction: :across })
-    puzzle.renumber(first_part(2), Label { number, direction: :down })
+    puzzle.renumber(first_part(1), Place { number, direction: :across })
+    puzzle.renumber(first_part(2), Place { number, direction: :down })
     expect read_clue(puzzle, write_clue(puzzle, clue)) == clue
   }
 }
@@ -100,8 +100,8 @@ test "the answer or all the places mention the whole, one place a part, and any 
 
 test "a list that fits two entries is a gap, and an answer that looks like a list is still found" {
   var (puzzle, _) = blue_moon()
-  other = puzzle.add(Label { number: 4, direction: :down }, "24/7") else panic("it's free")
-  expect puzzle.add_place(other, Label { number: 16, direction: :across })
+  other = puzzle.add(Place { number: 4, direction: :down }, "24/7") else panic("it's free")
+  expect puzzle.add_place(other, Place { number: 16, direction: :across })
   expect read_clue(puzzle, "[4,16][4,16a][24/7]")
     == [:gap("4,16"), :mention(other), :mention(other)]
 }

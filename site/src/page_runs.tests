@@ -2,7 +2,7 @@
 import json
 import random
 import test_tabs { BrowserTab, css }
-import ./label { Direction }
+import ./place { Direction }
 import ./model { Answer, Change, Model, Row, Step, last_word }
 import ./pages {
   add_place, arrow_count, draw_arrow, listed, open_still, question, shift_numbers, unreachable,
@@ -21,7 +21,7 @@ fn make_change(tab: BrowserTab, model: Model, answer: Answer, change: Change) {
   match change {
     :delete => tab.click("Delete entry")
     :renumber(tag, number, direction) => {
-      form = ".label-form:nth-of-type({row.index(tag) + 1})"
+      form = ".renumber:nth-of-type({row.index(tag) + 1})"
       tab.type(css("{form} input"), "{number}")
       tab.type(css("{form} select"), direction.name)
       tab.click(css("{form} .apply"))

@@ -1,6 +1,6 @@
 // Ways for page tests to open the page, work it, and read its screen.
 import test_tabs { BrowserTab, css, open_blank_tab, open_tab }
-import ./label { Direction }
+import ./place { Direction }
 
 // Opening the page
 
@@ -65,7 +65,7 @@ pub fn renumber_to(tab: BrowserTab, number: Str, button: Str = "Renumber") {
 pub fn move_second_part(tab: BrowserTab, number: Str, direction: Str, button: Str = "Renumber") {
   tab.type("Number of part 2", number)
   tab.type("Direction of part 2", direction)
-  tab.click(css(".label-form .primary", text: button))
+  tab.click(css(".renumber .primary", text: button))
 }
 
 // Fills in the Shift numbers dialog. With no `from`, it keeps the number that the dialog offers.

@@ -1,4 +1,4 @@
-// Places the slips within one band of the map. Heights here are from the top of that band.
+// Sets out the slips within one band of the map. Heights here are from the top of that band.
 import ./circles { groups_among, stuck_clusters }
 import ./clue { Id }
 import ./layout { Spot, row_height }
@@ -17,7 +17,7 @@ pub fn untangled(puzzle: Puzzle, columns: [List<Id>], rows: Int) -> Map<Id, Spot
     for column, slips in columns {
       ordered = slips.sorted_by(id => mean_top(spots, neighbors[id]) else spots[id].top)
       stack(edit spots, ordered, Spot { column, top: 0 }, rows)
-      trade_places(edit spots, slips, neighbors)
+      trade_spots(edit spots, slips, neighbors)
     }
   }
 
@@ -25,7 +25,7 @@ pub fn untangled(puzzle: Puzzle, columns: [List<Id>], rows: Int) -> Map<Id, Spot
 }
 
 // Swaps any two slips of a column whose arrows would then be more nearly level.
-fn trade_places(edit spots: Map<Id, Spot>, slips: [Id], neighbors: Map<Id, List<Id>>) {
+fn trade_spots(edit spots: Map<Id, Spot>, slips: [Id], neighbors: Map<Id, List<Id>>) {
   for i, a in slips {
     for b in slips[..i] {
       before = slant(spots, [a, b], neighbors)

@@ -1,7 +1,7 @@
 // The clues as a solver will see them.
 import unicode
 import ./clue { Id, Part, Piece, joined, letters, reading, shows, spaced }
-import ./label { Direction, Label }
+import ./place { Direction, Place }
 import ./notation { with_hyphens }
 import ./puzzle { Entry, Puzzle }
 
@@ -63,24 +63,24 @@ pub fn added_lengths(entry: Entry) -> Text {
   if has_typed_lengths(entry) { "" } else { enumeration(entry.answer) }
 }
 
-spec fn in_full(label: Label) -> [u8] {
-  signed_decimal(label.number)
-    + if label.direction == :across { " across".bytes } else { " down".bytes }
+spec fn in_full(place: Place) -> [u8] {
+  signed_decimal(place.number)
+    + if place.direction == :across { " across".bytes } else { " down".bytes }
 }
 
 // A place is its number, with the direction if that number is used the other way too.
-spec fn place_as_printed(puzzle: Puzzle, label: Label) -> [u8] {
+spec fn place_as_printed(puzzle: Puzzle, place: Place) -> [u8] {
   is_shared = any _, entry in puzzle.entries {
     any other in entry.places {
-      other.number == label.number and other.direction != label.direction
+      other.number == place.number and other.direction != place.direction
     }
   }
 
-  if is_shared { in_full(label) } else { signed_decimal(label.number) }
+  if is_shared { in_full(place) } else { signed_decimal(place.number) }
 }
 
-spec fn after_commas(puzzle: Puzzle, places: [Label]) -> [u8] {
-  places.flat_map(label => ",".bytes + place_as_printed(puzzle, label))
+spec fn after_commas(puzzle: Puzzle, places: [Place]) -> [u8] {
+  places.flat_map(place => ",".bytes + place_as_printed(puzzle, place))
 }
 
 spec fn as_printed(puzzle: Puzzle, piece: Piece) -> [u8] {
@@ -89,8 +89,8 @@ spec fn as_printed(puzzle: Puzzle, piece: Piece) -> [u8] {
     :only_number(digits) => digits.bytes
     :gap(_) => "_____".bytes
     :part(part) => {
-      label = puzzle.find_place(part) else return []
-      place_as_printed(puzzle, label)
+      place = puzzle.find_place(part) else return []
+      place_as_printed(puzzle, place)
     }
     :mention(id) => {
       entry = puzzle.entries.get(id) else return []
@@ -105,19 +105,19 @@ spec fn as_printed(puzzle: Puzzle, piece: Piece) -> [u8] {
 }
 
 // Whether a solver who reads this text could take it to mean this place.
-spec fn points_to(text: [u8], label: Label) -> Bool {
-  text == signed_decimal(label.number) or text == in_full(label)
+spec fn points_to(text: [u8], place: Place) -> Bool {
+  text == signed_decimal(place.number) or text == in_full(place)
 }
 
 // Whether this text sends a solver to that part, and to no other.
 spec fn leads_only_to(puzzle: Puzzle, text: [u8], part: Part) -> Bool {
   every id, entry in puzzle.entries {
-    every index, label in entry.places { points_to(text, label) == (Part { id, index } == part) }
+    every index, place in entry.places { points_to(text, place) == (Part { id, index } == part) }
   }
 }
 
 fn print_place(puzzle: Puzzle, part: Part) -> Text {
-  claim puzzle.find_place(part) is some(label) and result == place_as_printed(puzzle, label)
+  claim puzzle.find_place(part) is some(place) and result == place_as_printed(puzzle, place)
   claim leads_only_to(puzzle, result, part)
 
   puzzle.cite(part).printed()

@@ -1,4 +1,4 @@
-import ./label { Label }
+import ./place { Place }
 import ./loose { clues_with_loose_numbers }
 import ./notation { read_clue }
 import ./sample { sample }
@@ -26,9 +26,9 @@ test "the printed number follows its entry through a move, a swap and a shift" {
   (honeycomb, honey, comb) =
     (id_of(puzzle, "HONEYCOMB"), id_of(puzzle, "HONEY"), id_of(puzzle, "COMB"))
   expect print_clue(puzzle, honeycomb) == "5 Waxwork, with 5 across on 11 (9)"
-  puzzle.renumber(first_part(honey), Label { number: 20, direction: :down })
+  puzzle.renumber(first_part(honey), Place { number: 20, direction: :down })
   expect print_clue(puzzle, honeycomb) == "5 Waxwork, with 20 on 11 (9)"
-  puzzle.renumber(first_part(comb), Label { number: 20, direction: :down })
+  puzzle.renumber(first_part(comb), Place { number: 20, direction: :down })
   expect print_clue(puzzle, honeycomb) == "5 Waxwork, with 11 on 20 (9)"
   puzzle.shift(12, 1)
   expect print_clue(puzzle, honeycomb) == "5 Waxwork, with 11 on 21 (9)"
@@ -93,7 +93,7 @@ test "a linked clue is listed at its first place, and each later place has a See
   var (puzzle, id) = blue_moon()
   expect print_clue(puzzle, id) == "4,16 Low note from satellite (4,4)"
   expect print_list(puzzle, with_answers: each(true, false)).ends_with("\n16 See 4\n")
-  expect puzzle.add_place(id, Label { number: 4, direction: :down })
+  expect puzzle.add_place(id, Place { number: 4, direction: :down })
   list = print_list(puzzle)
   expect list.contains("\n4,16,4 down Low note")
     and list.contains("over the 4 across,16,4 down (9)")
@@ -103,16 +103,16 @@ test "a linked clue is listed at its first place, and each later place has a See
 test "mentions follow their parts as places are added, swapped and removed" {
   var (puzzle, id) = blue_moon()
   comb = id_of(puzzle, "COMB")
-  expect puzzle.add_place(id, Label { number: 20, direction: :down })
+  expect puzzle.add_place(id, Place { number: 20, direction: :down })
   puzzle.set_clue(comb, read_clue(puzzle, "[4][16][20] of [blue moon]"))
   expect print_clue(puzzle, comb) == "11 4 16 20 of 4,16,20 (4)" and puzzle.needs(comb) == [id]
-  puzzle.renumber(first_part(id), Label { number: 20, direction: :down })
+  puzzle.renumber(first_part(id), Place { number: 20, direction: :down })
   expect print_clue(puzzle, comb) == "11 20 16 4 of 20,16,4 (4)"
   puzzle.remove_place(Part { id, index: 1 })
   expect print_clue(puzzle, comb) == "11 20_____4 of 20,4 (4)"
   puzzle.remove_place(first_part(id))
   expect print_clue(puzzle, comb) == "11 __________4 of 4 (4)"
-  expect puzzle.add_place(id, Label { number: 30, direction: :down })
+  expect puzzle.add_place(id, Place { number: 30, direction: :down })
   expect print_clue(puzzle, comb) == "11 __________4,30 of 4,30 (4)"
 }
 
@@ -124,7 +124,7 @@ test "a short reference is where the answer starts, and only a mention of the wh
   puzzle.set_short_references(true)
   expect print_clue(puzzle, comb) == "11 4 and 16 of 4 0 for 3 (4)"
   expect print_list(puzzle) == in_full.replace("of 4,16", "of 4").replace("the 4,16", "the 4")
-  puzzle.renumber(first_part(id), Label { number: 20, direction: :down })
+  puzzle.renumber(first_part(id), Place { number: 20, direction: :down })
   expect print_clue(puzzle, comb) == "11 20 and 16 of 20 0 for 3 (4)"
 }
 
@@ -132,6 +132,6 @@ test "a short reference keeps its direction if its number is used both ways" {
   var (puzzle, id) = blue_moon()
   puzzle.set_short_references(true)
   rival = each(id, id_of(puzzle, "BEE"))
-  expect puzzle.add_place(rival, Label { number: 4, direction: :down })
+  expect puzzle.add_place(rival, Place { number: 4, direction: :down })
   expect print_clue(puzzle, id_of(puzzle, "HONEYMOON")).ends_with("over the 4 across (9)")
 }

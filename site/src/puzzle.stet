@@ -1,7 +1,7 @@
 // The puzzle, and every change that can be made to it.
 import json { Json }
 import ./clue { Id, Part, Piece, lost_part, mentioned, mentions, replace_mentions }
-import ./label { Citation, Direction, Label, Number, Places, max_number, max_places }
+import ./place { Citation, Direction, Place, Number, Places, max_number, max_places }
 
 pub data Entry {
   places: Places,
@@ -18,8 +18,8 @@ Entry is Json {
   }
 }
 
-// An entry as it was saved before it could have several places.
-data EntryV1 { label: Label, answer: Text = "", clue: List<Piece> = [], is_unaided: Bool = false }
+// An entry as it was saved before it could have several places. Those files call its place a label.
+data EntryV1 { label: Place, answer: Text = "", clue: List<Piece> = [], is_unaided: Bool = false }
 pub EntryV1 is Json
 
 // What to call an entry, even before it has an answer.
@@ -27,9 +27,9 @@ pub fn Entry.name(self) -> Text {
   if @answer.is_blank() or @answer.has('?') { @places[0].long() } else { @answer }
 }
 
-pub fn Entry.long_places(self) -> Text { @places.map(label => label.long()).join(", ") }
+pub fn Entry.long_places(self) -> Text { @places.map(place => place.long()).join(", ") }
 
-pub fn Entry.short_places(self) -> Text { @places.map(label => label.short()).join(",") }
+pub fn Entry.short_places(self) -> Text { @places.map(place => place.short()).join(",") }
 
 pub fn Entry.parts(self, id: Id) -> List<Part> {
   claim every part: Part {
@@ -56,7 +56,7 @@ pub type Puzzle {
   pub readonly has_short_references: Bool = false,
 }
   // No place belongs to two entries, or to one entry twice.
-  // allow(slow-guard): a crossword has dozens of entries, and there are under 2,000 labels.
+  // allow(slow-guard): a crossword has dozens of entries, and there are under 2,000 places.
   claim every a, first in @entries {
     every b, second in @entries { a == b or are_apart(first.places, second.places) }
   }
@@ -69,9 +69,9 @@ pub type Puzzle {
 
 pub Puzzle is Json { is_saved = true }
 
-fn are_apart(first: [Label], second: [Label]) -> Bool { first.all(label => not second.has(label)) }
+fn are_apart(first: [Place], second: [Place]) -> Bool { first.all(place => not second.has(place)) }
 
-fn has_no_repeats(places: [Label]) -> Bool {
+fn has_no_repeats(places: [Place]) -> Bool {
   every j in 0..places.size {
     every i in 0..j { places[i] != places[j] }
   }
@@ -94,7 +94,7 @@ pub fn Puzzle.entry(self, id: Id) -> read Entry {
 }
 
 // This is none if the puzzle has no such part.
-pub fn Puzzle.find_place(self, part: Part) -> Label? {
+pub fn Puzzle.find_place(self, part: Part) -> Place? {
   entry = try @entries.get(part.id)
   if 0 <= part.index < entry.places.size { entry.places[part.index] } else { none }
 }
@@ -103,12 +103,12 @@ pub fn Puzzle.find_place(self, part: Part) -> Label? {
 pub proof fn one_part_to_a_place(puzzle: Puzzle) {
   claim every a: Part {
     every b: Part {
-      if puzzle.find_place(a) is some(label) and puzzle.find_place(b) == label { a == b }
+      if puzzle.find_place(a) is some(place) and puzzle.find_place(b) == place { a == b }
     }
   }
 }
 
-pub fn Puzzle.place(self, part: Part) -> Label { @entry(part.id).places[part.index] }
+pub fn Puzzle.place(self, part: Part) -> Place { @entry(part.id).places[part.index] }
 
 // Every part of every entry.
 pub fn Puzzle.parts(self) -> List<Part> {
@@ -144,7 +144,7 @@ pub fn Puzzle.in_order(self) -> List<Id> {
     .sorted_by(id => (Int(@entry(id).places[0].direction), @entry(id).places[0].number))
 }
 
-spec fn is_listed_before(a: Label, b: Label) -> Bool {
+spec fn is_listed_before(a: Place, b: Place) -> Bool {
   if a.direction == b.direction { a.number < b.number } else { a.direction == :across }
 }
 
@@ -173,12 +173,12 @@ pub fn Puzzle.running(self, direction: Direction) -> List<Part> {
 
 pub fn Puzzle.fitting(self, citation: Citation) -> List<Part> {
   claim every part: Part {
-    result.has(part) == (@find_place(part) is some(label) and citation.fits(label))
+    result.has(part) == (@find_place(part) is some(place) and citation.fits(place))
   }
 
   proof one_part_to_a_place(self)
-  across = Label { number: citation.number, direction: :across }
-  down = Label { ..across, direction: :down }
+  across = Place { number: citation.number, direction: :across }
+  down = Place { ..across, direction: :down }
   var parts = List<Part>()
   if citation.fits(across) and @at(across) is some(part) { parts.push(part) }
   if citation.fits(down) and @at(down) is some(part) { parts.push(part) }
@@ -187,8 +187,8 @@ pub fn Puzzle.fitting(self, citation: Citation) -> List<Part> {
 
 // An entry's only part is the whole of it.
 pub fn Puzzle.mention_of(self, part: Part) -> Piece {
-  claim if @find_place(part) is some(label) {
-    is_sound(result, @entries) and places_meant(self, result) == [label]
+  claim if @find_place(part) is some(place) {
+    is_sound(result, @entries) and places_meant(self, result) == [place]
   }
 
   if @entry(part.id).places.size == 1 { :mention(part.id) } else { :part(part) }
@@ -230,26 +230,26 @@ fn links_into(to: Id, clue: [Piece]) -> List<Link> {
   mentioned(clue).map(from => Link { from, to })
 }
 
-pub fn Puzzle.at(self, label: Label) -> Part? {
-  claim if result is some(part) { @find_place(part) == label }
+pub fn Puzzle.at(self, place: Place) -> Part? {
+  claim if result is some(part) { @find_place(part) == place }
   claim if result is none {
-    every _, entry in @entries { not entry.places.has(label) }
+    every _, entry in @entries { not entry.places.has(place) }
   }
 
   for id, entry in @entries {
-    if entry.places.find(label) is some(index) { return Part { id, index } }
+    if entry.places.find(place) is some(index) { return Part { id, index } }
   }
 
   none
 }
 
-// A label for a new entry, which follows the highest so far if there's room.
-pub fn Puzzle.free_label(self) -> Label? {
+// A place for a new entry, which follows the highest so far if there's room.
+pub fn Puzzle.free_place(self) -> Place? {
   highest = @parts().map(part => Int(@place(part).number)).max() else 0
   for tried in 0..max_number {
     for direction in Direction.all {
-      label = Label { number: (highest + tried) % max_number + 1, direction }
-      if @at(label) is none { return label }
+      place = Place { number: (highest + tried) % max_number + 1, direction }
+      if @at(place) is none { return place }
     }
   }
 
@@ -262,32 +262,32 @@ pub fn Puzzle.cite(self, part: Part) -> Citation {
 
   // A solver who follows it arrives at that part, and at no other.
   claim every id, entry in @entries {
-    every index, label in entry.places { result.fits(label) == (Part { id, index } == part) }
+    every index, place in entry.places { result.fits(place) == (Part { id, index } == part) }
   }
 
   own = @place(part)
-  crossing = Label { ..own, direction: if own.direction == :across { :down } else { :across } }
+  crossing = Place { ..own, direction: if own.direction == :across { :down } else { :across } }
   Citation {
     number: own.number,
     direction: if @at(crossing) is none { none } else { own.direction },
   }
 }
 
-// Returns none if the label is taken.
-pub fn Puzzle.add(edit self, label: Label, answer: Str = "") -> Id? {
-  claim (result is none) == (old @at(label) is not none)
+// Returns none if the place is taken.
+pub fn Puzzle.add(edit self, place: Place, answer: Str = "") -> Id? {
+  claim (result is none) == (old @at(place) is not none)
   claim every id, entry in old @entries { @entries.get(id) == entry }
-  claim if result is some(id) { @entries.get(id) == Entry { places: [label], answer } }
+  claim if result is some(id) { @entries.get(id) == Entry { places: [place], answer } }
   claim if result is some(id) {
     not old @entries.has(id) and differ_only_in(id, old self, self)
   }
 
   claim if result is none { identical(self, old self) }
 
-  if @at(label) is not none { return none }
+  if @at(place) is not none { return none }
   id = @unused_id()
   if id == @next_id { @next_id += 1 }
-  @entries[id] = Entry { places: [label], answer }
+  @entries[id] = Entry { places: [place], answer }
   id
 }
 
@@ -347,19 +347,19 @@ pub fn Puzzle.set_clue(edit self, id: Id, take clue: List<Piece>) {
 }
 
 // Adds a place at the end of an entry. It returns false if that's taken, or the entry has no room.
-pub fn Puzzle.add_place(edit self, id: Id, label: Label) -> Bool {
+pub fn Puzzle.add_place(edit self, id: Id, place: Place) -> Bool {
   require @entries.has(id)
-  claim result == (old @at(label) is none and old @entry(id).places.size < 12)
+  claim result == (old @at(place) is none and old @entry(id).places.size < 12)
   claim if result {
-    @entry(id).places == old @entry(id).places + [label]
+    @entry(id).places == old @entry(id).places + [place]
       and @entries.get(id) == Entry { ..old @entry(id), places: @entry(id).places }
       and differ_only_in(id, old self, self)
   } else {
     identical(self, old self)
   }
 
-  if @at(label) is not none or @entry(id).places.size == max_places { return false }
-  @entries[id].places = @entry(id).places + [label]
+  if @at(place) is not none or @entry(id).places.size == max_places { return false }
+  @entries[id].places = @entry(id).places + [place]
   true
 }
 
@@ -375,15 +375,15 @@ spec fn differ_only_in_numbering(before: Puzzle, after: Puzzle) -> Bool {
 }
 
 // Moves one part to a new place. If another part is there, the two trade places.
-pub fn Puzzle.renumber(edit self, part: Part, label: Label) {
+pub fn Puzzle.renumber(edit self, part: Part, place: Place) {
   require @find_place(part) is not none
   claim differ_only_in_numbering(old self, self)
   claim every id, entry in old @entries {
     every index, was in entry.places {
       @find_place(Part { id, index })
         == if Part { id, index } == part {
-          label
-        } else if was == label {
+          place
+        } else if was == place {
           old @place(part)
         } else {
           was
@@ -392,35 +392,35 @@ pub fn Puzzle.renumber(edit self, part: Part, label: Label) {
   }
 
   vacated = @place(part)
-  if @at(label) is some(holder) { @entries[holder.id].places[holder.index] = vacated }
-  @entries[part.id].places[part.index] = label
+  if @at(place) is some(holder) { @entries[holder.id].places[holder.index] = vacated }
+  @entries[part.id].places[part.index] = place
 }
 
 // The moves, in order, that take an entry's parts to those of their `wanted` places that are free.
 // One move may free a place for the next.
-pub fn Puzzle.free_moves(self, id: Id, wanted: [Label?]) -> List<(Part, Label)> {
+pub fn Puzzle.free_moves(self, id: Id, wanted: [Place?]) -> List<(Part, Place)> {
   // None of them displaces another entry.
   claim every move in result {
     move.0.id == id
       and every other, entry in @entries { other == id or not entry.places.has(move.1) }
   }
 
-  var places: List<Label> = copy @entry(id).places, moves = List<(Part, Label)>()
+  var places: List<Place> = copy @entry(id).places, moves = List<(Part, Place)>()
   count = places.size
   for _ in 0..count {
     for index in 0..count {
-      label = wanted[index] else continue
-      if places.has(label) or (@at(label) is some(holder) and holder.id != id) { continue }
-      places[index] = label
-      moves.push((Part { id, index }, label))
+      place = wanted[index] else continue
+      if places.has(place) or (@at(place) is some(holder) and holder.id != id) { continue }
+      places[index] = place
+      moves.push((Part { id, index }, place))
     }
   }
 
   moves
 }
 
-spec fn shifted(label: Label, first: Int, distance: Int) -> Int {
-  if label.number < first { label.number } else { label.number + distance }
+spec fn shifted(place: Place, first: Int, distance: Int) -> Int {
+  if place.number < first { place.number } else { place.number + distance }
 }
 
 // Whether `shift` would leave every part with a valid place of its own.
@@ -440,7 +440,7 @@ pub fn Puzzle.can_shift(self, first: Number, distance: Int) -> Bool {
   @entries.all((_, entry) => entry.places.all(moved => {
     if moved.number < first { return true }
     number = Number.of(moved.number + distance) else return false
-    number >= first or @at(Label { ..moved, number }) is none
+    number >= first or @at(Place { ..moved, number }) is none
   }))
 }
 
@@ -487,7 +487,7 @@ pub fn Puzzle.shift(edit self, first: Number, distance: Int) {
   @entries = moved
 }
 
-spec fn are_shifted(before: [Label], after: [Label], first: Int, distance: Int) -> Bool {
+spec fn are_shifted(before: [Place], after: [Place], first: Int, distance: Int) -> Bool {
   after.size == before.size and every i in 0..before.size {
     after[i].direction == before[i].direction
       and after[i].number == shifted(before[i], first, distance)
@@ -497,16 +497,16 @@ spec fn are_shifted(before: [Label], after: [Label], first: Int, distance: Int) 
 fn shifted_places(places: Places, first: Number, distance: Int) -> Places {
   claim are_shifted(places, result, first, distance)
 
-  places.map(label => {
-    if label.number < first { label } else { Label { ..label, number: label.number + distance } }
+  places.map(place => {
+    if place.number < first { place } else { Place { ..place, number: place.number + distance } }
   })
 }
 
 // The places that a mention sends a solver to.
-spec fn places_meant(puzzle: Puzzle, piece: Piece) -> [Label] {
+spec fn places_meant(puzzle: Puzzle, piece: Piece) -> [Place] {
   match piece {
     :mention(id) => if puzzle.entries.get(id) is some(entry) { entry.places } else { [] }
-    :part(part) => if puzzle.find_place(part) is some(label) { [label] } else { [] }
+    :part(part) => if puzzle.find_place(part) is some(place) { [place] } else { [] }
     else => []
   }
 }
@@ -557,9 +557,9 @@ pub fn Puzzle.remove_place(edit self, part: Part) {
     kept[id] = Entry { ..entry, clue: clue_after_removal(entry.clue, part, gap, leaves_one) }
   }
 
-  var places: List<Label> = @entry(part.id).places
+  var places: List<Place> = @entry(part.id).places
   _ = places.remove(part.index)
-  prove every label in places { @entries[part.id].places.has(label) }
+  prove every place in places { @entries[part.id].places.has(place) }
   prove has_no_repeats(places)
   prove every id, entry in @entries {
     id == part.id or (are_apart(places, entry.places) and are_apart(entry.places, places))

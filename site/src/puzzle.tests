@@ -1,19 +1,19 @@
 import ./sketches { first_part }
 
-const one_across = Label { number: 1, direction: :across }
-const one_down = Label { number: 1, direction: :down }
-const two_down = Label { number: 2, direction: :down }
+const one_across = Place { number: 1, direction: :across }
+const one_down = Place { number: 1, direction: :down }
+const two_down = Place { number: 2, direction: :down }
 
 // Returns a puzzle in which 2 down mentions 1 across, and the ids of 1 across and 2 down.
 fn bee_and_drone() -> (Puzzle, Id, Id) {
   var puzzle = Puzzle()
-  bee = puzzle.add(one_across, "BEE") else panic("the label is free")
-  drone = puzzle.add(two_down, "DRONE") else panic("the label is free")
+  bee = puzzle.add(one_across, "BEE") else panic("the place is free")
+  drone = puzzle.add(two_down, "DRONE") else panic("the place is free")
   puzzle.set_clue(drone, [:words("Idle "), :mention(bee)])
   (puzzle, bee, drone)
 }
 
-test "a label can't be given out twice" {
+test "a place can't be given out twice" {
   var (puzzle, _, _) = bee_and_drone()
   expect puzzle.add(one_across) is none
 }
@@ -26,7 +26,7 @@ test "a citation gives the direction only when two entries share the number" {
     and puzzle.cite(first_part(drone)).printed() == "1 down"
 }
 
-test "taking another entry's label swaps the two" {
+test "taking another entry's place swaps the two" {
   var (puzzle, bee, drone) = bee_and_drone()
   puzzle.renumber(first_part(bee), two_down)
   expect puzzle.at(two_down) == first_part(bee) and puzzle.at(one_across) == first_part(drone)
@@ -62,7 +62,7 @@ test "a puzzle that was saved before there were marks reads as it was" {
     + `{"mention":1},{"words":" "},{"gap":""}],"is_unaided":false}]],"next_id":3}`
   var expected = Puzzle(title: "Mine")
   _ = expected.add(one_across, "BEE")
-  _ = expected.add(Label { number: 2, direction: :across }, "DRONE")
+  _ = expected.add(Place { number: 2, direction: :across }, "DRONE")
   expected.set_clue(1, [:words("Team of 11")])
   expected.set_clue(2, [:words("Idle "), :mention(1), :words(" "), :gap("")])
   expect json.decode<Puzzle>(saved) == expected
@@ -72,11 +72,11 @@ test "a place is added only if it's free, and an entry has twelve at most" {
   var (puzzle, bee, _) = bee_and_drone()
   expect not puzzle.add_place(bee, two_down) and not puzzle.add_place(bee, one_across)
   for number in 2..=13 {
-    expect puzzle.add_place(bee, Label { number, direction: :across }) == (number <= 12)
+    expect puzzle.add_place(bee, Place { number, direction: :across }) == (number <= 12)
   }
 
-  expect puzzle.add(Label { number: 12, direction: :across }) is none
-  expect puzzle.free_label() == Label { number: 13, direction: :across }
+  expect puzzle.add(Place { number: 12, direction: :across }) is none
+  expect puzzle.free_place() == Place { number: 13, direction: :across }
 }
 
 test "a swap moves just two parts, even of one entry, and a shift can't make its parts clash" {
@@ -93,7 +93,7 @@ test "a saved entry is refused if it has no place, a place twice, or another's" 
   expect puzzle.add_place(bee, one_down)
   (saved, own) = (json.encode(puzzle), json.encode(puzzle.entry(bee).places))
   expect json.try_decode<Puzzle>(saved) == puzzle
-  wrong: List<List<Label>> = [[], [one_down, one_down], [one_down, two_down]]
+  wrong: List<List<Place>> = [[], [one_down, one_down], [one_down, two_down]]
   for places in wrong {
     expect json.try_decode<Puzzle>(saved.replace(own, json.encode(places))) is none
   }

@@ -1,4 +1,4 @@
-import ./label { Label }
+import ./place { Place }
 
 expect read_puzzle(`{"title":"","entries":[],"next_id":1}`) == Puzzle()
 
@@ -12,7 +12,7 @@ test "whatever next_id a file has, entries can be added, and what's then saved o
   next_id = each(Int.min_value(), -1, 0, 1, top - 3, top - 1, top)
   var puzzle = read_puzzle(json.fill(`{"next_id": ?}`, next_id)) else panic("it was refused")
   for number in 1..=6 {
-    _ = puzzle.add(Label { number, direction: :across })
+    _ = puzzle.add(Place { number, direction: :across })
     expect puzzle.entries.size == number and read_puzzle(write_puzzle(puzzle)) == puzzle
   }
 }

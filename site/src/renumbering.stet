@@ -2,18 +2,18 @@
 import widgets/dialog
 import ./clue { Part }
 import ./desk
-import ./label { Label, Number, max_number }
+import ./place { Place, Number, max_number }
 import ./loose { left_behind }
 import ./puzzle { Puzzle }
 
-pub type Move = parts(List<(Part, Label)>) | shift(first: Number, distance: Int)
+pub type Move = parts(List<(Part, Place)>) | shift(first: Number, distance: Int)
 
 // Asks first if that would leave a plain number behind. It returns whether the move was made.
 pub fn renumber(move: Move) -> Bool {
   seen = copy desk.puzzle
   var next = copy seen
   match move {
-    :parts(moves) => for (part, label) in moves { next.renumber(part, label) }
+    :parts(moves) => for (part, place) in moves { next.renumber(part, place) }
     :shift(first, distance) => next.shift(first, distance)
   }
 
@@ -105,7 +105,7 @@ fn why_not_shift(puzzle: Puzzle, first: Number?, distance: Int) -> Text? {
 fn preview(puzzle: Puzzle, first: Number, distance: Int) -> Text {
   moved = numbers_from(puzzle, first)
   has_parts = puzzle.entries.any(
-    (_, entry) => entry.places.size > 1 and entry.places.any(label => label.number >= first)
+    (_, entry) => entry.places.size > 1 and entry.places.any(place => place.number >= first)
   )
   count = if has_parts {
     moved.size.with_noun("place", "places")

@@ -56,11 +56,11 @@ fn ends_of(layout: Layout, link: Link) -> List<End> {
 fn attachment(layout: Layout, end: End, ends: [End]) -> Point {
   sharing =
     ends.filter(it => it.slip == end.slip and it.side == end.side).sorted_by(it => it.other_top)
-  place = sharing.find(end) else panic("it's one of the ends")
+  rank = sharing.find(end) else panic("it's one of the ends")
   spot = layout.spots[end.slip]
   Point {
     x: spot.left() + (if end.side == :right { slip_width } else { 0 }),
-    y: spot.top + slip_height * (place + 1) / (sharing.size + 1),
+    y: spot.top + slip_height * (rank + 1) / (sharing.size + 1),
   }
 }
 

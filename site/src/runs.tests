@@ -3,7 +3,7 @@ import ./clue { Part, spelled_out, without_mentions }
 import ./drawing { with_arrow }
 import ./edits { Edits }
 import ./importing { import_list }
-import ./label { Label }
+import ./place { Place }
 import ./loose { clues_with_loose_numbers, left_behind, loose_numbers, marked }
 import ./model { Answer, Change, Model, Step, last_word }
 import ./notation { read_clue, write_clue }
@@ -16,9 +16,9 @@ pub fn puzzle_of(model: Model) -> Puzzle {
   var puzzle = Puzzle()
   puzzle.set_short_references(model.is_short)
   for row in model.rows {
-    places = row.lights.map(light => Label { number: light.number, direction: light.direction })
+    places = row.lights.map(light => Place { number: light.number, direction: light.direction })
     id = puzzle.add(places[0], row.answer.text) else panic("the place is free")
-    for label in places[1..] { expect puzzle.add_place(id, label) }
+    for place in places[1..] { expect puzzle.add_place(id, place) }
   }
 
   for row in model.rows {
@@ -44,8 +44,8 @@ fn make_change(
   match change {
     :delete => puzzle.delete(id)
     :renumber(tag, number, direction) =>
-      puzzle.renumber(Part { id, index: model.row(answer).index(tag) }, Label { number, direction })
-    :add_place(number, direction) => expect puzzle.add_place(id, Label { number, direction })
+      puzzle.renumber(Part { id, index: model.row(answer).index(tag) }, Place { number, direction })
+    :add_place(number, direction) => expect puzzle.add_place(id, Place { number, direction })
     :remove_place(tag) => puzzle.remove_place(Part { id, index: model.row(answer).index(tag) })
     :shift(is_up) => puzzle.shift(entry.places[0].number, if is_up { 1 } else { -1 })
     :rewrite(tokens) => keys = model.typed(tokens + [last_word])

@@ -13,7 +13,7 @@
 //     . I . E . . B . . T . . D
 //     . V . . . . . . . E . . E
 //     C E L L . . S W A R M . .
-import ./label { Direction, Label, Number }
+import ./place { Direction, Place, Number }
 import ./notation { read_clue }
 import ./puzzle { Puzzle }
 
@@ -39,9 +39,9 @@ const rows: List<(Number, Direction, Text, Text)> = [
 
 pub fn sample() -> Puzzle {
   var puzzle = Puzzle(title: "Hive Minds")
-  for (number, direction, answer, _) in rows { _ = puzzle.add(Label { number, direction }, answer) }
+  for (number, direction, answer, _) in rows { _ = puzzle.add(Place { number, direction }, answer) }
   for (number, direction, answer, clue) in rows {
-    id = puzzle.at(Label { number, direction })?.id else panic("every row was added")
+    id = puzzle.at(Place { number, direction })?.id else panic("every row was added")
     puzzle.set_clue(id, read_clue(puzzle, clue))
     puzzle.set_unaided(id, answer == "QUEEN")
   }

@@ -1,7 +1,7 @@
 // The Short references box, on the page.
 import json
 import test_tabs { BrowserTab, css, open_tab }
-import ./label { Direction }
+import ./place { Direction }
 import ./pages {
   arrow_count, choose, copied_list, is_listed, listed, listed_under, move_second_part, open_entry,
   open_file, paste_list, reachable, saved_file, shift_numbers, slip_count, with_blue_moon,

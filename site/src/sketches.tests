@@ -1,6 +1,6 @@
 // Small puzzles for tests.
 import ./clue { Id, Part, Piece }
-import ./label { Label }
+import ./place { Place }
 import ./puzzle { Puzzle }
 import ./sample { sample }
 
@@ -14,7 +14,7 @@ pub fn sketch(
   gaps: [SmallId] = [],
 ) -> Puzzle {
   var puzzle = Puzzle()
-  for number in 1..=count { _ = puzzle.add(Label { number, direction: :across }) }
+  for number in 1..=count { _ = puzzle.add(Place { number, direction: :across }) }
   for (from, to) in arrows {
     puzzle.set_clue(to, puzzle.entry(to).clue + [Piece.mention(from)])
   }
@@ -36,7 +36,7 @@ pub fn blue_moon() -> (Puzzle, Id) {
   var puzzle = sample()
   id = id_of(puzzle, "MOON")
   puzzle.set_answer(id, "BLUE MOON")
-  expect puzzle.add_place(id, Label { number: 16, direction: :down })
+  expect puzzle.add_place(id, Place { number: 16, direction: :down })
   (puzzle, id)
 }
 

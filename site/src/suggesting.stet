@@ -24,7 +24,7 @@ fn mentions_beginning(puzzle: Puzzle, own: Id, start: Str) -> List<Piece> {
   for id in puzzle.in_order().filter(it => it != own) {
     entry = puzzle.entry(id)
     parts = entry.parts(id).filter(part => puzzle.place(part).short().starts_with(lower))
-    numbers = entry.places.map(label => "{label.number}").join(",")
+    numbers = entry.places.map(place => "{place.number}").join(",")
     is_listed = numbers.starts_with(lower) or entry.short_places().starts_with(lower)
     if is_listed or not parts.is_empty() or with_hyphens(entry.answer).starts_with(upper) {
       begun.push(:mention(id))

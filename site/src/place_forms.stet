@@ -2,13 +2,13 @@
 import icons { Icon }
 import ./clue { Id, Part }
 import ./desk { NewPlace }
-import ./label { Direction, Label, Number, max_places }
+import ./place as place { Direction, Place, Number, max_places }
 import ./renumbering { renumber }
 
-pub view PlaceForms(id: Id, places: [Label]) {
+pub view PlaceForms(id: Id, places: [Place]) {
   <div class="places stack" tabindex="-1">
-    for index, label in places key (index, label) {
-      <LabelForm part={Part { id, index }} label={label} is_removable={places.size > 1}/>
+    for index, place in places key (index, place) {
+      <PlaceForm part={Part { id, index }} place={place} is_removable={places.size > 1}/>
     }
     <NewPlaceForm id={id} is_full={places.size == max_places}/>
   </div>
@@ -23,14 +23,14 @@ pub fn apply_free_places(id: Id) -> Bool {
 }
 
 fn add_new_place(id: Id) {
-  :valid(label) = desk.new_place else return
+  :valid(place) = desk.new_place else return
   index = desk.puzzle.entry(id).places.size
   var is_added = false
-  desk.change(it => is_added = it.add_place(id, label))
+  desk.change(it => is_added = it.add_place(id, place))
   if not is_added { return }
 
   // Done leaves the entry before its forms can say so.
-  desk.want_place(index, label)
+  desk.want_place(index, place)
   desk.want_new_place(:blank)
 }
 
@@ -46,12 +46,12 @@ pub fn leaving_gaps(clues: Int) -> Text {
 }
 
 // Nothing changes until it's submitted, so that a half-typed number can't displace another entry.
-view LabelForm(part: Part, label: Label, is_removable: Bool) {
-  var number: Number? = label.number
-  var direction = label.direction
+view PlaceForm(part: Part, place: Place, is_removable: Bool) {
+  var number: Number? = place.number
+  var direction = place.direction
 
-  live wanted = @number.map(it => Label { number: it, direction: @direction })
-  live displaced = if @wanted is some(wanted) and wanted != label {
+  live wanted = @number.map(it => Place { number: it, direction: @direction })
+  live displaced = if @wanted is some(wanted) and wanted != place {
     desk.puzzle.at(wanted)
   } else {
     none
@@ -72,7 +72,7 @@ view LabelForm(part: Part, label: Label, is_removable: Bool) {
 
   which = if part.index == 0 { "" } else { " of part {part.index + 1}" }
 
-  <form class="place label-form" on.submit={submit()}>
+  <form class="place renumber" on.submit={submit()}>
     <input
       id="number-{part.index}"
       aria-label="Number{which}"
@@ -83,8 +83,8 @@ view LabelForm(part: Part, label: Label, is_removable: Bool) {
     <DirectionField name="Direction{which}" direction={edit @direction}/>
     <button
       class="apply"
-      class.primary={@wanted != label}
-      disabled={@wanted is none or @wanted == label}
+      class.primary={@wanted != place}
+      disabled={@wanted is none or @wanted == place}
     >
       match @displaced {
         none => "Renumber"
@@ -96,7 +96,7 @@ view LabelForm(part: Part, label: Label, is_removable: Bool) {
       <button
         type="button"
         class="ghost icon"
-        aria-label="Remove {label.long()}"
+        aria-label="Remove {place.long()}"
         data-tip="Remove this place"
         on.click={remove_place(part)}
       >
@@ -111,7 +111,7 @@ view NewPlaceForm(id: Id, is_full: Bool) {
   var direction = Direction.across
 
   live wanted: NewPlace = if is_full { :blank } else { read_new_place(@typed, @direction) }
-  live holder = if @wanted is :valid(label) { desk.puzzle.at(label) } else { none }
+  live holder = if @wanted is :valid(place) { desk.puzzle.at(place) } else { none }
 
   task tell_the_desk {
     restart on @wanted
@@ -155,7 +155,7 @@ view NewPlaceForm(id: Id, is_full: Bool) {
 fn read_new_place(typed: Str, direction: Direction) -> NewPlace {
   if typed.is_blank() { return :blank }
   number = Number.of(typed.trim().to_int() else return :invalid) else return :invalid
-  :valid(Label { number, direction })
+  :valid(Place { number, direction })
 }
 
 view DirectionField(name: Str, edit direction: Direction) {

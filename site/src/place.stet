@@ -13,23 +13,23 @@ pub table Direction | letter: Str | heading: Str {
 
 Direction is Json
 
-pub data Label { number: Number, direction: Direction }
-Label is Json
+pub data Place { number: Number, direction: Direction }
+Place is Json
 
-pub fn Label.long(self) -> Text { "{@number} {@direction.name}" }
+pub fn Place.long(self) -> Text { "{@number} {@direction.name}" }
 
-pub fn Label.short(self) -> Text { "{@number}{@direction.letter}" }
+pub fn Place.short(self) -> Text { "{@number}{@direction.letter}" }
 
 pub const max_places = 12
 
 // Where an answer's parts are, in the order that it runs.
-pub type Places = List<Label> where 1 <= it.size <= max_places
+pub type Places = List<Place> where 1 <= it.size <= max_places
 
-// A label as a clue gives it. By custom, the direction is left out when the number is enough.
+// A place as a clue gives it. By custom, the direction is left out when the number is enough.
 pub data Citation { number: Number, direction: Direction? = none }
 
-pub fn Citation.fits(self, label: Label) -> Bool {
-  @number == label.number and (@direction is none or @direction == label.direction)
+pub fn Citation.fits(self, place: Place) -> Bool {
+  @number == place.number and (@direction is none or @direction == place.direction)
 }
 
 pub fn Citation.printed(self) -> Text {
@@ -58,7 +58,7 @@ pub fn parse_citations(text: Str) -> List<Citation>? {
 }
 
 // Whether these citations give all of these places, in order.
-pub fn all_fit(citations: [Citation], places: [Label]) -> Bool {
+pub fn all_fit(citations: [Citation], places: [Place]) -> Bool {
   citations.size == places.size and every i, citation in citations { citation.fits(places[i]) }
 }
 
