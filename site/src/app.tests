@@ -20,17 +20,17 @@ test "the sample is laid out in the order that it can be solved" {
 
 test "each arrow's head touches the slip whose clue needs the answer" {
   tab = open_still()
-  for (link, slip) in [
+  for (arrow, slip) in [
     ("BEE to HONEY", "5 across HONEY"), ("TRANCE to NECTAR", "1 across NECTAR"),
     ("BEE to QUEEN", "7 across QUEEN"),
   ] {
-    head = tab.bounding_box(css(".arrow[data-link='{link}'] .head"))
+    head = tab.bounding_box(css(".arrow[data-arrow='{arrow}'] .head"))
     expect BoundingBox { ..head, x: head.x - 2.0, width: head.width + 4.0 }.overlaps(
       tab.bounding_box(slip)
     )
   }
 
-  expect tab.attribute(css(".arrow.spare"), "data-link") == "BEE to QUEEN"
+  expect tab.attribute(css(".arrow.spare"), "data-arrow") == "BEE to QUEEN"
   expect tab.count(css(".arrow.blocked")) == 4
 }
 
@@ -70,7 +70,7 @@ test "an entry's twelve places fit on its slip, and on a phone" {
   expect title.y + title.height < paper.y + paper.height
 }
 
-test "the tag on a linked entry's slip covers none of its clue, which keeps two whole lines" {
+test "the tag on a slip with several places covers none of its clue, which keeps two whole lines" {
   set_time_limit(120s)
   long_clue = "Opening of a soliloquy in which a gloomy young prince weighs up quitting for good"
   line = each(

@@ -6,31 +6,31 @@ import ./pen
 import ./routes { Route, route_all }
 
 pub view Arrows(layout: Layout) {
-  live links = desk.puzzle.links()
-  live routes = route_all(layout, @links)
+  live arrows = desk.puzzle.arrows()
+  live routes = route_all(layout, @arrows)
 
   <svg class="arrows" width={layout.width()} height={layout.height} aria-hidden="true">
     for route in @routes {
       // An arrow whose course has changed is inked afresh.
-      <Arrow key={route.shaft(layout)} route={route} layout={layout}/>
+      <InkedArrow key={route.shaft(layout)} route={route} layout={layout}/>
     }
   </svg>
 }
 
-view Arrow(route: Route, layout: Layout) {
+view InkedArrow(route: Route, layout: Layout) {
   <g
     class="arrow"
-    class.blocked={not desk.steps.has(route.link.from)}
-    class.spare={desk.puzzle.entry(route.link.to).is_unaided}
-    class.picked={pen.picked?.0 == route.link}
-    data-link="{desk.puzzle.entry(route.link.from).name()} to {desk.puzzle.entry(route.link.to).name()}"
+    class.blocked={not desk.steps.has(route.arrow.from)}
+    class.spare={desk.puzzle.entry(route.arrow.to).is_unaided}
+    class.picked={pen.picked?.0 == route.arrow}
+    data-arrow="{desk.puzzle.entry(route.arrow.from).name()} to {desk.puzzle.entry(route.arrow.to).name()}"
   >
     <path
       class="reach"
       role="presentation"
       d={route.shaft(layout)}
       on.pointerdown={event.stop_propagation()}
-      on.click={pen.pick(route.link, event)}
+      on.click={pen.pick(route.arrow, event)}
     />
     <path class="shaft" d={route.shaft(layout)} pathLength="100"/>
     <path class="head" d={route.head(layout)}/>
@@ -51,13 +51,13 @@ pub view PenWork(layout: Layout) {
       <circle cx={tip.x} cy={tip.y} r="4"/>
     </svg>
   }
-  if pen.picked is some((link, point)) {
+  if pen.picked is some((arrow, point)) {
     <button
       class="cut small primary"
       style.left="{point.x}px"
       style.top="{point.y}px"
       on.pointerdown={event.stop_propagation()}
-      on.click={pen.cut(link)}
+      on.click={pen.cut(arrow)}
     >
       <Icon name={icons.scissors}/>"Cut this arrow"
     </button>

@@ -3,7 +3,7 @@ import graph
 import ./clue { Id }
 import ./puzzle { Puzzle }
 import ./reach { Steps }
-import ./waiting { awaited_by, waiting_on, is_stuck, waiting_is_transitive, waits_on }
+import ./waiting { awaited_by, is_stuck, waiting_is_transitive, waiting_on, waits_on }
 
 // Each circle is a group of unreachable entries that all wait on one another. Its members are in
 // the order that the arrows lead round, and a circle comes after any that it waits on.

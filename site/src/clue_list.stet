@@ -3,8 +3,8 @@ import icons { Icon }
 import widgets/toasts
 import ./clue { Part }
 import ./desk
-import ./place { Direction }
 import ./loose { clues_with_loose_numbers }
+import ./place { Direction }
 import ./printing { print_list, print_numbers, print_see }
 import ./puzzle { Entry }
 import ./wording { PlaceList, Wording }

@@ -53,7 +53,7 @@ test "a clue that's being typed follows a change, even if its field keeps the fo
   expect first.value("Clue") == "Lazy bee"
 }
 
-test "Undo restores the links of an entry that was deleted 300 steps ago" {
+test "Undo restores the mentions of an entry that was deleted 300 steps ago" {
   set_time_limit(180s)
   tab = open_still()
   before = listed(tab)

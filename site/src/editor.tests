@@ -59,7 +59,7 @@ test "a bracket offers entries to mention, with an exact match first" {
   expect tab.value("Clue") == "After [5a]" and is_listed(tab, "4 After 5 across (4)")
 }
 
-test "deleting leaves a gap in each clue that mentioned the entry, and undo restores the links" {
+test "deleting leaves a gap in each clue that mentioned the entry, and undo restores them all" {
   tab = open_tab("/")
   before = listed(tab)
   tab.click("5 across HONEY")

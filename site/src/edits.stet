@@ -28,7 +28,7 @@ pub fn Edits.can_redo(self) -> Bool { @history.can_redo() }
 
 // Makes a change one step to undo. Typed text goes, since the numbers in it may no longer be right.
 pub fn Edits.record(edit self, before: Puzzle) {
-  // Whatever the change was, Undo brings back the whole puzzle, with every link.
+  // Whatever the change was, Undo brings back the whole puzzle, with every mention.
   claim every after: Puzzle { undone(self, after) == before }
   claim not @can_redo() and @typing is none
 

@@ -1,9 +1,9 @@
 // Reads a pasted clue list, such as one that was copied with its answers.
 import unicode
 import ./clue { Id, Part, Piece, joined }
-import ./place { Citation, Direction, Place, begins_with_separator, max_places }
-import ./loose { LooseList, LooseNumber, loose_lists, loose_numbers, tied }
+import ./loose { LooseList, LooseNumber, linked, loose_lists, loose_numbers }
 import ./notation { read_answer, read_clue, with_hyphens }
+import ./place { Citation, Direction, Place, begins_with_separator, max_places }
 import ./printing { enumeration, has_typed_lengths, printed_gap }
 import ./puzzle { Entry, Puzzle }
 
@@ -90,7 +90,8 @@ fn read_lines(text: Str) -> (Text, List<ClueLine>) {
   (title, found)
 }
 
-// Leaves out each See line that matches a linked clue, and gives its direction to that place.
+// Leaves out each See line that matches a clue with several places, and gives its direction to that
+// place.
 fn without_see_lines(take lines: List<ClueLine>) -> List<ClueLine> {
   var matched = Set<Int>()
   for see in copy lines {
@@ -230,12 +231,12 @@ fn Parts.answer(self) -> Text {
 // Lengths that the page couldn't print itself, such as (8, 2 words), stay in the clue as words.
 fn Parts.clue(self, puzzle: Puzzle, id: Id) -> List<Piece> {
   if unknown_answer(@lengths) is none {
-    return joined(linked(puzzle, id, @wording) + [Piece.words(@lengths)])
+    return joined(read_wording(puzzle, id, @wording) + [Piece.words(@lengths)])
   }
 
   // A clue that itself ends as its lengths do needs them after it, or that ending would pass for
   // them.
-  entry = Entry { ..puzzle.entry(id), clue: linked(puzzle, id, @wording.trim()) }
+  entry = Entry { ..puzzle.entry(id), clue: read_wording(puzzle, id, @wording.trim()) }
   if not has_typed_lengths(entry) { return entry.clue }
   joined(entry.clue + [Piece.words(" {enumeration(entry.answer)}")])
 }
@@ -256,7 +257,7 @@ fn unknown_answer(lengths: Str) -> Text? {
 }
 
 // Reads a clue, and links each list of places in it that it safely can, and then each other number.
-fn linked(puzzle: Puzzle, id: Id, wording: Str) -> List<Piece> {
+fn read_wording(puzzle: Puzzle, id: Id, wording: Str) -> List<Piece> {
   var clue = List<Piece>()
   for i, between_gaps in wording.split_text(printed_gap).list() {
     if i > 0 { clue.push(:gap("")) }
@@ -266,7 +267,7 @@ fn linked(puzzle: Puzzle, id: Id, wording: Str) -> List<Piece> {
   // The lengths are already off, so it has no answer for any other number to match.
   var entry = Entry { places: puzzle.entry(id).places, clue }
   while next_link(puzzle, entry) is some((loose, mention)) {
-    entry.clue = tied(entry.clue, loose, mention)
+    entry.clue = linked(entry.clue, loose, mention)
   }
 
   entry.clue

@@ -1,11 +1,11 @@
 import ./loose { clues_with_loose_numbers }
 import ./notation { read_clue, write_clue }
 import ./printing { print_clue, print_list }
-import ./puzzle { Link }
+import ./puzzle { Arrow }
 import ./sample { sample }
 import ./sketches { by_character, id_of, sketch }
 
-test "a list that was copied with its answers comes back with all its links" {
+test "a list that was copied with its answers comes back with all its arrows" {
   var expected = sample()
   expected.set_unaided(id_of(expected, "QUEEN"), false)
   expect import_list(print_list(expected, with_answers: true)) == expected
@@ -35,7 +35,7 @@ expect import_list("Title\n1 One") fails BadLine { number: 2, .. }
 
 expect import_list("Across\n1 Idle worker (5) DRON") fails BadLine { number: 2, .. }
 expect import_list("Across\n1 Idle worker (5).") fails BadLine { number: 2, .. }
-expect import_list("Across\n2 Cold treat (8, 2 words)").links().is_empty()
+expect import_list("Across\n2 Cold treat (8, 2 words)").arrows().is_empty()
 
 const plain_lengths: List<(Text, Text)> = [
   ("(4)", "HIVE"), ("(2,4)", "AT HOME"), ("(2-4)", "CO-STAR"),
@@ -137,7 +137,7 @@ test "a number is left unlinked if linking it would drop the word across or down
     """)
   expect print_list(puzzle)
     == "Across\n1 Take 5 across the river (5)\n5 Animal (4)\n6 Knock 5 down (4)\n7 Young 5 (3)\n"
-  expect puzzle.links() == [Link { from: id_of(puzzle, "GOAT"), to: id_of(puzzle, "KID") }]
+  expect puzzle.arrows() == [Arrow { from: id_of(puzzle, "GOAT"), to: id_of(puzzle, "KID") }]
   expect clues_with_loose_numbers(puzzle) == [id_of(puzzle, "FERRY"), id_of(puzzle, "FELL")]
 }
 
@@ -153,7 +153,7 @@ test "a whole word is never lost, and a number is linked wherever none would be"
           is_kept = print_list(puzzle).lines()[1].lower_ascii().contains("{direction.name} now")
           is_linked = fives.has(direction) and (word == short or fives.size == 2)
           expect is_kept or word == short
-          expect (puzzle.links().size == 1) == is_linked
+          expect (puzzle.arrows().size == 1) == is_linked
           expect clues_with_loose_numbers(puzzle).is_empty() == is_linked
         }
       }
@@ -185,7 +185,7 @@ test "a later number takes its written direction, or else its See line's, or els
   }
 }
 
-test "a linked clue keeps its first word, unless that's a direction in lower case" {
+test "a clue with several places keeps its first word, unless that's a direction in lower case" {
   for wording in [
     "Down there", "ACROSS it", "a play", "d’Arc", "down-and-out", "down, out", "7 up",
   ] {
@@ -194,7 +194,7 @@ test "a linked clue keeps its first word, unless that's a direction in lower cas
   }
 }
 
-test "a See line that matches no linked clue is an ordinary clue" {
+test "a See line that matches no clue's later place is an ordinary clue" {
   expect places_in("Across\n1 Play (3)\n5 See 1") == "1a 5a"
   for line in ["5 See 2", "5 See 1 down", "5 See 1 (7)", "5 See 1 now"] {
     expect places_in("Across\n1,5 Play (3,7)\nDown\n{line}") == "1a,5a 5d"

@@ -27,7 +27,7 @@ pub fn Spot.covers(self, x: Int, y: Int) -> Bool {
   @left() < x < @left() + slip_width and @top < y < @top + slip_height
 }
 
-pub type ZoneKind = step(Int) | stuck | unlinked
+pub type ZoneKind = step(Int) | stuck | without_arrows
 
 // A shaded part of the ground, and how many slips lie on it.
 pub data Zone { key kind: ZoneKind, count: Int, left: Int, top: Int, width: Int, height: Int }
@@ -46,7 +46,7 @@ pub fn Layout.slip_at(self, x: Int, y: Int) -> Id? {
 }
 
 // The entries of each step, and any ways in that are set apart because they have no arrows.
-data Waves { steps: List<List<Id>>, unlinked: List<Id> = [] }
+data Waves { steps: List<List<Id>>, without_arrows: List<Id> = [] }
 
 // A way to lay the map out, with at most `rows` slips to a column. It fits a window of 4 by 3
 // that's `span` wide, so the less that is, the larger the slips are drawn.
@@ -56,7 +56,7 @@ pub fn arrange(puzzle: Puzzle, steps: Steps) -> Layout {
   // A large puzzle grows both ways, so that it keeps roughly the shape of a window.
   side = F64(puzzle.entries.size).sqrt().ceil().to_int_clamped(0, 100)
   together = waves_of(puzzle, steps)
-  apart = together.with_unlinked_apart(puzzle)
+  apart = together.separated(puzzle)
   ways_in = together.steps.first()?.size else 0
   stuck = stuck_spots(puzzle, steps)
 
@@ -72,7 +72,7 @@ pub fn arrange(puzzle: Puzzle, steps: Steps) -> Layout {
   var layout = Layout { columns: plan.columns }
   layout.add_waves(puzzle, waves.steps, plan.rows)
   layout.add_band(:stuck, stuck)
-  layout.add_band(:unlinked, in_rows(waves.unlinked, layout.columns))
+  layout.add_band(:without_arrows, in_rows(waves.without_arrows, layout.columns))
   layout
 }
 
@@ -82,11 +82,11 @@ fn waves_of(puzzle: Puzzle, steps: Steps) -> Waves {
   Waves { steps: List.filled_by(count, i => ids.filter(id => steps.get(id) == i + 1)) }
 }
 
-fn Waves.with_unlinked_apart(self, puzzle: Puzzle) -> Waves {
+fn Waves.separated(self, puzzle: Puzzle) -> Waves {
   if @steps.size < 2 { return self }
-  linked = Set.of(puzzle.links().flat_map(link => [link.from, link.to]))
-  var apart = Waves { ..self, unlinked: @steps[0].filter(id => not linked.has(id)) }
-  apart.steps[0].retain(id => linked.has(id))
+  with_arrows = Set.of(puzzle.arrows().flat_map(arrow => [arrow.from, arrow.to]))
+  var apart = Waves { ..self, without_arrows: @steps[0].filter(id => not with_arrows.has(id)) }
+  apart.steps[0].retain(id => with_arrows.has(id))
   apart
 }
 
@@ -96,7 +96,7 @@ fn plan_for(waves: Waves, stuck: Map<Id, Spot>, rows: Int, side: Int) -> Plan {
   bands = [
     (waves.steps.map(wave => column_size(wave, rows)).max() else 0) * row_height,
     stuck.map((_, spot) => spot.top + row_height).max() else 0,
-    waves.unlinked.size.ceil_div(columns) * row_height,
+    waves.without_arrows.size.ceil_div(columns) * row_height,
   ]
   height = margin + bands.filter(band => band > 0).sum(band => heading_height + band + margin)
   Plan { rows, columns, span: max(Layout { columns }.width(), height * 4 / 3) }

@@ -2,14 +2,14 @@ import ./importing { import_list }
 import ./reach { solving_steps }
 import ./sketches { SmallId, list_with_steps, sketch }
 
-test "there's a zone for each step, one for the unreachable and one for the unlinked" {
+test "there's a zone for each step, one for the unreachable and one for those without arrows" {
   puzzle = sketch(11, [(1, 2), (1, 3), (4, 5), (5, 4), (5, 6)])
   zones = arrange(puzzle, solving_steps(puzzle)).zones
-  expect zones.map(zone => zone.kind) == [:step(1), :step(2), :stuck, :unlinked]
+  expect zones.map(zone => zone.kind) == [:step(1), :step(2), :stuck, :without_arrows]
   expect zones.map(zone => zone.count) == [1, 2, 3, 5]
 }
 
-test "a few unlinked entries stay with the other ways in, and a step of six is one column" {
+test "a few entries without arrows stay with the other ways in, and a step of six is one column" {
   puzzle = sketch(9, [(1, 2), (1, 3), (1, 4), (1, 5), (1, 6), (1, 7), (2, 8)])
   spots = arrange(puzzle, solving_steps(puzzle)).spots
   expect puzzle.in_order().map(id => spots[id].column) == [0, 1, 1, 1, 1, 1, 1, 2, 0]
@@ -21,7 +21,7 @@ test "a step that's too tall wraps, with the entries that lead further in its la
   expect puzzle.in_order().map(id => spots[id].column) == [0, 2, 1, 1, 1, 1, 2, 2, 2, 3]
 }
 
-test "the height is used before a step is split, or its unlinked entries are set apart" {
+test "the height is used before a step is split, or its entries without arrows are set apart" {
   cases: List<(List<Int>, Int)> = [
     ([5, 5, 8, 7, 2, 3], 6),
     ([5, 9, 8, 5, 3], 5),
@@ -54,7 +54,7 @@ test "every slip lies in its own zone, and clear of the others" (
     [zone] = layout.zones.filter(it => holds(it, spot)) else panic("it should lie in one zone")
     expect steps.get(id) == match zone.kind {
       :step(step) => some(step)
-      :unlinked => some(1)
+      :without_arrows => some(1)
       :stuck => none
     }
 

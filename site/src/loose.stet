@@ -158,7 +158,7 @@ fn LooseNumber.is_left_behind(self, before: Puzzle, after: Puzzle) -> Bool {
 }
 
 // Turns a loose number into this mention. A plural keeps its "s".
-pub fn tied(clue: [Piece], loose: LooseNumber, mention: Piece) -> List<Piece> {
+pub fn linked(clue: [Piece], loose: LooseNumber, mention: Piece) -> List<Piece> {
   require mention.needed() is not none
 
   // It draws that one arrow, and loses no other arrow, no gap and no mark.

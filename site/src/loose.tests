@@ -23,10 +23,10 @@ test "every plain number from 1 to 999 is found, and none that's part of somethi
   }
 }
 
-test "tying a number leaves the words round it as they were" {
+test "linking a number leaves the words round it as they were" {
   clue: List<Piece> = [:mention(1), :words(" é 3 and 4")]
   loose = loose_in(clue)[0]
-  expect tied(clue, loose, :mention(9))
+  expect linked(clue, loose, :mention(9))
     == [:mention(1), :words(" é "), :mention(9), :words(" and 4")]
 }
 
@@ -61,7 +61,8 @@ expect found_in("1,001 or 10,005 or 2,000,000").is_empty()
 test "a number is found whole, even if an edit left it in two pieces" {
   clue: List<Piece> = [:words("See 5"), :words(" down")]
   [loose] = loose_in(clue) else panic("there's one number")
-  expect loose.text == "5 down" and tied(clue, loose, :mention(9)) == [:words("See "), :mention(9)]
+  expect loose.text == "5 down"
+    and linked(clue, loose, :mention(9)) == [:words("See "), :mention(9)]
 }
 
 const fragments: List<Text> = [
@@ -80,7 +81,7 @@ test "a mark quiets that one number, and changes no text, arrow or step" (picks:
     quiet = marked(clue, loose)
     var after = copy before
     after.set_clue(id, quiet)
-    expect print_list(after) == print_list(before) and after.links() == before.links()
+    expect print_list(after) == print_list(before) and after.arrows() == before.arrows()
     expect solving_steps(after) == solving_steps(before)
     expect loose_numbers(after, after.entry(id)).map(it => it.text)
       == (found[..i] + found[i + 1..]).map(it => it.text)

@@ -74,7 +74,7 @@ fn heading(kind: ZoneKind) -> Text {
     :step(1) => "Ways in"
     :step(step) => "Step {step}"
     :stuck => "No way in"
-    :unlinked => "More ways in, with no arrows"
+    :without_arrows => "More ways in, with no arrows"
   }
 }
 

@@ -2,9 +2,9 @@
 import icons { Icon }
 import ./clue { Id, Part, Piece, mentioned, mentions_part, unmarked }
 import ./desk
-import ./loose { loose_numbers, marked, tied }
+import ./loose { linked, loose_numbers, marked }
 import ./pen
-import ./puzzle { Entry, Link, Puzzle }
+import ./puzzle { Arrow, Entry, Puzzle }
 import ./wording { PlaceList }
 
 pub view Needs(id: Id, clue: [Piece]) {
@@ -14,7 +14,7 @@ pub view Needs(id: Id, clue: [Piece]) {
   <ul class="needs" aria-label="Answers that this clue needs" tabindex="-1">
     for from in needed {
       <Need
-        link={Link { from, to: id }}
+        arrow={Arrow { from, to: id }}
         entry={desk.puzzle.entry(from)}
         needs_part={mentions_part(clue, from)}
       />
@@ -22,11 +22,11 @@ pub view Needs(id: Id, clue: [Piece]) {
   </ul>
 }
 
-view Need(link: Link, entry: Entry, needs_part: Bool) {
+view Need(arrow: Arrow, entry: Entry, needs_part: Bool) {
   <li class="row">
     <span>
       "Needs "
-      <button class="link" on.click={desk.select(link.from)}>
+      <button class="link" on.click={desk.select(arrow.from)}>
         <PlaceList text={entry.short_places()}/>" {entry.answer}"
       </button>
     </span>
@@ -35,7 +35,7 @@ view Need(link: Link, entry: Entry, needs_part: Bool) {
       aria-label="Spell out {entry.name()}"
       data-tip="Put the word itself in the clue"
       disabled={entry.name() != entry.answer or needs_part}
-      on.click={pen.spell_out(link)}
+      on.click={pen.spell_out(arrow)}
     >
       "Spell out"
     </button>
@@ -43,7 +43,7 @@ view Need(link: Link, entry: Entry, needs_part: Bool) {
       class="ghost small"
       aria-label="Cut {entry.name()}"
       data-tip="Take the mention out of the clue"
-      on.click={pen.cut(link)}
+      on.click={pen.cut(arrow)}
     >
       <Icon name={icons.scissors}/>"Cut"
     </button>
@@ -59,7 +59,7 @@ pub view LooseNumbers(id: Id, entry: Entry) {
         <button
           class="link"
           on.click={desk.change(
-            it => it.set_clue(id, tied(entry.clue, loose, it.mention_of(other)))
+            it => it.set_clue(id, linked(entry.clue, loose, it.mention_of(other)))
           )}
         >
           "Link it to {name_among(desk.puzzle, other, loose.fits)}"

@@ -2,11 +2,11 @@
 import json
 import random
 import test_tabs { BrowserTab, css }
-import ./place { Direction }
 import ./model { Answer, Change, Model, Row, Step, last_word }
 import ./pages {
   add_place, arrow_count, draw_arrow, listed, open_still, question, shift_numbers, unreachable,
 }
+import ./place { Direction }
 import ./runs { puzzle_of }
 
 with test_tabs
@@ -60,7 +60,7 @@ fn expect_shown(tab: BrowserTab, model: Model) {
   expect arrow_count(tab) == rows.sum(row => Set.of(row.mentions()).size)
   for row in rows {
     for from in row.mentions() {
-      expect tab.attribute(css(".arrow[data-link='{from.text} to {row.answer.text}']"), "class")
+      expect tab.attribute(css(".arrow[data-arrow='{from.text} to {row.answer.text}']"), "class")
         is not none
     }
   }

@@ -48,7 +48,7 @@ test "pasting keeps 007, square brackets and a number that looks like the length
   tab.click("With answers")
   expect copied_list(tab) == "{list}\n" and tab.is_visible("Copied the clues.")
   expect tab.count(css(".gap")) == 0 and arrow_count(tab) == 1
-  expect tab.attribute(css(".arrow"), "data-link") == "MOON to COMB"
+  expect tab.attribute(css(".arrow"), "data-arrow") == "MOON to COMB"
   open_entry(tab, "PAPER")
   tab.type("Clue", tab.value("Clue") + " again")
   shift_numbers(tab, from: "1")

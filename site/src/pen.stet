@@ -5,7 +5,7 @@ import widgets/toasts
 import ./clue { Id, spelled_out, without_mentions }
 import ./desk
 import ./drawing { with_arrow }
-import ./puzzle { Link }
+import ./puzzle { Arrow }
 import ./routes { Point }
 
 // An arrow that has been started. It has no tip until the pointer moves.
@@ -22,7 +22,7 @@ pub live stroke = if @started is some(started) and desk.puzzle.entries.has(start
 pub live target = if @stroke?.tip is some(tip) { desk.layout.slip_at(tip.x, tip.y) } else { none }
 
 // The arrow that has been clicked, and where.
-pub var picked: (Link, Point)? = none
+pub var picked: (Arrow, Point)? = none
 
 task put_down_when_the_puzzle_changes {
   restart on desk.puzzle
@@ -54,12 +54,12 @@ pub fn follow(event: PointerEvent) {
 pub fn finish(to: Id?) {
   from = @stroke?.from else return
   put_down()
-  if to is some(other) and other != from { draw(Link { from, to: other }) }
+  if to is some(other) and other != from { draw(Arrow { from, to: other }) }
 }
 
-pub fn pick(link: Link, event: PointerEvent) {
+pub fn pick(arrow: Arrow, event: PointerEvent) {
   put_down()
-  @picked = (link, on_sheet(event) else return)
+  @picked = (arrow, on_sheet(event) else return)
 }
 
 fn on_sheet(event: PointerEvent) -> Point? {
@@ -70,30 +70,30 @@ fn on_sheet(event: PointerEvent) -> Point? {
   Point { x, y }
 }
 
-fn draw(link: Link) {
-  (clue, answer) = names(link)
-  is_new = not desk.puzzle.needs(link.to).has(link.from)
-  desk.select(link.to)
+fn draw(arrow: Arrow) {
+  (clue, answer) = names(arrow)
+  is_new = not desk.puzzle.needs(arrow.to).has(arrow.from)
+  desk.select(arrow.to)
   if not is_new { return toasts.show("{clue} already needs {answer}.") }
-  desk.change(it => it.set_clue(link.to, with_arrow(it.entry(link.to), link.from, answer)))
+  desk.change(it => it.set_clue(arrow.to, with_arrow(it.entry(arrow.to), arrow.from, answer)))
   desk.offer_undo("{clue} now needs {answer}, and mentions it.")
 }
 
-pub fn cut(link: Link) {
-  (clue, answer) = names(link)
-  desk.change(it => it.set_clue(link.to, without_mentions(it.entry(link.to).clue, link.from)))
-  desk.select(link.to)
+pub fn cut(arrow: Arrow) {
+  (clue, answer) = names(arrow)
+  desk.change(it => it.set_clue(arrow.to, without_mentions(it.entry(arrow.to).clue, arrow.from)))
+  desk.select(arrow.to)
   desk.offer_undo("{clue} no longer mentions {answer}.")
 }
 
 // Cuts an arrow but keeps the clue's sense, by putting the word itself in place of the number.
-pub fn spell_out(link: Link) {
-  (clue, answer) = names(link)
+pub fn spell_out(arrow: Arrow) {
+  (clue, answer) = names(arrow)
   word = unicode.lower(answer)
-  desk.change(it => it.set_clue(link.to, spelled_out(it.entry(link.to).clue, link.from, word)))
+  desk.change(it => it.set_clue(arrow.to, spelled_out(it.entry(arrow.to).clue, arrow.from, word)))
   desk.offer_undo("{clue} now spells out “{word}”.")
 }
 
-fn names(link: Link) -> (Text, Text) {
-  (desk.puzzle.entry(link.to).places[0].long(), desk.puzzle.entry(link.from).name())
+fn names(arrow: Arrow) -> (Text, Text) {
+  (desk.puzzle.entry(arrow.to).places[0].long(), desk.puzzle.entry(arrow.from).name())
 }

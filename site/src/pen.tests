@@ -78,7 +78,7 @@ test "an arrow is dropped if its slip is deleted before it lands" {
 
 test "an arrow is cut on the map by clicking it" {
   tab = open_tab("/")
-  tab.click(css(`.arrow[data-link="NECTAR to CANTER"] .reach`))
+  tab.click(css(`.arrow[data-arrow="NECTAR to CANTER"] .reach`))
   tab.click("Cut this arrow")
   expect is_listed(tab, "2 drunk at an easy pace (6)") and unreachable(tab).is_empty()
   expect not tab.is_visible("Cut this arrow")

@@ -18,7 +18,7 @@ fn expect_blue_moon(tab: BrowserTab) {
   expect slip_count(tab) == 17 and arrow_count(tab) == 16 and reachable(tab) == 13
 }
 
-test "a linked entry has one slip, one clue and a See line that opens it" {
+test "an entry with two places has one slip, one clue and a See line that opens it" {
   tab = with_blue_moon()
   expect_blue_moon(tab)
   for control in ["Done", "With answers"] { tab.click(control) }
@@ -29,7 +29,7 @@ test "a linked entry has one slip, one clue and a See line that opens it" {
   expect places_shown(tab) == "4a" and not is_listed(tab, "16 See 4")
 }
 
-test "a linked entry outlasts a reload and a file, and Add entry goes past its places" {
+test "an entry's places outlast a reload and a file, and Add entry goes past them" {
   set_time_limit(120s)
   tab = with_blue_moon()
   tab.reload()

@@ -2,10 +2,10 @@
 import test_tabs { css }
 import ./clue { Piece }
 import ./importing { import_list }
-import ./loose { loose_numbers, tied }
+import ./loose { linked, loose_numbers }
 import ./notation { read_clue, write_clue }
-import ./printing { print_clue }
 import ./pages { copied_list, is_listed, open_entry, paste_list, renumber_to, with_comb_clue }
+import ./printing { print_clue }
 import ./sketches { by_character }
 
 test "the plural of across is acrosses, on the slip, in the list, in the copy and when it's pasted"
@@ -26,7 +26,7 @@ test "the plural of across is acrosses, on the slip, in the list, in the copy an
   tab.click("Replace")
   expect is_listed(tab, "11 {wording} COMB") and tab.count(css(".fault.mild")) == 0
   for answer in ["HONEY", "HONEYCOMB", "MOON"] {
-    expect tab.count(css(".arrow[data-link='{answer} to COMB']")) == 1
+    expect tab.count(css(".arrow[data-arrow='{answer} to COMB']")) == 1
   }
 
   open_entry(tab, "COMB")
@@ -103,6 +103,6 @@ test "a pasted plural is linked, or pointed out and offered, just where its sing
 test "linking a plural in the editor takes in its word, and leaves its s" {
   puzzle = import_list("1a Take {each("5 acrosses", "5 downs", "5s")} now")
   clue = puzzle.entry(1).clue
-  expect tied(clue, loose_numbers(puzzle, puzzle.entry(1))[0], :mention(1))
+  expect linked(clue, loose_numbers(puzzle, puzzle.entry(1))[0], :mention(1))
     == [Piece.words("Take "), Piece.mention(1), Piece.words("s now")]
 }

@@ -1,8 +1,8 @@
 // The clues as a solver will see them.
 import unicode
 import ./clue { Id, Part, Piece, joined, letters, reading, shows, spaced }
-import ./place { Direction, Place }
 import ./notation { with_hyphens }
+import ./place { Direction, Place }
 import ./puzzle { Entry, Puzzle }
 
 pub const printed_gap = "_____"

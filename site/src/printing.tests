@@ -1,6 +1,6 @@
-import ./place { Place }
 import ./loose { clues_with_loose_numbers }
 import ./notation { read_clue }
+import ./place { Place }
 import ./sample { sample }
 import ./sketches { blue_moon, first_part, id_of, sketch }
 
@@ -89,7 +89,7 @@ expect outcome("AT HOME", "See ([=2],4)") == ("1 See (2,4)", false)
 expect outcome("AT HOME", "See (2, 4)") == ("1 See (2, 4) (2,4)", true)
 expect outcome("", "See (4)") == ("1 See (4)", true)
 
-test "a linked clue is listed at its first place, and each later place has a See line" {
+test "a clue is listed at its first place, and each later place has a See line" {
   var (puzzle, id) = blue_moon()
   expect print_clue(puzzle, id) == "4,16 Low note from satellite (4,4)"
   expect print_list(puzzle, with_answers: each(true, false)).ends_with("\n16 See 4\n")

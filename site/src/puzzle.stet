@@ -1,7 +1,7 @@
 // The puzzle, and every change that can be made to it.
 import json { Json }
 import ./clue { Id, Part, Piece, lost_part, mentioned, mentions, replace_mentions }
-import ./place { Citation, Direction, Place, Number, Places, max_number, max_places }
+import ./place { Citation, Direction, Number, Place, Places, max_number, max_places }
 
 pub data Entry {
   places: Places,
@@ -47,7 +47,7 @@ pub fn Entry.parts(self, id: Id) -> List<Part> {
 pub fn Entry.has_gap(self) -> Bool { @clue.any(piece => piece is :gap(_)) }
 
 // An arrow, from an answer to a clue that mentions it.
-pub data Link { from: Id, to: Id }
+pub data Arrow { from: Id, to: Id }
 
 pub type Puzzle {
   pub title: Text = "",
@@ -200,34 +200,35 @@ pub fn Puzzle.needed_by(self, id: Id) -> List<Id> {
   @in_order().filter(other => mentions(@entry(other).clue, id))
 }
 
-pub fn Puzzle.links(self) -> List<Link> {
+pub fn Puzzle.arrows(self) -> List<Arrow> {
   // There's an arrow for every mention, and for nothing else.
-  claim every link: Link {
-    result.has(link) == (@entries.get(link.to) is some(entry) and mentions(entry.clue, link.from))
+  claim every arrow: Arrow {
+    result.has(arrow)
+      == (@entries.get(arrow.to) is some(entry) and mentions(entry.clue, arrow.from))
   }
 
   ids = @in_order()
-  var links = List<Link>()
+  var arrows = List<Arrow>()
   for i, to in ids {
-    invariant every link: Link {
-      links.has(link)
-        == (ids[..i].has(link.to)
-          and @entries.get(link.to) is some(entry)
-          and mentions(entry.clue, link.from))
+    invariant every arrow: Arrow {
+      arrows.has(arrow)
+        == (ids[..i].has(arrow.to)
+          and @entries.get(arrow.to) is some(entry)
+          and mentions(entry.clue, arrow.from))
     }
 
-    links.append(links_into(to, @entry(to).clue))
+    arrows.append(arrows_into(to, @entry(to).clue))
   }
 
-  links
+  arrows
 }
 
-fn links_into(to: Id, clue: [Piece]) -> List<Link> {
-  claim every link: Link {
-    result.has(link) == (link.to == to and mentions(clue, link.from))
+fn arrows_into(to: Id, clue: [Piece]) -> List<Arrow> {
+  claim every arrow: Arrow {
+    result.has(arrow) == (arrow.to == to and mentions(clue, arrow.from))
   }
 
-  mentioned(clue).map(from => Link { from, to })
+  mentioned(clue).map(from => Arrow { from, to })
 }
 
 pub fn Puzzle.at(self, place: Place) -> Part? {

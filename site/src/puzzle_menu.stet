@@ -74,7 +74,7 @@ view OpenDialog(on.close) {
 
     @problem = ""
     entries = puzzle.entries.size.with_noun("entry", "entries")
-    arrows = puzzle.links().size.with_noun("arrow", "arrows")
+    arrows = puzzle.arrows().size.with_noun("arrow", "arrows")
     if not await replace_puzzle(puzzle, "Opened {entries} with {arrows}.") { return }
     if is_pasted { @pasted = "" }
     await on.close()

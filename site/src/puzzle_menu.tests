@@ -150,7 +150,7 @@ const older_save = `{"title":"Mine","entries":[[1,{"label":{"number":1,"directio
   + `"answer":"DRONE","clue":[{"words":"Idle "},{"mention":1},{"words":", "},{"mention":2},`
   + `{"words":" or "},{"gap":""}],"is_unaided":true}]],"next_id":4}`
 
-test "a puzzle that was saved before there were linked entries opens and prints as it did" {
+test "a puzzle that was saved when an entry had just one place opens and prints as it did" {
   tab = open_tab("/")
   if each("browser", "file") == "browser" {
     tab.store(:local, "puzzle", older_save)
@@ -166,7 +166,7 @@ test "a puzzle that was saved before there were linked entries opens and prints 
   expect arrow_count(tab) == 3 and tab.texts(css(".stamp")) == ["gap", "unaided"]
 }
 
-test "a pasted list that gives a linked clue's place to another is refused, and the puzzle stays" {
+test "a pasted list that gives a clue's later place to another is refused, and the puzzle stays" {
   tab = open_tab("/")
   paste_list(tab, "Across\n1,5 Big play (3,7)\n5 Animal (4)")
   expect tab.is_visible("Line 3 repeats 5 across.") and slip_count(tab) == 17
@@ -176,7 +176,7 @@ test "a pasted list that gives a linked clue's place to another is refused, and 
   expect listed_under(tab, :down) == ["5 See 1"]
 }
 
-test "a pasted linked clue is mentioned whole and in part, and comes back from a copy" {
+test "a pasted clue with two places is mentioned whole and in part, and comes back from a copy" {
   set_time_limit(120s)
   tab = open_tab("/")
   paste_list(tab, """

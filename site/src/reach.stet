@@ -1,6 +1,6 @@
 // Which entries a solver can get to, and in what order.
 import ./clue { Id, Piece, mentions }
-import ./puzzle { Entry, Link, Puzzle }
+import ./puzzle { Arrow, Entry, Puzzle }
 
 // The step at which each reachable entry can first be solved, counting from 1.
 pub type Steps = Map<Id, Int>
@@ -142,8 +142,8 @@ proof fn is_not_missed(puzzle: Puzzle, id: Id, last_step: Int) {
 // Switching Short references leaves the entries alone, so it changes no arrow and no entry's step.
 pub proof fn only_entries_shape_the_map(before: Puzzle, after: Puzzle) {
   require identical(after.entries, before.entries)
-  claim if before.links() returns were and after.links() returns are {
-    every link: Link { are.has(link) == were.has(link) }
+  claim if before.arrows() returns were and after.arrows() returns are {
+    every arrow: Arrow { are.has(arrow) == were.has(arrow) }
   }
 
   claim if solving_steps(before) returns were and solving_steps(after) returns are {

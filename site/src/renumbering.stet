@@ -2,8 +2,8 @@
 import widgets/dialog
 import ./clue { Part }
 import ./desk
-import ./place { Place, Number, max_number }
 import ./loose { left_behind }
+import ./place { Number, Place, max_number }
 import ./puzzle { Puzzle }
 
 pub type Move = parts(List<(Part, Place)>) | shift(first: Number, distance: Int)

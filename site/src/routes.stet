@@ -2,7 +2,7 @@
 // between two slips, so it never goes behind one and seems to end there.
 import ./clue { Id }
 import ./layout { Layout, column_left, slip_height, slip_width }
-import ./puzzle { Link }
+import ./puzzle { Arrow }
 
 const head_length = 9
 const lane_width = 4
@@ -10,21 +10,21 @@ const clearance = 2 * lane_width
 
 pub data Point { x: Int, y: Int }
 
-pub data Route { key link: Link, points: List<Point> }
+pub data Route { key arrow: Arrow, points: List<Point> }
 
 type Side = left | right
 
 // Where an arrow meets a slip. `other_top` is the height of the slip at its other end.
-data End { link: Link, is_head: Bool, slip: Id, side: Side, other_top: Int }
+data End { arrow: Arrow, is_head: Bool, slip: Id, side: Side, other_top: Int }
 
-pub fn route_all(layout: Layout, links: [Link]) -> List<Route> {
-  ends = links.flat_map(link => ends_of(layout, link))
+pub fn route_all(layout: Layout, arrows: [Arrow]) -> List<Route> {
+  ends = arrows.flat_map(arrow => ends_of(layout, arrow))
   var routes = List<Route>(), used_lanes = List<Point>()
-  for i, link in links {
+  for i, arrow in arrows {
     (tail, head) =
       (attachment(layout, ends[2 * i], ends), attachment(layout, ends[2 * i + 1], ends))
     var points: List<Point> = [tail]
-    for column in between(layout.spots[link.from].column, layout.spots[link.to].column) {
+    for column in between(layout.spots[arrow.from].column, layout.spots[arrow.to].column) {
       left = column_left(column)
       straight = tail.y + (head.y - tail.y) * (left + slip_width / 2 - tail.x) / (head.x - tail.x)
       lane = free_lane(layout, column, straight, used_lanes)
@@ -34,21 +34,21 @@ pub fn route_all(layout: Layout, links: [Link]) -> List<Route> {
     }
 
     points.push(head)
-    routes.push(Route { link, points })
+    routes.push(Route { arrow, points })
   }
 
   routes
 }
 
 // Within a column, arrows go down on the right and up on the left, so a circle looks like one.
-fn ends_of(layout: Layout, link: Link) -> List<End> {
-  (from, to) = (layout.spots[link.from], layout.spots[link.to])
+fn ends_of(layout: Layout, arrow: Arrow) -> List<End> {
+  (from, to) = (layout.spots[arrow.from], layout.spots[arrow.to])
   is_onward = (from.column, from.top) <= (to.column, to.top)
   leaves: Side = if is_onward { :right } else { :left }
   arrives: Side = if is_onward == (from.column == to.column) { :right } else { :left }
   [
-    End { link, is_head: false, slip: link.from, side: leaves, other_top: to.top },
-    End { link, is_head: true, slip: link.to, side: arrives, other_top: from.top },
+    End { arrow, is_head: false, slip: arrow.from, side: leaves, other_top: to.top },
+    End { arrow, is_head: true, slip: arrow.to, side: arrives, other_top: from.top },
   ]
 }
 
@@ -118,5 +118,5 @@ fn Route.tip(self) -> Point { @points[@points.size - 1] }
 
 // This is 1 if the arrow arrives pointing right, and -1 if it arrives pointing left.
 fn Route.heading(self, layout: Layout) -> Int {
-  if @tip().x == layout.spots[@link.to].left() { 1 } else { -1 }
+  if @tip().x == layout.spots[@arrow.to].left() { 1 } else { -1 }
 }

@@ -13,11 +13,11 @@ test "an arrow joins its own two slips, and goes behind none" (
 ) {
   puzzle = sketch(8, arrows, unaided: unaided)
   map = arrange(puzzle, solving_steps(puzzle))
-  routes = route_all(map, puzzle.links())
+  routes = route_all(map, puzzle.arrows())
   expect routes.size == Set.of(arrows).size
   for route in routes {
-    expect is_on_edge(map.spots[route.link.from], route.points[0])
-    expect is_on_edge(map.spots[route.link.to], route.tip())
+    expect is_on_edge(map.spots[route.arrow.from], route.points[0])
+    expect is_on_edge(map.spots[route.arrow.to], route.tip())
     for i in 1..route.points.size {
       (a, b) = (route.points[i - 1], route.points[i])
       is_in_gutter = (a.x - b.x).abs() <= gutter
@@ -30,6 +30,6 @@ test "an arrow joins its own two slips, and goes behind none" (
 test "the head points into the slip that needs the answer" {
   puzzle = sketch(2, [(1, 2), (2, 1)], unaided: [1])
   map = arrange(puzzle, solving_steps(puzzle))
-  expect route_all(map, puzzle.links()).map(route => route.head(map))
+  expect route_all(map, puzzle.arrows()).map(route => route.head(map))
     == ["M216 96 l12 -5 l-3 5 l3 5 z", "M276 126 l-12 -5 l3 5 l-3 5 z"]
 }

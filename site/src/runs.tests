@@ -3,10 +3,10 @@ import ./clue { Part, spelled_out, without_mentions }
 import ./drawing { with_arrow }
 import ./edits { Edits }
 import ./importing { import_list }
-import ./place { Place }
 import ./loose { clues_with_loose_numbers, left_behind, loose_numbers, marked }
 import ./model { Answer, Change, Model, Step, last_word }
 import ./notation { read_clue, write_clue }
+import ./place { Place }
 import ./printing { print_list }
 import ./puzzle { Puzzle }
 import ./reach { hanging_on, solving_steps }

@@ -13,8 +13,8 @@
 //     . I . E . . B . . T . . D
 //     . V . . . . . . . E . . E
 //     C E L L . . S W A R M . .
-import ./place { Direction, Place, Number }
 import ./notation { read_clue }
+import ./place { Direction, Number, Place }
 import ./puzzle { Puzzle }
 
 const rows: List<(Number, Direction, Text, Text)> = [

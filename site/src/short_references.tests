@@ -1,11 +1,11 @@
 // The Short references box, on the page.
 import json
 import test_tabs { BrowserTab, css, open_tab }
-import ./place { Direction }
 import ./pages {
   arrow_count, choose, copied_list, is_listed, listed, listed_under, move_second_part, open_entry,
   open_file, paste_list, reachable, saved_file, shift_numbers, slip_count, with_blue_moon,
 }
+import ./place { Direction }
 import ./sketches { blue_moon }
 
 with test_tabs

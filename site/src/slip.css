@@ -30,13 +30,13 @@
 .title .long { font-size: 11px; letter-spacing: 0 }
 
 /* The answer goes below its places if they leave it no room, and the clue is cut short instead. */
-.linked { flex-wrap: wrap; row-gap: 0 }
-.linked b { line-height: inherit }
+.several { flex-wrap: wrap; row-gap: 0 }
+.several b { line-height: inherit }
 .crowded b { font-size: 10px; line-height: 10px }
 
 /* The clue ends above the "holds up" tag. An answer below its places closes up to leave it two lines. */
-.paper:has(.linked) { padding-bottom: 11px }
-.linked strong { margin-top: -4px }
+.paper:has(.several) { padding-bottom: 11px }
+.several strong { margin-top: -4px }
 
 .stuck .title b { color: var(--red-ink) }
 

@@ -1,10 +1,10 @@
 // An entry's paper slip.
 import icons { Icon }
-import ./grip { Grip }
-import ./pen
 import ./clue { Id }
 import ./desk
+import ./grip { Grip }
 import ./layout { Spot, slip_height, slip_width }
+import ./pen
 import ./puzzle { Entry }
 import ./wording { PlaceList, Wording }
 
@@ -37,7 +37,7 @@ pub view Slip(id: Id, entry: Entry, spot: Spot, weight: Int) {
     >
       <span
         class="title"
-        class.linked={entry.places.size > 1}
+        class.several={entry.places.size > 1}
         class.crowded={entry.places.size > 4}
       >
         <b><PlaceList text={entry.short_places()}/></b> <strong
