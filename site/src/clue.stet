@@ -123,7 +123,7 @@ pub fn spaced(clue: [Piece]) -> List<Piece> {
   var pieces = List<Piece>()
   for piece in clue {
     if piece == :words("") { continue }
-    if pieces.last() is some(last) and need_space(last, piece) { pieces.push(:words(" ")) }
+    if pieces.last() is some(last) and digits_would_touch(last, piece) { pieces.push(:words(" ")) }
     pieces.push(piece)
   }
 
@@ -132,7 +132,7 @@ pub fn spaced(clue: [Piece]) -> List<Piece> {
 
 pub spec fn shows(piece: Piece) -> Bool { piece != :words("") and piece != :words(" ") }
 
-fn need_space(first: Piece, second: Piece) -> Bool {
+fn digits_would_touch(first: Piece, second: Piece) -> Bool {
   has_mention = first.needed() is not none or second.needed() is not none
   has_mention and digit_edges(first).1 and digit_edges(second).0
 }
@@ -146,47 +146,8 @@ pub fn digit_edges(piece: Piece) -> (Bool, Bool) {
   }
 }
 
+// The gap that a part leaves when its place is removed.
 pub fn lost_part(name: Str) -> Piece { :gap("part of {name}") }
-
-// The gap that a new mention of `name` should fill: one that it left itself, or else one that a
-// part of it left, or else the first.
-pub fn gap_for(clue: [Piece], name: Str) -> Int? {
-  claim (result is none) == every piece in clue { piece is not :gap(_) }
-  claim if result is some(at) {
-    0 <= at < clue.size
-      and clue[at] is :gap(_)
-      and (clue[at] == :gap(name) or not clue.has(:gap(name)))
-  }
-
-  if clue.find(:gap(name)) is some(own) { return own }
-  if clue.find(lost_part(name)) is some(own) { return own }
-  clue.find_where(piece => piece is :gap(_))
-}
-
-// Adds a mention, in a gap if there is one, and otherwise at the end.
-pub fn with_mention(take clue: List<Piece>, id: Id, name: Str) -> List<Piece> {
-  claim every other: Id {
-    mentions(result, other) == (other == id or mentions(old clue, other))
-  }
-
-  // It takes the place of one gap at most. Every word, and every other gap, stays where it was.
-  claim if gap_for(old clue, name) is some(at) {
-    result == (old clue).with_item_at(at, :mention(id))
-  } else if old clue.is_empty() {
-    result == [:mention(id)]
-  } else {
-    result == old clue + [Piece.words(" "), Piece.mention(id)]
-  }
-
-  if gap_for(clue, name) is some(at) {
-    clue[at] = :mention(id)
-  } else {
-    if not clue.is_empty() { clue.push(:words(" ")) }
-    clue.push(:mention(id))
-  }
-
-  clue
-}
 
 // What a reader sees of a clue: its mentions, its gaps and the bytes of its words, but no spaces.
 pub type Sign = letter(u8) | reference(Piece)

@@ -1,9 +1,28 @@
 import ./clue { without_mentions }
 import ./loose { loose_numbers }
 import ./notation { read_clue }
+import ./place { Place }
 import ./printing { print_clue }
 import ./sample { sample }
 import ./sketches { id_of }
+
+// The clue once an arrow is drawn to it from entry 7, which has this name.
+fn drawn_to(clue: [Piece], name: Str) -> List<Piece> {
+  with_arrow(Entry { places: [Place { number: 1, direction: :across }], clue }, 7, name)
+}
+
+test "a new mention fills its own gap before any other" {
+  clue: List<Piece> = [:gap("BEE"), :words(" and "), :gap("HIVE")]
+  expect drawn_to(clue, "HIVE") == [:gap("BEE"), :words(" and "), :mention(7)]
+  expect drawn_to(clue, "WASP") == [:mention(7), :words(" and "), :gap("HIVE")]
+}
+
+expect drawn_to([:gap("BEE"), lost_part("HIVE")], "HIVE") == [:gap("BEE"), :mention(7)]
+
+test "cutting a new mention leaves the clue as it was" {
+  clue: List<Piece> = [:words("Idle "), :mention(3)]
+  expect without_mentions(drawn_to(clue, "HIVE"), 7) == clue
+}
 
 const fragments: List<Text> = [
   "See",
