@@ -5,8 +5,9 @@ import ./clue { Id }
 import ./clue_field { ClueField }
 import ./desk
 import ./findings { Names }
-import ./needs { LooseNumbers, Needs }
+import ./needs { Needs }
 import ./notation { read_answer }
+import ./number_notes { NumberNotes }
 import ./place_forms { PlaceForms, apply_free_places, leaving_gaps }
 import ./puzzle { Entry, Puzzle }
 import ./reach { Steps }
@@ -66,7 +67,7 @@ pub view Editor(id: Id, entry: Entry) {
       />
     </label>
     <ClueField id={id}/>
-    <LooseNumbers id={id} entry={entry}/>
+    <NumberNotes id={id} entry={entry}/>
     <Needs id={id} clue={entry.clue}/>
     <label>
       <input

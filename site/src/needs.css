@@ -2,6 +2,3 @@
 .needs li { --gap: 0; padding: 2px 0; border-bottom: 1px solid var(--rule) }
 .needs span { flex: 1 }
 .needs .link { display: inline; text-align: start; white-space: normal }
-
-.loose, .marked { --gap: 0 0.5rem; margin: 0; padding-left: 0.65rem; border-left: 3px solid var(--honey); font-size: 0.85rem }
-.marked { border-color: var(--rule) }
