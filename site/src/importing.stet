@@ -1,11 +1,14 @@
 // Reads a pasted clue list, such as one that was copied with its answers.
 import unicode
+import ./citation { Citation, begins_with_separator, parse_direction }
 import ./clue { Id, Part, Piece, joined }
-import ./loose { LooseList, LooseNumber, linked, loose_lists, loose_numbers }
+import ./loose { LooseNumber, linked, loose_numbers }
+import ./loose_lists { LooseList, loose_lists }
 import ./notation { read_answer, read_clue, with_hyphens }
-import ./place { Citation, Direction, Place, begins_with_separator, max_places }
+import ./place { Direction, Place, max_places }
 import ./printing { enumeration, has_typed_lengths, printed_gap }
 import ./puzzle { Entry, Puzzle }
+import ./scanning { Span }
 
 pub data BadLine { number: Int, problem: Text }
 
@@ -169,11 +172,8 @@ fn read_later_number(text: Str) -> (Citation, Str)? {
   (word, rest) = split_word(after.trim_prefix(" "))
   goes_on = begins_with_separator(rest) and read_number(rest[1..].trim_start()) is not none
   if citation.direction is not none or not (goes_on or ends_head(rest)) { return (citation, after) }
-  match word {
-    "across" | "ac" => (Citation { ..citation, direction: Direction.across }, rest)
-    "down" | "dn" => (Citation { ..citation, direction: Direction.down }, rest)
-    else => (citation, after)
-  }
+  direction = parse_direction(word) else return (citation, after)
+  (Citation { ..citation, direction }, rest)
 }
 
 fn split_word(text: Str) -> (Str, Str) {
@@ -266,14 +266,14 @@ fn read_wording(puzzle: Puzzle, id: Id, wording: Str) -> List<Piece> {
 
   // The lengths are already off, so it has no answer for any other number to match.
   var entry = Entry { places: puzzle.entry(id).places, clue }
-  while next_link(puzzle, entry) is some((loose, mention)) {
-    entry.clue = linked(entry.clue, loose, mention)
+  while next_link(puzzle, entry) is some((span, mention)) {
+    entry.clue = linked(entry.clue, span, mention)
   }
 
   entry.clue
 }
 
-fn next_link(puzzle: Puzzle, entry: Entry) -> (LooseNumber, Piece)? {
+fn next_link(puzzle: Puzzle, entry: Entry) -> (Span, Piece)? {
   lists = loose_lists(puzzle, entry)
   for list in lists {
     if list.entries is [id] and is_safe_to_link_whole(puzzle, list, id) {
@@ -284,7 +284,7 @@ fn next_link(puzzle: Puzzle, entry: Entry) -> (LooseNumber, Piece)? {
   for loose in loose_numbers(puzzle, entry) {
     [part] = loose.fits else continue
     if is_safe_to_link(puzzle, loose, part) and not lists.any(list => list.covers(loose)) {
-      return (loose, puzzle.mention_of(part))
+      return (loose.span, puzzle.mention_of(part))
     }
   }
 

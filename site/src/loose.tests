@@ -26,7 +26,7 @@ test "every plain number from 1 to 999 is found, and none that's part of somethi
 test "linking a number leaves the words round it as they were" {
   clue: List<Piece> = [:mention(1), :words(" é 3 and 4")]
   loose = loose_in(clue)[0]
-  expect linked(clue, loose, :mention(9))
+  expect linked(clue, loose.span, :mention(9))
     == [:mention(1), :words(" é "), :mention(9), :words(" and 4")]
 }
 
@@ -62,7 +62,7 @@ test "a number is found whole, even if an edit left it in two pieces" {
   clue: List<Piece> = [:words("See 5"), :words(" down")]
   [loose] = loose_in(clue) else panic("there's one number")
   expect loose.text == "5 down"
-    and linked(clue, loose, :mention(9)) == [:words("See "), :mention(9)]
+    and linked(clue, loose.span, :mention(9)) == [:words("See "), :mention(9)]
 }
 
 const fragments: List<Text> = [
@@ -78,7 +78,7 @@ test "a mark quiets that one number, and changes no text, arrow or step" (picks:
   before.set_clue(id, clue)
   found = loose_numbers(before, before.entry(id))
   for i, loose in found {
-    quiet = marked(clue, loose)
+    quiet = marked(clue, loose.span)
     var after = copy before
     after.set_clue(id, quiet)
     expect print_list(after) == print_list(before) and after.arrows() == before.arrows()
@@ -86,7 +86,7 @@ test "a mark quiets that one number, and changes no text, arrow or step" (picks:
     expect loose_numbers(after, after.entry(id)).map(it => it.text)
       == (found[..i] + found[i + 1..]).map(it => it.text)
     expect read_clue(after, write_clue(after, quiet)) == quiet
-    expect unmarked(quiet, loose.piece + min(loose.start, 1)) == clue
+    expect unmarked(quiet, loose.span.piece + min(loose.span.start, 1)) == clue
   }
 }
 

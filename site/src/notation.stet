@@ -4,8 +4,8 @@
 // A number that's marked as only a number is written [=11].
 // A "[" that's only a character is written [[] wherever a later "]" would pair up with it.
 import unicode
+import ./citation { Citation, all_fit, parse_citations }
 import ./clue { Digits, Piece, digit_edges, joined }
-import ./place { Citation, all_fit, parse_citations }
 import ./puzzle { Puzzle }
 
 pub fn write_clue(puzzle: Puzzle, clue: [Piece]) -> Text {

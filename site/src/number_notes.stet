@@ -13,13 +13,16 @@ pub view NumberNotes(id: Id, entry: Entry) {
         <button
           class="link"
           on.click={desk.change(
-            it => it.set_clue(id, linked(entry.clue, loose, it.mention_of(other)))
+            it => it.set_clue(id, linked(entry.clue, loose.span, it.mention_of(other)))
           )}
         >
           "Link it to {name_among(desk.puzzle, other, loose.fits)}"
         </button>
       }
-      <button class="link" on.click={desk.change(it => it.set_clue(id, marked(entry.clue, loose)))}>
+      <button
+        class="link"
+        on.click={desk.change(it => it.set_clue(id, marked(entry.clue, loose.span)))}
+      >
         "Only a number"
       </button>
     </p>

@@ -103,6 +103,6 @@ test "a pasted plural is linked, or pointed out and offered, just where its sing
 test "linking a plural in the editor takes in its word, and leaves its s" {
   puzzle = import_list("1a Take {each("5 acrosses", "5 downs", "5s")} now")
   clue = puzzle.entry(1).clue
-  expect linked(clue, loose_numbers(puzzle, puzzle.entry(1))[0], :mention(1))
+  expect linked(clue, loose_numbers(puzzle, puzzle.entry(1))[0].span, :mention(1))
     == [Piece.words("Take "), Piece.mention(1), Piece.words("s now")]
 }

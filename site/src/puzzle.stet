@@ -1,8 +1,9 @@
 // The puzzle, what always holds of it, and the edits that add to it or set one thing. The files in
 // puzzle/ are the rest of this module, and no other code can change its entries.
 import json { Json }
+import ./citation { Citation }
 import ./clue { Id, Part, Piece, lost_part, mentioned, mentions, replace_mentions }
-import ./place { Citation, Direction, Number, Place, Places, max_number, max_places }
+import ./place { Direction, Number, Place, Places, max_number, max_places }
 
 part puzzle/entry, puzzle/saved_entry
 part puzzle/lookups, puzzle/needing, puzzle/moving, puzzle/shifting, puzzle/removing

@@ -58,7 +58,7 @@ fn make_change(
       word = puzzle.entry(first).answer.lower_ascii()
       puzzle.set_clue(id, spelled_out(entry.clue, first, word))
     }
-    :mark_first => puzzle.set_clue(id, marked(entry.clue, loose_numbers(puzzle, entry)[0]))
+    :mark_first => puzzle.set_clue(id, marked(entry.clue, loose_numbers(puzzle, entry)[0].span))
     :toggle_unaided => puzzle.set_unaided(id, not entry.is_unaided)
     :toggle_short => puzzle.set_short_references(not puzzle.has_short_references)
   }
