@@ -1,6 +1,6 @@
 // Where a drawn arrow's mention goes in a clue.
 import ./clue { Id, Piece, lost_part, mentions }
-import ./printing { split_off_lengths }
+import ./lengths { split_typed_lengths }
 import ./puzzle { Entry }
 
 const space = Piece.words(" ")
@@ -17,7 +17,7 @@ pub fn with_arrow(entry: Entry, id: Id, name: Str) -> List<Piece> {
   }
 
   // With no gap, it adds only the mention and the spaces that set it off.
-  claim if not entry.has_gap() and split_off_lengths(entry) returns (wording, lengths) {
+  claim if not entry.has_gap() and split_typed_lengths(entry) returns (wording, lengths) {
     if not lengths.is_empty() {
       result == wording + [Piece.mention(id), space] + lengths
         or result == wording + [space, Piece.mention(id), space] + lengths
@@ -35,7 +35,7 @@ pub fn with_arrow(entry: Entry, id: Id, name: Str) -> List<Piece> {
     return filled
   }
 
-  (wording, lengths) = split_off_lengths(entry)
+  (wording, lengths) = split_typed_lengths(entry)
   if lengths.is_empty() {
     if entry.clue.is_empty() { [mention] } else { entry.clue + [space, mention] }
   } else if is_empty_or_ends_with_space(wording) {

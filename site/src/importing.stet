@@ -2,33 +2,28 @@
 import unicode
 import ./citation { Citation, begins_with_separator, parse_direction }
 import ./clue { Id, Part, Piece, joined }
+import ./lengths { PastedLengths, has_typed_lengths, last_pasted_lengths, lengths_of }
 import ./loose { LooseNumber, linked, loose_numbers }
 import ./loose_lists { LooseList, loose_lists }
-import ./notation { read_answer, read_clue, with_hyphens }
+import ./notation { read_answer, read_clue }
 import ./place { Direction, Place, max_places }
-import ./printing { enumeration, has_typed_lengths, printed_gap }
+import ./printing { printed_gap }
 import ./puzzle { Entry, Puzzle }
 import ./scanning { Span }
 
 pub data BadLine { number: Int, problem: Text }
 
-// A longer one in parentheses is a year or the like, and is left in the clue.
-type WordLength = Int where 1 <= it <= 50
-
-// A line after its number, split at its lengths: "Idle worker ", "(5)" and " DRONE".
-data Parts { wording: Text, lengths: Text = "", rest: Text = "" }
-
 // The numbers that begin a line. A later one that has no direction of its own or of its See line's
 // takes `otherwise`.
 data Head { first: Place, later: List<Citation> = [], otherwise: Direction }
 
-data ClueLine { number: Int, head: Head, parts: Parts }
+data ClueLine { number: Int, head: Head, body: Body }
 
 pub fn import_list(text: Str) -> Puzzle {
   (title, lines) = read_lines(text)
-  var puzzle = Puzzle(title: title), unread = Map<Id, Parts>()
+  var puzzle = Puzzle(title: title), unread = Map<Id, Body>()
   for line in without_see_lines(lines) {
-    id = puzzle.add(line.head.first, line.parts.answer())
+    id = puzzle.add(line.head.first, line.body.answer())
       else fail repeat(line.number, line.head.first)
     for citation in line.head.later {
       place = Place {
@@ -39,11 +34,11 @@ pub fn import_list(text: Str) -> Puzzle {
       if not puzzle.add_place(id, place) { fail repeat(line.number, place) }
     }
 
-    unread[id] = line.parts
+    unread[id] = line.body
   }
 
   // A clue may mention a later one, so none is read until all the entries are there.
-  for id, parts in unread { puzzle.set_clue(id, parts.clue(puzzle, id)) }
+  for id, body in unread { puzzle.set_clue(id, body.clue(puzzle, id)) }
   puzzle
 }
 
@@ -69,14 +64,14 @@ fn read_lines(text: Str) -> (Text, List<ClueLine>) {
     }
 
     if read_head(line, section) is some((head, rest)) {
-      parts = split_at_lengths(rest)
-      if parts.problem() is some(problem) { fail BadLine { number: i + 1, problem } }
+      body = Body(rest)
+      if body.problem() is some(problem) { fail BadLine { number: i + 1, problem } }
       if head.later.size >= max_places {
         fail BadLine { number: i + 1, problem: "has more than {max_places} places" }
       }
 
       if found.any(earlier => earlier.head.first == head.first) { fail repeat(i + 1, head.first) }
-      found.push(ClueLine { number: i + 1, head, parts })
+      found.push(ClueLine { number: i + 1, head, body })
     } else if is_first {
       title = line
     } else {
@@ -109,8 +104,8 @@ fn without_see_lines(take lines: List<ClueLine>) -> List<ClueLine> {
 
 // The place that a line such as "5 See 1" names. It's none for any other kind of line.
 fn ClueLine.target(self) -> Citation? {
-  if not @head.later.is_empty() or not @parts.lengths.is_empty() { return none }
-  wording = @parts.wording.lower_ascii()
+  if not @head.later.is_empty() or @body.lengths is not none { return none }
+  wording = @body.wording.lower_ascii()
   parse_padded(try wording.trim_suffix(".").strip_prefix("see "))
 }
 
@@ -140,7 +135,7 @@ fn place_of_see_line(lines: [ClueLine], place: Place, target: Citation) -> (Int,
 fn begins_with_title(lines: [Text]) -> Bool {
   lines is [first, "", third, ..]
     and read_heading(third) is not none
-    and split_at_lengths(first).lengths.is_empty()
+    and last_pasted_lengths(first) is none
 }
 
 fn read_heading(line: Str) -> Direction? {
@@ -182,78 +177,45 @@ fn split_word(text: Str) -> (Str, Str) {
 
 fn ends_head(rest: Str) -> Bool { rest.trim_prefix(".").bytes is [] | [' ', ..] }
 
-// The lengths are the last parentheses that begin with the length of a word.
-fn split_at_lengths(line: Str) -> Parts {
-  for at in reverse 0..line.size {
-    if line[at] != '(' { continue }
-    (inside, some(rest)) = line[at + 1..].cut(')') else continue
-    (digits, _) = unicode.split_prefix_where(inside.trim(), c => c.is_digit())
-    if digits.to_int() is some(length) and WordLength.of(length) is not none {
-      return Parts { wording: line[..at], lengths: "({inside})", rest }
-    }
-  }
+// What a line has after its numbers.
+data Body { wording: Text, lengths: PastedLengths? }
 
-  Parts { wording: line }
+fn Body.new(text: Str) -> Body {
+  lengths = last_pasted_lengths(text)
+  Body { wording: lengths?.before else text, lengths }
 }
 
 // Why the line is refused. An answer that can't be told from the clue would be copied with it.
-fn Parts.problem(self) -> Text? {
-  ending = @rest.trim()
-  if unknown_answer(@lengths) is some(unknown) {
-    if enumeration(@answer()) == enumeration(unknown) { return none }
-    return "ends with “{ending}”, which isn’t an answer that fits {@lengths}"
+fn Body.problem(self) -> Text? {
+  lengths = try @lengths
+  ending = lengths.after.trim()
+  match lengths.style {
+    :ordinary(unknown) if lengths_of(@answer()) == lengths_of(unknown) => none
+    :ordinary(_) => "ends with “{ending}”, which isn’t an answer that fits {lengths.text}"
+    :other if ending.is_empty() => lengths.earlier_ordinary()
+      .map(earlier => "has {lengths.text} after its lengths, {earlier.text}")
+    :other => "has “{ending}” after {lengths.text}, which can’t be read as its lengths"
   }
-
-  if not ending.is_empty() {
-    return "has “{ending}” after {@lengths}, which can’t be read as its lengths"
-  }
-
-  earlier = try last_ordinary_lengths(@wording)
-  "has {@lengths} after its lengths, {earlier}"
-}
-
-fn last_ordinary_lengths(wording: Str) -> Text? {
-  var parts = split_at_lengths(wording)
-  while not parts.lengths.is_empty() {
-    if unknown_answer(parts.lengths) is not none { return parts.lengths }
-    parts = split_at_lengths(parts.wording)
-  }
-
-  none
 }
 
 // This is "?????" if only the length is given.
-fn Parts.answer(self) -> Text {
-  unknown = unknown_answer(@lengths) else return ""
-  if @rest.is_blank() { unknown } else { read_answer(@rest) }
+fn Body.answer(self) -> Text {
+  lengths = @lengths else return ""
+  :ordinary(unknown) = lengths.style else return ""
+  if lengths.after.is_blank() { unknown } else { read_answer(lengths.after) }
 }
 
-// Lengths that the page couldn't print itself, such as (8, 2 words), stay in the clue as words.
-fn Parts.clue(self, puzzle: Puzzle, id: Id) -> List<Piece> {
-  if unknown_answer(@lengths) is none {
-    return joined(read_wording(puzzle, id, @wording) + [Piece.words(@lengths)])
+// Lengths in another style stay in the clue as words.
+fn Body.clue(self, puzzle: Puzzle, id: Id) -> List<Piece> {
+  if @lengths?.style is not some(:ordinary(_)) {
+    return joined(read_wording(puzzle, id, @wording) + [Piece.words(@lengths?.text else "")])
   }
 
   // A clue that itself ends as its lengths do needs them after it, or that ending would pass for
   // them.
   entry = Entry { ..puzzle.entry(id), clue: read_wording(puzzle, id, @wording.trim()) }
   if not has_typed_lengths(entry) { return entry.clue }
-  joined(entry.clue + [Piece.words(" {enumeration(entry.answer)}")])
-}
-
-fn unknown_answer(lengths: Str) -> Text? {
-  var words = List<Text>()
-  for word in with_hyphens(lengths).trim_prefix("(").trim_suffix(")").split(',') {
-    var parts = List<Text>()
-    for part in word.split('-') {
-      if part.trim().starts_with("0") { return none }
-      parts.push("?".repeat(try WordLength.of(try part.trim().to_int())))
-    }
-
-    words.push(parts.join("-"))
-  }
-
-  words.join(" ")
+  joined(entry.clue + [Piece.words(" {lengths_of(entry.answer)}")])
 }
 
 // Reads a clue, and links each list of places in it that it safely can, and then each other number.

@@ -1,67 +1,11 @@
 // The clues as a solver will see them.
 import unicode
-import ./clue { Id, Part, Piece, joined, letters, reading, shows, spaced }
-import ./notation { with_hyphens }
+import ./clue { Id, Part, Piece, joined, letters, shows, spaced }
+import ./lengths { added_lengths }
 import ./place { Direction, Place }
-import ./puzzle { Entry, Puzzle }
+import ./puzzle { Puzzle }
 
 pub const printed_gap = "_____"
-
-// The lengths of an answer's words, as in "(3,5)" or "(4-2)". It's empty until there's an answer.
-pub fn enumeration(answer: Str) -> Text {
-  words = unicode.words(with_hyphens(answer))
-    .map(word => hyphenated_lengths(word))
-    .filter(it => not it.is_empty())
-  if words.is_empty() { "" } else { "({words.join(",")})" }
-}
-
-fn hyphenated_lengths(word: Str) -> Text {
-  lengths = word.split('-').list().map(part => part.char_list().count(c => fills_a_square(c)))
-  lengths.filter(length => length > 0).map(length => "{length}").join("-")
-}
-
-// A question mark stands for a letter that isn't known yet.
-fn fills_a_square(c: Char) -> Bool { c == '?' or unicode.is_letter(c) or unicode.is_digit(c) }
-
-// Whether the setter has ended the clue with just the lengths that would be printed after it.
-pub fn has_typed_lengths(entry: Entry) -> Bool {
-  var ending = ""
-  for piece in entry.clue {
-    match piece {
-      :words(words) => ending.add(words)
-      :only_number(digits) => ending.add(digits)
-      :mention(_) | :part(_) | :gap(_) => ending.clear()
-    }
-  }
-
-  lengths = enumeration(entry.answer)
-  not lengths.is_empty() and unicode.trim(ending).ends_with(lengths)
-}
-
-// The joined clue, in two: its wording, and any lengths that were typed at its end.
-pub fn split_off_lengths(entry: Entry) -> (List<Piece>, List<Piece>) {
-  claim reading(result.0 + result.1) == reading(entry.clue)
-  claim every piece: Piece {
-    piece is :words(_) or (result.0 + result.1).has(piece) == entry.clue.has(piece)
-  }
-
-  pieces = joined(entry.clue)
-  if not has_typed_lengths(entry) { return (pieces, []) }
-  for at, piece in reverse pieces {
-    :words(words) = piece else continue
-    start = words.bytes.find_last('(') else continue
-    return (
-      pieces[..at] + [Piece.words(words[..start])],
-      [Piece.words(words[start..])] + pieces[at + 1..],
-    )
-  }
-
-  panic("lengths begin with a parenthesis")
-}
-
-pub fn added_lengths(entry: Entry) -> Text {
-  if has_typed_lengths(entry) { "" } else { enumeration(entry.answer) }
-}
 
 spec fn in_full(place: Place) -> [u8] {
   signed_decimal(place.number)

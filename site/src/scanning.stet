@@ -1,8 +1,8 @@
 // The one scan of a clue's words for numbers that are written as a place might be.
 import unicode
 import ./citation { Citation, begins_with_separator, direction_words, parse_number }
+import ./lengths { split_typed_lengths }
 import ./place { Direction }
-import ./printing { split_off_lengths }
 import ./puzzle { Entry }
 
 // Where a number, or a list of them, is written: these bytes of the joined clue's piece `piece`.
@@ -38,7 +38,7 @@ pub const digits = ascii_set("0123456789")
 // They come in order, and leave out any lengths that were typed at the clue's end.
 pub fn written_numbers(entry: Entry) -> List<WrittenNumber> {
   var found = List<WrittenNumber>()
-  for i, piece in split_off_lengths(entry).0 {
+  for i, piece in split_typed_lengths(entry).0 {
     :words(words) = piece else continue
     var next_in_list: Int? = none
     for start in 0..words.size {

@@ -1,7 +1,8 @@
 // A clue as it will be printed, with its mentions and gaps picked out.
 import ./clue { spaced }
 import ./desk
-import ./printing { added_lengths, print_piece, with_plurals }
+import ./lengths { added_lengths }
+import ./printing { print_piece, with_plurals }
 import ./puzzle { Entry }
 
 pub view Wording(entry: Entry) {
