@@ -1,4 +1,4 @@
-import ./importing { import_list }
+import ./pasting/list { read_list }
 import ./reach { solving_steps }
 import ./sketches { SmallId, list_with_steps, sketch }
 
@@ -16,7 +16,7 @@ test "a few entries without arrows stay with the other ways in, and a step of si
 }
 
 test "a step that's too tall wraps, with the entries that lead further in its last column" {
-  puzzle = import_list(list_with_steps([1, 8, 1]))
+  puzzle = read_list(list_with_steps([1, 8, 1]))
   spots = arrange(puzzle, solving_steps(puzzle)).spots
   expect puzzle.in_order().map(id => spots[id].column) == [0, 2, 1, 1, 1, 1, 2, 2, 2, 3]
 }
@@ -30,7 +30,7 @@ test "the height is used before a step is split, or its entries without arrows a
     ([1, 12, 1, 1, 1, 1, 1, 1, 1], 9),
   ]
   for (sizes, columns) in cases {
-    puzzle = import_list(list_with_steps(sizes))
+    puzzle = read_list(list_with_steps(sizes))
     layout = arrange(puzzle, solving_steps(puzzle))
     expect columns_used(layout.spots) == columns and layout.zones.map(zone => zone.count) == sizes
   }

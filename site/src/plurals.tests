@@ -1,10 +1,10 @@
 // A mention with an "s" after it, as it's printed and pasted back.
 import test_tabs { css }
 import ./clue { Piece }
-import ./importing { import_list }
 import ./loose { linked, loose_numbers }
 import ./notation { read_clue, write_clue }
 import ./pages { copied_list, is_listed, open_entry, paste_list, renumber_to, with_comb_clue }
+import ./pasting/list { read_list }
 import ./printing { print_clue }
 import ./sketches { by_character }
 
@@ -41,7 +41,7 @@ const suffixes: List<(Text, Text)> = [
 ]
 
 test "only a lone s, after a mention that ends in across, gains an e" {
-  var puzzle = import_list("9a Own\n5a,7d,6a Long\n5d,6d Short\n4a,8a Plain")
+  var puzzle = read_list("9a Own\n5a,7d,6a Long\n5d,6d Short\n4a,8a Plain")
   for (source, in_full, short) in [
     ("[5a]", "5 across", "5 across"),
     ("[5d]", "5 down", "5 down"),
@@ -84,8 +84,8 @@ test "a pasted plural is linked, or pointed out and offered, just where its sing
   ] {
     for (word, plural) in [("across", "acrosses"), ("down", "downs"), ("Across", "Acrosses")] {
       for start in ["5 ", "5-", "5", "4,5 "] {
-        one = import_list("1a Take {start}{word} now\n{fives}")
-        many = import_list("1a Take {start}{plural} now\n{fives}")
+        one = read_list("1a Take {start}{word} now\n{fives}")
+        many = read_list("1a Take {start}{plural} now\n{fives}")
         expect write_clue(many, many.entry(1).clue)
           == write_clue(one, one.entry(1).clue).replace("] now", "]s now").replace(word, plural)
         expect print_clue(many, 1).lower_ascii()
@@ -101,7 +101,7 @@ test "a pasted plural is linked, or pointed out and offered, just where its sing
 }
 
 test "linking a plural in the editor takes in its word, and leaves its s" {
-  puzzle = import_list("1a Take {each("5 acrosses", "5 downs", "5s")} now")
+  puzzle = read_list("1a Take {each("5 acrosses", "5 downs", "5s")} now")
   clue = puzzle.entry(1).clue
   expect linked(clue, loose_numbers(puzzle, puzzle.entry(1))[0].span, :mention(1))
     == [Piece.words("Take "), Piece.mention(1), Piece.words("s now")]

@@ -4,7 +4,7 @@ import icons { Icon }
 import widgets/dialog
 import widgets/menus { Menu, MenuItem }
 import ./desk
-import ./importing { import_list }
+import ./pasting/list { read_list }
 import ./puzzle { Puzzle }
 import ./puzzle_file { read_puzzle, write_puzzle }
 import ./sample { sample }
@@ -81,7 +81,7 @@ view OpenDialog(on.close) {
   }
 
   fn read_pasted() {
-    puzzle = import_list(@pasted) catch bad {
+    puzzle = read_list(@pasted) catch bad {
       @problem = "Line {bad.number} {bad.problem}."
       return
     }

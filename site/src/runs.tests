@@ -2,10 +2,10 @@
 import ./clue { Part, spelled_out, without_mentions }
 import ./drawing { with_arrow }
 import ./edits { Edits }
-import ./importing { import_list }
 import ./loose { clues_with_loose_numbers, left_behind, loose_numbers, marked }
 import ./model { Answer, Change, Model, Step, last_word }
 import ./notation { read_clue, write_clue }
+import ./pasting/list { read_list }
 import ./place { Place }
 import ./printing { print_list }
 import ./puzzle { Puzzle }
@@ -76,7 +76,7 @@ fn places_listed(puzzle: Puzzle) -> List<Text> {
 
 fn expect_agreement(model: Model, puzzle: Puzzle) {
   expect print_list(puzzle) == model.copied()
-  expect places_listed(import_list(model.copied())) == places_listed(puzzle)
+  expect places_listed(read_list(model.copied())) == places_listed(puzzle)
   for row in model.rows {
     id = id_of(puzzle, row.answer.text)
     clue = puzzle.entry(id).clue

@@ -1,10 +1,10 @@
 // Finds the plain numbers, such as "1, 5", that may be all the places of one entry, in order.
-import ./citation { Citation }
-import ./clue { Id }
-import ./loose { LooseNumber }
-import ./place { Place, max_places }
-import ./puzzle { Entry, Puzzle }
-import ./scanning { Span, WrittenNumber, written_numbers }
+import ../citation { Citation }
+import ../clue { Id }
+import ../loose { LooseNumber }
+import ../place { Place, max_places }
+import ../puzzle { Entry, Puzzle }
+import ../scanning { Span, WrittenNumber, written_numbers }
 
 // `span` runs from the first of the numbers to the last, and they may mean any of `entries`.
 pub data LooseList { span: Span, numbers: List<LooseNumber>, entries: List<Id> }

@@ -1,19 +1,19 @@
-import ./loose { clues_with_loose_numbers }
-import ./notation { read_clue, write_clue }
-import ./printing { print_clue, print_list }
-import ./puzzle { Arrow }
-import ./sample { sample }
-import ./sketches { by_character, id_of, sketch }
+import ../loose { clues_with_loose_numbers }
+import ../notation { read_answer, read_clue, write_clue }
+import ../printing { print_clue, print_list }
+import ../puzzle { Arrow }
+import ../sample { sample }
+import ../sketches { by_character, id_of, sketch }
 
 test "a list that was copied with its answers comes back with all its arrows" {
   var expected = sample()
   expected.set_unaided(id_of(expected, "QUEEN"), false)
-  expect import_list(print_list(expected, with_answers: true)) == expected
+  expect read_list(print_list(expected, with_answers: true)) == expected
 }
 
 test "a list with no answers keeps its lengths and its gaps" {
   text = "Across\n1 See 2 (3,2-4)\n\nDown\n2 Film (1984)\n3 Lost _____ (4)\n"
-  puzzle = import_list(text)
+  puzzle = read_list(text)
   expect print_list(puzzle) == text
   expect puzzle.needs(1) == [2]
     and puzzle.entry(3).has_gap()
@@ -21,21 +21,21 @@ test "a list with no answers keeps its lengths and its gaps" {
 }
 
 test "numbers can carry their own directions, and one that could mean two entries isn't linked" {
-  puzzle = import_list("1a.\tFirst (3)\r\n1d Second (3)\r\n2d Not 1 but 1d (3)")
+  puzzle = read_list("1a.\tFirst (3)\r\n1d Second (3)\r\n2d Not 1 but 1d (3)")
   expect puzzle.needs(3) == [2]
 }
 
-expect import_list("Across\n1 One\n\n1 Again") fails BadLine {
+expect read_list("Across\n1 One\n\n1 Again") fails BadLine {
   number: 4,
   problem: "repeats 1 across",
 }
 
-expect import_list("DOWN:\n1 One\nrun on") fails BadLine { number: 3, .. }
-expect import_list("Title\n1 One") fails BadLine { number: 2, .. }
+expect read_list("DOWN:\n1 One\nrun on") fails BadLine { number: 3, .. }
+expect read_list("Title\n1 One") fails BadLine { number: 2, .. }
 
-expect import_list("Across\n1 Idle worker (5) DRON") fails BadLine { number: 2, .. }
-expect import_list("Across\n1 Idle worker (5).") fails BadLine { number: 2, .. }
-expect import_list("Across\n2 Cold treat (8, 2 words)").arrows().is_empty()
+expect read_list("Across\n1 Idle worker (5) DRON") fails BadLine { number: 2, .. }
+expect read_list("Across\n1 Idle worker (5).") fails BadLine { number: 2, .. }
+expect read_list("Across\n2 Cold treat (8, 2 words)").arrows().is_empty()
 
 const plain_lengths: List<(Text, Text)> = [
   ("(4)", "HIVE"), ("(2,4)", "AT HOME"), ("(2-4)", "CO-STAR"),
@@ -46,7 +46,7 @@ const tails: List<Text> = ["", " HIVE", " AT HOME", " CO-STAR", ".", " *", " HIV
 
 // The line as it prints after a renumbering, with its answer. It's none if the line is refused.
 fn reprinted(line: Str) -> Text? {
-  var puzzle = import_list("Across\n{line}\n2 Two\n4 Four") catch _ { return none }
+  var puzzle = read_list("Across\n{line}\n2 Two\n4 Four") catch _ { return none }
   puzzle.shift(2, 10)
   print_list(puzzle, with_answers: not puzzle.entry(1).answer.has('?')).lines()[1]
 }
@@ -106,13 +106,13 @@ test "however a line's parentheses come, what follows its lengths never stays in
     for code in 0..count.pow(size) {
       items = List.filled_by(size, i => Item.all[code / count.pow(i) % count])
       line = "9 Go {items.map(item => item.text).join(" ")}"
-      copied = print_list(import_list("Across\n{line}")) catch bad { "line {bad.number}" }
+      copied = print_list(read_list("Across\n{line}")) catch bad { "line {bad.number}" }
       expect copied == (copy_wanted(items).map(it => "Across\n9 Go {it}\n") else "line 2")
     }
   }
 }
 
-expect import_list("3D Chess\n\nAcross\n1 Idle (5)").entries.size == 1
+expect read_list("3D Chess\n\nAcross\n1 Idle (5)").entries.size == 1
 
 const title_words: List<Text> = ["3D", "1a.", "50", "Down", "Across:", "Chess", "(1984)"]
 type TitleWord = Int where 0 <= it < 7
@@ -122,13 +122,13 @@ test "a copied list comes back with its title, even one that looks like a place 
 ) {
   var puzzle = sketch(2, [(1, 2)])
   puzzle.title = picks.map(pick => title_words[pick]).join(" ")
-  expect import_list(print_list(puzzle)) == puzzle
+  expect read_list(print_list(puzzle)) == puzzle
 }
 
-expect import_list("1a Idle (5)\n\nDown\n2 Busy (3)").entries.size == 2
+expect read_list("1a Idle (5)\n\nDown\n2 Busy (3)").entries.size == 2
 
 test "a number is left unlinked if linking it would drop the word across or down" {
-  puzzle = import_list("""
+  puzzle = read_list("""
     Across
     1 Take 5 across the river (5) FERRY
     5 Animal (4) GOAT
@@ -149,7 +149,7 @@ test "a whole word is never lost, and a number is linked wherever none would be"
       short = if direction == :across { "ac" } else { "dn" }
       for word in [direction.name, direction.heading, short] {
         for joint in [" ", "-", ""] {
-          puzzle = import_list("1a Take 5{joint}{word} now (4){others}")
+          puzzle = read_list("1a Take 5{joint}{word} now (4){others}")
           is_kept = print_list(puzzle).lines()[1].lower_ascii().contains("{direction.name} now")
           is_linked = fives.has(direction) and (word == short or fives.size == 2)
           expect is_kept or word == short
@@ -161,12 +161,12 @@ test "a whole word is never lost, and a number is linked wherever none would be"
   }
 }
 
-expect import_list("1a Where 3s work (4)\n3d Worker (3)").entry(1).clue
+expect read_list("1a Where 3s work (4)\n3d Worker (3)").entry(1).clue
   == [:words("Where "), :mention(2), :words("s work")]
 
 // Each entry's places, in the order that they were pasted.
 fn places_in(list: Str) -> Text {
-  import_list(list).entries.map((_, entry) => entry.short_places()).join(" ")
+  read_list(list).entries.map((_, entry) => entry.short_places()).join(" ")
 }
 
 test "a later number takes its written direction, or else its See line's, or else the heading's" {
@@ -190,7 +190,7 @@ test "a clue with several places keeps its first word, unless that's a direction
     "Down there", "ACROSS it", "a play", "d’Arc", "down-and-out", "down, out", "7 up",
   ] {
     list = "Across\n1,5 {wording} (3,7)\n5 See 1\n"
-    expect print_list(import_list(list)) == list
+    expect print_list(read_list(list)) == list
   }
 }
 
@@ -201,7 +201,7 @@ test "a See line that matches no clue's later place is an ordinary clue" {
   }
 }
 
-expect print_list(import_list("Across\n1,5 down the hatch (3,7)"))
+expect print_list(read_list("Across\n1,5 down the hatch (3,7)"))
   == "Across\n1,5 the hatch (3,7)\n\nDown\n5 See 1\n"
 
 expect places_in("Across\n5 See 3\nDown\n3,5 Play") == "3d,5a"
@@ -219,21 +219,21 @@ test "a list that gives a place twice is refused at the second line that does" {
   }
 }
 
-expect import_list("Down\n1,2,3,4,5,6,7,8,9,10,11,12 Long").entry(1).places.size == 12
+expect read_list("Down\n1,2,3,4,5,6,7,8,9,10,11,12 Long").entry(1).places.size == 12
 
-expect import_list("Down\n1,2,3,4,5,6,7,8,9,10,11,12,13 Long") fails BadLine {
+expect read_list("Down\n1,2,3,4,5,6,7,8,9,10,11,12,13 Long") fails BadLine {
   number: 2,
   problem: "has more than 12 places",
 }
 
 test "a line whose numbers break off is refused" {
   head = each("1,", "1,5,", "1,0", "1,1000", "1,5th", "1,,5", "1.5")
-  expect import_list("Across\n{head} Play (3,7)") fails BadLine { number: 2, .. }
+  expect read_list("Across\n{head} Play (3,7)") fails BadLine { number: 2, .. }
 }
 
 // How the editor shows a clue that was pasted above these lines.
 fn pasted_as(wording: Str, others: Str = "1a,5d Play (3,7)\n7a Sea (5)") -> Text {
-  puzzle = import_list("9a {wording} (8)\n{others}")
+  puzzle = read_list("9a {wording} (8)\n{others}")
   write_clue(puzzle, puzzle.entry(1).clue)
 }
 
@@ -268,7 +268,7 @@ type Fragment = Int where 0 <= it < 13
 
 test "no pasted wording loses an across or a down" (picks: List<Fragment>, is_shared: Bool) {
   wording = picks.map(pick => fragments[pick]).join("")
-  puzzle = import_list("9a Go {wording} (8)\n1d,5 Play\n{if is_shared { 5 } else { 7 }}a Sea")
+  puzzle = read_list("9a Go {wording} (8)\n1d,5 Play\n{if is_shared { 5 } else { 7 }}a Sea")
   (before, after) = (wording.lower_ascii(), print_clue(puzzle, 1).lower_ascii())
   for word in ["across", "down"] {
     expect after.split_text(word).list().size >= before.split_text(word).list().size
@@ -296,7 +296,7 @@ test "a pasted line is refused, or else prints as it was pasted" (picks: List<Sc
   wording = picks.map(pick => scraps[pick]).join("")
   ending = each("", " (4)", " (4) COMB")
   others = each("", "4 Four\n7 Seven", "4,7 Both")
-  puzzle = import_list("Across\n999 Go {wording}{ending}\n{others}") catch bad {
+  puzzle = read_list("Across\n999 Go {wording}{ending}\n{others}") catch bad {
     expect bad.number == 2 and ending == ""
     return
   }
@@ -316,7 +316,7 @@ test "a number that begins with 0 is only words, whether it's pasted or typed" {
   for number in [
     "07", "007", "07a", "07 across", "07s", "(007)", "1,07", "01,7", "[007]", "[07a]", "[1,07]",
   ] {
-    var puzzle = import_list("Across\n1,7 Play\n9 Go {number}")
+    var puzzle = read_list("Across\n1,7 Play\n9 Go {number}")
     puzzle.shift(1, 10)
     moved = if number.contains("1,07") {
       number.replace("1,", "11,")
@@ -327,7 +327,7 @@ test "a number that begins with 0 is only words, whether it's pasted or typed" {
     expect print_clue(puzzle, 2) == "19 Go {moved}" and clues_with_loose_numbers(puzzle).is_empty()
   }
 
-  puzzle = import_list("1a Bond (3) 007\n7a Seven")
+  puzzle = read_list("1a Bond (3) 007\n7a Seven")
   expect read_clue(puzzle, "[007][07][07a]") == [:mention(1), :gap("07"), :gap("07a")]
 }
 
@@ -336,7 +336,7 @@ expect places_in("Across\n01,05 Play\nDown\n05 See 01") == "1a,5d"
 test "only a line's last lengths are its lengths, and an earlier number is linked or pointed out" {
   for (lengths, moved) in [("(4)", "(14)"), ("(4,4)", "(14,14)"), ("(4-4)", "(14-14)")] {
     for others in ["", "4a Four", "4a Four\n4d Four"] {
-      var puzzle = import_list("1a Like {lengths} {lengths}\n{others}")
+      var puzzle = read_list("1a Like {lengths} {lengths}\n{others}")
       is_linked = others == "4a Four"
       expect clues_with_loose_numbers(puzzle).is_empty() == is_linked
       puzzle.shift(2, 10)
