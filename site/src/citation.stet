@@ -2,8 +2,8 @@
 import unicode
 import ./place { Direction, Number, Place }
 
-// The words for a direction. It can be written as its letter too, but that's read in fewer settings,
-// since the "a" of "4 a day" isn't one.
+// The words for a direction. It can be written as its letter too, but that's read in fewer
+// settings, since the "a" of "4 a day" isn't one.
 pub data DirectionWord { text: Text, direction: Direction, is_plural: Bool = false }
 
 pub const direction_words: List<DirectionWord> = [

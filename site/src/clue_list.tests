@@ -1,5 +1,7 @@
 import test_tabs { css, open_tab }
-import ./pages { copied_list, is_listed, listed, pointed_out, with_comb_clue }
+import ./pages {
+  copied_list, is_listed, listed, open_entry, pointed_out, renumber_to, with_comb_clue,
+}
 
 with test_tabs
 
@@ -77,4 +79,18 @@ test "lengths that are typed print once, and any other lengths are words" {
   expect copied_list(tab).contains("\n11 Search (4)\n") and pointed_out(tab).is_empty()
   tab.type("Clue", "Search (5)")
   expect is_listed(tab, "11 Search (5) (4)") and pointed_out(tab) == ["5"]
+}
+
+test "the plural of across is acrosses, on the slip, in the list and in the copy" {
+  set_time_limit(120s)
+  tab = with_comb_clue("Home for [5a]s, [5d]s and [4a]s")
+  expect is_listed(tab, "11 Home for 5 acrosses, 5 downs and 4s (4)")
+  open_entry(tab, "BEE")
+  renumber_to(tab, "4")
+  wording = "Home for 5 acrosses, 5 downs and 4 acrosses (4)"
+  expect is_listed(tab, "11 {wording}") and tab.texts(css(".slip .clue")).has(wording)
+  open_entry(tab, "COMB")
+  expect tab.value("Clue") == "Home for [5a]s, [5d]s and [4a]s"
+  tab.click("With answers")
+  expect copied_list(tab).lines().has("11 {wording} COMB")
 }

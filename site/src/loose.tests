@@ -1,5 +1,6 @@
 import ./clue { unmarked }
 import ./notation { read_clue, write_clue }
+import ./pasting/list { read_list }
 import ./printing { print_list }
 import ./reach { solving_steps }
 import ./sample { sample }
@@ -28,6 +29,13 @@ test "linking a number leaves the words round it as they were" {
   loose = loose_in(clue)[0]
   expect linked(clue, loose.span, :mention(9))
     == [:mention(1), :words(" é "), :mention(9), :words(" and 4")]
+}
+
+test "linking a plural in the editor takes in its word, and leaves its s" {
+  puzzle = read_list("1a Take {each("5 acrosses", "5 downs", "5s")} now")
+  clue = puzzle.entry(1).clue
+  expect linked(clue, loose_numbers(puzzle, puzzle.entry(1))[0].span, :mention(1))
+    == [Piece.words("Take "), Piece.mention(1), Piece.words("s now")]
 }
 
 expect found_in("See 2,4") == ["2", "4"]

@@ -1,7 +1,8 @@
 import ./notation { read_clue }
+import ./pasting/list { read_list }
 import ./place { Place }
 import ./sample { sample }
-import ./sketches { blue_moon, first_part, id_of, sketch }
+import ./sketches { blue_moon, by_character, first_part, id_of, sketch }
 
 test "the printed number follows its entry through a move, a swap and a shift" {
   var puzzle = sample()
@@ -82,4 +83,44 @@ test "a short reference keeps its direction if its number is used both ways" {
   rival = each(id, id_of(puzzle, "BEE"))
   expect puzzle.add_place(rival, Place { number: 4, direction: :down })
   expect print_clue(puzzle, id_of(puzzle, "HONEYMOON")).ends_with("over the 4 across (9)")
+}
+
+// What's typed against a mention, and how that prints after "across".
+const suffixes: List<(Text, Text)> = [
+  ("s", "es"), ("s, too", "es, too"), ("s too", "es too"), ("s’", "es’"), ("s-up", "es-up"),
+  ("S", "ES"), ("s[?]", "es_____"), ("", ""), ("'s", "'s"), (" s", " s"), ("es", "es"),
+  ("ss", "ss"), ("sé", "sé"), ("s4", "s4"), ("s[=4]", "s4"),
+]
+
+test "only a lone s, after a mention that ends in across, gains an e" {
+  var puzzle = read_list("9a Own\n5a,7d,6a Long\n5d,6d Short\n4a,8a Plain")
+  for (source, in_full, short) in [
+    ("[5a]", "5 across", "5 across"),
+    ("[5d]", "5 down", "5 down"),
+    ("[4]", "4", "4"),
+    ("[5,7,6]", "5 across,7,6 across", "5 across"),
+    ("[5,6]", "5 down,6 down", "5 down"),
+    ("[4,8]", "4,8", "4"),
+    ("[7]", "7", "7"),
+    ("across", "across", "across"),
+  ] {
+    for (typed, after_across) in suffixes {
+      for is_short in [false, true] {
+        puzzle.set_short_references(is_short)
+        puzzle.set_clue(1, read_clue(puzzle, "{source}{typed}"))
+        mention = if is_short { short } else { in_full }
+        suffix = if mention.ends_with(" across") {
+          after_across
+        } else {
+          typed.replace("[?]", "_____").replace("[=4]", "4")
+        }
+
+        expect print_clue(puzzle, 1) == "9 {mention}{suffix}"
+
+        // Edits can leave words in several pieces.
+        puzzle.set_clue(1, by_character(puzzle.entry(1).clue))
+        expect print_clue(puzzle, 1) == "9 {mention}{suffix}"
+      }
+    }
+  }
 }

@@ -1,8 +1,10 @@
+// The menu and its dialog: saving, opening, and asking before work is replaced. How a list is read
+// is tested in pasting/.
 import json
 import test_tabs { BrowserTab, css, open_tab }
 import ./pages {
-  add_place, arrow_count, begin_opening, choose, copied_list, is_listed, listed, listed_under,
-  map_list, open_file, open_still, paste_list, pick_file, saved_file, slip_count,
+  arrow_count, begin_opening, choose, copied_list, is_listed, listed, map_list, open_file,
+  open_still, paste_list, pick_file, saved_file, slip_count,
 }
 import ./sketches { sketch }
 
@@ -164,41 +166,4 @@ test "a puzzle that was saved when an entry had just one place opens and prints 
   expect copied_list(tab)
     == "Mine\n\nAcross\n1 Team of 11 (3) BEE\n5 See 1 across\n\nDown\n1 Idle 1 across, 5 or _____ (5) DRONE\n"
   expect arrow_count(tab) == 3 and tab.texts(css(".stamp")) == ["gap", "unaided"]
-}
-
-test "a pasted list that gives a clue's later place to another is refused, and the puzzle stays" {
-  tab = open_tab("/")
-  paste_list(tab, "Across\n1,5 Big play (3,7)\n5 Animal (4)")
-  expect tab.is_visible("Line 3 repeats 5 across.") and slip_count(tab) == 17
-  tab.click("Cancel")
-  paste_list(tab, "Across\n1,5dn Big play (3,7)\n5 Animal (4)")
-  expect listed_under(tab, :across) == ["1,5 down Big play (3,7)", "5 Animal (4)"]
-  expect listed_under(tab, :down) == ["5 See 1"]
-}
-
-test "a pasted clue with two places is mentioned whole and in part, and comes back from a copy" {
-  set_time_limit(120s)
-  tab = open_tab("/")
-  paste_list(tab, """
-    Across
-    1/5 Down on the island, a play (3,7) THE TEMPEST
-    9 Duke in 1, 5 (8) PROSPERO
-    10 Small 5 (4) GALE
-    Down
-    2 Sea (5) OCEAN
-    5 See 1
-    """)
-  expect slip_count(tab) == 4 and arrow_count(tab) == 2
-  expect listed_under(tab, :across)
-    == ["1,5 Down on the island, a play (3,7)", "9 Duke in 1,5 (8)", "10 Small 5 (4)"]
-  expect listed_under(tab, :down) == ["2 Sea (5)", "5 See 1"]
-  tab.click("5 See 1")
-  add_place(tab, "12", "across")
-  expect is_listed(tab, "9 Duke in 1,5,12 (8)") and is_listed(tab, "10 Small 5 (4)")
-  tab.click("With answers")
-  (before, copied) = (listed(tab), copied_list(tab))
-  tab.click("Delete entry")
-  paste_list(tab, copied)
-  tab.click("Replace")
-  expect listed(tab) == before and arrow_count(tab) == 2
 }

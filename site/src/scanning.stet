@@ -26,7 +26,9 @@ fn all_endings() -> List<Ending> {
   var all = Direction.all.map(direction => Ending { text: direction.letter, direction })
   for word in direction_words {
     (direction, is_plural) = (word.direction, word.is_plural)
-    for joint in [" ", "-", ""] { all.push(Ending { text: joint + word.text, direction, is_plural }) }
+    for joint in [" ", "-", ""] {
+      all.push(Ending { text: joint + word.text, direction, is_plural })
+    }
   }
 
   // The empty one is last, since it fits "5 down" too.

@@ -27,7 +27,9 @@ pub fn read_body(text: Str) -> Body {
   }
 
   if not ending.is_empty() {
-    fail BadBody { problem: "has “{ending}” after {found.text}, which can’t be read as its lengths" }
+    fail BadBody {
+      problem: "has “{ending}” after {found.text}, which can’t be read as its lengths",
+    }
   }
 
   if found.earlier_ordinary() is some(earlier) {
