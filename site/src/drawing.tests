@@ -39,7 +39,7 @@ const fragments: List<Text> = [
   "[?]",
 ]
 
-type Fragment = Int where 0 <= it < 12
+type Fragment = Int where 0 <= it < fragments.size
 
 test "an arrow adds one number to a line, before its lengths, and no more is pointed out" (
   picks: List<Fragment>,

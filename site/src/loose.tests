@@ -77,7 +77,7 @@ const fragments: List<Text> = [
   "3", "11", "007", " ", " ", "s", " down", ",", ".", "é", "[1]", "[?]", "[=4]", "(4)",
 ]
 
-type Fragment = Int where 0 <= it < 14
+type Fragment = Int where 0 <= it < fragments.size
 
 test "a mark quiets that one number, and changes no text, arrow or step" (picks: List<Fragment>) {
   var before = sample()

@@ -26,7 +26,7 @@ test "a bracket with no partner is only a character" {
 }
 
 const fragments: List<Text> = ["[", "]", "?", "3", "5", "a", " ", "bee", "é", "[3]"]
-type Fragment = Int where 0 <= it < 10
+type Fragment = Int where 0 <= it < fragments.size
 
 test "whatever is typed means the same when it's shown again" (picks: List<Fragment>) {
   puzzle = sample()

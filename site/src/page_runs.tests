@@ -71,29 +71,64 @@ fn expect_shown(tab: BrowserTab, model: Model) {
   expect tab.texts(css(".slip .weight")) == weights.map(count => "holds up {count}")
 }
 
-const change_kinds = 15
+// The kinds of change that every run has.
+type Kind =
+  | delete
+  | renumber
+  | shift
+  | rewrite_with_number
+  | type_more
+  | draw_from
+  | cut_first
+  | spell_out_first
+  | mark_first
+  | add_place
+  | remove_place
+  | rewrite_with_part
+  | toggle_short
+  | type_lengths
+  | toggle_unaided
 
-fn drawn_change(edit rng: random.Rng, model: Model, kind: Int) -> Step {
+// This names every `Change`, so one that's added to the model won't compile until it has a kind.
+table kind_of(change: Change) -> Kind {
+  :delete                     => :delete
+  :renumber(_, _, _)          => :renumber
+  :shift(_)                   => :shift
+  :rewrite([:part(_, _), ..]) => :rewrite_with_part
+  :rewrite(_)                 => :rewrite_with_number
+  :type_more                  => :type_more
+  :draw_from(_)               => :draw_from
+  :cut_first                  => :cut_first
+  :spell_out_first            => :spell_out_first
+  :mark_first                 => :mark_first
+  :add_place(_, _)            => :add_place
+  :remove_place(_)            => :remove_place
+  :toggle_short               => :toggle_short
+  :type_lengths               => :type_lengths
+  :toggle_unaided             => :toggle_unaided
+}
+
+fn drawn_change(edit rng: random.Rng, model: Model, kind: Kind) -> Step {
   answer = model.rows[rng.below(model.rows.size)].answer
   other = model.rows[rng.below(model.rows.size)].answer
   lights = model.row(answer).lights
   tag = lights[rng.below(lights.size)].tag
   match kind {
-    0 => :change(answer, :delete)
-    1 => :change(answer, :renumber(tag, rng.below(4) + 1, Direction.all[rng.below(2)]))
-    2 => :change(answer, :shift(rng.below(2) == 0))
-    3 => :change(answer, :rewrite([:mention(other), :word(:number)]))
-    4 => :change(answer, :type_more)
-    5 => :change(answer, :draw_from(other))
-    6 => :change(answer, :cut_first)
-    7 => :change(answer, :spell_out_first)
-    8 => :change(answer, :mark_first)
-    9 => :change(answer, :add_place(rng.below(4) + 1, Direction.all[rng.below(2)]))
-    10 => :change(answer, :remove_place(tag))
-    11 => :change(other, :rewrite([:part(answer, tag), :mention(answer)]))
-    12 => :change(answer, :toggle_short)
-    13 => :change(answer, :type_lengths)
-    else => :change(answer, :toggle_unaided)
+    :delete => :change(answer, :delete)
+    :renumber => :change(answer, :renumber(tag, rng.below(4) + 1, Direction.all[rng.below(2)]))
+    :shift => :change(answer, :shift(rng.below(2) == 0))
+    :rewrite_with_number => :change(answer, :rewrite([:mention(other), :word(:number)]))
+    :type_more => :change(answer, :type_more)
+    :draw_from => :change(answer, :draw_from(other))
+    :cut_first => :change(answer, :cut_first)
+    :spell_out_first => :change(answer, :spell_out_first)
+    :mark_first => :change(answer, :mark_first)
+    :add_place => :change(answer, :add_place(rng.below(4) + 1, Direction.all[rng.below(2)]))
+    :remove_place => :change(answer, :remove_place(tag))
+    :rewrite_with_part => :change(other, :rewrite([:part(answer, tag), :mention(answer)]))
+    :toggle_short => :change(answer, :toggle_short)
+    :type_lengths => :change(answer, :type_lengths)
+    :toggle_unaided => :change(answer, :toggle_unaided)
   }
 }
 
@@ -119,15 +154,15 @@ fn full_run(seed: u64) -> List<Step> {
 // A step on the page is slow, so a run has each kind of change twice, where the page offers it.
 fn drawn_run(edit rng: random.Rng) -> List<Step>? {
   var model = Model(), run = List<Step>()
-  var kinds = List.filled_by(2 * change_kinds, i => i % change_kinds)
+  var kinds = Kind.all[..] + Kind.all
   rng.shuffle(edit kinds)
-  var made = Set<Int>()
+  var made = Set<Kind>()
   for kind in kinds {
     for _ in 0..50 {
       step = drawn_change(edit rng, model, kind)
       if not model.apply(step) { continue }
       run.push(step)
-      made.add(kind)
+      if step is :change(_, change) { made.add(kind_of(change)) }
       break
     }
 
@@ -136,7 +171,7 @@ fn drawn_run(edit rng: random.Rng) -> List<Step>? {
     }
   }
 
-  if made.size == change_kinds { run } else { none }
+  if made.size == Kind.all.size { run } else { none }
 }
 
 test "the slips, the list and the copy follow a run of edits, and Undo takes it all back" {

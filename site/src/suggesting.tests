@@ -29,7 +29,7 @@ test "wherever the caret is, Tab and Enter don't change what a finished mention 
 }
 
 const fragments: List<Text> = ["[", "]", " ", "word", "[4a]", "[?WASP]"]
-type Fragment = Int where 0 <= it < 6
+type Fragment = Int where 0 <= it < fragments.size
 
 test "a new mention takes none of the words that follow it" (picks: List<Fragment>) {
   rest = " or " + picks.map(pick => fragments[pick]).join("")

@@ -103,7 +103,7 @@ const scraps: List<Text> = [
   "é",
 ]
 
-type Scrap = Int where 0 <= it < 18
+type Scrap = Int where 0 <= it < scraps.size
 
 // Leaves out what pasting may change here: the spaces, and the brackets round a mention.
 fn bare(line: Str) -> Text {

@@ -107,7 +107,7 @@ const fragments: List<Text> = [
   "1", "5", "7", "1,5", ",", "/", " ", " across", " down", "-Down", "a", "s", "es",
 ]
 
-type Fragment = Int where 0 <= it < 13
+type Fragment = Int where 0 <= it < fragments.size
 
 test "no pasted wording loses an across or a down" (picks: List<Fragment>, is_shared: Bool) {
   wording = picks.map(pick => fragments[pick]).join("")

@@ -24,7 +24,7 @@ expect read_list("Title\n1 One") fails BadLine { number: 2, .. }
 expect read_list("3D Chess\n\nAcross\n1 Idle (5)").entries.size == 1
 
 const title_words: List<Text> = ["3D", "1a.", "50", "Down", "Across:", "Chess", "(1984)"]
-type TitleWord = Int where 0 <= it < 7
+type TitleWord = Int where 0 <= it < title_words.size
 
 test "a copied list comes back with its title, even one that looks like a place or a heading" (
   picks: List<TitleWord>,
