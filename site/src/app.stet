@@ -10,6 +10,7 @@ import ./map { PuzzleMap }
 import ./pen
 import ./puzzle { Puzzle }
 import ./renumbering
+import ./selection
 import ./toolbar { Toolbar }
 
 // No handler can save a puzzle behind Undo's back.
@@ -36,7 +37,7 @@ fn run(shortcut: Shortcut) {
   match shortcut {
     :undo => desk.undo()
     :redo => desk.redo()
-    :delete => delete_entry(desk.selected else return)
+    :delete => delete_entry(selection.selected else return)
     :back_out => pen.back_out()
   }
 }
@@ -59,7 +60,7 @@ view Page() {
           "The puzzle saved in this browser couldn’t be read, so this is the sample."
         </p>
       }
-      if desk.selected is some(id) {
+      if selection.selected is some(id) {
         <Editor key={id} id={id} entry={desk.puzzle.entry(id)}/>
       } else {
         <Findings/>

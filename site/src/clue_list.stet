@@ -7,6 +7,7 @@ import ./loose { clues_with_loose_numbers }
 import ./place { Direction }
 import ./printing { print_list, print_numbers, print_see }
 import ./puzzle { Entry }
+import ./selection
 import ./wording { PlaceList, Wording }
 
 var shows_answers = false
@@ -63,7 +64,7 @@ view Line(part: Part, entry: Entry) {
   id = part.id
 
   <li class.stuck={not desk.steps.has(id)} style.--step={desk.steps.get(id) else 1}>
-    <button class="plain" aria-pressed={desk.selected == id} on.click={desk.select(id)}>
+    <button class="plain" aria-pressed={selection.selected == id} on.click={selection.select(id)}>
       <b><PlaceList text={print_numbers(desk.puzzle, part)}/>" "</b>
       <span>
         if part.index > 0 {

@@ -11,11 +11,12 @@ import ./number_notes { NumberNotes }
 import ./place_forms { PlaceForms, apply_free_places, leaving_gaps }
 import ./puzzle { Entry, Puzzle }
 import ./reach { Steps }
+import ./selection
 
 pub fn add_entry() {
   place = desk.puzzle.free_place() else return
   desk.change(it => _ = it.add(place))
-  desk.select(desk.puzzle.at(place)?.id)
+  selection.select(desk.puzzle.at(place)?.id)
   Window.focus("answer")
 }
 
@@ -30,7 +31,7 @@ pub fn delete_entry(id: Id) {
 action finish(id: Id) {
   skip if running
 
-  if await apply_free_places(id) { desk.select(none) }
+  if await apply_free_places(id) { selection.select(none) }
 }
 
 pub view Editor(id: Id, entry: Entry) {
@@ -78,11 +79,11 @@ pub view Editor(id: Id, entry: Entry) {
       />
       "Can be solved unaided"
     </label>
-    if not desk.hanging_on_selected.is_empty() {
+    if not selection.hanging_on_selected.is_empty() {
       <p class="hanging">
         "If it proves too hard, it strands "
-        <b>"{desk.hanging_on_selected.size} of the other {desk.puzzle.entries.size - 1}: "</b>
-        <Names ids={desk.hanging_on_selected}/>"."
+        <b>"{selection.hanging_on_selected.size} of the other {desk.puzzle.entries.size - 1}: "</b>
+        <Names ids={selection.hanging_on_selected}/>"."
       </p>
     }
   </section>

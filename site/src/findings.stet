@@ -3,6 +3,7 @@ import ./circles { closed_circles }
 import ./clue { Id }
 import ./desk
 import ./loose { clues_with_loose_numbers }
+import ./selection
 
 const heaviest_shown = 3
 
@@ -79,7 +80,9 @@ pub view Names(ids: [Id]) {
       if i > 0 {
         if i == ids.size - 1 { " and " } else { ", " }
       }
-      <button class="link name" on.click={desk.select(id)}>{desk.puzzle.entry(id).name()}</button>
+      <button class="link name" on.click={selection.select(id)}>
+        {desk.puzzle.entry(id).name()}
+      </button>
     }
   </span>
 }

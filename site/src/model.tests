@@ -1,6 +1,6 @@
 // A plain model of the page, for runs of edits. It shares no code with the page: a clue is a list
 // of words, a mention is an answer, a part has a tag that it keeps, and Undo is a stack.
-import ./place as place { Direction }
+import ./place { Direction }
 
 pub table Answer | text: Str {
   bee            | "BEE"

@@ -4,6 +4,7 @@ import ./clue { Id, Piece, mentioned, mentions_part }
 import ./desk
 import ./pen
 import ./puzzle { Arrow, Entry }
+import ./selection
 import ./wording { PlaceList }
 
 pub view Needs(id: Id, clue: [Piece]) {
@@ -25,7 +26,7 @@ view Need(arrow: Arrow, entry: Entry, needs_part: Bool) {
   <li class="row">
     <span>
       "Needs "
-      <button class="link" on.click={desk.select(arrow.from)}>
+      <button class="link" on.click={selection.select(arrow.from)}>
         <PlaceList text={entry.short_places()}/>" {entry.answer}"
       </button>
     </span>

@@ -7,6 +7,7 @@ import ./desk
 import ./drawing { with_arrow }
 import ./puzzle { Arrow }
 import ./routes { Point }
+import ./selection
 
 // An arrow that has been started. It has no tip until the pointer moves.
 pub data Stroke { from: Id, tip: Point? = none }
@@ -37,7 +38,7 @@ pub fn put_down() {
 
 // Puts the pen down, or if it isn't in use, closes the open entry.
 pub fn back_out() {
-  if @stroke is none and @picked is none { desk.select(none) }
+  if @stroke is none and @picked is none { selection.select(none) }
   put_down()
 }
 
@@ -73,7 +74,7 @@ fn on_sheet(event: PointerEvent) -> Point? {
 fn draw(arrow: Arrow) {
   (clue, answer) = names(arrow)
   is_new = not desk.puzzle.needs(arrow.to).has(arrow.from)
-  desk.select(arrow.to)
+  selection.select(arrow.to)
   if not is_new { return toasts.show("{clue} already needs {answer}.") }
   desk.change(it => it.set_clue(arrow.to, with_arrow(it.entry(arrow.to), arrow.from, answer)))
   desk.offer_undo("{clue} now needs {answer}, and mentions it.")
@@ -82,7 +83,7 @@ fn draw(arrow: Arrow) {
 pub fn cut(arrow: Arrow) {
   (clue, answer) = names(arrow)
   desk.change(it => it.set_clue(arrow.to, without_mentions(it.entry(arrow.to).clue, arrow.from)))
-  desk.select(arrow.to)
+  selection.select(arrow.to)
   desk.offer_undo("{clue} no longer mentions {answer}.")
 }
 

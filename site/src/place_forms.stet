@@ -1,37 +1,66 @@
-// The forms in which the open entry's places are renumbered, removed and added.
+// The forms in which the open entry's places are renumbered, removed and added. This file owns
+// what's half typed in them.
 import icons { Icon }
+import widgets/toasts
 import ./clue { Id, Part }
-import ./desk { NewPlace }
-import ./place as place { Direction, Place, Number, max_places }
+import ./desk
+import ./place { Direction, Place, max_places }
+import ./place_drafts { PartDraft, PlaceDrafts }
+import ./puzzle { Entry }
 import ./renumbering { renumber }
 
+// The forms' fields are tied to this, and not to vars of their own, so that Done and leaving the
+// entry can read them too.
+var drafts = PlaceDrafts {}
+
+// This appears afresh for each entry that's opened.
 pub view PlaceForms(id: Id, places: [Place]) {
+  task start_afresh { @drafts = PlaceDrafts {} }
+
+  // The drafts can be one place ahead of the entry, if another tab's work stopped it being added.
+  task follow_the_entry {
+    restart on places, @drafts.parts.size
+
+    @drafts.follow(places)
+  }
+
   <div class="places stack" tabindex="-1">
-    for index, place in places key (index, place) {
-      <PlaceForm part={Part { id, index }} place={place} is_removable={places.size > 1}/>
+    for index, draft in @drafts.parts key (index, draft.place) {
+      <PlaceForm
+        part={Part { id, index }}
+        draft={edit @drafts.parts[index]}
+        is_removable={places.size > 1}
+      />
     }
-    <NewPlaceForm id={id} is_full={places.size == max_places}/>
+    <NewPlaceForm id={id}/>
   </div>
 }
 
 // Applies each place that has been typed and is free. It returns false if a move was called off.
 pub fn apply_free_places(id: Id) -> Bool {
-  moves = desk.puzzle.free_moves(id, desk.wanted_places)
+  moves = desk.puzzle.free_moves(id, @drafts.parts.map(draft => draft.wanted()))
   if not moves.is_empty() and not await renumber(:parts(moves)) { return false }
   add_new_place(id)
   true
 }
 
+// Says what would be lost by leaving this entry, which is the open one.
+pub fn report_unapplied_places(entry: Entry) {
+  kept = @drafts.unapplied(entry.places).map(place => place.long())
+  if not kept.is_empty() {
+    toasts.show("{entry.name()} is still {kept.join(" and ")}.", kind: :warning)
+  }
+
+  if @drafts.new_place() != :blank {
+    toasts.show("No place was added to {entry.name()}.", kind: :warning)
+  }
+}
+
 fn add_new_place(id: Id) {
-  :valid(place) = desk.new_place else return
-  index = desk.puzzle.entry(id).places.size
+  :valid(place) = @drafts.new_place() else return
   var is_added = false
   desk.change(it => is_added = it.add_place(id, place))
-  if not is_added { return }
-
-  // Done leaves the entry before its forms can say so.
-  desk.want_place(index, place)
-  desk.want_new_place(:blank)
+  if is_added { @drafts.accept_new_place() }
 }
 
 fn remove_place(part: Part) {
@@ -46,21 +75,12 @@ pub fn leaving_gaps(clues: Int) -> Text {
 }
 
 // Nothing changes until it's submitted, so that a half-typed number can't displace another entry.
-view PlaceForm(part: Part, place: Place, is_removable: Bool) {
-  var number: Number? = place.number
-  var direction = place.direction
-
-  live wanted = @number.map(it => Place { number: it, direction: @direction })
-  live displaced = if @wanted is some(wanted) and wanted != place {
+view PlaceForm(part: Part, edit draft: PartDraft, is_removable: Bool) {
+  live wanted = @draft.wanted()
+  live displaced = if @wanted is some(wanted) and wanted != @draft.place {
     desk.puzzle.at(wanted)
   } else {
     none
-  }
-
-  task tell_the_desk {
-    restart on @wanted
-
-    desk.want_place(part.index, @wanted)
   }
 
   action submit() {
@@ -78,13 +98,13 @@ view PlaceForm(part: Part, place: Place, is_removable: Bool) {
       aria-label="Number{which}"
       inputmode="numeric"
       autocomplete="off"
-      value={edit @number}
+      value={edit @draft.number}
     />
-    <DirectionField name="Direction{which}" direction={edit @direction}/>
+    <DirectionField name="Direction{which}" direction={edit @draft.direction}/>
     <button
       class="apply"
-      class.primary={@wanted != place}
-      disabled={@wanted is none or @wanted == place}
+      class.primary={@wanted != @draft.place}
+      disabled={@wanted is none or @wanted == @draft.place}
     >
       match @displaced {
         none => "Renumber"
@@ -96,7 +116,7 @@ view PlaceForm(part: Part, place: Place, is_removable: Bool) {
       <button
         type="button"
         class="ghost icon"
-        aria-label="Remove {place.long()}"
+        aria-label="Remove {@draft.place.long()}"
         data-tip="Remove this place"
         on.click={remove_place(part)}
       >
@@ -106,27 +126,17 @@ view PlaceForm(part: Part, place: Place, is_removable: Bool) {
   </form>
 }
 
-view NewPlaceForm(id: Id, is_full: Bool) {
-  var typed = ""
-  var direction = Direction.across
-
-  live wanted: NewPlace = if is_full { :blank } else { read_new_place(@typed, @direction) }
+view NewPlaceForm(id: Id) {
+  live wanted = @drafts.new_place()
   live holder = if @wanted is :valid(place) { desk.puzzle.at(place) } else { none }
-
-  task tell_the_desk {
-    restart on @wanted
-
-    desk.want_new_place(@wanted)
-  }
 
   fn submit() {
     add_new_place(id)
-    @typed = ""
     count = desk.puzzle.entries.get(id)?.places.size else return
     if count < max_places { Window.focus("new-number") }
   }
 
-  if is_full {
+  if @drafts.is_full() {
     <small class="muted">"An entry can have {max_places} places at most."</small>
     return
   }
@@ -138,9 +148,9 @@ view NewPlaceForm(id: Id, is_full: Bool) {
       inputmode="numeric"
       autocomplete="off"
       aria-invalid={@wanted == :invalid}
-      value={edit @typed}
+      value={edit @drafts.new_number}
     />
-    <DirectionField name="Direction of a new place" direction={edit @direction}/>
+    <DirectionField name="Direction of a new place" direction={edit @drafts.new_direction}/>
     <button class="apply" disabled={@wanted is not :valid(_) or @holder is not none}>
       "Add place"
     </button>
@@ -150,12 +160,6 @@ view NewPlaceForm(id: Id, is_full: Bool) {
       "That place belongs to {desk.puzzle.entry(holder.id).name()}."
     </small>
   }
-}
-
-fn read_new_place(typed: Str, direction: Direction) -> NewPlace {
-  if typed.is_blank() { return :blank }
-  number = Number.of(typed.trim().to_int() else return :invalid) else return :invalid
-  :valid(Place { number, direction })
 }
 
 view DirectionField(name: Str, edit direction: Direction) {

@@ -222,12 +222,16 @@ test "a typed number stays until its own part moves or its entry is left, and do
   expect numbers_typed(tab) == ["4", "16", ""]
 }
 
-test "a new place that another tab's work stops Done from adding is only reported as that" {
+test "a new place that another tab's work stops from being added is only reported as that" {
   tab = with_blue_moon()
   tab.type("Number of a new place", "20")
   theirs = (tab.stored(:local, "puzzle") else "").replace("Hive Minds", "Theirs")
   tab.store(:local, "puzzle", theirs, is_heard: false)
-  tab.click("Done")
+  button = each("Done", "Add place")
+  tab.click(button)
   expect tab.is_visible("Another tab had changed the puzzle, so that wasn’t done.")
   expect places_shown(tab) == "4a,16d" and not tab.screen().contains("No place was added")
+  if button == "Add place" {
+    expect numbers_typed(tab) == ["4", "16", ""] and tab.count(css(".renumber")) == 2
+  }
 }

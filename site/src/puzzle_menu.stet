@@ -8,6 +8,7 @@ import ./pasting/list { read_list }
 import ./puzzle { Puzzle }
 import ./puzzle_file { read_puzzle, write_puzzle }
 import ./sample { sample }
+import ./selection
 
 const example_list =
   "Across\n1 Worker’s complaint cut short (3) BEE\n\nDown\n2 Doctor one idle 1 (5) DRONE"
@@ -50,7 +51,7 @@ fn replace_puzzle(puzzle: Puzzle, message: Text) -> Bool {
     return false
   }
 
-  desk.select(none, is_quiet: true)
+  selection.forget()
   if puzzle != desk.puzzle {
     desk.change(it => it = puzzle)
     desk.offer_undo(message)

@@ -37,13 +37,8 @@ fn agrees_to_leave(names: [Text]) -> Bool {
   await dialog.confirm("Leave numbers behind?", detail: detail, accept: "Renumber anyway")
 }
 
-pub view ShiftDialog(on.close) {
-  var first: Number? = if desk.selected is some(id) {
-    desk.puzzle.entry(id).places[0].number
-  } else {
-    1
-  }
-
+pub view ShiftDialog(offered: Number, on.close) {
+  var first: Number? = offered
   var distance = 1
 
   live refusal = why_not_shift(desk.puzzle, @first, @distance)

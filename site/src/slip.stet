@@ -6,6 +6,7 @@ import ./grip { Grip }
 import ./layout { Spot, slip_height, slip_width }
 import ./pen
 import ./puzzle { Entry }
+import ./selection
 import ./wording { PlaceList, Wording }
 
 pub view Slip(id: Id, entry: Entry, spot: Spot, weight: Int) {
@@ -14,7 +15,7 @@ pub view Slip(id: Id, entry: Entry, spot: Spot, weight: Int) {
     class="slip"
     class.stuck={not desk.steps.has(id)}
     class.aimed={pen.target == id}
-    class.hangs={desk.hanging_on_selected.has(id)}
+    class.hangs={selection.hanging_on_selected.has(id)}
     style.--step={desk.steps.get(id) else 1}
     style.translate="{spot.left()}px {spot.top}px"
     style.rotate="{tilt(id)}deg"
@@ -25,11 +26,11 @@ pub view Slip(id: Id, entry: Entry, spot: Spot, weight: Int) {
       from={id}
       class="plain paper"
       aria-label="{entry.long_places()} {entry.answer}"
-      aria-pressed={desk.selected == id}
+      aria-pressed={selection.selected == id}
       on.tap={
         if pen.stroke is none {
           pen.put_down()
-          desk.select(id)
+          selection.select(id)
         } else {
           pen.finish(id)
         }

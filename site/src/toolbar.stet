@@ -4,6 +4,7 @@ import ./desk
 import ./editor { add_entry }
 import ./puzzle_menu { PuzzleMenu }
 import ./renumbering { ShiftDialog }
+import ./selection
 
 pub view Toolbar() {
   var is_shifting = false
@@ -52,5 +53,12 @@ pub view Toolbar() {
       <button class="primary" on.click={add_entry()}><Icon name={icons.plus}/>"Add entry"</button>
     </div>
   </header>
-  if @is_shifting { <ShiftDialog on.close={@is_shifting = false}/> }
+  if @is_shifting {
+    offered = if selection.selected is some(id) {
+      desk.puzzle.entry(id).places[0].number
+    } else {
+      1
+    }
+    <ShiftDialog offered={offered} on.close={@is_shifting = false}/>
+  }
 }
