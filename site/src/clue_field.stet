@@ -2,19 +2,16 @@
 import widgets/combobox
 import ./clue { Id, Piece }
 import ./desk
-import ./notation { read_clue, write_clue, write_piece }
+import ./field_inputs { FieldTextarea }
+import ./notation { write_piece }
 import ./suggesting { suggest }
 
 pub view ClueField(id: Id) {
   var caret = 0
 
-  // The entry can go partway through a keystroke, if saving finds that another tab has deleted it.
-  live pieces: List<Piece> = desk.puzzle.entries.get(id)?.clue else []
-  live source = desk.typed.get(:clue(id)) else write_clue(desk.puzzle, @pieces)
-
   // The caret is only known while she's typing, which Undo ends without taking the focus away.
-  live suggestions = if desk.typed.has(:clue(id)) {
-    suggest(desk.puzzle, id, @source, @caret)
+  live suggestions = if desk.typed.get(:clue(id)) is some(source) {
+    suggest(desk.puzzle, id, source, @caret)
   } else {
     none
   }
@@ -22,14 +19,10 @@ pub view ClueField(id: Id) {
   live offered: List<Piece> = @suggestions?.mentions else []
   live list = combobox.choices(@offered, mode: :in_text, on.pick: mention(value))
 
-  fn rewrite(text: Text) {
-    desk.type_in(:clue(id), text, it => it.set_clue(id, read_clue(it, text)))
-  }
-
   fn mention(picked: Piece) {
     typed = copy (@suggestions else return)
     start = typed.before + write_piece(desk.puzzle, picked)
-    rewrite(start + typed.after)
+    desk.type_in(:clue(id), start + typed.after)
     @caret = start.size
     Window.place_caret("clue", start)
   }
@@ -37,24 +30,19 @@ pub view ClueField(id: Id) {
   <div>
     <label>
       "Clue"
-      <textarea
+      <FieldTextarea
+        field={:clue(id)}
         id="clue"
-        value={@source}
         aria-autocomplete="list"
         aria-controls={@list.id}
         aria-activedescendant={@list.active_id}
-        on.beforeinput={desk.refuse_browser_undo(event)}
         on.input={
           @caret = event.selection?.1 else 0
-          rewrite(value)
           @list.start_over()
         }
         on.keydown={if not @list.press(event) and event.key == "Enter" { event.prevent_default() }}
-        on.blur={
-          @list.close()
-          desk.finish_typing()
-        }
-      ></textarea>
+        on.blur={@list.close()}
+      />
     </label>
     <small class="muted">
       "Type " <kbd>"["</kbd> " to mention an entry by its number or answer."

@@ -1,7 +1,8 @@
 // The puzzle that's being worked on, with its history.
 import storage
 import widgets/toasts
-import ./edits { Edits, Field }
+import ./edits { Edits }
+import ./field { Field }
 import ./layout { arrange }
 import ./puzzle { Puzzle }
 import ./reach { hanging_on, solving_steps }
@@ -29,9 +30,9 @@ pub fn change(make_change: fn(edit Puzzle)) {
   keep(next)
 }
 
-pub fn type_in(field: Field, text: Str, make_change: fn(edit Puzzle)) {
+pub fn type_in(field: Field, text: Str) {
   var next = copy @puzzle
-  make_change(edit next)
+  field.write(edit next, text)
   @history.record_typing(field, text, @puzzle, next)
   keep(next)
 }
@@ -40,12 +41,6 @@ pub live typed =
   Map.of_pairs(if @history.typing is some(typing) { [(typing.field, typing.text)] } else { [] })
 
 pub fn finish_typing() { @history.finish_typing() }
-
-// The browser's own undo, as in its menus, would bring back text from before a renumbering, or
-// splice it into text that the page has tidied since.
-pub fn refuse_browser_undo(event: TextEvent) {
-  if event.input_type is "historyUndo" | "historyRedo" { event.prevent_default() }
-}
 
 pub fn undo() {
   var next = copy @puzzle

@@ -4,9 +4,9 @@ import ./circles { closed_circles }
 import ./clue { Id }
 import ./clue_field { ClueField }
 import ./desk
+import ./field_inputs { FieldInput }
 import ./findings { Names }
 import ./needs { Needs }
-import ./notation { read_answer }
 import ./number_notes { NumberNotes }
 import ./place_forms { PlaceForms, apply_free_places, leaving_gaps }
 import ./puzzle { Entry, Puzzle }
@@ -56,14 +56,11 @@ pub view Editor(id: Id, entry: Entry) {
     <PlaceForms id={id} places={entry.places}/>
     <label>
       "Answer"
-      <input
+      <FieldInput
+        field={:answer(id)}
         id="answer"
         autocomplete="off"
         spellcheck="false"
-        value={desk.typed.get(:answer(id)) else entry.answer}
-        on.beforeinput={desk.refuse_browser_undo(event)}
-        on.input={desk.type_in(:answer(id), value, it => it.set_answer(id, read_answer(value)))}
-        on.blur={desk.finish_typing()}
         on.keydown.enter.prevent={Window.focus("clue")}
       />
     </label>

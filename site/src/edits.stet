@@ -1,10 +1,8 @@
 // What Undo and Redo would do, and the typing that's under way. The puzzle itself is kept in the
 // browser's storage, so each call is given it.
 import extra/undo { History }
-import ./clue { Id }
+import ./field { Field }
 import ./puzzle { Puzzle }
-
-pub type Field = title | answer(Id) | clue(Id)
 
 // A field shows what's being typed in it, and not the tidied text that the puzzle keeps. All that
 // typing is one step to undo.

@@ -14,7 +14,7 @@
 
 h1 { margin: 0; color: var(--pencil); font: 700 0.65rem var(--font-sans); letter-spacing: 0.14em; text-transform: uppercase }
 
-.names input {
+.names :global(input) {
   width: min(100%, 28rem);
   height: auto;
   min-height: 0;
@@ -26,7 +26,7 @@ h1 { margin: 0; color: var(--pencil); font: 700 0.65rem var(--font-sans); letter
   font: 700 1.45rem/1.2 var(--font-serif);
 }
 
-.names input:hover, .names input:focus { border-color: var(--rule); background: var(--paper) }
+.names :global(input:hover), .names :global(input:focus) { border-color: var(--rule); background: var(--paper) }
 
 @media (max-width: 30rem) {
   .tools { flex: 1; justify-content: space-between; gap: 0 }

@@ -2,6 +2,7 @@
 import icons { Icon }
 import ./desk
 import ./editor { add_entry }
+import ./field_inputs { FieldInput }
 import ./puzzle_menu { PuzzleMenu }
 import ./renumbering { ShiftDialog }
 import ./selection
@@ -18,14 +19,7 @@ pub view Toolbar() {
     </svg>
     <div class="names">
       <h1>"Crossword cross-reference map"</h1>
-      <input
-        aria-label="Puzzle title"
-        placeholder="Untitled puzzle"
-        value={desk.typed.get(:title) else desk.puzzle.title}
-        on.beforeinput={desk.refuse_browser_undo(event)}
-        on.input={desk.type_in(:title, value, it => it.title = value)}
-        on.blur={desk.finish_typing()}
-      />
+      <FieldInput field={:title} aria-label="Puzzle title" placeholder="Untitled puzzle"/>
     </div>
     <div class="tools">
       <button
