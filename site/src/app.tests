@@ -1,5 +1,7 @@
 import test_tabs { BoundingBox, css, open_tab }
-import ./pages { add_place, arrow_count, open_still, paste_list, unreachable }
+import ./pages {
+  add_place, arrow_count, copied_list, open_still, paste_list, renumber_to, unreachable,
+}
 import ./sketches { list_with_steps }
 
 with test_tabs
@@ -16,6 +18,36 @@ test "the sample is laid out in the order that it can be solved" {
   ]
   expect unreachable(tab) == ["NECTAR", "TRANCE", "CANTER", "DECANTER"]
   expect arrow_count(tab) == 16
+}
+
+test "the example in README.md runs as shown" {
+  tab = open_still()
+  paste_list(tab, """
+    Across
+    1 Wild 4 ends in a daze (6) TRANCE
+    4 1 drunk at an easy pace (6) CANTER
+    Down
+    2 Bottle of French 4 (8) DECANTER
+    3 Low note from satellite (4) MOON
+    """)
+  expect tab.is_visible("A solver can reach 1 of 4.")
+  expect tab.texts(css(".fault")) is [circle]
+    and circle.starts_with("A circle with no way in. TRANCE and CANTER wait on each other.")
+  expect unreachable(tab) == ["TRANCE", "CANTER", "DECANTER"]
+  for control in ["1 across TRANCE", "Can be solved unaided", "Done"] { tab.click(control) }
+  expect tab.is_visible("A solver can reach every entry.")
+  tab.click("4 across CANTER")
+  renumber_to(tab, "7")
+  expect copied_list(tab) == """
+    Across
+    1 Wild 7 ends in a daze (6)
+    7 1 drunk at an easy pace (6)
+
+    Down
+    2 Bottle of French 7 (8)
+    3 Low note from satellite (4)
+
+    """
 }
 
 test "each arrow's head touches the slip whose clue needs the answer" {
