@@ -10,7 +10,7 @@ test "cutting keeps a space that's all there is between two words" {
     == [:words("Idle "), :mention(4)]
 }
 
-const parts: List<Piece> = [
+const awkward: List<Piece> = [
   :words(" "), :words("é "), :words(" é"), :words("4"), :words(""), :words("."), :mention(3),
   :mention(4), :gap(""), :only_number("4"),
 ]
@@ -28,8 +28,8 @@ fn words_of(clue: [Piece], third: Str = "") -> List<Text> {
 }
 
 test "cutting or spelling out never runs two words together, or splits one" {
-  for code in 0..parts.size.pow(5) {
-    clue = List.filled_by(5, i => parts[code / parts.size.pow(i) % parts.size])
+  for code in 0..awkward.size.pow(5) {
+    clue = List.filled_by(5, i => awkward[code / awkward.size.pow(i) % awkward.size])
     expect words_of(without_mentions(clue, 3)) == words_of(clue)
     expect words_of(spelled_out(clue, 3, "bee")) == words_of(clue, third: "bee")
   }

@@ -24,12 +24,12 @@ pub fn write_piece(puzzle: Puzzle, piece: Piece) -> Text {
 
 fn escaped(words: Str) -> Text {
   var source = ""
-  for i, part in words.split('[').list() {
+  for i, chunk in words.split('[').list() {
     if i > 0 {
-      source.add(if part.has(']') { "[[]" } else { "[" })
+      source.add(if chunk.has(']') { "[[]" } else { "[" })
     }
 
-    source.add(part)
+    source.add(chunk)
   }
 
   source
@@ -40,20 +40,20 @@ fn without_brackets(text: Str) -> Text { text.replace("[", "").replace("]", "") 
 // In a pasted clue, brackets that would make a gap are only words, and so is [[].
 pub fn read_clue(puzzle: Puzzle, source: Str, is_pasted: Bool = false) -> List<Piece> {
   var clue = List<Piece>(), words = ""
-  for i, part in source.split('[').list() {
-    (inside, after) = part.cut(']')
+  for i, chunk in source.split('[').list() {
+    (inside, after) = chunk.cut(']')
     if i == 0 {
-      words = part
+      words = chunk
     } else if is_pasted and read_bracket(puzzle, inside) is :gap(_) {
-      words.add("[{part}")
-    } else if words.ends_with("[") and part.strip_prefix("]") is some(rest) {
+      words.add("[{chunk}")
+    } else if words.ends_with("[") and chunk.strip_prefix("]") is some(rest) {
       words.add(rest)
     } else if after is some(rest) {
       if not words.is_empty() { clue.push(:words(words)) }
       clue.push(read_bracket(puzzle, inside))
       words = rest
     } else {
-      words.add("[{part}")
+      words.add("[{chunk}")
     }
   }
 

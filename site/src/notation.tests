@@ -57,14 +57,14 @@ test "a bracket is escaped only where it would pair up" {
   expect write_clue(sample(), [:words("a] [b [c"), :words("] [")]) == "a] [b [[]c] ["
 }
 
-const parts: List<Piece> = [
+const awkward: List<Piece> = [
   :words("["), :words("]"), :words("?"), :words("1"), :words(""), :mention(1), :gap(""), :gap("1"),
 ]
 
 test "every short clue of awkward pieces reads back as it was written" {
   puzzle = sketch(1, [])
-  for code in 0..parts.size.pow(5) {
-    clue = List.filled_by(5, i => parts[code / parts.size.pow(i) % parts.size])
+  for code in 0..awkward.size.pow(5) {
+    clue = List.filled_by(5, i => awkward[code / awkward.size.pow(i) % awkward.size])
     expect by_character(read_clue(puzzle, write_clue(puzzle, clue))) == by_character(clue)
   }
 }

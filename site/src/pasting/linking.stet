@@ -25,6 +25,7 @@ pub fn read_wording(puzzle: Puzzle, id: Id, wording: Str) -> List<Piece> {
   entry.clue
 }
 
+// The next span that can be linked, and its mention.
 fn next_link(puzzle: Puzzle, entry: Entry) -> (Span, Piece)? {
   lists = loose_lists(puzzle, entry)
   for list in lists {
